@@ -1,0 +1,3 @@
+// Builds Prometheus queries, and keeps track of their labels and units.
+
+pub module
