@@ -1,0 +1,42 @@
+test "units print in a standard form" {
+  requests = named("requests")
+  expect "{ratio}" == "ratio"
+  expect "{bytes.per(seconds)}" == "bytes/second"
+  expect "{ratio.per(seconds)}" == "1/second"
+  expect "{seconds.times(bytes)}" == "bytes*seconds"
+  expect "{bytes.per(seconds).per(seconds).per(requests)}" == "bytes/requests/second^2"
+  expect "{bytes.times(bytes)}" == "bytes^2"
+}
+
+test "a unit's name is one word" {
+  expect named("seconds") == seconds
+  expect named("ratio") == ratio
+  expect named("µg") != named("mg")
+  expect named(each("", "bytes/second", "square meters", "m^2")) fails InvalidUnit { .. }
+}
+
+type Factor = bytes | seconds | percent
+
+fn product(factors: [(Factor, Bool)]) -> Unit {
+  var unit = ratio
+  for (factor, divides) in factors {
+    unit = if divides { unit.per(named(factor.name)) } else { unit.times(named(factor.name)) }
+  }
+
+  unit
+}
+
+fn net_power(factors: [(Factor, Bool)], of: Factor) -> Int {
+  factors.count(factor => factor == (of, false)) - factors.count(factor => factor == (of, true))
+}
+
+test "units are equal exactly when each factor has the same power" (
+  a: List<(Factor, Bool)>,
+  b: List<(Factor, Bool)>,
+) {
+  is_same = Factor.all.all(factor => net_power(a, factor) == net_power(b, factor))
+  expect (product(a) == product(b)) == is_same
+  expect ("{product(a)}" == "{product(b)}") == is_same
+  expect product(a) == product(a.reversed())
+  expect product(a).times(product(b)).per(product(b)) == product(a)
+}
