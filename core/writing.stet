@@ -1,0 +1,53 @@
+// Writes a tree as PromQL. All of a caller's text is quoted or escaped here, and nowhere else.
+
+import ./tree { Expr, Selector }
+
+pub fn text_of(expr: Expr) -> Text {
+  var out = ""
+  write(edit out, expr)
+  out
+}
+
+fn write(edit out: Text, expr: Expr) {
+  match expr {
+    :select(selector) => out.add(selector_text(selector))
+  }
+}
+
+fn selector_text(selector: Selector) -> Text {
+  if is_bare_metric_name(selector.name) { return selector.name }
+  "\{__name__={quoted(selector.name)}}"
+}
+
+// Prometheus reads these as keywords or numbers, in either case.
+const keywords: List<Text> = [
+  "and", "anchored", "atan2", "avg", "bool", "bottomk", "by", "count", "count_values", "end",
+  "fill", "fill_left", "fill_right", "group", "group_left", "group_right", "ignoring", "inf",
+  "limit_ratio", "limitk", "max", "min", "nan", "offset", "on", "or", "quantile", "smoothed",
+  "start", "stddev", "stdvar", "step", "sum", "topk", "unless", "without",
+]
+
+fn is_bare_metric_name(name: Str) -> Bool {
+  is_identifier(name.replace(":", "_")) and not keywords.has(name.lower_ascii())
+}
+
+fn is_identifier(name: Str) -> Bool {
+  first = name.get(0) else return false
+  not first.is_digit() and name.bytes.all(b => b.is_letter() or b.is_digit() or b == '_')
+}
+
+fn quoted(text: Str) -> Text {
+  var out = "\""
+  for c in text.chars {
+    if c is '"' | '\\' {
+      out.add("\\{c}")
+    } else if c.is_unsafe_to_print() or Int(c) == 0xfffd {
+      // Prometheus takes a bare U+FFFD for invalid UTF-8.
+      out.add(if Int(c) <= 0xffff { "\\u{Int(c).hex(4)}" } else { "\\U{Int(c).hex(8)}" })
+    } else {
+      out.push_char(c)
+    }
+  }
+
+  out + "\""
+}
