@@ -2,6 +2,7 @@
 
 pub module
 
+import ./core/filters { Labels, any_value, narrowed }
 import ./core/problems
 import ./core/tree { Expr, Selector }
 import ./core/units
@@ -26,9 +27,30 @@ pub const percent: Unit = units.percent
 // A unit of your own, such as "requests". Units with different names are never converted.
 pub fn unit(name: Str) -> Unit fails units.InvalidUnit { units.named(name) }
 
+// A test of one label. As in Prometheus, a series that lacks the label has the value "".
+pub type Filter = filters.Filter
+
+pub fn equals(label: Str, value: Str) -> Filter { one_of(label, [copy value]) }
+
+pub fn not_equals(label: Str, value: Str) -> Filter { none_of(label, [copy value]) }
+
+pub fn one_of(label: Str, values: [Text]) -> Filter {
+  filters.new(label, :among(:only(Set.of(values))))
+}
+
+pub fn none_of(label: Str, values: [Text]) -> Filter {
+  filters.new(label, :among(:all_but(Set.of(values))))
+}
+
+// The regular expression has to match the whole value. It's passed to the server unchecked, so use
+// `one_of` for text that comes from outside.
+pub fn matches(label: Str, regex: Str) -> Filter { filters.new(label, :matches(regex)) }
+
+pub fn not_matches(label: Str, regex: Str) -> Filter { filters.new(label, :not_matches(regex)) }
+
 // A metric, or something that's computed from metrics. Each method returns a new Query, so one can
 // be the start of many.
-pub type Query { expr: Frozen<Expr>, labels: Set<Text>, pub readonly unit: Unit }
+pub type Query { expr: Frozen<Expr>, labels: Labels, pub readonly unit: Unit }
 
 // A finished query.
 pub data Built { text: Text, unit: Unit, labels: List<Text> }
@@ -42,7 +64,8 @@ pub fn metric(name: Str, kind: Kind, unit: Unit, labels: [Text]) -> Query fails 
     if not is_name(label) or label.starts_with("__") { fail :invalid_name(label) }
   }
 
-  Query { expr: Frozen.of(:select(Selector { name, kind })), labels: Set.of(labels), unit }
+  selector = Selector { name, kind, labels: Map.of(labels, label => (copy label, any_value)) }
+  Query { expr: Frozen.of(:select(selector)), labels: selector.labels, unit }
 }
 
 // A name such as "job, instance" or `up{job="api"}` is a mistake that would silently find nothing,
@@ -54,6 +77,13 @@ fn is_name(name: Str) -> Bool {
 
 // The labels of the result's series, in the order in which they were declared.
 pub fn Query.label_names(self) -> List<Text> { @labels.keys() }
+
+// Keeps the series of the result that pass, and leaves their values as they were. The filter is
+// written on the metrics that the label comes from.
+pub fn Query.filter(self, filter: Filter) -> Query fails Problem {
+  labels = narrowed(@labels, filter)
+  Query { expr: Frozen.of(tree.filtered(@expr, filter)), labels, unit: @unit }
+}
 
 pub fn Query.build(self) -> Built {
   Built { text: writing.text_of(@expr), unit: @unit, labels: @label_names() }

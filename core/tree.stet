@@ -1,8 +1,26 @@
 // The tree of a PromQL expression.
 
+import ./filters { Filter, Labels, narrowed }
+import ./problems { Problem }
+
 // A counter only rises, until its process restarts. A gauge rises and falls.
 pub type Kind = counter | gauge
 
-pub data Selector { name: Text, kind: Kind }
+// A metric and its filters. Those that list values are merged into `labels`, and those that are
+// regular expressions are kept in `patterns`.
+pub data Selector { name: Text, kind: Kind, labels: Labels, patterns: List<Filter> = [] }
 
-pub type Expr = | select(Selector)
+pub type Expr = select(Selector)
+
+pub fn Selector.filtered(self, filter: Filter) -> Selector fails Problem {
+  var selector = Selector { ..self, labels: narrowed(@labels, filter) }
+  if filter.condition is not :among(_) { selector.patterns.push_unique(filter) }
+  selector
+}
+
+// Pushes a filter down to the metrics.
+pub fn filtered(expr: Expr, filter: Filter) -> Expr fails Problem {
+  match expr {
+    :select(selector) => :select(selector.filtered(filter))
+  }
+}

@@ -1,5 +1,6 @@
 // Writes a tree as PromQL. All of a caller's text is quoted or escaped here, and nowhere else.
 
+import ./filters { Condition }
 import ./tree { Expr, Selector }
 
 pub fn text_of(expr: Expr) -> Text {
@@ -15,8 +16,44 @@ fn write(edit out: Text, expr: Expr) {
 }
 
 fn selector_text(selector: Selector) -> Text {
-  if is_bare_metric_name(selector.name) { return selector.name }
-  "\{__name__={quoted(selector.name)}}"
+  var parts = List<Text>()
+  for label, values in selector.labels { parts.append(matchers(label, :among(values))) }
+  for filter in selector.patterns { parts.append(matchers(filter.label, filter.condition)) }
+
+  if not is_bare_metric_name(selector.name) {
+    parts.insert(0, "__name__={quoted(selector.name)}")
+    return "\{{parts.join(", ")}}"
+  }
+
+  if parts.is_empty() { selector.name } else { "{selector.name}\{{parts.join(", ")}}" }
+}
+
+fn matchers(label: Str, condition: Condition) -> List<Text> {
+  name = label_text(label)
+  match condition {
+    :among(:only(values)) if values.size == 1 => ["{name}={quoted(values.key_at(0))}"]
+    :among(:only(values)) => ["{name}=~{quoted(values.map(value => as_regex(value)).join("|"))}"]
+    :among(:all_but(values)) => values.map(value => "{name}!={quoted(value)}")
+    :matches(regex) => ["{name}=~{quoted(regex)}"]
+    :not_matches(regex) => ["{name}!~{quoted(regex)}"]
+  }
+}
+
+// A regular expression that matches just this text.
+fn as_regex(text: Str) -> Text {
+  var out = ""
+  for c in text.chars {
+    if `\.+*?()|[]{}^$`.chars.has(c) { out.push('\\') }
+    out.push_char(c)
+  }
+
+  out
+}
+
+// Prometheus accepts its other keywords as labels.
+fn label_text(label: Str) -> Text {
+  is_bare = is_identifier(label) and label.lower_ascii() is not "without" | "inf" | "nan"
+  if is_bare { label } else { quoted(label) }
 }
 
 // Prometheus reads these as keywords or numbers, in either case.

@@ -1,0 +1,44 @@
+// Filters on labels, and what they tell us about the values that a label can still have.
+
+import ./problems { Problem }
+
+// The values that a label can have, as far as its filters show.
+pub type Values = only(Set<Text>) | all_but(Set<Text>)
+
+// The labels of some series, in the order in which they were declared.
+pub type Labels = Map<Text, Values>
+
+pub const any_value: Values = :all_but(Set())
+
+pub fn Values.intersection(self, other: Values) -> Values {
+  match (self, other) {
+    (:only(a), :only(b)) => :only(a.intersection(b))
+    (:only(a), :all_but(b)) => :only(a.difference(b))
+    (:all_but(a), :only(b)) => :only(b.difference(a))
+    (:all_but(a), :all_but(b)) => :all_but(a.union(b))
+  }
+}
+
+pub fn Values.is_empty(self) -> Bool { self is :only(values) and values.is_empty() }
+
+pub type Condition = among(Values) | matches(Text) | not_matches(Text)
+
+pub type Filter { pub readonly label: Text, internal condition: Condition }
+
+pub fn new(label: Str, take condition: Condition) -> Filter { Filter { label, condition } }
+
+// A regular expression is left for the server to run, so any value may pass it.
+internal fn Filter.values(self) -> Values {
+  if @condition is :among(values) { values } else { any_value }
+}
+
+// The labels of the series that pass a filter.
+pub fn narrowed(labels: Labels, filter: Filter) -> Labels fails Problem {
+  values = labels.get(filter.label) else fail :unknown_label(filter.label)
+  remaining = values.intersection(filter.values())
+  if remaining.is_empty() { fail :contradictory_filters(filter.label) }
+
+  var narrower = labels
+  narrower[filter.label] = remaining
+  narrower
+}
