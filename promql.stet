@@ -2,9 +2,9 @@
 
 pub module
 
-import ./core/filters { Labels, any_value, narrowed }
+import ./core/filters { Labels, any_value, check_known, grouped, narrowed }
 import ./core/problems
-import ./core/tree { Expr, Selector }
+import ./core/tree { Aggregation, Change, Expr, Selector, Window }
 import ./core/units
 import ./core/writing
 
@@ -50,7 +50,13 @@ pub fn not_matches(label: Str, regex: Str) -> Filter { filters.new(label, :not_m
 
 // A metric, or something that's computed from metrics. Each method returns a new Query, so one can
 // be the start of many.
-pub type Query { expr: Frozen<Expr>, labels: Labels, pub readonly unit: Unit }
+pub type Query { body: Body, labels: Labels, pub readonly unit: Unit }
+
+type Body = raw(Raw) | value(Frozen<Expr>)
+
+// A counter whose rate hasn't been taken. In a sum of counters, one restart would look like a reset
+// of them all, so a sum is only noted here, and is written later around the rate.
+type Raw { selector: Selector, is_summed: Bool = false }
 
 // A finished query.
 pub data Built { text: Text, unit: Unit, labels: List<Text> }
@@ -65,7 +71,8 @@ pub fn metric(name: Str, kind: Kind, unit: Unit, labels: [Text]) -> Query fails 
   }
 
   selector = Selector { name, kind, labels: Map.of(labels, label => (copy label, any_value)) }
-  Query { expr: Frozen.of(:select(selector)), labels: selector.labels, unit }
+  if kind == :gauge { return computed(:select(selector), selector.labels, unit) }
+  Query { body: :raw(Raw { selector }), labels: selector.labels, unit }
 }
 
 // A name such as "job, instance" or `up{job="api"}` is a mistake that would silently find nothing,
@@ -82,9 +89,78 @@ pub fn Query.label_names(self) -> List<Text> { @labels.keys() }
 // written on the metrics that the label comes from.
 pub fn Query.filter(self, filter: Filter) -> Query fails Problem {
   labels = narrowed(@labels, filter)
-  Query { expr: Frozen.of(tree.filtered(@expr, filter)), labels, unit: @unit }
+  body: Body = match @body {
+    :raw(raw) => :raw(Raw { ..raw, selector: raw.selector.filtered(filter) })
+    :value(expr) => :value(Frozen.of(tree.filtered(expr, filter)))
+  }
+
+  Query { body, labels, unit: @unit }
 }
 
-pub fn Query.build(self) -> Built {
-  Built { text: writing.text_of(@expr), unit: @unit, labels: @label_names() }
+// How fast a counter rose over the window, per second. If the counter has been summed, the rate is
+// written inside the sum.
+pub fn Query.rate(self, window: Duration) -> Query fails Problem {
+  @change(:rate, window, @unit.per(seconds))
+}
+
+// How much a counter rose over the window. Like a rate, it's written inside any sum.
+pub fn Query.increase(self, window: Duration) -> Query fails Problem {
+  @change(:increase, window, @unit)
+}
+
+fn Query.change(self, change: Change, length: Duration, unit: Unit) -> Query fails Problem {
+  :raw(raw) = @body else fail :not_a_counter
+  window = Window.of(length) else fail :invalid_window(length)
+  changes = computed(:change(change, raw.selector, window), raw.selector.labels, unit)
+  if raw.is_summed { changes.sum_by(@label_names()) } else { changes }
+}
+
+// Adds up the series that agree on these labels, and drops the other labels.
+pub fn Query.sum_by(self, labels: [Text]) -> Query fails Problem { @aggregate(:sum, labels) }
+
+// Adds up the series that differ only in these labels, and drops them.
+pub fn Query.sum_without(self, labels: [Text]) -> Query fails Problem {
+  check_known(@labels, labels)
+  @sum_by(@label_names().filter(label => not labels.has(label)))
+}
+
+pub fn Query.average_by(self, labels: [Text]) -> Query fails Problem { @aggregate(:avg, labels) }
+
+pub fn Query.min_by(self, labels: [Text]) -> Query fails Problem { @aggregate(:min, labels) }
+
+pub fn Query.max_by(self, labels: [Text]) -> Query fails Problem { @aggregate(:max, labels) }
+
+// Counts the series that agree on these labels. The unit is "series".
+pub fn Query.count_by(self, labels: [Text]) -> Query fails Problem { @aggregate(:count, labels) }
+
+fn Query.aggregate(self, aggregation: Aggregation, names: [Text]) -> Query fails Problem {
+  labels = grouped(@labels, names)
+  if aggregation == :sum and @body is :raw(raw) {
+    return Query { body: :raw(Raw { ..raw, is_summed: true }), labels, unit: @unit }
+  }
+
+  unit = if aggregation == :count { units.series } else { @unit }
+  computed(:aggregate(aggregation, labels.keys(), @value()), labels, unit)
+}
+
+// Fails for a sum of counters whose rate was never taken.
+pub fn Query.build(self) -> Built fails Problem {
+  Built { text: writing.text_of(@finished()), unit: @unit, labels: @label_names() }
+}
+
+// A counter can be shown as it is, so long as nothing is computed from it.
+fn Query.finished(self) -> Frozen<Expr> fails Problem {
+  if @body is :raw(raw) and not raw.is_summed { Frozen.of(:select(raw.selector)) } else { @value() }
+}
+
+// The tree to compute with, which a counter only has once its rate is taken.
+fn Query.value(self) -> Frozen<Expr> fails Problem {
+  match @body {
+    :value(expr) => expr
+    :raw(raw) => fail :needs_rate(raw.selector.name)
+  }
+}
+
+fn computed(take expr: Expr, take labels: Labels, take unit: Unit) -> Query {
+  Query { body: :value(Frozen.of(expr)), labels, unit }
 }

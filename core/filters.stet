@@ -42,3 +42,13 @@ pub fn narrowed(labels: Labels, filter: Filter) -> Labels fails Problem {
   narrower[filter.label] = remaining
   narrower
 }
+
+// The labels that are left when series are grouped by `names`.
+pub fn grouped(labels: Labels, names: [Text]) -> Labels fails Problem {
+  check_known(labels, names)
+  labels.filter((label, _) => names.has(label))
+}
+
+pub fn check_known(labels: Labels, names: [Text]) fails Problem {
+  if names.first_where(name => not labels.has(name)) is some(name) { fail :unknown_label(name) }
+}

@@ -1,6 +1,12 @@
 // The reasons why a declaration or an operation is refused.
 
-pub type Problem = invalid_name(Text) | unknown_label(Text) | contradictory_filters(Text)
+pub type Problem =
+  | invalid_name(Text)
+  | unknown_label(Text)
+  | contradictory_filters(Text)
+  | needs_rate(Text)
+  | not_a_counter
+  | invalid_window(Duration)
 
 pub Problem is Shown {
   fn text(self) -> Text {
@@ -8,6 +14,10 @@ pub Problem is Shown {
       :invalid_name(name) => "\"{name}\" can't be the name of this metric or one of its labels"
       :unknown_label(label) => "the label \"{label}\" was never declared, or has been dropped"
       :contradictory_filters(label) => "no value of \"{label}\" passes all of its filters"
+      :needs_rate(name) => "{name} is a counter, so take its rate or its increase first"
+      :not_a_counter => "only a counter, or a sum of one, has a rate or an increase"
+      :invalid_window(window) =>
+        "a window is whole milliseconds, from 1ms to 292y, and not {window}"
     }
   }
 }

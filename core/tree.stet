@@ -10,7 +10,17 @@ pub type Kind = counter | gauge
 // regular expressions are kept in `patterns`.
 pub data Selector { name: Text, kind: Kind, labels: Labels, patterns: List<Filter> = [] }
 
-pub type Expr = select(Selector)
+// The cases of these two have the names of PromQL's functions.
+pub type Change = rate | increase
+pub type Aggregation = sum | avg | min | max | count
+
+// Prometheus counts a window in milliseconds, and holds it as 64 bits of nanoseconds.
+pub type Window = Duration where 1ms <= it <= 24h * 365 * 292 and it.micros() % 1000 == 0
+
+pub type Expr =
+  | select(Selector)
+  | change(Change, Selector, Window)
+  | aggregate(Aggregation, List<Text>, Frozen<Expr>)
 
 pub fn Selector.filtered(self, filter: Filter) -> Selector fails Problem {
   var selector = Selector { ..self, labels: narrowed(@labels, filter) }
@@ -22,5 +32,8 @@ pub fn Selector.filtered(self, filter: Filter) -> Selector fails Problem {
 pub fn filtered(expr: Expr, filter: Filter) -> Expr fails Problem {
   match expr {
     :select(selector) => :select(selector.filtered(filter))
+    :change(change, selector, window) => :change(change, selector.filtered(filter), window)
+    :aggregate(aggregation, kept, inner) =>
+      :aggregate(aggregation, kept, Frozen.of(filtered(inner, filter)))
   }
 }

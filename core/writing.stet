@@ -1,7 +1,7 @@
 // Writes a tree as PromQL. All of a caller's text is quoted or escaped here, and nowhere else.
 
 import ./filters { Condition }
-import ./tree { Expr, Selector }
+import ./tree { Expr, Selector, Window }
 
 pub fn text_of(expr: Expr) -> Text {
   var out = ""
@@ -12,8 +12,37 @@ pub fn text_of(expr: Expr) -> Text {
 fn write(edit out: Text, expr: Expr) {
   match expr {
     :select(selector) => out.add(selector_text(selector))
+    :change(change, selector, window) =>
+      out.add("{change.name}({selector_text(selector)}[{window_text(window)}])")
+    :aggregate(aggregation, kept, inner) => {
+      out.add(aggregation.name)
+      out.add(if kept.is_empty() { "(" } else { " by {label_list(kept)} (" })
+      write(edit out, inner)
+      out.add(")")
+    }
   }
 }
+
+const time_units: List<(Text, Duration)> = [
+  ("d", 24h),
+  ("h", 1h),
+  ("m", 1m),
+  ("s", 1s),
+  ("ms", 1ms),
+]
+
+fn window_text(window: Window) -> Text {
+  var out = "", rest: Duration = window
+  for (suffix, length) in time_units {
+    count = rest / length
+    if count > 0 { out.add("{count}{suffix}") }
+    rest -= length * count
+  }
+
+  out
+}
+
+fn label_list(labels: [Text]) -> Text { "({labels.map(label => label_text(label)).join(", ")})" }
 
 fn selector_text(selector: Selector) -> Text {
   var parts = List<Text>()
