@@ -3,8 +3,9 @@
 pub module
 
 import ./core/filters { Labels, any_value, check_known, grouped, narrowed }
+import ./core/matching
 import ./core/problems
-import ./core/tree { Aggregation, Change, Expr, Selector, Window }
+import ./core/tree { Aggregation, Change, Expr, Operator, Selector, Window }
 import ./core/units
 import ./core/writing
 
@@ -13,6 +14,9 @@ pub type Problem = problems.Problem
 
 // A metric is a :counter or a :gauge.
 pub type Kind = tree.Kind
+
+// One of :above, :at_least, :below, :at_most, :equal and :not_equal.
+pub type Comparison = tree.Comparison
 
 // A unit of measure. Combine units with `per` and `times`, as in `bytes.per(seconds)`.
 pub type Unit = units.Unit
@@ -141,6 +145,43 @@ fn Query.aggregate(self, aggregation: Aggregation, names: [Text]) -> Query fails
 
   unit = if aggregation == :count { units.series } else { @unit }
   computed(:aggregate(aggregation, labels.keys(), @value()), labels, unit)
+}
+
+// The ratio of two queries. Like the other operators, it pairs series by the labels that the sides
+// share, and fails if that could pair many with many.
+pub fn Query.divided_by(self, other: Query) -> Query fails Problem { @combine(:divide, other) }
+
+pub fn Query.times(self, other: Query) -> Query fails Problem { @combine(:multiply, other) }
+
+// Fails unless the sides have the same unit, as do `minus` and `compare`.
+pub fn Query.plus(self, other: Query) -> Query fails Problem { @combine(:add, other) }
+
+pub fn Query.minus(self, other: Query) -> Query fails Problem { @combine(:subtract, other) }
+
+// Keeps the pairs for which the comparison holds, each with the value of this side.
+pub fn Query.compare(self, comparison: Comparison, other: Query) -> Query fails Problem {
+  @combine(:compare(comparison), other)
+}
+
+fn Query.combine(self, operator: Operator, other: Query) -> Query fails Problem {
+  left = @value()
+  right = other.value()
+  unit = result_unit(@unit, operator, other.unit)
+  pairing = matching.derive(@labels, other.labels)
+  labels = pairing.result_labels(@labels, other.labels)
+  computed(:binary(left, operator, pairing, right), labels, unit)
+}
+
+fn result_unit(left: Unit, operator: Operator, right: Unit) -> Unit fails Problem {
+  match operator {
+    :multiply => left.times(right)
+    :divide => left.per(right)
+    :add | :subtract | :compare(_) => if left == right {
+      left
+    } else {
+      fail :different_units(left, right)
+    }
+  }
 }
 
 // Fails for a sum of counters whose rate was never taken.

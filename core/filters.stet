@@ -21,6 +21,8 @@ pub fn Values.intersection(self, other: Values) -> Values {
 
 pub fn Values.is_empty(self) -> Bool { self is :only(values) and values.is_empty() }
 
+pub fn Values.is_fixed(self) -> Bool { self is :only(values) and values.size == 1 }
+
 pub type Condition = among(Values) | matches(Text) | not_matches(Text)
 
 pub type Filter { pub readonly label: Text, internal condition: Condition }

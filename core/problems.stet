@@ -1,5 +1,7 @@
 // The reasons why a declaration or an operation is refused.
 
+import ./units { Unit }
+
 pub type Problem =
   | invalid_name(Text)
   | unknown_label(Text)
@@ -7,6 +9,8 @@ pub type Problem =
   | needs_rate(Text)
   | not_a_counter
   | invalid_window(Duration)
+  | many_to_many(List<Text>, List<Text>)  // The labels that vary on just the left, and the right.
+  | different_units(Unit, Unit)
 
 pub Problem is Shown {
   fn text(self) -> Text {
@@ -18,6 +22,10 @@ pub Problem is Shown {
       :not_a_counter => "only a counter, or a sum of one, has a rate or an increase"
       :invalid_window(window) =>
         "a window is whole milliseconds, from 1ms to 292y, and not {window}"
+      :many_to_many(left, right) =>
+        "this could pair many series with many: aggregate away or filter to one value either "
+          + "{left.join(", ")} on the left or {right.join(", ")} on the right"
+      :different_units(left, right) => "{left} and {right} can't be added, subtracted or compared"
     }
   }
 }

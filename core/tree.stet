@@ -1,6 +1,7 @@
 // The tree of a PromQL expression.
 
 import ./filters { Filter, Labels, narrowed }
+import ./matching { Matching }
 import ./problems { Problem }
 
 // A counter only rises, until its process restarts. A gauge rises and falls.
@@ -17,10 +18,14 @@ pub type Aggregation = sum | avg | min | max | count
 // Prometheus counts a window in milliseconds, and holds it as 64 bits of nanoseconds.
 pub type Window = Duration where 1ms <= it <= 24h * 365 * 292 and it.micros() % 1000 == 0
 
+pub type Comparison = above | at_least | below | at_most | equal | not_equal
+pub type Operator = add | subtract | multiply | divide | compare(Comparison)
+
 pub type Expr =
   | select(Selector)
   | change(Change, Selector, Window)
   | aggregate(Aggregation, List<Text>, Frozen<Expr>)
+  | binary(Frozen<Expr>, Operator, Matching, Frozen<Expr>)
 
 pub fn Selector.filtered(self, filter: Filter) -> Selector fails Problem {
   var selector = Selector { ..self, labels: narrowed(@labels, filter) }
@@ -28,12 +33,18 @@ pub fn Selector.filtered(self, filter: Filter) -> Selector fails Problem {
   selector
 }
 
-// Pushes a filter down to the metrics.
+// Pushes a filter on one of the result's labels down to the metrics that the label comes from.
 pub fn filtered(expr: Expr, filter: Filter) -> Expr fails Problem {
   match expr {
     :select(selector) => :select(selector.filtered(filter))
     :change(change, selector, window) => :change(change, selector.filtered(filter), window)
     :aggregate(aggregation, kept, inner) =>
       :aggregate(aggregation, kept, Frozen.of(filtered(inner, filter)))
+    :binary(left, operator, matching, right) => :binary(
+      if matching.keeps_left(filter.label) { Frozen.of(filtered(left, filter)) } else { left },
+      operator,
+      matching,
+      if matching.keeps_right(filter.label) { Frozen.of(filtered(right, filter)) } else { right },
+    )
   }
 }

@@ -1,7 +1,8 @@
 // Writes a tree as PromQL. All of a caller's text is quoted or escaped here, and nowhere else.
 
 import ./filters { Condition }
-import ./tree { Expr, Selector, Window }
+import ./matching { Matching }
+import ./tree { Expr, Operator, Selector, Window }
 
 pub fn text_of(expr: Expr) -> Text {
   var out = ""
@@ -20,6 +21,48 @@ fn write(edit out: Text, expr: Expr) {
       write(edit out, inner)
       out.add(")")
     }
+    :binary(left, operator, matching, right) => {
+      write_operand(edit out, left, precedence(operator))
+      out.add(" {symbol(operator)}{matching_text(matching)} ")
+      write_operand(edit out, right, precedence(operator) + 1)
+    }
+  }
+}
+
+// Adds parentheses if the operand's own operator has less precedence than its place needs.
+fn write_operand(edit out: Text, operand: Expr, needed: Int) {
+  is_loose = operand is :binary(_, operator, _, _) and precedence(operator) < needed
+  if is_loose { out.add("(") }
+  write(edit out, operand)
+  if is_loose { out.add(")") }
+}
+
+table precedence(operator: Operator) -> Int {
+  :compare(_)          => 1
+  :add or :subtract    => 2
+  :multiply or :divide => 3
+}
+
+table symbol(operator: Operator) -> Str {
+  :add                 => "+"
+  :subtract            => "-"
+  :multiply            => "*"
+  :divide              => "/"
+  :compare(:above)     => ">"
+  :compare(:at_least)  => ">="
+  :compare(:below)     => "<"
+  :compare(:at_most)   => "<="
+  :compare(:equal)     => "=="
+  :compare(:not_equal) => "!="
+}
+
+// Without the empty list after group_left, an operand in parentheses would be read as that list.
+fn matching_text(matching: Matching) -> Text {
+  match matching {
+    :all_labels => ""
+    :on(shared) => " on {label_list(shared)}"
+    :group_left(shared) => " on {label_list(shared)} group_left ()"
+    :group_right(shared) => " on {label_list(shared)} group_right ()"
   }
 }
 

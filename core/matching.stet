@@ -1,0 +1,65 @@
+// Works out how the series on the two sides of an operator are to be paired.
+
+import ./filters { Labels, Values }
+import ./problems { Problem }
+
+// PromQL's matching clauses, each with the labels on which a pair has to agree.
+pub type Matching =
+  | all_labels  // One to one, between sides that have the same labels. It needs no clause.
+  | on(List<Text>)  // One to one. Only these labels survive.
+  | group_left(List<Text>)  // Many to one. The left side's labels survive.
+  | group_right(List<Text>)  // One to many. The right side's labels survive.
+
+// Pairs series by the labels that the sides share. One side must have no other label that can
+// vary, since that's what makes sure that it has at most one series for each match.
+pub fn derive(left: Labels, right: Labels) -> Matching fails Problem {
+  shared = left.keys().filter(label => is_shared(left, right, label))
+  if has_only(left, shared) and has_only(right, shared) { return :all_labels }
+
+  left_extras = varying_outside(left, shared)
+  right_extras = varying_outside(right, shared)
+  match (left_extras.is_empty(), right_extras.is_empty()) {
+    (true, true) => :on(shared)
+    (false, true) => :group_left(shared)
+    (true, false) => :group_right(shared)
+    (false, false) => fail :many_to_many(left_extras, right_extras)
+  }
+}
+
+// A label isn't shared if filters keep its values apart, as in used{area="heap"} and
+// used{area="stack"}, because matching on it would find nothing.
+fn is_shared(left: Labels, right: Labels, label: Text) -> Bool {
+  left.get(label) is some(a) and right.get(label) is some(b) and not a.intersection(b).is_empty()
+}
+
+fn has_only(labels: Labels, names: [Text]) -> Bool { labels.all((label, _) => names.has(label)) }
+
+fn varying_outside(labels: Labels, names: [Text]) -> List<Text> {
+  labels.keys().filter(label => not names.has(label) and not labels[label].is_fixed())
+}
+
+// Whether a label of the result is read from the left side.
+pub fn Matching.keeps_left(self, label: Text) -> Bool {
+  match self {
+    :all_labels | :group_left(_) => true
+    :on(shared) | :group_right(shared) => shared.has(label)
+  }
+}
+
+pub fn Matching.keeps_right(self, label: Text) -> Bool {
+  match self {
+    :all_labels | :group_right(_) => true
+    :on(shared) | :group_left(shared) => shared.has(label)
+  }
+}
+
+// The labels of the paired series. One that both sides supply has a value that both allow.
+pub fn Matching.result_labels(self, left: Labels, right: Labels) -> Labels {
+  var labels = left.filter((label, _) => @keeps_left(label))
+  for label, values in right {
+    if not @keeps_right(label) { continue }
+    labels[label] = if labels.get(label) is some(own) { own.intersection(values) } else { values }
+  }
+
+  labels
+}

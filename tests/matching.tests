@@ -1,0 +1,79 @@
+import promql { Query, bytes, equals, matches, metric, not_equals, one_of, ratio, seconds, unit }
+
+import ./metrics { memory, requests }
+
+fn gauge(name: Str, labels: [Text]) -> Query { metric(name, :gauge, bytes, labels) }
+
+fn divided(left: List<Text>, right: List<Text>) -> (Text, List<Text>) {
+  built = gauge("a", left).divided_by(gauge("b", right)).build()
+  (built.text, built.labels)
+}
+
+test "the side with more labels is the one that has many series" {
+  expect divided(["job", "pod"], ["pod", "job"]) == ("a / b", ["job", "pod"])
+  expect divided([], []) == ("a / b", [])
+  expect divided(["job", "pod"], ["job"]) == ("a / on (job) group_left () b", ["job", "pod"])
+  expect divided(["job"], ["job", "pod"]) == ("a / on (job) group_right () b", ["job", "pod"])
+  expect divided(["job"], []) == ("a / on () group_left () b", ["job"])
+}
+
+test "a match of many with many is refused" {
+  expect divided(["job", "pod"], ["job", "zone"]) fails :many_to_many(["pod"], ["zone"])
+  expect divided(["pod"], ["zone"]) fails :many_to_many(["pod"], ["zone"])
+
+  several = each(one_of("zone", ["a", "b"]), not_equals("zone", "a"), matches("zone", "a"))
+  expect gauge("a", ["pod"]).plus(gauge("b", ["zone"]).filter(several)) fails :many_to_many(_, _)
+}
+
+test "a label that's fixed by a filter can't make many series" {
+  limit = gauge("limit", ["job", "resource"]).filter(equals("resource", "memory"))
+  built = gauge("used", ["job", "pod"]).divided_by(limit).build()
+  expect built.text == `used / on (job) group_left () limit{resource="memory"}`
+  expect built.labels == ["job", "pod"]
+}
+
+test "a label whose values can't agree is left out of the match" {
+  heap = memory().filter(equals("area", "heap"))
+  both = heap.plus(memory().filter(equals("area", "stack"))).build()
+  expect both.text == `memory_bytes{area="heap"} + on (job, instance) memory_bytes{area="stack"}`
+  expect both.labels == ["job", "instance"]
+
+  others = memory().filter(not_equals("area", "heap"))
+  expect others.divided_by(heap).build().text
+    == `memory_bytes{area!="heap"} / on (job, instance) group_left () memory_bytes{area="heap"}`
+}
+
+test "a filter goes to each side that its label comes from, and no other" {
+  rates = requests().rate(5m)
+  share = rates.sum_by(["job", "status"]).divided_by(rates.sum_by(["job"]))
+  expect share.filter(equals("status", "500")).filter(equals("job", "api")).build().text
+    == `sum by (job, status) (rate(requests_total{job="api", status="500"}[5m]))`
+      + ` / on (job) group_left () sum by (job) (rate(requests_total{job="api"}[5m]))`
+}
+
+test "units multiply and divide, and have to agree otherwise" {
+  traffic = requests().rate(5m).sum_by(["job"])
+  expect memory().divided_by(memory()).unit == ratio
+  expect memory().divided_by(traffic).unit == bytes.times(seconds).per(unit("requests"))
+  expect memory().times(traffic).unit == bytes.times(traffic.unit)
+  expect memory().minus(memory()).unit == bytes
+  expect memory().compare(:above, memory()).unit == bytes
+
+  expect memory().plus(traffic) fails :different_units(_, _)
+  expect memory().minus(traffic) fails :different_units(_, _)
+  expect memory().compare(:above, traffic) fails :different_units(_, _)
+  expect traffic.plus(requests().increase(5m)) fails :different_units(_, _)
+}
+
+test "a counter needs its rate on either side" {
+  expect requests().divided_by(memory()) fails :needs_rate("requests_total")
+  expect memory().times(requests().sum_by([])) fails :needs_rate("requests_total")
+}
+
+test "parentheses keep the order of operations" {
+  a = gauge("a", [])
+  expect a.minus(a).minus(a).build().text == "a - a - a"
+  expect a.minus(a.minus(a)).build().text == "a - (a - a)"
+  expect a.plus(a).divided_by(a.times(a)).build().text == "(a + a) / (a * a)"
+  expect a.compare(:at_most, a).plus(a).compare(:not_equal, a).build().text == "(a <= a) + a != a"
+}
