@@ -184,6 +184,35 @@ fn result_unit(left: Unit, operator: Operator, right: Unit) -> Unit fails Proble
   }
 }
 
+// Keeps the series for which a comparison with a number holds. The unit is the number's, and has to
+// be the query's too.
+pub fn Query.threshold(self, comparison: Comparison, limit: F64, unit: Unit) -> Query
+    fails Problem {
+  operator: Operator = :compare(comparison)
+  @with_number(operator, limit, result_unit(@unit, operator, unit))
+}
+
+// Multiplies by a number, and takes your word for the unit that results, as in `scaled(8.0, bits)`.
+pub fn Query.scaled(self, factor: F64, unit: Unit) -> Query fails Problem {
+  @with_number(:multiply, factor, unit)
+}
+
+pub fn Query.as_percent(self) -> Query fails Problem {
+  if @unit != ratio { fail :not_a_ratio(@unit) }
+  @scaled(100.0, percent)
+}
+
+// One minus a ratio, which turns the share that failed into the share that succeeded.
+pub fn Query.complement(self) -> Query fails Problem {
+  if @unit != ratio { fail :not_a_ratio(@unit) }
+  computed(:complement(@value()), @labels, ratio)
+}
+
+fn Query.with_number(self, operator: Operator, number: F64, unit: Unit) -> Query fails Problem {
+  if not number.is_finite() { fail :not_finite }
+  computed(:with_number(@value(), operator, number), @labels, unit)
+}
+
 // Fails for a sum of counters whose rate was never taken.
 pub fn Query.build(self) -> Built fails Problem {
   Built { text: writing.text_of(@finished()), unit: @unit, labels: @label_names() }

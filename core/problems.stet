@@ -11,6 +11,8 @@ pub type Problem =
   | invalid_window(Duration)
   | many_to_many(List<Text>, List<Text>)  // The labels that vary on just the left, and the right.
   | different_units(Unit, Unit)
+  | not_a_ratio(Unit)
+  | not_finite
 
 pub Problem is Shown {
   fn text(self) -> Text {
@@ -26,6 +28,8 @@ pub Problem is Shown {
         "this could pair many series with many: aggregate away or filter to one value either "
           + "{left.join(", ")} on the left or {right.join(", ")} on the right"
       :different_units(left, right) => "{left} and {right} can't be added, subtracted or compared"
+      :not_a_ratio(unit) => "this needs a ratio, and not {unit}"
+      :not_finite => "a number in a query has to be finite"
     }
   }
 }

@@ -26,6 +26,8 @@ pub type Expr =
   | change(Change, Selector, Window)
   | aggregate(Aggregation, List<Text>, Frozen<Expr>)
   | binary(Frozen<Expr>, Operator, Matching, Frozen<Expr>)
+  | with_number(Frozen<Expr>, Operator, F64)
+  | complement(Frozen<Expr>)
 
 pub fn Selector.filtered(self, filter: Filter) -> Selector fails Problem {
   var selector = Selector { ..self, labels: narrowed(@labels, filter) }
@@ -40,6 +42,9 @@ pub fn filtered(expr: Expr, filter: Filter) -> Expr fails Problem {
     :change(change, selector, window) => :change(change, selector.filtered(filter), window)
     :aggregate(aggregation, kept, inner) =>
       :aggregate(aggregation, kept, Frozen.of(filtered(inner, filter)))
+    :with_number(inner, operator, number) =>
+      :with_number(Frozen.of(filtered(inner, filter)), operator, number)
+    :complement(inner) => :complement(Frozen.of(filtered(inner, filter)))
     :binary(left, operator, matching, right) => :binary(
       if matching.keeps_left(filter.label) { Frozen.of(filtered(left, filter)) } else { left },
       operator,

@@ -26,12 +26,25 @@ fn write(edit out: Text, expr: Expr) {
       out.add(" {symbol(operator)}{matching_text(matching)} ")
       write_operand(edit out, right, precedence(operator) + 1)
     }
+    :with_number(inner, operator, number) => {
+      write_operand(edit out, inner, precedence(operator))
+      out.add(" {symbol(operator)} {number}")
+    }
+    :complement(inner) => {
+      out.add("1 - ")
+      write_operand(edit out, inner, precedence(:subtract) + 1)
+    }
   }
 }
 
 // Adds parentheses if the operand's own operator has less precedence than its place needs.
 fn write_operand(edit out: Text, operand: Expr, needed: Int) {
-  is_loose = operand is :binary(_, operator, _, _) and precedence(operator) < needed
+  is_loose = match operand {
+    :binary(_, operator, _, _) | :with_number(_, operator, _) => precedence(operator) < needed
+    :complement(_) => precedence(:subtract) < needed
+    :select(_) | :change(_, _, _) | :aggregate(_, _, _) => false
+  }
+
   if is_loose { out.add("(") }
   write(edit out, operand)
   if is_loose { out.add(")") }
