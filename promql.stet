@@ -5,14 +5,14 @@ pub module
 import ./core/filters { Labels, any_value, check_known, grouped, narrowed }
 import ./core/matching
 import ./core/problems
-import ./core/tree { Aggregation, Change, Expr, Operator, Selector, Window }
+import ./core/tree { Aggregation, Change, Expr, Operator, Selector, Window, bucket_label }
 import ./core/units
 import ./core/writing
 
 // Why a declaration or an operation was refused. It prints as a sentence.
 pub type Problem = problems.Problem
 
-// A metric is a :counter or a :gauge.
+// A metric is a :counter, a :gauge or a :histogram.
 pub type Kind = tree.Kind
 
 // One of :above, :at_least, :below, :at_most, :equal and :not_equal.
@@ -58,21 +58,24 @@ pub type Query { body: Body, labels: Labels, pub readonly unit: Unit }
 
 type Body = raw(Raw) | value(Frozen<Expr>)
 
-// A counter whose rate hasn't been taken. In a sum of counters, one restart would look like a reset
-// of them all, so a sum is only noted here, and is written later around the rate.
+// A counter or a histogram whose rate hasn't been taken. In a sum of counters, one restart would
+// look like a reset of them all, so a sum is only noted here, and is written later around the rate.
 type Raw { selector: Selector, is_summed: Bool = false }
 
 // A finished query.
 pub data Built { text: Text, unit: Unit, labels: List<Text> }
 
 // Declares a metric. List all of its labels, including those that scraping adds, such as `job` and
-// `instance`, since they decide how its series are matched.
+// `instance`, since they decide how its series are matched. For a histogram, leave out the suffix
+// `_bucket` and the label `le`, and give the unit of what it measures.
 pub fn metric(name: Str, kind: Kind, unit: Unit, labels: [Text]) -> Query fails Problem {
   if not is_name(name) { fail :invalid_name(name) }
   for label in labels {
     // Prometheus keeps labels such as __name__ for itself, and drops them by rules of its own.
     if not is_name(label) or label.starts_with("__") { fail :invalid_name(label) }
   }
+
+  if kind == :histogram and labels.has(bucket_label) { fail :bucket_label_declared }
 
   selector = Selector { name, kind, labels: Map.of(labels, label => (copy label, any_value)) }
   if kind == :gauge { return computed(:select(selector), selector.labels, unit) }
@@ -113,10 +116,50 @@ pub fn Query.increase(self, window: Duration) -> Query fails Problem {
 }
 
 fn Query.change(self, change: Change, length: Duration, unit: Unit) -> Query fails Problem {
-  :raw(raw) = @body else fail :not_a_counter
+  raw = @raw(:counter) else fail :not_a_counter
   window = Window.of(length) else fail :invalid_window(length)
   changes = computed(:change(change, raw.selector, window), raw.selector.labels, unit)
   if raw.is_summed { changes.sum_by(@label_names()) } else { changes }
+}
+
+// Estimates a percentile of what a histogram observed in the window, as in `percentile(99.9, 5m)`.
+// Percentiles can't be added up, so sum the histogram first.
+pub fn Query.percentile(self, rank: F64, window: Duration) -> Query fails Problem {
+  if not (0.0 <= rank <= 100.0) { fail :invalid_percentile }
+  computed(:quantile(hundredth_of(rank), @buckets().rate(window).value()), @labels, @unit)
+}
+
+// Moves the decimal point, since dividing 99.9 by 100 would give 0.9990000000000001.
+fn hundredth_of(number: F64) -> F64 {
+  text = "{number}"
+  (digits, exponent) = text.cut('e')
+  power = (exponent else "0").to_int() else panic("an exponent is a whole number")
+  "{digits}e{power - 2}".to_float() else panic("a finite number reads back")
+}
+
+// The mean of what a histogram observed in the window.
+pub fn Query.mean(self, window: Duration) -> Query fails Problem {
+  @histogram_part("_sum", @unit).rate(window).divided_by(@observations(ratio).rate(window))
+}
+
+// The counter of a histogram's observations. The unit says what they are, such as requests.
+pub fn Query.observations(self, unit: Unit) -> Query fails Problem {
+  @histogram_part("_count", unit)
+}
+
+// One of a histogram's counters, which is filtered and summed as the histogram was.
+fn Query.histogram_part(self, suffix: Str, unit: Unit) -> Query fails Problem {
+  raw = @raw(:histogram) else fail :not_a_histogram
+  Query { body: :raw(Raw { ..raw, selector: raw.selector.counter(suffix) }), labels: @labels, unit }
+}
+
+// A sum of buckets has to keep this label, since it's what a percentile is estimated from.
+fn Query.buckets(self) -> Query fails Problem {
+  raw = @raw(:histogram) else fail :not_a_histogram
+  var selector = raw.selector.counter("_bucket"), labels = @labels
+  selector.labels[bucket_label] = any_value
+  labels[bucket_label] = any_value
+  Query { body: :raw(Raw { ..raw, selector }), labels, unit: ratio }
 }
 
 // Adds up the series that agree on these labels, and drops the other labels.
@@ -213,22 +256,31 @@ fn Query.with_number(self, operator: Operator, number: F64, unit: Unit) -> Query
   computed(:with_number(@value(), operator, number), @labels, unit)
 }
 
-// Fails for a sum of counters whose rate was never taken.
+// Fails for a sum of counters whose rate was never taken, and for a histogram itself.
 pub fn Query.build(self) -> Built fails Problem {
   Built { text: writing.text_of(@finished()), unit: @unit, labels: @label_names() }
 }
 
 // A counter can be shown as it is, so long as nothing is computed from it.
 fn Query.finished(self) -> Frozen<Expr> fails Problem {
-  if @body is :raw(raw) and not raw.is_summed { Frozen.of(:select(raw.selector)) } else { @value() }
+  if @raw(:counter) is some(raw) and not raw.is_summed {
+    Frozen.of(:select(raw.selector))
+  } else {
+    @value()
+  }
 }
 
 // The tree to compute with, which a counter only has once its rate is taken.
 fn Query.value(self) -> Frozen<Expr> fails Problem {
   match @body {
     :value(expr) => expr
+    :raw(raw) if raw.selector.kind == :histogram => fail :needs_statistic(raw.selector.name)
     :raw(raw) => fail :needs_rate(raw.selector.name)
   }
+}
+
+fn Query.raw(self, kind: Kind) -> Raw? {
+  if @body is :raw(raw) and raw.selector.kind == kind { raw } else { none }
 }
 
 fn computed(take expr: Expr, take labels: Labels, take unit: Unit) -> Query {

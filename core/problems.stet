@@ -13,6 +13,10 @@ pub type Problem =
   | different_units(Unit, Unit)
   | not_a_ratio(Unit)
   | not_finite
+  | not_a_histogram
+  | needs_statistic(Text)
+  | bucket_label_declared
+  | invalid_percentile
 
 pub Problem is Shown {
   fn text(self) -> Text {
@@ -30,6 +34,11 @@ pub Problem is Shown {
       :different_units(left, right) => "{left} and {right} can't be added, subtracted or compared"
       :not_a_ratio(unit) => "this needs a ratio, and not {unit}"
       :not_finite => "a number in a query has to be finite"
+      :not_a_histogram => "this needs a histogram, or a sum of one"
+      :needs_statistic(name) =>
+        "{name} is a histogram, so take a percentile, its mean or its observations first"
+      :bucket_label_declared => "declare a histogram without the label le or the suffix _bucket"
+      :invalid_percentile => "a percentile is from 0 to 100"
     }
   }
 }

@@ -4,8 +4,12 @@ import ./filters { Filter, Labels, narrowed }
 import ./matching { Matching }
 import ./problems { Problem }
 
-// A counter only rises, until its process restarts. A gauge rises and falls.
-pub type Kind = counter | gauge
+// A counter only rises, until its process restarts. A gauge rises and falls. A histogram is a
+// family of counters, whose names end in _bucket, _sum and _count.
+pub type Kind = counter | gauge | histogram
+
+// The label that has the upper bound of a histogram's bucket.
+pub const bucket_label: Text = "le"
 
 // A metric and its filters. Those that list values are merged into `labels`, and those that are
 // regular expressions are kept in `patterns`.
@@ -25,9 +29,15 @@ pub type Expr =
   | select(Selector)
   | change(Change, Selector, Window)
   | aggregate(Aggregation, List<Text>, Frozen<Expr>)
+  | quantile(F64, Frozen<Expr>)
   | binary(Frozen<Expr>, Operator, Matching, Frozen<Expr>)
   | with_number(Frozen<Expr>, Operator, F64)
   | complement(Frozen<Expr>)
+
+// One of the counters that a histogram is made of.
+pub fn Selector.counter(self, suffix: Str) -> Selector {
+  Selector { ..self, name: @name + suffix, kind: :counter }
+}
 
 pub fn Selector.filtered(self, filter: Filter) -> Selector fails Problem {
   var selector = Selector { ..self, labels: narrowed(@labels, filter) }
@@ -42,6 +52,7 @@ pub fn filtered(expr: Expr, filter: Filter) -> Expr fails Problem {
     :change(change, selector, window) => :change(change, selector.filtered(filter), window)
     :aggregate(aggregation, kept, inner) =>
       :aggregate(aggregation, kept, Frozen.of(filtered(inner, filter)))
+    :quantile(fraction, inner) => :quantile(fraction, Frozen.of(filtered(inner, filter)))
     :with_number(inner, operator, number) =>
       :with_number(Frozen.of(filtered(inner, filter)), operator, number)
     :complement(inner) => :complement(Frozen.of(filtered(inner, filter)))

@@ -21,6 +21,11 @@ fn write(edit out: Text, expr: Expr) {
       write(edit out, inner)
       out.add(")")
     }
+    :quantile(fraction, buckets) => {
+      out.add("histogram_quantile({fraction}, ")
+      write(edit out, buckets)
+      out.add(")")
+    }
     :binary(left, operator, matching, right) => {
       write_operand(edit out, left, precedence(operator))
       out.add(" {symbol(operator)}{matching_text(matching)} ")
@@ -42,7 +47,7 @@ fn write_operand(edit out: Text, operand: Expr, needed: Int) {
   is_loose = match operand {
     :binary(_, operator, _, _) | :with_number(_, operator, _) => precedence(operator) < needed
     :complement(_) => precedence(:subtract) < needed
-    :select(_) | :change(_, _, _) | :aggregate(_, _, _) => false
+    :select(_) | :change(_, _, _) | :aggregate(_, _, _) | :quantile(_, _) => false
   }
 
   if is_loose { out.add("(") }
