@@ -5,7 +5,7 @@ pub module
 import ./core/filters { Labels, any_value, check_known, grouped, narrowed }
 import ./core/matching
 import ./core/problems
-import ./core/tree { Aggregation, Change, Expr, Operator, Selector, Window, bucket_label }
+import ./core/tree { Aggregation, Change, Expr, Operator, Reach, Selector, Window, bucket_label }
 import ./core/units
 import ./core/writing
 
@@ -95,10 +95,22 @@ pub fn Query.label_names(self) -> List<Text> { @labels.keys() }
 // Keeps the series of the result that pass, and leaves their values as they were. The filter is
 // written on the metrics that the label comes from.
 pub fn Query.filter(self, filter: Filter) -> Query fails Problem {
-  labels = narrowed(@labels, filter)
+  @pushed_down(filter, :sources, narrowed(@labels, filter))
+}
+
+// Filters every metric before anything is computed, even by a label that's summed away later, as a
+// dashboard's choice of cluster does. Fails unless they all have the label, since a ratio of one
+// cluster to all of them would look right and be wrong.
+pub fn Query.filter_inputs(self, filter: Filter) -> Query fails Problem {
+  labels = if @labels.has(filter.label) { narrowed(@labels, filter) } else { @labels }
+  @pushed_down(filter, :every_metric, labels)
+}
+
+fn Query.pushed_down(self, filter: Filter, reach: Reach, take labels: Labels) -> Query
+    fails Problem {
   body: Body = match @body {
     :raw(raw) => :raw(Raw { ..raw, selector: raw.selector.filtered(filter) })
-    :value(expr) => :value(Frozen.of(tree.filtered(expr, filter)))
+    :value(expr) => :value(tree.filtered(expr, filter, reach))
   }
 
   Query { body, labels, unit: @unit }

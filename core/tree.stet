@@ -45,22 +45,28 @@ pub fn Selector.filtered(self, filter: Filter) -> Selector fails Problem {
   selector
 }
 
-// Pushes a filter on one of the result's labels down to the metrics that the label comes from.
-pub fn filtered(expr: Expr, filter: Filter) -> Expr fails Problem {
-  match expr {
+// Which metrics a filter goes to: those that a label of the result comes from, or all of them.
+pub type Reach = sources | every_metric
+
+// Pushes a filter down to the metrics, each of which has to have its label.
+pub fn filtered(expr: Frozen<Expr>, filter: Filter, reach: Reach) -> Frozen<Expr> fails Problem {
+  Frozen.of(match expr {
     :select(selector) => :select(selector.filtered(filter))
     :change(change, selector, window) => :change(change, selector.filtered(filter), window)
     :aggregate(aggregation, kept, inner) =>
-      :aggregate(aggregation, kept, Frozen.of(filtered(inner, filter)))
-    :quantile(fraction, inner) => :quantile(fraction, Frozen.of(filtered(inner, filter)))
+      :aggregate(aggregation, kept, filtered(inner, filter, reach))
+    // With some of its buckets left out, a percentile would be wrong.
+    :quantile(_, _) if filter.label == bucket_label => fail :unknown_label(filter.label)
+    :quantile(fraction, inner) => :quantile(fraction, filtered(inner, filter, reach))
     :with_number(inner, operator, number) =>
-      :with_number(Frozen.of(filtered(inner, filter)), operator, number)
-    :complement(inner) => :complement(Frozen.of(filtered(inner, filter)))
-    :binary(left, operator, matching, right) => :binary(
-      if matching.keeps_left(filter.label) { Frozen.of(filtered(left, filter)) } else { left },
-      operator,
-      matching,
-      if matching.keeps_right(filter.label) { Frozen.of(filtered(right, filter)) } else { right },
-    )
-  }
+      :with_number(filtered(inner, filter, reach), operator, number)
+    :complement(inner) => :complement(filtered(inner, filter, reach))
+    :binary(left, operator, matching, right) => {
+      goes_left = reach == :every_metric or matching.keeps_left(filter.label)
+      goes_right = reach == :every_metric or matching.keeps_right(filter.label)
+      new_left = if goes_left { filtered(left, filter, reach) } else { left }
+      new_right = if goes_right { filtered(right, filter, reach) } else { right }
+      :binary(new_left, operator, matching, new_right)
+    }
+  })
 }

@@ -1,5 +1,7 @@
 import promql { Filter, equals, matches, metric, none_of, not_equals, not_matches, one_of, ratio }
 
+import ./metrics { latency, memory, requests }
+
 fn up_with(filters: [Filter]) -> Text {
   var query = metric("up", :gauge, ratio, ["job", "zone", "service.name", "inf"])
   for filter in filters { query = query.filter(filter) }
@@ -37,4 +39,24 @@ test "values and odd names are escaped" {
 
   dotted = metric("cpu.time", :gauge, ratio, ["job"]).filter(equals("job", "api"))
   expect dotted.build().text == `{__name__="cpu.time", job="api"}`
+}
+
+test "a filter on the inputs reaches every metric, through sums that drop its label" {
+  total = requests().sum_by(["job"])
+  errors = total.filter_inputs(matches("status", "5.."))
+  share = errors.rate(5m).divided_by(total.rate(5m)).filter_inputs(equals("instance", "a"))
+  expect share.label_names() == ["job"]
+  expect share.build().text
+    == `sum by (job) (rate(requests_total{instance="a", status=~"5.."}[5m]))`
+      + ` / sum by (job) (rate(requests_total{instance="a"}[5m]))`
+}
+
+test "a filter on the inputs is refused unless every metric can take it" {
+  per_request = memory().sum_by([]).divided_by(requests().rate(5m).sum_by([]))
+  expect per_request.filter_inputs(equals("area", "heap")) fails :unknown_label("area")
+
+  heap = memory().filter(equals("area", "heap")).sum_by([])
+  expect heap.filter_inputs(equals("area", "stack")) fails :contradictory_filters("area")
+  expect each(latency(), latency().percentile(99.0, 5m))
+    .filter_inputs(equals("le", "1")) fails :unknown_label("le")
 }
