@@ -3,6 +3,7 @@
 pub module
 
 import ./core/filters { Labels, any_value, check_known, grouped, narrowed }
+import ./core/legends { legend }
 import ./core/matching
 import ./core/problems
 import ./core/tree { Aggregation, Change, Expr, Operator, Reach, Selector, Window, bucket_label }
@@ -62,8 +63,8 @@ type Body = raw(Raw) | value(Frozen<Expr>)
 // look like a reset of them all, so a sum is only noted here, and is written later around the rate.
 type Raw { selector: Selector, is_summed: Bool = false }
 
-// A finished query.
-pub data Built { text: Text, unit: Unit, labels: List<Text> }
+// A finished query. The legend is a pattern for Grafana, such as "p99 {{job}}".
+pub data Built { text: Text, unit: Unit, labels: List<Text>, legend: Text }
 
 // Declares a metric. List all of its labels, including those that scraping adds, such as `job` and
 // `instance`, since they decide how its series are matched. For a histogram, leave out the suffix
@@ -138,15 +139,7 @@ fn Query.change(self, change: Change, length: Duration, unit: Unit) -> Query fai
 // Percentiles can't be added up, so sum the histogram first.
 pub fn Query.percentile(self, rank: F64, window: Duration) -> Query fails Problem {
   if not (0.0 <= rank <= 100.0) { fail :invalid_percentile }
-  computed(:quantile(hundredth_of(rank), @buckets().rate(window).value()), @labels, @unit)
-}
-
-// Moves the decimal point, since dividing 99.9 by 100 would give 0.9990000000000001.
-fn hundredth_of(number: F64) -> F64 {
-  text = "{number}"
-  (digits, exponent) = text.cut('e')
-  power = (exponent else "0").to_int() else panic("an exponent is a whole number")
-  "{digits}e{power - 2}".to_float() else panic("a finite number reads back")
+  computed(:percentile(rank, @buckets().rate(window).value()), @labels, @unit)
 }
 
 // The mean of what a histogram observed in the window.
@@ -270,7 +263,13 @@ fn Query.with_number(self, operator: Operator, number: F64, unit: Unit) -> Query
 
 // Fails for a sum of counters whose rate was never taken, and for a histogram itself.
 pub fn Query.build(self) -> Built fails Problem {
-  Built { text: writing.text_of(@finished()), unit: @unit, labels: @label_names() }
+  expr = @finished()
+  Built {
+    text: writing.text_of(expr),
+    unit: @unit,
+    labels: @label_names(),
+    legend: legend(expr, @labels, @unit),
+  }
 }
 
 // A counter can be shown as it is, so long as nothing is computed from it.

@@ -29,7 +29,7 @@ pub type Expr =
   | select(Selector)
   | change(Change, Selector, Window)
   | aggregate(Aggregation, List<Text>, Frozen<Expr>)
-  | quantile(F64, Frozen<Expr>)
+  | percentile(F64, Frozen<Expr>)
   | binary(Frozen<Expr>, Operator, Matching, Frozen<Expr>)
   | with_number(Frozen<Expr>, Operator, F64)
   | complement(Frozen<Expr>)
@@ -56,8 +56,8 @@ pub fn filtered(expr: Frozen<Expr>, filter: Filter, reach: Reach) -> Frozen<Expr
     :aggregate(aggregation, kept, inner) =>
       :aggregate(aggregation, kept, filtered(inner, filter, reach))
     // With some of its buckets left out, a percentile would be wrong.
-    :quantile(_, _) if filter.label == bucket_label => fail :unknown_label(filter.label)
-    :quantile(fraction, inner) => :quantile(fraction, filtered(inner, filter, reach))
+    :percentile(_, _) if filter.label == bucket_label => fail :unknown_label(filter.label)
+    :percentile(rank, inner) => :percentile(rank, filtered(inner, filter, reach))
     :with_number(inner, operator, number) =>
       :with_number(filtered(inner, filter, reach), operator, number)
     :complement(inner) => :complement(filtered(inner, filter, reach))

@@ -21,8 +21,8 @@ fn write(edit out: Text, expr: Expr) {
       write(edit out, inner)
       out.add(")")
     }
-    :quantile(fraction, buckets) => {
-      out.add("histogram_quantile({fraction}, ")
+    :percentile(rank, buckets) => {
+      out.add("histogram_quantile({hundredth_of(rank)}, ")
       write(edit out, buckets)
       out.add(")")
     }
@@ -47,7 +47,7 @@ fn write_operand(edit out: Text, operand: Expr, needed: Int) {
   is_loose = match operand {
     :binary(_, operator, _, _) | :with_number(_, operator, _) => precedence(operator) < needed
     :complement(_) => precedence(:subtract) < needed
-    :select(_) | :change(_, _, _) | :aggregate(_, _, _) | :quantile(_, _) => false
+    :select(_) | :change(_, _, _) | :aggregate(_, _, _) | :percentile(_, _) => false
   }
 
   if is_loose { out.add("(") }
@@ -82,6 +82,14 @@ fn matching_text(matching: Matching) -> Text {
     :group_left(shared) => " on {label_list(shared)} group_left ()"
     :group_right(shared) => " on {label_list(shared)} group_right ()"
   }
+}
+
+// Moves the decimal point, since dividing 99.9 by 100 would give 0.9990000000000001.
+fn hundredth_of(number: F64) -> F64 {
+  text = "{number}"
+  (digits, exponent) = text.cut('e')
+  power = (exponent else "0").to_int() else panic("an exponent is a whole number")
+  "{digits}e{power - 2}".to_float() else panic("a finite number reads back")
 }
 
 const time_units: List<(Text, Duration)> = [

@@ -1,0 +1,25 @@
+// Legend patterns, in which a dashboard replaces {{label}} with each series' value of that label.
+
+import ./filters { Labels }
+import ./tree { Expr }
+import ./units { Unit }
+
+// Names the percentile, if it is one, and the labels that tell the series apart. If that would say
+// nothing, it falls back on the labels that filters have fixed, and then on the unit.
+pub fn legend(expr: Expr, labels: Labels, unit: Unit) -> Text {
+  var parts = placeholders(labels.filter((_, values) => not values.is_fixed()))
+  if percentile_of(expr) is some(rank) { parts.insert(0, "p{rank}") }
+  if parts.is_empty() { parts = placeholders(labels) }
+  if parts.is_empty() { "{unit}" } else { parts.join(" ") }
+}
+
+fn placeholders(labels: Labels) -> List<Text> { labels.map((label, _) => "\{\{{label}}}") }
+
+// A percentile is still one after a change of unit or a threshold.
+fn percentile_of(expr: Expr) -> F64? {
+  match expr {
+    :percentile(rank, _) => rank
+    :with_number(inner, _, _) => percentile_of(inner)
+    else => none
+  }
+}

@@ -1,0 +1,28 @@
+import promql { equals, one_of, seconds, unit }
+
+import ./metrics { latency, memory, requests }
+
+test "a legend has the labels that tell the series apart" {
+  expect memory().build().legend == `{{job}} {{instance}} {{area}}`
+  expect memory().sum_by(["job"]).build().legend == `{{job}}`
+  expect memory().filter(equals("job", "api")).build().legend == `{{instance}} {{area}}`
+  expect memory().sum_by(["job"]).filter(one_of("job", ["a", "b"])).build().legend == `{{job}}`
+
+  // A label that one side of a match fixes is fixed in the result.
+  limit = memory().max_by(["job"]).filter(equals("job", "api"))
+  expect memory().divided_by(limit).build().legend == `{{instance}} {{area}}`
+}
+
+test "a legend says which percentile it is" {
+  by_job = latency().sum_by(["job"]).percentile(99.9, 5m)
+  expect by_job.build().legend == `p99.9 {{job}}`
+  expect by_job.scaled(1000.0, unit("milliseconds")).build().legend == `p99.9 {{job}}`
+  expect by_job.filter(equals("job", "api")).threshold(:above, 1.0, seconds).build().legend
+    == "p99.9"
+  expect by_job.divided_by(by_job).build().legend == `{{job}}`
+}
+
+test "a single series still has a legend" {
+  expect memory().sum_by(["job"]).filter(equals("job", "api")).build().legend == `{{job}}`
+  expect requests().rate(5m).sum_by([]).build().legend == "requests/second"
+}
