@@ -5,6 +5,7 @@ pub module
 import ./core/filters { Labels, any_value, check_known, grouped, narrowed }
 import ./core/legends { legend }
 import ./core/matching
+import ./core/meaning { takes_rates_first }
 import ./core/problems
 import ./core/tree { Aggregation, Change, Expr, Operator, Reach, Selector, Window, bucket_label }
 import ./core/units
@@ -56,6 +57,8 @@ pub fn not_matches(label: Str, regex: Str) -> Filter { filters.new(label, :not_m
 // A metric, or something that's computed from metrics. Each method returns a new Query, so one can
 // be the start of many.
 pub type Query { body: Body, labels: Labels, pub readonly unit: Unit }
+  // A counter's rate is always taken before its series are summed.
+  claim if @body is :value(expr) { takes_rates_first(expr) }
 
 type Body = raw(Raw) | value(Frozen<Expr>)
 
@@ -263,6 +266,9 @@ fn Query.with_number(self, operator: Operator, number: F64, unit: Unit) -> Query
 
 // Fails for a sum of counters whose rate was never taken, and for a histogram itself.
 pub fn Query.build(self) -> Built fails Problem {
+  claim if succeeds { result.text == writing.text_of(@finished()) }
+  claim if succeeds { @finished() is :select(_) or takes_rates_first(@finished()) }
+
   expr = @finished()
   Built {
     text: writing.text_of(expr),
@@ -295,5 +301,7 @@ fn Query.raw(self, kind: Kind) -> Raw? {
 }
 
 fn computed(take expr: Expr, take labels: Labels, take unit: Unit) -> Query {
+  proved require takes_rates_first(expr)
+
   Query { body: :value(Frozen.of(expr)), labels, unit }
 }

@@ -2,6 +2,7 @@
 
 import ./filters { Filter, Labels, narrowed }
 import ./matching { Matching }
+import ./meaning { takes_rates_first }
 import ./problems { Problem }
 
 // A counter only rises, until its process restarts. A gauge rises and falls. A histogram is a
@@ -50,6 +51,8 @@ pub type Reach = sources | every_metric
 
 // Pushes a filter down to the metrics, each of which has to have its label.
 pub fn filtered(expr: Frozen<Expr>, filter: Filter, reach: Reach) -> Frozen<Expr> fails Problem {
+  claim if succeeds and takes_rates_first(expr) { takes_rates_first(result) }
+
   Frozen.of(match expr {
     :select(selector) => :select(selector.filtered(filter))
     :change(change, selector, window) => :change(change, selector.filtered(filter), window)
