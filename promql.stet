@@ -5,7 +5,7 @@ pub module
 import ./core/filters { Labels, any_value, check_known, grouped, narrowed }
 import ./core/legends { legend }
 import ./core/matching
-import ./core/meaning { takes_rates_first }
+import ./core/meaning { survives, takes_rates_first }
 import ./core/problems
 import ./core/tree { Aggregation, Change, Expr, Operator, Reach, Selector, Window, bucket_label }
 import ./core/units
@@ -59,12 +59,28 @@ pub fn not_matches(label: Str, regex: Str) -> Filter { filters.new(label, :not_m
 pub type Query { body: Body, labels: Labels, pub readonly unit: Unit }
   // A counter's rate is always taken before its series are summed.
   claim if @body is :value(expr) { takes_rates_first(expr) }
+  // Its labels are exactly those that survive the operations.
+  claim if @body is :value(expr) {
+    every label: Text { @labels.has(label) == survives(expr, label) }
+  }
+  claim if @body is :raw(raw) { raw.has_labels(@labels) }
 
 type Body = raw(Raw) | value(Frozen<Expr>)
 
 // A counter or a histogram whose rate hasn't been taken. In a sum of counters, one restart would
 // look like a reset of them all, so a sum is only noted here, and is written later around the rate.
 type Raw { selector: Selector, is_summed: Bool = false }
+
+// Only a sum drops any of the metric's labels.
+spec fn Raw.has_labels(self, labels: Labels) -> Bool {
+  (@selector.kind != :histogram or not @selector.labels.has(bucket_label)) and every label: Text {
+    if labels.has(label) {
+      @selector.labels.has(label)
+    } else {
+      @is_summed or not @selector.labels.has(label)
+    }
+  }
+}
 
 // A finished query. The legend is a pattern for Grafana, such as "p99 {{job}}".
 pub data Built { text: Text, unit: Unit, labels: List<Text>, legend: Text }
@@ -112,6 +128,8 @@ pub fn Query.filter_inputs(self, filter: Filter) -> Query fails Problem {
 
 fn Query.pushed_down(self, filter: Filter, reach: Reach, take labels: Labels) -> Query
     fails Problem {
+  proved require every label: Text { labels.has(label) == @labels.has(label) }
+
   body: Body = match @body {
     :raw(raw) => :raw(Raw { ..raw, selector: raw.selector.filtered(filter) })
     :value(expr) => :value(tree.filtered(expr, filter, reach))
@@ -268,6 +286,9 @@ fn Query.with_number(self, operator: Operator, number: F64, unit: Unit) -> Query
 pub fn Query.build(self) -> Built fails Problem {
   claim if succeeds { result.text == writing.text_of(@finished()) }
   claim if succeeds { @finished() is :select(_) or takes_rates_first(@finished()) }
+  claim if succeeds {
+    every label: Text { result.labels.has(label) == survives(@finished(), label) }
+  }
 
   expr = @finished()
   Built {
@@ -302,6 +323,7 @@ fn Query.raw(self, kind: Kind) -> Raw? {
 
 fn computed(take expr: Expr, take labels: Labels, take unit: Unit) -> Query {
   proved require takes_rates_first(expr)
+  proved require every label: Text { labels.has(label) == survives(expr, label) }
 
   Query { body: :value(Frozen.of(expr)), labels, unit }
 }

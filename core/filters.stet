@@ -36,6 +36,10 @@ internal fn Filter.values(self) -> Values {
 
 // The labels of the series that pass a filter.
 pub fn narrowed(labels: Labels, filter: Filter) -> Labels fails Problem {
+  claim if succeeds {
+    every label: Text { result.has(label) == labels.has(label) }
+  }
+
   values = labels.get(filter.label) else fail :unknown_label(filter.label)
   remaining = values.intersection(filter.values())
   if remaining.is_empty() { fail :contradictory_filters(filter.label) }
@@ -47,6 +51,11 @@ pub fn narrowed(labels: Labels, filter: Filter) -> Labels fails Problem {
 
 // The labels that are left when series are grouped by `names`.
 pub fn grouped(labels: Labels, names: [Text]) -> Labels fails Problem {
+  claim fails == names.any(name => not labels.has(name))
+  claim if succeeds {
+    every label: Text { result.has(label) == names.has(label) }
+  }
+
   check_known(labels, names)
   labels.filter((label, _) => names.has(label))
 }

@@ -13,6 +13,14 @@ pub type Matching =
 // Pairs series by the labels that the sides share. One side must have no other label that can
 // vary, since that's what makes sure that it has at most one series for each match.
 pub fn derive(left: Labels, right: Labels) -> Matching fails Problem {
+  claim if succeeds {
+    every label: Text {
+      if result.keeps_left(label) and result.keeps_right(label) {
+        left.has(label) == right.has(label)
+      }
+    }
+  }
+
   shared = left.keys().filter(label => is_shared(left, right, label))
   if has_only(left, shared) and has_only(right, shared) { return :all_labels }
 
@@ -55,6 +63,11 @@ pub fn Matching.keeps_right(self, label: Text) -> Bool {
 
 // The labels of the paired series. One that both sides supply has a value that both allow.
 pub fn Matching.result_labels(self, left: Labels, right: Labels) -> Labels {
+  claim every label: Text {
+    result.has(label)
+      == (left.has(label) and @keeps_left(label) or right.has(label) and @keeps_right(label))
+  }
+
   var labels = left.filter((label, _) => @keeps_left(label))
   for label, values in right {
     if not @keeps_right(label) { continue }

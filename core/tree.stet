@@ -2,7 +2,7 @@
 
 import ./filters { Filter, Labels, narrowed }
 import ./matching { Matching }
-import ./meaning { takes_rates_first }
+import ./meaning { survives, takes_rates_first }
 import ./problems { Problem }
 
 // A counter only rises, until its process restarts. A gauge rises and falls. A histogram is a
@@ -52,6 +52,9 @@ pub type Reach = sources | every_metric
 // Pushes a filter down to the metrics, each of which has to have its label.
 pub fn filtered(expr: Frozen<Expr>, filter: Filter, reach: Reach) -> Frozen<Expr> fails Problem {
   claim if succeeds and takes_rates_first(expr) { takes_rates_first(result) }
+  claim if succeeds {
+    every label: Text { survives(result, label) == survives(expr, label) }
+  }
 
   Frozen.of(match expr {
     :select(selector) => :select(selector.filtered(filter))
