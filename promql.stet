@@ -2,10 +2,10 @@
 
 pub module
 
-import ./core/filters { Labels, any_value, check_known, grouped, narrowed }
+import ./core/filters { Labels, any_value, check_known, grouped, narrowed, permits }
 import ./core/legends { legend }
 import ./core/matching
-import ./core/meaning { survives, takes_rates_first }
+import ./core/meaning { describes, matches_safely, survives, takes_rates_first }
 import ./core/problems
 import ./core/tree { Aggregation, Change, Expr, Operator, Reach, Selector, Window, bucket_label }
 import ./core/units
@@ -60,10 +60,10 @@ pub type Query { body: Body, labels: Labels, pub readonly unit: Unit }
   // A counter's rate is always taken before its series are summed.
   claim if @body is :value(expr) { takes_rates_first(expr) }
   // Its labels are exactly those that survive the operations.
-  claim if @body is :value(expr) {
-    every label: Text { @labels.has(label) == survives(expr, label) }
-  }
+  claim if @body is :value(expr) { describes(@labels, expr) }
   claim if @body is :raw(raw) { raw.has_labels(@labels) }
+  // No match could pair many series with many.
+  claim if @body is :value(expr) { matches_safely(expr) }
 
 type Body = raw(Raw) | value(Frozen<Expr>)
 
@@ -73,13 +73,16 @@ type Raw { selector: Selector, is_summed: Bool = false }
 
 // Only a sum drops any of the metric's labels.
 spec fn Raw.has_labels(self, labels: Labels) -> Bool {
-  (@selector.kind != :histogram or not @selector.labels.has(bucket_label)) and every label: Text {
-    if labels.has(label) {
-      @selector.labels.has(label)
-    } else {
-      @is_summed or not @selector.labels.has(label)
+  (@selector.kind != :histogram or not @selector.labels.has(bucket_label))
+    and (@is_summed or every label: Text { labels.has(label) == @selector.labels.has(label) })
+    and (every label: Text {
+      if labels.has(label) { @selector.labels.has(label) }
+    })
+    and every label: Text, value: Text {
+      if labels.has(label) and permits(@selector.labels, label, value) {
+        permits(labels, label, value)
+      }
     }
-  }
 }
 
 // A finished query. The legend is a pattern for Grafana, such as "p99 {{job}}".
@@ -115,21 +118,19 @@ pub fn Query.label_names(self) -> List<Text> { @labels.keys() }
 // Keeps the series of the result that pass, and leaves their values as they were. The filter is
 // written on the metrics that the label comes from.
 pub fn Query.filter(self, filter: Filter) -> Query fails Problem {
-  @pushed_down(filter, :sources, narrowed(@labels, filter))
+  check_known(@labels, [filter.label])
+  @pushed_down(filter, :sources)
 }
 
 // Filters every metric before anything is computed, even by a label that's summed away later, as a
 // dashboard's choice of cluster does. Fails unless they all have the label, since a ratio of one
 // cluster to all of them would look right and be wrong.
 pub fn Query.filter_inputs(self, filter: Filter) -> Query fails Problem {
-  labels = if @labels.has(filter.label) { narrowed(@labels, filter) } else { @labels }
-  @pushed_down(filter, :every_metric, labels)
+  @pushed_down(filter, :every_metric)
 }
 
-fn Query.pushed_down(self, filter: Filter, reach: Reach, take labels: Labels) -> Query
-    fails Problem {
-  proved require every label: Text { labels.has(label) == @labels.has(label) }
-
+fn Query.pushed_down(self, filter: Filter, reach: Reach) -> Query fails Problem {
+  labels = if @labels.has(filter.label) { narrowed(@labels, filter) } else { @labels }
   body: Body = match @body {
     :raw(raw) => :raw(Raw { ..raw, selector: raw.selector.filtered(filter) })
     :value(expr) => :value(tree.filtered(expr, filter, reach))
@@ -286,6 +287,7 @@ fn Query.with_number(self, operator: Operator, number: F64, unit: Unit) -> Query
 pub fn Query.build(self) -> Built fails Problem {
   claim if succeeds { result.text == writing.text_of(@finished()) }
   claim if succeeds { @finished() is :select(_) or takes_rates_first(@finished()) }
+  claim if succeeds { matches_safely(@finished()) }
   claim if succeeds {
     every label: Text { result.labels.has(label) == survives(@finished(), label) }
   }
@@ -322,8 +324,7 @@ fn Query.raw(self, kind: Kind) -> Raw? {
 }
 
 fn computed(take expr: Expr, take labels: Labels, take unit: Unit) -> Query {
-  proved require takes_rates_first(expr)
-  proved require every label: Text { labels.has(label) == survives(expr, label) }
+  proved require takes_rates_first(expr), describes(labels, expr), matches_safely(expr)
 
   Query { body: :value(Frozen.of(expr)), labels, unit }
 }

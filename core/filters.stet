@@ -10,7 +10,22 @@ pub type Labels = Map<Text, Values>
 
 pub const any_value: Values = :all_but(Set())
 
+pub spec fn Values.allows(self, value: Text) -> Bool {
+  match self {
+    :only(values) => values.has(value)
+    :all_but(values) => not values.has(value)
+  }
+}
+
+pub spec fn permits(labels: Labels, label: Text, value: Text) -> Bool {
+  labels.get(label) is some(values) and values.allows(value)
+}
+
 pub fn Values.intersection(self, other: Values) -> Values {
+  claim every value: Text {
+    result.allows(value) == (@allows(value) and other.allows(value))
+  }
+
   match (self, other) {
     (:only(a), :only(b)) => :only(a.intersection(b))
     (:only(a), :all_but(b)) => :only(a.difference(b))
@@ -19,9 +34,23 @@ pub fn Values.intersection(self, other: Values) -> Values {
   }
 }
 
-pub fn Values.is_empty(self) -> Bool { self is :only(values) and values.is_empty() }
+pub fn Values.is_empty(self) -> Bool {
+  claim if result {
+    every value: Text { not @allows(value) }
+  }
 
-pub fn Values.is_fixed(self) -> Bool { self is :only(values) and values.size == 1 }
+  self is :only(values) and values.is_empty()
+}
+
+pub fn Values.is_fixed(self) -> Bool {
+  claim if result {
+    every a: Text, b: Text {
+      if @allows(a) and @allows(b) { a == b }
+    }
+  }
+
+  self is :only(values) and values.size == 1
+}
 
 pub type Condition = among(Values) | matches(Text) | not_matches(Text)
 
@@ -34,10 +63,23 @@ internal fn Filter.values(self) -> Values {
   if @condition is :among(values) { values } else { any_value }
 }
 
+internal spec fn Filter.admits(self, label: Text, value: Text) -> Bool {
+  label != @label
+    or @condition is not :among(_)
+    or @condition is :among(values) and values.allows(value)
+}
+
 // The labels of the series that pass a filter.
 pub fn narrowed(labels: Labels, filter: Filter) -> Labels fails Problem {
   claim if succeeds {
     every label: Text { result.has(label) == labels.has(label) }
+  }
+
+  claim if succeeds {
+    every label: Text, value: Text {
+      permits(result, label, value)
+        == (permits(labels, label, value) and filter.admits(label, value))
+    }
   }
 
   values = labels.get(filter.label) else fail :unknown_label(filter.label)

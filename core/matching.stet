@@ -1,6 +1,6 @@
 // Works out how the series on the two sides of an operator are to be paired.
 
-import ./filters { Labels, Values }
+import ./filters { Labels, permits }
 import ./problems { Problem }
 
 // PromQL's matching clauses, each with the labels on which a pair has to agree.
@@ -13,15 +13,14 @@ pub type Matching =
 // Pairs series by the labels that the sides share. One side must have no other label that can
 // vary, since that's what makes sure that it has at most one series for each match.
 pub fn derive(left: Labels, right: Labels) -> Matching fails Problem {
-  claim if succeeds {
-    every label: Text {
-      if result.keeps_left(label) and result.keeps_right(label) {
-        left.has(label) == right.has(label)
-      }
-    }
-  }
+  claim if succeeds { result.suits(left, right) }
+  claim if is_pinned_down(left, right) or is_pinned_down(right, left) { succeeds }
 
   shared = left.keys().filter(label => is_shared(left, right, label))
+  prove every label: Text, value: Text {
+    if permits(left, label, value) and permits(right, label, value) { shared.has(label) }
+  }
+
   if has_only(left, shared) and has_only(right, shared) { return :all_labels }
 
   left_extras = varying_outside(left, shared)
@@ -37,12 +36,18 @@ pub fn derive(left: Labels, right: Labels) -> Matching fails Problem {
 // A label isn't shared if filters keep its values apart, as in used{area="heap"} and
 // used{area="stack"}, because matching on it would find nothing.
 fn is_shared(left: Labels, right: Labels, label: Text) -> Bool {
+  claim every value: Text {
+    if permits(left, label, value) and permits(right, label, value) { result }
+  }
+
   left.get(label) is some(a) and right.get(label) is some(b) and not a.intersection(b).is_empty()
 }
 
 fn has_only(labels: Labels, names: [Text]) -> Bool { labels.all((label, _) => names.has(label)) }
 
 fn varying_outside(labels: Labels, names: [Text]) -> List<Text> {
+  claim result.is_empty() == every label, values in labels { names.has(label) or values.is_fixed() }
+
   labels.keys().filter(label => not names.has(label) and not labels[label].is_fixed())
 }
 
@@ -68,6 +73,13 @@ pub fn Matching.result_labels(self, left: Labels, right: Labels) -> Labels {
       == (left.has(label) and @keeps_left(label) or right.has(label) and @keeps_right(label))
   }
 
+  claim every label: Text, value: Text {
+    permits(result, label, value)
+      == (result.has(label)
+        and (not (left.has(label) and @keeps_left(label)) or permits(left, label, value))
+        and (not (right.has(label) and @keeps_right(label)) or permits(right, label, value)))
+  }
+
   var labels = left.filter((label, _) => @keeps_left(label))
   for label, values in right {
     if not @keeps_right(label) { continue }
@@ -75,4 +87,29 @@ pub fn Matching.result_labels(self, left: Labels, right: Labels) -> Labels {
   }
 
   labels
+}
+
+pub spec fn Matching.suits(self, left: Labels, right: Labels) -> Bool {
+  match self {
+    :all_labels => every label: Text { left.has(label) == right.has(label) }
+    :on(shared) => is_one(left, shared, right) and is_one(right, shared, left)
+    :group_left(shared) => is_one(right, shared, left)
+    :group_right(shared) => is_one(left, shared, right)
+  }
+}
+
+// Whether both sides have the shared labels, and no other label of `side` can have two values.
+pub spec fn is_one(side: Labels, shared: [Text], other: Labels) -> Bool {
+  (every label in shared { side.has(label) and other.has(label) })
+    and every label: Text, a: Text, b: Text {
+      if permits(side, label, a) and permits(side, label, b) { shared.has(label) or a == b }
+    }
+}
+
+// Whether each label of `side` has just one value, or has a value that the other side allows too.
+pub spec fn is_pinned_down(side: Labels, other: Labels) -> Bool {
+  every label, values in side {
+    values is :only(listed) and listed.size == 1
+      or any value: Text { permits(side, label, value) and permits(other, label, value) }
+  }
 }

@@ -1,6 +1,8 @@
 // What Prometheus does with a tree, for the package's claims. These follow PromQL's documentation,
 // and call none of the code that builds a tree.
 
+import ./filters { Labels, permits }
+import ./matching { Matching }
 import ./tree { Expr }
 
 // Whether the series that an expression returns have a label.
@@ -28,4 +30,68 @@ pub spec fn takes_rates_first(expr: Expr) -> Bool {
     :with_number(inner, _, _) | :complement(inner) => takes_rates_first(inner)
     :binary(left, _, _, right) => takes_rates_first(left) and takes_rates_first(right)
   }
+}
+
+// Whether some data could make an expression return a series whose label has this value. Any value
+// is taken to pass a regular expression.
+pub spec fn may_have(expr: Expr, label: Text, value: Text) -> Bool {
+  claim if result { survives(expr, label) }
+
+  match expr {
+    :select(selector) | :change(_, selector, _) => permits(selector.labels, label, value)
+    :aggregate(_, kept, inner) => kept.has(label) and may_have(inner, label, value)
+    :percentile(_, buckets) => label != "le" and may_have(buckets, label, value)
+    :with_number(inner, _, _) | :complement(inner) => may_have(inner, label, value)
+    :binary(left, _, matching, right) => {
+      on_left = may_have(left, label, value)
+      on_right = may_have(right, label, value)
+      match matching {
+        :all_labels => on_left and on_right
+        :on(shared) => shared.has(label) and on_left and on_right
+        :group_left(shared) => on_left and (on_right or not shared.has(label))
+        :group_right(shared) => on_right and (on_left or not shared.has(label))
+      }
+    }
+  }
+}
+
+// Whether two of an expression's series that agree on these labels have to be the same series.
+pub spec fn is_unique_on(expr: Expr, shared: [Text]) -> Bool {
+  every label: Text, a: Text, b: Text {
+    if may_have(expr, label, a) and may_have(expr, label, b) { shared.has(label) or a == b }
+  }
+}
+
+// Whether every match, at any depth, is on labels that both of its sides have, and has a single
+// series wherever its clause says "one".
+pub spec fn matches_safely(expr: Expr) -> Bool {
+  match expr {
+    :select(_) | :change(_, _, _) => true
+    :aggregate(_, _, inner) | :percentile(_, inner) => matches_safely(inner)
+    :with_number(inner, _, _) | :complement(inner) => matches_safely(inner)
+    :binary(left, _, matching, right) =>
+      matches_safely(left) and matches_safely(right) and is_safe_match(left, matching, right)
+  }
+}
+
+pub spec fn is_safe_match(left: Expr, matching: Matching, right: Expr) -> Bool {
+  match matching {
+    :all_labels => every label: Text { survives(left, label) == survives(right, label) }
+    :on(shared) =>
+      both_have(left, right, shared) and is_unique_on(left, shared) and is_unique_on(right, shared)
+    :group_left(shared) => both_have(left, right, shared) and is_unique_on(right, shared)
+    :group_right(shared) => both_have(left, right, shared) and is_unique_on(left, shared)
+  }
+}
+
+pub spec fn both_have(left: Expr, right: Expr, labels: [Text]) -> Bool {
+  every label in labels { survives(left, label) and survives(right, label) }
+}
+
+// Whether `labels` has exactly the labels that survive, and allows each value that they may have.
+pub spec fn describes(labels: Labels, expr: Expr) -> Bool {
+  (every label: Text { labels.has(label) == survives(expr, label) })
+    and every label: Text, value: Text {
+      if may_have(expr, label, value) { permits(labels, label, value) }
+    }
 }

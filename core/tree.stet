@@ -2,7 +2,7 @@
 
 import ./filters { Filter, Labels, narrowed }
 import ./matching { Matching }
-import ./meaning { survives, takes_rates_first }
+import ./meaning { matches_safely, may_have, survives, takes_rates_first }
 import ./problems { Problem }
 
 // A counter only rises, until its process restarts. A gauge rises and falls. A histogram is a
@@ -54,6 +54,16 @@ pub fn filtered(expr: Frozen<Expr>, filter: Filter, reach: Reach) -> Frozen<Expr
   claim if succeeds and takes_rates_first(expr) { takes_rates_first(result) }
   claim if succeeds {
     every label: Text { survives(result, label) == survives(expr, label) }
+  }
+
+  // A filter only takes series away, so a match that was safe stays safe.
+  claim if succeeds and matches_safely(expr) { matches_safely(result) }
+  claim if succeeds {
+    every label: Text, value: Text {
+      if may_have(result, label, value) {
+        may_have(expr, label, value) and filter.admits(label, value)
+      }
+    }
   }
 
   Frozen.of(match expr {
