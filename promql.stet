@@ -4,7 +4,7 @@ pub module
 
 import ./core/filters { Labels, any_value, check_known, grouped, narrowed, permits }
 import ./core/legends { legend }
-import ./core/matching
+import ./core/matching { is_pinned_down }
 import ./core/meaning { describes, matches_safely, survives, takes_rates_first }
 import ./core/problems
 import ./core/tree { Aggregation, Change, Expr, Operator, Reach, Selector, Window, bucket_label }
@@ -219,18 +219,46 @@ fn Query.aggregate(self, aggregation: Aggregation, names: [Text]) -> Query fails
 
 // The ratio of two queries. Like the other operators, it pairs series by the labels that the sides
 // share, and fails if that could pair many with many.
-pub fn Query.divided_by(self, other: Query) -> Query fails Problem { @combine(:divide, other) }
+pub fn Query.divided_by(self, other: Query) -> Query fails Problem {
+  claim if @can_pair_with(other) { succeeds }
 
-pub fn Query.times(self, other: Query) -> Query fails Problem { @combine(:multiply, other) }
+  @combine(:divide, other)
+}
+
+pub fn Query.times(self, other: Query) -> Query fails Problem {
+  claim if @can_pair_with(other) { succeeds }
+
+  @combine(:multiply, other)
+}
 
 // Fails unless the sides have the same unit, as do `minus` and `compare`.
-pub fn Query.plus(self, other: Query) -> Query fails Problem { @combine(:add, other) }
+pub fn Query.plus(self, other: Query) -> Query fails Problem {
+  claim if succeeds { @unit == other.unit and identical(result.unit, @unit) }
+  claim if @can_pair_with(other) and @unit == other.unit { succeeds }
 
-pub fn Query.minus(self, other: Query) -> Query fails Problem { @combine(:subtract, other) }
+  @combine(:add, other)
+}
+
+pub fn Query.minus(self, other: Query) -> Query fails Problem {
+  claim if succeeds { @unit == other.unit and identical(result.unit, @unit) }
+  claim if @can_pair_with(other) and @unit == other.unit { succeeds }
+
+  @combine(:subtract, other)
+}
 
 // Keeps the pairs for which the comparison holds, each with the value of this side.
 pub fn Query.compare(self, comparison: Comparison, other: Query) -> Query fails Problem {
+  claim if succeeds { @unit == other.unit and identical(result.unit, @unit) }
+  claim if @can_pair_with(other) and @unit == other.unit { succeeds }
+
   @combine(:compare(comparison), other)
+}
+
+// Neither side still needs its rate, and one of them has at most one series for each match.
+spec fn Query.can_pair_with(self, other: Query) -> Bool {
+  @body is :value(_)
+    and other.body is :value(_)
+    and (is_pinned_down(@labels, other.labels) or is_pinned_down(other.labels, @labels))
 }
 
 fn Query.combine(self, operator: Operator, other: Query) -> Query fails Problem {
@@ -258,6 +286,8 @@ fn result_unit(left: Unit, operator: Operator, right: Unit) -> Unit fails Proble
 // be the query's too.
 pub fn Query.threshold(self, comparison: Comparison, limit: F64, unit: Unit) -> Query
     fails Problem {
+  claim if succeeds { @unit == unit and identical(result.unit, @unit) }
+
   operator: Operator = :compare(comparison)
   @with_number(operator, limit, result_unit(@unit, operator, unit))
 }
@@ -285,7 +315,10 @@ fn Query.with_number(self, operator: Operator, number: F64, unit: Unit) -> Query
 
 // Fails for a sum of counters whose rate was never taken, and for a histogram itself.
 pub fn Query.build(self) -> Built fails Problem {
-  claim if succeeds { result.text == writing.text_of(@finished()) }
+  claim if succeeds {
+    result.text == writing.text_of(@finished()) and identical(result.unit, @unit)
+  }
+
   claim if succeeds { @finished() is :select(_) or takes_rates_first(@finished()) }
   claim if succeeds { matches_safely(@finished()) }
   claim if succeeds {
