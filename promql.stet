@@ -30,6 +30,9 @@ pub const seconds: Unit = units.seconds
 pub const bytes: Unit = units.bytes
 pub const percent: Unit = units.percent
 
+// The unit of `count_by`.
+pub const series: Unit = units.series
+
 // A unit of your own, such as "requests". Units with different names are never converted.
 pub fn unit(name: Str) -> Unit fails units.InvalidUnit { units.named(name) }
 
@@ -204,7 +207,7 @@ pub fn Query.min_by(self, labels: [Text]) -> Query fails Problem { @aggregate(:m
 
 pub fn Query.max_by(self, labels: [Text]) -> Query fails Problem { @aggregate(:max, labels) }
 
-// Counts the series that agree on these labels. The unit is "series".
+// Counts the series that agree on these labels.
 pub fn Query.count_by(self, labels: [Text]) -> Query fails Problem { @aggregate(:count, labels) }
 
 fn Query.aggregate(self, aggregation: Aggregation, names: [Text]) -> Query fails Problem {
@@ -213,7 +216,7 @@ fn Query.aggregate(self, aggregation: Aggregation, names: [Text]) -> Query fails
     return Query { body: :raw(Raw { ..raw, is_summed: true }), labels, unit: @unit }
   }
 
-  unit = if aggregation == :count { units.series } else { @unit }
+  unit = if aggregation == :count { series } else { @unit }
   computed(:aggregate(aggregation, labels.keys(), @value()), labels, unit)
 }
 

@@ -1,4 +1,4 @@
-import promql { bytes, equals, seconds, unit }
+import promql { bytes, equals, seconds, series, unit }
 
 import ./metrics { memory, requests }
 
@@ -41,7 +41,7 @@ test "an aggregation keeps just the labels that it groups by" {
 
   expect memory().average_by([]).build().text == "avg(memory_bytes)"
   expect memory().min_by(["job"]).max_by([]).build().text == "max(min by (job) (memory_bytes))"
-  expect memory().count_by(["job"]).unit == unit("series")
+  expect memory().count_by(["job"]).unit == series
 }
 
 test "a label that's been summed away can't be used" {
