@@ -1,0 +1,13 @@
+import promql { bytes, equals, metric, one_of }
+
+test "a sum of ten thousand metrics is built and filtered" {
+  var total = metric("m", :gauge, bytes, ["job"])
+  for i in 1..10_000 { total = total.plus(metric("m{i}", :gauge, bytes, ["job"])) }
+  expect total.filter(equals("job", "api")).build().text.count(`{job="api"}`) == 10_000
+}
+
+test "a filter can list a hundred thousand values" {
+  pods = List.filled_by(100_000, i => "pod{i}")
+  memory = metric("m", :gauge, bytes, ["pod"]).filter(one_of("pod", pods))
+  expect memory.divided_by(memory).build().text.count("|") == 2 * 99_999
+}
