@@ -95,6 +95,13 @@ pub data Built { text: Text, unit: Unit, labels: List<Text>, legend: Text }
 // `instance`, since they decide how its series are matched. For a histogram, leave out the suffix
 // `_bucket` and the label `le`, and give the unit of what it measures.
 pub fn metric(name: Str, kind: Kind, unit: Unit, labels: [Text]) -> Query fails Problem {
+  claim if succeeds {
+    every label: Text { result.labels.has(label) == labels.has(label) }
+  }
+
+  claim if succeeds { identical(result.unit, unit) }
+  claim if succeeds and kind != :gauge { result.raw(kind) is not none }
+
   if not is_name(name) { fail :invalid_name(name) }
   for label in labels {
     // Prometheus keeps labels such as __name__ for itself, and drops them by rules of its own.
