@@ -2,6 +2,8 @@
 ## Open questions about the spec
 - **Which query language?** The spec names none. Its words are Prometheus's, so the package writes PromQL, with legends in Grafana's `{{label}}` form.
 - **Is a counter that's summed before its rate refused, or put right?** It's put right: the rate is written inside the sum. A sum whose rate is never asked for is refused.
+- **Does a filter go beneath a sum that drops its label?** That changes the values, so it's a call of its own, `filter_inputs`. `filter` refuses such a label.
+- **Which kinds of metric?** Counters, gauges and classic histograms. Native histograms and summaries have no kind of their own, though a summary's quantiles can be declared as a gauge.
 
 ## Rules that must always hold
 1. A counter's rate is always taken before its series are summed.
@@ -10,3 +12,15 @@
 4. Different units are never added, subtracted or compared.
 5. A filter on a result picks out series, and never changes their values.
 6. No name or label value, however odd, changes what the rest of my query means.
+
+## Other rules
+- A counter can be built as it is, but can otherwise only be filtered and summed until its rate or increase is taken. A histogram can't be built as it is. A gauge has no rate.
+- Units with different names are never converted, so milliseconds can't be added to seconds. A unit's name is one word. `scaled` takes the caller's word for its unit.
+- A regular expression is never evaluated. So it doesn't fix a label, and two that have no value in common are still matched on their label, which finds nothing.
+- Filters that leave a label no value are refused, as is `one_of` with no values. Filters on one label are merged.
+- As in Prometheus, the value "" stands for a missing label. A label that's filtered to "" is still reported. `__name__` never is.
+- Labels are reported and written in the order of their declaration, with the left side's first. A repeated label counts once.
+- A comparison keeps the left side's value, and the labels that a ratio of the two sides would have.
+- A legend has the percentile, as in "p99", and the labels that no filter fixes. If that leaves nothing, it has the fixed labels, or else the unit.
+- A name can't be empty, or have a brace, a comma, a space or a control character. A label can't begin with `__`. A label that isn't a plain word, such as `service.name`, is quoted, which needs Prometheus 3.
+- A window is a whole number of milliseconds, from 1 ms to 292 years, as in Prometheus. It can't be a dashboard's variable, such as `$__rate_interval`.

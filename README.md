@@ -1,2 +1,69 @@
 # promql
-A Stet package that builds Prometheus queries, and keeps track of their labels and units.
+A Stet package that builds Prometheus queries. You declare metrics with their labels, units and kinds, and compose rates, sums, percentiles and ratios. It works out which labels survive, writes the matching clauses and pushes filters down to the metrics. You get the query's text, with its unit, its labels and a Grafana legend.
+
+Add it with `stet add PATH/TO/THIS/FOLDER local/promql`.
+
+```stet
+import local/promql { equals, metric, unit }
+
+fn main() {
+  requests = metric("http_requests_total", :counter, unit("requests"), ["job", "pod", "status"])
+  by_status = requests.sum_by(["job", "status"]).rate(5m)
+  total = requests.sum_by(["job"]).rate(5m)
+
+  share = by_status.divided_by(total).filter(equals("job", "api")).build()
+  Console.print(share.text)
+  Console.print("{share.unit}, {share.labels}, {share.legend}")
+}
+```
+```text
+sum by (job, status) (rate(http_requests_total{job="api"}[5m])) / on (job) group_left () sum by (job) (rate(http_requests_total{job="api"}[5m]))
+ratio, ["job", "status"], {{status}}
+```
+demo/main.stet builds a small dashboard, and shows some refusals.
+
+## The calls
+Each method returns a new Query, or fails with a `Problem` that prints as a sentence.
+
+| Call | What it does |
+|-|-|
+| `metric(name, kind, unit, labels)` | Declares a `:counter`, a `:gauge` or a `:histogram`. List every label, including `job` and `instance`. For a histogram, leave out `_bucket` and `le`. |
+| `rate(window)`, `increase(window)` | How a counter rose. It's written inside any sum, whichever you ask for first. |
+| `percentile(99.9, window)`, `mean(window)`, `observations(unit)` | Read a histogram. Sum it first, since percentiles can't be added up. `observations` is a counter. |
+| `sum_by`, `sum_without`, `average_by`, `min_by`, `max_by`, `count_by` | Aggregate by a list of labels. |
+| `divided_by`, `times`, `plus`, `minus` | Pair the series of two queries. The last two need the same unit on both sides. |
+| `compare(:above, other)`, `threshold(:above, 0.5, seconds)` | Keep the series that pass, in the same unit. There are also `:at_least`, `:below`, `:at_most`, `:equal` and `:not_equal`. |
+| `scaled(8.0, bits)`, `as_percent()`, `complement()` | Multiply by a number into a unit that you name, turn a ratio into percent, or subtract it from 1. |
+| `filter(f)` | Picks out series of the result, by a label that survives. |
+| `filter_inputs(f)` | Filters every metric, even by a label that's summed away. They all have to have it. |
+| `build()` | Returns `text`, `unit`, `labels` and `legend`. |
+
+The filters are `equals`, `not_equals`, `one_of`, `none_of`, `matches` and `not_matches`. The first four take any text. The last two take a regular expression, which is passed to the server unchecked.
+
+The units are `seconds`, `bytes`, `ratio`, `percent`, `series` and your own, such as `unit("requests")`. They combine, as in `bytes.per(seconds)`, and cancel to `ratio`.
+
+## How series are paired
+Series are paired by the labels that both sides have. At least one side has to have no other label, apart from those that a filter fixes to one value.
+
+| Left | Right | Clause | Labels of the result |
+|-|-|-|-|
+| job, pod | job, pod | none | job, pod |
+| job, pod | job | `on (job) group_left ()` | job, pod |
+| job | job, pod | `on (job) group_right ()` | job, pod |
+| job, pod | job, resource="memory" | `on (job) group_left ()` | job, pod |
+| job, area="heap" | job, area="stack" | `on (job)`, since the areas can't agree | job |
+| job, pod | job, device | refused | |
+
+So to divide the requests with one status by all of them, sum `status` away on the right. Otherwise each series is paired with itself.
+
+## What's proved and what's tested
+These are proved of the tree that `build` writes out, for any sequence of calls. They take your declarations to be true, and rest on core/meaning.stet, which says what Prometheus does with a tree.
+- A counter's rate or increase is always taken before anything is summed or computed from it.
+- The reported labels are exactly those that survive the operations.
+- No match can pair many series with many, whatever is filtered afterward, and each is on labels that both sides have.
+- `plus`, `minus`, `compare` and `threshold` refuse sides whose units differ.
+- Two queries can be paired if neither still needs its rate, their units suit the operator, and each label of one of them is fixed by a filter or can agree with the other's.
+
+The rest is only tested: turning the tree into text, escaping, working out the units of rates, products and ratios, legends, and that filters select the right series and leave their values alone. The tests compose queries at random and run their text on a small Prometheus of their own (tests/prometheus.tests). None has been run on a real server.
+
+Writing and filtering recurse through the query. A chain of 100,000 operations takes a fraction of a second, but a million overflow the stack.
