@@ -1,10 +1,37 @@
 // Units of measure, which multiply, divide and cancel as they do in physics.
 
-// Maps each named unit to its power, so bytes per second is bytes: 1, seconds: -1. A power of 0 is
-// never stored, or two units that are the same could compare as different.
+// Maps each named unit to its power, so bytes per second is bytes: 1, seconds: -1.
 pub type Unit { powers: Map<Text, Int> }
+  // If a power of 0 were stored, two units that are the same could compare as different.
+  claim every _, power in @powers { power != 0 }
 
 Unit is Equal
+
+pub spec fn Unit.power_of(self, name: Text) -> Int { @powers.get(name) else 0 }
+
+// Whether this is the named unit itself, to the power of 1.
+pub spec fn Unit.is_just(self, name: Str) -> Bool {
+  every other: Text {
+    @power_of(other) == if other == name { 1 } else { 0 }
+  }
+}
+
+pub spec fn Unit.is_product(self, left: Unit, right: Unit) -> Bool {
+  every name: Text {
+    @power_of(name) == left.power_of(name) + right.power_of(name)
+  }
+}
+
+pub spec fn Unit.is_quotient(self, left: Unit, right: Unit) -> Bool {
+  every name: Text {
+    @power_of(name) == left.power_of(name) - right.power_of(name)
+  }
+}
+
+// So it doesn't matter how a unit was arrived at, or in which order.
+pub proof fn equal_units_have_equal_powers(a: Unit, b: Unit) {
+  claim (a == b) == every name: Text { a.power_of(name) == b.power_of(name) }
+}
 
 pub data InvalidUnit { name: Text }
 
@@ -20,21 +47,43 @@ pub const bytes: Unit = base("bytes")
 pub const percent: Unit = base("percent")
 pub const series: Unit = base("series")
 
+pub proof fn constants_are_as_named() {
+  claim every name: Text { ratio.power_of(name) == 0 }
+  claim seconds.is_just("seconds") and bytes.is_just("bytes")
+  claim percent.is_just("percent") and series.is_just("series")
+}
+
 // A unit named "bytes/second" would print like bytes.per(seconds), and yet differ from it.
 const reserved_characters = ascii_set(" \t\r\n/*^()\{}")
 
 pub fn named(name: Str) -> Unit fails InvalidUnit {
+  claim if succeeds {
+    if name == "ratio" { result == ratio } else { result.is_just(name) }
+  }
+
   if name.is_empty() or name.find_in(reserved_characters) is not none { fail InvalidUnit { name } }
   if name == "ratio" { ratio } else { base(name) }
 }
 
 fn base(name: Str) -> Unit { Unit { powers: Map.of_pairs([(copy name, 1)]) } }
 
-pub fn Unit.times(self, other: Unit) -> Unit { @times_power(other, 1) }
+pub fn Unit.times(self, other: Unit) -> Unit {
+  claim result.is_product(self, other)
 
-pub fn Unit.per(self, other: Unit) -> Unit { @times_power(other, -1) }
+  @times_power(other, 1)
+}
+
+pub fn Unit.per(self, other: Unit) -> Unit {
+  claim result.is_quotient(self, other)
+
+  @times_power(other, -1)
+}
 
 fn Unit.times_power(self, other: Unit, exponent: Int) -> Unit {
+  claim every name: Text {
+    result.power_of(name) == @power_of(name) + other.power_of(name) * exponent
+  }
+
   var powers = @powers
   for name, power in other.powers { powers.get_or_insert(name, 0) += power * exponent }
   powers.retain((_, power) => power != 0)

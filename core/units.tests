@@ -8,6 +8,14 @@ test "units print in a standard form" {
   expect "{bytes.times(bytes)}" == "bytes^2"
 }
 
+test "every power of the other unit counts" {
+  squared = bytes.times(bytes)
+  expect "{bytes.times(squared)}" == "bytes^3"
+  expect "{bytes.per(squared)}" == "1/bytes"
+  expect "{bytes.per(seconds.per(squared))}" == "bytes^3/second"
+  expect squared.per(squared) == ratio
+}
+
 test "a unit's name is one word" {
   expect named("seconds") == seconds
   expect named("ratio") == ratio
@@ -39,4 +47,7 @@ test "units are equal exactly when each factor has the same power" (
   expect ("{product(a)}" == "{product(b)}") == is_same
   expect product(a) == product(a.reversed())
   expect product(a).times(product(b)).per(product(b)) == product(a)
+  expect product(a).times(product(b)) == product(a + b)
+  expect product(a).per(product(b))
+    == product(a + b.map(((factor, divides)) => (factor, not divides)))
 }
