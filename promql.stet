@@ -128,6 +128,8 @@ pub fn Query.label_names(self) -> List<Text> { @labels.keys() }
 // Keeps the series of the result that pass, and leaves their values as they were. The filter is
 // written on the metrics that the label comes from.
 pub fn Query.filter(self, filter: Filter) -> Query fails Problem {
+  claim if succeeds { identical(result.unit, @unit) }
+
   check_known(@labels, [filter.label])
   @pushed_down(filter, :sources)
 }
@@ -136,6 +138,8 @@ pub fn Query.filter(self, filter: Filter) -> Query fails Problem {
 // dashboard's choice of cluster does. Fails unless they all have the label, since a ratio of one
 // cluster to all of them would look right and be wrong.
 pub fn Query.filter_inputs(self, filter: Filter) -> Query fails Problem {
+  claim if succeeds { identical(result.unit, @unit) }
+
   @pushed_down(filter, :every_metric)
 }
 
@@ -152,11 +156,15 @@ fn Query.pushed_down(self, filter: Filter, reach: Reach) -> Query fails Problem 
 // How fast a counter rose over the window, per second. If the counter has been summed, the rate is
 // written inside the sum.
 pub fn Query.rate(self, window: Duration) -> Query fails Problem {
+  claim if succeeds { result.unit.is_quotient(@unit, seconds) }
+
   @change(:rate, window, @unit.per(seconds))
 }
 
 // How much a counter rose over the window. Like a rate, it's written inside any sum.
 pub fn Query.increase(self, window: Duration) -> Query fails Problem {
+  claim if succeeds { identical(result.unit, @unit) }
+
   @change(:increase, window, @unit)
 }
 
@@ -170,17 +178,23 @@ fn Query.change(self, change: Change, length: Duration, unit: Unit) -> Query fai
 // Estimates a percentile of what a histogram observed in the window, as in `percentile(99.9, 5m)`.
 // Percentiles can't be added up, so sum the histogram first.
 pub fn Query.percentile(self, rank: F64, window: Duration) -> Query fails Problem {
+  claim if succeeds { identical(result.unit, @unit) }
+
   if not (0.0 <= rank <= 100.0) { fail :invalid_percentile }
   computed(:percentile(rank, @buckets().rate(window).value()), @labels, @unit)
 }
 
 // The mean of what a histogram observed in the window.
 pub fn Query.mean(self, window: Duration) -> Query fails Problem {
+  claim if succeeds { result.unit == @unit }
+
   @histogram_part("_sum", @unit).rate(window).divided_by(@observations(ratio).rate(window))
 }
 
 // The counter of a histogram's observations. The unit says what they are, such as requests.
 pub fn Query.observations(self, unit: Unit) -> Query fails Problem {
+  claim if succeeds { identical(result.unit, unit) }
+
   @histogram_part("_count", unit)
 }
 
@@ -200,22 +214,44 @@ fn Query.buckets(self) -> Query fails Problem {
 }
 
 // Adds up the series that agree on these labels, and drops the other labels.
-pub fn Query.sum_by(self, labels: [Text]) -> Query fails Problem { @aggregate(:sum, labels) }
+pub fn Query.sum_by(self, labels: [Text]) -> Query fails Problem {
+  claim if succeeds { identical(result.unit, @unit) }
+
+  @aggregate(:sum, labels)
+}
 
 // Adds up the series that differ only in these labels, and drops them.
 pub fn Query.sum_without(self, labels: [Text]) -> Query fails Problem {
+  claim if succeeds { identical(result.unit, @unit) }
+
   check_known(@labels, labels)
   @sum_by(@label_names().filter(label => not labels.has(label)))
 }
 
-pub fn Query.average_by(self, labels: [Text]) -> Query fails Problem { @aggregate(:avg, labels) }
+pub fn Query.average_by(self, labels: [Text]) -> Query fails Problem {
+  claim if succeeds { identical(result.unit, @unit) }
 
-pub fn Query.min_by(self, labels: [Text]) -> Query fails Problem { @aggregate(:min, labels) }
+  @aggregate(:avg, labels)
+}
 
-pub fn Query.max_by(self, labels: [Text]) -> Query fails Problem { @aggregate(:max, labels) }
+pub fn Query.min_by(self, labels: [Text]) -> Query fails Problem {
+  claim if succeeds { identical(result.unit, @unit) }
+
+  @aggregate(:min, labels)
+}
+
+pub fn Query.max_by(self, labels: [Text]) -> Query fails Problem {
+  claim if succeeds { identical(result.unit, @unit) }
+
+  @aggregate(:max, labels)
+}
 
 // Counts the series that agree on these labels.
-pub fn Query.count_by(self, labels: [Text]) -> Query fails Problem { @aggregate(:count, labels) }
+pub fn Query.count_by(self, labels: [Text]) -> Query fails Problem {
+  claim if succeeds { result.unit == series }
+
+  @aggregate(:count, labels)
+}
 
 fn Query.aggregate(self, aggregation: Aggregation, names: [Text]) -> Query fails Problem {
   labels = grouped(@labels, names)
@@ -230,12 +266,14 @@ fn Query.aggregate(self, aggregation: Aggregation, names: [Text]) -> Query fails
 // The ratio of two queries. Like the other operators, it pairs series by the labels that the sides
 // share, and fails if that could pair many with many.
 pub fn Query.divided_by(self, other: Query) -> Query fails Problem {
+  claim if succeeds { result.unit.is_quotient(@unit, other.unit) }
   claim if @can_pair_with(other) { succeeds }
 
   @combine(:divide, other)
 }
 
 pub fn Query.times(self, other: Query) -> Query fails Problem {
+  claim if succeeds { result.unit.is_product(@unit, other.unit) }
   claim if @can_pair_with(other) { succeeds }
 
   @combine(:multiply, other)
@@ -304,16 +342,22 @@ pub fn Query.threshold(self, comparison: Comparison, limit: F64, unit: Unit) -> 
 
 // Multiplies by a number, and takes your word for the unit that results, as in `scaled(8.0, bits)`.
 pub fn Query.scaled(self, factor: F64, unit: Unit) -> Query fails Problem {
+  claim if succeeds { identical(result.unit, unit) }
+
   @with_number(:multiply, factor, unit)
 }
 
 pub fn Query.as_percent(self) -> Query fails Problem {
+  claim if succeeds { @unit == ratio and result.unit == percent }
+
   if @unit != ratio { fail :not_a_ratio(@unit) }
   @scaled(100.0, percent)
 }
 
 // One minus a ratio, which turns the share that failed into the share that succeeded.
 pub fn Query.complement(self) -> Query fails Problem {
+  claim if succeeds { @unit == ratio and result.unit == ratio }
+
   if @unit != ratio { fail :not_a_ratio(@unit) }
   computed(:complement(@value()), @labels, ratio)
 }
