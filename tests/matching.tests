@@ -17,6 +17,15 @@ test "the side with more labels is the one that has many series" {
   expect divided(["job"], []) == ("a / on () group_left () b", ["job"])
 }
 
+test "a label that isn't a plain word is quoted in each clause" {
+  service = gauge("a", ["service.name"])
+  pods = gauge("b", ["service.name", "pod"])
+  expect pods.plus(service).build().text == `b + on ("service.name") group_left () a`
+  expect service.plus(pods).build().text == `a + on ("service.name") group_right () b`
+  expect service.plus(pods.filter(equals("pod", "x"))).build().text
+    == `a + on ("service.name") b{pod="x"}`
+}
+
 test "a match of many with many is refused" {
   expect divided(["job", "pod"], ["job", "zone"]) fails :many_to_many(["pod"], ["zone"])
   expect divided(["pod"], ["zone"]) fails :many_to_many(["pod"], ["zone"])

@@ -18,6 +18,13 @@ type Clause { on: List<Text>?, group: Group }
 const word = ascii_set_where(c => c.is_letter() or c.is_digit() or c is '_' | ':')
 const numeral = ascii_set("0123456789.e+-")
 
+// PromQL reads these as its own words, in either case. Most of them can still be labels.
+pub const reserved_words: List<Text> = [
+  "sum", "avg", "min", "max", "count", "count_values", "group", "stddev", "stdvar", "topk",
+  "bottomk", "quantile", "by", "without", "on", "ignoring", "group_left", "group_right", "bool",
+  "and", "or", "unless", "atan2", "offset", "inf", "nan",
+]
+
 // From the loosest to the tightest.
 const operators: List<List<Text>> = [[">=", "<=", "==", "!=", ">", "<"], ["+", "-"], ["*", "/"]]
 
@@ -107,7 +114,6 @@ fn operand(edit input: Scanner, stored: [Stored]) -> Value {
       input.expect_token(")")
       :vector(quantile(fraction, buckets))
     }
-    "on" | "bool" | "offset" | "inf" | "nan" => fail input.error("expected a metric")
     else => :vector(select(edit input, name, stored))
   }
 }
@@ -138,6 +144,7 @@ fn label_name(edit input: Scanner) -> Text {
   if input.skip_to_token() == '"' { return string(edit input) }
   name = copy input.eat_word(word)
   if name.is_empty() or name[0].is_digit() or name.has(':') { fail input.error("expected a label") }
+  if name.lower_ascii() is "without" | "inf" | "nan" { fail input.error("expected a label") }
   name
 }
 
@@ -148,13 +155,9 @@ fn string(edit input: Scanner) -> Text {
     text.add(input.eat_chars_while(c => c is not '"' | '\\' | '\n' | '\u{fffd}'))
     if input.eat("\"") { return text }
     if input.eat(`\u`) {
-      var digits = ""
-      for _ in 0..4 {
-        digits.push_char(input.next() else fail input.error("expected a digit"))
-      }
-
-      code = digits.parse_digits(16) else fail input.error("expected hex")
-      text.push_char(Char.of(u32(code)) else fail input.error("expected a character"))
+      text.push_char(code_point(edit input, 4))
+    } else if input.eat(`\U`) {
+      text.push_char(code_point(edit input, 8))
     } else if input.eat(`\\`) {
       text.add(`\`)
     } else if input.eat(`\"`) {
@@ -165,7 +168,19 @@ fn string(edit input: Scanner) -> Text {
   }
 }
 
+fn code_point(edit input: Scanner, length: Int) -> Char {
+  var digits = ""
+  for _ in 0..length {
+    digits.push_char(input.next() else fail input.error("expected a digit"))
+  }
+
+  code = digits.parse_digits(16) else fail input.error("expected hex")
+  Char.of(u32(code)) else fail input.error("expected a character")
+}
+
 fn select(edit input: Scanner, name: Str, stored: [Stored]) -> List<Series> {
+  if reserved_words.has(name.lower_ascii()) { fail input.error("expected a metric") }
+
   var found = stored.filter(each => name.is_empty() or each.name == name)
   if input.eat("\{") {
     loop {
