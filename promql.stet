@@ -140,7 +140,11 @@ pub fn Query.filter(self, filter: Filter) -> Query fails Problem {
 pub fn Query.filter_inputs(self, filter: Filter) -> Query fails Problem {
   claim if succeeds { identical(result.unit, @unit) }
 
-  @pushed_down(filter, :every_metric)
+  query = @pushed_down(filter, :every_metric)
+
+  // Beneath a sum that drops the label, the two sides of a match may now have no value in common.
+  if query.body is :value(expr) { _ = tree.values_of(expr, filter.label) }
+  query
 }
 
 fn Query.pushed_down(self, filter: Filter, reach: Reach) -> Query fails Problem {

@@ -1,6 +1,6 @@
 // The tree of a PromQL expression.
 
-import ./filters { Filter, Labels, narrowed }
+import ./filters { Filter, Labels, Values, narrowed }
 import ./matching { Matching }
 import ./meaning { matches_safely, may_have, survives, takes_rates_first }
 import ./problems { Problem }
@@ -85,4 +85,33 @@ pub fn filtered(expr: Frozen<Expr>, filter: Filter, reach: Reach) -> Frozen<Expr
       :binary(new_left, operator, matching, new_right)
     }
   })
+}
+
+// The values that a label can have in an expression's series, or none if they lack it. Fails if a
+// match at any depth is on this label and its sides have no value in common, since it finds
+// nothing.
+pub fn values_of(expr: Expr, label: Text) -> Values? fails Problem {
+  match expr {
+    :select(selector) | :change(_, selector, _) => selector.labels.get(label)
+    :aggregate(_, kept, inner) => {
+      values = values_of(inner, label)
+      if kept.has(label) { values } else { none }
+    }
+    :percentile(_, buckets) => if label == bucket_label { none } else { values_of(buckets, label) }
+    :with_number(inner, _, _) | :complement(inner) => values_of(inner, label)
+    :binary(left, _, matching, right) => {
+      on_left = values_of(left, label)
+      on_right = values_of(right, label)
+      match (matching.keeps_left(label), matching.keeps_right(label)) {
+        (true, true) => {
+          common = (try on_left).intersection(try on_right)
+          if common.is_empty() { fail :contradictory_filters(label) }
+          common
+        }
+        (true, false) => on_left
+        (false, true) => on_right
+        (false, false) => none
+      }
+    }
+  }
 }

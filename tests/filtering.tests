@@ -60,3 +60,21 @@ test "a filter on the inputs is refused unless every metric can take it" {
   expect each(latency(), latency().percentile(99.0, 5m))
     .filter_inputs(equals("le", "1")) fails :unknown_label("le")
 }
+
+test "a filter on the inputs is refused if it leaves a match nothing to agree on" {
+  listed = memory().filter(one_of("area", ["heap", "stack"]))
+  others = memory().filter(not_equals("area", "heap"))
+  both = each(listed.plus(others), listed.plus(others.sum_by(["area"])))
+  query = each(both, both.sum_by(["job"]), memory().sum_by([]).plus(both.sum_by([])))
+  expect query.filter_inputs(not_equals("area", "stack")) fails :contradictory_filters("area")
+  expect query.filter_inputs(equals("area", "stack")) succeeds
+}
+
+test "a filter on the inputs may keep apart two sides that aren't matched on its label" {
+  listed = memory().filter(one_of("area", ["heap", "stack"]))
+  others = memory().filter(not_equals("area", "heap"))
+  expect listed.sum_by([]).plus(others).filter_inputs(not_equals("area", "stack")) succeeds
+
+  heap = memory().filter(equals("area", "heap"))
+  expect heap.plus(others).filter_inputs(not_equals("area", "stack")) succeeds
+}

@@ -4,6 +4,7 @@ test "a sum of ten thousand metrics is built and filtered" {
   var total = metric("m", :gauge, bytes, ["job"])
   for i in 1..10_000 { total = total.plus(metric("m{i}", :gauge, bytes, ["job"])) }
   expect total.filter(equals("job", "api")).build().text.count(`{job="api"}`) == 10_000
+  expect total.filter_inputs(equals("job", "api")).build().text.count(`{job="api"}`) == 10_000
 }
 
 test "a filter can list a hundred thousand values" {
