@@ -4,31 +4,34 @@
 import promql { Filter, Kind, Query, metric, ratio }
 import random { Rng }
 
-import ./prometheus { Series, Stored, apply, bucket_bounds, identity, run }
+import ./prometheus { Series, Stored, aggregate, apply, bucket_bounds, identity, keeping, run }
 
-// Filters only name "a" and "b", so a label that isn't fixed always has at least two values.
-const label_values: List<Text> = ["a", "b", "c", "d"]
-const label_names: List<Text> = ["job", "pod", "zone"]
+// A series lacks a label whose value is "". Filters only list the first three, so a label that
+// isn't fixed always has at least two values.
+const label_values: List<Text> = ["a", "b", "", "c", "d"]
+const label_names: List<Text> = ["job", "pod", "cloud.zone"]
 
 const declarations: List<(Text, Kind, List<Text>)> = [
   ("requests", :counter, ["job", "pod"]),
-  ("errors", :counter, ["zone", "job"]),
-  ("memory", :gauge, ["job", "pod", "zone"]),
+  ("errors", :counter, ["cloud.zone", "job"]),
+  ("memory", :gauge, ["job", "pod", "cloud.zone"]),
   ("quota", :gauge, ["job"]),
-  ("price", :gauge, ["zone"]),
+  ("price", :gauge, ["cloud.zone"]),
   ("latency", :histogram, ["job", "pod"]),
 ]
 
-// In a complete world, every combination of labels has a series, and no step drops one by its value
-// or by a regular expression. There the data shows exactly which matches are safe.
-type World { is_complete: Bool, stored: List<Stored>, rng: Rng }
+// In `complete`, every combination of labels has a series. Some may be missing from `stored`.
+type World { complete: List<Stored>, stored: List<Stored>, rng: Rng }
+
+// A query, and its outline, which has the same steps but drops no series by its value or by a
+// regular expression. On complete data, the outline returns every series that the query ever could,
+// and so shows exactly which matches are safe.
+type Composed { query: Query, outline: Query }
 
 fn World.new(seed: u64, is_complete: Bool) -> World {
-  var rng = random.new(seed), stored = List<Stored>()
+  var rng = random.new(seed), complete = List<Stored>(), stored = List<Stored>()
   for (name, kind, names) in declarations {
     for labels in combinations(names) {
-      if not is_complete and rng.chance(0.3) { continue }
-
       var parts: List<(Text, Map<Text, Text>)> = [(name, labels)]
       if kind == :histogram {
         parts = [("{name}_sum", labels), ("{name}_count", labels)]
@@ -37,15 +40,17 @@ fn World.new(seed: u64, is_complete: Bool) -> World {
         }
       }
 
+      is_stored = is_complete or rng.chance(0.7)
       for (part, part_labels) in parts {
         value = F64(rng.between(1, 99))
         series = Series { labels: part_labels, value, is_counter: kind != :gauge }
-        stored.push(Stored { name: part, series })
+        complete.push(Stored { name: part, series })
+        if is_stored { stored.push(Stored { name: part, series }) }
       }
     }
   }
 
-  World { is_complete, stored, rng }
+  World { complete, stored, rng }
 }
 
 fn combinations(names: [Text]) -> List<Map<Text, Text>> {
@@ -55,104 +60,171 @@ fn combinations(names: [Text]) -> List<Map<Text, Text>> {
 }
 
 fn with_label(take labels: Map<Text, Text>, label: Str, value: Str) -> Map<Text, Text> {
-  labels[label] = value
+  if not value.is_empty() { labels[label] = value }
   labels
 }
+
+fn value_of(series: Series, label: Str) -> Text { series.labels.get(label) else "" }
 
 fn World.pick<T: Copy>(edit self, items: [T]) -> T { items[@rng.below(items.size)] }
 
 fn World.results(self, query: Query) -> List<Series> { run(query.build().text, @stored) }
+
+fn World.possible(self, made: Composed) -> List<Series> {
+  run(made.outline.build().text, @complete)
+}
 
 fn lines(series: [Series]) -> List<Text> {
   series.map(each => "{identity(each.labels)} {each.value}").sorted()
 }
 
 // A filter, and the values that pass it.
-type Choice { filter: Filter, passing: List<Text> }
+type Choice { filter: Filter, passing: List<Text>, is_regex: Bool = false }
 
 fn World.choose_filter(edit self, label: Str) -> Choice {
-  value = @pick(label_values[..2])
+  value = @pick(label_values[..3])
   others = label_values.filter(other => other != value)
-  match @rng.below(if @is_complete { 5 } else { 7 }) {
+  two = others.filter(other => label_values[..3].has(other))
+  match @rng.below(7) {
     0 | 1 => Choice { filter: promql.equals(label, value), passing: [value] }
     2 => Choice { filter: promql.not_equals(label, value), passing: others }
-    3 => Choice { filter: promql.one_of(label, ["a", "b"]), passing: ["a", "b"] }
-    4 => Choice { filter: promql.none_of(label, ["a", "b"]), passing: ["c", "d"] }
-    5 => Choice { filter: promql.matches(label, "{value}|c"), passing: [value, "c"] }
-    else => Choice { filter: promql.not_matches(label, value), passing: others }
+    3 => Choice { filter: promql.one_of(label, two), passing: two }
+    4 => Choice { filter: promql.none_of(label, two), passing: [value, "c", "d"] }
+    5 => Choice {
+      filter: promql.matches(label, "{value}|c"),
+      passing: [value, "c"],
+      is_regex: true,
+    }
+    else => Choice { filter: promql.not_matches(label, value), passing: others, is_regex: true }
   }
 }
 
-fn Choice.passes(self, series: Series) -> Bool {
-  series.labels.get(@filter.label) is some(value) and @passing.has(value)
+fn Choice.passes(self, series: Series) -> Bool { @passing.has(value_of(series, @filter.label)) }
+
+fn Choice.applied_to(self, made: Composed) -> Composed {
+  outline = if @is_regex { made.outline } else { made.outline.filter(@filter) }
+  Composed { ..made, query: made.query.filter(@filter), outline }
+}
+
+// Takes the same step with a query and its outline.
+fn Composed.map<E>(self, step: fn(Query) -> Query fails E) -> Composed fails E {
+  Composed { ..self, query: step(@query), outline: step(@outline) }
 }
 
 fn World.some_labels(edit self, query: Query) -> List<Text> {
   query.label_names().filter(_ => @rng.chance(0.6))
 }
 
-// A metric that may be filtered and summed before its rate is taken.
-fn World.source(edit self) -> Query {
+// A metric that may be filtered and summed, in any order, before its rate is taken. It has to give
+// what the stored series do if they're filtered first, and summed last.
+fn World.source(edit self) -> Composed {
   (name, kind, names) = @pick(declarations)
-  var query = metric(name, kind, ratio, names)
-  if @rng.chance(0.5) { query = query.filter(@choose_filter(@pick(names)).filter) }
-  while @rng.chance(0.4) { query = query.sum_by(@some_labels(query)) }
-  match kind {
-    :gauge => query
-    :counter => query.increase(5m)
-    :histogram => if @rng.chance(0.5) { query.percentile(90.0, 5m) } else { query.mean(5m) }
+  query = metric(name, kind, ratio, names)
+  var made = Composed { query, outline: query }, inputs = copy @stored
+  var kept = copy names, unfiltered = copy names
+  while @rng.chance(0.6) {
+    if @rng.chance(0.5) and @rng.choice(unfiltered) is some(label) {
+      choice = @choose_filter(label)
+      made = choice.applied_to(made)
+      inputs.retain(each => choice.passes(each.series))
+      unfiltered.retain(other => other != label)
+    } else {
+      kept = @some_labels(made.query)
+      made = made.map(each => each.sum_by(kept))
+      unfiltered.retain(label => kept.has(label))
+    }
   }
+
+  quoted = kept.map(label => "\"{label}\"")
+  total = "sum by ({quoted.join(", ")})"
+  (finished, plain) = match kind {
+    :gauge => (made, "{total} ({name})")
+    :counter => (made.map(each => each.increase(5m)), "{total} (increase({name}[5m]))")
+    :histogram if @rng.chance(0.5) => (
+      made.map(each => each.mean(5m)),
+      "{total} (rate({name}_sum[5m])) / {total} (rate({name}_count[5m]))",
+    )
+    :histogram => (
+      made.map(each => each.percentile(50.0, 5m)),
+      "histogram_quantile(0.5, sum by ({(quoted + ["le"]).join(", ")}) (rate({name}_bucket[5m])))",
+    )
+  }
+
+  expect finished.query.label_names() == kept
+  expect lines(@results(finished.query)) == lines(run(plain, inputs))
+  finished
 }
 
 // Filtering the query has to give what filtering its results does.
-fn World.filtered(edit self, query: Query) -> Query? {
-  choice = @choose_filter(try @rng.choice(query.label_names()))
-  expected = @results(query).filter(series => choice.passes(series))
-  filtered = query.filter(choice.filter) catch :contradictory_filters(_) {
-    expect expected.is_empty()
+fn World.filtered(edit self, made: Composed) -> Composed? {
+  choice = @choose_filter(try @rng.choice(made.query.label_names()))
+  filtered = choice.applied_to(made) catch :contradictory_filters(_) {
+    expect not @possible(made).any(series => choice.passes(series))
     return none
   }
 
-  expect lines(@results(filtered)) == lines(expected)
+  expected = @results(made.query).filter(series => choice.passes(series))
+  expect lines(@results(filtered.query)) == lines(expected)
   filtered
 }
 
 // Filtering the inputs has to give what running the query on just those series does.
-fn World.inputs_filtered(edit self, query: Query) -> Query? {
+fn World.inputs_filtered(edit self, made: Composed) -> Composed? {
   choice = @choose_filter(@pick(label_names))
-  filtered = query.filter_inputs(choice.filter) catch e {
-    expect e is :unknown_label(_) | :contradictory_filters(_)
+  text = made.query.build().text
+  is_everywhere = declarations.all(
+    ((name, _, names)) => not text.contains(name) or names.has(choice.filter.label)
+  )
+  query = made.query.filter_inputs(choice.filter) catch e {
+    match e {
+      :unknown_label(_) => expect not is_everywhere
+      else => {
+        expect e is :contradictory_filters(_)
+        inputs = @complete.filter(each => choice.passes(each.series))
+        expect run(made.outline.build().text, inputs).is_empty()
+      }
+    }
+
     return none
   }
 
-  expected = run(query.build().text, @stored.filter(each => choice.passes(each.series)))
-  expect lines(@results(filtered)) == lines(expected)
-  filtered
+  expect is_everywhere
+  expected = run(text, @stored.filter(each => choice.passes(each.series)))
+  expect lines(@results(query)) == lines(expected)
+  outline = if choice.is_regex { made.outline } else { made.outline.filter_inputs(choice.filter) }
+  Composed { ..made, query, outline }
 }
 
-fn World.aggregated(edit self, query: Query) -> Query {
-  labels = @some_labels(query)
-  aggregated = match @rng.below(5) {
-    0 => query.sum_by(labels)
-    1 => query.average_by(labels)
-    2 => query.min_by(labels)
-    3 => query.max_by(labels)
-    else => query.count_by(labels).scaled(1.0, ratio)
-  }
+const aggregations: List<Text> = ["sum", "avg", "min", "max", "count"]
 
-  expect aggregated.label_names() == labels
+fn World.aggregated(edit self, made: Composed) -> Composed {
+  labels = @some_labels(made.query)
+  name = @pick(aggregations)
+  others = made.query.label_names().filter(label => not labels.has(label))
+  is_by_others = @rng.chance(0.5)
+  aggregated = made.map(query => match name {
+    "sum" if is_by_others => query.sum_without(others)
+    "sum" => query.sum_by(labels)
+    "avg" => query.average_by(labels)
+    "min" => query.min_by(labels)
+    "max" => query.max_by(labels)
+    else => query.count_by(labels).scaled(1.0, ratio)
+  })
+
+  expect aggregated.query.label_names() == labels
+  expect lines(@results(aggregated.query)) == lines(aggregate(name, labels, @results(made.query)))
   aggregated
 }
 
-fn World.with_number(edit self, query: Query) -> Query {
-  step = @rng.below(if @is_complete { 2 } else { 3 })
+fn World.with_number(edit self, made: Composed) -> Composed {
+  step = @rng.below(3)
   changed = match step {
-    0 => query.complement()
-    1 => query.scaled(-2.0, ratio)
-    else => query.threshold(:below, 60.0, ratio)
+    0 => made.map(query => query.complement())
+    1 => made.map(query => query.scaled(-2.0, ratio))
+    else => Composed { ..made, query: made.query.threshold(:below, 60.0, ratio) }
   }
 
-  expected = @results(query).filter_map(each => {
+  expected = @results(made.query).filter_map(each => {
     value = match step {
       0 => 1.0 - each.value
       1 => each.value * -2.0
@@ -162,11 +234,12 @@ fn World.with_number(edit self, query: Query) -> Query {
     some(Series { ..each, value })
   })
 
-  expect lines(@results(changed)) == lines(expected)
+  expect lines(@results(changed.query)) == lines(expected)
   changed
 }
 
-const operators: List<Text> = ["+", "-", "*", "/", ">", ">=", "<", "<=", "==", "!="]
+const arithmetic: List<Text> = ["+", "-", "*", "/"]
+const comparisons: List<Text> = [">", ">=", "<", "<=", "==", "!="]
 
 fn operated(left: Query, operator: Str, right: Query) -> Query {
   match operator {
@@ -183,74 +256,90 @@ fn operated(left: Query, operator: Str, right: Query) -> Query {
   }
 }
 
-// The positions of the series that belong together, found from the data alone. They agree on each
-// label for which the two sides have some value in common.
-fn pairs(left: [Series], right: [Series]) -> List<(Int, Int)> {
-  shared = label_names.filter(label => {
-    left.any(
-      a => a.labels.has(label) and right.any(b => a.labels.get(label) == b.labels.get(label))
-    )
+// The series that belong together, which are those that agree on the shared labels.
+fn pairs(left: [Series], shared: [Text], right: [Series]) -> List<(Series, Series)> {
+  partners = right.group_by(b => identity(keeping(b.labels, shared)))
+  left.flat_map(a => {
+    found = partners.get(identity(keeping(a.labels, shared))) else return []
+    found.map(b => (copy a, copy b))
+  })
+}
+
+fn has_repeats(series: [Series]) -> Bool {
+  Set.of(series.map(each => identity(each.labels))).size < series.size
+}
+
+fn World.combined(edit self, left: Composed, right: Composed) -> Composed? {
+  operator = @pick(arithmetic + comparisons)
+
+  // A label is shared if the data can give the two sides some value of it in common.
+  (lefts, rights) = (@possible(left), @possible(right))
+  shared = left.query.label_names().filter(label => {
+    values = Set.of(rights.map(b => value_of(b, label)))
+    right.query.label_names().has(label) and lefts.any(a => values.has(value_of(a, label)))
   })
 
-  var found = List<(Int, Int)>()
-  for i, a in left {
-    for j, b in right {
-      if shared.all(label => a.labels[label] == b.labels[label]) { found.push((i, j)) }
-    }
-  }
-
-  found
-}
-
-fn is_many_to_many(found: [(Int, Int)]) -> Bool {
-  Set.of(found.map(pair => pair.0)).size < found.size
-    and Set.of(found.map(pair => pair.1)).size < found.size
-}
-
-fn World.combined(edit self, left: Query, right: Query) -> Query? {
-  operator = @pick(operators)
-  if not @is_complete {
-    return operated(left, operator, right) catch :many_to_many(_, _) { none }
-  }
-
-  (a, b) = (@results(left), @results(right))
-  found = pairs(a, b)
-  combined = operated(left, operator, right) catch :many_to_many(_, _) {
-    expect is_many_to_many(found)
+  possible = pairs(lefts, shared, rights)
+  has_many_rights = has_repeats(possible.map(pair => pair.0))
+  has_many_lefts = has_repeats(possible.map(pair => pair.1))
+  query = operated(left.query, operator, right.query) catch :many_to_many(_, _) {
+    expect has_many_lefts and has_many_rights
     return none
   }
 
-  expect not is_many_to_many(found)
-  expected = found.filter_map(((i, j)) => apply(a[i].value, operator, b[j].value))
-  expect @results(combined).map(each => "{each.value}").sorted()
-    == expected.map(value => "{value}").sorted()
+  expect not (has_many_lefts and has_many_rights)
 
-  // A comparison drops series, so what's built on it wouldn't be complete.
-  if operators[..4].has(operator) { combined } else { none }
+  // A pair has the labels of the side that has many series, or else the shared ones.
+  expected = pairs(@results(left.query), shared, @results(right.query)).filter_map(((a, b)) => {
+    labels = if has_many_lefts {
+      a.labels
+    } else if has_many_rights {
+      b.labels
+    } else {
+      keeping(a.labels, shared)
+    }
+
+    some(Series { labels, value: try apply(a.value, operator, b.value) })
+  })
+
+  expect lines(@results(query)) == lines(expected)
+  outline =
+    operated(left.outline, if arithmetic.has(operator) { operator } else { "+" }, right.outline)
+  Composed { query, outline }
 }
 
 // The query has to run, its series have to have just the labels reported, and its legend has to
-// tell them apart.
-fn World.check(self, query: Query) {
-  built = query.build()
-  results = @results(query)
-  expect results.all(series => series.labels.keys().sorted() == built.labels.sorted())
+// tell them apart. Some data has to give it a result.
+fn World.check(self, made: Composed) {
+  built = made.query.build()
+  results = @results(made.query)
+  expect results.all(series => series.labels.all((label, _) => built.labels.has(label)))
   expect Set.of(results.map(series => caption(built.legend, series))).size == results.size
-  if @is_complete { expect not results.is_empty() }
+
+  // A series with every reported label is possible, unless a filter asks for one to be missing.
+  possible = @possible(made)
+  expect not possible.is_empty()
+  for label in built.labels {
+    if possible.any(series => series.labels.has(label)) { continue }
+    expect made.outline.filter(promql.not_equals(label, "")) fails :contradictory_filters(_)
+  }
 }
 
 fn caption(legend: Str, series: Series) -> Text {
   var text = copy legend
-  for label, value in series.labels { text = text.replace("\{\{{label}}}", value) }
+  for label in label_names {
+    text = text.replace("\{\{{label}}}", value_of(series, label))
+  }
+
   text
 }
 
 test "composed queries run, and return what their steps call for" (seed: u64, is_complete: Bool) {
   set_time_limit(120s)
-  var world = World(seed, is_complete), pool = List<Query>()
+  var world = World(seed, is_complete), pool = List<Composed>()
   for _ in 0..30 {
     step = if pool.size < 3 { 0 } else { world.rng.below(10) }
-    made: Query? = match step {
+    next: Composed? = match step {
       0 | 1 => world.source()
       2 | 3 => world.filtered(world.pick(pool))
       4 => world.inputs_filtered(world.pick(pool))
@@ -259,8 +348,8 @@ test "composed queries run, and return what their steps call for" (seed: u64, is
       else => world.combined(world.pick(pool), world.pick(pool))
     }
 
-    query = made else continue
-    world.check(query)
-    pool.push(query)
+    made = next else continue
+    world.check(made)
+    pool.push(made)
   }
 }

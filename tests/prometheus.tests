@@ -4,7 +4,8 @@
 
 import scan { Scanner }
 
-// For a counter, the value stands for its rate too, whatever the window.
+// For a counter, the value stands for its rate too, whatever the window. No label has the value "",
+// which stands for a missing one.
 pub data Series { labels: Map<Text, Text>, value: F64, is_counter: Bool = false }
 pub data Stored { name: Text, series: Series }
 pub data Rejected { reason: Text }
@@ -222,7 +223,7 @@ fn alternatives(regex: Str) -> List<Text> {
   texts
 }
 
-fn keeping(labels: Map<Text, Text>, names: [Text]) -> Map<Text, Text> {
+pub fn keeping(labels: Map<Text, Text>, names: [Text]) -> Map<Text, Text> {
   labels.filter((label, _) => names.has(label))
 }
 
@@ -231,7 +232,7 @@ fn groups(series: [Series], names: [Text]) -> List<List<Series>> {
   series.group_by(each => identity(keeping(each.labels, names))).values()
 }
 
-fn aggregate(name: Str, by_labels: [Text], series: [Series]) -> List<Series> {
+pub fn aggregate(name: Str, by_labels: [Text], series: [Series]) -> List<Series> {
   groups(series, by_labels).map(group => {
     var total = 0.0, lowest = group[0].value, highest = group[0].value
     for each in group {
@@ -254,9 +255,10 @@ fn aggregate(name: Str, by_labels: [Text], series: [Series]) -> List<Series> {
 
 // The value is a stand-in for the real estimate. Like that, it depends on every bucket.
 fn quantile(fraction: F64, buckets: [Series]) -> List<Series> {
-  first = buckets.first() else return []
-  others = first.labels.keys().filter(label => label != "le")
-  if not first.labels.has("le") or groups(buckets, others).any(g => g.size != bucket_bounds.size) {
+  others =
+    Set.of(buckets.flat_map(each => each.labels.keys())).filter(label => label != "le").keys()
+  if buckets.any(each => not each.labels.has("le"))
+      or groups(buckets, others).any(group => group.size != bucket_bounds.size) {
     fail Rejected { reason: "some buckets are missing" }
   }
 
