@@ -1,7 +1,7 @@
 // Composes queries at random, runs their text on the small Prometheus, and checks each step against
 // what its operands returned.
 
-import promql { Filter, Kind, Query, metric, ratio }
+import promql { Filter, Kind, Query, Unit, metric, ratio }
 import random { Rng }
 
 import ./prometheus { Series, Stored, aggregate, apply, bucket_bounds, identity, keeping, run }
@@ -26,7 +26,29 @@ type World { complete: List<Stored>, stored: List<Stored>, rng: Rng }
 // A query, and its outline, which has the same steps but drops no series by its value or by a
 // regular expression. On complete data, the outline returns every series that the query ever could,
 // and so shows exactly which matches are safe.
-type Composed { query: Query, outline: Query }
+type Composed { query: Query, outline: Query, powers: Powers }
+
+// A unit, as its power of each of these.
+const unit_names: List<Text> = ["bytes", "seconds", "series"]
+
+type Powers = [Int; 3]
+
+const no_unit: Powers = [0, 0, 0]
+const declared_units: List<Powers> = [no_unit, [1, 0, 0], [0, 1, 0], [2, -1, 0]]
+
+fn unit_of(powers: Powers) -> Unit {
+  var unit = ratio
+  for i, name in unit_names {
+    for _ in 0..powers[i] { unit = unit.times(promql.unit(name)) }
+    for _ in powers[i]..0 { unit = unit.per(promql.unit(name)) }
+  }
+
+  unit
+}
+
+fn product(a: Powers, b: Powers) -> Powers { [a[0] + b[0], a[1] + b[1], a[2] + b[2]] }
+
+fn quotient(a: Powers, b: Powers) -> Powers { [a[0] - b[0], a[1] - b[1], a[2] - b[2]] }
 
 fn World.new(seed: u64, is_complete: Bool) -> World {
   var rng = random.new(seed), complete = List<Stored>(), stored = List<Stored>()
@@ -111,6 +133,14 @@ fn Composed.map<E>(self, step: fn(Query) -> Query fails E) -> Composed fails E {
   Composed { ..self, query: step(@query), outline: step(@outline) }
 }
 
+fn Composed.scaled(self, factor: F64, powers: Powers) -> Composed {
+  Composed { ..@map(query => query.scaled(factor, unit_of(powers))), powers }
+}
+
+fn Composed.in_unit(self, powers: Powers) -> Composed {
+  if @powers == powers { self } else { @scaled(1.0, powers) }
+}
+
 fn World.some_labels(edit self, query: Query) -> List<Text> {
   query.label_names().filter(_ => @rng.chance(0.6))
 }
@@ -119,8 +149,9 @@ fn World.some_labels(edit self, query: Query) -> List<Text> {
 // what the stored series do if they're filtered first, and summed last.
 fn World.source(edit self) -> Composed {
   (name, kind, names) = @pick(declarations)
-  query = metric(name, kind, ratio, names)
-  var made = Composed { query, outline: query }, inputs = copy @stored
+  powers = @pick(declared_units)
+  query = metric(name, kind, unit_of(powers), names)
+  var made = Composed { query, outline: query, powers }, inputs = copy @stored
   var kept = copy names, unfiltered = copy names
   while @rng.chance(0.6) {
     if @rng.chance(0.5) and @rng.choice(unfiltered) is some(label) {
@@ -139,6 +170,10 @@ fn World.source(edit self) -> Composed {
   total = "sum by ({quoted.join(", ")})"
   (finished, plain) = match kind {
     :gauge => (made, "{total} ({name})")
+    :counter if @rng.chance(0.5) => (
+      Composed { ..made.map(each => each.rate(5m)), powers: quotient(powers, [0, 1, 0]) },
+      "{total} (rate({name}[5m]))",
+    )
     :counter => (made.map(each => each.increase(5m)), "{total} (increase({name}[5m]))")
     :histogram if @rng.chance(0.5) => (
       made.map(each => each.mean(5m)),
@@ -208,20 +243,26 @@ fn World.aggregated(edit self, made: Composed) -> Composed {
     "avg" => query.average_by(labels)
     "min" => query.min_by(labels)
     "max" => query.max_by(labels)
-    else => query.count_by(labels).scaled(1.0, ratio)
+    else => query.count_by(labels)
   })
 
   expect aggregated.query.label_names() == labels
   expect lines(@results(aggregated.query)) == lines(aggregate(name, labels, @results(made.query)))
-  aggregated
+  if name == "count" { Composed { ..aggregated, powers: [0, 0, 1] } } else { aggregated }
 }
 
 fn World.with_number(edit self, made: Composed) -> Composed {
   step = @rng.below(3)
+  powers = @pick(declared_units)
+  if made.powers != no_unit { expect made.query.complement() fails :not_a_ratio(_) }
+  if made.powers != powers {
+    expect made.query.threshold(:below, 60.0, unit_of(powers)) fails :different_units(_, _)
+  }
+
   changed = match step {
-    0 => made.map(query => query.complement())
-    1 => made.map(query => query.scaled(-2.0, ratio))
-    else => Composed { ..made, query: made.query.threshold(:below, 60.0, ratio) }
+    0 => made.in_unit(no_unit).map(query => query.complement())
+    1 => made.scaled(-2.0, powers)
+    else => Composed { ..made, query: made.query.threshold(:below, 60.0, unit_of(made.powers)) }
   }
 
   expected = @results(made.query).filter_map(each => {
@@ -269,9 +310,31 @@ fn has_repeats(series: [Series]) -> Bool {
   Set.of(series.map(each => identity(each.labels))).size < series.size
 }
 
+// If the operator needs the same unit on both sides, it has to refuse until they've been given one.
 fn World.combined(edit self, left: Composed, right: Composed) -> Composed? {
   operator = @pick(arithmetic + comparisons)
+  if operator == "*" {
+    return @paired(left, operator, right, product(left.powers, right.powers))
+  }
 
+  if operator == "/" {
+    return @paired(left, operator, right, quotient(left.powers, right.powers))
+  }
+
+  if left.powers != right.powers {
+    expect operated(left.query, operator, right.query) fails :different_units(_, _)
+  }
+
+  @paired(left, operator, right.in_unit(left.powers), left.powers)
+}
+
+fn World.paired(
+  self,
+  left: Composed,
+  operator: Text,
+  right: Composed,
+  powers: Powers,
+) -> Composed? {
   // A label is shared if the data can give the two sides some value of it in common.
   (lefts, rights) = (@possible(left), @possible(right))
   shared = left.query.label_names().filter(label => {
@@ -305,14 +368,15 @@ fn World.combined(edit self, left: Composed, right: Composed) -> Composed? {
   expect lines(@results(query)) == lines(expected)
   outline =
     operated(left.outline, if arithmetic.has(operator) { operator } else { "+" }, right.outline)
-  Composed { query, outline }
+  Composed { query, outline, powers }
 }
 
-// The query has to run, its series have to have just the labels reported, and its legend has to
-// tell them apart. Some data has to give it a result.
+// The query has to run in the unit that its steps call for, its series have to have just the labels
+// reported, and its legend has to tell them apart. Some data has to give it a result.
 fn World.check(self, made: Composed) {
   built = made.query.build()
   results = @results(made.query)
+  expect built.unit == unit_of(made.powers)
   expect results.all(series => series.labels.all((label, _) => built.labels.has(label)))
   expect Set.of(results.map(series => caption(built.legend, series))).size == results.size
 
