@@ -2,9 +2,11 @@
 
 pub module
 
+part core/asked
+
 import ./core/filters { Labels, any_value, check_known, grouped, narrowed, permits }
 import ./core/legends { legend }
-import ./core/matching { is_pinned_down }
+import ./core/matching { is_in_pair, is_pinned_down }
 import ./core/meaning { describes, matches_safely, survives, takes_rates_first }
 import ./core/problems
 import ./core/tree { Aggregation, Change, Expr, Operator, Reach, Selector, Window, bucket_label }
@@ -270,6 +272,7 @@ fn Query.aggregate(self, aggregation: Aggregation, names: [Text]) -> Query fails
 // The ratio of two queries. Like the other operators, it pairs series by the labels that the sides
 // share, and fails if that could pair many with many.
 pub fn Query.divided_by(self, other: Query) -> Query fails Problem {
+  claim if succeeds { result.is_pairing(self, :divide, other) }
   claim if succeeds { result.unit.is_quotient(@unit, other.unit) }
   claim if @can_pair_with(other) { succeeds }
 
@@ -277,6 +280,7 @@ pub fn Query.divided_by(self, other: Query) -> Query fails Problem {
 }
 
 pub fn Query.times(self, other: Query) -> Query fails Problem {
+  claim if succeeds { result.is_pairing(self, :multiply, other) }
   claim if succeeds { result.unit.is_product(@unit, other.unit) }
   claim if @can_pair_with(other) { succeeds }
 
@@ -285,6 +289,7 @@ pub fn Query.times(self, other: Query) -> Query fails Problem {
 
 // Fails unless the sides have the same unit, as do `minus` and `compare`.
 pub fn Query.plus(self, other: Query) -> Query fails Problem {
+  claim if succeeds { result.is_pairing(self, :add, other) }
   claim if succeeds { @unit == other.unit and identical(result.unit, @unit) }
   claim if @can_pair_with(other) and @unit == other.unit { succeeds }
 
@@ -292,6 +297,7 @@ pub fn Query.plus(self, other: Query) -> Query fails Problem {
 }
 
 pub fn Query.minus(self, other: Query) -> Query fails Problem {
+  claim if succeeds { result.is_pairing(self, :subtract, other) }
   claim if succeeds { @unit == other.unit and identical(result.unit, @unit) }
   claim if @can_pair_with(other) and @unit == other.unit { succeeds }
 
@@ -300,6 +306,7 @@ pub fn Query.minus(self, other: Query) -> Query fails Problem {
 
 // Keeps the pairs for which the comparison holds, each with the value of this side.
 pub fn Query.compare(self, comparison: Comparison, other: Query) -> Query fails Problem {
+  claim if succeeds { result.is_pairing(self, :compare(comparison), other) }
   claim if succeeds { @unit == other.unit and identical(result.unit, @unit) }
   claim if @can_pair_with(other) and @unit == other.unit { succeeds }
 
@@ -314,6 +321,8 @@ spec fn Query.can_pair_with(self, other: Query) -> Bool {
 }
 
 fn Query.combine(self, operator: Operator, other: Query) -> Query fails Problem {
+  claim if succeeds { result.is_pairing(self, operator, other) }
+
   left = @value()
   right = other.value()
   unit = result_unit(@unit, operator, other.unit)

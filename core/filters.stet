@@ -17,11 +17,18 @@ pub spec fn Values.allows(self, value: Text) -> Bool {
   }
 }
 
+// Whether some value is allowed by both. Two that only rule values out always leave others.
+pub spec fn Values.overlaps(self, other: Values) -> Bool {
+  self is :all_but(_) and other is :all_but(_)
+    or any value: Text { @allows(value) and other.allows(value) }
+}
+
 pub spec fn permits(labels: Labels, label: Text, value: Text) -> Bool {
   labels.get(label) is some(values) and values.allows(value)
 }
 
 pub fn Values.intersection(self, other: Values) -> Values {
+  claim result.is_empty() == not @overlaps(other)
   claim every value: Text {
     result.allows(value) == (@allows(value) and other.allows(value))
   }

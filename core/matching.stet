@@ -13,7 +13,13 @@ pub type Matching =
 // Pairs series by the labels that the sides share. One side must have no other label that can
 // vary, since that's what makes sure that it has at most one series for each match.
 pub fn derive(left: Labels, right: Labels) -> Matching fails Problem {
-  claim if succeeds { result.suits(left, right) }
+  claim if succeeds { result.suits(left, right) and result.lines_up(left, right) }
+  claim if succeeds {
+    every label: Text {
+      result.result_labels(left, right).has(label) == is_in_pair(left, right, label)
+    }
+  }
+
   claim if is_pinned_down(left, right) or is_pinned_down(right, left) { succeeds }
 
   shared = left.keys().filter(label => is_shared(left, right, label))
@@ -36,6 +42,7 @@ pub fn derive(left: Labels, right: Labels) -> Matching fails Problem {
 // A label isn't shared if filters keep its values apart, as in used{area="heap"} and
 // used{area="stack"}, because matching on it would find nothing.
 fn is_shared(left: Labels, right: Labels, label: Text) -> Bool {
+  claim result == can_agree(left, right, label)
   claim every value: Text {
     if permits(left, label, value) and permits(right, label, value) { result }
   }
@@ -111,5 +118,33 @@ pub spec fn is_pinned_down(side: Labels, other: Labels) -> Bool {
   every label, values in side {
     values is :only(listed) and listed.size == 1
       or any value: Text { permits(side, label, value) and permits(other, label, value) }
+  }
+}
+
+pub spec fn can_agree(left: Labels, right: Labels, label: Text) -> Bool {
+  left.get(label) is some(a) and right.get(label) is some(b) and a.overlaps(b)
+}
+
+// Whether a match is on just the labels on which its sides can agree. With one more it would find
+// nothing, and with one fewer it would pair series that don't belong together.
+pub spec fn Matching.lines_up(self, left: Labels, right: Labels) -> Bool {
+  every label: Text {
+    can_agree(left, right, label) == match self {
+      :all_labels => left.has(label) or right.has(label)
+      :on(shared) | :group_left(shared) | :group_right(shared) => shared.has(label)
+    }
+  }
+}
+
+// Paired series have the labels that they agree on, and all those of a side that has many series.
+pub spec fn is_in_pair(left: Labels, right: Labels, label: Text) -> Bool {
+  can_agree(left, right, label)
+    or left.has(label) and has_many(left, right)
+    or right.has(label) and has_many(right, left)
+}
+
+spec fn has_many(side: Labels, other: Labels) -> Bool {
+  any label, values in side {
+    not can_agree(side, other, label) and not (values is :only(listed) and listed.size == 1)
   }
 }
