@@ -221,6 +221,8 @@ fn Query.buckets(self) -> Query fails Problem {
 
 // Adds up the series that agree on these labels, and drops the other labels.
 pub fn Query.sum_by(self, labels: [Text]) -> Query fails Problem {
+  claim succeeds == @has_all(labels)
+  claim if succeeds { result.is_aggregate(:sum, self) and result.has_just(labels) }
   claim if succeeds { identical(result.unit, @unit) }
 
   @aggregate(:sum, labels)
@@ -228,6 +230,14 @@ pub fn Query.sum_by(self, labels: [Text]) -> Query fails Problem {
 
 // Adds up the series that differ only in these labels, and drops them.
 pub fn Query.sum_without(self, labels: [Text]) -> Query fails Problem {
+  claim succeeds == @has_all(labels)
+  claim if succeeds { result.is_aggregate(:sum, self) }
+  claim if succeeds {
+    every label: Text {
+      result.labels.has(label) == (@labels.has(label) and not labels.has(label))
+    }
+  }
+
   claim if succeeds { identical(result.unit, @unit) }
 
   check_known(@labels, labels)
@@ -235,18 +245,24 @@ pub fn Query.sum_without(self, labels: [Text]) -> Query fails Problem {
 }
 
 pub fn Query.average_by(self, labels: [Text]) -> Query fails Problem {
+  claim succeeds == (@has_all(labels) and @body is :value(_))
+  claim if succeeds { result.is_aggregate(:avg, self) and result.has_just(labels) }
   claim if succeeds { identical(result.unit, @unit) }
 
   @aggregate(:avg, labels)
 }
 
 pub fn Query.min_by(self, labels: [Text]) -> Query fails Problem {
+  claim succeeds == (@has_all(labels) and @body is :value(_))
+  claim if succeeds { result.is_aggregate(:min, self) and result.has_just(labels) }
   claim if succeeds { identical(result.unit, @unit) }
 
   @aggregate(:min, labels)
 }
 
 pub fn Query.max_by(self, labels: [Text]) -> Query fails Problem {
+  claim succeeds == (@has_all(labels) and @body is :value(_))
+  claim if succeeds { result.is_aggregate(:max, self) and result.has_just(labels) }
   claim if succeeds { identical(result.unit, @unit) }
 
   @aggregate(:max, labels)
@@ -254,6 +270,11 @@ pub fn Query.max_by(self, labels: [Text]) -> Query fails Problem {
 
 // Counts the series that agree on these labels.
 pub fn Query.count_by(self, labels: [Text]) -> Query fails Problem {
+  claim succeeds == (@has_all(labels) and @body is :value(_))
+  claim if succeeds {
+    result.is_aggregate(:count, self) and result.has_just(labels)
+  }
+
   claim if succeeds { result.unit == series }
 
   @aggregate(:count, labels)
@@ -347,6 +368,8 @@ fn result_unit(left: Unit, operator: Operator, right: Unit) -> Unit fails Proble
 // be the query's too.
 pub fn Query.threshold(self, comparison: Comparison, limit: F64, unit: Unit) -> Query
     fails Problem {
+  claim succeeds == (@body is :value(_) and @unit == unit and limit.is_finite())
+  claim if succeeds { result.is_with_number(self, :compare(comparison), limit) }
   claim if succeeds { @unit == unit and identical(result.unit, @unit) }
 
   operator: Operator = :compare(comparison)
@@ -355,13 +378,17 @@ pub fn Query.threshold(self, comparison: Comparison, limit: F64, unit: Unit) -> 
 
 // Multiplies by a number, and takes your word for the unit that results, as in `scaled(8.0, bits)`.
 pub fn Query.scaled(self, factor: F64, unit: Unit) -> Query fails Problem {
+  claim succeeds == (@body is :value(_) and factor.is_finite())
+  claim if succeeds { result.is_with_number(self, :multiply, factor) }
   claim if succeeds { identical(result.unit, unit) }
 
   @with_number(:multiply, factor, unit)
 }
 
 pub fn Query.as_percent(self) -> Query fails Problem {
-  claim if succeeds { @unit == ratio and result.unit == percent }
+  claim succeeds == (@body is :value(_) and @unit == ratio)
+  claim if succeeds { result.is_with_number(self, :multiply, 100.0) }
+  claim if succeeds { result.unit == percent }
 
   if @unit != ratio { fail :not_a_ratio(@unit) }
   @scaled(100.0, percent)
@@ -369,7 +396,9 @@ pub fn Query.as_percent(self) -> Query fails Problem {
 
 // One minus a ratio, which turns the share that failed into the share that succeeded.
 pub fn Query.complement(self) -> Query fails Problem {
-  claim if succeeds { @unit == ratio and result.unit == ratio }
+  claim succeeds == (@body is :value(_) and @unit == ratio)
+  claim if succeeds { result.is_complement(self) }
+  claim if succeeds { result.unit == ratio }
 
   if @unit != ratio { fail :not_a_ratio(@unit) }
   computed(:complement(@value()), @labels, ratio)
