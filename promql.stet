@@ -4,9 +4,11 @@ pub module
 
 part core/asked
 
-import ./core/filters { Labels, any_value, check_known, grouped, narrowed, permits }
+import ./core/filters {
+  Labels, any_value, check_known, each_has_a_value, grouped, narrowed, permits,
+}
 import ./core/legends { legend }
-import ./core/matching { is_in_pair, is_pinned_down }
+import ./core/matching { can_agree, is_in_pair, is_pinned_down }
 import ./core/meaning { describes, matches_safely, survives, takes_rates_first }
 import ./core/problems
 import ./core/tree { Aggregation, Change, Expr, Operator, Reach, Selector, Window, bucket_label }
@@ -67,6 +69,9 @@ pub type Query { body: Body, labels: Labels, pub readonly unit: Unit }
   // Its labels are exactly those that survive the operations.
   claim if @body is :value(expr) { describes(@labels, expr) }
   claim if @body is :raw(raw) { raw.has_labels(@labels) }
+  // Filters leave each label some value.
+  claim each_has_a_value(@labels)
+  claim if @body is :raw(raw) { each_has_a_value(raw.selector.labels) }
   // No match could pair many series with many.
   claim if @body is :value(expr) { matches_safely(expr) }
 
@@ -97,10 +102,7 @@ pub data Built { text: Text, unit: Unit, labels: List<Text>, legend: Text }
 // `instance`, since they decide how its series are matched. For a histogram, leave out the suffix
 // `_bucket` and the label `le`, and give the unit of what it measures.
 pub fn metric(name: Str, kind: Kind, unit: Unit, labels: [Text]) -> Query fails Problem {
-  claim if succeeds {
-    every label: Text { result.labels.has(label) == labels.has(label) }
-  }
-
+  claim if succeeds { result.is_metric(name, kind) and result.has_just(labels) }
   claim if succeeds { identical(result.unit, unit) }
   claim if succeeds and kind != :gauge { result.raw(kind) is not none }
 
@@ -162,6 +164,8 @@ fn Query.pushed_down(self, filter: Filter, reach: Reach) -> Query fails Problem 
 // How fast a counter rose over the window, per second. If the counter has been summed, the rate is
 // written inside the sum.
 pub fn Query.rate(self, window: Duration) -> Query fails Problem {
+  claim succeeds == @can_read(:counter, window)
+  claim if succeeds { result.is_change(:rate, self, window) }
   claim if succeeds { result.unit.is_quotient(@unit, seconds) }
 
   @change(:rate, window, @unit.per(seconds))
@@ -169,6 +173,8 @@ pub fn Query.rate(self, window: Duration) -> Query fails Problem {
 
 // How much a counter rose over the window. Like a rate, it's written inside any sum.
 pub fn Query.increase(self, window: Duration) -> Query fails Problem {
+  claim succeeds == @can_read(:counter, window)
+  claim if succeeds { result.is_change(:increase, self, window) }
   claim if succeeds { identical(result.unit, @unit) }
 
   @change(:increase, window, @unit)
@@ -184,6 +190,8 @@ fn Query.change(self, change: Change, length: Duration, unit: Unit) -> Query fai
 // Estimates a percentile of what a histogram observed in the window, as in `percentile(99.9, 5m)`.
 // Percentiles can't be added up, so sum the histogram first.
 pub fn Query.percentile(self, rank: F64, window: Duration) -> Query fails Problem {
+  claim succeeds == (@can_read(:histogram, window) and 0.0 <= rank <= 100.0)
+  claim if succeeds { result.is_percentile(rank, self, window) }
   claim if succeeds { identical(result.unit, @unit) }
 
   if not (0.0 <= rank <= 100.0) { fail :invalid_percentile }
@@ -192,13 +200,25 @@ pub fn Query.percentile(self, rank: F64, window: Duration) -> Query fails Proble
 
 // The mean of what a histogram observed in the window.
 pub fn Query.mean(self, window: Duration) -> Query fails Problem {
+  claim succeeds == @can_read(:histogram, window)
+  claim if succeeds { result.is_mean(self, window) }
   claim if succeeds { result.unit == @unit }
 
-  @histogram_part("_sum", @unit).rate(window).divided_by(@observations(ratio).rate(window))
+  total = @histogram_part("_sum", @unit).rate(window)
+  count = @observations(ratio).rate(window)
+  prove every label: Text { identical(total.labels.get(label), count.labels.get(label)) }
+  prove every label: Text {
+    can_agree(total.labels, count.labels, label) == @labels.has(label)
+  }
+
+  prove total.can_pair_with(count)
+  total.divided_by(count)
 }
 
 // The counter of a histogram's observations. The unit says what they are, such as requests.
 pub fn Query.observations(self, unit: Unit) -> Query fails Problem {
+  claim succeeds == (@raw(:histogram) is not none)
+  claim if succeeds { result.is_observations(self) }
   claim if succeeds { identical(result.unit, unit) }
 
   @histogram_part("_count", unit)
@@ -454,6 +474,7 @@ fn Query.raw(self, kind: Kind) -> Raw? {
 
 fn computed(take expr: Expr, take labels: Labels, take unit: Unit) -> Query {
   proved require takes_rates_first(expr), describes(labels, expr), matches_safely(expr)
+  proved require each_has_a_value(labels)
 
   Query { body: :value(Frozen.of(expr)), labels, unit }
 }

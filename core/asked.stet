@@ -59,3 +59,87 @@ spec fn Query.is_complement(self, inner: Query) -> Bool {
     and expr is :complement(operand)
     and inner.has_tree(operand)
 }
+
+// Whether this is a metric as it was declared, with no filter and no sum.
+spec fn Query.is_metric(self, name: Str, kind: Kind) -> Bool {
+  match @body {
+    :raw(raw) => kind != :gauge and not raw.is_summed and selects_all(raw.selector, name, kind)
+    :value(expr) =>
+      kind == :gauge and expr is :select(selector) and selects_all(selector, name, kind)
+  }
+}
+
+spec fn selects_all(selector: Selector, name: Str, kind: Kind) -> Bool {
+  selector.name == name
+    and selector.kind == kind
+    and selector.patterns.size == 0
+    and every _, values in selector.labels { identical(values, any_value) }
+}
+
+// The counter whose rate or increase an expression is, if it's summed just when `raw` was.
+spec fn Raw.counter_in(self, expr: Expr, change: Change, window: Duration) -> Selector? {
+  if not @is_summed { return counter_of(expr, change, window) }
+  if expr is :aggregate(:sum, _, inner) { counter_of(inner, change, window) } else { none }
+}
+
+spec fn counter_of(expr: Expr, change: Change, window: Duration) -> Selector? {
+  :change(written, selector, length) = expr else return none
+  if written == change and length == window { selector } else { none }
+}
+
+// Whether a counter is the part of this histogram that has a suffix, with the same filters. The
+// buckets have the label "le" as well, and none of them is left out.
+spec fn Raw.has_part(self, counter: Selector, suffix: Str) -> Bool {
+  counter.name == @selector.name + suffix
+    and identical(counter.patterns, @selector.patterns)
+    and every label: Text {
+      if suffix == "_bucket" and label == "le" {
+        counter.labels.get(label) is some(values) and identical(values, any_value)
+      } else {
+        identical(counter.labels.get(label), @selector.labels.get(label))
+      }
+    }
+}
+
+spec fn Raw.has_rate_of_part(self, expr: Expr, suffix: Str, window: Duration) -> Bool {
+  @counter_in(expr, :rate, window) is some(counter) and @has_part(counter, suffix)
+}
+
+spec fn Query.is_change(self, change: Change, counter: Query, window: Duration) -> Bool {
+  @has_labels_of(counter)
+    and counter.raw(:counter) is some(raw)
+    and @body is :value(expr)
+    and raw.counter_in(expr, change, window) is some(selector)
+    and identical(selector, raw.selector)
+}
+
+spec fn Query.is_percentile(self, rank: F64, histogram: Query, window: Duration) -> Bool {
+  @has_labels_of(histogram)
+    and histogram.raw(:histogram) is some(raw)
+    and @body is :value(expr)
+    and expr is :percentile(written, buckets)
+    and identical(written, rank)
+    and survives(buckets, "le")
+    and raw.has_rate_of_part(buckets, "_bucket", window)
+}
+
+spec fn Query.is_mean(self, histogram: Query, window: Duration) -> Bool {
+  @has_labels_of(histogram)
+    and histogram.raw(:histogram) is some(raw)
+    and @body is :value(expr)
+    and expr is :binary(total, :divide, :all_labels, count)
+    and raw.has_rate_of_part(total, "_sum", window)
+    and raw.has_rate_of_part(count, "_count", window)
+}
+
+spec fn Query.is_observations(self, histogram: Query) -> Bool {
+  @has_labels_of(histogram)
+    and histogram.raw(:histogram) is some(raw)
+    and @raw(:counter) is some(counter)
+    and counter.is_summed == raw.is_summed
+    and raw.has_part(counter.selector, "_count")
+}
+
+spec fn Query.can_read(self, kind: Kind, window: Duration) -> Bool {
+  @raw(kind) is not none and Window.of(window) is not none
+}

@@ -27,6 +27,12 @@ pub spec fn permits(labels: Labels, label: Text, value: Text) -> Bool {
   labels.get(label) is some(values) and values.allows(value)
 }
 
+pub spec fn each_has_a_value(labels: Labels) -> Bool {
+  every _, values in labels {
+    if values is :only(listed) { listed.size > 0 }
+  }
+}
+
 pub fn Values.intersection(self, other: Values) -> Values {
   claim result.is_empty() == not @overlaps(other)
   claim every value: Text {
@@ -78,6 +84,7 @@ internal spec fn Filter.admits(self, label: Text, value: Text) -> Bool {
 
 // The labels of the series that pass a filter.
 pub fn narrowed(labels: Labels, filter: Filter) -> Labels fails Problem {
+  claim if succeeds and each_has_a_value(labels) { each_has_a_value(result) }
   claim if succeeds {
     every label: Text { result.has(label) == labels.has(label) }
   }

@@ -1,6 +1,6 @@
 // Works out how the series on the two sides of an operator are to be paired.
 
-import ./filters { Labels, permits }
+import ./filters { Labels, Values, each_has_a_value, permits }
 import ./problems { Problem }
 
 // PromQL's matching clauses, each with the labels on which a pair has to agree.
@@ -75,6 +75,10 @@ pub fn Matching.keeps_right(self, label: Text) -> Bool {
 
 // The labels of the paired series. One that both sides supply has a value that both allow.
 pub fn Matching.result_labels(self, left: Labels, right: Labels) -> Labels {
+  claim if @lines_up(left, right) and each_has_a_value(left) and each_has_a_value(right) {
+    each_has_a_value(result)
+  }
+
   claim every label: Text {
     result.has(label)
       == (left.has(label) and @keeps_left(label) or right.has(label) and @keeps_right(label))
@@ -89,11 +93,27 @@ pub fn Matching.result_labels(self, left: Labels, right: Labels) -> Labels {
 
   var labels = left.filter((label, _) => @keeps_left(label))
   for label, values in right {
+    invariant every name: Text {
+      own = if @keeps_left(name) { left.get(name) } else { none }
+      if right.has(name) and not _rest.has(name) and @keeps_right(name) {
+        labels.get(name) is some(merged) and is_merge(merged, own, right[name])
+      } else {
+        identical(labels.get(name), own)
+      }
+    }
+
     if not @keeps_right(label) { continue }
     labels[label] = if labels.get(label) is some(own) { own.intersection(values) } else { values }
   }
 
   labels
+}
+
+spec fn is_merge(merged: Values, left: Values?, right: Values) -> Bool {
+  own = left else return identical(merged, right)
+  (merged is :only(listed) and listed.size == 0) == not own.overlaps(right) and every value: Text {
+    merged.allows(value) == (own.allows(value) and right.allows(value))
+  }
 }
 
 pub spec fn Matching.suits(self, left: Labels, right: Labels) -> Bool {
@@ -116,8 +136,7 @@ pub spec fn is_one(side: Labels, shared: [Text], other: Labels) -> Bool {
 // Whether each label of `side` has just one value, or has a value that the other side allows too.
 pub spec fn is_pinned_down(side: Labels, other: Labels) -> Bool {
   every label, values in side {
-    values is :only(listed) and listed.size == 1
-      or any value: Text { permits(side, label, value) and permits(other, label, value) }
+    values is :only(listed) and listed.size == 1 or can_agree(side, other, label)
   }
 }
 
