@@ -127,7 +127,11 @@ fn is_name(name: Str) -> Bool {
 }
 
 // The labels of the result's series, in the order in which they were declared.
-pub fn Query.label_names(self) -> List<Text> { @labels.keys() }
+pub fn Query.label_names(self) -> List<Text> {
+  claim @has_just(result)
+
+  @labels.keys()
+}
 
 // Keeps the series of the result that pass, and leaves their values as they were. The filter is
 // written on the metrics that the label comes from.
@@ -431,6 +435,8 @@ fn Query.with_number(self, operator: Operator, number: F64, unit: Unit) -> Query
 
 // Fails for a sum of counters whose rate was never taken, and for a histogram itself.
 pub fn Query.build(self) -> Built fails Problem {
+  claim succeeds == (@body is :value(_) or @raw(:counter) is some(raw) and not raw.is_summed)
+  claim if succeeds { @has_just(result.labels) and @is_written_as(@finished()) }
   claim if succeeds {
     result.text == writing.text_of(@finished()) and identical(result.unit, @unit)
   }

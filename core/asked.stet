@@ -143,3 +143,12 @@ spec fn Query.is_observations(self, histogram: Query) -> Bool {
 spec fn Query.can_read(self, kind: Kind, window: Duration) -> Bool {
   @raw(kind) is not none and Window.of(window) is not none
 }
+
+// Whether this is the tree that `build` should write out.
+spec fn Query.is_written_as(self, expr: Frozen<Expr>) -> Bool {
+  match @body {
+    :value(own) => identical(expr, own)
+    :raw(raw) =>
+      not raw.is_summed and expr is :select(selector) and identical(selector, raw.selector)
+  }
+}
