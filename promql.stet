@@ -11,6 +11,8 @@ import ./core/legends { legend }
 import ./core/matching { can_agree, is_in_pair, is_pinned_down }
 import ./core/meaning { describes, matches_safely, survives, takes_rates_first }
 import ./core/problems
+import ./core/pushdown { is_narrowed, pushing_down_picks_out }
+import ./core/results { picks_out }
 import ./core/tree { Aggregation, Change, Expr, Operator, Reach, Selector, Window, bucket_label }
 import ./core/units
 import ./core/writing
@@ -136,10 +138,18 @@ pub fn Query.label_names(self) -> List<Text> {
 // Keeps the series of the result that pass, and leaves their values as they were. The filter is
 // written on the metrics that the label comes from.
 pub fn Query.filter(self, filter: Filter) -> Query fails Problem {
+  claim if succeeds { result.is_filtered(self, filter) }
   claim if succeeds { identical(result.unit, @unit) }
 
   check_known(@labels, [filter.label])
-  @pushed_down(filter, :sources)
+  query = @pushed_down(filter, :sources)
+  proof {
+    if query.body is :value(now) and @body is :value(was) {
+      pushing_down_picks_out(now, was, filter)
+    }
+  }
+
+  query
 }
 
 // Filters every metric before anything is computed, even by a label that's summed away later, as a

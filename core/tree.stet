@@ -4,6 +4,7 @@ import ./filters { Filter, Labels, Values, narrowed }
 import ./matching { Matching }
 import ./meaning { matches_safely, may_have, survives, takes_rates_first }
 import ./problems { Problem }
+import ./pushdown { is_narrowed, is_pushed_down }
 
 // A counter only rises, until its process restarts. A gauge rises and falls. A histogram is a
 // family of counters, whose names end in _bucket, _sum and _count.
@@ -41,6 +42,8 @@ pub fn Selector.counter(self, suffix: Str) -> Selector {
 }
 
 pub fn Selector.filtered(self, filter: Filter) -> Selector fails Problem {
+  claim if succeeds { is_narrowed(result, self, filter) }
+
   var selector = Selector { ..self, labels: narrowed(@labels, filter) }
   if filter.condition is not :among(_) { selector.patterns.push_unique(filter) }
   selector
@@ -51,6 +54,7 @@ pub type Reach = sources | every_metric
 
 // Pushes a filter down to the metrics, each of which has to have its label.
 pub fn filtered(expr: Frozen<Expr>, filter: Filter, reach: Reach) -> Frozen<Expr> fails Problem {
+  claim if succeeds { is_pushed_down(result, expr, filter, reach) }
   claim if succeeds and takes_rates_first(expr) { takes_rates_first(result) }
   claim if succeeds {
     every label: Text { survives(result, label) == survives(expr, label) }

@@ -1,0 +1,275 @@
+// Why a filter that's written on the metrics gives what filtering the query's results would.
+
+import ./filters { Filter }
+import ./matching { Matching }
+import ./meaning { matches_safely, survives }
+import ./results {
+  Key, Label, Series, Server, Stored, Summary, agree, one, pair, paired, passes, passes_all,
+  passing, picks_out, read, results, summarized, value_of,
+}
+import ./tree { Expr, Operator, Reach, Selector }
+
+// Whether `after` selects just the series of `before` that pass a filter.
+pub spec fn is_narrowed(after: Selector, before: Selector, filter: Filter) -> Bool {
+  after.name == before.name and after.kind == before.kind and every each: Stored, server: Server {
+    passes_all(each.labels, after, server)
+      == (passes_all(each.labels, before, server) and passes(each.labels, filter, server))
+  }
+}
+
+// Whether two trees differ only in a filter, on each metric that it has to reach.
+pub spec fn is_pushed_down(after: Expr, before: Expr, filter: Filter, reach: Reach) -> Bool {
+  match before {
+    :select(was) => after is :select(now) and is_narrowed(now, was, filter)
+    :change(change, was, window) =>
+      after is :change(c, now, w) and c == change and w == window and is_narrowed(now, was, filter)
+    :aggregate(aggregation, kept, was) => after is :aggregate(a, k, now)
+      and a == aggregation
+      and k == kept
+      and is_pushed_down(now, was, filter, reach)
+    :percentile(rank, was) => after is :percentile(r, now)
+      and identical(r, rank)
+      and is_pushed_down(now, was, filter, reach)
+    :with_number(was, operator, number) => after is :with_number(now, o, n)
+      and o == operator
+      and identical(n, number)
+      and is_pushed_down(now, was, filter, reach)
+    :complement(was) => after is :complement(now) and is_pushed_down(now, was, filter, reach)
+    :binary(left, operator, matching, right) => {
+      :binary(new_left, o, m, new_right) = after else return false
+      goes_left = reach == :every_metric or matching.keeps_left(filter.label)
+      goes_right = reach == :every_metric or matching.keeps_right(filter.label)
+      o == operator
+        and m == matching
+        and (if goes_left {
+          is_pushed_down(new_left, left, filter, reach)
+        } else {
+          identical(new_left, left)
+        })
+        and (if goes_right {
+          is_pushed_down(new_right, right, filter, reach)
+        } else {
+          identical(new_right, right)
+        })
+    }
+  }
+}
+
+pub proof fn pushing_down_picks_out(after: Expr, before: Expr, filter: Filter) {
+  require is_pushed_down(after, before, filter, :sources)
+  require matches_safely(before), survives(before, filter.label)
+  claim picks_out(after, before, filter)
+
+  prove every server: Server {
+    identical(results(after, server), passing(results(before, server), filter, server))
+  } by {
+    picks_out_results(after, before, filter, server)
+  }
+}
+
+proof fn picks_out_results(after: Expr, before: Expr, filter: Filter, server: Server) {
+  require is_pushed_down(after, before, filter, :sources)
+  require matches_safely(before), survives(before, filter.label)
+  claim identical(results(after, server), passing(results(before, server), filter, server))
+
+  match (after, before) {
+    (:select(now), :select(was)) => filter_pieces(
+      server.stored,
+      each => read(was, each, :sample(each), server),
+      each => read(now, each, :sample(each), server),
+      filter,
+      server,
+    )
+    (:change(_, now, _), :change(change, was, window)) => filter_pieces(
+      server.stored,
+      each => read(was, each, :change(change, window, each), server),
+      each => read(now, each, :change(change, window, each), server),
+      filter,
+      server,
+    )
+    (:aggregate(_, _, now), :aggregate(aggregation, kept, was)) => {
+      picks_out_results(now, was, filter, server)
+      filter_groups(results(was, server), :aggregate(aggregation), :only(kept), filter, server)
+    }
+    (:percentile(_, now), :percentile(rank, was)) => {
+      picks_out_results(now, was, filter, server)
+      filter_groups(results(was, server), :percentile(rank), :all_but_le, filter, server)
+    }
+    (:with_number(now, _, _), :with_number(was, operator, number)) => {
+      picks_out_results(now, was, filter, server)
+      filter_each(
+        results(was, server),
+        each => one(each.labels, :operation(each.value, operator, :number(number)), server),
+        filter,
+        server,
+      )
+    }
+    (:complement(now), :complement(was)) => {
+      picks_out_results(now, was, filter, server)
+      filter_each(
+        results(was, server),
+        each => one(each.labels, :operation(:number(1.0), :subtract, each.value), server),
+        filter,
+        server,
+      )
+    }
+    (:binary(new_left, _, _, new_right), :binary(left, operator, matching, right)) => {
+      if matching.keeps_left(filter.label) { picks_out_results(new_left, left, filter, server) }
+      if matching.keeps_right(filter.label) { picks_out_results(new_right, right, filter, server) }
+      filter_pairs(
+        results(left, server),
+        operator,
+        matching,
+        results(right, server),
+        filter,
+        server,
+      )
+    }
+    else => {}
+  }
+}
+
+proof fn filter_pieces<T: Exact>(
+  xs: [T],
+  whole: fn(T) -> [Series],
+  part: fn(T) -> [Series],
+  filter: Filter,
+  server: Server,
+) {
+  require every x in xs { identical(part(x), passing(whole(x), filter, server)) }
+  claim identical(xs.flat_map(part), passing(xs.flat_map(whole), filter, server))
+}
+
+// A step can be taken before or after a filter, if what it makes of a series passes just when that
+// series does.
+proof fn filter_each(
+  inputs: [Series],
+  step: fn(Series) -> [Series],
+  filter: Filter,
+  server: Server,
+) {
+  require every input in inputs {
+    every made in step(input) {
+      passes(made.labels, filter, server) == passes(input.labels, filter, server)
+    }
+  }
+
+  claim identical(
+    passing(inputs, filter, server).flat_map(step),
+    passing(inputs.flat_map(step), filter, server),
+  )
+}
+
+proof fn key_keeps_its_values(key: Key, labels: [Label], name: Text) {
+  require key.has(name)
+  claim value_of(key.kept(labels), name) == value_of(labels, name)
+}
+
+// The series of a group agree on the filter's label, so a group passes or is left out as a whole.
+proof fn filter_groups(
+  inputs: [Series],
+  summary: Summary,
+  key: Key,
+  filter: Filter,
+  server: Server,
+) {
+  require key.has(filter.label)
+  decreases inputs.size
+  claim identical(
+    summarized(passing(inputs, filter, server), summary, key),
+    passing(summarized(inputs, summary, key), filter, server),
+  )
+
+  first = inputs.first() else return
+  key_keeps_its_values(key, first.labels, filter.label)
+  filter_one_group(first, inputs[1..], key, filter, server)
+  filter_groups(
+    inputs[1..].filter(each => not agree(first, each, key)),
+    summary,
+    key,
+    filter,
+    server,
+  )
+}
+
+proof fn filter_one_group(first: Series, rest: [Series], key: Key, filter: Filter, server: Server) {
+  require key.has(filter.label)
+
+  spec passed = passing(rest, filter, server)
+  spec others = passing(rest.filter(each => not agree(first, each, key)), filter, server)
+  claim identical(passed.filter(each => not agree(first, each, key)), others)
+  claim if passes(first.labels, filter, server) {
+    identical(
+      passed.filter(each => agree(first, each, key)),
+      rest.filter(each => agree(first, each, key)),
+    )
+  } else {
+    identical(passed, others)
+  }
+}
+
+spec fn passing_if(
+  is_filtered: Bool,
+  series: [Series],
+  filter: Filter,
+  server: Server,
+) -> [Series] {
+  if is_filtered { passing(series, filter, server) } else { series }
+}
+
+proof fn filter_pairs(
+  lefts: [Series],
+  operator: Operator,
+  matching: Matching,
+  rights: [Series],
+  filter: Filter,
+  server: Server,
+) {
+  spec goes_left = matching.keeps_left(filter.label)
+  spec goes_right = matching.keeps_right(filter.label)
+
+  require goes_left or goes_right
+
+  claim identical(
+    paired(
+      passing_if(goes_left, lefts, filter, server),
+      operator,
+      matching,
+      passing_if(goes_right, rights, filter, server),
+      server,
+    ),
+    passing(paired(lefts, operator, matching, rights, server), filter, server),
+  )
+
+  first = lefts.first() else return
+  filter_partners(first, operator, matching, rights, filter, server)
+  filter_pairs(lefts[1..], operator, matching, rights, filter, server)
+}
+
+proof fn filter_partners(
+  a: Series,
+  operator: Operator,
+  matching: Matching,
+  rights: [Series],
+  filter: Filter,
+  server: Server,
+) {
+  spec goes_left = matching.keeps_left(filter.label)
+  spec goes_right = matching.keeps_right(filter.label)
+  spec partners = if goes_left and not passes(a.labels, filter, server) {
+    []
+  } else {
+    passing_if(goes_right, rights, filter, server)
+  }
+
+  require goes_left or goes_right
+
+  claim identical(
+    partners.flat_map(b => pair(a, operator, matching, b, server)),
+    passing(rights.flat_map(b => pair(a, operator, matching, b, server)), filter, server),
+  )
+
+  b = rights.first() else return
+  if matching is :on(shared) { key_keeps_its_values(:only(shared), a.labels, filter.label) }
+  filter_partners(a, operator, matching, rights[1..], filter, server)
+}

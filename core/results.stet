@@ -1,0 +1,156 @@
+// The series and values that Prometheus returns for a tree, for the claims about filters. Like
+// meaning.stet, this follows PromQL's documentation, and calls none of the code that builds a tree.
+
+import ./filters { Filter }
+import ./matching { Matching }
+import ./tree { Aggregation, Change, Expr, Operator, Selector, Window }
+
+// Any data, and any answers to the questions that a tree leaves to the server.
+pub spec data Server {
+  stored: List<Stored>,
+  regex_matches: List<(Text, Text)>,  // Each regular expression, with each text that it matches.
+  // The comparisons that don't hold, and the rates that have too few samples.
+  dropped: List<Value>,
+}
+
+pub spec data Label { name: Text, value: Text }
+pub spec data Stored { name: Text, labels: List<Label> }
+pub spec data Series { labels: List<Label>, value: Value }
+
+// A value is kept as the calculation that gives it, from particular stored series. So two that are
+// the same here are the same number, however the server rounds or estimates.
+pub spec type Value =
+  | sample(Stored)
+  | change(Change, Window, Stored)
+  | number(F64)
+  | summary(Summary, List<Series>)
+  | operation(Value, Operator, Value)
+
+pub spec type Summary = aggregate(Aggregation) | percentile(F64)
+
+// The labels by which series are grouped or paired.
+pub spec type Key = only(List<Text>) | all_but_le | all
+
+pub spec fn results(expr: Expr, server: Server) -> [Series] {
+  match expr {
+    :select(selector) => server.stored.flat_map(each => read(selector, each, :sample(each), server))
+    :change(change, selector, window) =>
+      server.stored.flat_map(each => read(selector, each, :change(change, window, each), server))
+    :aggregate(aggregation, kept, inner) =>
+      summarized(results(inner, server), :aggregate(aggregation), :only(kept))
+    :percentile(rank, buckets) =>
+      summarized(results(buckets, server), :percentile(rank), :all_but_le)
+    :with_number(inner, operator, number) => results(inner, server)
+      .flat_map(each => one(each.labels, :operation(each.value, operator, :number(number)), server))
+    :complement(inner) => results(inner, server)
+      .flat_map(each => one(each.labels, :operation(:number(1.0), :subtract, each.value), server))
+    :binary(left, operator, matching, right) =>
+      paired(results(left, server), operator, matching, results(right, server), server)
+  }
+}
+
+// A series with this value, or no series if the server drops it.
+pub spec fn one(labels: List<Label>, value: Value, server: Server) -> [Series] {
+  if server.dropped.any(each => identical(each, value)) { [] } else { [Series { labels, value }] }
+}
+
+pub spec fn read(selector: Selector, stored: Stored, value: Value, server: Server) -> [Series] {
+  if selects(selector, stored, server) { one(stored.labels, value, server) } else { [] }
+}
+
+pub spec fn selects(selector: Selector, stored: Stored, server: Server) -> Bool {
+  stored.name == selector.name and passes_all(stored.labels, selector, server)
+}
+
+pub spec fn passes_all(labels: [Label], selector: Selector, server: Server) -> Bool {
+  (every name, values in selector.labels { values.allows(value_of(labels, name)) })
+    and every pattern in selector.patterns { passes(labels, pattern, server) }
+}
+
+pub spec fn passes(labels: [Label], filter: Filter, server: Server) -> Bool {
+  value = value_of(labels, filter.label)
+  match filter.condition {
+    :among(values) => values.allows(value)
+    :matches(regex) => server.regex_matches.has((regex, value))
+    :not_matches(regex) => not server.regex_matches.has((regex, value))
+  }
+}
+
+// A series that lacks a label has the value "".
+pub spec fn value_of(labels: [Label], name: Text) -> Text {
+  first = labels.first() else return ""
+  if first.name == name { first.value } else { value_of(labels[1..], name) }
+}
+
+pub spec fn Key.has(self, name: Text) -> Bool {
+  match self {
+    :only(names) => names.has(name)
+    :all_but_le => name != "le"
+    :all => true
+  }
+}
+
+pub spec fn Key.kept(self, labels: [Label]) -> [Label] { labels.filter(label => @has(label.name)) }
+
+pub spec fn agree(a: Series, b: Series, key: Key) -> Bool {
+  every name: Text {
+    if key.has(name) { value_of(a.labels, name) == value_of(b.labels, name) }
+  }
+}
+
+// One series for each group of inputs that agree on a key.
+pub spec fn summarized(inputs: [Series], summary: Summary, key: Key) -> [Series] {
+  decreases inputs.size
+
+  first = inputs.first() else return []
+  group = [first] + inputs[1..].filter(each => agree(first, each, key))
+  others = inputs[1..].filter(each => not agree(first, each, key))
+  [Series { labels: key.kept(first.labels), value: :summary(summary, group) }]
+    + summarized(others, summary, key)
+}
+
+// Every pair that agrees. A real server refuses many with many, which `matches_safely` rules out.
+pub spec fn paired(
+  lefts: [Series],
+  operator: Operator,
+  matching: Matching,
+  rights: [Series],
+  server: Server,
+) -> [Series] {
+  lefts.flat_map(a => rights.flat_map(b => pair(a, operator, matching, b, server)))
+}
+
+pub spec fn pair(
+  a: Series,
+  operator: Operator,
+  matching: Matching,
+  b: Series,
+  server: Server,
+) -> [Series] {
+  key: Key = match matching {
+    :all_labels => :all
+    :on(shared) | :group_left(shared) | :group_right(shared) => :only(shared)
+  }
+
+  labels = match matching {
+    :all_labels | :group_left(_) => a.labels
+    :on(_) => key.kept(a.labels)
+    :group_right(_) => b.labels
+  }
+
+  if agree(a, b, key) { one(labels, :operation(a.value, operator, b.value), server) } else { [] }
+}
+
+pub spec fn passing(series: [Series], filter: Filter, server: Server) -> [Series] {
+  series.filter(each => passes(each.labels, filter, server))
+}
+
+// Whether, on any server, `after` returns just the series of `before` that pass a filter, each with
+// the labels and the value that it had.
+pub spec fn picks_out(after: Expr, before: Expr, filter: Filter) -> Bool {
+  opaque
+
+  every server: Server {
+    identical(results(after, server), passing(results(before, server), filter, server))
+  }
+}
