@@ -11,8 +11,8 @@ import ./core/legends { legend }
 import ./core/matching { can_agree, is_in_pair, is_pinned_down }
 import ./core/meaning { describes, matches_safely, survives, takes_rates_first }
 import ./core/problems
-import ./core/pushdown { is_narrowed, pushing_down_picks_out }
-import ./core/results { picks_out }
+import ./core/pushdown { is_narrowed, pushing_down_picks_out, reaching_every_metric_filters_inputs }
+import ./core/results { picks_out, reads_only }
 import ./core/tree { Aggregation, Change, Expr, Operator, Reach, Selector, Window, bucket_label }
 import ./core/units
 import ./core/writing
@@ -138,7 +138,7 @@ pub fn Query.label_names(self) -> List<Text> {
 // Keeps the series of the result that pass, and leaves their values as they were. The filter is
 // written on the metrics that the label comes from.
 pub fn Query.filter(self, filter: Filter) -> Query fails Problem {
-  claim if succeeds { result.is_filtered(self, filter) }
+  claim if succeeds { result.is_filtered(self, filter, :sources) }
   claim if succeeds { identical(result.unit, @unit) }
 
   check_known(@labels, [filter.label])
@@ -156,9 +156,15 @@ pub fn Query.filter(self, filter: Filter) -> Query fails Problem {
 // dashboard's choice of cluster does. Fails unless they all have the label, since a ratio of one
 // cluster to all of them would look right and be wrong.
 pub fn Query.filter_inputs(self, filter: Filter) -> Query fails Problem {
+  claim if succeeds { result.is_filtered(self, filter, :every_metric) }
   claim if succeeds { identical(result.unit, @unit) }
 
   query = @pushed_down(filter, :every_metric)
+  proof {
+    if query.body is :value(now) and @body is :value(was) {
+      reaching_every_metric_filters_inputs(now, was, filter)
+    }
+  }
 
   // Beneath a sum that drops the label, the two sides of a match may now have no value in common.
   if query.body is :value(expr) { _ = tree.values_of(expr, filter.label) }

@@ -155,9 +155,12 @@ spec fn Query.is_written_as(self, expr: Frozen<Expr>) -> Bool {
 
 // Whether this is `before` with a filter. A counter or a histogram has no results yet, so it has to
 // select the series that pass, and be summed as it was.
-spec fn Query.is_filtered(self, before: Query, filter: Filter) -> Bool {
+spec fn Query.is_filtered(self, before: Query, filter: Filter, reach: Reach) -> Bool {
   @has_labels_of(before) and match (@body, before.body) {
-    (:value(now), :value(was)) => picks_out(now, was, filter)
+    (:value(now), :value(was)) => match reach {
+      :sources => picks_out(now, was, filter)
+      :every_metric => reads_only(now, was, filter)
+    }
     (:raw(now), :raw(was)) =>
       now.is_summed == was.is_summed and is_narrowed(now.selector, was.selector, filter)
     else => false

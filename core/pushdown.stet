@@ -1,11 +1,12 @@
-// Why a filter that's written on the metrics gives what filtering the query's results would.
+// Why a filter that's written on the metrics gives what filtering the query's results would, or
+// else its inputs, if it reaches every metric.
 
 import ./filters { Filter }
 import ./matching { Matching }
 import ./meaning { matches_safely, survives }
 import ./results {
-  Key, Label, Series, Server, Stored, Summary, agree, one, pair, paired, passes, passes_all,
-  passing, picks_out, read, results, summarized, value_of,
+  Database, Key, Label, Series, Server, Stored, Summary, agree, one, pair, paired, passes,
+  passes_all, passing, picks_out, read, reads_only, results, summarized, value_of,
 }
 import ./tree { Expr, Operator, Reach, Selector }
 
@@ -60,67 +61,91 @@ pub proof fn pushing_down_picks_out(after: Expr, before: Expr, filter: Filter) {
   require matches_safely(before), survives(before, filter.label)
   claim picks_out(after, before, filter)
 
-  prove every server: Server {
-    identical(results(after, server), passing(results(before, server), filter, server))
+  prove every data: Database, server: Server {
+    identical(
+      results(after, data.stored, server),
+      passing(results(before, data.stored, server), filter, server),
+    )
   } by {
-    picks_out_results(after, before, filter, server)
+    picks_out_results(after, before, filter, data.stored, server)
   }
 }
 
-proof fn picks_out_results(after: Expr, before: Expr, filter: Filter, server: Server) {
+proof fn picks_out_results(
+  after: Expr,
+  before: Expr,
+  filter: Filter,
+  stored: [Stored],
+  server: Server,
+) {
   require is_pushed_down(after, before, filter, :sources)
   require matches_safely(before), survives(before, filter.label)
-  claim identical(results(after, server), passing(results(before, server), filter, server))
+  claim identical(
+    results(after, stored, server),
+    passing(results(before, stored, server), filter, server),
+  )
 
   match (after, before) {
     (:select(now), :select(was)) => filter_pieces(
-      server.stored,
+      stored,
       each => read(was, each, :sample(each), server),
       each => read(now, each, :sample(each), server),
       filter,
       server,
     )
     (:change(_, now, _), :change(change, was, window)) => filter_pieces(
-      server.stored,
+      stored,
       each => read(was, each, :change(change, window, each), server),
       each => read(now, each, :change(change, window, each), server),
       filter,
       server,
     )
     (:aggregate(_, _, now), :aggregate(aggregation, kept, was)) => {
-      picks_out_results(now, was, filter, server)
-      filter_groups(results(was, server), :aggregate(aggregation), :only(kept), filter, server)
+      picks_out_results(now, was, filter, stored, server)
+      filter_groups(
+        results(was, stored, server),
+        :aggregate(aggregation),
+        :only(kept),
+        filter,
+        server,
+      )
     }
     (:percentile(_, now), :percentile(rank, was)) => {
-      picks_out_results(now, was, filter, server)
-      filter_groups(results(was, server), :percentile(rank), :all_but_le, filter, server)
+      picks_out_results(now, was, filter, stored, server)
+      filter_groups(results(was, stored, server), :percentile(rank), :all_but_le, filter, server)
     }
     (:with_number(now, _, _), :with_number(was, operator, number)) => {
-      picks_out_results(now, was, filter, server)
+      picks_out_results(now, was, filter, stored, server)
       filter_each(
-        results(was, server),
+        results(was, stored, server),
         each => one(each.labels, :operation(each.value, operator, :number(number)), server),
         filter,
         server,
       )
     }
     (:complement(now), :complement(was)) => {
-      picks_out_results(now, was, filter, server)
+      picks_out_results(now, was, filter, stored, server)
       filter_each(
-        results(was, server),
+        results(was, stored, server),
         each => one(each.labels, :operation(:number(1.0), :subtract, each.value), server),
         filter,
         server,
       )
     }
     (:binary(new_left, _, _, new_right), :binary(left, operator, matching, right)) => {
-      if matching.keeps_left(filter.label) { picks_out_results(new_left, left, filter, server) }
-      if matching.keeps_right(filter.label) { picks_out_results(new_right, right, filter, server) }
+      if matching.keeps_left(filter.label) {
+        picks_out_results(new_left, left, filter, stored, server)
+      }
+
+      if matching.keeps_right(filter.label) {
+        picks_out_results(new_right, right, filter, stored, server)
+      }
+
       filter_pairs(
-        results(left, server),
+        results(left, stored, server),
         operator,
         matching,
-        results(right, server),
+        results(right, stored, server),
         filter,
         server,
       )
@@ -272,4 +297,44 @@ proof fn filter_partners(
   b = rights.first() else return
   if matching is :on(shared) { key_keeps_its_values(:only(shared), a.labels, filter.label) }
   filter_partners(a, operator, matching, rights[1..], filter, server)
+}
+
+pub proof fn reaching_every_metric_filters_inputs(after: Expr, before: Expr, filter: Filter) {
+  require is_pushed_down(after, before, filter, :every_metric)
+  claim reads_only(after, before, filter)
+
+  prove every data: Database, server: Server {
+    passed = data.stored.filter(each => passes(each.labels, filter, server))
+    identical(results(after, data.stored, server), results(before, passed, server))
+  } by {
+    reads_only_passing(after, before, filter, data.stored, server)
+  }
+}
+
+proof fn reads_only_passing(
+  after: Expr,
+  before: Expr,
+  filter: Filter,
+  stored: [Stored],
+  server: Server,
+) {
+  spec passed = stored.filter(each => passes(each.labels, filter, server))
+
+  require is_pushed_down(after, before, filter, :every_metric)
+
+  claim identical(results(after, stored, server), results(before, passed, server))
+
+  match (after, before) {
+    (:aggregate(_, _, now), :aggregate(_, _, was))
+      | (:percentile(_, now), :percentile(_, was))
+      | (:with_number(now, _, _), :with_number(was, _, _))
+      | (:complement(now), :complement(was)) => reads_only_passing(now, was, filter, stored, server)
+    (:binary(new_left, _, _, new_right), :binary(left, _, _, right)) => {
+      reads_only_passing(new_left, left, filter, stored, server)
+      reads_only_passing(new_right, right, filter, stored, server)
+    }
+    else => if stored.size > 0 {
+      reads_only_passing(after, before, filter, stored[1..], server)
+    }
+  }
 }

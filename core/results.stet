@@ -5,9 +5,10 @@ import ./filters { Filter }
 import ./matching { Matching }
 import ./tree { Aggregation, Change, Expr, Operator, Selector, Window }
 
-// Any data, and any answers to the questions that a tree leaves to the server.
+pub spec data Database { stored: List<Stored> }
+
+// Any answers to the questions that a tree leaves to the server.
 pub spec data Server {
-  stored: List<Stored>,
   regex_matches: List<(Text, Text)>,  // Each regular expression, with each text that it matches.
   // The comparisons that don't hold, and the rates that have too few samples.
   dropped: List<Value>,
@@ -31,21 +32,26 @@ pub spec type Summary = aggregate(Aggregation) | percentile(F64)
 // The labels by which series are grouped or paired.
 pub spec type Key = only(List<Text>) | all_but_le | all
 
-pub spec fn results(expr: Expr, server: Server) -> [Series] {
+pub spec fn results(expr: Expr, stored: [Stored], server: Server) -> [Series] {
   match expr {
-    :select(selector) => server.stored.flat_map(each => read(selector, each, :sample(each), server))
+    :select(selector) => stored.flat_map(each => read(selector, each, :sample(each), server))
     :change(change, selector, window) =>
-      server.stored.flat_map(each => read(selector, each, :change(change, window, each), server))
+      stored.flat_map(each => read(selector, each, :change(change, window, each), server))
     :aggregate(aggregation, kept, inner) =>
-      summarized(results(inner, server), :aggregate(aggregation), :only(kept))
+      summarized(results(inner, stored, server), :aggregate(aggregation), :only(kept))
     :percentile(rank, buckets) =>
-      summarized(results(buckets, server), :percentile(rank), :all_but_le)
-    :with_number(inner, operator, number) => results(inner, server)
+      summarized(results(buckets, stored, server), :percentile(rank), :all_but_le)
+    :with_number(inner, operator, number) => results(inner, stored, server)
       .flat_map(each => one(each.labels, :operation(each.value, operator, :number(number)), server))
-    :complement(inner) => results(inner, server)
+    :complement(inner) => results(inner, stored, server)
       .flat_map(each => one(each.labels, :operation(:number(1.0), :subtract, each.value), server))
-    :binary(left, operator, matching, right) =>
-      paired(results(left, server), operator, matching, results(right, server), server)
+    :binary(left, operator, matching, right) => paired(
+      results(left, stored, server),
+      operator,
+      matching,
+      results(right, stored, server),
+      server,
+    )
   }
 }
 
@@ -145,12 +151,26 @@ pub spec fn passing(series: [Series], filter: Filter, server: Server) -> [Series
   series.filter(each => passes(each.labels, filter, server))
 }
 
-// Whether, on any server, `after` returns just the series of `before` that pass a filter, each with
+// Whether, on any data, `after` returns just the series of `before` that pass a filter, each with
 // the labels and the value that it had.
 pub spec fn picks_out(after: Expr, before: Expr, filter: Filter) -> Bool {
   opaque
 
-  every server: Server {
-    identical(results(after, server), passing(results(before, server), filter, server))
+  every data: Database, server: Server {
+    identical(
+      results(after, data.stored, server),
+      passing(results(before, data.stored, server), filter, server),
+    )
+  }
+}
+
+// Whether, on any data, `after` returns what `before` would if only the series that pass a filter
+// were stored.
+pub spec fn reads_only(after: Expr, before: Expr, filter: Filter) -> Bool {
+  opaque
+
+  every data: Database, server: Server {
+    passed = data.stored.filter(each => passes(each.labels, filter, server))
+    identical(results(after, data.stored, server), results(before, passed, server))
   }
 }
