@@ -138,6 +138,7 @@ pub fn Query.label_names(self) -> List<Text> {
 // Keeps the series of the result that pass, and leaves their values as they were. The filter is
 // written on the metrics that the label comes from.
 pub fn Query.filter(self, filter: Filter) -> Query fails Problem {
+  claim if @may_pass(filter) { succeeds }
   claim if succeeds { result.is_filtered(self, filter, :sources) }
   claim if succeeds { identical(result.unit, @unit) }
 

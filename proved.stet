@@ -1,6 +1,7 @@
-// Rules about several calls in a row, as a caller sees them.
+// Rules about the package's calls, as a caller sees them.
 
-import ./promql { Query }
+import ./core/results { Server, accepts }
+import ./promql { Query, equals, matches, none_of, not_equals, not_matches, one_of }
 
 // The rate is written inside the sum, and yet just the labels that the sum was given are left.
 pub proof fn a_rate_keeps_the_labels_of_its_sum(counter: Query, labels: [Text], window: Duration) {
@@ -23,4 +24,23 @@ pub proof fn a_percentile_keeps_the_labels_of_its_sum(
       and estimates.build() returns built {
     every label: Text { built.labels.has(label) == labels.has(label) }
   }
+}
+
+pub proof fn filters_accept_what_they_say(
+  label: Str,
+  values: [Text],
+  text: Text,
+  value: Text,
+  server: Server,
+) {
+  claim equals(label, text).label == label and not_equals(label, text).label == label
+  claim one_of(label, values).label == label and none_of(label, values).label == label
+  claim matches(label, text).label == label and not_matches(label, text).label == label
+  claim accepts(equals(label, text), value, server) == (value == text)
+  claim accepts(not_equals(label, text), value, server) == (value != text)
+  claim accepts(one_of(label, values), value, server) == values.has(value)
+  claim accepts(none_of(label, values), value, server) == not values.has(value)
+  claim accepts(matches(label, text), value, server) == server.regex_matches.has((text, value))
+  claim accepts(not_matches(label, text), value, server)
+    == not server.regex_matches.has((text, value))
 }

@@ -166,3 +166,11 @@ spec fn Query.is_filtered(self, before: Query, filter: Filter, reach: Reach) -> 
     else => false
   }
 }
+
+// Whether some data could give this query a series that passes a filter.
+spec fn Query.may_pass(self, filter: Filter) -> Bool {
+  match @body {
+    :value(expr) => meaning.may_pass(expr, filter)
+    :raw(raw) => @labels.has(filter.label) and meaning.may_pass(:select(raw.selector), filter)
+  }
+}

@@ -76,7 +76,7 @@ internal fn Filter.values(self) -> Values {
   if @condition is :among(values) { values } else { any_value }
 }
 
-internal spec fn Filter.admits(self, label: Text, value: Text) -> Bool {
+pub spec fn Filter.admits(self, label: Text, value: Text) -> Bool {
   label != @label
     or @condition is not :among(_)
     or @condition is :among(values) and values.allows(value)
@@ -84,6 +84,12 @@ internal spec fn Filter.admits(self, label: Text, value: Text) -> Bool {
 
 // The labels of the series that pass a filter.
 pub fn narrowed(labels: Labels, filter: Filter) -> Labels fails Problem {
+  claim if any value: Text {
+    permits(labels, filter.label, value) and filter.admits(filter.label, value)
+  } {
+    succeeds
+  }
+
   claim if succeeds and each_has_a_value(labels) { each_has_a_value(result) }
   claim if succeeds {
     every label: Text { result.has(label) == labels.has(label) }

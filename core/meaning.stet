@@ -1,7 +1,7 @@
 // What Prometheus does with a tree, for the package's claims. These follow PromQL's documentation,
 // and call none of the code that builds a tree.
 
-import ./filters { Labels, permits }
+import ./filters { Filter, Labels, permits }
 import ./matching { Matching }
 import ./tree { Expr }
 
@@ -52,6 +52,13 @@ pub spec fn may_have(expr: Expr, label: Text, value: Text) -> Bool {
         :group_right(shared) => on_right and (on_left or not shared.has(label))
       }
     }
+  }
+}
+
+// Whether some data could make an expression return a series that passes a filter.
+pub spec fn may_pass(expr: Expr, filter: Filter) -> Bool {
+  any value: Text {
+    may_have(expr, filter.label, value) and filter.admits(filter.label, value)
   }
 }
 

@@ -12,6 +12,8 @@ import ./tree { Expr, Operator, Reach, Selector }
 
 // Whether `after` selects just the series of `before` that pass a filter.
 pub spec fn is_narrowed(after: Selector, before: Selector, filter: Filter) -> Bool {
+  opaque
+
   after.name == before.name and after.kind == before.kind and every each: Stored, server: Server {
     passes_all(each.labels, after, server)
       == (passes_all(each.labels, before, server) and passes(each.labels, filter, server))
@@ -294,9 +296,67 @@ proof fn filter_partners(
     passing(rights.flat_map(b => pair(a, operator, matching, b, server)), filter, server),
   )
 
-  b = rights.first() else return
+  prove every b in rights {
+    made = pair(a, operator, matching, b, server)
+    identical(
+      passing(made, filter, server),
+      if is_kept(a, matching, b, filter, server) { made } else { [] },
+    )
+  } by {
+    filter_pair(a, operator, matching, b, filter, server)
+  }
+
+  prove identical(partners, rights.filter(b => is_kept(a, matching, b, filter, server)))
+  filter_whole_pieces(
+    rights,
+    b => is_kept(a, matching, b, filter, server),
+    b => pair(a, operator, matching, b, server),
+    filter,
+    server,
+  )
+}
+
+proof fn filter_whole_pieces(
+  inputs: [Series],
+  keeps: fn(Series) -> Bool,
+  step: fn(Series) -> [Series],
+  filter: Filter,
+  server: Server,
+) {
+  require every input in inputs {
+    identical(passing(step(input), filter, server), if keeps(input) { step(input) } else { [] })
+  }
+
+  claim identical(
+    inputs.filter(keeps).flat_map(step),
+    passing(inputs.flat_map(step), filter, server),
+  )
+}
+
+spec fn is_kept(a: Series, matching: Matching, b: Series, filter: Filter, server: Server) -> Bool {
+  (not matching.keeps_left(filter.label) or passes(a.labels, filter, server))
+    and (not matching.keeps_right(filter.label) or passes(b.labels, filter, server))
+}
+
+// A pair passes just when each series that supplies the filter's label does.
+proof fn filter_pair(
+  a: Series,
+  operator: Operator,
+  matching: Matching,
+  b: Series,
+  filter: Filter,
+  server: Server,
+) {
+  spec made = pair(a, operator, matching, b, server)
+
+  require matching.keeps_left(filter.label) or matching.keeps_right(filter.label)
+
+  claim identical(
+    passing(made, filter, server),
+    if is_kept(a, matching, b, filter, server) { made } else { [] },
+  )
+
   if matching is :on(shared) { key_keeps_its_values(:only(shared), a.labels, filter.label) }
-  filter_partners(a, operator, matching, rights[1..], filter, server)
 }
 
 pub proof fn reaching_every_metric_filters_inputs(after: Expr, before: Expr, filter: Filter) {

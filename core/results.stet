@@ -74,7 +74,10 @@ pub spec fn passes_all(labels: [Label], selector: Selector, server: Server) -> B
 }
 
 pub spec fn passes(labels: [Label], filter: Filter, server: Server) -> Bool {
-  value = value_of(labels, filter.label)
+  accepts(filter, value_of(labels, filter.label), server)
+}
+
+pub spec fn accepts(filter: Filter, value: Text, server: Server) -> Bool {
   match filter.condition {
     :among(values) => values.allows(value)
     :matches(regex) => server.regex_matches.has((regex, value))
@@ -133,6 +136,8 @@ pub spec fn pair(
   b: Series,
   server: Server,
 ) -> [Series] {
+  opaque
+
   key: Key = match matching {
     :all_labels => :all
     :on(shared) | :group_left(shared) | :group_right(shared) => :only(shared)

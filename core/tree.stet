@@ -2,7 +2,7 @@
 
 import ./filters { Filter, Labels, Values, narrowed }
 import ./matching { Matching }
-import ./meaning { matches_safely, may_have, survives, takes_rates_first }
+import ./meaning { matches_safely, may_have, may_pass, survives, takes_rates_first }
 import ./problems { Problem }
 import ./pushdown { is_narrowed, is_pushed_down }
 
@@ -54,6 +54,7 @@ pub type Reach = sources | every_metric
 
 // Pushes a filter down to the metrics, each of which has to have its label.
 pub fn filtered(expr: Frozen<Expr>, filter: Filter, reach: Reach) -> Frozen<Expr> fails Problem {
+  claim if reach == :sources and may_pass(expr, filter) { succeeds }
   claim if succeeds { is_pushed_down(result, expr, filter, reach) }
   claim if succeeds and takes_rates_first(expr) { takes_rates_first(result) }
   claim if succeeds {
