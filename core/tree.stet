@@ -96,6 +96,14 @@ pub fn filtered(expr: Frozen<Expr>, filter: Filter, reach: Reach) -> Frozen<Expr
 // match at any depth is on this label and its sides have no value in common, since it finds
 // nothing.
 pub fn values_of(expr: Expr, label: Text) -> Values? fails Problem {
+  claim if succeeds and matches_safely(expr) {
+    every value: Text {
+      may_have(expr, label, value) == (result is some(values) and values.allows(value))
+    }
+  }
+
+  claim if succeeds and matches_safely(expr) { (result is not none) == survives(expr, label) }
+
   match expr {
     :select(selector) | :change(_, selector, _) => selector.labels.get(label)
     :aggregate(_, kept, inner) => {

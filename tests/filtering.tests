@@ -70,6 +70,15 @@ test "a filter on the inputs is refused if it leaves a match nothing to agree on
   expect query.filter_inputs(equals("area", "stack")) succeeds
 }
 
+test "a match's values are followed through each kind of step" {
+  listed = memory().filter(one_of("job", ["api", "web"]))
+  total = memory().sum_by([])
+  slowest = latency().filter(one_of("job", ["api", "web"])).percentile(99.0, 5m)
+  side = each(listed.plus(total), total.plus(listed), slowest.scaled(1.0, listed.unit))
+  both = side.plus(memory().filter(not_equals("job", "api"))).sum_by([])
+  expect both.filter_inputs(not_equals("job", "web")) fails :contradictory_filters("job")
+}
+
 test "a filter on the inputs may keep apart two sides that aren't matched on its label" {
   listed = memory().filter(one_of("area", ["heap", "stack"]))
   others = memory().filter(not_equals("area", "heap"))
