@@ -21,6 +21,7 @@ test "a unit's name is one word" {
   expect named("ratio") == ratio
   expect named("µg") != named("mg")
   expect named(each("", "bytes/second", "square meters", "m^2")) fails InvalidUnit { .. }
+  expect named(each("a*b", "a(", "a)", "a\{", "a}", "a\t", "a\r", "a\n")) fails InvalidUnit { .. }
 }
 
 type Factor = bytes | seconds | percent

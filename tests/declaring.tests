@@ -24,3 +24,14 @@ test "a name that can only be a mistake is refused" {
   expect metric("up", :gauge, ratio, [name]) fails :invalid_name(_)
   expect metric("up", :gauge, ratio, ["__name__"]) fails :invalid_name("__name__")
 }
+
+test "one brace, space or control character is enough to refuse a name" {
+  name = each("a\{", "a}", "a b", "a\u{a0}b", "a\u{1b}", "a\u{202e}")
+  expect metric(name, :gauge, ratio, []) fails :invalid_name(_)
+  expect metric("up", :gauge, ratio, ["job", name]) fails :invalid_name(_)
+}
+
+test "a label can't begin with two underscores" {
+  expect metric("up", :gauge, ratio, ["__address__"]) fails :invalid_name("__address__")
+  expect metric("up", :gauge, ratio, ["_a", "a__"]).label_names() == ["_a", "a__"]
+}

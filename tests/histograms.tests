@@ -40,6 +40,8 @@ test "a mean is the rate of the sum over the rate of the count" {
     == "sum by (job) (rate(latency_seconds_sum[5m])) / sum by (job) (rate(latency_seconds_count[5m]))"
   expect built.unit == seconds
   expect built.labels == ["job"]
+  expect latency().mean(1h).build().text
+    == "rate(latency_seconds_sum[1h]) / rate(latency_seconds_count[1h])"
 }
 
 test "a histogram's observations are a counter" {
@@ -54,6 +56,7 @@ test "a histogram is kept apart from the other kinds" {
   expect latency().max_by(["job"]) fails :needs_statistic("latency_seconds")
   expect latency().rate(5m) fails :not_a_counter
   expect each(memory(), requests(), latency().mean(5m)).percentile(99.0, 5m) fails :not_a_histogram
+  expect each(memory(), requests()).mean(5m) fails :not_a_histogram
 }
 
 test "the caller never handles the buckets' label" {

@@ -31,3 +31,21 @@ test "a number has to be finite, and a counter needs its rate" {
   expect up().scaled(each(F64.infinity(), 0.0 / 0.0), ratio) fails :not_finite
   expect requests().scaled(2.0, ratio) fails :needs_rate(_)
 }
+
+fn check_number(number: F64) {
+  written = up().threshold(:above, number, ratio).build().text.trim_prefix("up > ")
+  expect written.to_float() == number
+  expect up().scaled(number, ratio).build().text == "up * {written}"
+}
+
+test "any finite number is written exactly" (number: F64) {
+  if number.is_finite() {
+    check_number(number)
+  } else {
+    expect up().scaled(number, ratio) fails :not_finite
+  }
+}
+
+test "very large, small and long numbers are written exactly" {
+  check_number(each(1e-9, -5e-324, 1.0 / 3.0, 1e21, F64.max_value()))
+}

@@ -23,7 +23,7 @@ const numeral = ascii_set("0123456789.e+-")
 pub const reserved_words: List<Text> = [
   "sum", "avg", "min", "max", "count", "count_values", "group", "stddev", "stdvar", "topk",
   "bottomk", "quantile", "by", "without", "on", "ignoring", "group_left", "group_right", "bool",
-  "and", "or", "unless", "atan2", "offset", "inf", "nan",
+  "and", "or", "unless", "atan2", "offset", "start", "end", "limitk", "limit_ratio", "inf", "nan",
 ]
 
 // From the loosest to the tightest.

@@ -63,12 +63,16 @@ fn window(length: Duration) -> Text {
 }
 
 test window {
-  1ms       => "1ms"
-  1.5s      => "1s500ms"
-  90m       => "1h30m"
-  168h + 1s => "7d1s"
+  1ms             => "1ms"
+  1.5s            => "1s500ms"
+  90m             => "1h30m"
+  168h + 1s       => "7d1s"
+  24h * 365 * 292 => "106580d"
+  48h - 1ms       => "1d23h59m59s999ms"
 }
 
 test "a window that Prometheus can't take is refused" {
-  expect window(each(0s, -5m, 1500us, 24h * 365 * 300)) fails :invalid_window(_)
+  expect window(
+    each(0s, -5m, 1500us, 24h * 365 * 292 + 1ms, 24h * 365 * 300)
+  ) fails :invalid_window(_)
 }
