@@ -5,7 +5,7 @@ pub module
 part core/asked
 
 import ./core/filters {
-  Labels, any_value, check_known, each_has_a_value, grouped, narrowed, permits,
+  Labels, Values, any_value, check_known, each_has_a_value, grouped, narrowed, permits,
 }
 import ./core/legends { legend }
 import ./core/matching { can_agree, is_in_pair, is_pinned_down }

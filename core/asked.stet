@@ -73,7 +73,11 @@ spec fn selects_all(selector: Selector, name: Str, kind: Kind) -> Bool {
   selector.name == name
     and selector.kind == kind
     and selector.patterns.size == 0
-    and every _, values in selector.labels { identical(values, any_value) }
+    and every _, values in selector.labels { is_unfiltered(values) }
+}
+
+spec fn is_unfiltered(values: Values) -> Bool {
+  values is :all_but(excluded) and excluded.size == 0
 }
 
 // The counter whose rate or increase an expression is, if it's summed just when `raw` was.
@@ -94,7 +98,7 @@ spec fn Raw.has_part(self, counter: Selector, suffix: Str) -> Bool {
     and identical(counter.patterns, @selector.patterns)
     and every label: Text {
       if suffix == "_bucket" and label == "le" {
-        counter.labels.get(label) is some(values) and identical(values, any_value)
+        counter.labels.get(label) is some(values) and is_unfiltered(values)
       } else {
         identical(counter.labels.get(label), @selector.labels.get(label))
       }
