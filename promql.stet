@@ -492,6 +492,9 @@ fn Query.value(self) -> Frozen<Expr> fails Problem {
 }
 
 fn Query.raw(self, kind: Kind) -> Raw? {
+  claim (result is not none) == (@body is :raw(raw) and raw.selector.kind == kind)
+  claim if result is some(found) { @body is :raw(raw) and identical(found, raw) }
+
   if @body is :raw(raw) and raw.selector.kind == kind { raw } else { none }
 }
 
