@@ -57,13 +57,22 @@ Series are paired by the labels that both sides have. At least one side has to h
 So to divide the requests with one status by all of them, sum `status` away on the right. Otherwise each series is paired with itself.
 
 ## What's proved and what's tested
-These are proved of the tree that `build` writes out, for any sequence of calls. They take your declarations to be true, and rest on core/meaning.stet, which says what Prometheus does with a tree.
-- A counter's rate or increase is always taken before anything is summed or computed from it.
-- The reported labels are exactly those that survive the operations.
-- No match can pair many series with many, whatever is filtered afterward, and each is on labels that both sides have.
-- `plus`, `minus`, `compare` and `threshold` refuse sides whose units differ.
-- Two queries can be paired if neither still needs its rate, their units suit the operator, and each label of one of them is fixed by a filter or can agree with the other's.
+These are proved of the tree that `build` writes out, for any sequence of calls:
+- **Rates.** A counter's rate or increase is always taken before anything is summed or computed from it.
+- **The right tree.** Each call builds what it was asked for, with its own metric, operator, operands, number and window. A percentile reads every bucket.
+- **Labels.** The reported labels are exactly those that survive the operations. An aggregation leaves just the labels that it was given, even if a rate, a percentile or a mean is taken afterward. A pair has the labels in the table above.
+- **Matches.** No match can pair many series with many, whatever is filtered afterward. Each is made on just the labels on which its sides can agree.
+- **Units.** A product adds the powers of its sides' units, a ratio subtracts them, and a rate divides by seconds. A count is in `series`, a percentage is in `percent`, and every other call keeps its unit or takes the one that you give it. Units are equal just when all their powers are, and `plus`, `minus`, `compare` and `threshold` refuse sides whose units differ.
+- **Filters.** On any data, `filter` leaves just the series of the result that pass, each with the labels and the value that it had. `filter_inputs` gives what the query would if only the series that pass were stored. On a counter or a histogram whose rate hasn't been taken, both select just the stored series that pass, and leave its sum as it was.
+- **What's accepted.** Two queries can be paired if neither still needs its rate, their units suit the operator, and each label of one of them is fixed by a filter or can agree with the other's. `filter` is accepted if some data could give a series that passes. Rates, percentiles, means, aggregations, operations with a number and `build` are refused only for the wrong kind of query, an unknown label, the wrong unit, or a window or a number that's out of range.
 
-The rest is only tested: turning the tree into text, escaping, working out the units of rates, products and ratios, legends, and that filters select the right series and leave their values alone. The tests compose queries at random and run their text on a small Prometheus of their own (tests/prometheus.tests). None has been run on a real server.
+The proofs take your declarations to be true, and your word for the unit of `scaled` and `observations`. They rest on core/meaning.stet and core/results.stet, which say what Prometheus does with a tree, and core/asked.stet, which says what each call should build. They say nothing about a call that panics.
 
-Writing and filtering recurse through the query. A chain of 100,000 operations takes a fraction of a second, but a million overflow the stack.
+They stop at the tree. These are only tested:
+- Turning the tree into text, including parentheses, numbers, windows, quoting and escaping. So it's only tested that no name or value can change what the rest of a query means.
+- Which names and windows are accepted, when `filter_inputs` is, and that a filter which would leave a match nothing to agree on is refused.
+- The order of labels, legends, and how units and refusals print.
+
+The tests compose queries at random, in several units, and run their text on a small Prometheus of their own (tests/prometheus.tests). Some series are missing there, and some lack a label. None has been run on a real server.
+
+A unit's powers are checked at run time, so squaring one 63 times panics. Writing and filtering recurse through the query. A chain of 100,000 operations takes a fraction of a second, but a million overflow the stack.
