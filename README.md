@@ -59,9 +59,9 @@ So to divide the requests with one status by all of them, sum `status` away on t
 ## What's proved and what's tested
 These are proved of the tree that `build` writes out, for any sequence of calls:
 - **Rates.** A counter's rate or increase is always taken before anything is summed or computed from it.
-- **The right tree.** Each call builds what it was asked for, with its own metric, operator, operands, number and window. A percentile reads every bucket.
-- **Labels.** The reported labels are exactly those that survive the operations. An aggregation leaves just the labels that it was given, even if a rate, a percentile or a mean is taken afterward. A pair has the labels in the table above.
-- **Matches.** No match can pair many series with many, whatever is filtered afterward. Each is made on just the labels on which its sides can agree.
+- **The right tree.** Each call builds what it was asked for, with its own metric, operator, operands, number and window. A percentile's sum keeps the buckets apart.
+- **Labels.** The reported labels are exactly those that survive the operations. An aggregation leaves just the labels that it was given (or for `sum_without`, the others), even if a rate, a percentile or a mean is taken afterward. A pair has the labels in the table above.
+- **Matches.** No match can pair many series with many, whatever is filtered afterward. Each is made on just the labels on which its sides can agree when they're paired, going by the filters that list values.
 - **Units.** A product adds the powers of its sides' units, a ratio subtracts them, and a rate divides by seconds. A count is in `series`, a percentage is in `percent`, and every other call keeps its unit or takes the one that you give it. Units are equal just when all their powers are, and `plus`, `minus`, `compare` and `threshold` refuse sides whose units differ.
 - **Filters.** On any data, `filter` leaves just the series of the result that pass, each with the labels and the value that it had. `filter_inputs` gives what the query would if only the series that pass were stored. On a counter or a histogram whose rate hasn't been taken, both select just the stored series that pass, and leave its sum as it was.
 - **What's accepted.** Two queries can be paired if neither still needs its rate, their units suit the operator, and each label of one of them is fixed by a filter or can agree with the other's. `filter` is accepted if some data could give a series that passes. Rates, percentiles, means, aggregations, operations with a number and `build` are refused only for the wrong kind of query, an unknown label, the wrong unit, or a window or a number that's out of range.
