@@ -41,6 +41,14 @@ test "a label that's fixed by a filter can't make many series" {
   expect built.labels == ["job", "pod"]
 }
 
+test "one pod's series is still that pod's after a match with its job's" {
+  used = gauge("used", ["job", "pod"]).filter(one_of("pod", ["a"]))
+  excess = used.minus(gauge("base", ["job"]))
+  expect excess.compare(:above, gauge("slack", ["job", "pod"])).build().text
+    == `used{pod="a"} - on (job) group_left () base > slack`
+  expect excess.sum_by(["pod"]) succeeds
+}
+
 test "a label whose values can't agree is left out of the match" {
   heap = memory().filter(equals("area", "heap"))
   both = heap.plus(memory().filter(equals("area", "stack"))).build()
