@@ -22,6 +22,17 @@ pub fn derive(left: Labels, right: Labels) -> Matching fails Problem {
 
   claim if is_pinned_down(left, right) or is_pinned_down(right, left) { succeeds }
 
+  // A pair that forgot its pod would be matched with every pod's series next. So a label that just
+  // one side has, even a fixed one, only gives way to labels of the other side's.
+  claim if succeeds {
+    every label: Text {
+      if left.has(label) and not right.has(label) and is_pinned_down(right, left)
+          or right.has(label) and every name, _ in left { can_agree(left, right, name) } {
+        result.result_labels(left, right).has(label)
+      }
+    }
+  }
+
   shared = left.keys().filter(label => is_shared(left, right, label))
   prove every label: Text, value: Text {
     if permits(left, label, value) and permits(right, label, value) { shared.has(label) }

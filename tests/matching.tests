@@ -49,6 +49,21 @@ test "one pod's series is still that pod's after a match with its job's" {
   expect excess.sum_by(["pod"]) succeeds
 }
 
+test "a filter on one side's own label does the same before a match as after it" {
+  filter = each(equals("pod", "a"), one_of("pod", ["a", "b"]), matches("pod", "a"))
+  pods = gauge("a", ["job", "area", "pod"]).filter(equals("area", "heap"))
+  other = each(gauge("b", []), gauge("b", ["job"]), gauge("b", ["area", "job"]))
+  stack = gauge("b", ["job", "area"]).filter(equals("area", "stack"))
+  limit = gauge("b", ["job", "resource"]).filter(equals("resource", "memory"))
+  for right in [other, stack, limit] {
+    expect pods.filter(filter).minus(right).build() == pods.minus(right).filter(filter).build()
+  }
+
+  for left in [other, stack] {
+    expect left.minus(pods.filter(filter)).build() == left.minus(pods).filter(filter).build()
+  }
+}
+
 test "a label whose values can't agree is left out of the match" {
   heap = memory().filter(equals("area", "heap"))
   both = heap.plus(memory().filter(equals("area", "stack"))).build()
