@@ -50,7 +50,9 @@ Series are paired by the labels that both sides have. At least one side has to h
 | job, pod | job, pod | none | job, pod |
 | job, pod | job | `on (job) group_left ()` | job, pod |
 | job | job, pod | `on (job) group_right ()` | job, pod |
+| job | job, pod="a" | `on (job) group_right ()` | job, pod |
 | job, pod | job, resource="memory" | `on (job) group_left ()` | job, pod |
+| job, pod="a" | job, resource="memory" | `on (job) group_left ()`, since the left comes first | job, pod |
 | job, area="heap" | job, area="stack" | `on (job)`, since the areas can't agree | job |
 | job, pod | job, device | refused | |
 

@@ -34,6 +34,7 @@ pub fn derive(left: Labels, right: Labels) -> Matching fails Problem {
   }
 
   shared = left.keys().filter(label => is_shared(left, right, label))
+  prove every label: Text { shared.has(label) == can_agree(left, right, label) }
   prove every label: Text, value: Text {
     if permits(left, label, value) and permits(right, label, value) { shared.has(label) }
   }
@@ -42,7 +43,12 @@ pub fn derive(left: Labels, right: Labels) -> Matching fails Problem {
 
   left_extras = varying_outside(left, shared)
   right_extras = varying_outside(right, shared)
+  prove left_extras.is_empty() == not has_many(left, right)
+  prove right_extras.is_empty() == not has_many(right, left)
   match (left_extras.is_empty(), right_extras.is_empty()) {
+    // The series pair one to one, but `on` alone would drop a fixed label that just one side has.
+    (true, true) if has_own_label(left, right) => :group_left(shared)
+    (true, true) if has_own_label(right, left) => :group_right(shared)
     (true, true) => :on(shared)
     (false, true) => :group_left(shared)
     (true, false) => :group_right(shared)
@@ -62,6 +68,12 @@ fn is_shared(left: Labels, right: Labels, label: Text) -> Bool {
 }
 
 fn has_only(labels: Labels, names: [Text]) -> Bool { labels.all((label, _) => names.has(label)) }
+
+fn has_own_label(side: Labels, other: Labels) -> Bool {
+  claim result == any label: Text { side.has(label) and not other.has(label) }
+
+  side.any((label, _) => not other.has(label))
+}
 
 fn varying_outside(labels: Labels, names: [Text]) -> List<Text> {
   claim result.is_empty() == every label, values in labels { names.has(label) or values.is_fixed() }
@@ -166,11 +178,14 @@ pub spec fn Matching.lines_up(self, left: Labels, right: Labels) -> Bool {
   }
 }
 
-// Paired series have the labels that they agree on, and all those of a side that has many series.
+// Paired series have the labels of the side that has many series, or else of the first side that
+// has a label of its own, or else just those that they agree on.
 pub spec fn is_in_pair(left: Labels, right: Labels, label: Text) -> Bool {
+  if has_many(left, right) { return left.has(label) }
+  if has_many(right, left) { return right.has(label) }
+  if has_own_label(left, right) { return left.has(label) }
+  if has_own_label(right, left) { return right.has(label) }
   can_agree(left, right, label)
-    or left.has(label) and has_many(left, right)
-    or right.has(label) and has_many(right, left)
 }
 
 spec fn has_many(side: Labels, other: Labels) -> Bool {

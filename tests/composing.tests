@@ -352,11 +352,17 @@ fn World.paired(
 
   expect not (has_many_lefts and has_many_rights)
 
-  // A pair has the labels of the side that has many series, or else the shared ones.
+  // A pair has the labels of the side that has many series, or else of the first that has a label
+  // of its own, or else the shared ones.
+  (left_names, right_names) = (left.query.label_names(), right.query.label_names())
   expected = pairs(@results(left.query), shared, @results(right.query)).filter_map(((a, b)) => {
     labels = if has_many_lefts {
       a.labels
     } else if has_many_rights {
+      b.labels
+    } else if left_names.any(name => not right_names.has(name)) {
+      a.labels
+    } else if right_names.any(name => not left_names.has(name)) {
       b.labels
     } else {
       keeping(a.labels, shared)

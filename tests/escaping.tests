@@ -65,7 +65,9 @@ fn check_clauses(label: Text) {
   one = metric("one", :gauge, ratio, [label])
   many = metric("many", :gauge, ratio, [label, second])
   expect found(many.sum_by([label]), label, data) == ["a"]
-  expect found(many.filter(equals(second, "x")).plus(one), label, data) == ["a"]
+  (x, y) = (many.filter(equals(second, "x")), many.filter(equals(second, "y")))
+  expect found(x.plus(one), label, data) == ["a"]
+  expect found(x.plus(y), label, data) == ["a"]
   expect found(many.plus(one), second, data) == ["x", "y"]
   expect found(one.plus(many), second, data) == ["x", "y"]
 }

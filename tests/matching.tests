@@ -23,7 +23,9 @@ test "a label that isn't a plain word is quoted in each clause" {
   expect pods.plus(service).build().text == `b + on ("service.name") group_left () a`
   expect service.plus(pods).build().text == `a + on ("service.name") group_right () b`
   expect service.plus(pods.filter(equals("pod", "x"))).build().text
-    == `a + on ("service.name") b{pod="x"}`
+    == `a + on ("service.name") group_right () b{pod="x"}`
+  expect pods.filter(equals("pod", "x")).plus(pods.filter(equals("pod", "y"))).build().text
+    == `b{pod="x"} + on ("service.name") b{pod="y"}`
 }
 
 test "a match of many with many is refused" {
