@@ -99,6 +99,14 @@ test "units multiply and divide, and have to agree otherwise" {
   expect traffic.plus(requests().increase(5m)) fails :different_units(_, _)
 }
 
+test "a gauge that's declared per second, in the words that a rate prints, is in a rate's unit" {
+  (declared, name) = each((bytes, "bytes"), (ratio, "1"))
+  sent = metric("sent_total", :counter, declared, []).rate(5m)
+  speed = metric("speed", :gauge, unit(name).per(unit("second")), [])
+  expect sent.divided_by(speed).unit == ratio
+  expect speed.minus(sent) succeeds
+}
+
 test "a counter needs its rate on either side" {
   expect requests().divided_by(memory()) fails :needs_rate("requests_total")
   expect memory().times(requests().sum_by([])) fails :needs_rate("requests_total")
