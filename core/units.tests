@@ -52,3 +52,29 @@ test "units are equal exactly when each factor has the same power" (
   expect product(a).per(product(b))
     == product(a + b.map(((factor, divides)) => (factor, not divides)))
 }
+
+fn factor_from(text: Str) -> Unit {
+  (name, power) = text.cut('^')
+  count = (power else "1").to_int() else panic("a power is a whole number")
+  var unit = ratio
+  for _ in 0..count { unit = unit.times(named(name)) }
+  unit
+}
+
+fn unit_from(text: Str) -> Unit {
+  parts = text.split('/').list()
+  var unit = ratio
+  for factor in parts[0].split('*') { unit = unit.times(factor_from(factor)) }
+  for factor in parts[1..] { unit = unit.per(factor_from(factor)) }
+  unit
+}
+
+// So no two units that differ can print alike.
+test "the words that a unit prints declare that unit" (
+  factors: List<(Factor, Bool)>,
+  above: Text,
+  below: Text,
+) {
+  own = (named(above).per(named(below))) catch InvalidUnit { .. } { ratio }
+  for unit in [product(factors), product(factors).times(own)] { expect unit_from("{unit}") == unit }
+}
