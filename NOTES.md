@@ -15,7 +15,7 @@
 
 ## Other rules
 - A counter can be built as it is, but can otherwise only be filtered and summed until its rate or increase is taken. A histogram can't be built as it is. A gauge has no rate.
-- Units with different names are never converted, so milliseconds can't be added to seconds. A unit's name is one word. `scaled` takes the caller's word for its unit.
+- Units with different names are never converted, so milliseconds can't be added to seconds. A unit's name is one word. As in the printed "1/second", the name "1" means `ratio`, and "second" means `seconds`. `scaled` takes the caller's word for its unit.
 - A regular expression is never evaluated. So it doesn't fix a label, and two that have no value in common are still matched on their label, which finds nothing.
 - Filters that leave a label no value are refused, as is `one_of` with no values. So is one that leaves the sides of a match no value to agree on, even beneath a sum that drops the label. Filters on one label are merged.
 - As in Prometheus, the value "" stands for a missing label. A label that's filtered to "" is still reported. `__name__` never is.

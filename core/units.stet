@@ -58,11 +58,21 @@ const reserved_characters = ascii_set(" \t\r\n/*^()\{}")
 
 pub fn named(name: Str) -> Unit fails InvalidUnit {
   claim if succeeds {
-    if name == "ratio" { result == ratio } else { result.is_just(name) }
+    match name {
+      "ratio" | "1" => result == ratio
+      "second" => result == seconds
+      else => result.is_just(name)
+    }
   }
 
   if name.is_empty() or name.find_in(reserved_characters) is not none { fail InvalidUnit { name } }
-  if name == "ratio" { ratio } else { base(name) }
+
+  // These words are printed for other units, as in "1/second", so they have to mean those units.
+  match name {
+    "ratio" | "1" => ratio
+    "second" => seconds
+    else => base(name)
+  }
 }
 
 fn base(name: Str) -> Unit { Unit { powers: Map.of_pairs([(copy name, 1)]) } }
