@@ -22,6 +22,7 @@ test "a unit's name is one word" {
   expect named("µg") != named("mg")
   expect named(each("", "bytes/second", "square meters", "m^2")) fails InvalidUnit { .. }
   expect named(each("a*b", "a(", "a)", "a\{", "a}", "a\t", "a\r", "a\n")) fails InvalidUnit { .. }
+  expect named(each("bytes\u{a0}", "a\u{2028}b", "a\u{1b}[2J")) fails InvalidUnit { .. }
 }
 
 type Factor = bytes | seconds | percent
