@@ -25,6 +25,14 @@ test "a unit's name is one word" {
   expect named(each("bytes\u{a0}", "a\u{2028}b", "a\u{1b}[2J")) fails InvalidUnit { .. }
 }
 
+test "a unit's name can have no space or control character of any kind" {
+  for code in 0..=0x10ffff {
+    if Char.of(u32(code)) is some(c) and (c.is_space() or c.is_unsafe_to_print()) {
+      expect named("a{c}") fails InvalidUnit { .. }
+    }
+  }
+}
+
 type Factor = bytes | seconds | percent
 
 fn product(factors: [(Factor, Bool)]) -> Unit {
