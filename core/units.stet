@@ -54,7 +54,9 @@ pub proof fn constants_are_as_named() {
 }
 
 // A unit named "bytes/second" would print like bytes.per(seconds), and yet differ from it.
-const reserved_characters = ascii_set(" \t\r\n/*^()\{}")
+fn is_reserved(c: Char) -> Bool {
+  c is '/' | '*' | '^' | '(' | ')' | '{' | '}' or c.is_space() or c.is_unsafe_to_print()
+}
 
 pub fn named(name: Str) -> Unit fails InvalidUnit {
   claim if succeeds {
@@ -65,7 +67,7 @@ pub fn named(name: Str) -> Unit fails InvalidUnit {
     }
   }
 
-  if name.is_empty() or name.find_in(reserved_characters) is not none { fail InvalidUnit { name } }
+  if name.is_empty() or name.chars.any(is_reserved) { fail InvalidUnit { name } }
 
   // These words are printed for other units, as in "1/second", so they have to mean those units.
   match name {
