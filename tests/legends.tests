@@ -26,3 +26,9 @@ test "a single series still has a legend" {
   expect memory().sum_by(["job"]).filter(equals("job", "api")).build().legend == `{{job}}`
   expect requests().rate(5m).sum_by([]).build().legend == "requests/second"
 }
+
+test "a label that's filtered to be missing can't be the legend" {
+  unowned = memory().sum_by(["job", "area"]).filter(equals("job", ""))
+  expect unowned.sum_by(["job"]).build().legend == "bytes"
+  expect unowned.filter(equals("area", "heap")).build().legend == `{{area}}`
+}
