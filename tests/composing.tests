@@ -378,7 +378,7 @@ fn World.paired(
 }
 
 // The query has to run in the unit that its steps call for, its series have to have just the labels
-// reported, and its legend has to tell them apart. Some data has to give it a result.
+// reported, and its legend has to tell them apart. Some data has to give it a captioned result.
 fn World.check(self, made: Composed) {
   built = made.query.build()
   results = @results(made.query)
@@ -389,6 +389,7 @@ fn World.check(self, made: Composed) {
   // A series with every reported label is possible, unless a filter asks for one to be missing.
   possible = @possible(made)
   expect not possible.is_empty()
+  expect possible.any(series => not caption(built.legend, series).is_blank())
   for label in built.labels {
     if possible.any(series => series.labels.has(label)) { continue }
     expect made.outline.filter(promql.not_equals(label, "")) fails :contradictory_filters(_)
