@@ -65,6 +65,11 @@ pub fn Values.is_fixed(self) -> Bool {
   self is :only(values) and values.size == 1
 }
 
+// Whether only series that lack the label are left.
+pub fn Values.is_missing(self) -> Bool {
+  self is :only(values) and values.size == 1 and values.has("")
+}
+
 pub type Condition = among(Values) | matches(Text) | not_matches(Text)
 
 pub type Filter { pub readonly label: Text, internal condition: Condition }

@@ -9,7 +9,10 @@ import ./units { Unit }
 pub fn legend(expr: Expr, labels: Labels, unit: Unit) -> Text {
   var parts = placeholders(labels.filter((_, values) => not values.is_fixed()))
   if percentile_of(expr) is some(rank) { parts.insert(0, "p{rank}") }
-  if parts.is_empty() { parts = placeholders(labels) }
+  if parts.is_empty() {
+    parts = placeholders(labels.filter((_, values) => not values.is_missing()))
+  }
+
   if parts.is_empty() { "{unit}" } else { parts.join(" ") }
 }
 
