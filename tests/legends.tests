@@ -1,4 +1,4 @@
-import promql { equals, one_of, seconds, unit }
+import promql { equals, metric, one_of, seconds, unit }
 
 import ./metrics { latency, memory, requests }
 
@@ -20,6 +20,12 @@ test "a legend says which percentile it is" {
   expect by_job.filter(equals("job", "api")).threshold(:above, 1.0, seconds).build().legend
     == "p99.9"
   expect by_job.divided_by(by_job).build().legend == `{{job}}`
+}
+
+test "a percentile that's compared with a target is still named" {
+  target = metric("target_seconds", :gauge, seconds, ["job"])
+  slow = latency().sum_by(["job"]).percentile(99.0, 5m).compare(:above, target)
+  expect slow.build().legend == `p99 {{job}}`
 }
 
 test "a single series still has a legend" {
