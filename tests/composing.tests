@@ -200,6 +200,7 @@ fn World.filtered(edit self, made: Composed) -> Composed? {
 
   expected = @results(made.query).filter(series => choice.passes(series))
   expect lines(@results(filtered.query)) == lines(expected)
+  expect names_percentile(filtered.query) == names_percentile(made.query)
   filtered
 }
 
@@ -226,6 +227,7 @@ fn World.inputs_filtered(edit self, made: Composed) -> Composed? {
   expect is_everywhere
   expected = run(text, @stored.filter(each => choice.passes(each.series)))
   expect lines(@results(query)) == lines(expected)
+  expect names_percentile(query) == names_percentile(made.query)
   outline = if choice.is_regex { made.outline } else { made.outline.filter_inputs(choice.filter) }
   Composed { ..made, query, outline }
 }
@@ -248,6 +250,7 @@ fn World.aggregated(edit self, made: Composed) -> Composed {
 
   expect aggregated.query.label_names() == labels
   expect lines(@results(aggregated.query)) == lines(aggregate(name, labels, @results(made.query)))
+  expect not names_percentile(aggregated.query)
   if name == "count" { Composed { ..aggregated, powers: [0, 0, 1] } } else { aggregated }
 }
 
@@ -276,6 +279,7 @@ fn World.with_number(edit self, made: Composed) -> Composed {
   })
 
   expect lines(@results(changed.query)) == lines(expected)
+  expect names_percentile(changed.query) == (step != 0 and names_percentile(made.query))
   changed
 }
 
@@ -372,6 +376,7 @@ fn World.paired(
   })
 
   expect lines(@results(query)) == lines(expected)
+  expect names_percentile(query) == (comparisons.has(operator) and names_percentile(left.query))
   outline =
     operated(left.outline, if arithmetic.has(operator) { operator } else { "+" }, right.outline)
   Composed { query, outline, powers }
@@ -395,6 +400,8 @@ fn World.check(self, made: Composed) {
     expect made.outline.filter(promql.not_equals(label, "")) fails :contradictory_filters(_)
   }
 }
+
+fn names_percentile(query: Query) -> Bool { query.build().legend.starts_with("p50") }
 
 fn caption(legend: Str, series: Series) -> Text {
   var text = copy legend
