@@ -18,11 +18,11 @@ pub fn legend(expr: Expr, labels: Labels, unit: Unit) -> Text {
 
 fn placeholders(labels: Labels) -> List<Text> { labels.map((label, _) => "\{\{{label}}}") }
 
-// A percentile is still one after a change of unit or a threshold.
+// A percentile is still one after a change of unit, a threshold or a comparison.
 fn percentile_of(expr: Expr) -> F64? {
   match expr {
     :percentile(rank, _) => rank
-    :with_number(inner, _, _) => percentile_of(inner)
+    :with_number(inner, _, _) | :binary(inner, :compare(_), _, _) => percentile_of(inner)
     else => none
   }
 }
