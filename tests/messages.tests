@@ -1,4 +1,6 @@
-import promql { Problem, bytes, seconds }
+import promql { Problem, Query, bytes, equals, seconds }
+
+import ./metrics { memory, requests }
 
 fn message(problem: Problem) -> Text { "{problem}" }
 
@@ -10,4 +12,15 @@ test "a refusal says what's wrong, and what to do" {
       + "pod, zone on the left or device on the right"
   expect message(:needs_rate("starts_total"))
     == "starts_total is a counter, so take its rate or its increase first"
+}
+
+fn refusal(call: fn() -> Query fails Problem) -> Text {
+  _ = call() catch problem { return message(problem) }
+  "accepted"
+}
+
+test "a label that one metric lacks isn't said to be undeclared" {
+  per_request = memory().divided_by(requests().rate(5m).sum_by(["job"]))
+  expect refusal(() => per_request.filter_inputs(equals("area", "heap")))
+    == `the label "area" has been dropped, or one of the query's metrics doesn't declare it`
 }
