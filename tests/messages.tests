@@ -24,3 +24,15 @@ test "a label that one metric lacks isn't said to be undeclared" {
   expect refusal(() => per_request.filter_inputs(equals("area", "heap")))
     == `the label "area" has been dropped, or one of the query's metrics doesn't declare it`
 }
+
+test "wherever a label is refused, the message has the true cause" {
+  (label, cause) = each(("status", "has been dropped"), ("zone", "doesn't declare it"))
+  total = requests().sum_by(["job"])
+  query = each(total, total.rate(5m), memory().divided_by(total.rate(5m)))
+  expect refusal(() => query.filter(equals(label, "a"))).contains(cause)
+  expect refusal(() => query.sum_by([label])).contains(cause)
+  expect refusal(() => query.sum_without([label])).contains(cause)
+
+  lacking = equals(each("area", "zone"), "a")
+  expect refusal(() => query.filter_inputs(lacking)).contains("one of the query's metrics")
+}
