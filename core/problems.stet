@@ -22,7 +22,8 @@ pub Problem is Shown {
   fn text(self) -> Text {
     match self {
       :invalid_name(name) => "\"{name}\" can't be the name of this metric or one of its labels"
-      :unknown_label(label) => "the label \"{label}\" was never declared, or has been dropped"
+      :unknown_label(label) =>
+        "the label \"{label}\" has been dropped, or one of the query's metrics doesn't declare it"
       :contradictory_filters(label) => "no value of \"{label}\" passes all of its filters"
       :needs_rate(name) => "{name} is a counter, so take its rate or its increase first"
       :not_a_counter => "only a counter, or a sum of one, has a rate or an increase"
