@@ -68,7 +68,8 @@ pub fn not_matches(label: Str, regex: Str) -> Filter { filters.new(label, :not_m
 pub type Query { body: Body, labels: Labels, pub readonly unit: Unit }
   // A counter's rate is always taken before its series are summed.
   claim if @body is :value(expr) { takes_rates_first(expr) }
-  // Its labels are exactly those that survive the operations.
+  // Its labels are exactly those that survive the operations, with just the values that its filters
+  // leave them. Matches are worked out from these, so one value too many could find nothing.
   claim if @body is :value(expr) { describes(@labels, expr) }
   claim if @body is :raw(raw) { raw.has_labels(@labels) }
   // Filters leave each label some value.
@@ -91,9 +92,8 @@ spec fn Raw.has_labels(self, labels: Labels) -> Bool {
       if labels.has(label) { @selector.labels.has(label) }
     })
     and every label: Text, value: Text {
-      if labels.has(label) and permits(@selector.labels, label, value) {
-        permits(labels, label, value)
-      }
+      permits(labels, label, value)
+        == (labels.has(label) and permits(@selector.labels, label, value))
     }
 }
 

@@ -95,10 +95,10 @@ pub spec fn both_have(left: Expr, right: Expr, labels: [Text]) -> Bool {
   every label in labels { survives(left, label) and survives(right, label) }
 }
 
-// Whether `labels` has exactly the labels that survive, and allows each value that they may have.
+// Whether `labels` has exactly the labels that survive, and just the values that they may have.
 pub spec fn describes(labels: Labels, expr: Expr) -> Bool {
   (every label: Text { labels.has(label) == survives(expr, label) })
     and every label: Text, value: Text {
-      if may_have(expr, label, value) { permits(labels, label, value) }
+      permits(labels, label, value) == may_have(expr, label, value)
     }
 }

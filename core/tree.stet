@@ -65,9 +65,8 @@ pub fn filtered(expr: Frozen<Expr>, filter: Filter, reach: Reach) -> Frozen<Expr
   claim if succeeds and matches_safely(expr) { matches_safely(result) }
   claim if succeeds {
     every label: Text, value: Text {
-      if may_have(result, label, value) {
-        may_have(expr, label, value) and filter.admits(label, value)
-      }
+      may_have(result, label, value)
+        == (may_have(expr, label, value) and filter.admits(label, value))
     }
   }
 
