@@ -139,6 +139,7 @@ pub fn Query.label_names(self) -> List<Text> {
 // written on the metrics that the label comes from.
 pub fn Query.filter(self, filter: Filter) -> Query fails Problem {
   claim if @may_pass(filter) { succeeds }
+  claim if not @labels.has(filter.label) { fails }
   claim if succeeds { result.is_filtered(self, filter, :sources) }
   claim if succeeds { identical(result.unit, @unit) }
 
