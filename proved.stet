@@ -44,3 +44,11 @@ pub proof fn filters_accept_what_they_say(
   claim accepts(not_matches(label, text), value, server)
     == not server.regex_matches.has((text, value))
 }
+
+// The other claims name the same constants as the code does, so these say what a caller gets.
+pub proof fn units_are_as_named(name: Str) {
+  claim every other: Text { promql.ratio.power_of(other) == 0 }
+  claim promql.seconds.is_just("seconds") and promql.bytes.is_just("bytes")
+  claim promql.percent.is_just("percent") and promql.series.is_just("series")
+  claim if promql.unit(name) returns own { own.is_named(name) }
+}

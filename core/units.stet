@@ -16,6 +16,14 @@ pub spec fn Unit.is_just(self, name: Str) -> Bool {
   }
 }
 
+pub spec fn Unit.is_named(self, name: Str) -> Bool {
+  match name {
+    "ratio" | "1" => self == ratio
+    "second" => self == seconds
+    else => @is_just(name)
+  }
+}
+
 pub spec fn Unit.is_product(self, left: Unit, right: Unit) -> Bool {
   every name: Text {
     @power_of(name) == left.power_of(name) + right.power_of(name)
@@ -47,25 +55,13 @@ pub const bytes: Unit = base("bytes")
 pub const percent: Unit = base("percent")
 pub const series: Unit = base("series")
 
-pub proof fn constants_are_as_named() {
-  claim every name: Text { ratio.power_of(name) == 0 }
-  claim seconds.is_just("seconds") and bytes.is_just("bytes")
-  claim percent.is_just("percent") and series.is_just("series")
-}
-
 // A unit named "bytes/second" would print like bytes.per(seconds), and yet differ from it.
 fn is_reserved(c: Char) -> Bool {
   c is '/' | '*' | '^' | '(' | ')' | '{' | '}' or c.is_space() or c.is_unsafe_to_print()
 }
 
 pub fn named(name: Str) -> Unit fails InvalidUnit {
-  claim if succeeds {
-    match name {
-      "ratio" | "1" => result == ratio
-      "second" => result == seconds
-      else => result.is_just(name)
-    }
-  }
+  claim if succeeds { result.is_named(name) }
 
   if name.is_empty() or name.chars.any(is_reserved) { fail InvalidUnit { name } }
 
