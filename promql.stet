@@ -104,6 +104,7 @@ pub data Built { text: Text, unit: Unit, labels: List<Text>, legend: Text }
 // `instance`, since they decide how its series are matched. For a histogram, leave out the suffix
 // `_bucket` and the label `le`, and give the unit of what it measures.
 pub fn metric(name: Str, kind: Kind, unit: Unit, labels: [Text]) -> Query fails Problem {
+  claim succeeds == can_declare(name, kind, labels)
   claim if succeeds { result.is_metric(name, kind) and result.has_just(labels) }
   claim if succeeds { identical(result.unit, unit) }
   claim if succeeds and kind != :gauge { result.raw(kind) is not none }
