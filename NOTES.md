@@ -4,6 +4,12 @@
 - **Is a counter that's summed before its rate refused, or put right?** It's put right: the rate is written inside the sum. A sum whose rate is never asked for is refused.
 - **Does a filter go beneath a sum that drops its label?** That changes the values, so it's a call of its own, `filter_inputs`. `filter` refuses such a label.
 - **Which kinds of metric?** Counters, gauges and classic histograms. Native histograms and summaries have no kind of their own, though a summary's quantiles can be declared as a gauge.
+- **Should regular expressions be evaluated?** They aren't, so they never fix a label or contradict a filter. `status=~"5.."` over `status="200"`, or over `status!~"5.."`, is matched on `status` and finds nothing, unless `status` is summed away first. Noticing that would take a matcher that agrees with the server's.
+- **Should one status over all of them be a share?** `status="500"` over the same query unfiltered pairs each series with itself, and is always 1. The alternative is to refuse it, but `used{job="api"} / limit` has the same shape and is right.
+- **Should a pair keep both sides' own labels?** It keeps one side's, so `used{pod="a"} / limit{resource="memory"}` loses `resource`, and a later match pairs it with every resource. The alternative is to copy the label, by `group_left (resource)`.
+- **Should a sum or an average of percentiles be refused?** It's built as asked, though it isn't a percentile of anything, and its legend doesn't call it one.
+- **Should a histogram whose name ends in `_bucket` be refused?** It's accepted, since `objects_per_bucket` is a fair name. So one that's declared by mistake with its suffix reads `…_bucket_bucket`, and finds nothing.
+- **Should there be a limit on a query's size?** There's none, so the extremes at the end of README.md panic. A limit would make them refusals, but `per` and `times` on units could then fail.
 
 ## Rules that must always hold
 1. A counter's rate is always taken before its series are summed.
@@ -16,7 +22,6 @@
 ## Other rules
 - A counter can be built as it is, but can otherwise only be filtered and summed until its rate or increase is taken. A histogram can't be built as it is. A gauge has no rate.
 - Units with different names are never converted, so milliseconds can't be added to seconds. A unit's name is one word. As in the printed "1/second", the name "1" means `ratio`, and "second" means `seconds`. `scaled` takes the caller's word for its unit.
-- A regular expression is never evaluated. So it doesn't fix a label, and two that have no value in common are still matched on their label, which finds nothing.
 - Filters that leave a label no value are refused, as is `one_of` with no values. So is one that leaves the sides of a match no value to agree on, even beneath a sum that drops the label. Filters on one label are merged.
 - As in Prometheus, the value "" stands for a missing label. A label that's filtered to "" is still reported. `__name__` never is.
 - Labels are reported and written in the order of their declaration, with the left side's first. A repeated label counts once.
