@@ -7,8 +7,8 @@ import ./problems { Problem }
 pub type Matching =
   | all_labels  // One to one, between sides that have the same labels. It needs no clause.
   | on(List<Text>)  // One to one. Only these labels survive.
-  | group_left(List<Text>)  // Many to one. The left side's labels survive.
-  | group_right(List<Text>)  // One to many. The right side's labels survive.
+  | group_left(List<Text>)  // One or many to one. The left side's labels survive.
+  | group_right(List<Text>)  // One to one or many. The right side's labels survive.
 
 // Pairs series by the labels that the sides share. One side must have no other label that can
 // vary, since that's what makes sure that it has at most one series for each match.
@@ -183,9 +183,13 @@ pub spec fn Matching.lines_up(self, left: Labels, right: Labels) -> Bool {
 pub spec fn is_in_pair(left: Labels, right: Labels, label: Text) -> Bool {
   if has_many(left, right) { return left.has(label) }
   if has_many(right, left) { return right.has(label) }
-  if has_own_label(left, right) { return left.has(label) }
-  if has_own_label(right, left) { return right.has(label) }
+  if not is_within(left, right) { return left.has(label) }
+  if not is_within(right, left) { return right.has(label) }
   can_agree(left, right, label)
+}
+
+spec fn is_within(side: Labels, other: Labels) -> Bool {
+  every label, _ in side { other.has(label) }
 }
 
 spec fn has_many(side: Labels, other: Labels) -> Bool {
