@@ -1,4 +1,6 @@
-import promql { bytes, metric, ratio }
+import promql { Kind, bytes, metric, ratio, seconds }
+
+import ./refusals { refusal }
 
 test "a metric is a query with its own unit and labels" {
   built = metric("memory_bytes", :gauge, bytes, ["job", "instance", "job"]).build()
@@ -34,4 +36,18 @@ test "one brace, space or control character is enough to refuse a name" {
 test "a label can't begin with two underscores" {
   expect metric("up", :gauge, ratio, ["__address__"]) fails :invalid_name("__address__")
   expect metric("up", :gauge, ratio, ["_a", "a__"]).label_names() == ["_a", "a__"]
+}
+
+test "a histogram can't be declared with its suffix" {
+  expect refusal(() => metric("latency_seconds_bucket", :histogram, seconds, ["job", "pod"]))
+    == "leave the suffix _bucket out of latency_seconds_bucket, since it's added for you"
+}
+
+test "a name can have the word bucket anywhere else" {
+  expect metric("objects_per_bucket", each(Kind.gauge, Kind.counter), ratio, []).build().text
+    == "objects_per_bucket"
+
+  name = each("bucket_size_bytes", "s3_bucket_size_bytes", "objects_in_buckets", "bitbucket")
+  expect metric(name, :histogram, bytes, []).percentile(50.0, 5m).build().text
+    == "histogram_quantile(0.5, rate({name}_bucket[5m]))"
 }

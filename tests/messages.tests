@@ -1,6 +1,7 @@
-import promql { Problem, Query, bytes, equals, seconds }
+import promql { Problem, bytes, equals, seconds }
 
 import ./metrics { memory, requests }
+import ./refusals { refusal }
 
 fn message(problem: Problem) -> Text { "{problem}" }
 
@@ -12,11 +13,6 @@ test "a refusal says what's wrong, and what to do" {
       + "pod, zone on the left or device on the right"
   expect message(:needs_rate("starts_total"))
     == "starts_total is a counter, so take its rate or its increase first"
-}
-
-fn refusal(call: fn() -> Query fails Problem) -> Text {
-  _ = call() catch problem { return message(problem) }
-  "accepted"
 }
 
 test "a label that one metric lacks isn't said to be undeclared" {
