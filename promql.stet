@@ -77,6 +77,10 @@ pub type Query { body: Body, labels: Labels, pub readonly unit: Unit }
   claim if @body is :raw(raw) { each_has_a_value(raw.selector.labels) }
   // No match could pair many series with many.
   claim if @body is :value(expr) { matches_safely(expr) }
+  // A histogram is known by the name that its counters share, and not by that of its buckets.
+  claim if @body is :raw(raw) and raw.selector.kind == :histogram {
+    not raw.selector.name.ends_with("_bucket")
+  }
 
 type Body = raw(Raw) | value(Frozen<Expr>)
 
