@@ -13,7 +13,9 @@ import ./core/meaning { describes, matches_safely, survives, takes_rates_first }
 import ./core/problems
 import ./core/pushdown { is_narrowed, pushing_down_picks_out, reaching_every_metric_filters_inputs }
 import ./core/results { picks_out, reads_only }
-import ./core/tree { Aggregation, Change, Expr, Operator, Reach, Selector, Window, bucket_label }
+import ./core/tree {
+  Aggregation, Change, Expr, Operator, Reach, Selector, Window, bucket_label, bucket_suffix,
+}
 import ./core/units
 import ./core/writing
 
@@ -120,6 +122,7 @@ pub fn metric(name: Str, kind: Kind, unit: Unit, labels: [Text]) -> Query fails 
   }
 
   if kind == :histogram and labels.has(bucket_label) { fail :bucket_label_declared }
+  if kind == :histogram and name.ends_with(bucket_suffix) { fail :bucket_suffix_declared(name) }
 
   selector = Selector { name, kind, labels: Map.of(labels, label => (copy label, any_value)) }
   if kind == :gauge { return computed(:select(selector), selector.labels, unit) }
@@ -260,7 +263,7 @@ fn Query.histogram_part(self, suffix: Str, unit: Unit) -> Query fails Problem {
 // A sum of buckets has to keep this label, since it's what a percentile is estimated from.
 fn Query.buckets(self) -> Query fails Problem {
   raw = @raw(:histogram) else fail :not_a_histogram
-  var selector = raw.selector.counter("_bucket"), labels = @labels
+  var selector = raw.selector.counter(bucket_suffix), labels = @labels
   selector.labels[bucket_label] = any_value
   labels[bucket_label] = any_value
   Query { body: :raw(Raw { ..raw, selector }), labels, unit: ratio }

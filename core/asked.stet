@@ -63,7 +63,7 @@ spec fn Query.is_complement(self, inner: Query) -> Bool {
 // Only a name can get a declaration refused. `is_name` is the code's own, and is only tested.
 spec fn can_declare(name: Str, kind: Kind, labels: [Text]) -> Bool {
   is_name(name)
-    and not (kind == :histogram and labels.has("le"))
+    and not (kind == :histogram and (labels.has("le") or name.ends_with("_bucket")))
     and every label in labels { is_name(label) and not label.starts_with("__") }
 }
 

@@ -16,6 +16,7 @@ pub type Problem =
   | not_a_histogram
   | needs_statistic(Text)
   | bucket_label_declared
+  | bucket_suffix_declared(Text)
   | invalid_percentile
 
 pub Problem is Shown {
@@ -39,6 +40,8 @@ pub Problem is Shown {
       :needs_statistic(name) =>
         "{name} is a histogram, so take a percentile, its mean or its observations first"
       :bucket_label_declared => "declare a histogram without the label le or the suffix _bucket"
+      :bucket_suffix_declared(name) =>
+        "leave the suffix _bucket out of {name}, since it's added for you"
       :invalid_percentile => "a percentile is from 0 to 100"
     }
   }

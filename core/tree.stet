@@ -13,6 +13,9 @@ pub type Kind = counter | gauge | histogram
 // The label that has the upper bound of a histogram's bucket.
 pub const bucket_label: Text = "le"
 
+// What's added to a histogram's name to give that of its buckets.
+pub const bucket_suffix: Text = "_bucket"
+
 // A metric and its filters. Those that list values are merged into `labels`, and those that are
 // regular expressions are kept in `patterns`.
 pub data Selector { name: Text, kind: Kind, labels: Labels, patterns: List<Filter> = [] }

@@ -83,8 +83,13 @@ fn check_places(name: Text) {
     data.push(Stored { name: "{name}_bucket", series: Series { ..counter, labels } })
   }
 
-  histogram = metric(name, :histogram, ratio, ["job"])
   expect found(metric(name, :counter, ratio, ["job"]).rate(5m), "job", data) == ["a"]
+  if name.ends_with("_bucket") {
+    expect metric(name, :histogram, ratio, ["job"]) fails :bucket_suffix_declared(_)
+    return
+  }
+
+  histogram = metric(name, :histogram, ratio, ["job"])
   expect found(histogram.mean(5m), "job", data) == ["a"]
   expect found(histogram.percentile(50.0, 5m), "job", data) == ["a"]
 }
@@ -100,7 +105,8 @@ test "any name that's accepted works wherever it's written" (name: Text) {
 }
 
 test "a name can be a reserved word, or have any printable ASCII but a brace or a comma" {
-  for word in reserved_words + ["service.name", "rate", "histogram_quantile", "le", "größe"] {
+  for word in reserved_words
+      + ["service.name", "rate", "histogram_quantile", "le", "größe", "a_bucket"] {
     check_name(word)
     check_name(word.upper_ascii())
   }
