@@ -1,6 +1,7 @@
 import promql { equals, metric, ratio, seconds, unit }
 
 import ./metrics { latency, memory, requests }
+import ./refusals { refusal }
 
 test "a sum keeps the buckets apart, and the percentile then drops their label" {
   built = latency().sum_by(["job"]).percentile(99.0, 5m).filter(equals("job", "api")).build()
@@ -71,4 +72,31 @@ test "any rank in range is written as its hundredth" (rank: F64) {
   }
 
   expect quantile(rank).to_float() is some(fraction) and (fraction - rank / 100.0).abs() < 1e-15
+}
+
+test "percentiles aren't added up" {
+  p99 = latency().percentile(99.0, 5m)
+  query = each(
+    p99,
+    p99.scaled(1000.0, unit("milliseconds")),
+    p99.filter(equals("job", "api")).threshold(:above, 1.0, seconds),
+    p99.compare(:above, latency().mean(5m)),
+  )
+
+  advice = "a sum or an average of percentiles isn't a percentile, so sum the histogram first"
+  expect refusal(() => query.sum_by(["job"])) == advice
+  expect refusal(() => query.sum_without(["instance"])) == advice
+  expect refusal(() => query.average_by(["job"])) == advice
+}
+
+test "percentiles can be ranked, counted and paired, and means can be averaged" {
+  (p99, mean) = (latency().percentile(99.0, 5m), latency().mean(5m))
+  expect p99.max_by(["job"]).build().text
+    == "max by (job) (histogram_quantile(0.99, rate(latency_seconds_bucket[5m])))"
+  expect p99.min_by(["job"]) succeeds
+  expect p99.count_by(["job"]) succeeds
+
+  unnamed = each(mean, p99.max_by(["job"]), p99.minus(mean), mean.compare(:below, p99))
+  expect unnamed.average_by(["job"]) succeeds
+  expect unnamed.sum_by(["job"]) succeeds
 }
