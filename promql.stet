@@ -9,7 +9,7 @@ import ./core/filters {
 }
 import ./core/legends { legend }
 import ./core/matching { can_agree, is_in_pair, is_pinned_down }
-import ./core/meaning { describes, matches_safely, survives, takes_rates_first }
+import ./core/meaning { adds_percentiles, describes, matches_safely, survives, takes_rates_first }
 import ./core/problems
 import ./core/pushdown { is_narrowed, pushing_down_picks_out, reaching_every_metric_filters_inputs }
 import ./core/results { picks_out, reads_only }
@@ -79,6 +79,8 @@ pub type Query { body: Body, labels: Labels, pub readonly unit: Unit }
   claim if @body is :raw(raw) { each_has_a_value(raw.selector.labels) }
   // No match could pair many series with many.
   claim if @body is :value(expr) { matches_safely(expr) }
+  // Percentiles are never summed or averaged.
+  claim if @body is :value(expr) { not adds_percentiles(expr) }
   // A histogram is known by the name that its counters share, and not by that of its buckets.
   claim if @body is :raw(raw) and raw.selector.kind == :histogram {
     not raw.selector.name.ends_with("_bucket")
@@ -509,7 +511,7 @@ fn Query.raw(self, kind: Kind) -> Raw? {
 
 fn computed(take expr: Expr, take labels: Labels, take unit: Unit) -> Query {
   proved require takes_rates_first(expr), describes(labels, expr), matches_safely(expr)
-  proved require each_has_a_value(labels)
+  proved require each_has_a_value(labels), not adds_percentiles(expr)
 
   Query { body: :value(Frozen.of(expr)), labels, unit }
 }

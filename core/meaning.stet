@@ -32,6 +32,28 @@ pub spec fn takes_rates_first(expr: Expr) -> Bool {
   }
 }
 
+// Whether an expression's values are percentiles, perhaps in another unit or with some left out.
+pub spec fn gives_percentiles(expr: Expr) -> Bool {
+  match expr {
+    :percentile(_, _) => true
+    :with_number(inner, _, _) => gives_percentiles(inner)
+    :binary(left, operator, _, _) => operator is :compare(_) and gives_percentiles(left)
+    :select(_) | :change(_, _, _) | :aggregate(_, _, _) | :complement(_) => false
+  }
+}
+
+// Whether a sum or an average, at any depth, is of percentiles.
+pub spec fn adds_percentiles(expr: Expr) -> Bool {
+  match expr {
+    :select(_) | :change(_, _, _) => false
+    :aggregate(aggregation, _, inner) =>
+      aggregation is :sum | :avg and gives_percentiles(inner) or adds_percentiles(inner)
+    :percentile(_, inner) | :with_number(inner, _, _) | :complement(inner) =>
+      adds_percentiles(inner)
+    :binary(left, _, _, right) => adds_percentiles(left) or adds_percentiles(right)
+  }
+}
+
 // Whether some data could make an expression return a series whose label has this value. Any value
 // is taken to pass a regular expression.
 pub spec fn may_have(expr: Expr, label: Text, value: Text) -> Bool {

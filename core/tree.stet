@@ -2,7 +2,10 @@
 
 import ./filters { Filter, Labels, Values, narrowed }
 import ./matching { Matching }
-import ./meaning { matches_safely, may_have, may_pass, survives, takes_rates_first }
+import ./meaning {
+  adds_percentiles, gives_percentiles, matches_safely, may_have, may_pass, survives,
+  takes_rates_first,
+}
 import ./problems { Problem }
 import ./pushdown { is_narrowed, is_pushed_down }
 
@@ -60,6 +63,8 @@ pub fn filtered(expr: Frozen<Expr>, filter: Filter, reach: Reach) -> Frozen<Expr
   claim if reach == :sources and may_pass(expr, filter) { succeeds }
   claim if succeeds { is_pushed_down(result, expr, filter, reach) }
   claim if succeeds and takes_rates_first(expr) { takes_rates_first(result) }
+  claim if succeeds { gives_percentiles(result) == gives_percentiles(expr) }
+  claim if succeeds { adds_percentiles(result) == adds_percentiles(expr) }
   claim if succeeds {
     every label: Text { survives(result, label) == survives(expr, label) }
   }
