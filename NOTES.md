@@ -7,7 +7,6 @@
 - **Should regular expressions be evaluated?** They aren't, so they never fix a label or contradict a filter. `status=~"5.."` over `status="200"`, or over `status!~"5.."`, is matched on `status` and finds nothing, unless `status` is summed away first. Noticing that would take a matcher that agrees with the server's.
 - **Should one status over all of them be a share?** `status="500"` over the same query unfiltered pairs each series with itself, and is always 1. The alternative is to refuse it, but `used{job="api"} / limit` has the same shape and is right.
 - **Should a pair keep both sides' own labels?** It keeps one side's, so `used{pod="a"} / limit{resource="memory"}` loses `resource`, and a later match pairs it with every resource. The alternative is to copy the label, by `group_left (resource)`.
-- **Should a sum or an average of percentiles be refused?** It's built as asked, though it isn't a percentile of anything, and its legend doesn't call it one.
 - **Should there be a limit on a query's size?** There's none, so the extremes at the end of README.md panic. A limit would make them refusals, but `per` and `times` on units could then fail.
 
 ## Rules that must always hold

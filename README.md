@@ -30,7 +30,7 @@ Each method returns a new Query, or fails with a `Problem` that prints as a sent
 | `metric(name, kind, unit, labels)` | Declares a `:counter`, a `:gauge` or a `:histogram`. List every label, including `job` and `instance`. For a histogram, leave out `_bucket` and `le`. A name that ends in `_bucket` is refused, so a histogram that's really named so can't be declared. |
 | `rate(window)`, `increase(window)` | How a counter rose. It's written inside any sum, whichever you ask for first. |
 | `percentile(99.9, window)`, `mean(window)`, `observations(unit)` | Read a histogram. Sum it first, since percentiles can't be added up. `observations` is a counter. |
-| `sum_by`, `sum_without`, `average_by`, `min_by`, `max_by`, `count_by` | Aggregate by a list of labels. |
+| `sum_by`, `sum_without`, `average_by`, `min_by`, `max_by`, `count_by` | Aggregate by a list of labels. The first three refuse whatever the legend names as a percentile. |
 | `divided_by`, `times`, `plus`, `minus` | Pair the series of two queries. The last two need the same unit on both sides. |
 | `compare(:above, other)`, `threshold(:above, 0.5, seconds)` | Keep the series that pass, in the same unit. There are also `:at_least`, `:below`, `:at_most`, `:equal` and `:not_equal`. |
 | `scaled(8.0, bits)`, `as_percent()`, `complement()` | Multiply by a number into a unit that you name, turn a ratio into percent, or subtract it from 1. |
@@ -61,12 +61,13 @@ So to divide the requests with one status by all of them, sum `status` away on t
 ## What's proved and what's tested
 These are proved of the tree that `build` writes out, for any sequence of calls:
 - **Rates.** A counter's rate or increase is always taken before anything is summed or computed from it.
+- **Percentiles.** A percentile is never summed or averaged, even after a filter, `scaled`, `threshold` or `compare`.
 - **The right tree.** Each call builds what it was asked for, with its own metric, operator, operands, number and window. A percentile's sum keeps the buckets apart.
 - **Labels.** The reported labels are exactly those that survive the operations. An aggregation leaves just the labels that it was given (or for `sum_without`, the others), even if a rate, a percentile or a mean is taken afterward. A pair has the labels in the table above.
 - **Matches.** No match can pair many series with many, whatever is filtered afterward. Each is made on just the labels on which its sides can agree when they're paired, going by the filters that list values.
 - **Units.** A product adds the powers of its sides' units, a ratio subtracts them, and a rate divides by seconds. A count is in `series`, a percentage is in `percent`, and every other call keeps its unit or takes the one that you give it. Units are equal just when all their powers are, and `plus`, `minus`, `compare` and `threshold` refuse sides whose units differ.
 - **Filters.** On any data, `filter` leaves just the series of the result that pass, each with the labels and the value that it had. `filter_inputs` gives what the query would if only the series that pass were stored. On a counter or a histogram whose rate hasn't been taken, both select just the stored series that pass, and leave its sum as it was.
-- **What's accepted.** Two queries can be paired if neither still needs its rate, their units suit the operator, and each label of one of them is fixed by a filter or can agree with the other's. `filter` is accepted if some data could give a series that passes, and is refused if its label doesn't survive. A declaration is refused only for one of its names, and always for a histogram's that ends in `_bucket`. Rates, percentiles, means, aggregations, operations with a number and `build` are refused only for the wrong kind of query, an unknown label, the wrong unit, or a window or a number that's out of range.
+- **What's accepted.** Two queries can be paired if neither still needs its rate, their units suit the operator, and each label of one of them is fixed by a filter or can agree with the other's. `filter` is accepted if some data could give a series that passes, and is refused if its label doesn't survive. A declaration is refused only for one of its names, and always for a histogram's that ends in `_bucket`. Rates, percentiles, means, aggregations, operations with a number and `build` are refused only for the wrong kind of query, an unknown label, the wrong unit, a sum or an average of percentiles, or a window or a number that's out of range.
 
 The proofs take your declarations to be true, and your word for the unit of `scaled` and `observations`. They rest on core/meaning.stet and core/results.stet, which say what Prometheus does with a tree, and core/asked.stet, which says what each call should build. They say nothing about a call that panics.
 

@@ -7,7 +7,7 @@ part core/asked
 import ./core/filters {
   Labels, Values, any_value, check_known, each_has_a_value, grouped, narrowed, permits,
 }
-import ./core/legends { legend }
+import ./core/legends { legend, percentile_of }
 import ./core/matching { can_agree, is_in_pair, is_pinned_down }
 import ./core/meaning { adds_percentiles, describes, matches_safely, survives, takes_rates_first }
 import ./core/problems
@@ -271,9 +271,10 @@ fn Query.buckets(self) -> Query fails Problem {
   Query { body: :raw(Raw { ..raw, selector }), labels, unit: ratio }
 }
 
-// Adds up the series that agree on these labels, and drops the other labels.
+// Adds up the series that agree on these labels, and drops the other labels. Fails for percentiles,
+// as do `sum_without` and `average_by`.
 pub fn Query.sum_by(self, labels: [Text]) -> Query fails Problem {
-  claim succeeds == @has_all(labels)
+  claim succeeds == (@has_all(labels) and not @gives_percentiles())
   claim if succeeds { result.is_aggregate(:sum, self) and result.has_just(labels) }
   claim if succeeds { identical(result.unit, @unit) }
 
@@ -282,7 +283,7 @@ pub fn Query.sum_by(self, labels: [Text]) -> Query fails Problem {
 
 // Adds up the series that differ only in these labels, and drops them.
 pub fn Query.sum_without(self, labels: [Text]) -> Query fails Problem {
-  claim succeeds == @has_all(labels)
+  claim succeeds == (@has_all(labels) and not @gives_percentiles())
   claim if succeeds { result.is_aggregate(:sum, self) }
   claim if succeeds {
     every label: Text {
@@ -297,7 +298,7 @@ pub fn Query.sum_without(self, labels: [Text]) -> Query fails Problem {
 }
 
 pub fn Query.average_by(self, labels: [Text]) -> Query fails Problem {
-  claim succeeds == (@has_all(labels) and @body is :value(_))
+  claim succeeds == (@has_all(labels) and @body is :value(_) and not @gives_percentiles())
   claim if succeeds { result.is_aggregate(:avg, self) and result.has_just(labels) }
   claim if succeeds { identical(result.unit, @unit) }
 
@@ -338,8 +339,11 @@ fn Query.aggregate(self, aggregation: Aggregation, names: [Text]) -> Query fails
     return Query { body: :raw(Raw { ..raw, is_summed: true }), labels, unit: @unit }
   }
 
+  inner = @value()
+  if aggregation is :sum | :avg and percentile_of(inner) is not none { fail :percentiles_added }
+
   unit = if aggregation == :count { series } else { @unit }
-  computed(:aggregate(aggregation, labels.keys(), @value()), labels, unit)
+  computed(:aggregate(aggregation, labels.keys(), inner), labels, unit)
 }
 
 // The ratio of two queries. Like the other operators, it pairs series by the labels that the sides

@@ -32,6 +32,10 @@ spec fn Query.has_all(self, names: [Text]) -> Bool {
   every name in names { @labels.has(name) }
 }
 
+spec fn Query.gives_percentiles(self) -> Bool {
+  @body is :value(expr) and meaning.gives_percentiles(expr)
+}
+
 // Whether this aggregates `inner`. The sum of a counter or a histogram is only noted, until its
 // rate is taken.
 spec fn Query.is_aggregate(self, aggregation: Aggregation, inner: Query) -> Bool {

@@ -1,6 +1,7 @@
 // Legend patterns, in which a dashboard replaces {{label}} with each series' value of that label.
 
 import ./filters { Labels }
+import ./meaning { gives_percentiles }
 import ./tree { Expr }
 import ./units { Unit }
 
@@ -19,7 +20,9 @@ pub fn legend(expr: Expr, labels: Labels, unit: Unit) -> Text {
 fn placeholders(labels: Labels) -> List<Text> { labels.map((label, _) => "\{\{{label}}}") }
 
 // A percentile is still one after a change of unit, a threshold or a comparison.
-fn percentile_of(expr: Expr) -> F64? {
+pub fn percentile_of(expr: Expr) -> F64? {
+  claim (result is not none) == gives_percentiles(expr)
+
   match expr {
     :percentile(rank, _) => rank
     :with_number(inner, _, _) | :binary(inner, :compare(_), _, _) => percentile_of(inner)

@@ -18,6 +18,7 @@ pub type Problem =
   | bucket_label_declared
   | bucket_suffix_declared(Text)
   | invalid_percentile
+  | percentiles_added
 
 pub Problem is Shown {
   fn text(self) -> Text {
@@ -43,6 +44,8 @@ pub Problem is Shown {
       :bucket_suffix_declared(name) =>
         "leave the suffix _bucket out of {name}, since it's added for you"
       :invalid_percentile => "a percentile is from 0 to 100"
+      :percentiles_added =>
+        "a sum or an average of percentiles isn't a percentile, so sum the histogram first"
     }
   }
 }

@@ -234,11 +234,12 @@ fn World.inputs_filtered(edit self, made: Composed) -> Composed? {
 
 const aggregations: List<Text> = ["sum", "avg", "min", "max", "count"]
 
-fn World.aggregated(edit self, made: Composed) -> Composed {
+fn World.aggregated(edit self, made: Composed) -> Composed? {
   labels = @some_labels(made.query)
   name = @pick(aggregations)
   others = made.query.label_names().filter(label => not labels.has(label))
   is_by_others = @rng.chance(0.5)
+  adds_percentiles = name is "sum" | "avg" and names_percentile(made.query)
   aggregated = made.map(query => match name {
     "sum" if is_by_others => query.sum_without(others)
     "sum" => query.sum_by(labels)
@@ -246,8 +247,12 @@ fn World.aggregated(edit self, made: Composed) -> Composed {
     "min" => query.min_by(labels)
     "max" => query.max_by(labels)
     else => query.count_by(labels)
-  })
+  }) catch :percentiles_added {
+    expect adds_percentiles
+    return none
+  }
 
+  expect not adds_percentiles
   expect aggregated.query.label_names() == labels
   expect lines(@results(aggregated.query)) == lines(aggregate(name, labels, @results(made.query)))
   expect not names_percentile(aggregated.query)
