@@ -1,6 +1,7 @@
 import promql { Query, bytes, equals, matches, metric, not_equals, one_of, ratio, seconds, unit }
 
 import ./metrics { memory, requests }
+import ./prometheus { Series, run, sample }
 
 fn gauge(name: Str, labels: [Text]) -> Query { metric(name, :gauge, bytes, labels) }
 
@@ -49,6 +50,46 @@ test "one pod's series is still that pod's after a match with its job's" {
   expect excess.compare(:above, gauge("slack", ["job", "pod"])).build().text
     == `used{pod="a"} - on (job) group_left () base > slack`
   expect excess.sum_by(["pod"]) succeeds
+}
+
+fn memory_limit() -> Query {
+  gauge("limit", ["job", "resource"]).filter(equals("resource", "memory"))
+}
+
+// What a query returns for a pod that uses half of its memory.
+fn with_memory_target(query: Query, target: F64) -> List<Series> {
+  run(query.build().text, [
+    sample("used", [("job", "api"), ("pod", "a")], 50.0),
+    sample("limit", [("job", "api"), ("resource", "memory")], 100.0),
+    sample("target", [("job", "api"), ("resource", "memory")], target),
+    sample("target", [("job", "api"), ("resource", "cpu")], 0.2),
+  ])
+}
+
+test "a ratio to the memory limit meets only the memory target" {
+  share = gauge("used", ["job", "pod"]).filter(equals("pod", "a")).divided_by(memory_limit())
+  over = share.compare(:above, metric("target", :gauge, ratio, ["job", "resource"]))
+  labels = sample("", [("job", "api"), ("pod", "a"), ("resource", "memory")], 0.0).series.labels
+  expect with_memory_target(over, 0.9) == []
+  expect with_memory_target(over, 0.4) == [Series { labels, value: 0.5 }]
+
+  built = share.build()
+  expect built.text == `used{pod="a"} / on (job) group_left (resource) limit{resource="memory"}`
+  expect built.labels == ["job", "pod", "resource"]
+  expect built.legend == `{{job}}`
+  expect over.build().text == built.text + " > on (job, resource) group_left () target"
+}
+
+test "the left side's fixed label is kept too, and can be filtered and summed by" {
+  spare = memory_limit().minus(gauge("used", ["job", "pod"]))
+  built = spare.build()
+  expect built.text == `limit{resource="memory"} - on (job) group_right (resource) used`
+  expect built.labels == ["job", "resource", "pod"]
+  expect built.legend == `{{job}} {{pod}}`
+  expect spare.filter(equals("resource", "memory")).build() == built
+  expect spare.filter(equals("resource", "cpu")) fails :contradictory_filters("resource")
+  expect with_memory_target(spare.sum_by(["resource"]), 0.9)
+    == [sample("", [("resource", "memory")], 50.0).series]
 }
 
 test "a filter on one side's own label does the same before a match as after it" {

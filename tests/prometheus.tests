@@ -14,7 +14,7 @@ pub const bucket_bounds: List<Text> = ["0.1", "+Inf"]
 
 type Value = number(F64) | vector(List<Series>)
 type Group = neither | left | right
-type Clause { on: List<Text>?, group: Group }
+type Clause { on: List<Text>?, group: Group, copied: List<Text> = [] }
 
 const word = ascii_set_where(c => c.is_letter() or c.is_digit() or c is '_' | ':')
 const numeral = ascii_set("0123456789.e+-")
@@ -76,11 +76,12 @@ fn matching_clause(edit input: Scanner) -> Clause {
   on = label_list(edit input)
   for group in [Group.left, Group.right] {
     if not input.eat_keyword("group_{group.name}", word) { continue }
-    if input.skip_to_token() == '(' and not label_list(edit input).is_empty() {
-      fail Rejected { reason: "copying labels isn't supported" }
+    copied = if input.skip_to_token() == '(' { label_list(edit input) } else { List<Text>() }
+    if copied.any(label => on.has(label)) {
+      fail Rejected { reason: "a label is both matched on and copied" }
     }
 
-    return Clause { on, group }
+    return Clause { on, group, copied }
   }
 
   Clause { on, group: :neither }
@@ -279,7 +280,7 @@ fn binary(left: Value, operator: Str, clause: Clause, right: Value) -> Value {
 
 fn paired(left: [Series], operator: Str, clause: Clause, right: [Series]) -> List<Series> {
   (many, one) = if clause.group == :right { (right, left) } else { (left, right) }
-  partners = Map.of(one, each => (identity(clause.matched(each)), each.value))
+  partners = Map.of(one, each => (identity(clause.matched(each)), copy each))
   if partners.size < one.size { fail Rejected { reason: "many-to-many matching" } }
 
   var results = List<Series>(), used = Set<Text>()
@@ -290,9 +291,11 @@ fn paired(left: [Series], operator: Str, clause: Clause, right: [Series]) -> Lis
       fail Rejected { reason: "many-to-one matching must be explicit" }
     }
 
-    (a, b) = if clause.group == :right { (partner, each.value) } else { (each.value, partner) }
-    value = apply(a, operator, b) else continue
-    labels = if clause.group == :neither { clause.matched(each) } else { each.labels }
+    (a, b) = if clause.group == :right { (partner, each) } else { (each, partner) }
+    value = apply(a.value, operator, b.value) else continue
+    var labels = if clause.group == :neither { clause.matched(each) } else { each.labels }
+    labels.retain((label, _) => not clause.copied.has(label))
+    for label, text in keeping(partner.labels, clause.copied) { labels[label] = text }
     results.push(Series { labels, value, is_counter: each.is_counter })
   }
 
@@ -321,7 +324,12 @@ pub fn apply(a: F64, operator: Str, b: F64) -> F64? {
   if holds { a } else { none }
 }
 
-fn sample(name: Str, labels: List<(Text, Text)>, value: F64, is_counter: Bool = false) -> Stored {
+pub fn sample(
+  name: Str,
+  labels: List<(Text, Text)>,
+  value: F64,
+  is_counter: Bool = false,
+) -> Stored {
   Stored { name, series: Series { labels: Map.of_pairs(labels), value, is_counter } }
 }
 
@@ -345,5 +353,9 @@ test "the small Prometheus matches series as the real one does" {
   expect values_of("1 - sum(errors) * 2") == [-113.0]
   expect values_of("errors / on (method) requests") fails Rejected { .. }
   expect values_of("errors / on (method) group_left () errors") fails Rejected { .. }
+  expect values_of(`sum by (code) (requests + on (method) group_left (code) errors{code="500"})`)
+    == [624.0]
+  expect values_of("sum by (code) (errors / on (method) group_left (code) requests)") == [0.09]
+  expect values_of("errors / on (method) group_left (method) requests") fails Rejected { .. }
   expect values_of("sum(starts_total)") fails Rejected { .. }
 }
