@@ -23,13 +23,10 @@ pub fn derive(left: Labels, right: Labels) -> Matching fails Problem {
   claim if is_pinned_down(left, right) or is_pinned_down(right, left) { succeeds }
 
   // A pair that forgot its pod would be matched with every pod's series next. So a label that just
-  // one side has, even a fixed one, only gives way to labels of the other side's.
+  // one side has, even a fixed one, is never lost.
   claim if succeeds {
     every label: Text {
-      if left.has(label) and not right.has(label) and is_pinned_down(right, left)
-          or right.has(label) and every name, _ in left { can_agree(left, right, name) } {
-        result.result_labels(left, right).has(label)
-      }
+      if left.has(label) != right.has(label) { result.result_labels(left, right).has(label) }
     }
   }
 

@@ -380,6 +380,10 @@ fn World.paired(
     some(Series { labels, value: try apply(a.value, operator, b.value) })
   })
 
+  for name in left_names + right_names {
+    if left_names.has(name) != right_names.has(name) { expect query.label_names().has(name) }
+  }
+
   expect lines(@results(query)) == lines(expected)
   expect names_percentile(query) == (comparisons.has(operator) and names_percentile(left.query))
   outline =
