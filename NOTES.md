@@ -6,7 +6,6 @@
 - **Which kinds of metric?** Counters, gauges and classic histograms. Native histograms and summaries have no kind of their own, though a summary's quantiles can be declared as a gauge.
 - **Should regular expressions be evaluated?** They aren't, so they never fix a label or contradict a filter. `status=~"5.."` over `status="200"`, or over `status!~"5.."`, is matched on `status` and finds nothing, unless `status` is summed away first. Noticing that would take a matcher that agrees with the server's.
 - **Should one status over all of them be a share?** `status="500"` over the same query unfiltered pairs each series with itself, and is always 1. The alternative is to refuse it, but `used{job="api"} / limit` has the same shape and is right.
-- **Should a pair keep both sides' own labels?** It keeps one side's, so `used{pod="a"} / limit{resource="memory"}` loses `resource`, and a later match pairs it with every resource. The alternative is to copy the label, by `group_left (resource)`.
 - **Should there be a limit on a query's size?** There's none, so the extremes at the end of README.md panic. A limit would make them refusals, but `per` and `times` on units could then fail.
 
 ## Rules that must always hold
@@ -16,6 +15,7 @@
 4. Different units are never added, subtracted or compared.
 5. A filter on a result picks out series, and never changes their values.
 6. No name or label value, however odd, changes what the rest of my query means.
+7. A label that only one side of a pair has is never lost.
 
 ## Other rules
 - A counter can be built as it is, but can otherwise only be filtered and summed until its rate or increase is taken. A histogram can't be built as it is. A gauge has no rate.

@@ -43,7 +43,7 @@ The filters are `equals`, `not_equals`, `one_of`, `none_of`, `matches` and `not_
 The units are `seconds`, `bytes`, `ratio`, `percent`, `series` and your own, such as `unit("requests")`. They combine, as in `bytes.per(seconds)`, and cancel to `ratio`.
 
 ## How series are paired
-Series are paired by the labels that both sides have. At least one side has to have no other label, apart from those that a filter fixes to one value.
+Series are paired by the labels that both sides have. At least one side has to have no other label, apart from those that a filter fixes to one value. The result keeps every label that just one side has.
 
 | Left | Right | Clause | Labels of the result |
 |-|-|-|-|
@@ -51,8 +51,9 @@ Series are paired by the labels that both sides have. At least one side has to h
 | job, pod | job | `on (job) group_left ()` | job, pod |
 | job | job, pod | `on (job) group_right ()` | job, pod |
 | job | job, pod="a" | `on (job) group_right ()` | job, pod |
-| job, pod | job, resource="memory" | `on (job) group_left ()` | job, pod |
-| job, pod="a" | job, resource="memory" | `on (job) group_left ()`, since the left comes first | job, pod |
+| job, pod | job, resource="memory" | `on (job) group_left (resource)` | job, pod, resource |
+| job, resource="memory" | job, pod | `on (job) group_right (resource)` | job, resource, pod |
+| job, pod="a" | job, resource="memory" | `on (job) group_left (resource)`, since the left comes first | job, pod, resource |
 | job, area="heap" | job, area="stack" | `on (job)`, since the areas can't agree | job |
 | job, pod | job, device | refused | |
 
@@ -63,7 +64,7 @@ These are proved of the tree that `build` writes out, for any sequence of calls:
 - **Rates.** A counter's rate or increase is always taken before anything is summed or computed from it.
 - **Percentiles.** A percentile is never summed or averaged, even after a filter, `scaled`, `threshold` or `compare`.
 - **The right tree.** Each call builds what it was asked for, with its own metric, operator, operands, number and window. A percentile's sum keeps the buckets apart.
-- **Labels.** The reported labels are exactly those that survive the operations. An aggregation leaves just the labels that it was given (or for `sum_without`, the others), even if a rate, a percentile or a mean is taken afterward. A pair has the labels in the table above.
+- **Labels.** The reported labels are exactly those that survive the operations. An aggregation leaves just the labels that it was given (or for `sum_without`, the others), even if a rate, a percentile or a mean is taken afterward. A pair has the labels in the table above, and never loses one that just one side has.
 - **Matches.** No match can pair many series with many, whatever is filtered afterward. Each is made on just the labels on which its sides can agree when they're paired, going by the filters that list values.
 - **Units.** A product adds the powers of its sides' units, a ratio subtracts them, and a rate divides by seconds. A count is in `series`, a percentage is in `percent`, and every other call keeps its unit or takes the one that you give it. Units are equal just when all their powers are, and `plus`, `minus`, `compare` and `threshold` refuse sides whose units differ.
 - **Filters.** On any data, `filter` leaves just the series of the result that pass, each with the labels and the value that it had. `filter_inputs` gives what the query would if only the series that pass were stored. On a counter or a histogram whose rate hasn't been taken, both select just the stored series that pass, and leave its sum as it was.

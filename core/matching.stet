@@ -3,12 +3,13 @@
 import ./filters { Labels, Values, each_has_a_value, permits }
 import ./problems { Problem }
 
-// PromQL's matching clauses, each with the labels on which a pair has to agree.
+// PromQL's matching clauses, each with the labels on which a pair has to agree. A group's second
+// list has the labels that are copied from its "one" side.
 pub type Matching =
   | all_labels  // One to one, between sides that have the same labels. It needs no clause.
   | on(List<Text>)  // One to one. Only these labels survive.
-  | group_left(List<Text>)  // One or many to one. The left side's labels survive.
-  | group_right(List<Text>)  // One to one or many. The right side's labels survive.
+  | group_left(List<Text>, List<Text>)  // One or many to one. The left side's labels survive.
+  | group_right(List<Text>, List<Text>)  // One to one or many. The right side's labels survive.
 
 // Pairs series by the labels that the sides share. One side must have no other label that can
 // vary, since that's what makes sure that it has at most one series for each match.
@@ -42,13 +43,14 @@ pub fn derive(left: Labels, right: Labels) -> Matching fails Problem {
   right_extras = varying_outside(right, shared)
   prove left_extras.is_empty() == not has_many(left, right)
   prove right_extras.is_empty() == not has_many(right, left)
+  (left_own, right_own) = (own_labels(left, right), own_labels(right, left))
   match (left_extras.is_empty(), right_extras.is_empty()) {
     // The series pair one to one, but `on` alone would drop a fixed label that just one side has.
-    (true, true) if has_own_label(left, right) => :group_left(shared)
-    (true, true) if has_own_label(right, left) => :group_right(shared)
+    (true, true) if not left_own.is_empty() => :group_left(shared, right_own)
+    (true, true) if not right_own.is_empty() => :group_right(shared, left_own)
     (true, true) => :on(shared)
-    (false, true) => :group_left(shared)
-    (true, false) => :group_right(shared)
+    (false, true) => :group_left(shared, right_own)
+    (true, false) => :group_right(shared, left_own)
     (false, false) => fail :many_to_many(left_extras, right_extras)
   }
 }
@@ -66,10 +68,12 @@ fn is_shared(left: Labels, right: Labels, label: Text) -> Bool {
 
 fn has_only(labels: Labels, names: [Text]) -> Bool { labels.all((label, _) => names.has(label)) }
 
-fn has_own_label(side: Labels, other: Labels) -> Bool {
-  claim result == any label: Text { side.has(label) and not other.has(label) }
+fn own_labels(side: Labels, other: Labels) -> List<Text> {
+  claim every label: Text {
+    result.has(label) == (side.has(label) and not other.has(label))
+  }
 
-  side.any((label, _) => not other.has(label))
+  side.keys().filter(label => not other.has(label))
 }
 
 fn varying_outside(labels: Labels, names: [Text]) -> List<Text> {
@@ -81,15 +85,19 @@ fn varying_outside(labels: Labels, names: [Text]) -> List<Text> {
 // Whether a label of the result is read from the left side.
 pub fn Matching.keeps_left(self, label: Text) -> Bool {
   match self {
-    :all_labels | :group_left(_) => true
-    :on(shared) | :group_right(shared) => shared.has(label)
+    :all_labels => true
+    :on(shared) => shared.has(label)
+    :group_left(_, copied) => not copied.has(label)
+    :group_right(shared, copied) => shared.has(label) or copied.has(label)
   }
 }
 
 pub fn Matching.keeps_right(self, label: Text) -> Bool {
   match self {
-    :all_labels | :group_right(_) => true
-    :on(shared) | :group_left(shared) => shared.has(label)
+    :all_labels => true
+    :on(shared) => shared.has(label)
+    :group_left(shared, copied) => shared.has(label) or copied.has(label)
+    :group_right(_, copied) => not copied.has(label)
   }
 }
 
@@ -140,9 +148,13 @@ pub spec fn Matching.suits(self, left: Labels, right: Labels) -> Bool {
   match self {
     :all_labels => every label: Text { left.has(label) == right.has(label) }
     :on(shared) => is_one(left, shared, right) and is_one(right, shared, left)
-    :group_left(shared) => is_one(right, shared, left)
-    :group_right(shared) => is_one(left, shared, right)
+    :group_left(shared, copied) => is_one(right, shared, left) and are_own(copied, right, left)
+    :group_right(shared, copied) => is_one(left, shared, right) and are_own(copied, left, right)
   }
+}
+
+spec fn are_own(labels: [Text], side: Labels, other: Labels) -> Bool {
+  every label in labels { side.has(label) and not other.has(label) }
 }
 
 // Whether both sides have the shared labels, and no other label of `side` can have two values.
@@ -170,18 +182,17 @@ pub spec fn Matching.lines_up(self, left: Labels, right: Labels) -> Bool {
   every label: Text {
     can_agree(left, right, label) == match self {
       :all_labels => left.has(label) or right.has(label)
-      :on(shared) | :group_left(shared) | :group_right(shared) => shared.has(label)
+      :on(shared) | :group_left(shared, _) | :group_right(shared, _) => shared.has(label)
     }
   }
 }
 
-// Paired series have the labels of the side that has many series, or else of the first side that
-// has a label of its own, or else just those that they agree on.
+// Paired series have each label that just one side has, and each that the sides agree on. They have
+// the rest too, if a side has many series or a label of its own.
 pub spec fn is_in_pair(left: Labels, right: Labels, label: Text) -> Bool {
-  if has_many(left, right) { return left.has(label) }
-  if has_many(right, left) { return right.has(label) }
-  if not is_within(left, right) { return left.has(label) }
-  if not is_within(right, left) { return right.has(label) }
+  if not (left.has(label) and right.has(label)) { return left.has(label) or right.has(label) }
+  if has_many(left, right) or has_many(right, left) { return true }
+  if not is_within(left, right) or not is_within(right, left) { return true }
   can_agree(left, right, label)
 }
 

@@ -13,9 +13,18 @@ pub spec fn survives(expr: Expr, label: Text) -> Bool {
     :percentile(_, buckets) => label != "le" and survives(buckets, label)
     :with_number(inner, _, _) | :complement(inner) => survives(inner, label)
     :binary(left, _, matching, right) => match matching {
-      :all_labels | :group_left(_) => survives(left, label)
+      :all_labels => survives(left, label)
       :on(shared) => shared.has(label) and survives(left, label)
-      :group_right(_) => survives(right, label)
+      :group_left(_, copied) => if copied.has(label) {
+        survives(right, label)
+      } else {
+        survives(left, label)
+      }
+      :group_right(_, copied) => if copied.has(label) {
+        survives(left, label)
+      } else {
+        survives(right, label)
+      }
     }
   }
 }
@@ -70,8 +79,10 @@ pub spec fn may_have(expr: Expr, label: Text, value: Text) -> Bool {
       match matching {
         :all_labels => on_left and on_right
         :on(shared) => shared.has(label) and on_left and on_right
-        :group_left(shared) => on_left and (on_right or not shared.has(label))
-        :group_right(shared) => on_right and (on_left or not shared.has(label))
+        :group_left(_, copied) if copied.has(label) => on_right
+        :group_left(shared, _) => on_left and (on_right or not shared.has(label))
+        :group_right(_, copied) if copied.has(label) => on_left
+        :group_right(shared, _) => on_right and (on_left or not shared.has(label))
       }
     }
   }
@@ -108,9 +119,18 @@ pub spec fn is_safe_match(left: Expr, matching: Matching, right: Expr) -> Bool {
     :all_labels => every label: Text { survives(left, label) == survives(right, label) }
     :on(shared) =>
       both_have(left, right, shared) and is_unique_on(left, shared) and is_unique_on(right, shared)
-    :group_left(shared) => both_have(left, right, shared) and is_unique_on(right, shared)
-    :group_right(shared) => both_have(left, right, shared) and is_unique_on(left, shared)
+    :group_left(shared, copied) => both_have(left, right, shared)
+      and is_unique_on(right, shared)
+      and alone_has(right, left, copied)
+    :group_right(shared, copied) => both_have(left, right, shared)
+      and is_unique_on(left, shared)
+      and alone_has(left, right, copied)
   }
+}
+
+// A label that's copied over one of the other side's could give two series the same labels.
+spec fn alone_has(side: Expr, other: Expr, labels: [Text]) -> Bool {
+  every label in labels { survives(side, label) and not survives(other, label) }
 }
 
 pub spec fn both_have(left: Expr, right: Expr, labels: [Text]) -> Bool {

@@ -6,7 +6,7 @@ import ./matching { Matching }
 import ./meaning { matches_safely, survives }
 import ./results {
   Database, Key, Label, Series, Server, Stored, Summary, agree, one, pair, paired, passes,
-  passes_all, passing, picks_out, read, reads_only, results, summarized, value_of,
+  passes_all, passing, picks_out, read, reads_only, results, summarized, value_of, with_copies,
 }
 import ./tree { Expr, Operator, Reach, Selector }
 
@@ -356,7 +356,23 @@ proof fn filter_pair(
     if is_kept(a, matching, b, filter, server) { made } else { [] },
   )
 
-  if matching is :on(shared) { key_keeps_its_values(:only(shared), a.labels, filter.label) }
+  match matching {
+    :all_labels => {}
+    :on(shared) => key_keeps_its_values(:only(shared), a.labels, filter.label)
+    :group_left(_, copied) => copies_keep_their_values(a.labels, copied, b.labels, filter.label)
+    :group_right(_, copied) => copies_keep_their_values(b.labels, copied, a.labels, filter.label)
+  }
+}
+
+proof fn copies_keep_their_values(own: [Label], names: [Text], partner: [Label], name: Text) {
+  claim value_of(with_copies(own, names, partner), name)
+    == if names.has(name) { value_of(partner, name) } else { value_of(own, name) }
+
+  if own.size > 0 {
+    copies_keep_their_values(own[1..], names, partner, name)
+  } else if partner.size > 0 {
+    copies_keep_their_values(own, names, partner[1..], name)
+  }
 }
 
 pub proof fn reaching_every_metric_filters_inputs(after: Expr, before: Expr, filter: Filter) {

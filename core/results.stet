@@ -140,16 +140,22 @@ pub spec fn pair(
 
   key: Key = match matching {
     :all_labels => :all
-    :on(shared) | :group_left(shared) | :group_right(shared) => :only(shared)
+    :on(shared) | :group_left(shared, _) | :group_right(shared, _) => :only(shared)
   }
 
   labels = match matching {
-    :all_labels | :group_left(_) => a.labels
+    :all_labels => a.labels
     :on(_) => key.kept(a.labels)
-    :group_right(_) => b.labels
+    :group_left(_, copied) => with_copies(a.labels, copied, b.labels)
+    :group_right(_, copied) => with_copies(b.labels, copied, a.labels)
   }
 
   if agree(a, b, key) { one(labels, :operation(a.value, operator, b.value), server) } else { [] }
+}
+
+// A series' labels, once those that are named have been replaced by its partner's.
+pub spec fn with_copies(own: [Label], names: [Text], partner: [Label]) -> [Label] {
+  own.filter(label => not names.has(label.name)) + partner.filter(label => names.has(label.name))
 }
 
 pub spec fn passing(series: [Series], filter: Filter, server: Server) -> [Series] {

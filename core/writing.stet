@@ -74,13 +74,14 @@ table symbol(operator: Operator) -> Str {
   :compare(:not_equal) => "!="
 }
 
-// Without the empty list after group_left, an operand in parentheses would be read as that list.
+// The list after group_left is written even if it's empty, or an operand in parentheses would be
+// read as that list.
 fn matching_text(matching: Matching) -> Text {
   match matching {
     :all_labels => ""
     :on(shared) => " on {label_list(shared)}"
-    :group_left(shared) => " on {label_list(shared)} group_left ()"
-    :group_right(shared) => " on {label_list(shared)} group_right ()"
+    :group_left(shared, copied) => " on {label_list(shared)} group_left {label_list(copied)}"
+    :group_right(shared, copied) => " on {label_list(shared)} group_right {label_list(copied)}"
   }
 }
 

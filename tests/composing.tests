@@ -362,10 +362,10 @@ fn World.paired(
   expect not (has_many_lefts and has_many_rights)
 
   // A pair has the labels of the side that has many series, or else of the first that has a label
-  // of its own, or else the shared ones.
+  // of its own, or else the shared ones. It also has each label that just one side has.
   (left_names, right_names) = (left.query.label_names(), right.query.label_names())
   expected = pairs(@results(left.query), shared, @results(right.query)).filter_map(((a, b)) => {
-    labels = if has_many_lefts {
+    var labels = if has_many_lefts {
       a.labels
     } else if has_many_rights {
       b.labels
@@ -375,6 +375,14 @@ fn World.paired(
       b.labels
     } else {
       keeping(a.labels, shared)
+    }
+
+    for name, value in a.labels {
+      if not right_names.has(name) { labels[name] = value }
+    }
+
+    for name, value in b.labels {
+      if not left_names.has(name) { labels[name] = value }
     }
 
     some(Series { labels, value: try apply(a.value, operator, b.value) })

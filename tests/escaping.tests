@@ -70,6 +70,10 @@ fn check_clauses(label: Text) {
   expect found(x.plus(y), label, data) == ["a"]
   expect found(many.plus(one), second, data) == ["x", "y"]
   expect found(one.plus(many), second, data) == ["x", "y"]
+
+  fixed = one.filter(equals(label, "a"))
+  expect found(many.sum_by([second]).plus(fixed), label, data) == ["a", "a"]
+  expect found(fixed.plus(many.sum_by([second])), label, data) == ["a", "a"]
 }
 
 // Puts a metric's name in each place where one is written.

@@ -38,10 +38,9 @@ test "a match of many with many is refused" {
 }
 
 test "a label that's fixed by a filter can't make many series" {
-  limit = gauge("limit", ["job", "resource"]).filter(equals("resource", "memory"))
-  built = gauge("used", ["job", "pod"]).divided_by(limit).build()
-  expect built.text == `used / on (job) group_left () limit{resource="memory"}`
-  expect built.labels == ["job", "pod"]
+  built = gauge("used", ["job", "pod"]).divided_by(memory_limit()).build()
+  expect built.text == `used / on (job) group_left (resource) limit{resource="memory"}`
+  expect built.labels == ["job", "pod", "resource"]
 }
 
 test "one pod's series is still that pod's after a match with its job's" {
