@@ -1,0 +1,65 @@
+// A match can't rest on a regular expression, since those aren't evaluated.
+
+import promql {
+  Filter, Query, bytes, equals, matches, metric, none_of, not_equals, not_matches, one_of,
+}
+
+import ./refusals { refusal }
+
+fn gauge(name: Str, filters: [Filter] = []) -> Query {
+  var query = metric(name, :gauge, bytes, ["job", "pod"])
+  for filter in filters { query = query.filter(filter) }
+  query
+}
+
+fn divided(left: [Filter], right: [Filter]) -> Text {
+  refusal(() => gauge("used", left).divided_by(gauge("capacity", right)))
+}
+
+const advice: Text = `the match on "job" rests on a regular expression and may find nothing, `
+  + "so filter both sides alike or sum it away"
+
+test "a regular expression can't be matched with a different filter" {
+  expect divided([equals("job", "kubelet")], [matches("job", "kube-state.*")]) == advice
+  expect divided([matches("job", "api.*")], [not_matches("job", "web.*")]) == advice
+  expect divided([matches("job", "api.*")], [not_matches("job", "api.*")]) == advice
+  expect divided([not_matches("job", "api.*")], [one_of("job", ["a", "b"])]) == advice
+}
+
+test "a side has the filters of each part that it takes the label from" {
+  (api, web) = (gauge("used", [matches("job", "api.*")]), gauge("capacity", [equals("job", "web")]))
+  all = gauge("capacity")
+  side = each(api.divided_by(all), all.divided_by(api), api.sum_by(["job"]).scaled(2.0, bytes))
+  expect refusal(() => side.times(web)) == advice
+  expect all.divided_by(api.sum_by(["pod"])).times(web) succeeds
+  expect api.sum_by(["pod"]).times(web) succeeds
+}
+
+test "a regular expression is accepted if a side has no filter that the other lacks" {
+  api = matches("job", "api.*")
+  expect divided([api], []) == "accepted"
+  expect divided([api], [api]) == "accepted"
+  expect divided([api], [api, not_matches("job", ".*test"), equals("job", "api-1")]) == "accepted"
+  expect divided([api], [each(not_equals("job", "test"), none_of("job", ["a", "b"]))]) == "accepted"
+  expect divided([api], [equals("pod", "a")]) == "accepted"
+}
+
+test "lists are the same if they leave the same values" {
+  (api, listed) = (matches("job", "api.*"), one_of("job", ["a", "b"]))
+  expect divided([api, listed], [one_of("job", ["b", "a", "b"])]) == "accepted"
+  expect divided([api, equals("job", "a")], [listed, not_equals("job", "b")]) == "accepted"
+  expect divided([api, equals("job", "a")], [listed]) == advice
+}
+
+test "a label that isn't matched on can have any regular expression" {
+  left = [equals("job", "a"), matches("job", "a.*")]
+  expect divided(left, [equals("job", "b"), matches("job", "b.*")]) == "accepted"
+}
+
+test "a pair can be filtered afterward" {
+  share = gauge("used", [matches("job", "api.*")]).divided_by(gauge("capacity"))
+  expect share.filter(equals("job", "api-1")).build().text
+    == `used{job="api-1", job=~"api.*"} / capacity{job="api-1"}`
+  expect share.filter(matches("job", "web.*")) succeeds
+  expect share.filter_inputs(equals("job", "web")) succeeds
+}
