@@ -9,7 +9,9 @@ import ./core/filters {
 }
 import ./core/legends { legend, percentile_of }
 import ./core/matching { can_agree, is_in_pair, is_pinned_down }
-import ./core/meaning { adds_percentiles, describes, matches_safely, survives, takes_rates_first }
+import ./core/meaning {
+  adds_percentiles, describes, has_pattern, matches_safely, survives, takes_rates_first,
+}
 import ./core/problems
 import ./core/pushdown { is_narrowed, pushing_down_picks_out, reaching_every_metric_filters_inputs }
 import ./core/results { picks_out, reads_only }

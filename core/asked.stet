@@ -3,7 +3,8 @@
 part of promql
 
 // Whether this is `left` and `right` joined by an operator, with the labels that README.md's table
-// gives. Its series are paired by just the labels on which the sides can agree.
+// gives. Its series are paired by just the labels on which the sides can agree, and that doesn't
+// rest on a regular expression.
 spec fn Query.is_pairing(self, left: Query, operator: Operator, right: Query) -> Bool {
   @body is :value(expr)
     and expr is :binary(a, written, clause, b)
@@ -11,9 +12,33 @@ spec fn Query.is_pairing(self, left: Query, operator: Operator, right: Query) ->
     and left.has_tree(a)
     and right.has_tree(b)
     and clause.lines_up(left.labels, right.labels)
+    and not left.rests_on_pattern(right)
     and every label: Text {
       @labels.has(label) == is_in_pair(left.labels, right.labels, label)
     }
+}
+
+// Whether two queries would be matched on a label on which each has a filter that the other lacks,
+// and at least one of the two is a regular expression.
+spec fn Query.rests_on_pattern(self, other: Query) -> Bool {
+  any label: Text {
+    can_agree(@labels, other.labels, label)
+      and @has_filter_beyond(other, label)
+      and other.has_filter_beyond(self, label)
+      and (@has_pattern_beyond(other, label) or other.has_pattern_beyond(self, label))
+  }
+}
+
+// A filter that only rules values out doesn't count.
+spec fn Query.has_filter_beyond(self, other: Query, label: Text) -> Bool {
+  @has_pattern_beyond(other, label)
+    or @labels.get(label) is some(:only(_)) and @labels.get(label) != other.labels.get(label)
+}
+
+spec fn Query.has_pattern_beyond(self, other: Query, label: Text) -> Bool {
+  @body is :value(own) and other.body is :value(theirs) and any pattern: Filter {
+    pattern.label == label and has_pattern(own, pattern) and not has_pattern(theirs, pattern)
+  }
 }
 
 spec fn Query.has_tree(self, expr: Frozen<Expr>) -> Bool {

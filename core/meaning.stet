@@ -95,6 +95,29 @@ pub spec fn may_pass(expr: Expr, filter: Filter) -> Bool {
   }
 }
 
+// Whether a regular expression is on any metric that an expression's series take its label from.
+pub spec fn has_pattern(expr: Expr, pattern: Filter) -> Bool {
+  label = pattern.label
+  match expr {
+    :select(selector) | :change(_, selector, _) => selector.patterns.has(pattern)
+    :aggregate(_, kept, inner) => kept.has(label) and has_pattern(inner, pattern)
+    :percentile(_, buckets) => label != "le" and has_pattern(buckets, pattern)
+    :with_number(inner, _, _) | :complement(inner) => has_pattern(inner, pattern)
+    :binary(left, _, matching, right) => {
+      on_left = has_pattern(left, pattern)
+      on_right = has_pattern(right, pattern)
+      match matching {
+        :all_labels => on_left or on_right
+        :on(shared) => shared.has(label) and (on_left or on_right)
+        :group_left(_, copied) if copied.has(label) => on_right
+        :group_left(shared, _) => on_left or on_right and shared.has(label)
+        :group_right(_, copied) if copied.has(label) => on_left
+        :group_right(shared, _) => on_right or on_left and shared.has(label)
+      }
+    }
+  }
+}
+
 // Whether two of an expression's series that agree on these labels have to be the same series.
 pub spec fn is_unique_on(expr: Expr, shared: [Text]) -> Bool {
   every label: Text, a: Text, b: Text {
