@@ -2,15 +2,16 @@
 
 pub module
 
-part core/asked
+part core/asked, core/sides
 
 import ./core/filters {
   Labels, Values, any_value, check_known, each_has_a_value, grouped, narrowed, permits,
 }
 import ./core/legends { legend, percentile_of }
-import ./core/matching { can_agree, is_in_pair, is_pinned_down }
+import ./core/matching { can_agree, is_in_pair, is_pinned_down, is_shared }
 import ./core/meaning {
-  adds_percentiles, describes, has_pattern, matches_safely, survives, takes_rates_first,
+  adds_percentiles, describes, has_pattern, lists_patterns, matches_safely, survives,
+  takes_rates_first,
 }
 import ./core/problems
 import ./core/pushdown { is_narrowed, pushing_down_picks_out, reaching_every_metric_filters_inputs }
@@ -69,13 +70,21 @@ pub fn not_matches(label: Str, regex: Str) -> Filter { filters.new(label, :not_m
 
 // A metric, or something that's computed from metrics. Each method returns a new Query, so one can
 // be the start of many.
-pub type Query { body: Body, labels: Labels, pub readonly unit: Unit }
+pub type Query {
+  body: Body,
+  labels: Labels,
+  // The regular expressions on those labels, so that a pair needn't search its sides' trees. A raw
+  // query has them in its selector instead.
+  patterns: List<Filter> = [],
+  pub readonly unit: Unit,
+}
   // A counter's rate is always taken before its series are summed.
   claim if @body is :value(expr) { takes_rates_first(expr) }
   // Its labels are exactly those that survive the operations, with just the values that its filters
   // leave them. Matches are worked out from these, so one value too many could find nothing.
   claim if @body is :value(expr) { describes(@labels, expr) }
   claim if @body is :raw(raw) { raw.has_labels(@labels) }
+  claim if @body is :value(expr) { lists_patterns(@patterns, expr) }
   // Filters leave each label some value.
   claim each_has_a_value(@labels)
   claim if @body is :raw(raw) { each_has_a_value(raw.selector.labels) }
@@ -129,7 +138,10 @@ pub fn metric(name: Str, kind: Kind, unit: Unit, labels: [Text]) -> Query fails 
   if kind == :histogram and name.ends_with(bucket_suffix) { fail :bucket_suffix_declared(name) }
 
   selector = Selector { name, kind, labels: Map.of(labels, label => (copy label, any_value)) }
-  if kind == :gauge { return computed(:select(selector), selector.labels, unit) }
+  if kind == :gauge {
+    return computed(:select(selector), selector.labels, [], unit)
+  }
+
   Query { body: :raw(Raw { selector }), labels: selector.labels, unit }
 }
 
@@ -187,12 +199,18 @@ pub fn Query.filter_inputs(self, filter: Filter) -> Query fails Problem {
 
 fn Query.pushed_down(self, filter: Filter, reach: Reach) -> Query fails Problem {
   labels = if @labels.has(filter.label) { narrowed(@labels, filter) } else { @labels }
-  body: Body = match @body {
-    :raw(raw) => :raw(Raw { ..raw, selector: raw.selector.filtered(filter) })
-    :value(expr) => :value(tree.filtered(expr, filter, reach))
+  match @body {
+    :raw(raw) => Query {
+      body: :raw(Raw { ..raw, selector: raw.selector.filtered(filter) }),
+      labels,
+      unit: @unit,
+    }
+    :value(expr) => {
+      var patterns = @patterns
+      if filter.is_pattern() and @labels.has(filter.label) { patterns.push_unique(filter) }
+      Query { body: :value(tree.filtered(expr, filter, reach)), labels, patterns, unit: @unit }
+    }
   }
-
-  Query { body, labels, unit: @unit }
 }
 
 // How fast a counter rose over the window, per second. If the counter has been summed, the rate is
@@ -217,7 +235,8 @@ pub fn Query.increase(self, window: Duration) -> Query fails Problem {
 fn Query.change(self, change: Change, length: Duration, unit: Unit) -> Query fails Problem {
   raw = @raw(:counter) else fail :not_a_counter
   window = Window.of(length) else fail :invalid_window(length)
-  changes = computed(:change(change, raw.selector, window), raw.selector.labels, unit)
+  selector = raw.selector
+  changes = computed(:change(change, selector, window), selector.labels, selector.patterns, unit)
   if raw.is_summed { changes.sum_by(@label_names()) } else { changes }
 }
 
@@ -229,7 +248,9 @@ pub fn Query.percentile(self, rank: F64, window: Duration) -> Query fails Proble
   claim if succeeds { identical(result.unit, @unit) }
 
   if not (0.0 <= rank <= 100.0) { fail :invalid_percentile }
-  computed(:percentile(rank, @buckets().rate(window).value()), @labels, @unit)
+  rates = @buckets().rate(window)
+  patterns = rates.patterns.filter(pattern => pattern.label != bucket_label)
+  computed(:percentile(rank, rates.value()), @labels, patterns, @unit)
 }
 
 // The mean of what a histogram observed in the window.
@@ -345,11 +366,12 @@ fn Query.aggregate(self, aggregation: Aggregation, names: [Text]) -> Query fails
   if aggregation is :sum | :avg and percentile_of(inner) is not none { fail :percentiles_added }
 
   unit = if aggregation == :count { series } else { @unit }
-  computed(:aggregate(aggregation, labels.keys(), inner), labels, unit)
+  patterns = @patterns.filter(pattern => labels.has(pattern.label))
+  computed(:aggregate(aggregation, labels.keys(), inner), labels, patterns, unit)
 }
 
 // The ratio of two queries. Like the other operators, it pairs series by the labels that the sides
-// share, and fails if that could pair many with many.
+// share, and fails if that could pair many with many, or would rest on a regular expression.
 pub fn Query.divided_by(self, other: Query) -> Query fails Problem {
   claim if succeeds { result.is_pairing(self, :divide, other) }
   claim if succeeds { result.unit.is_quotient(@unit, other.unit) }
@@ -392,11 +414,13 @@ pub fn Query.compare(self, comparison: Comparison, other: Query) -> Query fails 
   @combine(:compare(comparison), other)
 }
 
-// Neither side still needs its rate, and one of them has at most one series for each match.
+// Neither side still needs its rate, one of them has at most one series for each match, and the
+// match wouldn't rest on a regular expression.
 spec fn Query.can_pair_with(self, other: Query) -> Bool {
   @body is :value(_)
     and other.body is :value(_)
     and (is_pinned_down(@labels, other.labels) or is_pinned_down(other.labels, @labels))
+    and not @rests_on_pattern(other)
 }
 
 fn Query.combine(self, operator: Operator, other: Query) -> Query fails Problem {
@@ -406,8 +430,11 @@ fn Query.combine(self, operator: Operator, other: Query) -> Query fails Problem 
   right = other.value()
   unit = result_unit(@unit, operator, other.unit)
   pairing = matching.derive(@labels, other.labels)
+  @check_patterns(other)
+
   labels = pairing.result_labels(@labels, other.labels)
-  computed(:binary(left, operator, pairing, right), labels, unit)
+  patterns = pairing.result_patterns(@patterns, other.patterns)
+  computed(:binary(left, operator, pairing, right), labels, patterns, unit)
 }
 
 fn result_unit(left: Unit, operator: Operator, right: Unit) -> Unit fails Problem {
@@ -459,12 +486,12 @@ pub fn Query.complement(self) -> Query fails Problem {
   claim if succeeds { result.unit == ratio }
 
   if @unit != ratio { fail :not_a_ratio(@unit) }
-  computed(:complement(@value()), @labels, ratio)
+  computed(:complement(@value()), @labels, @patterns, ratio)
 }
 
 fn Query.with_number(self, operator: Operator, number: F64, unit: Unit) -> Query fails Problem {
   if not number.is_finite() { fail :not_finite }
-  computed(:with_number(@value(), operator, number), @labels, unit)
+  computed(:with_number(@value(), operator, number), @labels, @patterns, unit)
 }
 
 // Fails for a sum of counters whose rate was never taken, and for a histogram itself.
@@ -515,9 +542,16 @@ fn Query.raw(self, kind: Kind) -> Raw? {
   if @body is :raw(raw) and raw.selector.kind == kind { raw } else { none }
 }
 
-fn computed(take expr: Expr, take labels: Labels, take unit: Unit) -> Query {
+fn computed(
+  take expr: Expr,
+  take labels: Labels,
+  take patterns: List<Filter>,
+  take unit: Unit,
+) -> Query {
   proved require takes_rates_first(expr), describes(labels, expr), matches_safely(expr)
-  proved require each_has_a_value(labels), not adds_percentiles(expr)
+  proved require each_has_a_value(labels),
+    not adds_percentiles(expr),
+    lists_patterns(patterns, expr)
 
-  Query { body: :value(Frozen.of(expr)), labels, unit }
+  Query { body: :value(Frozen.of(expr)), labels, patterns, unit }
 }

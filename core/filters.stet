@@ -76,6 +76,8 @@ pub type Filter { pub readonly label: Text, internal condition: Condition }
 
 pub fn new(label: Str, take condition: Condition) -> Filter { Filter { label, condition } }
 
+pub fn Filter.is_pattern(self) -> Bool { @condition is not :among(_) }
+
 // A regular expression is left for the server to run, so any value may pass it.
 internal fn Filter.values(self) -> Values {
   if @condition is :among(values) { values } else { any_value }

@@ -1,6 +1,6 @@
 // Works out how the series on the two sides of an operator are to be paired.
 
-import ./filters { Labels, Values, each_has_a_value, permits }
+import ./filters { Filter, Labels, Values, each_has_a_value, permits }
 import ./problems { Problem }
 
 // PromQL's matching clauses, each with the labels on which a pair has to agree. A group's second
@@ -57,7 +57,7 @@ pub fn derive(left: Labels, right: Labels) -> Matching fails Problem {
 
 // A label isn't shared if filters keep its values apart, as in used{area="heap"} and
 // used{area="stack"}, because matching on it would find nothing.
-fn is_shared(left: Labels, right: Labels, label: Text) -> Bool {
+pub fn is_shared(left: Labels, right: Labels, label: Text) -> Bool {
   claim result == can_agree(left, right, label)
   claim every value: Text {
     if permits(left, label, value) and permits(right, label, value) { result }
@@ -135,6 +135,18 @@ pub fn Matching.result_labels(self, left: Labels, right: Labels) -> Labels {
   }
 
   labels
+}
+
+// The regular expressions on the labels of the paired series.
+pub fn Matching.result_patterns(self, left: [Filter], right: [Filter]) -> List<Filter> {
+  claim every pattern: Filter {
+    result.has(pattern)
+      == (left.has(pattern) and @keeps_left(pattern.label)
+        or right.has(pattern) and @keeps_right(pattern.label))
+  }
+
+  own = left.filter(pattern => @keeps_left(pattern.label))
+  own + right.filter(pattern => @keeps_right(pattern.label) and not own.has(pattern))
 }
 
 spec fn is_merge(merged: Values, left: Values?, right: Values) -> Bool {

@@ -167,3 +167,7 @@ pub spec fn describes(labels: Labels, expr: Expr) -> Bool {
       permits(labels, label, value) == may_have(expr, label, value)
     }
 }
+
+pub spec fn lists_patterns(patterns: [Filter], expr: Expr) -> Bool {
+  every pattern: Filter { patterns.has(pattern) == has_pattern(expr, pattern) }
+}

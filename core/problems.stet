@@ -10,6 +10,7 @@ pub type Problem =
   | not_a_counter
   | invalid_window(Duration)
   | many_to_many(List<Text>, List<Text>)  // The labels that vary on just the left, and the right.
+  | rests_on_pattern(Text)
   | different_units(Unit, Unit)
   | not_a_ratio(Unit)
   | not_finite
@@ -34,6 +35,9 @@ pub Problem is Shown {
       :many_to_many(left, right) =>
         "this could pair many series with many: aggregate away or filter to one value either "
           + "{left.join(", ")} on the left or {right.join(", ")} on the right"
+      :rests_on_pattern(label) =>
+        "the match on \"{label}\" rests on a regular expression and may find nothing, "
+          + "so filter both sides alike or sum it away"
       :different_units(left, right) => "{left} and {right} can't be added, subtracted or compared"
       :not_a_ratio(unit) => "this needs a ratio, and not {unit}"
       :not_finite => "a number in a query has to be finite"

@@ -3,7 +3,7 @@
 import ./filters { Filter, Labels, Values, narrowed }
 import ./matching { Matching }
 import ./meaning {
-  adds_percentiles, gives_percentiles, matches_safely, may_have, may_pass, survives,
+  adds_percentiles, gives_percentiles, has_pattern, matches_safely, may_have, may_pass, survives,
   takes_rates_first,
 }
 import ./problems { Problem }
@@ -51,7 +51,7 @@ pub fn Selector.filtered(self, filter: Filter) -> Selector fails Problem {
   claim if succeeds { is_narrowed(result, self, filter) }
 
   var selector = Selector { ..self, labels: narrowed(@labels, filter) }
-  if filter.condition is not :among(_) { selector.patterns.push_unique(filter) }
+  if filter.is_pattern() { selector.patterns.push_unique(filter) }
   selector
 }
 
@@ -75,6 +75,14 @@ pub fn filtered(expr: Frozen<Expr>, filter: Filter, reach: Reach) -> Frozen<Expr
     every label: Text, value: Text {
       may_have(result, label, value)
         == (may_have(expr, label, value) and filter.admits(label, value))
+    }
+  }
+
+  claim if succeeds and matches_safely(expr) {
+    every pattern: Filter {
+      has_pattern(result, pattern)
+        == (has_pattern(expr, pattern)
+          or pattern == filter and filter.is_pattern() and survives(expr, filter.label))
     }
   }
 

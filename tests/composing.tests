@@ -26,7 +26,10 @@ type World { complete: List<Stored>, stored: List<Stored>, rng: Rng }
 // A query, and its outline, which has the same steps but drops no series by its value or by a
 // regular expression. On complete data, the outline returns every series that the query ever could,
 // and so shows exactly which matches are safe.
-type Composed { query: Query, outline: Query, powers: Powers }
+type Composed { query: Query, outline: Query, powers: Powers, regexes: Set<Regex> = Set() }
+
+// A regular expression on one of a query's labels, with its operator, as in "=~a|c".
+type Regex { label: Text, text: Text }
 
 // A unit, as its power of each of these.
 const unit_names: List<Text> = ["bytes", "seconds", "series"]
@@ -101,7 +104,7 @@ fn lines(series: [Series]) -> List<Text> {
 }
 
 // A filter, and the values that pass it.
-type Choice { filter: Filter, passing: List<Text>, is_regex: Bool = false }
+type Choice { filter: Filter, passing: List<Text>, regex: Regex? = none }
 
 fn World.choose_filter(edit self, label: Str) -> Choice {
   value = @pick(label_values[..3])
@@ -115,22 +118,38 @@ fn World.choose_filter(edit self, label: Str) -> Choice {
     5 => Choice {
       filter: promql.matches(label, "{value}|c"),
       passing: [value, "c"],
-      is_regex: true,
+      regex: Regex { label, text: "=~{value}|c" },
     }
-    else => Choice { filter: promql.not_matches(label, value), passing: others, is_regex: true }
+    else => Choice {
+      filter: promql.not_matches(label, value),
+      passing: others,
+      regex: Regex { label, text: "!~{value}" },
+    }
   }
 }
 
 fn Choice.passes(self, series: Series) -> Bool { @passing.has(value_of(series, @filter.label)) }
 
 fn Choice.applied_to(self, made: Composed) -> Composed {
-  outline = if @is_regex { made.outline } else { made.outline.filter(@filter) }
-  Composed { ..made, query: made.query.filter(@filter), outline }
+  outline = if @regex is none { made.outline.filter(@filter) } else { made.outline }
+  Composed { ..made, query: made.query.filter(@filter), outline, regexes: @added_to(made) }
+}
+
+fn Choice.added_to(self, made: Composed) -> Set<Regex> {
+  var regexes = made.regexes
+  if @regex is some(regex) { regexes.add(regex) }
+  regexes_on(made.query.label_names(), regexes)
+}
+
+fn regexes_on(labels: [Text], regexes: Set<Regex>) -> Set<Regex> {
+  regexes.filter(regex => labels.has(regex.label))
 }
 
 // Takes the same step with a query and its outline.
 fn Composed.map<E>(self, step: fn(Query) -> Query fails E) -> Composed fails E {
-  Composed { ..self, query: step(@query), outline: step(@outline) }
+  query = step(@query)
+  regexes = regexes_on(query.label_names(), @regexes)
+  Composed { ..self, query, outline: step(@outline), regexes }
 }
 
 fn Composed.scaled(self, factor: F64, powers: Powers) -> Composed {
@@ -228,8 +247,13 @@ fn World.inputs_filtered(edit self, made: Composed) -> Composed? {
   expected = run(text, @stored.filter(each => choice.passes(each.series)))
   expect lines(@results(query)) == lines(expected)
   expect names_percentile(query) == names_percentile(made.query)
-  outline = if choice.is_regex { made.outline } else { made.outline.filter_inputs(choice.filter) }
-  Composed { ..made, query, outline }
+  outline = if choice.regex is none {
+    made.outline.filter_inputs(choice.filter)
+  } else {
+    made.outline
+  }
+
+  Composed { ..made, query, outline, regexes: choice.added_to(made) }
 }
 
 const aggregations: List<Text> = ["sum", "avg", "min", "max", "count"]
@@ -315,6 +339,21 @@ fn pairs(left: [Series], shared: [Text], right: [Series]) -> List<(Series, Serie
   })
 }
 
+// A side's regular expressions on a label, and the values that it lists, going by the series that
+// it could return. Only a list leaves out "d".
+fn Composed.filters_on(self, label: Text, possible: [Series]) -> Set<Text> {
+  var filters = Set.of(regexes_on([label], @regexes).map(regex => regex.text))
+  values = Set.of(possible.map(series => value_of(series, label)))
+  if not values.has("d") { filters.add("in {values.keys().sorted()}") }
+  filters
+}
+
+fn rests_on_regex(left: Set<Text>, right: Set<Text>) -> Bool {
+  left.difference(right).any(a => {
+    right.difference(left).any(b => not a.starts_with("in") or not b.starts_with("in"))
+  })
+}
+
 fn has_repeats(series: [Series]) -> Bool {
   Set.of(series.map(each => identity(each.labels))).size < series.size
 }
@@ -354,49 +393,46 @@ fn World.paired(
   possible = pairs(lefts, shared, rights)
   has_many_rights = has_repeats(possible.map(pair => pair.0))
   has_many_lefts = has_repeats(possible.map(pair => pair.1))
-  query = operated(left.query, operator, right.query) catch :many_to_many(_, _) {
-    expect has_many_lefts and has_many_rights
+  in_doubt = shared.filter(
+    label => rests_on_regex(left.filters_on(label, lefts), right.filters_on(label, rights))
+  )
+  query = operated(left.query, operator, right.query) catch e {
+    match e {
+      :rests_on_pattern(label) => expect in_doubt.has(label)
+      else => expect e is :many_to_many(_, _) and has_many_lefts and has_many_rights
+    }
+
     return none
   }
 
-  expect not (has_many_lefts and has_many_rights)
+  expect not (has_many_lefts and has_many_rights) and in_doubt.is_empty()
 
   // A pair has the labels of the side that has many series, or else of the first that has a label
   // of its own, or else the shared ones. It also has each label that just one side has.
   (left_names, right_names) = (left.query.label_names(), right.query.label_names())
+  left_own = left_names.filter(name => not right_names.has(name))
+  right_own = right_names.filter(name => not left_names.has(name))
+  (from_left, from_right) = if has_many_lefts or not has_many_rights and not left_own.is_empty() {
+    (left_names, shared + right_own)
+  } else if has_many_rights or not right_own.is_empty() {
+    (shared + left_own, right_names)
+  } else {
+    (shared, shared)
+  }
+
   expected = pairs(@results(left.query), shared, @results(right.query)).filter_map(((a, b)) => {
-    var labels = if has_many_lefts {
-      a.labels
-    } else if has_many_rights {
-      b.labels
-    } else if left_names.any(name => not right_names.has(name)) {
-      a.labels
-    } else if right_names.any(name => not left_names.has(name)) {
-      b.labels
-    } else {
-      keeping(a.labels, shared)
-    }
-
-    for name, value in a.labels {
-      if not right_names.has(name) { labels[name] = value }
-    }
-
-    for name, value in b.labels {
-      if not left_names.has(name) { labels[name] = value }
-    }
-
+    var labels = keeping(a.labels, from_left)
+    for name, value in keeping(b.labels, from_right) { labels[name] = value }
     some(Series { labels, value: try apply(a.value, operator, b.value) })
   })
 
-  for name in left_names + right_names {
-    if left_names.has(name) != right_names.has(name) { expect query.label_names().has(name) }
-  }
-
+  for name in left_own + right_own { expect query.label_names().has(name) }
   expect lines(@results(query)) == lines(expected)
   expect names_percentile(query) == (comparisons.has(operator) and names_percentile(left.query))
   outline =
     operated(left.outline, if arithmetic.has(operator) { operator } else { "+" }, right.outline)
-  Composed { query, outline, powers }
+  regexes = regexes_on(from_left, left.regexes).union(regexes_on(from_right, right.regexes))
+  Composed { query, outline, powers, regexes }
 }
 
 // The query has to run in the unit that its steps call for, its series have to have just the labels
