@@ -57,7 +57,7 @@ Series are paired by the labels that both sides have. At least one side has to h
 | job, area="heap" | job, area="stack" | `on (job)`, since the areas can't agree | job |
 | job, pod | job, device | refused | |
 
-So to divide the requests with one status by all of them, sum `status` away on the right. Otherwise each series is paired with itself.
+A pair is refused if its sides are the same query under different filters and would be matched on all of their labels, since a series could only meet itself. So to divide the requests with one status by all of them, sum `status` away first, at least on the right. It doesn't matter at which step a filter was put on, if its label survives from there. Another metric, window or step makes a different query, as does a filter on a label that's then summed away.
 
 Regular expressions aren't evaluated. So a pair is refused if it would be matched on a label on which each side has a filter that the other lacks, and one of those is `matches` or `not_matches`, as in `used{job="kubelet"} / capacity{job=~"kube-state.*"}`. Filter both sides alike, or sum the label away. A side has the filters of every part that it takes the label from. `not_equals` and `none_of` don't count, and lists are the same if they leave the same values.
 
@@ -66,21 +66,22 @@ A limit remains: a regular expression is never found to contradict another filte
 ## What's proved and what's tested
 These are proved of the tree that `build` writes out, for any sequence of calls:
 - **Rates.** A counter's rate or increase is always taken before anything is summed or computed from it.
-- **Percentiles.** A percentile is never summed or averaged, even after a filter, `scaled`, `threshold` or `compare`.
+- **Percentiles.** `sum_by`, `sum_without` and `average_by` never take a percentile, even after a filter, `scaled`, `threshold` or `compare`.
 - **The right tree.** Each call builds what it was asked for, with its own metric, operator, operands, number and window. A percentile's sum keeps the buckets apart.
 - **Labels.** The reported labels are exactly those that survive the operations. An aggregation leaves just the labels that it was given (or for `sum_without`, the others), even if a rate, a percentile or a mean is taken afterward. A pair has the labels in the table above, and never loses one that just one side has.
-- **Matches.** No match can pair many series with many, whatever is filtered afterward. Each is made on just the labels on which its sides can agree when they're paired, going by the filters that list values. A pair that would rest on a regular expression, as above, is refused.
+- **Matches.** No match can pair many series with many, whatever is filtered afterward. Each is made on just the labels on which its sides can agree when they're paired, going by the filters that list values. A pair that would rest on a regular expression, as above, is refused. So is one whose sides are found to be the same query, if their filters differ and they'd be matched on all of their labels. Sides with another metric, window or step are never found to be the same.
 - **Units.** A product adds the powers of its sides' units, a ratio subtracts them, and a rate divides by seconds. A count is in `series`, a percentage is in `percent`, and every other call keeps its unit or takes the one that you give it. Units are equal just when all their powers are, and `plus`, `minus`, `compare` and `threshold` refuse sides whose units differ.
 - **Filters.** On any data, `filter` leaves just the series of the result that pass, each with the labels and the value that it had. `filter_inputs` gives what the query would if only the series that pass were stored. On a counter or a histogram whose rate hasn't been taken, both select just the stored series that pass, and leave its sum as it was.
-- **What's accepted.** Two queries can be paired if neither still needs its rate, their units suit the operator, each label of one of them is fixed by a filter or can agree with the other's, and the match wouldn't rest on a regular expression. `filter` is accepted if some data could give a series that passes, and is refused if its label doesn't survive. A declaration is refused only for one of its names, and always for a histogram's that ends in `_bucket`. Rates, percentiles, means, aggregations, operations with a number and `build` are refused only for the wrong kind of query, an unknown label, the wrong unit, a sum or an average of percentiles, or a window or a number that's out of range.
+- **What's accepted.** Two queries can be paired if neither still needs its rate, their units suit the operator, each label of one of them is fixed by a filter or can agree with the other's, and they aren't refused as copies or for a regular expression. `filter` is accepted if some data could give a series that passes, and is refused if its label doesn't survive. A declaration is refused only for one of its names, and always for a histogram's that ends in `_bucket`. Rates, percentiles, means, aggregations, operations with a number and `build` are refused only for the wrong kind of query, an unknown label, the wrong unit, a sum or an average of percentiles, or a window or a number that's out of range.
 
 The proofs take your declarations to be true, and your word for the unit of `scaled` and `observations`. They rest on core/meaning.stet and core/results.stet, which say what Prometheus does with a tree, and core/asked.stet, which says what each call should build. They say nothing about a call that panics.
 
 They stop at the tree. These are only tested:
 - Turning the tree into text, including parentheses, numbers, windows, quoting and escaping. So it's only tested that no name or value can change what the rest of a query means.
+- That two sides which take the same steps are found to be the same query just when the labels that they drop have the same filters, and that no later filter leaves a query paired with a copy of itself.
 - Which names and windows are accepted, when `filter_inputs` is, and that a filter which would leave a match nothing to agree on is refused.
 - The order of labels, legends, and how units and refusals print.
 
 The tests compose queries at random, in several units, and run their text on a small Prometheus of their own (tests/prometheus.tests). Some series are missing there, and some lack a label. None has been run on a real server.
 
-A unit's powers are checked at run time, so squaring one 63 times panics. Writing and filtering recurse through the query. A chain of 100,000 operations takes a fraction of a second, but a million overflow the stack.
+A unit's powers are checked at run time, so squaring one 63 times panics. There's no limit on a query's size, and writing, filtering and looking for a copy recurse through it. A chain of 100,000 operations takes a fraction of a second, but a million overflow the stack.

@@ -4,11 +4,12 @@ pub module
 
 part core/asked, core/sides
 
+import ./core/copies { check_pairs, is_same_query }
 import ./core/filters {
   Labels, Values, any_value, check_known, each_has_a_value, grouped, narrowed, permits,
 }
 import ./core/legends { legend, percentile_of }
-import ./core/matching { can_agree, is_in_pair, is_pinned_down, is_shared }
+import ./core/matching { Matching, can_agree, is_in_pair, is_pinned_down, is_shared }
 import ./core/meaning {
   adds_percentiles, describes, has_pattern, lists_patterns, matches_safely, survives,
   takes_rates_first,
@@ -192,8 +193,13 @@ pub fn Query.filter_inputs(self, filter: Filter) -> Query fails Problem {
     }
   }
 
-  // Beneath a sum that drops the label, the two sides of a match may now have no value in common.
-  if query.body is :value(expr) { _ = tree.values_of(expr, filter.label) }
+  // Beneath a sum that drops the label, the two sides of a match may now have no value in common,
+  // or have lost the difference that made them two queries.
+  if query.body is :value(expr) {
+    _ = tree.values_of(expr, filter.label)
+    check_pairs(expr)
+  }
+
   query
 }
 
@@ -371,7 +377,8 @@ fn Query.aggregate(self, aggregation: Aggregation, names: [Text]) -> Query fails
 }
 
 // The ratio of two queries. Like the other operators, it pairs series by the labels that the sides
-// share, and fails if that could pair many with many, or would rest on a regular expression.
+// share, and fails if that could pair many with many, would rest on a regular expression, or would
+// pair a query with a differently filtered copy of itself.
 pub fn Query.divided_by(self, other: Query) -> Query fails Problem {
   claim if succeeds { result.is_pairing(self, :divide, other) }
   claim if succeeds { result.unit.is_quotient(@unit, other.unit) }
@@ -415,12 +422,13 @@ pub fn Query.compare(self, comparison: Comparison, other: Query) -> Query fails 
 }
 
 // Neither side still needs its rate, one of them has at most one series for each match, and the
-// match wouldn't rest on a regular expression.
+// match would neither rest on a regular expression nor have each series meet itself.
 spec fn Query.can_pair_with(self, other: Query) -> Bool {
   @body is :value(_)
     and other.body is :value(_)
     and (is_pinned_down(@labels, other.labels) or is_pinned_down(other.labels, @labels))
     and not @rests_on_pattern(other)
+    and not @meets_itself(other)
 }
 
 fn Query.combine(self, operator: Operator, other: Query) -> Query fails Problem {
@@ -430,6 +438,7 @@ fn Query.combine(self, operator: Operator, other: Query) -> Query fails Problem 
   right = other.value()
   unit = result_unit(@unit, operator, other.unit)
   pairing = matching.derive(@labels, other.labels)
+  @check_copies(other, pairing)
   @check_patterns(other)
 
   labels = pairing.result_labels(@labels, other.labels)

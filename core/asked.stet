@@ -3,8 +3,8 @@
 part of promql
 
 // Whether this is `left` and `right` joined by an operator, with the labels that README.md's table
-// gives. Its series are paired by just the labels on which the sides can agree, and that doesn't
-// rest on a regular expression.
+// gives. Its series are paired by just the labels on which the sides can agree, and that neither
+// rests on a regular expression nor has each series meet itself.
 spec fn Query.is_pairing(self, left: Query, operator: Operator, right: Query) -> Bool {
   @body is :value(expr)
     and expr is :binary(a, written, clause, b)
@@ -13,8 +13,30 @@ spec fn Query.is_pairing(self, left: Query, operator: Operator, right: Query) ->
     and right.has_tree(b)
     and clause.lines_up(left.labels, right.labels)
     and not left.rests_on_pattern(right)
+    and not left.meets_itself(right)
     and every label: Text {
       @labels.has(label) == is_in_pair(left.labels, right.labels, label)
+    }
+}
+
+// Whether two queries are the same under different filters, and would be matched on all of their
+// labels.
+spec fn Query.meets_itself(self, other: Query) -> Bool {
+  @is_refiltered(other) and every label: Text {
+    if @labels.has(label) or other.labels.has(label) { can_agree(@labels, other.labels, label) }
+  }
+}
+
+// `is_same_query` is the code's own. It's proved to tell other metrics, windows and steps apart,
+// and the rest of it is only tested.
+spec fn Query.is_refiltered(self, other: Query) -> Bool {
+  @body is :value(own)
+    and other.body is :value(theirs)
+    and is_same_query(own, theirs)
+    and any label, values in @labels {
+      other.labels.get(label) != values
+        or @has_pattern_beyond(other, label)
+        or other.has_pattern_beyond(self, label)
     }
 }
 

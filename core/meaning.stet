@@ -171,3 +171,20 @@ pub spec fn describes(labels: Labels, expr: Expr) -> Bool {
 pub spec fn lists_patterns(patterns: [Filter], expr: Expr) -> Bool {
   every pattern: Filter { patterns.has(pattern) == has_pattern(expr, pattern) }
 }
+
+// Whether two trees read the same metrics and take the same steps, whatever their filters are.
+pub spec fn takes_same_steps(a: Expr, b: Expr) -> Bool {
+  match (a, b) {
+    (:select(x), :select(y)) => x.name == y.name
+    (:change(f, x, v), :change(g, y, w)) => f == g and x.name == y.name and v == w
+    (:aggregate(f, kept, x), :aggregate(g, others, y)) => f == g
+      and takes_same_steps(x, y)
+      and every label: Text { kept.has(label) == others.has(label) }
+    (:percentile(m, x), :percentile(n, y)) => m == n and takes_same_steps(x, y)
+    (:with_number(x, f, m), :with_number(y, g, n)) => f == g and m == n and takes_same_steps(x, y)
+    (:complement(x), :complement(y)) => takes_same_steps(x, y)
+    (:binary(a_left, f, _, a_right), :binary(b_left, g, _, b_right)) =>
+      f == g and takes_same_steps(a_left, b_left) and takes_same_steps(a_right, b_right)
+    else => false
+  }
+}

@@ -10,6 +10,7 @@ pub type Problem =
   | not_a_counter
   | invalid_window(Duration)
   | many_to_many(List<Text>, List<Text>)  // The labels that vary on just the left, and the right.
+  | paired_with_itself(Text)
   | rests_on_pattern(Text)
   | different_units(Unit, Unit)
   | not_a_ratio(Unit)
@@ -35,6 +36,9 @@ pub Problem is Shown {
       :many_to_many(left, right) =>
         "this could pair many series with many: aggregate away or filter to one value either "
           + "{left.join(", ")} on the left or {right.join(", ")} on the right"
+      :paired_with_itself(label) =>
+        "the sides are the same query with different filters on \"{label}\", so a series could "
+          + "only meet itself: sum it away first"
       :rests_on_pattern(label) =>
         "the match on \"{label}\" rests on a regular expression and may find nothing, "
           + "so filter both sides alike or sum it away"

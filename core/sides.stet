@@ -2,6 +2,23 @@
 
 part of promql
 
+// If the sides are the same query and are matched on all of their labels, each series meets itself.
+// The filters are compared first, since that doesn't depend on how long the sides are.
+fn Query.check_copies(self, other: Query, pairing: Matching) fails Problem {
+  proved require @body is :value(_), other.body is :value(_)
+  claim fails == (pairing is :all_labels and @is_refiltered(other))
+
+  if pairing is not :all_labels { return }
+  label = @label_names().first_where(label => @differs_on(other, label)) else return
+  if is_same_query(@value(), other.value()) { fail :paired_with_itself(label) }
+}
+
+fn Query.differs_on(self, other: Query, label: Text) -> Bool {
+  @labels.get(label) != other.labels.get(label)
+    or @has_own_pattern(other, label)
+    or other.has_own_pattern(self, label)
+}
+
 // A regular expression isn't evaluated, so it can't be known to agree with another filter.
 fn Query.check_patterns(self, other: Query) fails Problem {
   proved require @body is :value(_), other.body is :value(_)

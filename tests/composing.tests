@@ -91,6 +91,10 @@ fn with_label(take labels: Map<Text, Text>, label: Str, value: Str) -> Map<Text,
 
 fn value_of(series: Series, label: Str) -> Text { series.labels.get(label) else "" }
 
+fn values_of(series: [Series], label: Str) -> Set<Text> {
+  Set.of(series.map(each => value_of(each, label)))
+}
+
 fn World.pick<T: Copy>(edit self, items: [T]) -> T { items[@rng.below(items.size)] }
 
 fn World.results(self, query: Query) -> List<Series> { run(query.build().text, @stored) }
@@ -233,6 +237,8 @@ fn World.inputs_filtered(edit self, made: Composed) -> Composed? {
   query = made.query.filter_inputs(choice.filter) catch e {
     match e {
       :unknown_label(_) => expect not is_everywhere
+      // copies.tests says just when. It takes an earlier filter on the same label.
+      :paired_with_itself(_) => expect is_everywhere and text.contains(choice.filter.label)
       else => {
         expect e is :contradictory_filters(_)
         inputs = @complete.filter(each => choice.passes(each.series))
@@ -343,7 +349,7 @@ fn pairs(left: [Series], shared: [Text], right: [Series]) -> List<(Series, Serie
 // it could return. Only a list leaves out "d".
 fn Composed.filters_on(self, label: Text, possible: [Series]) -> Set<Text> {
   var filters = Set.of(regexes_on([label], @regexes).map(regex => regex.text))
-  values = Set.of(possible.map(series => value_of(series, label)))
+  values = values_of(possible, label)
   if not values.has("d") { filters.add("in {values.keys().sorted()}") }
   filters
 }
@@ -386,7 +392,7 @@ fn World.paired(
   // A label is shared if the data can give the two sides some value of it in common.
   (lefts, rights) = (@possible(left), @possible(right))
   shared = left.query.label_names().filter(label => {
-    values = Set.of(rights.map(b => value_of(b, label)))
+    values = values_of(rights, label)
     right.query.label_names().has(label) and lefts.any(a => values.has(value_of(a, label)))
   })
 
@@ -399,6 +405,14 @@ fn World.paired(
   query = operated(left.query, operator, right.query) catch e {
     match e {
       :rests_on_pattern(label) => expect in_doubt.has(label)
+      :paired_with_itself(label) => {
+        expect shared == left.query.label_names() and shared.size == right.query.label_names().size
+        expect values_of(lefts, label) != values_of(rights, label)
+          or regexes_on([label], left.regexes) != regexes_on([label], right.regexes)
+        for (a, b) in pairs(@results(left.query), shared, @results(right.query)) {
+          expect lines([a]) == lines([b])
+        }
+      }
       else => expect e is :many_to_many(_, _) and has_many_lefts and has_many_rights
     }
 
@@ -429,8 +443,10 @@ fn World.paired(
   for name in left_own + right_own { expect query.label_names().has(name) }
   expect lines(@results(query)) == lines(expected)
   expect names_percentile(query) == (comparisons.has(operator) and names_percentile(left.query))
-  outline =
-    operated(left.outline, if arithmetic.has(operator) { operator } else { "+" }, right.outline)
+
+  // Two queries may have outlines that are copies, so one gets a step that no other takes.
+  distinct = right.outline.scaled(3.0, right.outline.unit)
+  outline = operated(left.outline, if arithmetic.has(operator) { operator } else { "+" }, distinct)
   regexes = regexes_on(from_left, left.regexes).union(regexes_on(from_right, right.regexes))
   Composed { query, outline, powers, regexes }
 }

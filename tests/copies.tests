@@ -80,12 +80,26 @@ test "a metric is the same however often it's declared" {
   expect refusal(() => api.minus(gauge("used", ["pod", "job"]))) == advice("job")
   expect refusal(() => api.sum_by(["job"]).minus(gauge("used", ["job"]).sum_by(["job"])))
     == advice("job")
+
+  reordered = gauge("used", ["pod", "job"]).max_by(["pod", "job"])
+  expect refusal(() => api.max_by(["job", "pod"]).minus(reordered)) == advice("job")
+
+  one_pod = api.filter(equals("pod", "a")).sum_by(["job"])
+  expect gauge("used", ["job"]).sum_by(["job"]).minus(one_pod) succeeds
+}
+
+test "a filter on a label that a pair drops makes a different query" {
+  api = in_area("heap").plus(in_area("stack")).filter(equals("job", "api"))
+  expect refusal(() => api.minus(in_area("heap").plus(in_area("stack")))) == advice("job")
+  expect api.minus(in_area("heap").plus(in_area("code"))) succeeds
+  expect api.minus(in_area("code").plus(in_area("stack"))) succeeds
 }
 
 test "a filter on the inputs can't turn two queries into copies" {
   errors = rate_of([equals("job", "api"), equals("status", "500")]).sum_by(["job"])
   share = errors.divided_by(rate_of([]).sum_by(["job"]))
-  query = each(share, share.as_percent().max_by([]), rate_of([]).times(share))
+  query =
+    each(share, share.as_percent().max_by([]), rate_of([]).times(share), share.times(rate_of([])))
   expect refusal(() => query.filter_inputs(equals("status", "500"))) == advice("job")
   expect query.filter_inputs(one_of("status", ["500", "200"])) succeeds
 }

@@ -63,7 +63,7 @@ test "a filter on the inputs is refused unless every metric can take it" {
 
 test "a filter on the inputs is refused if it leaves a match nothing to agree on" {
   listed = memory().filter(one_of("area", ["heap", "stack"]))
-  others = memory().filter(not_equals("area", "heap"))
+  others = memory().scaled(2.0, listed.unit).filter(not_equals("area", "heap"))
   both = each(listed.plus(others), listed.plus(others.sum_by(["area"])))
   query = each(both, both.sum_by(["job"]), memory().sum_by([]).plus(both.sum_by([])))
   expect query.filter_inputs(not_equals("area", "stack")) fails :contradictory_filters("area")

@@ -7,6 +7,15 @@ test "a sum of ten thousand metrics is built and filtered" {
   expect total.filter_inputs(equals("job", "api")).build().text.count(`{job="api"}`) == 10_000
 }
 
+test "a long sum is told from a filtered copy of itself, and a doubled one isn't searched" {
+  var total = metric("m", :gauge, bytes, ["job"]), doubled = total
+  for i in 1..10_000 { total = total.plus(metric("m{i}", :gauge, bytes, ["job"])) }
+  expect total.filter(equals("job", "api")).minus(total) fails :paired_with_itself("job")
+
+  for _ in 0..100 { doubled = doubled.plus(doubled) }
+  expect doubled.label_names() == ["job"]
+}
+
 test "a filter can list a hundred thousand values" {
   pods = List.filled_by(100_000, i => "pod{i}")
   memory = metric("m", :gauge, bytes, ["pod"]).filter(one_of("pod", pods))

@@ -1,0 +1,109 @@
+// Finds out whether two trees are the same query, apart from filters on the labels that survive.
+
+import ./filters { Filter, Values, any_value }
+import ./matching { Matching }
+import ./meaning { takes_same_steps }
+import ./problems { Problem }
+import ./tree { Expr, Selector }
+
+// The filters on one label, from all the metrics that it's taken from.
+type Filters { values: Values, patterns: List<Filter> }
+
+// The filters that each of two trees has on each label that survives.
+type Compared = Map<Text, (Filters, Filters)>
+
+pub fn is_same_query(a: Expr, b: Expr) -> Bool {
+  claim if result { takes_same_steps(a, b) }
+
+  compared(a, b) is not none
+}
+
+// Fails if a pair at any depth would match a query with a differently filtered copy of itself.
+pub fn check_pairs(expr: Expr) fails Problem {
+  match expr {
+    :select(_) | :change(_, _, _) => {}
+    :aggregate(_, _, inner) | :percentile(_, inner) => check_pairs(inner)
+    :with_number(inner, _, _) | :complement(inner) => check_pairs(inner)
+    :binary(left, _, matching, right) => {
+      check_pairs(left)
+      check_pairs(right)
+      if matching is :all_labels and compared(left, right) is some(labels) {
+        for label, (a, b) in labels {
+          if not a.is_like(b) { fail :paired_with_itself(label) }
+        }
+      }
+    }
+  }
+}
+
+// Returns none if the trees are different queries. Their clauses needn't be the same, since a
+// filter that fixes a label can turn a group_right into a group_left.
+fn compared(a: Expr, b: Expr) -> Compared? {
+  claim if result is not none { takes_same_steps(a, b) }
+
+  match (a, b) {
+    (:select(x), :select(y)) => compared_metrics(x, y)
+    (:change(f, x, v), :change(g, y, w)) if f == g and v == w => compared_metrics(x, y)
+    (:aggregate(f, kept, x), :aggregate(g, others, y)) if f == g and has_same_items(kept, others) =>
+      surviving(try compared(x, y), label => kept.has(label))
+    (:percentile(m, x), :percentile(n, y)) if m == n => compared(x, y)
+    (:with_number(x, f, m), :with_number(y, g, n)) if f == g and m == n => compared(x, y)
+    (:complement(x), :complement(y)) => compared(x, y)
+    (:binary(a_left, f, m, a_right), :binary(b_left, g, n, b_right)) if f == g => {
+      left = try compared(a_left, b_left)
+      right = try compared(a_right, b_right)
+      merged(
+        try surviving(left, label => m.keeps_left(label) and n.keeps_left(label)),
+        try surviving(right, label => m.keeps_right(label) and n.keeps_right(label)),
+      )
+    }
+    else => none
+  }
+}
+
+fn compared_metrics(a: Selector, b: Selector) -> Compared? {
+  if a.name != b.name { return none }
+  Map.of(
+    a.labels.keys() + b.labels.keys(),
+    label => (copy label, (filters_on(a, label), filters_on(b, label))),
+  )
+}
+
+// A label that a pair takes from both of its sides has the filters of both.
+fn merged(take left: Compared, right: Compared) -> Compared {
+  for label, (a, b) in right {
+    left[label] = if left.get(label) is some((x, y)) { (x.merged(a), y.merged(b)) } else { (a, b) }
+  }
+
+  left
+}
+
+// A filter on a label that's dropped changes the values, and so makes a different query.
+fn surviving(take labels: Compared, is_kept: fn(Text) -> Bool) -> Compared? {
+  if labels.any((label, (a, b)) => not is_kept(label) and not a.is_like(b)) { return none }
+  labels.retain((label, _) => is_kept(label))
+  labels
+}
+
+// A metric may have been declared twice, and once without this label.
+fn filters_on(selector: Selector, label: Text) -> Filters {
+  Filters {
+    values: selector.labels.get(label) else any_value,
+    patterns: selector.patterns.filter(pattern => pattern.label == label),
+  }
+}
+
+fn Filters.merged(self, other: Filters) -> Filters {
+  Filters {
+    values: @values.intersection(other.values),
+    patterns: @patterns + other.patterns.filter(pattern => not @patterns.has(pattern)),
+  }
+}
+
+fn Filters.is_like(self, other: Filters) -> Bool {
+  @values == other.values and has_same_items(@patterns, other.patterns)
+}
+
+fn has_same_items<T: Equal>(a: [T], b: [T]) -> Bool {
+  a.all(item => b.has(item)) and b.all(item => a.has(item))
+}
