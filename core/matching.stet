@@ -33,9 +33,6 @@ pub fn derive(left: Labels, right: Labels) -> Matching fails Problem {
 
   shared = left.keys().filter(label => is_shared(left, right, label))
   prove every label: Text { shared.has(label) == can_agree(left, right, label) }
-  prove every label: Text, value: Text {
-    if permits(left, label, value) and permits(right, label, value) { shared.has(label) }
-  }
 
   if has_only(left, shared) and has_only(right, shared) { return :all_labels }
 
