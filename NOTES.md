@@ -1,6 +1,6 @@
 # Notes
 ## Open questions about the spec
-None.
+- Should `except_where` and `only_where` be refused if their sides can't agree on a label? Partners are found as in a pair, which leaves such a label out of the match. So `used{job="web"}` except where `paused{job="api", reason="deploy"}` is written with `on ()`, and silences web while api is paused. Filtering to web afterward doesn't.
 
 ## Rules that must always hold
 1. A counter's rate is always taken before its series are summed.
@@ -11,18 +11,23 @@ None.
 6. No name or label value, however odd, changes what the rest of my query means.
 7. A label that only one side of a pair has is never lost.
 8. A query is never paired, series by series, with a differently filtered copy of itself.
+9. A filled-in zero never replaces or doubles a real series, and never has a label value that my query's filters ruled out.
 
 ## Other rules
 - Native histograms and summaries have no kind of their own, though a summary's quantiles can be declared as a gauge.
 - A counter can be built as it is, but can otherwise only be filtered and summed until its rate or increase is taken, and such a sum can't be built. A histogram can't be built as it is. A gauge has no rate.
 - Units with different names are never converted, so milliseconds can't be added to seconds. A unit's name is one word. As in the printed "1/second", the name "1" means `ratio`, and "second" means `seconds`. `scaled` takes the caller's word for its unit.
 - Filters that leave a label no value are refused, as is `one_of` with no values. So is one that leaves the sides of a match no value to agree on, even beneath a sum that drops the label. Filters on one label are merged.
-- `filter_inputs` is refused if it would turn the sides of a pair into copies with different filters, by making them alike on a label that's summed away.
-- A pair that's refused for more than one reason is refused first for its units, then as many with many, then as a copy, and last for a regular expression.
+- The sides of an `only_where` have to agree as a match's do. `filter` may rule out one side of an `or_else`, or the second query of an `or_zero` or an `except_where`. It's refused if it leaves an `or_else` neither side, even when an earlier filter on another label ruled out the first.
+- A side that's ruled out is still part of the query. It counts toward the values of the other labels, the rule on percentiles and the rule on copies. `filter_inputs` needs its metrics to have the label, but isn't refused for a value that they had already lost.
+- `or_zero` writes the first query's filters on the second's metrics, and `filter_inputs` takes them to be those metrics' own.
+- `filter_inputs` is refused if it would turn the sides of a pair, an `only_where` or an `except_where` into copies with different filters, by making them alike on a label that's summed away.
+- For the rule on copies, the filters on a label that survives an `or_else`, an `or_zero` or an `except_where` are those of its result. If the label is summed away later, or the second query isn't matched on it, a different filter on either side makes a different query.
+- A pair that's refused for more than one reason is refused first for its units, then as many with many, then as a copy, and last for a regular expression. `or_else` and `or_zero` look at labels where a pair looks for many with many.
 - When a match is checked for a regular expression, a side's lists on the label are merged too, across all the parts that it takes the label from. They count as one list, of the values that are left after `not_equals` and `none_of` as well.
 - As in Prometheus, the value "" stands for a missing label. A label that's filtered to "" is still reported. `__name__` never is.
 - Labels are reported and written in the order of their declaration, with the left side's first. A repeated label counts once.
 - A comparison keeps the left side's value, and the labels that a ratio of the two sides would have.
-- A legend has the percentile, as in "p99", and the labels that no filter fixes. If that leaves nothing, it has the labels that are fixed to anything but "", or else the unit. A percentile is still named after a filter, `scaled`, `threshold` or `compare`, but not after an aggregation or other arithmetic.
+- A legend has the percentile, as in "p99", and the labels that no filter fixes. If that leaves nothing, it has the labels that are fixed to anything but "", or else the unit. A percentile is still named after a filter, `scaled`, `threshold` or `compare`, but not after an aggregation or other arithmetic. `or_zero`, `only_where` and `except_where` name the first query's, and `or_else` one that both sides name.
 - A name can't be empty, or have a brace, a comma, a space or a control character. A label can't begin with `__`. A label that isn't a plain word, such as `service.name`, is quoted, which needs Prometheus 3.
 - A window is a whole number of milliseconds, from 1 ms to 292 years, as in Prometheus. It can't be a dashboard's variable, such as `$__rate_interval`.
