@@ -27,7 +27,13 @@ pub const reserved_words: List<Text> = [
 ]
 
 // From the loosest to the tightest.
-const operators: List<List<Text>> = [[">=", "<=", "==", "!=", ">", "<"], ["+", "-"], ["*", "/"]]
+const operators: List<List<Text>> = [
+  ["or"],
+  ["and", "unless"],
+  [">=", "<=", "==", "!=", ">", "<"],
+  ["+", "-"],
+  ["*", "/"],
+]
 
 pub fn run(query: Str, stored: [Stored]) -> List<Series> {
   var input = scan.new(query)
@@ -64,7 +70,13 @@ fn expression(edit input: Scanner, stored: [Stored], level: Int = 0) -> Value {
 
 fn eat_one_of(edit input: Scanner, tokens: [Text]) -> Text? {
   for token in tokens {
-    if input.eat_token(token) { return token }
+    is_next = if token[0].is_letter() {
+      input.eat_keyword(token, word)
+    } else {
+      input.eat_token(token)
+    }
+
+    if is_next { return token }
   }
 
   none
@@ -203,8 +215,13 @@ fn select(edit input: Scanner, name: Str, stored: [Stored]) -> List<Series> {
   found.map(each => each.series)
 }
 
-// The only regular expressions that it knows are choices among literal texts.
+// The only regular expressions that it knows are choices among literal texts, and two classes of
+// status.
 fn alternatives(regex: Str) -> List<Text> {
+  if regex is "4.." | "5.." {
+    return List.filled_by(100, i => "{regex[..1]}{i.zero_pad(2)}")
+  }
+
   var texts: List<Text> = [""], is_escaped = false
   for c in regex.chars {
     is_special =
@@ -267,6 +284,10 @@ fn quantile(fraction: F64, buckets: [Series]) -> List<Series> {
 }
 
 fn binary(left: Value, operator: Str, clause: Clause, right: Value) -> Value {
+  if operator is "and" | "unless" | "or" {
+    return :vector(as_sets(vector(left), operator, clause, vector(right)))
+  }
+
   :vector(match (left, right) {
     (:vector(a), :vector(b)) => paired(a, operator, clause, b)
     _ if clause.on is not none => fail Rejected { reason: "only vectors can be matched" }
@@ -300,6 +321,17 @@ fn paired(left: [Series], operator: Str, clause: Clause, right: [Series]) -> Lis
   }
 
   results
+}
+
+fn as_sets(left: [Series], operator: Str, clause: Clause, right: [Series]) -> List<Series> {
+  if clause.group != :neither {
+    fail Rejected { reason: "a set operator can't have a group" }
+  }
+
+  (judged, others) = if operator == "or" { (right, left) } else { (left, right) }
+  keys = Set.of(others.map(each => identity(clause.matched(each))))
+  kept = judged.filter(each => keys.has(identity(clause.matched(each))) == (operator == "and"))
+  if operator == "or" { left + kept } else { kept }
 }
 
 fn Clause.matched(self, series: Series) -> Map<Text, Text> {
@@ -358,4 +390,17 @@ test "the small Prometheus matches series as the real one does" {
   expect values_of("sum by (code) (errors / on (method) group_left (code) requests)") == [0.09]
   expect values_of("errors / on (method) group_left (method) requests") fails Rejected { .. }
   expect values_of("sum(starts_total)") fails Rejected { .. }
+}
+
+test "the small Prometheus has the real one's set operators" {
+  expect values_of("errors and requests") == []
+  expect values_of("errors and on (method) requests") == [24.0, 30.0]
+  expect values_of("requests and on (method) errors") == [600.0]
+  expect values_of("errors unless on (method) requests") == [3.0]
+  expect values_of(`requests or errors{code=~"5.."}`) == [600.0, 24.0, 3.0]
+  expect values_of("requests or on (method) errors") == [600.0, 3.0]
+  expect values_of("requests or errors and errors < 5") == [600.0, 3.0]
+  expect values_of("errors unless errors > 5 and errors > 25") == []
+  expect values_of("errors and on (method) group_left () requests") fails Rejected { .. }
+  expect values_of("errors or 0") fails Rejected { .. }
 }
