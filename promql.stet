@@ -437,10 +437,7 @@ fn Query.combine(self, operator: Operator, other: Query) -> Query fails Problem 
   left = @value()
   right = other.value()
   unit = result_unit(@unit, operator, other.unit)
-  pairing = matching.derive(@labels, other.labels)
-  @check_copies(other, pairing)
-  @check_patterns(other)
-
+  pairing = @match_with(other)
   labels = pairing.result_labels(@labels, other.labels)
   patterns = pairing.result_patterns(@patterns, other.patterns)
   computed(:binary(left, operator, pairing, right), labels, patterns, unit)
@@ -456,6 +453,18 @@ fn result_unit(left: Unit, operator: Operator, right: Unit) -> Unit fails Proble
       fail :different_units(left, right)
     }
   }
+}
+
+// Keeps the series that have a partner in the other query, whatever its value and its unit.
+// Partners are found, or refused, as for `divided_by`. The result takes on the other's filters on
+// the labels that they're matched on.
+pub fn Query.only_where(self, other: Query) -> Query fails Problem {
+  left = @value()
+  right = other.value()
+  pairing = @match_with(other)
+  labels = pairing.onto_left().result_labels(@labels, other.labels)
+  patterns = pairing.onto_left().result_patterns(@patterns, other.patterns)
+  computed(:set(left, :only_where, pairing, right), labels, patterns, @unit)
 }
 
 // Keeps the series for which a comparison with a number holds. The unit is the number's, and has to

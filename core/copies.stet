@@ -24,7 +24,7 @@ pub fn check_pairs(expr: Expr) fails Problem {
     :select(_) | :change(_, _, _) => {}
     :aggregate(_, _, inner) | :percentile(_, inner) => check_pairs(inner)
     :with_number(inner, _, _) | :complement(inner) => check_pairs(inner)
-    :binary(left, _, matching, right) => {
+    :binary(left, _, matching, right) | :set(left, _, matching, right) => {
       check_pairs(left)
       check_pairs(right)
       if matching is :all_labels and compared(left, right) is some(labels) {
@@ -56,6 +56,12 @@ fn compared(a: Expr, b: Expr) -> Compared? {
         try surviving(left, label => m.keeps_left(label) and n.keeps_left(label)),
         try surviving(right, label => m.keeps_right(label) and n.keeps_right(label)),
       )
+    }
+    (:set(a_left, f, m, a_right), :set(b_left, g, n, b_right)) if f == g => {
+      left = try compared(a_left, b_left)
+      right =
+        try surviving(try compared(a_right, b_right), label => m.is_on(label) and n.is_on(label))
+      merged(left, right)
     }
     else => none
   }

@@ -26,6 +26,7 @@ pub fn percentile_of(expr: Expr) -> F64? {
   match expr {
     :percentile(rank, _) => rank
     :with_number(inner, _, _) | :binary(inner, :compare(_), _, _) => percentile_of(inner)
+    :set(left, _, _, _) => percentile_of(left)
     else => none
   }
 }

@@ -79,6 +79,22 @@ fn varying_outside(labels: Labels, names: [Text]) -> List<Text> {
   labels.keys().filter(label => not names.has(label) and not labels[label].is_fixed())
 }
 
+// Whether partners have to agree on a label.
+pub fn Matching.is_on(self, label: Text) -> Bool {
+  match self {
+    :all_labels => true
+    :on(shared) | :group_left(shared, _) | :group_right(shared, _) => shared.has(label)
+  }
+}
+
+// The same match, for a result that has just the left side's labels.
+pub fn Matching.onto_left(self) -> Matching {
+  match self {
+    :all_labels => :all_labels
+    :on(shared) | :group_left(shared, _) | :group_right(shared, _) => :group_left(shared, [])
+  }
+}
+
 // Whether a label of the result is read from the left side.
 pub fn Matching.keeps_left(self, label: Text) -> Bool {
   match self {

@@ -26,6 +26,7 @@ pub spec fn survives(expr: Expr, label: Text) -> Bool {
         survives(right, label)
       }
     }
+    :set(left, _, _, _) => survives(left, label)
   }
 }
 
@@ -37,7 +38,8 @@ pub spec fn takes_rates_first(expr: Expr) -> Bool {
     :change(_, selector, _) => selector.kind == :counter
     :aggregate(_, _, inner) | :percentile(_, inner) => takes_rates_first(inner)
     :with_number(inner, _, _) | :complement(inner) => takes_rates_first(inner)
-    :binary(left, _, _, right) => takes_rates_first(left) and takes_rates_first(right)
+    :binary(left, _, _, right) | :set(left, _, _, right) =>
+      takes_rates_first(left) and takes_rates_first(right)
   }
 }
 
@@ -47,6 +49,7 @@ pub spec fn gives_percentiles(expr: Expr) -> Bool {
     :percentile(_, _) => true
     :with_number(inner, _, _) => gives_percentiles(inner)
     :binary(left, operator, _, _) => operator is :compare(_) and gives_percentiles(left)
+    :set(left, _, _, _) => gives_percentiles(left)
     :select(_) | :change(_, _, _) | :aggregate(_, _, _) | :complement(_) => false
   }
 }
@@ -59,7 +62,8 @@ pub spec fn adds_percentiles(expr: Expr) -> Bool {
       aggregation is :sum | :avg and gives_percentiles(inner) or adds_percentiles(inner)
     :percentile(_, inner) | :with_number(inner, _, _) | :complement(inner) =>
       adds_percentiles(inner)
-    :binary(left, _, _, right) => adds_percentiles(left) or adds_percentiles(right)
+    :binary(left, _, _, right) | :set(left, _, _, right) =>
+      adds_percentiles(left) or adds_percentiles(right)
   }
 }
 
@@ -85,6 +89,8 @@ pub spec fn may_have(expr: Expr, label: Text, value: Text) -> Bool {
         :group_right(shared, _) => on_right and (on_left or not shared.has(label))
       }
     }
+    :set(left, _, matching, right) => may_have(left, label, value)
+      and (may_have(right, label, value) or not is_matched(matching, label))
   }
 }
 
@@ -115,6 +121,15 @@ pub spec fn has_pattern(expr: Expr, pattern: Filter) -> Bool {
         :group_right(shared, _) => on_right or on_left and shared.has(label)
       }
     }
+    :set(left, _, matching, right) =>
+      has_pattern(left, pattern) or has_pattern(right, pattern) and is_matched(matching, label)
+  }
+}
+
+pub spec fn is_matched(matching: Matching, label: Text) -> Bool {
+  match matching {
+    :all_labels => true
+    :on(shared) | :group_left(shared, _) | :group_right(shared, _) => shared.has(label)
   }
 }
 
@@ -132,7 +147,7 @@ pub spec fn matches_safely(expr: Expr) -> Bool {
     :select(_) | :change(_, _, _) => true
     :aggregate(_, _, inner) | :percentile(_, inner) => matches_safely(inner)
     :with_number(inner, _, _) | :complement(inner) => matches_safely(inner)
-    :binary(left, _, matching, right) =>
+    :binary(left, _, matching, right) | :set(left, _, matching, right) =>
       matches_safely(left) and matches_safely(right) and is_safe_match(left, matching, right)
   }
 }
@@ -184,6 +199,8 @@ pub spec fn takes_same_steps(a: Expr, b: Expr) -> Bool {
     (:with_number(x, f, m), :with_number(y, g, n)) => f == g and m == n and takes_same_steps(x, y)
     (:complement(x), :complement(y)) => takes_same_steps(x, y)
     (:binary(a_left, f, _, a_right), :binary(b_left, g, _, b_right)) =>
+      f == g and takes_same_steps(a_left, b_left) and takes_same_steps(a_right, b_right)
+    (:set(a_left, f, _, a_right), :set(b_left, g, _, b_right)) =>
       f == g and takes_same_steps(a_left, b_left) and takes_same_steps(a_right, b_right)
     else => false
   }

@@ -55,6 +55,17 @@ pub spec fn is_pushed_down(after: Expr, before: Expr, filter: Filter, reach: Rea
           identical(new_right, right)
         })
     }
+    :set(left, operator, matching, right) => {
+      :set(new_left, o, m, new_right) = after else return false
+      o == operator
+        and m == matching
+        and is_pushed_down(new_left, left, filter, reach)
+        and (if reach == :every_metric or matching.is_on(filter.label) {
+          is_pushed_down(new_right, right, filter, reach)
+        } else {
+          identical(new_right, right)
+        })
+    }
   }
 }
 

@@ -3,7 +3,7 @@
 
 import ./filters { Filter }
 import ./matching { Matching }
-import ./tree { Aggregation, Change, Expr, Operator, Selector, Window }
+import ./tree { Aggregation, Change, Expr, Operator, Selector, SetOperator, Window }
 
 pub spec data Database { stored: List<Stored> }
 
@@ -51,6 +51,12 @@ pub spec fn results(expr: Expr, stored: [Stored], server: Server) -> [Series] {
       matching,
       results(right, stored, server),
       server,
+    )
+    :set(left, operator, matching, right) => picked(
+      results(left, stored, server),
+      operator,
+      key_of(matching),
+      results(right, stored, server),
     )
   }
 }
@@ -118,6 +124,24 @@ pub spec fn summarized(inputs: [Series], summary: Summary, key: Key) -> [Series]
     + summarized(others, summary, key)
 }
 
+pub spec fn key_of(matching: Matching) -> Key {
+  match matching {
+    :all_labels => :all
+    :on(shared) | :group_left(shared, _) | :group_right(shared, _) => :only(shared)
+  }
+}
+
+// What PromQL's `and` returns.
+pub spec fn picked(lefts: [Series], operator: SetOperator, key: Key, rights: [Series]) -> [Series] {
+  match operator {
+    :only_where => lefts.filter(each => has_partner(each, key, rights))
+  }
+}
+
+pub spec fn has_partner(series: Series, key: Key, others: [Series]) -> Bool {
+  any other in others { agree(series, other, key) }
+}
+
 // Every pair that agrees. A real server refuses many with many, which `matches_safely` rules out.
 pub spec fn paired(
   lefts: [Series],
@@ -138,11 +162,7 @@ pub spec fn pair(
 ) -> [Series] {
   opaque
 
-  key: Key = match matching {
-    :all_labels => :all
-    :on(shared) | :group_left(shared, _) | :group_right(shared, _) => :only(shared)
-  }
-
+  key = key_of(matching)
   labels = match matching {
     :all_labels => a.labels
     :on(_) => key.kept(a.labels)

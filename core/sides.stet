@@ -2,6 +2,15 @@
 
 part of promql
 
+fn Query.match_with(self, other: Query) -> Matching fails Problem {
+  proved require @body is :value(_), other.body is :value(_)
+
+  pairing = matching.derive(@labels, other.labels)
+  @check_copies(other, pairing)
+  @check_patterns(other)
+  pairing
+}
+
 // If the sides are the same query and are matched on all of their labels, each series meets itself.
 // The filters are compared first, since that doesn't depend on how long the sides are.
 fn Query.check_copies(self, other: Query, pairing: Matching) fails Problem {

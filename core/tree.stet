@@ -33,6 +33,9 @@ pub type Window = Duration where 1ms <= it <= 24h * 365 * 292 and it.micros() % 
 pub type Comparison = above | at_least | below | at_most | equal | not_equal
 pub type Operator = add | subtract | multiply | divide | compare(Comparison)
 
+// These pick whole series from their sides, and leave the values as they are.
+pub type SetOperator = only_where
+
 pub type Expr =
   | select(Selector)
   | change(Change, Selector, Window)
@@ -41,6 +44,8 @@ pub type Expr =
   | binary(Frozen<Expr>, Operator, Matching, Frozen<Expr>)
   | with_number(Frozen<Expr>, Operator, F64)
   | complement(Frozen<Expr>)
+  // Series are partners if the matching would pair them. Its group isn't written.
+  | set(Frozen<Expr>, SetOperator, Matching, Frozen<Expr>)
 
 // One of the counters that a histogram is made of.
 pub fn Selector.counter(self, suffix: Str) -> Selector {
@@ -104,6 +109,12 @@ pub fn filtered(expr: Frozen<Expr>, filter: Filter, reach: Reach) -> Frozen<Expr
       new_right = if goes_right { filtered(right, filter, reach) } else { right }
       :binary(new_left, operator, matching, new_right)
     }
+    :set(left, operator, matching, right) => {
+      goes_right = reach == :every_metric or matching.is_on(filter.label)
+      new_left = filtered(left, filter, reach)
+      new_right = if goes_right { filtered(right, filter, reach) } else { right }
+      :set(new_left, operator, matching, new_right)
+    }
   })
 }
 
@@ -131,15 +142,22 @@ pub fn values_of(expr: Expr, label: Text) -> Values? fails Problem {
       on_left = values_of(left, label)
       on_right = values_of(right, label)
       match (matching.keeps_left(label), matching.keeps_right(label)) {
-        (true, true) => {
-          common = (try on_left).intersection(try on_right)
-          if common.is_empty() { fail :contradictory_filters(label) }
-          common
-        }
+        (true, true) => agreed(try on_left, try on_right, label)
         (true, false) => on_left
         (false, true) => on_right
         (false, false) => none
       }
     }
+    :set(left, _, matching, right) => {
+      on_left = values_of(left, label)
+      on_right = values_of(right, label)
+      if matching.is_on(label) { agreed(try on_left, try on_right, label) } else { on_left }
+    }
   }
+}
+
+fn agreed(left: Values, right: Values, label: Text) -> Values fails Problem {
+  common = left.intersection(right)
+  if common.is_empty() { fail :contradictory_filters(label) }
+  common
 }

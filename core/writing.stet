@@ -2,7 +2,7 @@
 
 import ./filters { Condition }
 import ./matching { Matching }
-import ./tree { Expr, Operator, Selector, Window }
+import ./tree { Expr, Operator, Selector, SetOperator, Window }
 
 pub fn text_of(expr: Expr) -> Text {
   var out = ""
@@ -39,6 +39,11 @@ fn write(edit out: Text, expr: Expr) {
       out.add("1 - ")
       write_operand(edit out, inner, precedence(:subtract) + 1)
     }
+    :set(left, operator, matching, right) => {
+      write_operand(edit out, left, set_precedence(operator))
+      out.add(" {keyword(operator)}{partners_text(matching)} ")
+      write_operand(edit out, right, set_precedence(operator) + 1)
+    }
   }
 }
 
@@ -47,6 +52,7 @@ fn write_operand(edit out: Text, operand: Expr, needed: Int) {
   is_loose = match operand {
     :binary(_, operator, _, _) | :with_number(_, operator, _) => precedence(operator) < needed
     :complement(_) => precedence(:subtract) < needed
+    :set(_, operator, _, _) => set_precedence(operator) < needed
     :select(_) | :change(_, _, _) | :aggregate(_, _, _) | :percentile(_, _) => false
   }
 
@@ -55,11 +61,15 @@ fn write_operand(edit out: Text, operand: Expr, needed: Int) {
   if is_loose { out.add(")") }
 }
 
+table set_precedence(operator: SetOperator) -> Int { :only_where => 2 }
+
 table precedence(operator: Operator) -> Int {
-  :compare(_)          => 1
-  :add or :subtract    => 2
-  :multiply or :divide => 3
+  :compare(_)          => 3
+  :add or :subtract    => 4
+  :multiply or :divide => 5
 }
+
+table keyword(operator: SetOperator) -> Str { :only_where => "and" }
 
 table symbol(operator: Operator) -> Str {
   :add                 => "+"
@@ -82,6 +92,14 @@ fn matching_text(matching: Matching) -> Text {
     :on(shared) => " on {label_list(shared)}"
     :group_left(shared, copied) => " on {label_list(shared)} group_left {label_list(copied)}"
     :group_right(shared, copied) => " on {label_list(shared)} group_right {label_list(copied)}"
+  }
+}
+
+// A set operator can't have a group.
+fn partners_text(matching: Matching) -> Text {
+  match matching {
+    :all_labels => ""
+    :on(shared) | :group_left(shared, _) | :group_right(shared, _) => " on {label_list(shared)}"
   }
 }
 

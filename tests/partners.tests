@@ -1,0 +1,77 @@
+// Keeping the series that have a partner in another query, or those that have none.
+
+import promql { Query, equals, matches, not_equals, one_of, ratio }
+
+import ./jobs {
+  counter, deploying, errors, latency, of_job, p99, paused, quota, rates, returned, standard, total,
+  used,
+}
+
+fn busy() -> Query { total().threshold(:above, 1.0, total().unit) }
+
+test "only where keeps the series that have a partner, in their own unit" {
+  share = errors().divided_by(total()).only_where(busy())
+  expect returned(share) == "api 0.04"
+  expect share.unit == ratio
+}
+
+test "a series with several partners is kept once, and takes none of their labels" {
+  query = total().only_where(used())
+  expect query.build().text == "sum by (job) (rate(http_requests_total[5m])) and on (job) used"
+  expect query.label_names() == ["job"]
+  expect returned(query) == "api 100, web 50"
+}
+
+test "only where takes on the second query's filters on the matched labels" {
+  query = used().only_where(deploying())
+  expect query.build().text == `used and on (job) paused{job="api", reason="deploy"}`
+  expect query.label_names() == ["job", "pod"]
+  expect query.build().legend == `{{pod}}`
+  expect returned(query) == "api a 50, api b 30"
+  expect of_job(query, "web") fails :contradictory_filters("job")
+  expect returned(query.filter(equals("pod", "b"))) == "api b 30"
+
+  some_jobs = used().only_where(quota().filter(matches("job", "a.*")))
+  expect some_jobs.divided_by(of_job(standard(), "web")) fails :rests_on_pattern("job")
+  some_pods = quota().only_where(used().filter(matches("pod", "a.*")))
+  expect some_pods.times(used()).times(used().filter(equals("pod", "c"))) succeeds
+}
+
+test "only where is refused where a pair would be" {
+  expect used().only_where(paused()) fails :many_to_many(["pod"], ["reason"])
+  expect rates().only_where(rates().filter(equals("status", "500"))) fails :paired_with_itself(
+    "status"
+  )
+  expect of_job(used(), "api")
+    .only_where(quota().filter(matches("job", "a.*"))) fails :rests_on_pattern("job")
+  expect total().only_where(counter()) fails :needs_rate(_)
+  expect counter().only_where(total()) fails :needs_rate(_)
+  expect total().only_where(latency()) fails :needs_statistic(_)
+}
+
+test "only where is a percentile just if its first query is" {
+  slowest = p99().only_where(total())
+  expect slowest.build().legend == `p99 {{job}}`
+  expect slowest.sum_by([]) fails :percentiles_added
+  expect slowest.average_by([]) fails :percentiles_added
+  expect total().only_where(p99()).sum_by([]) succeeds
+  expect total().only_where(p99()).average_by([]) succeeds
+}
+
+test "a filter on the inputs reaches both sides of an only where, which still have to agree" {
+  expect quota().only_where(standard()).filter_inputs(equals("job", "api")).build().text
+    == `quota{job="api"} and standard{job="api"}`
+  expect used().only_where(quota()).filter_inputs(equals("pod", "a")) fails :unknown_label("pod")
+
+  first = quota().filter(one_of("job", ["api", "web"]))
+  query = first.only_where(standard().filter(not_equals("job", "api"))).sum_by([])
+  expect query.filter_inputs(not_equals("job", "web")) fails :contradictory_filters("job")
+}
+
+test "only where is put in parentheses where it needs them" {
+  both = quota().only_where(standard())
+  expect both.only_where(both).build().text == "quota and standard and (quota and standard)"
+  expect both.compare(:above, both).build().text == "(quota and standard) > (quota and standard)"
+  expect quota().compare(:above, standard()).only_where(quota().plus(standard())).build().text
+    == "quota > standard and quota + standard"
+}
