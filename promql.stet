@@ -195,9 +195,9 @@ pub fn Query.filter_inputs(self, filter: Filter) -> Query fails Problem {
 
   // Beneath a sum that drops the label, the two sides of a match may now have no value in common,
   // or have lost the difference that made them two queries.
-  if query.body is :value(expr) {
-    _ = tree.values_of(expr, filter.label)
-    check_pairs(expr)
+  if query.body is :value(now) and @body is :value(was) {
+    _ = tree.values_of(was, filter)
+    check_pairs(now)
   }
 
   query
@@ -207,7 +207,7 @@ fn Query.pushed_down(self, filter: Filter, reach: Reach) -> Query fails Problem 
   labels = if @labels.has(filter.label) { narrowed(@labels, filter) } else { @labels }
   match @body {
     :raw(raw) => Query {
-      body: :raw(Raw { ..raw, selector: raw.selector.filtered(filter) }),
+      body: :raw(Raw { ..raw, selector: raw.selector.filtered(filter, :every_metric) }),
       labels,
       unit: @unit,
     }
@@ -465,6 +465,13 @@ pub fn Query.only_where(self, other: Query) -> Query fails Problem {
   labels = pairing.onto_left().result_labels(@labels, other.labels)
   patterns = pairing.onto_left().result_patterns(@patterns, other.patterns)
   computed(:set(left, :only_where, pairing, right), labels, patterns, @unit)
+}
+
+// Keeps the series that `only_where` would leave out, and takes on none of the other's filters.
+pub fn Query.except_where(self, other: Query) -> Query fails Problem {
+  left = @value()
+  right = other.value()
+  computed(:set(left, :except_where, @match_with(other), right), @labels, @patterns, @unit)
 }
 
 // Keeps the series for which a comparison with a number holds. The unit is the number's, and has to

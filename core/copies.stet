@@ -9,8 +9,12 @@ import ./tree { Expr, Selector }
 // The filters on one label, from all the metrics that it's taken from.
 type Filters { values: Values, patterns: List<Filter> }
 
-// The filters that each of two trees has on each label that survives.
-type Compared = Map<Text, (Filters, Filters)>
+// The filters that each of two trees has on a label. They're uneven if a side of a set operator
+// differs in a way that doesn't show in them.
+type Both { a: Filters, b: Filters, is_uneven: Bool = false }
+
+// Those of each label that survives.
+type Compared = Map<Text, Both>
 
 pub fn is_same_query(a: Expr, b: Expr) -> Bool {
   claim if result { takes_same_steps(a, b) }
@@ -28,8 +32,8 @@ pub fn check_pairs(expr: Expr) fails Problem {
       check_pairs(left)
       check_pairs(right)
       if matching is :all_labels and compared(left, right) is some(labels) {
-        for label, (a, b) in labels {
-          if not a.is_like(b) { fail :paired_with_itself(label) }
+        for label, both in labels {
+          if not both.a.is_like(both.b) { fail :paired_with_itself(label) }
         }
       }
     }
@@ -61,7 +65,10 @@ fn compared(a: Expr, b: Expr) -> Compared? {
       left = try compared(a_left, b_left)
       right =
         try surviving(try compared(a_right, b_right), label => m.is_on(label) and n.is_on(label))
-      merged(left, right)
+      match f {
+        :only_where => merged(left, right)
+        :except_where => with_side(left, right)
+      }
     }
     else => none
   }
@@ -71,22 +78,35 @@ fn compared_metrics(a: Selector, b: Selector) -> Compared? {
   if a.name != b.name { return none }
   Map.of(
     a.labels.keys() + b.labels.keys(),
-    label => (copy label, (filters_on(a, label), filters_on(b, label))),
+    label => (copy label, Both { a: filters_on(a, label), b: filters_on(b, label) }),
   )
 }
 
 // A label that a pair takes from both of its sides has the filters of both.
 fn merged(take left: Compared, right: Compared) -> Compared {
-  for label, (a, b) in right {
-    left[label] = if left.get(label) is some((x, y)) { (x.merged(a), y.merged(b)) } else { (a, b) }
+  for label, both in right {
+    left[label] = if left.get(label) is some(own) { own.merged(both) } else { both }
   }
 
   left
 }
 
+// Notes where a side of a set operator differs, among the series that both results could have.
+fn with_side(take labels: Compared, side: Compared) -> Compared {
+  for label, own in side {
+    edit both = labels.get(label) else continue
+    common = both.a.merged(both.b)
+    if own.is_uneven or not own.a.merged(common).is_like(own.b.merged(common)) {
+      both.is_uneven = true
+    }
+  }
+
+  labels
+}
+
 // A filter on a label that's dropped changes the values, and so makes a different query.
 fn surviving(take labels: Compared, is_kept: fn(Text) -> Bool) -> Compared? {
-  if labels.any((label, (a, b)) => not is_kept(label) and not a.is_like(b)) { return none }
+  if labels.any((label, both) => not is_kept(label) and both.differs()) { return none }
   labels.retain((label, _) => is_kept(label))
   labels
 }
@@ -98,6 +118,12 @@ fn filters_on(selector: Selector, label: Text) -> Filters {
     patterns: selector.patterns.filter(pattern => pattern.label == label),
   }
 }
+
+fn Both.merged(self, other: Both) -> Both {
+  Both { a: @a.merged(other.a), b: @b.merged(other.b), is_uneven: @is_uneven or other.is_uneven }
+}
+
+fn Both.differs(self) -> Bool { @is_uneven or not @a.is_like(@b) }
 
 fn Filters.merged(self, other: Filters) -> Filters {
   Filters {

@@ -109,12 +109,16 @@ pub fn narrowed(labels: Labels, filter: Filter) -> Labels fails Problem {
     }
   }
 
-  values = labels.get(filter.label) else fail :unknown_label(filter.label)
-  remaining = values.intersection(filter.values())
-  if remaining.is_empty() { fail :contradictory_filters(filter.label) }
+  narrower = restricted(labels, filter)
+  if narrower[filter.label].is_empty() { fail :contradictory_filters(filter.label) }
+  narrower
+}
 
+// The same, except that the filter may leave its label no value.
+pub fn restricted(labels: Labels, filter: Filter) -> Labels fails Problem {
+  values = labels.get(filter.label) else fail :unknown_label(filter.label)
   var narrower = labels
-  narrower[filter.label] = remaining
+  narrower[filter.label] = values.intersection(filter.values())
   narrower
 }
 

@@ -89,8 +89,14 @@ pub spec fn may_have(expr: Expr, label: Text, value: Text) -> Bool {
         :group_right(shared, _) => on_right and (on_left or not shared.has(label))
       }
     }
-    :set(left, _, matching, right) => may_have(left, label, value)
-      and (may_have(right, label, value) or not is_matched(matching, label))
+    :set(left, operator, matching, right) => {
+      on_left = may_have(left, label, value)
+      on_right = may_have(right, label, value)
+      match operator {
+        :only_where => on_left and (on_right or not is_matched(matching, label))
+        :except_where => on_left
+      }
+    }
   }
 }
 
@@ -121,8 +127,14 @@ pub spec fn has_pattern(expr: Expr, pattern: Filter) -> Bool {
         :group_right(shared, _) => on_right or on_left and shared.has(label)
       }
     }
-    :set(left, _, matching, right) =>
-      has_pattern(left, pattern) or has_pattern(right, pattern) and is_matched(matching, label)
+    :set(left, operator, matching, right) => {
+      on_left = has_pattern(left, pattern)
+      on_right = has_pattern(right, pattern)
+      match operator {
+        :only_where => on_left or on_right and is_matched(matching, label)
+        :except_where => on_left
+      }
+    }
   }
 }
 

@@ -131,10 +131,11 @@ pub spec fn key_of(matching: Matching) -> Key {
   }
 }
 
-// What PromQL's `and` returns.
+// What PromQL's `and` and `unless` return.
 pub spec fn picked(lefts: [Series], operator: SetOperator, key: Key, rights: [Series]) -> [Series] {
   match operator {
     :only_where => lefts.filter(each => has_partner(each, key, rights))
+    :except_where => lefts.filter(each => not has_partner(each, key, rights))
   }
 }
 

@@ -1,6 +1,6 @@
 // The tree of a PromQL expression.
 
-import ./filters { Filter, Labels, Values, narrowed }
+import ./filters { Filter, Labels, Values, narrowed, restricted }
 import ./matching { Matching }
 import ./meaning {
   adds_percentiles, gives_percentiles, has_pattern, matches_safely, may_have, may_pass, survives,
@@ -20,7 +20,9 @@ pub const bucket_label: Text = "le"
 pub const bucket_suffix: Text = "_bucket"
 
 // A metric and its filters. Those that list values are merged into `labels`, and those that are
-// regular expressions are kept in `patterns`.
+// regular expressions are kept in `patterns`. A label has no value left if a filter has ruled out
+// the side of a set operator that the metric is in. That side stays in the tree, and returns
+// nothing.
 pub data Selector { name: Text, kind: Kind, labels: Labels, patterns: List<Filter> = [] }
 
 // The cases of these two have the names of PromQL's functions.
@@ -34,7 +36,7 @@ pub type Comparison = above | at_least | below | at_most | equal | not_equal
 pub type Operator = add | subtract | multiply | divide | compare(Comparison)
 
 // These pick whole series from their sides, and leave the values as they are.
-pub type SetOperator = only_where
+pub type SetOperator = only_where | except_where
 
 pub type Expr =
   | select(Selector)
@@ -52,10 +54,15 @@ pub fn Selector.counter(self, suffix: Str) -> Selector {
   Selector { ..self, name: @name + suffix, kind: :counter }
 }
 
-pub fn Selector.filtered(self, filter: Filter) -> Selector fails Problem {
+// A filter on the inputs mustn't take a metric's last value. One on a result may, since the result
+// can have series that don't come from this metric.
+pub fn Selector.filtered(self, filter: Filter, reach: Reach) -> Selector fails Problem {
   claim if succeeds { is_narrowed(result, self, filter) }
 
-  var selector = Selector { ..self, labels: narrowed(@labels, filter) }
+  needs_value =
+    reach == :every_metric and @labels.get(filter.label) is some(values) and not values.is_empty()
+  labels = if needs_value { narrowed(@labels, filter) } else { restricted(@labels, filter) }
+  var selector = Selector { ..self, labels }
   if filter.is_pattern() { selector.patterns.push_unique(filter) }
   selector
 }
@@ -92,8 +99,8 @@ pub fn filtered(expr: Frozen<Expr>, filter: Filter, reach: Reach) -> Frozen<Expr
   }
 
   Frozen.of(match expr {
-    :select(selector) => :select(selector.filtered(filter))
-    :change(change, selector, window) => :change(change, selector.filtered(filter), window)
+    :select(selector) => :select(selector.filtered(filter, reach))
+    :change(change, selector, window) => :change(change, selector.filtered(filter, reach), window)
     :aggregate(aggregation, kept, inner) =>
       :aggregate(aggregation, kept, filtered(inner, filter, reach))
     // With some of its buckets left out, a percentile would be wrong.
@@ -118,46 +125,55 @@ pub fn filtered(expr: Frozen<Expr>, filter: Filter, reach: Reach) -> Frozen<Expr
   })
 }
 
-// The values that a label can have in an expression's series, or none if they lack it. Fails if a
-// match at any depth is on this label and its sides have no value in common, since it finds
-// nothing.
-pub fn values_of(expr: Expr, label: Text) -> Values? fails Problem {
+// The values that a filter's label can have in an expression's series, or none if they lack it.
+// Fails if a match at any depth is on this label and the filter would take the last value that its
+// sides have in common, since it would find nothing.
+pub fn values_of(expr: Expr, filter: Filter) -> Values? fails Problem {
   claim if succeeds and matches_safely(expr) {
     every value: Text {
-      may_have(expr, label, value) == (result is some(values) and values.allows(value))
+      may_have(expr, filter.label, value) == (result is some(values) and values.allows(value))
     }
   }
 
-  claim if succeeds and matches_safely(expr) { (result is not none) == survives(expr, label) }
+  claim if succeeds and matches_safely(expr) {
+    (result is not none) == survives(expr, filter.label)
+  }
 
+  label = filter.label
   match expr {
     :select(selector) | :change(_, selector, _) => selector.labels.get(label)
     :aggregate(_, kept, inner) => {
-      values = values_of(inner, label)
+      values = values_of(inner, filter)
       if kept.has(label) { values } else { none }
     }
-    :percentile(_, buckets) => if label == bucket_label { none } else { values_of(buckets, label) }
-    :with_number(inner, _, _) | :complement(inner) => values_of(inner, label)
+    :percentile(_, buckets) => if label == bucket_label { none } else { values_of(buckets, filter) }
+    :with_number(inner, _, _) | :complement(inner) => values_of(inner, filter)
     :binary(left, _, matching, right) => {
-      on_left = values_of(left, label)
-      on_right = values_of(right, label)
+      on_left = values_of(left, filter)
+      on_right = values_of(right, filter)
       match (matching.keeps_left(label), matching.keeps_right(label)) {
-        (true, true) => agreed(try on_left, try on_right, label)
+        (true, true) => agreed(try on_left, try on_right, filter)
         (true, false) => on_left
         (false, true) => on_right
         (false, false) => none
       }
     }
-    :set(left, _, matching, right) => {
-      on_left = values_of(left, label)
-      on_right = values_of(right, label)
-      if matching.is_on(label) { agreed(try on_left, try on_right, label) } else { on_left }
+    :set(left, operator, matching, right) => {
+      on_left = values_of(left, filter)
+      on_right = values_of(right, filter)
+      match operator {
+        :only_where if matching.is_on(label) => agreed(try on_left, try on_right, filter)
+        :only_where | :except_where => on_left
+      }
     }
   }
 }
 
-fn agreed(left: Values, right: Values, label: Text) -> Values fails Problem {
+fn agreed(left: Values, right: Values, filter: Filter) -> Values fails Problem {
   common = left.intersection(right)
-  if common.is_empty() { fail :contradictory_filters(label) }
+  if not common.is_empty() and common.intersection(filter.values()).is_empty() {
+    fail :contradictory_filters(filter.label)
+  }
+
   common
 }

@@ -61,7 +61,7 @@ fn write_operand(edit out: Text, operand: Expr, needed: Int) {
   if is_loose { out.add(")") }
 }
 
-table set_precedence(operator: SetOperator) -> Int { :only_where => 2 }
+table set_precedence(operator: SetOperator) -> Int { :only_where or :except_where => 2 }
 
 table precedence(operator: Operator) -> Int {
   :compare(_)          => 3
@@ -69,7 +69,10 @@ table precedence(operator: Operator) -> Int {
   :multiply or :divide => 5
 }
 
-table keyword(operator: SetOperator) -> Str { :only_where => "and" }
+table keyword(operator: SetOperator) -> Str {
+  :only_where   => "and"
+  :except_where => "unless"
+}
 
 table symbol(operator: Operator) -> Str {
   :add                 => "+"
@@ -148,6 +151,8 @@ fn selector_text(selector: Selector) -> Text {
 fn matchers(label: Str, condition: Condition) -> List<Text> {
   name = label_text(label)
   match condition {
+    // No series passes both of these, whereas an empty list would pass those that lack the label.
+    :among(:only(values)) if values.is_empty() => ["{name}=\"\"", "{name}!=\"\""]
     :among(:only(values)) if values.size == 1 => ["{name}={quoted(values.key_at(0))}"]
     :among(:only(values)) => ["{name}=~{quoted(values.map(value => as_regex(value)).join("|"))}"]
     :among(:all_but(values)) => values.map(value => "{name}!={quoted(value)}")

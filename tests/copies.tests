@@ -104,6 +104,46 @@ test "a filter on the inputs can't turn two queries into copies" {
   expect query.filter_inputs(one_of("status", ["500", "200"])) succeeds
 }
 
+fn where_found(first: Query, is_found: Bool, second: Query) -> Query {
+  if is_found { first.only_where(second) } else { first.except_where(second) }
+}
+
+test "looking for partners is a step like any other" {
+  (used, quota) = (gauge("used", ["job", "pod"]), gauge("quota", ["job", "resource"]))
+  (memory, api) = (equals("resource", "memory"), equals("job", "api"))
+  is_found = each(true, false)
+  query = where_found(used, is_found, quota.filter(memory))
+  filtered = each(
+    query.filter(api),
+    query.filter_inputs(api),
+    where_found(used.filter(api), is_found, quota.filter(memory)),
+  )
+  expect refusal(() => filtered.minus(query)) == advice("job")
+  expect filtered.minus(used) succeeds
+  expect filtered.minus(where_found(used, not is_found, quota.filter(memory))) succeeds
+  expect filtered.minus(
+    where_found(used, is_found, quota.filter(equals("resource", "cpu")))
+  ) succeeds
+}
+
+test "the second query's filter makes a different query once its label is summed away" {
+  (used, quota) = (gauge("used", ["job", "pod"]), gauge("quota", ["job"]))
+  (api, one_pod) = (equals("job", "api"), equals("pod", "a"))
+  others = used.except_where(quota.filter(api)).sum_by(["pod"])
+  expect others.filter(one_pod).minus(used.except_where(quota).sum_by(["pod"])) succeeds
+
+  // Here it makes no difference, since the first query has the same filter.
+  early = used.filter(api).except_where(quota).sum_by(["pod"])
+  late = used.except_where(quota).filter(api).sum_by(["pod"])
+  expect refusal(() => early.filter(one_pod).minus(late)) == advice("pod")
+}
+
+test "a filter on the inputs can't turn a query and its partners into copies" {
+  errors = rate_of([equals("job", "api"), equals("status", "500")]).sum_by(["job"])
+  query = where_found(errors, each(true, false), rate_of([]).sum_by(["job"]))
+  expect refusal(() => query.filter_inputs(equals("status", "500"))) == advice("job")
+}
+
 // The rest of this file builds two queries from recipes, and so knows whether they're copies.
 
 const label_names: List<Text> = ["job", "pod", "zone"]

@@ -75,3 +75,67 @@ test "only where is put in parentheses where it needs them" {
   expect quota().compare(:above, standard()).only_where(quota().plus(standard())).build().text
     == "quota > standard and quota + standard"
 }
+
+test "except where keeps the series that have no partner" {
+  share = errors().divided_by(total()).except_where(busy())
+  expect returned(share) == "cron 0.5"
+  expect share.unit == ratio
+  expect quota().except_where(standard()).build().text == "quota unless standard"
+  expect standard().except_where(quota().except_where(standard())).build().text
+    == "standard unless (quota unless standard)"
+}
+
+test "except where takes on none of the second query's filters" {
+  query = used().except_where(deploying())
+  expect query.build().text == `used unless on (job) paused{job="api", reason="deploy"}`
+  expect query.build().legend == `{{job}} {{pod}}`
+  expect returned(query) == "web c 20"
+  expect used()
+    .except_where(quota().filter(matches("job", "a.*")))
+    .divided_by(of_job(standard(), "web")) succeeds
+}
+
+test "a filter may rule out the second query of an except where" {
+  web = of_job(used().except_where(deploying()), "web")
+  expect web.build().text
+    == `used{job="web"} unless on (job) paused{job="", job!="", reason="deploy"}`
+  expect returned(web) == "web c 20"
+  expect returned(web.filter_inputs(not_equals("job", "cron"))) == "web c 20"
+
+  // Here no metric is left without a value, but the sides of a match have none in common.
+  listed = quota().filter(one_of("job", ["api", "web"]))
+  second = listed.plus(standard().filter(not_equals("job", "web")))
+  others = standard().except_where(second).filter(not_equals("job", "api"))
+  expect returned(others.filter_inputs(not_equals("job", "test"))) == "web 100"
+}
+
+test "except where is refused where a pair would be" {
+  expect used().except_where(paused()) fails :many_to_many(["pod"], ["reason"])
+  expect total().except_where(of_job(total(), "api")) fails :paired_with_itself("job")
+  expect of_job(used(), "api")
+    .except_where(quota().filter(matches("job", "a.*"))) fails :rests_on_pattern("job")
+  expect total().except_where(counter()) fails :needs_rate(_)
+  expect counter().except_where(total()) fails :needs_rate(_)
+}
+
+test "except where is a percentile just if its first query is" {
+  expect p99().except_where(total()).build().legend == `p99 {{job}}`
+  expect p99().except_where(total()).sum_by([]) fails :percentiles_added
+  expect total().except_where(p99()).sum_by([]) succeeds
+}
+
+test "a filter on the inputs reaches both sides of an except where, which needn't agree" {
+  query = used().except_where(deploying())
+  expect query.filter_inputs(equals("job", "web")) fails :contradictory_filters("job")
+  expect query.filter_inputs(equals("pod", "a")) fails :unknown_label("pod")
+
+  first = standard().filter(one_of("job", ["api", "web"]))
+  apart = first.except_where(quota().filter(not_equals("job", "web")))
+  expect apart.filter_inputs(not_equals("job", "api")).build().text
+    == `standard{job="web"} unless quota{job!="web", job!="api"}`
+}
+
+test "partners are found by just the labels on which the sides can agree, as in a pair" {
+  expect of_job(used(), "web").except_where(deploying()).build().text
+    == `used{job="web"} unless on () paused{job="api", reason="deploy"}`
+}
