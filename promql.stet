@@ -6,9 +6,9 @@ part core/asked, core/sides
 
 import ./core/copies { check_pairs, is_same_query }
 import ./core/filters {
-  Labels, Values, any_value, check_known, each_has_a_value, grouped, narrowed, permits,
+  Labels, Values, any_value, check_known, each_has_a_value, grouped, narrowed, permits, widened,
 }
-import ./core/legends { legend, percentile_of }
+import ./core/legends { legend, percentiles_in }
 import ./core/matching { Matching, can_agree, is_in_pair, is_pinned_down, is_shared }
 import ./core/meaning {
   adds_percentiles, describes, has_pattern, lists_patterns, matches_safely, survives,
@@ -369,7 +369,7 @@ fn Query.aggregate(self, aggregation: Aggregation, names: [Text]) -> Query fails
   }
 
   inner = @value()
-  if aggregation is :sum | :avg and percentile_of(inner) is not none { fail :percentiles_added }
+  if aggregation is :sum | :avg and percentiles_in(inner) is not :absent { fail :percentiles_added }
 
   unit = if aggregation == :count { series } else { @unit }
   patterns = @patterns.filter(pattern => labels.has(pattern.label))
@@ -472,6 +472,21 @@ pub fn Query.except_where(self, other: Query) -> Query fails Problem {
   left = @value()
   right = other.value()
   computed(:set(left, :except_where, @match_with(other), right), @labels, @patterns, @unit)
+}
+
+// Adds the other query's series whose labels none of this one's has. Fails unless the sides have
+// the same unit, the same labels and the same regular expressions on those.
+pub fn Query.or_else(self, other: Query) -> Query fails Problem {
+  left = @value()
+  right = other.value()
+  if @unit != other.unit { fail :different_units(@unit, other.unit) }
+  @check_labels_in(other)
+  other.check_labels_in(self)
+  @check_patterns_in(other)
+  other.check_patterns_in(self)
+
+  labels = widened(@labels, other.labels)
+  computed(:set(left, :or_else, :all_labels, right), labels, @patterns, @unit)
 }
 
 // Keeps the series for which a comparison with a number holds. The unit is the number's, and has to

@@ -28,6 +28,10 @@ pub fn check_pairs(expr: Expr) fails Problem {
     :select(_) | :change(_, _, _) => {}
     :aggregate(_, _, inner) | :percentile(_, inner) => check_pairs(inner)
     :with_number(inner, _, _) | :complement(inner) => check_pairs(inner)
+    :set(left, :or_else, _, right) => {
+      check_pairs(left)
+      check_pairs(right)
+    }
     :binary(left, _, matching, right) | :set(left, _, matching, right) => {
       check_pairs(left)
       check_pairs(right)
@@ -68,6 +72,7 @@ fn compared(a: Expr, b: Expr) -> Compared? {
       match f {
         :only_where => merged(left, right)
         :except_where => with_side(left, right)
+        :or_else => with_side(with_side(either(left, right), left), right)
       }
     }
     else => none
@@ -86,6 +91,17 @@ fn compared_metrics(a: Selector, b: Selector) -> Compared? {
 fn merged(take left: Compared, right: Compared) -> Compared {
   for label, both in right {
     left[label] = if left.get(label) is some(own) { own.merged(both) } else { both }
+  }
+
+  left
+}
+
+// The sides of an `or` have the same regular expressions, and it has the values of both.
+fn either(take left: Compared, right: Compared) -> Compared {
+  for label, other in right {
+    edit both = left.get(label) else continue
+    both.a.values = both.a.values.union(other.a.values)
+    both.b.values = both.b.values.union(other.b.values)
   }
 
   left

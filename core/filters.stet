@@ -47,6 +47,20 @@ pub fn Values.intersection(self, other: Values) -> Values {
   }
 }
 
+pub fn Values.union(self, other: Values) -> Values {
+  claim result.is_empty() == (@is_empty() and other.is_empty())
+  claim every value: Text {
+    result.allows(value) == (@allows(value) or other.allows(value))
+  }
+
+  match (self, other) {
+    (:only(a), :only(b)) => :only(a.union(b))
+    (:only(a), :all_but(b)) => :all_but(b.difference(a))
+    (:all_but(a), :only(b)) => :all_but(a.difference(b))
+    (:all_but(a), :all_but(b)) => :all_but(a.intersection(b))
+  }
+}
+
 pub fn Values.is_empty(self) -> Bool {
   claim if result {
     every value: Text { not @allows(value) }
@@ -120,6 +134,16 @@ pub fn restricted(labels: Labels, filter: Filter) -> Labels fails Problem {
   var narrower = labels
   narrower[filter.label] = values.intersection(filter.values())
   narrower
+}
+
+// The labels of series that may come from either side, in the order of the left's.
+pub fn widened(left: Labels, right: Labels) -> Labels {
+  var wider = left
+  for label, values in right {
+    if left.get(label) is some(own) { wider[label] = own.union(values) }
+  }
+
+  wider
 }
 
 // The labels that are left when series are grouped by `names`.

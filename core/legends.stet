@@ -9,7 +9,7 @@ import ./units { Unit }
 // nothing, it falls back on the labels that filters have fixed, and then on the unit.
 pub fn legend(expr: Expr, labels: Labels, unit: Unit) -> Text {
   var parts = placeholders(labels.filter((_, values) => not values.is_fixed()))
-  if percentile_of(expr) is some(rank) { parts.insert(0, "p{rank}") }
+  if percentiles_in(expr) is :all(rank) { parts.insert(0, "p{rank}") }
   if parts.is_empty() {
     parts = placeholders(labels.filter((_, values) => not values.is_missing()))
   }
@@ -19,14 +19,23 @@ pub fn legend(expr: Expr, labels: Labels, unit: Unit) -> Text {
 
 fn placeholders(labels: Labels) -> List<Text> { labels.map((label, _) => "\{\{{label}}}") }
 
+// Which of an expression's series are percentiles. They're `mixed` if only some are, or if their
+// ranks differ.
+pub type Percentiles = absent | all(F64) | mixed
+
 // A percentile is still one after a change of unit, a threshold or a comparison.
-pub fn percentile_of(expr: Expr) -> F64? {
-  claim (result is not none) == gives_percentiles(expr)
+pub fn percentiles_in(expr: Expr) -> Percentiles {
+  claim (result is not :absent) == gives_percentiles(expr)
 
   match expr {
-    :percentile(rank, _) => rank
-    :with_number(inner, _, _) | :binary(inner, :compare(_), _, _) => percentile_of(inner)
-    :set(left, _, _, _) => percentile_of(left)
-    else => none
+    :percentile(rank, _) => :all(rank)
+    :with_number(inner, _, _) | :binary(inner, :compare(_), _, _) => percentiles_in(inner)
+    :set(left, :or_else, _, right) => match (percentiles_in(left), percentiles_in(right)) {
+      (:absent, :absent) => :absent
+      (:all(a), :all(b)) if a == b => :all(a)
+      else => :mixed
+    }
+    :set(left, _, _, _) => percentiles_in(left)
+    else => :absent
   }
 }

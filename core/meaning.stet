@@ -3,7 +3,7 @@
 
 import ./filters { Filter, Labels, permits }
 import ./matching { Matching }
-import ./tree { Expr }
+import ./tree { Expr, SetOperator }
 
 // Whether the series that an expression returns have a label.
 pub spec fn survives(expr: Expr, label: Text) -> Bool {
@@ -26,7 +26,8 @@ pub spec fn survives(expr: Expr, label: Text) -> Bool {
         survives(right, label)
       }
     }
-    :set(left, _, _, _) => survives(left, label)
+    :set(left, operator, _, right) =>
+      survives(left, label) or is_or(operator) and survives(right, label)
   }
 }
 
@@ -43,13 +44,15 @@ pub spec fn takes_rates_first(expr: Expr) -> Bool {
   }
 }
 
-// Whether an expression's values are percentiles, perhaps in another unit or with some left out.
+// Whether any of an expression's values are percentiles, perhaps in another unit or with some left
+// out.
 pub spec fn gives_percentiles(expr: Expr) -> Bool {
   match expr {
     :percentile(_, _) => true
     :with_number(inner, _, _) => gives_percentiles(inner)
     :binary(left, operator, _, _) => operator is :compare(_) and gives_percentiles(left)
-    :set(left, _, _, _) => gives_percentiles(left)
+    :set(left, operator, _, right) =>
+      gives_percentiles(left) or is_or(operator) and gives_percentiles(right)
     :select(_) | :change(_, _, _) | :aggregate(_, _, _) | :complement(_) => false
   }
 }
@@ -95,6 +98,7 @@ pub spec fn may_have(expr: Expr, label: Text, value: Text) -> Bool {
       match operator {
         :only_where => on_left and (on_right or not is_matched(matching, label))
         :except_where => on_left
+        :or_else => on_left or on_right
       }
     }
   }
@@ -108,6 +112,7 @@ pub spec fn may_pass(expr: Expr, filter: Filter) -> Bool {
 }
 
 // Whether a regular expression is on any metric that an expression's series take its label from.
+// For an `or`, it has to be on both sides.
 pub spec fn has_pattern(expr: Expr, pattern: Filter) -> Bool {
   label = pattern.label
   match expr {
@@ -133,10 +138,14 @@ pub spec fn has_pattern(expr: Expr, pattern: Filter) -> Bool {
       match operator {
         :only_where => on_left or on_right and is_matched(matching, label)
         :except_where => on_left
+        :or_else => on_left and on_right
       }
     }
   }
 }
+
+// Whether a set operator is written as `or`, and so returns series of its right side too.
+pub spec fn is_or(operator: SetOperator) -> Bool { operator is :or_else }
 
 pub spec fn is_matched(matching: Matching, label: Text) -> Bool {
   match matching {
@@ -159,8 +168,12 @@ pub spec fn matches_safely(expr: Expr) -> Bool {
     :select(_) | :change(_, _, _) => true
     :aggregate(_, _, inner) | :percentile(_, inner) => matches_safely(inner)
     :with_number(inner, _, _) | :complement(inner) => matches_safely(inner)
-    :binary(left, _, matching, right) | :set(left, _, matching, right) =>
+    :binary(left, _, matching, right) =>
       matches_safely(left) and matches_safely(right) and is_safe_match(left, matching, right)
+    :set(left, operator, matching, right) => matches_safely(left)
+      and matches_safely(right)
+      and is_safe_match(left, matching, right)
+      and (not is_or(operator) or is_on_every_label(left, matching, right))
   }
 }
 
@@ -175,6 +188,12 @@ pub spec fn is_safe_match(left: Expr, matching: Matching, right: Expr) -> Bool {
     :group_right(shared, copied) => both_have(left, right, shared)
       and is_unique_on(left, shared)
       and alone_has(left, right, copied)
+  }
+}
+
+spec fn is_on_every_label(left: Expr, matching: Matching, right: Expr) -> Bool {
+  every label: Text {
+    if survives(left, label) or survives(right, label) { is_matched(matching, label) }
   }
 }
 

@@ -12,6 +12,8 @@ pub type Problem =
   | many_to_many(List<Text>, List<Text>)  // The labels that vary on just the left, and the right.
   | paired_with_itself(Text)
   | rests_on_pattern(Text)
+  | one_sided_label(Text)
+  | different_patterns(Text)
   | different_units(Unit, Unit)
   | not_a_ratio(Unit)
   | not_finite
@@ -42,6 +44,10 @@ pub Problem is Shown {
       :rests_on_pattern(label) =>
         "the match on \"{label}\" rests on a regular expression and may find nothing, "
           + "so filter both sides alike or sum it away"
+      :one_sided_label(label) => "only one side has the label \"{label}\", so sum it away first"
+      :different_patterns(label) =>
+        "the sides have different regular expressions on \"{label}\", which aren't evaluated, "
+          + "so filter both sides alike or list the values"
       :different_units(left, right) => "{left} and {right} can't be added, subtracted or compared"
       :not_a_ratio(unit) => "this needs a ratio, and not {unit}"
       :not_finite => "a number in a query has to be finite"

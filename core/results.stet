@@ -131,11 +131,12 @@ pub spec fn key_of(matching: Matching) -> Key {
   }
 }
 
-// What PromQL's `and` and `unless` return.
+// What PromQL's `and`, `unless` and `or` return.
 pub spec fn picked(lefts: [Series], operator: SetOperator, key: Key, rights: [Series]) -> [Series] {
   match operator {
     :only_where => lefts.filter(each => has_partner(each, key, rights))
     :except_where => lefts.filter(each => not has_partner(each, key, rights))
+    :or_else => lefts + rights.filter(each => not has_partner(each, key, lefts))
   }
 }
 

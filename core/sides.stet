@@ -1,4 +1,4 @@
-// Compares the filters on the two sides of a pair, to refuse one that would mislead.
+// Compares the filters on the two sides of a call, to refuse one that would mislead.
 
 part of promql
 
@@ -53,4 +53,16 @@ fn Query.has_own_pattern(self, other: Query, label: Text) -> Bool {
 
 fn Query.has_own_list(self, other: Query, label: Text) -> Bool {
   @labels.get(label) is some(:only(_)) and @labels.get(label) != other.labels.get(label)
+}
+
+fn Query.check_labels_in(self, other: Query) fails Problem {
+  for label, _ in @labels {
+    if not other.labels.has(label) { fail :one_sided_label(label) }
+  }
+}
+
+fn Query.check_patterns_in(self, other: Query) fails Problem {
+  for pattern in @patterns {
+    if not other.patterns.has(pattern) { fail :different_patterns(pattern.label) }
+  }
 }

@@ -36,7 +36,7 @@ pub type Comparison = above | at_least | below | at_most | equal | not_equal
 pub type Operator = add | subtract | multiply | divide | compare(Comparison)
 
 // These pick whole series from their sides, and leave the values as they are.
-pub type SetOperator = only_where | except_where
+pub type SetOperator = only_where | except_where | or_else
 
 pub type Expr =
   | select(Selector)
@@ -164,6 +164,7 @@ pub fn values_of(expr: Expr, filter: Filter) -> Values? fails Problem {
       match operator {
         :only_where if matching.is_on(label) => agreed(try on_left, try on_right, filter)
         :only_where | :except_where => on_left
+        :or_else => (try on_left).union(try on_right)
       }
     }
   }

@@ -61,7 +61,10 @@ fn write_operand(edit out: Text, operand: Expr, needed: Int) {
   if is_loose { out.add(")") }
 }
 
-table set_precedence(operator: SetOperator) -> Int { :only_where or :except_where => 2 }
+table set_precedence(operator: SetOperator) -> Int {
+  :or_else                     => 1
+  :only_where or :except_where => 2
+}
 
 table precedence(operator: Operator) -> Int {
   :compare(_)          => 3
@@ -72,6 +75,7 @@ table precedence(operator: Operator) -> Int {
 table keyword(operator: SetOperator) -> Str {
   :only_where   => "and"
   :except_where => "unless"
+  :or_else      => "or"
 }
 
 table symbol(operator: Operator) -> Str {

@@ -144,6 +144,43 @@ test "a filter on the inputs can't turn a query and its partners into copies" {
   expect refusal(() => query.filter_inputs(equals("status", "500"))) == advice("job")
 }
 
+test "or else is a step like any other, even once a filter has ruled out a side" {
+  (api, web) = (equals("job", "api"), equals("job", "web"))
+  (quota, standard) = (gauge("quota", ["job"]), gauge("standard", ["job"]))
+  query = each(quota.or_else(standard), quota.filter(api).or_else(standard.filter(web)))
+  expect refusal(() => query.filter(web).minus(query)) == advice("job")
+  expect refusal(() => query.minus(query.filter(api))) == advice("job")
+  expect query.minus(query) succeeds
+  expect query.filter(web).minus(standard) succeeds
+  expect query.filter(web).minus(standard.or_else(quota)) succeeds
+}
+
+test "either side's filter makes a different query once its label is summed away" {
+  (used, spare) = (gauge("used", ["job", "pod"]), gauge("spare", ["job", "pod"]))
+  (api, one_pod) = (equals("job", "api"), equals("pod", "a"))
+  uneven = each(used.filter(one_pod).or_else(spare), used.or_else(spare.filter(one_pod)))
+  expect uneven.sum_by(["job"]).filter(api).minus(used.or_else(spare).sum_by(["job"])) succeeds
+  expect uneven.times(used)
+    .or_else(used.times(used))
+    .sum_by(["job"])
+    .filter(api)
+    .minus(used.or_else(spare).times(used).or_else(used.times(used)).sum_by(["job"])) succeeds
+
+  // A filter on the whole of it is the same at any later step.
+  early = used.or_else(spare).filter(one_pod).times(used).sum_by(["job"])
+  late = used.or_else(spare).times(used.filter(one_pod)).sum_by(["job"])
+  expect refusal(() => early.filter(api).minus(late)) == advice("job")
+}
+
+test "the sides of an or else may be copies, but a pair within one may not" {
+  errors = rate_of([equals("job", "api"), equals("status", "500")]).sum_by(["job"])
+  (total, failed) = (rate_of([]).sum_by(["job"]), equals("status", "500"))
+  expect errors.or_else(total).filter_inputs(failed) succeeds
+
+  query = each(errors.plus(total).or_else(total), total.or_else(errors.plus(total)))
+  expect refusal(() => query.filter_inputs(failed)) == advice("job")
+}
+
 // The rest of this file builds two queries from recipes, and so knows whether they're copies.
 
 const label_names: List<Text> = ["job", "pod", "zone"]
