@@ -212,9 +212,14 @@ fn Query.pushed_down(self, filter: Filter, reach: Reach) -> Query fails Problem 
       unit: @unit,
     }
     :value(expr) => {
+      // An earlier filter, on another label, may have ruled out the only side that has these
+      // values.
+      filtered = tree.filtered(expr, filter, reach)
+      if tree.is_ruled_out(filtered) { fail :contradictory_filters(filter.label) }
+
       var patterns = @patterns
       if filter.is_pattern() and @labels.has(filter.label) { patterns.push_unique(filter) }
-      Query { body: :value(tree.filtered(expr, filter, reach)), labels, patterns, unit: @unit }
+      Query { body: :value(filtered), labels, patterns, unit: @unit }
     }
   }
 }

@@ -125,6 +125,22 @@ pub fn filtered(expr: Frozen<Expr>, filter: Filter, reach: Reach) -> Frozen<Expr
   })
 }
 
+// Whether each series that an expression could return needs a metric that has been left no value.
+pub fn is_ruled_out(expr: Expr) -> Bool {
+  match expr {
+    :select(selector) | :change(_, selector, _) =>
+      selector.labels.any((_, values) => values.is_empty())
+    :aggregate(_, _, inner) | :percentile(_, inner) => is_ruled_out(inner)
+    :with_number(inner, _, _) | :complement(inner) => is_ruled_out(inner)
+    :binary(left, _, _, right) => is_ruled_out(left) or is_ruled_out(right)
+    :set(left, operator, _, right) => match operator {
+      :only_where => is_ruled_out(left) or is_ruled_out(right)
+      :except_where => is_ruled_out(left)
+      :or_else => is_ruled_out(left) and is_ruled_out(right)
+    }
+  }
+}
+
 // The values that a filter's label can have in an expression's series, or none if they lack it.
 // Fails if a match at any depth is on this label and the filter would take the last value that its
 // sides have in common, since it would find nothing.

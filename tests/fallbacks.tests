@@ -34,6 +34,22 @@ test "a filter may rule out one side of an or else" {
   expect returned(of_job(used().divided_by(split()), "web")) == "web c 0.2"
 }
 
+test "filters can't rule out both sides of an or else" {
+  (missing, failed) = (equals("status", "404"), equals("status", "500"))
+  both = of_job(rates(), "web").filter(missing).or_else(of_job(rates(), "api").filter(failed))
+  query = each(
+    both,
+    both.max_by(["job", "status"]).scaled(1.0, both.unit),
+    both.compare(:above, quota().scaled(0.0, both.unit).sum_by([])),
+    rates().only_where(both),
+    both.only_where(total()),
+    both.except_where(of_job(total(), "cron").threshold(:above, 1.0, both.unit).sum_by([])),
+  )
+  expect returned(of_job(query, "web").filter(missing)) == "web 404 2"
+  expect of_job(query, "web").filter(failed) fails :contradictory_filters("status")
+  expect returned(of_job(rates().except_where(both), "api").filter(missing)) == "api 404 6"
+}
+
 test "a filter on the inputs reaches both sides of an or else, and can't rule one out" {
   expect quota().or_else(standard()).filter_inputs(equals("job", "web")).build().text
     == `quota{job="web"} or standard{job="web"}`
