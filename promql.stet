@@ -6,7 +6,8 @@ part core/asked, core/sides
 
 import ./core/copies { check_pairs, is_same_query }
 import ./core/filters {
-  Labels, Values, any_value, check_known, each_has_a_value, grouped, narrowed, permits, widened,
+  Labels, Values, any_value, check_known, each_has_a_value, filters_of, grouped, narrowed, permits,
+  widened,
 }
 import ./core/legends { legend, percentiles_in }
 import ./core/matching { Matching, can_agree, is_in_pair, is_pinned_down, is_shared }
@@ -22,6 +23,7 @@ import ./core/tree {
 }
 import ./core/units
 import ./core/writing
+import ./core/zeros { zeros_for }
 
 // Why a declaration or an operation was refused. It prints as a sentence.
 pub type Problem = problems.Problem
@@ -492,6 +494,21 @@ pub fn Query.or_else(self, other: Query) -> Query fails Problem {
 
   labels = widened(@labels, other.labels)
   computed(:set(left, :or_else, :all_labels, right), labels, @patterns, @unit)
+}
+
+// Adds a 0 for each combination of this query's labels that it lacks and the other has, if it
+// passes this one's filters. The other's unit, values and further labels don't matter. Fails if the
+// other lacks one of the labels or can't agree on it, and for a copy or a regular expression as a
+// pair does.
+pub fn Query.or_zero(self, other: Query) -> Query fails Problem {
+  left = @value()
+  right = other.value()
+  @check_labels_in(other)
+  @check_agreement(other)
+  _ = @match_with(other)
+
+  zeros = zeros_for(right, @label_names(), filters_of(@labels) + @patterns)
+  computed(:set(left, :or_zero, :on(@label_names()), zeros), @labels, @patterns, @unit)
 }
 
 // Keeps the series for which a comparison with a number holds. The unit is the number's, and has to

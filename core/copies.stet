@@ -28,7 +28,7 @@ pub fn check_pairs(expr: Expr) fails Problem {
     :select(_) | :change(_, _, _) => {}
     :aggregate(_, _, inner) | :percentile(_, inner) => check_pairs(inner)
     :with_number(inner, _, _) | :complement(inner) => check_pairs(inner)
-    :set(left, :or_else, _, right) => {
+    :set(left, :or_else | :or_zero, _, right) => {
       check_pairs(left)
       check_pairs(right)
     }
@@ -72,7 +72,7 @@ fn compared(a: Expr, b: Expr) -> Compared? {
       match f {
         :only_where => merged(left, right)
         :except_where => with_side(left, right)
-        :or_else => with_side(with_side(either(left, right), left), right)
+        :or_else | :or_zero => with_side(with_side(either(left, right), left), right)
       }
     }
     else => none

@@ -136,6 +136,13 @@ pub fn restricted(labels: Labels, filter: Filter) -> Labels fails Problem {
   narrower
 }
 
+// Filters that leave each label just the values that it has here.
+pub fn filters_of(labels: Labels) -> List<Filter> {
+  labels.keys()
+    .filter(label => labels[label] != any_value)
+    .map(label => new(label, :among(labels[label])))
+}
+
 // The labels of series that may come from either side, in the order of the left's.
 pub fn widened(left: Labels, right: Labels) -> Labels {
   var wider = left

@@ -52,7 +52,7 @@ pub spec fn gives_percentiles(expr: Expr) -> Bool {
     :with_number(inner, _, _) => gives_percentiles(inner)
     :binary(left, operator, _, _) => operator is :compare(_) and gives_percentiles(left)
     :set(left, operator, _, right) =>
-      gives_percentiles(left) or is_or(operator) and gives_percentiles(right)
+      gives_percentiles(left) or operator is :or_else and gives_percentiles(right)
     :select(_) | :change(_, _, _) | :aggregate(_, _, _) | :complement(_) => false
   }
 }
@@ -98,7 +98,7 @@ pub spec fn may_have(expr: Expr, label: Text, value: Text) -> Bool {
       match operator {
         :only_where => on_left and (on_right or not is_matched(matching, label))
         :except_where => on_left
-        :or_else => on_left or on_right
+        :or_else | :or_zero => on_left or on_right
       }
     }
   }
@@ -138,14 +138,14 @@ pub spec fn has_pattern(expr: Expr, pattern: Filter) -> Bool {
       match operator {
         :only_where => on_left or on_right and is_matched(matching, label)
         :except_where => on_left
-        :or_else => on_left and on_right
+        :or_else | :or_zero => on_left and on_right
       }
     }
   }
 }
 
 // Whether a set operator is written as `or`, and so returns series of its right side too.
-pub spec fn is_or(operator: SetOperator) -> Bool { operator is :or_else }
+pub spec fn is_or(operator: SetOperator) -> Bool { operator is :or_else | :or_zero }
 
 pub spec fn is_matched(matching: Matching, label: Text) -> Bool {
   match matching {

@@ -136,7 +136,7 @@ pub spec fn picked(lefts: [Series], operator: SetOperator, key: Key, rights: [Se
   match operator {
     :only_where => lefts.filter(each => has_partner(each, key, rights))
     :except_where => lefts.filter(each => not has_partner(each, key, rights))
-    :or_else => lefts + rights.filter(each => not has_partner(each, key, lefts))
+    :or_else | :or_zero => lefts + rights.filter(each => not has_partner(each, key, lefts))
   }
 }
 

@@ -61,6 +61,12 @@ fn Query.check_labels_in(self, other: Query) fails Problem {
   }
 }
 
+fn Query.check_agreement(self, other: Query) fails Problem {
+  for label, _ in @labels {
+    if not is_shared(@labels, other.labels, label) { fail :contradictory_filters(label) }
+  }
+}
+
 fn Query.check_patterns_in(self, other: Query) fails Problem {
   for pattern in @patterns {
     if not other.patterns.has(pattern) { fail :different_patterns(pattern.label) }

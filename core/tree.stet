@@ -36,7 +36,8 @@ pub type Comparison = above | at_least | below | at_most | equal | not_equal
 pub type Operator = add | subtract | multiply | divide | compare(Comparison)
 
 // These pick whole series from their sides, and leave the values as they are.
-pub type SetOperator = only_where | except_where | or_else
+// The right side of an `or_zero` is its zeros.
+pub type SetOperator = only_where | except_where | or_else | or_zero
 
 pub type Expr =
   | select(Selector)
@@ -136,7 +137,7 @@ pub fn is_ruled_out(expr: Expr) -> Bool {
     :set(left, operator, _, right) => match operator {
       :only_where => is_ruled_out(left) or is_ruled_out(right)
       :except_where => is_ruled_out(left)
-      :or_else => is_ruled_out(left) and is_ruled_out(right)
+      :or_else | :or_zero => is_ruled_out(left) and is_ruled_out(right)
     }
   }
 }
@@ -180,7 +181,7 @@ pub fn values_of(expr: Expr, filter: Filter) -> Values? fails Problem {
       match operator {
         :only_where if matching.is_on(label) => agreed(try on_left, try on_right, filter)
         :only_where | :except_where => on_left
-        :or_else => (try on_left).union(try on_right)
+        :or_else | :or_zero => (try on_left).union(try on_right)
       }
     }
   }

@@ -62,7 +62,7 @@ fn write_operand(edit out: Text, operand: Expr, needed: Int) {
 }
 
 table set_precedence(operator: SetOperator) -> Int {
-  :or_else                     => 1
+  :or_else or :or_zero         => 1
   :only_where or :except_where => 2
 }
 
@@ -73,9 +73,9 @@ table precedence(operator: Operator) -> Int {
 }
 
 table keyword(operator: SetOperator) -> Str {
-  :only_where   => "and"
-  :except_where => "unless"
-  :or_else      => "or"
+  :only_where          => "and"
+  :except_where        => "unless"
+  :or_else or :or_zero => "or"
 }
 
 table symbol(operator: Operator) -> Str {

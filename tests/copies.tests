@@ -181,6 +181,19 @@ test "the sides of an or else may be copies, but a pair within one may not" {
   expect refusal(() => query.filter_inputs(failed)) == advice("job")
 }
 
+test "or zero is a step like any other, even once a filter has ruled out its zeros" {
+  (api, web) = (equals("job", "api"), equals("job", "web"))
+  (errors, total) =
+    (rate_of([equals("status", "500")]).sum_by(["job"]), rate_of([]).sum_by(["job"]))
+  second = each(total, total.filter(api))
+  query = errors.or_zero(second)
+  filtered = each(query.filter(web), query.filter_inputs(api), errors.filter(api).or_zero(second))
+  expect refusal(() => filtered.minus(query)) == advice("job")
+  expect filtered.minus(errors) succeeds
+  expect filtered.minus(errors.or_zero(rate_of([equals("status", "200")]).sum_by(["job"]))) succeeds
+  expect filtered.minus(errors.or_else(second.count_by(["job"]).scaled(0.0, errors.unit))) succeeds
+}
+
 // The rest of this file builds two queries from recipes, and so knows whether they're copies.
 
 const label_names: List<Text> = ["job", "pod", "zone"]
