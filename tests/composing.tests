@@ -1,7 +1,7 @@
 // Composes queries at random, runs their text on the small Prometheus, and checks each step against
 // what its operands returned.
 
-import promql { Filter, Kind, Query, Unit, metric, ratio }
+import promql { Filter, Kind, Problem, Query, Unit, metric, ratio }
 import random { Rng }
 
 import ./prometheus { Series, Stored, aggregate, apply, bucket_bounds, identity, keeping, run }
@@ -26,7 +26,13 @@ type World { complete: List<Stored>, stored: List<Stored>, rng: Rng }
 // A query, and its outline, which has the same steps but drops no series by its value or by a
 // regular expression. On complete data, the outline returns every series that the query ever could,
 // and so shows exactly which matches are safe.
-type Composed { query: Query, outline: Query, powers: Powers, regexes: Set<Regex> = Set() }
+type Composed {
+  query: Query,
+  outline: Query,
+  powers: Powers,
+  regexes: Set<Regex> = Set(),
+  is_mixed: Bool = false,  // Only some of its series are percentiles.
+}
 
 // A regular expression on one of a query's labels, with its operator, as in "=~a|c".
 type Regex { label: Text, text: Text }
@@ -217,7 +223,10 @@ fn World.source(edit self) -> Composed {
 fn World.filtered(edit self, made: Composed) -> Composed? {
   choice = @choose_filter(try @rng.choice(made.query.label_names()))
   filtered = choice.applied_to(made) catch :contradictory_filters(_) {
-    expect not @possible(made).any(series => choice.passes(series))
+    // The sides of an `or` may not have every combination of values that its outline has.
+    text = made.query.build().text
+    series = if text.contains(" or ") { run(text, @complete) } else { @possible(made) }
+    expect not series.any(each => choice.passes(each))
     return none
   }
 
@@ -239,6 +248,9 @@ fn World.inputs_filtered(edit self, made: Composed) -> Composed? {
       :unknown_label(_) => expect not is_everywhere
       // copies.tests says just when. It takes an earlier filter on the same label.
       :paired_with_itself(_) => expect is_everywhere and text.contains(choice.filter.label)
+      // It may have ruled out just one side, which the tests of each call go into.
+      :contradictory_filters(label) if has_set_operator(text) =>
+        expect label == choice.filter.label and text.contains(label)
       else => {
         expect e is :contradictory_filters(_)
         inputs = @complete.filter(each => choice.passes(each.series))
@@ -262,6 +274,10 @@ fn World.inputs_filtered(edit self, made: Composed) -> Composed? {
   Composed { ..made, query, outline, regexes: choice.added_to(made) }
 }
 
+fn has_set_operator(text: Str) -> Bool {
+  text.contains(" and ") or text.contains(" unless ") or text.contains(" or ")
+}
+
 const aggregations: List<Text> = ["sum", "avg", "min", "max", "count"]
 
 fn World.aggregated(edit self, made: Composed) -> Composed? {
@@ -269,7 +285,7 @@ fn World.aggregated(edit self, made: Composed) -> Composed? {
   name = @pick(aggregations)
   others = made.query.label_names().filter(label => not labels.has(label))
   is_by_others = @rng.chance(0.5)
-  adds_percentiles = name is "sum" | "avg" and names_percentile(made.query)
+  adds_percentiles = name is "sum" | "avg" and made.has_percentiles()
   aggregated = made.map(query => match name {
     "sum" if is_by_others => query.sum_without(others)
     "sum" => query.sum_by(labels)
@@ -286,7 +302,8 @@ fn World.aggregated(edit self, made: Composed) -> Composed? {
   expect aggregated.query.label_names() == labels
   expect lines(@results(aggregated.query)) == lines(aggregate(name, labels, @results(made.query)))
   expect not names_percentile(aggregated.query)
-  if name == "count" { Composed { ..aggregated, powers: [0, 0, 1] } } else { aggregated }
+  powers: Powers = if name == "count" { [0, 0, 1] } else { made.powers }
+  Composed { ..aggregated, powers, is_mixed: false }
 }
 
 fn World.with_number(edit self, made: Composed) -> Composed {
@@ -315,7 +332,7 @@ fn World.with_number(edit self, made: Composed) -> Composed {
 
   expect lines(@results(changed.query)) == lines(expected)
   expect names_percentile(changed.query) == (step != 0 and names_percentile(made.query))
-  changed
+  Composed { ..changed, is_mixed: step != 0 and made.is_mixed }
 }
 
 const arithmetic: List<Text> = ["+", "-", "*", "/"]
@@ -382,13 +399,11 @@ fn World.combined(edit self, left: Composed, right: Composed) -> Composed? {
   @paired(left, operator, right.in_unit(left.powers), left.powers)
 }
 
-fn World.paired(
-  self,
-  left: Composed,
-  operator: Text,
-  right: Composed,
-  powers: Powers,
-) -> Composed? {
+// How two queries' series would be matched, and the labels on which that rests on a regular
+// expression.
+type Match { shared: List<Text>, has_many_lefts: Bool, has_many_rights: Bool, in_doubt: List<Text> }
+
+fn World.match_of(self, left: Composed, right: Composed) -> Match {
   // A label is shared if the data can give the two sides some value of it in common.
   (lefts, rights) = (@possible(left), @possible(right))
   shared = left.query.label_names().filter(label => {
@@ -402,24 +417,48 @@ fn World.paired(
   in_doubt = shared.filter(
     label => rests_on_regex(left.filters_on(label, lefts), right.filters_on(label, rights))
   )
-  query = operated(left.query, operator, right.query) catch e {
-    match e {
-      :rests_on_pattern(label) => expect in_doubt.has(label)
-      :paired_with_itself(label) => {
-        expect shared == left.query.label_names() and shared.size == right.query.label_names().size
-        expect values_of(lefts, label) != values_of(rights, label)
-          or regexes_on([label], left.regexes) != regexes_on([label], right.regexes)
-        for (a, b) in pairs(@results(left.query), shared, @results(right.query)) {
-          expect lines([a]) == lines([b])
-        }
-      }
-      else => expect e is :many_to_many(_, _) and has_many_lefts and has_many_rights
-    }
+  Match { shared, has_many_lefts, has_many_rights, in_doubt }
+}
 
+fn Match.is_sound(self) -> Bool {
+  not (@has_many_lefts and @has_many_rights) and @in_doubt.is_empty()
+}
+
+fn World.check_refusal(self, problem: Problem, left: Composed, found: Match, right: Composed) {
+  shared = found.shared
+  match problem {
+    :rests_on_pattern(label) => expect found.in_doubt.has(label)
+    :paired_with_itself(label) => {
+      expect shared == left.query.label_names() and shared.size == right.query.label_names().size
+      expect values_of(@possible(left), label) != values_of(@possible(right), label)
+        or regexes_on([label], left.regexes) != regexes_on([label], right.regexes)
+
+      // A filter on one side of an `or_else` can let the other side's series through.
+      if left.query.build().text.contains(" or ") { return }
+      for (a, b) in pairs(@results(left.query), shared, @results(right.query)) {
+        expect lines([a]) == lines([b])
+      }
+    }
+    else => expect problem is :many_to_many(_, _) and found.has_many_lefts and found.has_many_rights
+  }
+}
+
+fn World.paired(
+  self,
+  left: Composed,
+  operator: Text,
+  right: Composed,
+  powers: Powers,
+) -> Composed? {
+  found = @match_of(left, right)
+  query = operated(left.query, operator, right.query) catch problem {
+    @check_refusal(problem, left, found, right)
     return none
   }
 
-  expect not (has_many_lefts and has_many_rights) and in_doubt.is_empty()
+  expect found.is_sound()
+  (shared, has_many_lefts, has_many_rights) =
+    (found.shared, found.has_many_lefts, found.has_many_rights)
 
   // A pair has the labels of the side that has many series, or else of the first that has a label
   // of its own, or else the shared ones. It also has each label that just one side has.
@@ -448,7 +487,143 @@ fn World.paired(
   distinct = right.outline.scaled(3.0, right.outline.unit)
   outline = operated(left.outline, if arithmetic.has(operator) { operator } else { "+" }, distinct)
   regexes = regexes_on(from_left, left.regexes).union(regexes_on(from_right, right.regexes))
-  Composed { query, outline, powers, regexes }
+  Composed {
+    query,
+    outline,
+    powers,
+    regexes,
+    is_mixed: comparisons.has(operator) and left.is_mixed,
+  }
+}
+
+// The values that each label may have, going by its lists.
+fn World.ranges(self, made: Composed) -> Map<Text, Set<Text>> {
+  possible = @possible(made)
+  Map.of(made.query.label_names(), label => (copy label, values_of(possible, label)))
+}
+
+// An outline that has every combination of these values.
+fn outline_of(ranges: Map<Text, Set<Text>>, powers: Powers) -> Query {
+  var outline = metric("memory", :gauge, unit_of(powers), label_names).max_by(ranges.keys())
+  for label, values in ranges {
+    outline = outline.filter(
+      if values.has("d") {
+        promql.none_of(label, label_values.filter(value => not values.has(value)))
+      } else {
+        promql.one_of(label, values.keys())
+      }
+    )
+  }
+
+  outline
+}
+
+fn has_partner(series: Series, shared: [Text], others: [Series]) -> Bool {
+  others.any(other => shared.all(label => value_of(other, label) == value_of(series, label)))
+}
+
+// Only where, or else except where.
+fn World.where_found(self, left: Composed, is_found: Bool, right: Composed) -> Composed? {
+  found = @match_of(left, right)
+  query = (if is_found {
+    left.query.only_where(right.query)
+  } else {
+    left.query.except_where(right.query)
+  }) catch problem {
+    @check_refusal(problem, left, found, right)
+    return none
+  }
+
+  expect found.is_sound()
+  others = @results(right.query)
+  expected =
+    @results(left.query).filter(each => has_partner(each, found.shared, others) == is_found)
+  expect lines(@results(query)) == lines(expected)
+  expect query.label_names() == left.query.label_names()
+  expect names_percentile(query) == names_percentile(left.query)
+  if not is_found { return Composed { ..left, query } }
+
+  var ranges = @ranges(left)
+  theirs = @ranges(right)
+  for label in found.shared { ranges[label] = ranges[label].intersection(theirs[label]) }
+  regexes = left.regexes.union(regexes_on(found.shared, right.regexes))
+  Composed { ..left, query, outline: outline_of(ranges, left.powers), regexes }
+}
+
+fn Regex.passes(self, series: Series) -> Bool {
+  @text[2..].split('|').has(value_of(series, @label)) == @text.starts_with("=~")
+}
+
+fn World.or_zero(self, left: Composed, right: Composed) -> Composed? {
+  found = @match_of(left, right)
+  (names, theirs) = (left.query.label_names(), right.query.label_names())
+  query = left.query.or_zero(right.query) catch problem {
+    match problem {
+      :one_sided_label(label) => expect names.has(label) and not theirs.has(label)
+      :contradictory_filters(label) => expect names.has(label) and not found.shared.has(label)
+      else => @check_refusal(problem, left, found, right)
+    }
+
+    return none
+  }
+
+  expect found.is_sound() and found.shared == names
+  (real, ranges) = (@results(left.query), @ranges(left))
+  zeros = aggregate("count", names, @results(right.query))
+    .filter(each => not has_partner(each, names, real))
+    .filter(each => ranges.all((label, values) => values.has(value_of(each, label))))
+    .filter(each => left.regexes.all(regex => regex.passes(each)))
+    .map(each => Series { ..each, value: 0.0 })
+  expect lines(@results(query)) == lines(real + zeros)
+  expect query.label_names() == names
+  expect query.build().legend == left.query.build().legend
+  Composed { ..left, query }
+}
+
+fn World.or_else(self, left: Composed, other: Composed) -> Composed? {
+  if left.powers != other.powers {
+    expect left.query.or_else(other.query) fails :different_units(_, _)
+  }
+
+  right = other.in_unit(left.powers)
+  (names, theirs) = (left.query.label_names(), right.query.label_names())
+  query = left.query.or_else(right.query) catch problem {
+    if problem is :different_patterns(label) {
+      expect regexes_on([label], left.regexes) != regexes_on([label], right.regexes)
+    } else {
+      expect problem is :one_sided_label(label) and names.has(label) != theirs.has(label)
+    }
+
+    return none
+  }
+
+  expect names.sorted() == theirs.sorted() and left.regexes == right.regexes
+  first = @results(left.query)
+  more = @results(right.query).filter(each => not has_partner(each, names, first))
+  expect lines(@results(query)) == lines(first + more)
+  expect query.label_names() == names
+
+  is_named = names_percentile(left.query) and names_percentile(right.query)
+  expect names_percentile(query) == is_named
+  is_mixed = not is_named and (left.has_percentiles() or right.has_percentiles())
+
+  var ranges = @ranges(left)
+  for label, values in @ranges(right) { ranges[label] = ranges[label].union(values) }
+  Composed { ..left, query, outline: outline_of(ranges, left.powers), is_mixed }
+}
+
+// The sides of an `or` are seldom drawn with the same labels, so this may cut both down to those
+// that they share.
+fn World.with_fallback(edit self, left: Composed, right: Composed) -> Composed? {
+  names = left.query.label_names().filter(label => right.query.label_names().has(label))
+  first = if @rng.chance(0.8) { left.with_just(names) } else { left }
+  if @rng.chance(0.4) { return @or_zero(first, right) }
+  @or_else(first, if @rng.chance(0.8) { right.with_just(names) } else { right })
+}
+
+fn Composed.with_just(self, names: [Text]) -> Composed {
+  if @query.label_names().size == names.size { return self }
+  Composed { ..@map(query => query.max_by(names)), is_mixed: false }
 }
 
 // The query has to run in the unit that its steps call for, its series have to have just the labels
@@ -472,6 +647,8 @@ fn World.check(self, made: Composed) {
 
 fn names_percentile(query: Query) -> Bool { query.build().legend.starts_with("p50") }
 
+fn Composed.has_percentiles(self) -> Bool { @is_mixed or names_percentile(@query) }
+
 fn caption(legend: Str, series: Series) -> Text {
   var text = copy legend
   for label in label_names {
@@ -481,22 +658,34 @@ fn caption(legend: Str, series: Series) -> Text {
   text
 }
 
-test "composed queries run, and return what their steps call for" (seed: u64, is_complete: Bool) {
-  set_time_limit(120s)
+fn compose(seed: u64, is_complete: Bool, kinds_of_step: Int) {
   var world = World(seed, is_complete), pool = List<Composed>()
   for _ in 0..30 {
-    step = if pool.size < 3 { 0 } else { world.rng.below(10) }
+    step = if pool.size < 3 { 0 } else { world.rng.below(kinds_of_step) }
     next: Composed? = match step {
       0 | 1 => world.source()
       2 | 3 => world.filtered(world.pick(pool))
       4 => world.inputs_filtered(world.pick(pool))
       5 => world.aggregated(world.pick(pool))
       6 => world.with_number(world.pick(pool))
-      else => world.combined(world.pick(pool), world.pick(pool))
+      7..=9 => world.combined(world.pick(pool), world.pick(pool))
+      10 | 11 => world.where_found(world.pick(pool), step == 10, world.pick(pool))
+      12 | 13 => world.filtered(pool[pool.size - 1])
+      else => world.with_fallback(world.pick(pool), world.pick(pool))
     }
 
     made = next else continue
     world.check(made)
     pool.push(made)
   }
+}
+
+test "composed queries run, and return what their steps call for" (seed: u64, is_complete: Bool) {
+  set_time_limit(120s)
+  compose(seed, is_complete, 10)
+}
+
+test "so do those that handle the series that one side lacks" (seed: u64) {
+  set_time_limit(120s)
+  compose(seed, false, 19)
 }

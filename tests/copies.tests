@@ -212,6 +212,10 @@ type Step =
   | x_over
   | heap_and_stack
   | heap_and_code
+  | only_where
+  | except_where
+  | or_else
+  | or_zero
   | max
   | min
   | count
@@ -262,7 +266,8 @@ fn Step.taken(self, query: Query, filters: [Filter], is_on_other: Bool) -> Query
   }
 
   var own = query.scaled(1.0, ratio), theirs = other.sum_by(labels)
-  is_pair = self is :times_x | :times_y | :over_x | :x_over | :heap_and_stack | :heap_and_code
+  is_pair =
+    self is :times_x | :times_y | :over_x | :x_over | :heap_and_stack | :heap_and_code | :only_where
   for filter in filters {
     if is_pair and is_on_other { theirs = theirs.filter(filter) } else { own = own.filter(filter) }
   }
@@ -275,6 +280,10 @@ fn Step.taken(self, query: Query, filters: [Filter], is_on_other: Bool) -> Query
     :times_x | :times_y | :heap_and_stack | :heap_and_code => own.times(theirs)
     :over_x => own.divided_by(theirs)
     :x_over => theirs.divided_by(own)
+    :only_where => own.only_where(theirs)
+    :except_where => own.except_where(theirs)
+    :or_else => own.or_else(own.scaled(2.0, ratio))
+    :or_zero => own.or_zero(theirs)
     :max => own.max_by(labels[1..])
     :min => own.min_by(labels[1..])
     :count => own.count_by(labels[1..])
