@@ -6,24 +6,30 @@ part core/asked, core/sides
 
 import ./core/copies { check_pairs, is_same_query }
 import ./core/filters {
-  Labels, Values, any_value, check_known, each_has_a_value, filters_of, grouped, narrowed, permits,
-  widened,
+  Labels, Values, any_value, are_patterns_on, check_known, each_has_a_value, grouped, narrowed,
+  permits, widened,
 }
 import ./core/legends { legend, percentiles_in }
 import ./core/matching { Matching, can_agree, is_in_pair, is_pinned_down, is_shared }
 import ./core/meaning {
-  adds_percentiles, describes, has_pattern, lists_patterns, matches_safely, survives,
-  takes_rates_first,
+  adds_percentiles, describes, has_pattern, lists_patterns, matches_safely, needs_no_value,
+  survives, takes_rates_first,
 }
 import ./core/problems
-import ./core/pushdown { is_narrowed, pushing_down_picks_out, reaching_every_metric_filters_inputs }
-import ./core/results { picks_out, reads_only }
+import ./core/pushdown {
+  is_narrowed, pushing_down_picks_out, reaching_every_metric_filters_inputs,
+  ruling_out_loses_nothing,
+}
+import ./core/results {
+  Filtered, can_return, fills_in_zeros, only_fills_gaps, picks_out, reads_only,
+}
 import ./core/tree {
-  Aggregation, Change, Expr, Operator, Reach, Selector, Window, bucket_label, bucket_suffix,
+  Aggregation, Change, Expr, Operator, Reach, Selector, SetOperator, Window, bucket_label,
+  bucket_suffix,
 }
 import ./core/units
 import ./core/writing
-import ./core/zeros { zeros_for }
+import ./core/zeros { with_zeros }
 
 // Why a declaration or an operation was refused. It prints as a sentence.
 pub type Problem = problems.Problem
@@ -88,9 +94,12 @@ pub type Query {
   claim if @body is :value(expr) { describes(@labels, expr) }
   claim if @body is :raw(raw) { raw.has_labels(@labels) }
   claim if @body is :value(expr) { lists_patterns(@patterns, expr) }
-  // Filters leave each label some value.
+  claim are_patterns_on(@patterns, @labels)
+  claim if @body is :raw(raw) { are_patterns_on(raw.selector.patterns, raw.selector.labels) }
+  // Filters leave each label some value, and never rule out both sides of an `or`.
   claim each_has_a_value(@labels)
   claim if @body is :raw(raw) { each_has_a_value(raw.selector.labels) }
+  claim if @body is :value(expr) { not needs_no_value(expr) }
   // No match could pair many series with many.
   claim if @body is :value(expr) { matches_safely(expr) }
   // Percentiles are never summed or averaged.
@@ -217,7 +226,15 @@ fn Query.pushed_down(self, filter: Filter, reach: Reach) -> Query fails Problem 
       // An earlier filter, on another label, may have ruled out the only side that has these
       // values.
       filtered = tree.filtered(expr, filter, reach)
-      if tree.is_ruled_out(filtered) { fail :contradictory_filters(filter.label) }
+      if tree.is_ruled_out(filtered) {
+        proof {
+          if reach == :sources and @labels.has(filter.label) {
+            ruling_out_loses_nothing(filtered, expr, filter)
+          }
+        }
+
+        fail :contradictory_filters(filter.label)
+      }
 
       var patterns = @patterns
       if filter.is_pattern() and @labels.has(filter.label) { patterns.push_unique(filter) }
@@ -277,6 +294,8 @@ pub fn Query.mean(self, window: Duration) -> Query fails Problem {
   prove every label: Text { identical(total.labels.get(label), count.labels.get(label)) }
   prove every label: Text {
     can_agree(total.labels, count.labels, label) == @labels.has(label)
+  } by {
+    matching.alike_sides_agree(total.labels, count.labels, label)
   }
 
   prove total.can_pair_with(count)
@@ -466,6 +485,10 @@ fn result_unit(left: Unit, operator: Operator, right: Unit) -> Unit fails Proble
 // Partners are found, or refused, as for `divided_by`. The result takes on the other's filters on
 // the labels that they're matched on.
 pub fn Query.only_where(self, other: Query) -> Query fails Problem {
+  claim succeeds == @can_pair_with(other)
+  claim if succeeds { result.is_by_partners(self, :only_where, other) }
+  claim if succeeds { identical(result.unit, @unit) }
+
   left = @value()
   right = other.value()
   pairing = @match_with(other)
@@ -476,6 +499,10 @@ pub fn Query.only_where(self, other: Query) -> Query fails Problem {
 
 // Keeps the series that `only_where` would leave out, and takes on none of the other's filters.
 pub fn Query.except_where(self, other: Query) -> Query fails Problem {
+  claim succeeds == @can_pair_with(other)
+  claim if succeeds { result.is_by_partners(self, :except_where, other) }
+  claim if succeeds { identical(result.unit, @unit) }
+
   left = @value()
   right = other.value()
   computed(:set(left, :except_where, @match_with(other), right), @labels, @patterns, @unit)
@@ -484,6 +511,10 @@ pub fn Query.except_where(self, other: Query) -> Query fails Problem {
 // Adds the other query's series whose labels none of this one's has. Fails unless the sides have
 // the same unit, the same labels and the same regular expressions on those.
 pub fn Query.or_else(self, other: Query) -> Query fails Problem {
+  claim succeeds == (@is_shaped_like(other) and @unit == other.unit)
+  claim if succeeds { result.is_or_else(self, other) }
+  claim if succeeds { identical(result.unit, @unit) }
+
   left = @value()
   right = other.value()
   if @unit != other.unit { fail :different_units(@unit, other.unit) }
@@ -501,14 +532,20 @@ pub fn Query.or_else(self, other: Query) -> Query fails Problem {
 // other lacks one of the labels or can't agree on it, and for a copy or a regular expression as a
 // pair does.
 pub fn Query.or_zero(self, other: Query) -> Query fails Problem {
+  claim succeeds == (@can_pair_with(other) and @can_agree_on_all(other))
+  claim if succeeds { result.is_or_zero(self, other) }
+
+  // A zero never replaces or doubles a real series, and has no label value that was ruled out.
+  claim if succeeds { result.only_adds_to(self) }
+  claim if succeeds { identical(result.unit, @unit) }
+
   left = @value()
   right = other.value()
   @check_labels_in(other)
   @check_agreement(other)
   _ = @match_with(other)
 
-  zeros = zeros_for(right, @label_names(), filters_of(@labels) + @patterns)
-  computed(:set(left, :or_zero, :on(@label_names()), zeros), @labels, @patterns, @unit)
+  computed(with_zeros(left, @labels, @patterns, right), @labels, @patterns, @unit)
 }
 
 // Keeps the series for which a comparison with a number holds. The unit is the number's, and has to
@@ -613,7 +650,9 @@ fn computed(
   proved require takes_rates_first(expr), describes(labels, expr), matches_safely(expr)
   proved require each_has_a_value(labels),
     not adds_percentiles(expr),
-    lists_patterns(patterns, expr)
+    lists_patterns(patterns, expr),
+    are_patterns_on(patterns, labels),
+    not needs_no_value(expr)
 
   Query { body: :value(Frozen.of(expr)), labels, patterns, unit }
 }

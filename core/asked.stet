@@ -19,6 +19,58 @@ spec fn Query.is_pairing(self, left: Query, operator: Operator, right: Query) ->
     }
 }
 
+// Whether this picks series of `first` by their partners in `second`, which are found as in a pair.
+spec fn Query.is_by_partners(self, first: Query, operator: SetOperator, second: Query) -> Bool {
+  @has_labels_of(first)
+    and @body is :value(expr)
+    and expr is :set(a, written, clause, b)
+    and written == operator
+    and first.has_tree(a)
+    and second.has_tree(b)
+    and clause.lines_up(first.labels, second.labels)
+    and not first.rests_on_pattern(second)
+    and not first.meets_itself(second)
+}
+
+spec fn Query.is_or_else(self, first: Query, second: Query) -> Bool {
+  @has_labels_of(first)
+    and @body is :value(expr)
+    and expr is :set(a, :or_else, :all_labels, b)
+    and first.has_tree(a)
+    and second.has_tree(b)
+}
+
+// Whether two queries have the same labels, with the same regular expressions on them.
+spec fn Query.is_shaped_like(self, other: Query) -> Bool {
+  @has_labels_of(other)
+    and @body is :value(own)
+    and other.body is :value(theirs)
+    and every pattern: Filter { has_pattern(own, pattern) == has_pattern(theirs, pattern) }
+}
+
+spec fn Query.is_or_zero(self, first: Query, second: Query) -> Bool {
+  @has_labels_of(first)
+    and @body is :value(expr)
+    and first.body is :value(own)
+    and second.body is :value(theirs)
+    and fills_in_zeros(expr, first.with_filters(own), theirs)
+}
+
+spec fn Query.only_adds_to(self, first: Query) -> Bool {
+  @body is :value(expr)
+    and first.body is :value(own)
+    and only_fills_gaps(expr, first.with_filters(own))
+}
+
+// Query's own claims say that these are just the filters that its tree has.
+spec fn Query.with_filters(self, expr: Expr) -> Filtered {
+  Filtered { expr, labels: @labels, patterns: @patterns }
+}
+
+spec fn Query.can_agree_on_all(self, other: Query) -> Bool {
+  every label, _ in @labels { can_agree(@labels, other.labels, label) }
+}
+
 // Whether two queries are the same under different filters, and would be matched on all of their
 // labels.
 spec fn Query.meets_itself(self, other: Query) -> Bool {
@@ -229,10 +281,12 @@ spec fn Query.is_filtered(self, before: Query, filter: Filter, reach: Reach) -> 
   }
 }
 
-// Whether some data could give this query a series that passes a filter.
+// Whether some data could give this query a series that passes a filter. It isn't enough that the
+// label may have a value that passes, if that's on a side of an `or` that has been ruled out.
 spec fn Query.may_pass(self, filter: Filter) -> Bool {
   match @body {
-    :value(expr) => meaning.may_pass(expr, filter)
+    :value(expr) =>
+      meaning.may_pass(expr, filter) and (not meaning.has_or(expr) or can_return(expr, filter))
     :raw(raw) => @labels.has(filter.label) and meaning.may_pass(:select(raw.selector), filter)
   }
 }

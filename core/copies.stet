@@ -97,14 +97,12 @@ fn merged(take left: Compared, right: Compared) -> Compared {
 }
 
 // The sides of an `or` have the same regular expressions, and it has the values of both.
-fn either(take left: Compared, right: Compared) -> Compared {
-  for label, other in right {
-    edit both = left.get(label) else continue
-    both.a.values = both.a.values.union(other.a.values)
-    both.b.values = both.b.values.union(other.b.values)
-  }
-
-  left
+fn either(left: Compared, right: Compared) -> Compared {
+  Map.of(left.keys(), label => {
+    own = left[label]
+    other = right.get(label) else own
+    (copy label, Both { a: own.a.widened(other.a), b: own.b.widened(other.b) })
+  })
 }
 
 // Notes where a side of a set operator differs, among the series that both results could have.
@@ -146,6 +144,10 @@ fn Filters.merged(self, other: Filters) -> Filters {
     values: @values.intersection(other.values),
     patterns: @patterns + other.patterns.filter(pattern => not @patterns.has(pattern)),
   }
+}
+
+fn Filters.widened(self, other: Filters) -> Filters {
+  Filters { values: @values.union(other.values), patterns: @patterns }
 }
 
 fn Filters.is_like(self, other: Filters) -> Bool {

@@ -69,6 +69,8 @@ pub fn Values.is_empty(self) -> Bool {
   self is :only(values) and values.is_empty()
 }
 
+fn Values.is_any(self) -> Bool { self is :all_but(values) and values.is_empty() }
+
 pub fn Values.is_fixed(self) -> Bool {
   claim if result {
     every a: Text, b: Text {
@@ -95,6 +97,10 @@ pub fn Filter.is_pattern(self) -> Bool { @condition is not :among(_) }
 // A regular expression is left for the server to run, so any value may pass it.
 internal fn Filter.values(self) -> Values {
   if @condition is :among(values) { values } else { any_value }
+}
+
+pub spec fn are_patterns_on(patterns: [Filter], labels: Labels) -> Bool {
+  every pattern in patterns { pattern.is_pattern() and labels.has(pattern.label) }
 }
 
 pub spec fn Filter.admits(self, label: Text, value: Text) -> Bool {
@@ -138,13 +144,34 @@ pub fn restricted(labels: Labels, filter: Filter) -> Labels fails Problem {
 
 // Filters that leave each label just the values that it has here.
 pub fn filters_of(labels: Labels) -> List<Filter> {
-  labels.keys()
-    .filter(label => labels[label] != any_value)
-    .map(label => new(label, :among(labels[label])))
+  claim are_filters_of(result, labels)
+
+  var filters = List<Filter>()
+  for label, values in labels {
+    if not values.is_any() { filters.push(new(label, :among(values))) }
+  }
+
+  filters
+}
+
+pub spec fn are_filters_of(filters: [Filter], labels: Labels) -> Bool {
+  (every filter in filters {
+    filter.condition is :among(values) and identical(labels.get(filter.label), values)
+  })
+    and every label, values in labels {
+      values.is_any() or any filter in filters { filter.label == label }
+    }
 }
 
 // The labels of series that may come from either side, in the order of the left's.
 pub fn widened(left: Labels, right: Labels) -> Labels {
+  claim if each_has_a_value(left) { each_has_a_value(result) }
+  claim every label: Text { result.has(label) == left.has(label) }
+  claim every label: Text, value: Text {
+    permits(result, label, value)
+      == (permits(left, label, value) or left.has(label) and permits(right, label, value))
+  }
+
   var wider = left
   for label, values in right {
     if left.get(label) is some(own) { wider[label] = own.union(values) }

@@ -1,7 +1,7 @@
 // What Prometheus does with a tree, for the package's claims. These follow PromQL's documentation,
 // and call none of the code that builds a tree.
 
-import ./filters { Filter, Labels, permits }
+import ./filters { Filter, Labels, each_has_a_value, permits }
 import ./matching { Matching }
 import ./tree { Expr, SetOperator }
 
@@ -108,6 +108,29 @@ pub spec fn may_have(expr: Expr, label: Text, value: Text) -> Bool {
 pub spec fn may_pass(expr: Expr, filter: Filter) -> Bool {
   any value: Text {
     may_have(expr, filter.label, value) and filter.admits(filter.label, value)
+  }
+}
+
+// Whether each series that an expression could return needs a metric that no series passes.
+pub spec fn needs_no_value(expr: Expr) -> Bool {
+  match expr {
+    :select(selector) | :change(_, selector, _) => not each_has_a_value(selector.labels)
+    :aggregate(_, _, inner) | :percentile(_, inner) => needs_no_value(inner)
+    :with_number(inner, _, _) | :complement(inner) => needs_no_value(inner)
+    :binary(left, _, _, right) | :set(left, :only_where, _, right) =>
+      needs_no_value(left) or needs_no_value(right)
+    :set(left, operator, _, right) =>
+      needs_no_value(left) and (needs_no_value(right) or not is_or(operator))
+  }
+}
+
+pub spec fn has_or(expr: Expr) -> Bool {
+  match expr {
+    :select(_) | :change(_, _, _) => false
+    :aggregate(_, _, inner) | :percentile(_, inner) => has_or(inner)
+    :with_number(inner, _, _) | :complement(inner) => has_or(inner)
+    :binary(left, _, _, right) => has_or(left) or has_or(right)
+    :set(left, operator, _, right) => is_or(operator) or has_or(left) or has_or(right)
   }
 }
 

@@ -3,12 +3,13 @@
 
 import ./filters { Filter }
 import ./matching { Matching }
-import ./meaning { matches_safely, survives }
+import ./meaning { is_or, matches_safely, needs_no_value, survives }
 import ./results {
-  Database, Key, Label, Series, Server, Stored, Summary, agree, one, pair, paired, passes,
-  passes_all, passing, picks_out, read, reads_only, results, summarized, value_of, with_copies,
+  Database, Key, Label, Series, Server, Stored, Summary, agree, by_partner, can_return, has_partner,
+  key_of, one, pair, paired, passes, passes_all, passing, picked, picks_out, read, reads_only,
+  results, summarized, value_of, with_copies,
 }
-import ./tree { Expr, Operator, Reach, Selector }
+import ./tree { Expr, Operator, Reach, Selector, SetOperator }
 
 // Whether `after` selects just the series of `before` that pass a filter.
 pub spec fn is_narrowed(after: Selector, before: Selector, filter: Filter) -> Bool {
@@ -158,6 +159,21 @@ proof fn picks_out_results(
         results(left, stored, server),
         operator,
         matching,
+        results(right, stored, server),
+        filter,
+        server,
+      )
+    }
+    (:set(new_left, _, _, new_right), :set(left, operator, matching, right)) => {
+      picks_out_results(new_left, left, filter, stored, server)
+      if matching.is_on(filter.label) {
+        picks_out_results(new_right, right, filter, stored, server)
+      }
+
+      filter_picked(
+        results(left, stored, server),
+        operator,
+        key_of(matching),
         results(right, stored, server),
         filter,
         server,
@@ -386,6 +402,53 @@ proof fn copies_keep_their_values(own: [Label], names: [Text], partner: [Label],
   }
 }
 
+proof fn filter_picked(
+  lefts: [Series],
+  operator: SetOperator,
+  key: Key,
+  rights: [Series],
+  filter: Filter,
+  server: Server,
+) {
+  require key.has(filter.label) or not is_or(operator)
+  claim identical(
+    picked(
+      passing(lefts, filter, server),
+      operator,
+      key,
+      passing_if(key.has(filter.label), rights, filter, server),
+    ),
+    passing(picked(lefts, operator, key, rights), filter, server),
+  )
+
+  filter_judged(lefts, true, key, rights, filter, server)
+  filter_judged(lefts, false, key, rights, filter, server)
+  filter_judged(rights, false, key, lefts, filter, server)
+}
+
+// Partners agree on a matched label, so a series that passes loses none of its partners.
+proof fn filter_judged(
+  series: [Series],
+  is_found: Bool,
+  key: Key,
+  others: [Series],
+  filter: Filter,
+  server: Server,
+) {
+  spec left = passing_if(key.has(filter.label), others, filter, server)
+  claim identical(
+    by_partner(passing(series, filter, server), is_found, key, left),
+    passing(by_partner(series, is_found, key, others), filter, server),
+  )
+
+  first = series.first() else return
+  prove if passes(first.labels, filter, server) {
+    has_partner(first, key, left) == has_partner(first, key, others)
+  }
+
+  filter_judged(series[1..], is_found, key, others, filter, server)
+}
+
 pub proof fn reaching_every_metric_filters_inputs(after: Expr, before: Expr, filter: Filter) {
   require is_pushed_down(after, before, filter, :every_metric)
   claim reads_only(after, before, filter)
@@ -416,12 +479,45 @@ proof fn reads_only_passing(
       | (:percentile(_, now), :percentile(_, was))
       | (:with_number(now, _, _), :with_number(was, _, _))
       | (:complement(now), :complement(was)) => reads_only_passing(now, was, filter, stored, server)
-    (:binary(new_left, _, _, new_right), :binary(left, _, _, right)) => {
+    (:binary(new_left, _, _, new_right), :binary(left, _, _, right))
+        | (:set(new_left, _, _, new_right), :set(left, _, _, right)) => {
       reads_only_passing(new_left, left, filter, stored, server)
       reads_only_passing(new_right, right, filter, stored, server)
     }
     else => if stored.size > 0 {
       reads_only_passing(after, before, filter, stored[1..], server)
     }
+  }
+}
+
+proof fn ruled_out_returns_nothing(expr: Expr, stored: [Stored], server: Server) {
+  require needs_no_value(expr)
+  claim results(expr, stored, server).size == 0
+
+  match expr {
+    :select(_) | :change(_, _, _) => if stored.size > 0 {
+      ruled_out_returns_nothing(expr, stored[1..], server)
+    }
+    :aggregate(_, _, inner)
+      | :percentile(_, inner)
+      | :with_number(inner, _, _)
+      | :complement(inner) => ruled_out_returns_nothing(inner, stored, server)
+    :binary(left, _, _, right) | :set(left, _, _, right) => {
+      if needs_no_value(left) { ruled_out_returns_nothing(left, stored, server) }
+      if needs_no_value(right) { ruled_out_returns_nothing(right, stored, server) }
+    }
+  }
+}
+
+pub proof fn ruling_out_loses_nothing(after: Expr, before: Expr, filter: Filter) {
+  require is_pushed_down(after, before, filter, :sources), needs_no_value(after)
+  require matches_safely(before), survives(before, filter.label)
+  claim not can_return(before, filter)
+
+  prove every data: Database, server: Server {
+    passing(results(before, data.stored, server), filter, server).size == 0
+  } by {
+    picks_out_results(after, before, filter, data.stored, server)
+    ruled_out_returns_nothing(after, data.stored, server)
   }
 }

@@ -1,7 +1,7 @@
 // The series and values that Prometheus returns for a tree, for the claims about filters. Like
 // meaning.stet, this follows PromQL's documentation, and calls none of the code that builds a tree.
 
-import ./filters { Filter }
+import ./filters { Filter, Labels }
 import ./matching { Matching }
 import ./tree { Aggregation, Change, Expr, Operator, Selector, SetOperator, Window }
 
@@ -134,10 +134,15 @@ pub spec fn key_of(matching: Matching) -> Key {
 // What PromQL's `and`, `unless` and `or` return.
 pub spec fn picked(lefts: [Series], operator: SetOperator, key: Key, rights: [Series]) -> [Series] {
   match operator {
-    :only_where => lefts.filter(each => has_partner(each, key, rights))
-    :except_where => lefts.filter(each => not has_partner(each, key, rights))
-    :or_else | :or_zero => lefts + rights.filter(each => not has_partner(each, key, lefts))
+    :only_where => by_partner(lefts, true, key, rights)
+    :except_where => by_partner(lefts, false, key, rights)
+    :or_else | :or_zero => lefts + by_partner(rights, false, key, lefts)
   }
+}
+
+// The series that have a partner among `others`, or else those that don't.
+pub spec fn by_partner(series: [Series], is_found: Bool, key: Key, others: [Series]) -> [Series] {
+  series.filter(each => has_partner(each, key, others) == is_found)
 }
 
 pub spec fn has_partner(series: Series, key: Key, others: [Series]) -> Bool {
@@ -184,6 +189,15 @@ pub spec fn passing(series: [Series], filter: Filter, server: Server) -> [Series
   series.filter(each => passes(each.labels, filter, server))
 }
 
+// Whether some data makes an expression return a series that passes a filter.
+pub spec fn can_return(expr: Expr, filter: Filter) -> Bool {
+  opaque
+
+  any data: Database, server: Server {
+    passing(results(expr, data.stored, server), filter, server).size > 0
+  }
+}
+
 // Whether, on any data, `after` returns just the series of `before` that pass a filter, each with
 // the labels and the value that it had.
 pub spec fn picks_out(after: Expr, before: Expr, filter: Filter) -> Bool {
@@ -206,4 +220,59 @@ pub spec fn reads_only(after: Expr, before: Expr, filter: Filter) -> Bool {
     passed = data.stored.filter(each => passes(each.labels, filter, server))
     identical(results(after, data.stored, server), results(before, passed, server))
   }
+}
+
+// A query's tree, with the filters on the labels that survive it.
+pub spec data Filtered { expr: Expr, labels: Labels, patterns: List<Filter> }
+
+pub spec fn obeys(series: Series, query: Filtered, server: Server) -> Bool {
+  (every label, values in query.labels { values.allows(value_of(series.labels, label)) })
+    and every pattern in query.patterns { passes(series.labels, pattern, server) }
+}
+
+// One series for each combination of these labels, whose value is a count times 0.
+pub spec fn zeroed(series: [Series], labels: List<Text>, server: Server) -> [Series] {
+  summarized(series, :aggregate(:count), :only(labels))
+    .flat_map(each => one(each.labels, :operation(each.value, :multiply, :number(0.0)), server))
+}
+
+// Whether, on any data, `after` returns the series of `first`, and then a zero for each combination
+// of labels that `first` lacks, `second` has and the filters of `first` allow.
+pub spec fn fills_in_zeros(after: Expr, first: Filtered, second: Expr) -> Bool {
+  opaque
+
+  every data: Database, server: Server {
+    real = results(first.expr, data.stored, server)
+    zeros = zeroed(results(second, data.stored, server), first.labels.keys(), server)
+      .filter(zero => obeys(zero, first, server))
+    identical(
+      results(after, data.stored, server),
+      real + by_partner(zeros, false, :only(first.labels.keys()), real),
+    )
+  }
+}
+
+// Whether, on any data, `after` returns every series of `before` as it was, and any others obey its
+// filters and differ from each of its series in one of its labels.
+pub spec fn only_fills_gaps(after: Expr, before: Filtered) -> Bool {
+  opaque
+
+  every data: Database, server: Server {
+    fills_gaps(
+      results(after, data.stored, server),
+      results(before.expr, data.stored, server),
+      before,
+      server,
+    )
+  }
+}
+
+pub spec fn fills_gaps(all: [Series], real: [Series], query: Filtered, server: Server) -> Bool {
+  real.size <= all.size and identical(all[..real.size], real) and every added in all[real.size..] {
+    obeys(added, query, server) and every each in real { are_apart(added, each, query.labels) }
+  }
+}
+
+spec fn are_apart(a: Series, b: Series, labels: Labels) -> Bool {
+  any label, _ in labels { value_of(a.labels, label) != value_of(b.labels, label) }
 }

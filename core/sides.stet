@@ -56,18 +56,28 @@ fn Query.has_own_list(self, other: Query, label: Text) -> Bool {
 }
 
 fn Query.check_labels_in(self, other: Query) fails Problem {
+  claim succeeds == every label: Text {
+    if @labels.has(label) { other.labels.has(label) }
+  }
+
   for label, _ in @labels {
     if not other.labels.has(label) { fail :one_sided_label(label) }
   }
 }
 
 fn Query.check_agreement(self, other: Query) fails Problem {
+  claim succeeds == @can_agree_on_all(other)
+
   for label, _ in @labels {
     if not is_shared(@labels, other.labels, label) { fail :contradictory_filters(label) }
   }
 }
 
 fn Query.check_patterns_in(self, other: Query) fails Problem {
+  claim succeeds == every pattern: Filter {
+    if @patterns.has(pattern) { other.patterns.has(pattern) }
+  }
+
   for pattern in @patterns {
     if not other.patterns.has(pattern) { fail :different_patterns(pattern.label) }
   }

@@ -3,8 +3,8 @@
 import ./filters { Filter, Labels, Values, narrowed, restricted }
 import ./matching { Matching }
 import ./meaning {
-  adds_percentiles, gives_percentiles, has_pattern, matches_safely, may_have, may_pass, survives,
-  takes_rates_first,
+  adds_percentiles, gives_percentiles, has_or, has_pattern, matches_safely, may_have, may_pass,
+  needs_no_value, survives, takes_rates_first,
 }
 import ./problems { Problem }
 import ./pushdown { is_narrowed, is_pushed_down }
@@ -73,7 +73,7 @@ pub type Reach = sources | every_metric
 
 // Pushes a filter down to the metrics, each of which has to have its label.
 pub fn filtered(expr: Frozen<Expr>, filter: Filter, reach: Reach) -> Frozen<Expr> fails Problem {
-  claim if reach == :sources and may_pass(expr, filter) { succeeds }
+  claim if reach == :sources and matches_safely(expr) and survives(expr, filter.label) { succeeds }
   claim if succeeds { is_pushed_down(result, expr, filter, reach) }
   claim if succeeds and takes_rates_first(expr) { takes_rates_first(result) }
   claim if succeeds { gives_percentiles(result) == gives_percentiles(expr) }
@@ -82,9 +82,19 @@ pub fn filtered(expr: Frozen<Expr>, filter: Filter, reach: Reach) -> Frozen<Expr
     every label: Text { survives(result, label) == survives(expr, label) }
   }
 
+  // Without an `or`, a filter that leaves its label some value leaves the query some series.
+  claim if succeeds
+      and matches_safely(expr)
+      and may_pass(expr, filter)
+      and reach == :sources
+      and not has_or(expr)
+      and not needs_no_value(expr) {
+    not needs_no_value(result)
+  }
+
   // A filter only takes series away, so a match that was safe stays safe.
   claim if succeeds and matches_safely(expr) { matches_safely(result) }
-  claim if succeeds {
+  claim if succeeds and matches_safely(expr) {
     every label: Text, value: Text {
       may_have(result, label, value)
         == (may_have(expr, label, value) and filter.admits(label, value))
@@ -128,6 +138,8 @@ pub fn filtered(expr: Frozen<Expr>, filter: Filter, reach: Reach) -> Frozen<Expr
 
 // Whether each series that an expression could return needs a metric that has been left no value.
 pub fn is_ruled_out(expr: Expr) -> Bool {
+  claim result == needs_no_value(expr)
+
   match expr {
     :select(selector) | :change(_, selector, _) =>
       selector.labels.any((_, values) => values.is_empty())

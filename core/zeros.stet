@@ -1,15 +1,202 @@
 // The zeros that stand in for the series that a query lacks.
 
-import ./filters { Filter }
+import ./filters { Filter, Labels, are_filters_of, are_patterns_on, filters_of }
+import ./meaning {
+  adds_percentiles, describes, has_pattern, lists_patterns, matches_safely, may_have, survives,
+  takes_rates_first,
+}
 import ./problems { Problem }
+import ./pushdown { pushing_down_picks_out }
+import ./results {
+  Database, Filtered, Series, Server, by_partner, fills_gaps, fills_in_zeros, obeys,
+  only_fills_gaps, passes, passing, picks_out, results, value_of, zeroed,
+}
 import ./tree { Expr, filtered }
+
+// Joins `first`, which has these labels and regular expressions, with zeros that pass them all. The
+// `or` names its labels, so that a series with one that wasn't declared still gets no zero.
+pub fn with_zeros(
+  first: Frozen<Expr>,
+  labels: Labels,
+  patterns: [Filter],
+  second: Frozen<Expr>,
+) -> Expr fails Problem {
+  spec query = Filtered { expr: first, labels, patterns }
+
+  proved require describes(labels, first),
+    lists_patterns(patterns, first),
+    are_patterns_on(patterns, labels)
+  proved require matches_safely(first), matches_safely(second)
+  proved require every label: Text {
+    if labels.has(label) { survives(second, label) }
+  }
+
+  claim succeeds
+  claim if succeeds {
+    result is :set(own, :or_zero, _, _) and identical(own, first)
+  }
+
+  claim if succeeds {
+    describes(labels, result) and lists_patterns(patterns, result) and matches_safely(result)
+  }
+
+  claim if succeeds and takes_rates_first(first) and takes_rates_first(second) {
+    takes_rates_first(result)
+  }
+
+  claim if succeeds {
+    adds_percentiles(result) == (adds_percentiles(first) or adds_percentiles(second))
+  }
+
+  claim if succeeds { fills_in_zeros(result, query, second) }
+  claim if succeeds { only_fills_gaps(result, query) }
+
+  lists = filters_of(labels)
+  spec listed = lists
+  filters = lists + patterns
+  zeros = zeros_for(second, labels.keys(), filters)
+  joined: Expr = :set(first, :or_zero, :on(labels.keys()), zeros)
+  prove every series: Series, server: Server {
+    passes_each(series, filters, server) == obeys(series, query, server)
+  } by {
+    passing_each_is_obeying(series, query, listed, server)
+  }
+
+  prove fills_in_zeros(joined, query, second)
+  proof zeros_only_fill_gaps(joined, query, second)
+
+  joined
+}
 
 // One 0 for each combination of these labels that `source` has, and that passes every filter. It's
 // made from a count, since NaN or infinity times 0 isn't 0.
-pub fn zeros_for(source: Frozen<Expr>, labels: List<Text>, filters: [Filter]) -> Frozen<Expr>
+fn zeros_for(source: Frozen<Expr>, labels: List<Text>, filters: [Filter]) -> Frozen<Expr>
     fails Problem {
-  counts: Expr = :aggregate(:count, labels, source)
-  var zeros: Frozen<Expr> = Frozen.of(:with_number(Frozen.of(counts), :multiply, 0.0))
-  for filter in filters { zeros = filtered(zeros, filter, :sources) }
-  zeros
+  proved require matches_safely(source), every label in labels { survives(source, label) }
+  proved require every filter in filters { labels.has(filter.label) }
+  decreases filters.size
+  claim succeeds
+  claim if succeeds {
+    matches_safely(result) and (takes_rates_first(result) or not takes_rates_first(source))
+  }
+
+  claim if succeeds { adds_percentiles(result) == adds_percentiles(source) }
+  claim if succeeds {
+    every label: Text { survives(result, label) == labels.has(label) }
+  }
+
+  claim if succeeds {
+    every label: Text, value: Text {
+      if may_have(result, label, value) {
+        every filter in filters { filter.admits(label, value) }
+      }
+    }
+  }
+
+  claim if succeeds {
+    every filter in filters {
+      if filter.is_pattern() { has_pattern(result, filter) }
+    }
+  }
+
+  claim if succeeds {
+    every data: Database, server: Server {
+      zeros = zeroed(results(source, data.stored, server), labels, server)
+      identical(
+        results(result, data.stored, server),
+        zeros.filter(zero => passes_each(zero, filters, server)),
+      )
+    }
+  }
+
+  filter = filters.first() else {
+    counts: Expr = :aggregate(:count, copy labels, source)
+    return Frozen.of(:with_number(Frozen.of(counts), :multiply, 0.0))
+  }
+
+  // allow(deep-input): a query has one list for each label, and its few regular expressions.
+  zeros = zeros_for(source, labels, filters[1..])
+  fewer = filtered(zeros, filter, :sources)
+  proof pushing_down_picks_out(fewer, zeros, filter)
+  prove every data: Database, server: Server {
+    all = zeroed(results(source, data.stored, server), labels, server)
+    identical(
+      results(fewer, data.stored, server),
+      all.filter(zero => passes_each(zero, filters, server)),
+    )
+  } by {
+    prove identical(
+      results(fewer, data.stored, server),
+      passing(results(zeros, data.stored, server), filter, server),
+    ) by {
+      unfold picks_out(fewer, zeros, filter)
+    }
+
+    one_more_filter(zeroed(results(source, data.stored, server), labels, server), filters, server)
+  }
+
+  fewer
+}
+
+spec fn passes_each(series: Series, filters: [Filter], server: Server) -> Bool {
+  every filter in filters { passes(series.labels, filter, server) }
+}
+
+proof fn one_more_filter(series: [Series], filters: [Filter], server: Server) {
+  require filters.size > 0
+  claim identical(
+    passing(series.filter(each => passes_each(each, filters[1..], server)), filters[0], server),
+    series.filter(each => passes_each(each, filters, server)),
+  )
+
+  first = series.first() else return
+  prove passes_each(first, filters, server)
+    == (passes(first.labels, filters[0], server) and passes_each(first, filters[1..], server))
+  one_more_filter(series[1..], filters, server)
+}
+
+proof fn passing_each_is_obeying(series: Series, first: Filtered, lists: [Filter], server: Server) {
+  require are_filters_of(lists, first.labels)
+  claim passes_each(series, lists + first.patterns, server) == obeys(series, first, server)
+
+  prove passes_each(series, lists + first.patterns, server)
+    == (passes_each(series, lists, server) and passes_each(series, first.patterns, server))
+  prove passes_each(series, lists, server)
+    == every label, values in first.labels { values.allows(value_of(series.labels, label)) }
+}
+
+proof fn zeros_only_fill_gaps(after: Expr, first: Filtered, second: Expr) {
+  require fills_in_zeros(after, first, second)
+  claim only_fills_gaps(after, first)
+
+  prove every data: Database, server: Server {
+    fills_gaps(
+      results(after, data.stored, server),
+      results(first.expr, data.stored, server),
+      first,
+      server,
+    )
+  } by {
+    spec real = results(first.expr, data.stored, server)
+    spec zeros = zeroed(results(second, data.stored, server), first.labels.keys(), server)
+      .filter(zero => obeys(zero, first, server))
+    prove identical(
+      results(after, data.stored, server),
+      real + by_partner(zeros, false, :only(first.labels.keys()), real),
+    ) by {
+      unfold fills_in_zeros(after, first, second)
+    }
+
+    unpartnered_fill_gaps(real, zeros, first, server)
+  }
+}
+
+proof fn unpartnered_fill_gaps(real: [Series], zeros: [Series], first: Filtered, server: Server) {
+  require every zero in zeros { obeys(zero, first, server) }
+  claim fills_gaps(
+    real + by_partner(zeros, false, :only(first.labels.keys()), real),
+    real,
+    first,
+    server,
+  )
 }
