@@ -18,9 +18,9 @@
 - A counter can be built as it is, but can otherwise only be filtered and summed until its rate or increase is taken, and such a sum can't be built. A histogram can't be built as it is. A gauge has no rate.
 - Units with different names are never converted, so milliseconds can't be added to seconds. A unit's name is one word. As in the printed "1/second", the name "1" means `ratio`, and "second" means `seconds`. `scaled` takes the caller's word for its unit.
 - Filters that leave a label no value are refused, as is `one_of` with no values. So is one that leaves the sides of a match no value to agree on, even beneath a sum that drops the label. Filters on one label are merged.
-- The sides of an `only_where` have to agree as a match's do. `filter` may rule out one side of an `or_else`, or the second query of an `or_zero` or an `except_where`. It's refused if it leaves an `or_else` neither side, even when an earlier filter on another label ruled out the first.
+- That holds for the sides of an `only_where` too. `filter` may rule out one side of an `or_else`, or the second query of an `or_zero` or an `except_where`. It's refused if it leaves an `or_else` neither side, even when an earlier filter on another label ruled out the first.
 - A side that's ruled out is still part of the query. It counts toward the values of the other labels, the rule on percentiles and the rule on copies. `filter_inputs` needs its metrics to have the label, but isn't refused for a value that they had already lost.
-- `or_zero` writes the first query's filters on the second's metrics, and `filter_inputs` takes them to be those metrics' own.
+- `or_zero` writes the first query's filters on the second's metrics, and `filter_inputs` takes them to be those metrics' own. They're taken label by label, so after an `or_else` a zero may have one side's job and the other's pod.
 - `filter_inputs` is refused if it would turn the sides of a pair, an `only_where` or an `except_where` into copies with different filters, by making them alike on a label that's summed away.
 - For the rule on copies, the filters on a label that survives an `or_else`, an `or_zero` or an `except_where` are those of its result. If the label is summed away later, or the second query isn't matched on it, a different filter on either side makes a different query.
 - A pair that's refused for more than one reason is refused first for its units, then as many with many, then as a copy, and last for a regular expression. `or_else` and `or_zero` look at labels where a pair looks for many with many.

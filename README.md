@@ -30,9 +30,10 @@ Each method returns a new Query, or fails with a `Problem` that prints as a sent
 | `metric(name, kind, unit, labels)` | Declares a `:counter`, a `:gauge` or a `:histogram`. List every label, including `job` and `instance`. For a histogram, leave out `_bucket` and `le`. A name that ends in `_bucket` is refused, so a histogram that's really named so can't be declared. |
 | `rate(window)`, `increase(window)` | How a counter rose. It's written inside any sum, whichever you ask for first. |
 | `percentile(99.9, window)`, `mean(window)`, `observations(unit)` | Read a histogram. Sum it first, since percentiles can't be added up. `observations` is a counter. |
-| `sum_by`, `sum_without`, `average_by`, `min_by`, `max_by`, `count_by` | Aggregate by a list of labels. The first three refuse whatever the legend names as a percentile. |
+| `sum_by`, `sum_without`, `average_by`, `min_by`, `max_by`, `count_by` | Aggregate by a list of labels. The first three refuse whatever the legend names as a percentile, and an `or_else` with one on either side. |
 | `divided_by`, `times`, `plus`, `minus` | Pair the series of two queries. The last two need the same unit on both sides. |
 | `compare(:above, other)`, `threshold(:above, 0.5, seconds)` | Keep the series that pass, in the same unit. There are also `:at_least`, `:below`, `:at_most`, `:equal` and `:not_equal`. |
+| `or_zero`, `only_where`, `except_where`, `or_else` | Take a second query, and handle the series that one side lacks. See below. |
 | `scaled(8.0, bits)`, `as_percent()`, `complement()` | Multiply by a number into a unit that you name, turn a ratio into percent, or subtract it from 1. |
 | `filter(f)` | Picks out series of the result, by a label that survives. |
 | `filter_inputs(f)` | Filters every metric, even by a label that's summed away. They all have to have it. |
@@ -63,23 +64,57 @@ Regular expressions aren't evaluated. So a pair is refused if it would be matche
 
 A limit remains: a regular expression is never found to contradict another filter. `job=~"api.*"` and `job="web"` on one query are accepted and find nothing, even if one is put on a pair afterward. So is `job=~"api"` over `job!="api"`.
 
+## Series that one side lacks
+A job that has never failed has no 5xx series, so a ratio would leave it out. `or_zero` gives it a 0, and this availability query has every job that serves requests:
+
+```stet
+import local/promql { matches, metric, unit }
+
+fn main() {
+  requests = metric("http_requests_total", :counter, unit("requests"), ["job", "status"])
+  total = requests.sum_by(["job"]).rate(5m)
+  errors = total.filter_inputs(matches("status", "5.."))
+
+  availability = errors.or_zero(total).divided_by(total).complement()
+  Console.print(availability.build().text)
+}
+```
+```text
+1 - (sum by (job) (rate(http_requests_total{status=~"5.."}[5m])) or on (job) count by (job) (sum by (job) (rate(http_requests_total[5m]))) * 0) / sum by (job) (rate(http_requests_total[5m]))
+```
+
+| Call | What it returns | What it needs |
+|-|-|-|
+| `a.or_zero(b)` | a's series, and a 0 for each combination of a's labels that only b has, if it passes a's filters. b's values don't matter, even NaN. | b has each of a's labels, and can agree on it. It's refused as a copy or for a regular expression where a pair would be. |
+| `a.only_where(b)` | a's series that have a partner in b. It takes on b's filters on the matched labels. | The sides could be paired, in any units. |
+| `a.except_where(b)` | The rest of a's series. It takes on none of b's filters. | The same. |
+| `a.or_else(b)` | a's series, and those of b whose labels none of a's has. A label may have any value that either side leaves it. | The same unit, the same labels, and the same regular expressions on those. |
+
+Neither side may still need its rate. Each result has a's unit and labels, and can be used in any later call. The first three are percentiles if a is. An `or_else` can't be summed or averaged if either side is one, and its legend names only one that both sides name.
+
+Partners are found by the labels that a pair would be matched on, which leave out one on which the sides can't agree. So `used{job="web"}` except where `paused{job="api", reason="deploy"}` is matched on no label, and returns nothing while api is paused. Put the filter for web on the result instead.
+
+`filter` may rule out one side of an `or_else`, or the second query of an `or_zero` or an `except_where`. That side is then written with `job="", job!=""`, which no series passes. `filter_inputs` reaches both sides, and is refused if it takes a metric's last value.
+
 ## What's proved and what's tested
 These are proved of the tree that `build` writes out, for any sequence of calls:
 - **Rates.** A counter's rate or increase is always taken before anything is summed or computed from it.
-- **Percentiles.** `sum_by`, `sum_without` and `average_by` never take a percentile, even after a filter, `scaled`, `threshold` or `compare`.
+- **Percentiles.** `sum_by`, `sum_without` and `average_by` never take a percentile, even after a filter, `scaled`, `threshold` or `compare`, from the first query of an `or_zero`, `only_where` or `except_where`, or from either side of an `or_else`.
 - **The right tree.** Each call builds what it was asked for, with its own metric, operator, operands, number and window. A percentile's sum keeps the buckets apart.
 - **Labels.** The reported labels are exactly those that survive the operations. An aggregation leaves just the labels that it was given (or for `sum_without`, the others), even if a rate, a percentile or a mean is taken afterward. A pair has the labels in the table above, and never loses one that just one side has.
 - **Matches.** No match can pair many series with many, whatever is filtered afterward. Each is made on just the labels on which its sides can agree when they're paired, going by the filters that list values. A pair that would rest on a regular expression, as above, is refused. So is one whose sides are found to be the same query, if their filters differ and they'd be matched on all of their labels. Sides with another metric, window or step are never found to be the same.
-- **Units.** A product adds the powers of its sides' units, a ratio subtracts them, and a rate divides by seconds. A count is in `series`, a percentage is in `percent`, and every other call keeps its unit or takes the one that you give it. Units are equal just when all their powers are, and `plus`, `minus`, `compare` and `threshold` refuse sides whose units differ.
+- **Zeros.** On any data, `or_zero` returns each of the first query's series as it was. It adds one series for each combination of labels that only the second has and the first's filters allow, whose value is a count times 0. So a zero never replaces or doubles a real series, and never has a label value that those filters ruled out.
+- **Partners and fallbacks.** `only_where`, `except_where` and `or_else` build their own operator on their own operands, with the first's labels. The first two are matched as a pair would be, and `or_else` on every label. For all four, a label has just the values that the table above gives it.
+- **Units.** A product adds the powers of its sides' units, a ratio subtracts them, and a rate divides by seconds. A count is in `series`, a percentage is in `percent`, and every other call keeps its unit or takes the one that you give it. Units are equal just when all their powers are, and `plus`, `minus`, `compare`, `threshold` and `or_else` refuse sides whose units differ.
 - **Filters.** On any data, `filter` leaves just the series of the result that pass, each with the labels and the value that it had. `filter_inputs` gives what the query would if only the series that pass were stored. On a counter or a histogram whose rate hasn't been taken, both select just the stored series that pass, and leave its sum as it was.
-- **What's accepted.** Two queries can be paired if neither still needs its rate, their units suit the operator, each label of one of them is fixed by a filter or can agree with the other's, and they aren't refused as copies or for a regular expression. `filter` is accepted if some data could give a series that passes, and is refused if its label doesn't survive. A declaration is refused only for one of its names, and always for a histogram's that ends in `_bucket`. Rates, percentiles, means, aggregations, operations with a number and `build` are refused only for the wrong kind of query, an unknown label, the wrong unit, a sum or an average of percentiles, or a window or a number that's out of range.
+- **What's accepted.** Two queries can be paired if neither still needs its rate, their units suit the operator, each label of one of them is fixed by a filter or can agree with the other's, and they aren't refused as copies or for a regular expression. `only_where` and `except_where` are accepted just then, in any units, and `or_zero` if each of the first's labels can agree as well. `or_else` is accepted just when its sides have the same unit, labels and regular expressions, and neither needs its rate. `filter` is accepted if some data could give a series that passes, and is refused if its label doesn't survive. A declaration is refused only for one of its names, and always for a histogram's that ends in `_bucket`. Rates, percentiles, means, aggregations, operations with a number and `build` are refused only for the wrong kind of query, an unknown label, the wrong unit, a sum or an average of percentiles, or a window or a number that's out of range.
 
 The proofs take your declarations to be true, and your word for the unit of `scaled` and `observations`. They rest on core/meaning.stet and core/results.stet, which say what Prometheus does with a tree, and core/asked.stet, which says what each call should build. They say nothing about a call that panics.
 
 They stop at the tree. These are only tested:
 - Turning the tree into text, including parentheses, numbers, windows, quoting and escaping. So it's only tested that no name or value can change what the rest of a query means.
 - That two sides which take the same steps are found to be the same query just when the labels that they drop have the same filters, and that no later filter leaves a query paired with a copy of itself.
-- Which names and windows are accepted, when `filter_inputs` is, and that a filter which would leave a match nothing to agree on is refused.
+- Which names and windows are accepted, when `filter_inputs` is, that a filter which would leave a match nothing to agree on is refused, and which label a refusal names.
 - The order of labels, legends, and how units and refusals print.
 
 The tests compose queries at random, in several units, and run their text on a small Prometheus of their own (tests/prometheus.tests). Some series are missing there, and some lack a label. None has been run on a real server.

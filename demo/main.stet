@@ -19,6 +19,7 @@ fn main() {
   errors = traffic.filter_inputs(matches("status", "5.."))
   show("Traffic", traffic)
   show("Errors", errors.divided_by(traffic).as_percent())
+  show("Availability", errors.or_zero(traffic).divided_by(traffic).complement())
   show("Latency", latency.sum_by(["job"]).percentile(99.0, 5m))
   show("Memory of the API's pods", memory.divided_by(limits).filter(equals("job", "api")))
   show("Pods near their limit", memory.compare(:above, limits.scaled(0.9, bytes)))
