@@ -16,6 +16,17 @@ test "a long sum is told from a filtered copy of itself, and a doubled one isn't
   expect doubled.label_names() == ["job"]
 }
 
+test "ten thousand fallbacks are built, and filtered to one" {
+  var query = metric("m", :gauge, bytes, ["job"]).filter(equals("job", "first"))
+  for i in 1..10_000 {
+    query = query.or_else(metric("m{i}", :gauge, bytes, ["job"]).filter(equals("job", "j{i % 10}")))
+  }
+
+  text = query.or_zero(query.scaled(2.0, bytes)).filter(equals("job", "first")).build().text
+  expect text.count(`{job="first"}`) == 2
+  expect text.count(`{job="", job!=""}`) == 2 * 9_999
+}
+
 test "a filter can list a hundred thousand values" {
   pods = List.filled_by(100_000, i => "pod{i}")
   memory = metric("m", :gauge, bytes, ["pod"]).filter(one_of("pod", pods))
