@@ -226,11 +226,9 @@ fn Query.pushed_down(self, filter: Filter, reach: Reach) -> Query fails Problem 
       // An earlier filter, on another label, may have ruled out the only side that has these
       // values.
       filtered = tree.filtered(expr, filter, reach)
-      if tree.is_ruled_out(filtered) {
+      if reach == :sources and tree.is_ruled_out(filtered) {
         proof {
-          if reach == :sources and @labels.has(filter.label) {
-            ruling_out_loses_nothing(filtered, expr, filter)
-          }
+          if @labels.has(filter.label) { ruling_out_loses_nothing(filtered, expr, filter) }
         }
 
         fail :contradictory_filters(filter.label)

@@ -108,6 +108,7 @@ fn either(left: Compared, right: Compared) -> Compared {
 // Notes where a side of a set operator differs, among the series that both results could have.
 fn with_side(take labels: Compared, side: Compared) -> Compared {
   for label, own in side {
+    if not own.differs() { continue }
     edit both = labels.get(label) else continue
     common = both.a.merged(both.b)
     if own.is_uneven or not own.a.merged(common).is_like(own.b.merged(common)) {

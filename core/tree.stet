@@ -82,6 +82,10 @@ pub fn filtered(expr: Frozen<Expr>, filter: Filter, reach: Reach) -> Frozen<Expr
     every label: Text { survives(result, label) == survives(expr, label) }
   }
 
+  claim if succeeds and reach == :every_metric and not needs_no_value(expr) {
+    not needs_no_value(result)
+  }
+
   // Without an `or`, a filter that leaves its label some value leaves the query some series.
   claim if succeeds
       and matches_safely(expr)
