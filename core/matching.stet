@@ -234,6 +234,4 @@ spec fn has_many(side: Labels, other: Labels) -> Bool {
 pub proof fn alike_sides_agree(left: Labels, right: Labels, label: Text) {
   require each_has_a_value(left), identical(left.get(label), right.get(label))
   claim can_agree(left, right, label) == left.has(label)
-
-  if left.get(label) is some(:only(listed)) { prove left[label].allows(listed.key_at(0)) }
 }

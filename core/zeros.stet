@@ -125,13 +125,6 @@ fn zeros_for(source: Frozen<Expr>, labels: List<Text>, filters: [Filter]) -> Fro
       all.filter(zero => passes_each(zero, filters, server)),
     )
   } by {
-    prove identical(
-      results(fewer, data.stored, server),
-      passing(results(zeros, data.stored, server), filter, server),
-    ) by {
-      unfold picks_out(fewer, zeros, filter)
-    }
-
     one_more_filter(zeroed(results(source, data.stored, server), labels, server), filters, server)
   }
 
@@ -158,11 +151,6 @@ proof fn one_more_filter(series: [Series], filters: [Filter], server: Server) {
 proof fn passing_each_is_obeying(series: Series, first: Filtered, lists: [Filter], server: Server) {
   require are_filters_of(lists, first.labels)
   claim passes_each(series, lists + first.patterns, server) == obeys(series, first, server)
-
-  prove passes_each(series, lists + first.patterns, server)
-    == (passes_each(series, lists, server) and passes_each(series, first.patterns, server))
-  prove passes_each(series, lists, server)
-    == every label, values in first.labels { values.allows(value_of(series.labels, label)) }
 }
 
 proof fn zeros_only_fill_gaps(after: Expr, first: Filtered, second: Expr) {
@@ -180,12 +168,6 @@ proof fn zeros_only_fill_gaps(after: Expr, first: Filtered, second: Expr) {
     spec real = results(first.expr, data.stored, server)
     spec zeros = zeroed(results(second, data.stored, server), first.labels.keys(), server)
       .filter(zero => obeys(zero, first, server))
-    prove identical(
-      results(after, data.stored, server),
-      real + by_partner(zeros, false, :only(first.labels.keys()), real),
-    ) by {
-      unfold fills_in_zeros(after, first, second)
-    }
 
     unpartnered_fill_gaps(real, zeros, first, server)
   }
