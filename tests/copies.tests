@@ -194,6 +194,29 @@ test "or zero is a step like any other, even once a filter has ruled out its zer
   expect filtered.minus(errors.or_else(second.count_by(["job"]).scaled(0.0, errors.unit))) succeeds
 }
 
+test "a filter on one side that doesn't show in the result's own doesn't make it a copy" {
+  (quota, standard) = (gauge("quota", ["job"]), gauge("standard", ["job"]))
+  api = equals("job", "api")
+  (uneven, even) = each(
+    (standard.except_where(quota.filter(api)), standard.except_where(quota)),
+    (standard.or_zero(quota.filter(api)), standard.or_zero(quota)),
+    (quota.filter(api).or_else(standard), quota.or_else(standard)),
+  )
+  expect uneven.minus(even).filter_inputs(not_equals("job", "test")) succeeds
+
+  // It makes a different query once its label is summed away, from either side of a pair.
+  used = gauge("used", ["job", "pod"])
+  one_pod = used.times(uneven).sum_by(["pod"]).filter(equals("pod", "a"))
+  expect one_pod.minus(used.times(even).sum_by(["pod"])) succeeds
+}
+
+test "the second query's filter makes a different query if it isn't matched on" {
+  (used, quota) = (gauge("used", ["job", "pod"]), gauge("quota", ["job"]))
+  apart = used.filter(equals("job", "api")).except_where(quota.filter(equals("job", "web")))
+  expect apart.minus(used.except_where(quota)) succeeds
+  expect used.except_where(quota).minus(apart) succeeds
+}
+
 // The rest of this file builds two queries from recipes, and so knows whether they're copies.
 
 const label_names: List<Text> = ["job", "pod", "zone"]
