@@ -119,4 +119,4 @@ They stop at the tree. These are only tested:
 
 The tests compose queries at random, in several units, and run their text on a small Prometheus of their own (tests/prometheus.tests). Some series are missing there, and some lack a label. None has been run on a real server.
 
-A unit's powers are checked at run time, so squaring one 63 times panics. There's no limit on a query's size, and writing, filtering and looking for a copy recurse through it. A chain of 100,000 operations takes a fraction of a second, but a million overflow the stack.
+A unit's powers are checked at run time, so squaring one 63 times panics. There's no limit on a query's size, and writing, filtering and looking for a copy recurse through it. A chain of 100,000 operations takes a fraction of a second, but a million overflow the stack. Each `or_else` copies the values that its labels list, so a chain of 10,000 that each add one takes most of a second.

@@ -49,7 +49,7 @@ spec fn Query.is_shaped_like(self, other: Query) -> Bool {
 }
 
 spec fn Query.is_or_zero(self, first: Query, second: Query) -> Bool {
-  @has_labels_of(first)
+  identical(@labels, first.labels)
     and @body is :value(expr)
     and first.body is :value(own)
     and second.body is :value(theirs)
