@@ -1,6 +1,6 @@
 # Notes
 ## Open questions about the spec
-- Should `except_where` and `only_where` be refused if their sides can't agree on a label? Partners are found as in a pair, which leaves such a label out of the match. So `used{job="web"}` except where `paused{job="api", reason="deploy"}` is written with `on ()`, and silences web while api is paused. Filtering to web afterward doesn't.
+- Should a filter from before a ranking make a different query, for the rule on copies? For now it doesn't while its label survives, as with any other step. So the highest 2 of `used{job="api"}` can't be paired with the highest 2 of `used`, where a series could only meet itself. But nor can their sums by job, whose values may differ.
 
 ## Rules that must always hold
 1. A counter's rate is always taken before its series are summed.
@@ -12,6 +12,8 @@
 7. A label that only one side of a pair has is never lost.
 8. A query is never paired, series by series, with a differently filtered copy of itself.
 9. A filled-in zero never replaces or doubles a real series, and never has a label value that my query's filters ruled out.
+10. `highest` and `lowest` never change a series' labels or value.
+11. `only_where` and `except_where` never ignore a label that both sides have.
 
 ## Other rules
 - Native histograms and summaries have no kind of their own, though a summary's quantiles can be declared as a gauge.
@@ -24,10 +26,14 @@
 - `filter_inputs` is refused if it would turn the sides of a pair, an `only_where` or an `except_where` into copies with different filters, by making them alike on a label that's summed away.
 - For the rule on copies, the filters on a label that survives an `or_else`, an `or_zero` or an `except_where` are those of its result. If the label is summed away later, or the second query isn't matched on it, a different filter on either side makes a different query.
 - A pair that's refused for more than one reason is refused first for its units, then as many with many, then as a copy, and last for a regular expression. `or_else` and `or_zero` look at labels where a pair looks for many with many.
+- `only_where` and `except_where` are refused, naming the label, if both sides have one and can't agree on it when the call is made. That comes before a pair's reasons.
+- `highest` and `lowest` are refused first for their count, then for a query that needs its rate or is a histogram, and last for a label.
+- By rule 5, `filter` picks among the series that a ranking kept, and never lets another in. So do the filters that `or_zero` puts on its second query. `filter_inputs` applies before the ranking, and is refused if it takes the last value that such a filter left.
+- For the rule on copies, a ranking with another direction, count or labels is another step. Once a label that it isn't by is summed away, a filter on that label before the ranking and the same filter after it make different queries.
 - When a match is checked for a regular expression, a side's lists on the label are merged too, across all the parts that it takes the label from. They count as one list, of the values that are left after `not_equals` and `none_of` as well.
 - As in Prometheus, the value "" stands for a missing label. A label that's filtered to "" is still reported. `__name__` never is.
 - Labels are reported and written in the order of their declaration, with the left side's first. A repeated label counts once.
 - A comparison keeps the left side's value, and the labels that a ratio of the two sides would have.
-- A legend has the percentile, as in "p99", and the labels that no filter fixes. If that leaves nothing, it has the labels that are fixed to anything but "", or else the unit. A percentile is still named after a filter, `scaled`, `threshold` or `compare`, but not after an aggregation or other arithmetic. `or_zero`, `only_where` and `except_where` name the first query's, and `or_else` one that both sides name.
+- A legend has the percentile, as in "p99", and the labels that no filter fixes. If that leaves nothing, it has the labels that are fixed to anything but "", or else the unit. A percentile is still named after a filter, a ranking, `scaled`, `threshold` or `compare`, but not after an aggregation or other arithmetic. `or_zero`, `only_where` and `except_where` name the first query's, and `or_else` one that both sides name.
 - A name can't be empty, or have a brace, a comma, a space or a control character. A label can't begin with `__`. A label that isn't a plain word, such as `service.name`, is quoted, which needs Prometheus 3.
 - A window is a whole number of milliseconds, from 1 ms to 292 years, as in Prometheus. It can't be a dashboard's variable, such as `$__rate_interval`.
