@@ -86,13 +86,13 @@ fn main() {
 | Call | What it returns | What it needs |
 |-|-|-|
 | `a.or_zero(b)` | a's series, and a 0 for each combination of a's labels that only b has, if it passes a's filters. b's values don't matter, even NaN. | b has each of a's labels, and can agree on it. It's refused as a copy or for a regular expression where a pair would be. |
-| `a.only_where(b)` | a's series that have a partner in b. It takes on b's filters on the matched labels. | The sides could be paired, in any units. |
+| `a.only_where(b)` | a's series that have a partner in b. It takes on b's filters on the matched labels. | The sides could be paired, in any units, and can agree on each label that both have. |
 | `a.except_where(b)` | The rest of a's series. It takes on none of b's filters. | The same. |
 | `a.or_else(b)` | a's series, and those of b whose labels none of a's has. A label may have any value that either side leaves it. | The same unit, the same labels, and the same regular expressions on those. |
 
 Neither side may still need its rate. Each result has a's unit and labels, and can be used in any later call. The first three are percentiles if a is. An `or_else` can't be summed or averaged if either side is one, and its legend names only one that both sides name.
 
-Partners are found by the labels that a pair would be matched on, which leave out one on which the sides can't agree. So `used{job="web"}` except where `paused{job="api", reason="deploy"}` is matched on no label, and returns nothing while api is paused. Put the filter for web on the result instead.
+Partners agree on every label that both sides have. So `used{job="web"}` except where `paused{job="api", reason="deploy"}` is refused, naming `job`. To act across jobs, aggregate that label away first, as with `max_by([])` on the second. This is decided when the call is made, so the result can still be filtered to web.
 
 `filter` may rule out one side of an `or_else`, or the second query of an `or_zero` or an `except_where`. That side is then written with `job="", job!=""`, which no series passes. `filter_inputs` reaches both sides, and is refused if it takes a metric's last value.
 

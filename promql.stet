@@ -480,15 +480,16 @@ fn result_unit(left: Unit, operator: Operator, right: Unit) -> Unit fails Proble
 }
 
 // Keeps the series that have a partner in the other query, whatever its value and its unit.
-// Partners are found, or refused, as for `divided_by`. The result takes on the other's filters on
-// the labels that they're matched on.
+// Partners are found, or refused, as for `divided_by`, but it also fails if both sides have a label
+// and can't agree on it. The result takes on the other's filters on the labels that both have.
 pub fn Query.only_where(self, other: Query) -> Query fails Problem {
-  claim succeeds == @can_pair_with(other)
+  claim succeeds == (@can_pair_with(other) and @can_agree_with(other))
   claim if succeeds { result.is_by_partners(self, :only_where, other) }
   claim if succeeds { identical(result.unit, @unit) }
 
   left = @value()
   right = other.value()
+  @check_agreement(other)
   pairing = @match_with(other)
   labels = pairing.onto_left().result_labels(@labels, other.labels)
   patterns = pairing.onto_left().result_patterns(@patterns, other.patterns)
@@ -497,12 +498,13 @@ pub fn Query.only_where(self, other: Query) -> Query fails Problem {
 
 // Keeps the series that `only_where` would leave out, and takes on none of the other's filters.
 pub fn Query.except_where(self, other: Query) -> Query fails Problem {
-  claim succeeds == @can_pair_with(other)
+  claim succeeds == (@can_pair_with(other) and @can_agree_with(other))
   claim if succeeds { result.is_by_partners(self, :except_where, other) }
   claim if succeeds { identical(result.unit, @unit) }
 
   left = @value()
   right = other.value()
+  @check_agreement(other)
   computed(:set(left, :except_where, @match_with(other), right), @labels, @patterns, @unit)
 }
 

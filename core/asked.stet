@@ -19,7 +19,8 @@ spec fn Query.is_pairing(self, left: Query, operator: Operator, right: Query) ->
     }
 }
 
-// Whether this picks series of `first` by their partners in `second`, which are found as in a pair.
+// Whether this picks series of `first` by their partners in `second`, which are found as in a pair,
+// and never ignores a label that both have.
 spec fn Query.is_by_partners(self, first: Query, operator: SetOperator, second: Query) -> Bool {
   @has_labels_of(first)
     and @body is :value(expr)
@@ -30,6 +31,9 @@ spec fn Query.is_by_partners(self, first: Query, operator: SetOperator, second: 
     and clause.lines_up(first.labels, second.labels)
     and not first.rests_on_pattern(second)
     and not first.meets_itself(second)
+    and every label: Text {
+      if survives(a, label) and survives(b, label) { meaning.is_matched(clause, label) }
+    }
 }
 
 spec fn Query.is_or_else(self, first: Query, second: Query) -> Bool {
@@ -69,6 +73,12 @@ spec fn Query.with_filters(self, expr: Expr) -> Filtered {
 
 spec fn Query.can_agree_on_all(self, other: Query) -> Bool {
   every label, _ in @labels { can_agree(@labels, other.labels, label) }
+}
+
+spec fn Query.can_agree_with(self, other: Query) -> Bool {
+  every label, _ in @labels {
+    if other.labels.has(label) { can_agree(@labels, other.labels, label) }
+  }
 }
 
 // Whether two queries are the same under different filters, and would be matched on all of their

@@ -65,11 +65,14 @@ fn Query.check_labels_in(self, other: Query) fails Problem {
   }
 }
 
+// A pair would leave such a label out of its match, and so let one job's series decide another's.
 fn Query.check_agreement(self, other: Query) fails Problem {
-  claim succeeds == @can_agree_on_all(other)
+  claim succeeds == @can_agree_with(other)
 
   for label, _ in @labels {
-    if not is_shared(@labels, other.labels, label) { fail :contradictory_filters(label) }
+    if other.labels.has(label) and not is_shared(@labels, other.labels, label) {
+      fail :contradictory_filters(label)
+    }
   }
 }
 

@@ -525,16 +525,22 @@ fn has_partner(series: Series, shared: [Text], others: [Series]) -> Bool {
 // Only where, or else except where.
 fn World.where_found(self, left: Composed, is_found: Bool, right: Composed) -> Composed? {
   found = @match_of(left, right)
+  in_both = left.query.label_names().filter(label => right.query.label_names().has(label))
   query = (if is_found {
     left.query.only_where(right.query)
   } else {
     left.query.except_where(right.query)
   }) catch problem {
-    @check_refusal(problem, left, found, right)
+    if in_both.first_where(label => not found.shared.has(label)) is some(label) {
+      expect problem == :contradictory_filters(label)
+    } else {
+      @check_refusal(problem, left, found, right)
+    }
+
     return none
   }
 
-  expect found.is_sound()
+  expect found.is_sound() and found.shared == in_both
   others = @results(right.query)
   expected =
     @results(left.query).filter(each => has_partner(each, found.shared, others) == is_found)

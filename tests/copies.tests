@@ -211,10 +211,11 @@ test "a filter on one side that doesn't show in the result's own doesn't make it
 }
 
 test "the second query's filter makes a different query if it isn't matched on" {
-  (used, quota) = (gauge("used", ["job", "pod"]), gauge("quota", ["job"]))
-  apart = used.filter(equals("job", "api")).except_where(quota.filter(equals("job", "web")))
-  expect apart.minus(used.except_where(quota)) succeeds
-  expect used.except_where(quota).minus(apart) succeeds
+  (used, quota) = (gauge("used", ["job", "pod"]).sum_by(["pod"]), gauge("quota", ["job"]))
+  apart = used.filter(equals("pod", "a")).except_where(quota.filter(equals("job", "web")))
+  other = used.except_where(quota.filter(equals("job", "api")))
+  expect apart.minus(other) succeeds
+  expect other.minus(apart) succeeds
 }
 
 // The rest of this file builds two queries from recipes, and so knows whether they're copies.

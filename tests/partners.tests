@@ -135,7 +135,19 @@ test "a filter on the inputs reaches both sides of an except where, which needn'
     == `standard{job="web"} unless quota{job!="web", job!="api"}`
 }
 
-test "partners are found by just the labels on which the sides can agree, as in a pair" {
-  expect of_job(used(), "web").except_where(deploying()).build().text
-    == `used{job="web"} unless on () paused{job="api", reason="deploy"}`
+test "partners are refused if both sides have a label and can't agree on it" {
+  first = each(of_job(used(), "web"), used().filter(not_equals("job", "api")))
+
+  // With all of its reasons, the second would be refused as many with many too.
+  second = each(deploying(), of_job(paused(), "api"))
+  expect first.except_where(second) fails :contradictory_filters("job")
+  expect first.only_where(second) fails :contradictory_filters("job")
+}
+
+test "one job can decide another's series once the label is aggregated away" {
+  (web, any_job) = (of_job(used(), "web"), deploying().max_by([]))
+  expect web.except_where(any_job).build().text
+    == `used{job="web"} unless on () max(paused{job="api", reason="deploy"})`
+  expect returned(web.except_where(any_job)) == ""
+  expect returned(web.only_where(any_job)) == "web c 20"
 }
