@@ -120,6 +120,16 @@ fn operand(edit input: Scanner, stored: [Stored]) -> Value {
       by_labels = if input.eat_keyword("by", word) { label_list(edit input) } else { List<Text>() }
       :vector(aggregate(name, by_labels, vector(parenthesized(edit input, stored))))
     }
+    "topk" | "bottomk" => {
+      by_labels = if input.eat_keyword("by", word) { label_list(edit input) } else { List<Text>() }
+      input.expect_token("(")
+      _ = input.skip_to_token()
+      count = input.eat_word(numeral).to_int() else fail input.error("expected a count")
+      input.expect_token(",")
+      series = vector(expression(edit input, stored))
+      input.expect_token(")")
+      :vector(first_few(name, count, by_labels, series))
+    }
     "histogram_quantile" if input.peek_byte() == '(' => {
       input.expect_token("(")
       fraction = number(edit input)
@@ -271,6 +281,25 @@ pub fn aggregate(name: Str, by_labels: [Text], series: [Series]) -> List<Series>
   })
 }
 
+// NaN comes last either way, as in Prometheus. This server settles ties by the labels.
+pub fn first_few(name: Str, count: Int, by_labels: [Text], series: [Series]) -> List<Series> {
+  groups(series, by_labels).flat_map(group => {
+    ranked = group.sorted_by(each => {
+      place = if each.value.is_nan() {
+        0.0
+      } else if name == "topk" {
+        -each.value
+      } else {
+        each.value
+      }
+
+      (each.value.is_nan(), place, identity(each.labels))
+    })
+
+    copy ranked.first_items(count)
+  })
+}
+
 // The value is a stand-in for the real estimate. Like that, it depends on every bucket.
 fn quantile(fraction: F64, buckets: [Series]) -> List<Series> {
   others =
@@ -403,4 +432,14 @@ test "the small Prometheus has the real one's set operators" {
   expect values_of("errors unless errors > 5 and errors > 25") == []
   expect values_of("errors and on (method) group_left () requests") fails Rejected { .. }
   expect values_of("errors or 0") fails Rejected { .. }
+}
+
+test "the small Prometheus ranks series as the real one does" {
+  expect values_of("topk(2, errors)") == [30.0, 24.0]
+  expect values_of("bottomk(2, errors)") == [3.0, 24.0]
+  expect values_of("topk(9, errors)") == [30.0, 24.0, 3.0]
+  expect values_of("topk by (method) (1, errors)") == [30.0, 3.0]
+  expect values_of("errors unless topk(1, errors)") == [24.0, 3.0]
+  expect values_of("bottomk(1, (errors - 3) / (errors - 3))") == [1.0]
+  expect values_of("topk(1, starts_total)") fails Rejected { .. }
 }
