@@ -24,8 +24,8 @@ import ./core/results {
   Filtered, can_return, fills_in_zeros, only_fills_gaps, picks_out, reads_only,
 }
 import ./core/tree {
-  Aggregation, Change, Expr, Operator, Reach, Selector, SetOperator, Window, bucket_label,
-  bucket_suffix,
+  Aggregation, Change, Count, Direction, Expr, Operator, Ranking, Reach, Selector, SetOperator,
+  Window, bucket_label, bucket_suffix,
 }
 import ./core/units
 import ./core/writing
@@ -398,6 +398,23 @@ fn Query.aggregate(self, aggregation: Aggregation, names: [Text]) -> Query fails
   unit = if aggregation == :count { series } else { @unit }
   patterns = @patterns.filter(pattern => labels.has(pattern.label))
   computed(:aggregate(aggregation, labels.keys(), inner), labels, patterns, unit)
+}
+
+// Keeps the `count` series with the highest values, among each group that agrees on these labels.
+// They keep all of their labels. The server settles ties, and ranks each instant afresh.
+pub fn Query.highest(self, count: Int, labels: [Text]) -> Query fails Problem {
+  @ranked(:topk, count, labels)
+}
+
+pub fn Query.lowest(self, count: Int, labels: [Text]) -> Query fails Problem {
+  @ranked(:bottomk, count, labels)
+}
+
+fn Query.ranked(self, direction: Direction, wanted: Int, names: [Text]) -> Query fails Problem {
+  count = Count.of(wanted) else fail :invalid_count(wanted)
+  inner = @value()
+  ranking = Ranking { direction, count, within: grouped(@labels, names).keys() }
+  computed(:ranked(ranking, inner), @labels, @patterns, @unit)
 }
 
 // The ratio of two queries. Like the other operators, it pairs series by the labels that the sides

@@ -23,13 +23,14 @@ fn placeholders(labels: Labels) -> List<Text> { labels.map((label, _) => "\{\{{l
 // ranks differ.
 pub type Percentiles = absent | all(F64) | mixed
 
-// A percentile is still one after a change of unit, a threshold or a comparison.
+// A percentile is still one after a change of unit, a ranking, a threshold or a comparison.
 pub fn percentiles_in(expr: Expr) -> Percentiles {
   claim (result is not :absent) == gives_percentiles(expr)
 
   match expr {
     :percentile(rank, _) => :all(rank)
-    :with_number(inner, _, _) | :binary(inner, :compare(_), _, _) => percentiles_in(inner)
+    :with_number(inner, _, _) | :ranked(_, inner) | :binary(inner, :compare(_), _, _) =>
+      percentiles_in(inner)
     :set(left, :or_else, _, right) => match (percentiles_in(left), percentiles_in(right)) {
       (:absent, :absent) => :absent
       (:all(a), :all(b)) if a == b => :all(a)

@@ -23,6 +23,7 @@ pub type Problem =
   | bucket_suffix_declared(Text)
   | invalid_percentile
   | percentiles_added
+  | invalid_count(Int)
 
 pub Problem is Shown {
   fn text(self) -> Text {
@@ -60,6 +61,8 @@ pub Problem is Shown {
       :invalid_percentile => "a percentile is from 0 to 100"
       :percentiles_added =>
         "a sum or an average of percentiles isn't a percentile, so sum the histogram first"
+      :invalid_count(count) =>
+        "the number of series to keep is from 1 to 1,000,000, and not {count}"
     }
   }
 }

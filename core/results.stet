@@ -3,7 +3,7 @@
 
 import ./filters { Filter, Labels }
 import ./matching { Matching }
-import ./tree { Aggregation, Change, Expr, Operator, Selector, SetOperator, Window }
+import ./tree { Aggregation, Change, Expr, Operator, Ranking, Selector, SetOperator, Window }
 
 pub spec data Database { stored: List<Stored> }
 
@@ -12,7 +12,11 @@ pub spec data Server {
   regex_matches: List<(Text, Text)>,  // Each regular expression, with each text that it matches.
   // The comparisons that don't hold, and the rates that have too few samples.
   dropped: List<Value>,
+  outranked: List<Entrant>,  // The series that a ranking leaves out, by their values or in a tie.
 }
+
+// A series, with all those that it's ranked among.
+pub spec data Entrant { ranking: Ranking, series: Series, group: List<Series> }
 
 pub spec data Label { name: Text, value: Text }
 pub spec data Stored { name: Text, labels: List<Label> }
@@ -45,6 +49,7 @@ pub spec fn results(expr: Expr, stored: [Stored], server: Server) -> [Series] {
       .flat_map(each => one(each.labels, :operation(each.value, operator, :number(number)), server))
     :complement(inner) => results(inner, stored, server)
       .flat_map(each => one(each.labels, :operation(:number(1.0), :subtract, each.value), server))
+    :ranked(ranking, inner) => winners(results(inner, stored, server), ranking, server)
     :binary(left, operator, matching, right) => paired(
       results(left, stored, server),
       operator,
@@ -122,6 +127,16 @@ pub spec fn summarized(inputs: [Series], summary: Summary, key: Key) -> [Series]
   others = inputs[1..].filter(each => not agree(first, each, key))
   [Series { labels: key.kept(first.labels), value: :summary(summary, group) }]
     + summarized(others, summary, key)
+}
+
+// What `topk` and `bottomk` return. Whether a series is kept depends on its own group alone.
+pub spec fn winners(inputs: [Series], ranking: Ranking, server: Server) -> [Series] {
+  inputs.filter(each => wins(each, inputs, ranking, server))
+}
+
+pub spec fn wins(series: Series, inputs: [Series], ranking: Ranking, server: Server) -> Bool {
+  group = inputs.filter(each => agree(series, each, :only(ranking.within)))
+  not server.outranked.any(each => identical(each, Entrant { ranking, series, group }))
 }
 
 pub spec fn key_of(matching: Matching) -> Key {

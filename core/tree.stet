@@ -25,9 +25,15 @@ pub const bucket_suffix: Text = "_bucket"
 // nothing.
 pub data Selector { name: Text, kind: Kind, labels: Labels, patterns: List<Filter> = [] }
 
-// The cases of these two have the names of PromQL's functions.
+// The cases of these three have the names of PromQL's functions.
 pub type Change = rate | increase
 pub type Aggregation = sum | avg | min | max | count
+pub type Direction = topk | bottomk
+
+pub type Count = Int where 1 <= it <= 1_000_000
+
+// Keeps `count` series of each group that agrees on the labels in `within`.
+pub data Ranking { direction: Direction, count: Count, within: List<Text> }
 
 // Prometheus counts a window in milliseconds, and holds it as 64 bits of nanoseconds.
 pub type Window = Duration where 1ms <= it <= 24h * 365 * 292 and it.micros() % 1000 == 0
@@ -47,6 +53,7 @@ pub type Expr =
   | binary(Frozen<Expr>, Operator, Matching, Frozen<Expr>)
   | with_number(Frozen<Expr>, Operator, F64)
   | complement(Frozen<Expr>)
+  | ranked(Ranking, Frozen<Expr>)
   // Series are partners if the matching would pair them. Its group isn't written.
   | set(Frozen<Expr>, SetOperator, Matching, Frozen<Expr>)
 
@@ -124,6 +131,10 @@ pub fn filtered(expr: Frozen<Expr>, filter: Filter, reach: Reach) -> Frozen<Expr
     :with_number(inner, operator, number) =>
       :with_number(filtered(inner, filter, reach), operator, number)
     :complement(inner) => :complement(filtered(inner, filter, reach))
+    // Taking away some of a group's series would let others take their places.
+    :ranked(ranking, _) if reach == :sources and not ranking.within.has(filter.label) =>
+      fail :unknown_label(filter.label)
+    :ranked(ranking, inner) => :ranked(ranking, filtered(inner, filter, reach))
     :binary(left, operator, matching, right) => {
       goes_left = reach == :every_metric or matching.keeps_left(filter.label)
       goes_right = reach == :every_metric or matching.keeps_right(filter.label)
@@ -148,7 +159,7 @@ pub fn is_ruled_out(expr: Expr) -> Bool {
     :select(selector) | :change(_, selector, _) =>
       selector.labels.any((_, values) => values.is_empty())
     :aggregate(_, _, inner) | :percentile(_, inner) => is_ruled_out(inner)
-    :with_number(inner, _, _) | :complement(inner) => is_ruled_out(inner)
+    :with_number(inner, _, _) | :complement(inner) | :ranked(_, inner) => is_ruled_out(inner)
     :binary(left, _, _, right) => is_ruled_out(left) or is_ruled_out(right)
     :set(left, operator, _, right) => match operator {
       :only_where => is_ruled_out(left) or is_ruled_out(right)
@@ -180,7 +191,7 @@ pub fn values_of(expr: Expr, filter: Filter) -> Values? fails Problem {
       if kept.has(label) { values } else { none }
     }
     :percentile(_, buckets) => if label == bucket_label { none } else { values_of(buckets, filter) }
-    :with_number(inner, _, _) | :complement(inner) => values_of(inner, filter)
+    :with_number(inner, _, _) | :complement(inner) | :ranked(_, inner) => values_of(inner, filter)
     :binary(left, _, matching, right) => {
       on_left = values_of(left, filter)
       on_right = values_of(right, filter)

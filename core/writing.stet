@@ -17,13 +17,21 @@ fn write(edit out: Text, expr: Expr) {
       out.add("{change.name}({selector_text(selector)}[{window_text(window)}])")
     :aggregate(aggregation, kept, inner) => {
       out.add(aggregation.name)
-      out.add(if kept.is_empty() { "(" } else { " by {label_list(kept)} (" })
+      out.add(grouping_text(kept))
+      out.add("(")
       write(edit out, inner)
       out.add(")")
     }
     :percentile(rank, buckets) => {
       out.add("histogram_quantile({hundredth_of(rank)}, ")
       write(edit out, buckets)
+      out.add(")")
+    }
+    :ranked(ranking, inner) => {
+      out.add(ranking.direction.name)
+      out.add(grouping_text(ranking.within))
+      out.add("({ranking.count}, ")
+      write(edit out, inner)
       out.add(")")
     }
     :binary(left, operator, matching, right) => {
@@ -53,7 +61,7 @@ fn write_operand(edit out: Text, operand: Expr, needed: Int) {
     :binary(_, operator, _, _) | :with_number(_, operator, _) => precedence(operator) < needed
     :complement(_) => precedence(:subtract) < needed
     :set(_, operator, _, _) => set_precedence(operator) < needed
-    :select(_) | :change(_, _, _) | :aggregate(_, _, _) | :percentile(_, _) => false
+    :select(_) | :change(_, _, _) | :aggregate(_, _, _) | :percentile(_, _) | :ranked(_, _) => false
   }
 
   if is_loose { out.add("(") }
@@ -89,6 +97,10 @@ table symbol(operator: Operator) -> Str {
   :compare(:at_most)   => "<="
   :compare(:equal)     => "=="
   :compare(:not_equal) => "!="
+}
+
+fn grouping_text(labels: [Text]) -> Text {
+  if labels.is_empty() { "" } else { " by {label_list(labels)} " }
 }
 
 // The list after group_left is written even if it's empty, or an operand in parentheses would be

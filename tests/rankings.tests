@@ -1,0 +1,123 @@
+// Keeping the few series with the highest or the lowest values.
+
+import promql { Query, bytes, equals, metric, ratio, seconds }
+
+import ./jobs { counter, deploying, latency, of_job, p99, paused, quota, standard, used }
+import ./prometheus { sample }
+import ./refusals { refusal }
+
+// In all, `used` has api a 50, api b 30, web c 20, web d 60 and cron e 5.
+fn returned(query: Query) -> Text {
+  jobs.returned(query, [
+    sample("used", [("job", "web"), ("pod", "d")], 60.0),
+    sample("used", [("job", "cron"), ("pod", "e")], 5.0),
+    sample("quota", [("job", "web")], 100.0),
+    sample("quota", [("job", "cron")], 10.0),
+  ])
+}
+
+fn top_two() -> Query { used().highest(2, []) }
+
+test "the highest or lowest few keep their unit, labels and legend" {
+  built = top_two().build()
+  expect built.text == "topk(2, used)"
+  expect built.unit == bytes and built.labels == ["job", "pod"]
+  expect built.legend == `{{job}} {{pod}}`
+  expect returned(top_two()) == "api a 50, web d 60"
+
+  expect used().lowest(2, []).build().text == "bottomk(2, used)"
+  expect returned(used().lowest(2, [])) == "cron e 5, web c 20"
+  expect returned(used().highest(10, [])) == "api a 50, api b 30, cron e 5, web c 20, web d 60"
+}
+
+test "each group is ranked by itself, and keeps its other labels" {
+  query = used().highest(1, ["job"])
+  expect query.build().text == "topk by (job) (1, used)"
+  expect query.label_names() == ["job", "pod"]
+  expect returned(query) == "api a 50, cron e 5, web d 60"
+  expect query.divided_by(paused()) fails :many_to_many(["pod"], ["reason"])
+}
+
+test "a ranking's labels are written once each, in the order of their declaration" {
+  expect used().lowest(1, ["pod", "job", "pod"]).build().text == "bottomk by (job, pod) (1, used)"
+  expect metric("m", :gauge, bytes, ["cloud.zone"]).highest(1, ["cloud.zone"]).build().text
+    == `topk by ("cloud.zone") (1, m)`
+}
+
+test "an earlier filter chooses the series that are ranked" {
+  query = of_job(used(), "api").lowest(1, [])
+  expect query.build().text == `bottomk(1, used{job="api"})`
+  expect query.build().legend == `{{pod}}`
+  expect returned(query) == "api b 30"
+}
+
+test "a ratio can be ranked, and a ranking can be divided" {
+  fullest = used().divided_by(quota()).highest(2, [])
+  expect returned(fullest) == "cron e 0.5, web d 0.6"
+  expect fullest.unit == ratio
+
+  largest = top_two().divided_by(quota())
+  expect largest.build().text == "topk(2, used) / on (job) group_left () quota"
+  expect returned(largest) == "api a 0.25, web d 0.6"
+}
+
+test "a ranking can be summed, ranked again or left out" {
+  expect returned(used().highest(3, []).sum_by(["job"])) == "api 80, web 60"
+  expect returned(used().highest(3, []).lowest(1, [])) == "api b 30"
+
+  rest = used().except_where(top_two())
+  expect rest.build().text == "used unless topk(2, used)"
+  expect returned(rest) == "api b 30, cron e 5, web c 20"
+}
+
+test "a ranked percentile is still one" {
+  slowest = p99().highest(3, [])
+  expect slowest.build().text
+    == "topk(3, histogram_quantile(0.99, rate(latency_seconds_bucket[5m])))"
+  expect slowest.unit == seconds
+  expect slowest.build().legend == `p99 {{job}}`
+
+  query = each(slowest, p99().lowest(3, []), p99().or_else(latency().mean(5m)).highest(3, []))
+  expect query.sum_by([]) fails :percentiles_added
+  expect query.average_by([]) fails :percentiles_added
+}
+
+test "the count is from 1 to a million" {
+  expect used().highest(1_000_000, []).build().text == "topk(1000000, used)"
+
+  count = each(0, -1, 1_000_001, Int.min_value(), Int.max_value())
+  expect used().lowest(count, []) fails :invalid_count(_)
+  expect refusal(() => used().highest(count, []))
+    == "the number of series to keep is from 1 to 1,000,000, and not {count}"
+}
+
+test "a ranking needs values to rank, and its labels" {
+  expect used().highest(2, ["zone"]) fails :unknown_label("zone")
+  expect used().sum_by(["job"]).lowest(2, ["job", "pod"]) fails :unknown_label("pod")
+  expect counter().highest(2, []) fails :needs_rate(_)
+  expect counter().sum_by(["job"]).highest(2, []) fails :needs_rate(_)
+  expect latency().highest(2, []) fails :needs_statistic(_)
+
+  expect counter().highest(0, ["zone"]) fails :invalid_count(0)
+  expect counter().highest(2, ["zone"]) fails :needs_rate(_)
+}
+
+test "a filter by a group's label is written on the metric" {
+  query = of_job(used().highest(1, ["job"]), "web")
+  expect query.build().text == `topk by (job) (1, used{job="web"})`
+  expect returned(query) == "web d 60"
+}
+
+test "a filter on the inputs applies before the ranking" {
+  query = top_two().filter_inputs(equals("job", "api"))
+  expect query.build().text == `topk(2, used{job="api"})`
+  expect returned(query) == "api a 50, api b 30"
+}
+
+test "a pause and a pair work across jobs as they did" {
+  expect returned(of_job(used().except_where(deploying()), "web")) == "web c 20, web d 60"
+
+  relative = of_job(quota(), "web").divided_by(of_job(quota(), "api"))
+  expect relative.build().text == `quota{job="web"} / on () quota{job="api"}`
+  expect returned(relative) == "0.5"
+}
