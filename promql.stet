@@ -172,7 +172,7 @@ pub fn Query.label_names(self) -> List<Text> {
 }
 
 // Keeps the series of the result that pass, and leaves their values as they were. The filter is
-// written on the metrics that the label comes from.
+// written on the metrics that the label comes from. It never lets another series into a ranking.
 pub fn Query.filter(self, filter: Filter) -> Query fails Problem {
   claim if @may_pass(filter) { succeeds }
   claim if not @labels.has(filter.label) { fails }
@@ -414,7 +414,7 @@ fn Query.ranked(self, direction: Direction, wanted: Int, names: [Text]) -> Query
   count = Count.of(wanted) else fail :invalid_count(wanted)
   inner = @value()
   ranking = Ranking { direction, count, within: grouped(@labels, names).keys() }
-  computed(:ranked(ranking, inner), @labels, @patterns, @unit)
+  computed(:ranked(ranking, inner, Selector.of_all(@labels)), @labels, @patterns, @unit)
 }
 
 // The ratio of two queries. Like the other operators, it pairs series by the labels that the sides

@@ -27,7 +27,7 @@ pub fn check_pairs(expr: Expr) fails Problem {
   match expr {
     :select(_) | :change(_, _, _) => {}
     :aggregate(_, _, inner) | :percentile(_, inner) => check_pairs(inner)
-    :with_number(inner, _, _) | :complement(inner) | :ranked(_, inner) => check_pairs(inner)
+    :with_number(inner, _, _) | :complement(inner) | :ranked(_, inner, _) => check_pairs(inner)
     :set(left, :or_else | :or_zero, _, right) => {
       check_pairs(left)
       check_pairs(right)

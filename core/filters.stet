@@ -69,7 +69,7 @@ pub fn Values.is_empty(self) -> Bool {
   self is :only(values) and values.is_empty()
 }
 
-fn Values.is_any(self) -> Bool { self is :all_but(values) and values.is_empty() }
+pub fn Values.is_any(self) -> Bool { self is :all_but(values) and values.is_empty() }
 
 pub fn Values.is_fixed(self) -> Bool {
   claim if result {

@@ -29,7 +29,7 @@ pub fn percentiles_in(expr: Expr) -> Percentiles {
 
   match expr {
     :percentile(rank, _) => :all(rank)
-    :with_number(inner, _, _) | :ranked(_, inner) | :binary(inner, :compare(_), _, _) =>
+    :with_number(inner, _, _) | :ranked(_, inner, _) | :binary(inner, :compare(_), _, _) =>
       percentiles_in(inner)
     :set(left, :or_else, _, right) => match (percentiles_in(left), percentiles_in(right)) {
       (:absent, :absent) => :absent

@@ -1,7 +1,7 @@
 // What Prometheus does with a tree, for the package's claims. These follow PromQL's documentation,
 // and call none of the code that builds a tree.
 
-import ./filters { Filter, Labels, each_has_a_value, permits }
+import ./filters { Filter, Labels, are_patterns_on, each_has_a_value, permits }
 import ./matching { Matching }
 import ./tree { Expr, SetOperator }
 
@@ -11,7 +11,7 @@ pub spec fn survives(expr: Expr, label: Text) -> Bool {
     :select(selector) | :change(_, selector, _) => selector.labels.has(label)
     :aggregate(_, kept, inner) => kept.has(label) and survives(inner, label)
     :percentile(_, buckets) => label != "le" and survives(buckets, label)
-    :with_number(inner, _, _) | :complement(inner) | :ranked(_, inner) => survives(inner, label)
+    :with_number(inner, _, _) | :complement(inner) | :ranked(_, inner, _) => survives(inner, label)
     :binary(left, _, matching, right) => match matching {
       :all_labels => survives(left, label)
       :on(shared) => shared.has(label) and survives(left, label)
@@ -38,7 +38,8 @@ pub spec fn takes_rates_first(expr: Expr) -> Bool {
     :select(selector) => selector.kind == :gauge
     :change(_, selector, _) => selector.kind == :counter
     :aggregate(_, _, inner) | :percentile(_, inner) => takes_rates_first(inner)
-    :with_number(inner, _, _) | :complement(inner) | :ranked(_, inner) => takes_rates_first(inner)
+    :with_number(inner, _, _) | :complement(inner) | :ranked(_, inner, _) =>
+      takes_rates_first(inner)
     :binary(left, _, _, right) | :set(left, _, _, right) =>
       takes_rates_first(left) and takes_rates_first(right)
   }
@@ -49,7 +50,7 @@ pub spec fn takes_rates_first(expr: Expr) -> Bool {
 pub spec fn gives_percentiles(expr: Expr) -> Bool {
   match expr {
     :percentile(_, _) => true
-    :with_number(inner, _, _) | :ranked(_, inner) => gives_percentiles(inner)
+    :with_number(inner, _, _) | :ranked(_, inner, _) => gives_percentiles(inner)
     :binary(left, operator, _, _) => operator is :compare(_) and gives_percentiles(left)
     :set(left, operator, _, right) =>
       gives_percentiles(left) or operator is :or_else and gives_percentiles(right)
@@ -63,7 +64,7 @@ pub spec fn adds_percentiles(expr: Expr) -> Bool {
     :select(_) | :change(_, _, _) => false
     :aggregate(aggregation, _, inner) =>
       aggregation is :sum | :avg and gives_percentiles(inner) or adds_percentiles(inner)
-    :percentile(_, inner) | :with_number(inner, _, _) | :complement(inner) | :ranked(_, inner) =>
+    :percentile(_, inner) | :with_number(inner, _, _) | :complement(inner) | :ranked(_, inner, _) =>
       adds_percentiles(inner)
     :binary(left, _, _, right) | :set(left, _, _, right) =>
       adds_percentiles(left) or adds_percentiles(right)
@@ -79,8 +80,9 @@ pub spec fn may_have(expr: Expr, label: Text, value: Text) -> Bool {
     :select(selector) | :change(_, selector, _) => permits(selector.labels, label, value)
     :aggregate(_, kept, inner) => kept.has(label) and may_have(inner, label, value)
     :percentile(_, buckets) => label != "le" and may_have(buckets, label, value)
-    :with_number(inner, _, _) | :complement(inner) | :ranked(_, inner) =>
-      may_have(inner, label, value)
+    :with_number(inner, _, _) | :complement(inner) => may_have(inner, label, value)
+    :ranked(_, inner, later) =>
+      may_have(inner, label, value) and permits(later.labels, label, value)
     :binary(left, _, matching, right) => {
       on_left = may_have(left, label, value)
       on_right = may_have(right, label, value)
@@ -117,7 +119,7 @@ pub spec fn needs_no_value(expr: Expr) -> Bool {
   match expr {
     :select(selector) | :change(_, selector, _) => not each_has_a_value(selector.labels)
     :aggregate(_, _, inner) | :percentile(_, inner) => needs_no_value(inner)
-    :with_number(inner, _, _) | :complement(inner) | :ranked(_, inner) => needs_no_value(inner)
+    :with_number(inner, _, _) | :complement(inner) | :ranked(_, inner, _) => needs_no_value(inner)
     :binary(left, _, _, right) | :set(left, :only_where, _, right) =>
       needs_no_value(left) or needs_no_value(right)
     :set(left, operator, _, right) =>
@@ -129,7 +131,7 @@ pub spec fn has_or(expr: Expr) -> Bool {
   match expr {
     :select(_) | :change(_, _, _) => false
     :aggregate(_, _, inner) | :percentile(_, inner) => has_or(inner)
-    :with_number(inner, _, _) | :complement(inner) | :ranked(_, inner) => has_or(inner)
+    :with_number(inner, _, _) | :complement(inner) | :ranked(_, inner, _) => has_or(inner)
     :binary(left, _, _, right) => has_or(left) or has_or(right)
     :set(left, operator, _, right) => is_or(operator) or has_or(left) or has_or(right)
   }
@@ -143,8 +145,8 @@ pub spec fn has_pattern(expr: Expr, pattern: Filter) -> Bool {
     :select(selector) | :change(_, selector, _) => selector.patterns.has(pattern)
     :aggregate(_, kept, inner) => kept.has(label) and has_pattern(inner, pattern)
     :percentile(_, buckets) => label != "le" and has_pattern(buckets, pattern)
-    :with_number(inner, _, _) | :complement(inner) | :ranked(_, inner) =>
-      has_pattern(inner, pattern)
+    :with_number(inner, _, _) | :complement(inner) => has_pattern(inner, pattern)
+    :ranked(_, inner, later) => has_pattern(inner, pattern) or later.patterns.has(pattern)
     :binary(left, _, matching, right) => {
       on_left = has_pattern(left, pattern)
       on_right = has_pattern(right, pattern)
@@ -192,7 +194,11 @@ pub spec fn matches_safely(expr: Expr) -> Bool {
   match expr {
     :select(_) | :change(_, _, _) => true
     :aggregate(_, _, inner) | :percentile(_, inner) => matches_safely(inner)
-    :with_number(inner, _, _) | :complement(inner) | :ranked(_, inner) => matches_safely(inner)
+    :with_number(inner, _, _) | :complement(inner) => matches_safely(inner)
+    // Later filters are written as matches too.
+    :ranked(_, inner, later) => matches_safely(inner)
+      and are_patterns_on(later.patterns, later.labels)
+      and every label: Text { later.labels.has(label) == survives(inner, label) }
     :binary(left, _, matching, right) =>
       matches_safely(left) and matches_safely(right) and is_safe_match(left, matching, right)
     :set(left, operator, matching, right) => matches_safely(left)

@@ -39,8 +39,13 @@ pub spec fn is_pushed_down(after: Expr, before: Expr, filter: Filter, reach: Rea
       and identical(n, number)
       and is_pushed_down(now, was, filter, reach)
     :complement(was) => after is :complement(now) and is_pushed_down(now, was, filter, reach)
-    :ranked(ranking, was) =>
-      after is :ranked(r, now) and r == ranking and is_pushed_down(now, was, filter, reach)
+    :ranked(ranking, was, later) => after is :ranked(r, now, new_later)
+      and r == ranking
+      and if reach == :every_metric or ranking.within.has(filter.label) {
+        is_pushed_down(now, was, filter, reach) and identical(new_later, later)
+      } else {
+        identical(now, was) and is_narrowed(new_later, later, filter)
+      }
     :binary(left, operator, matching, right) => {
       :binary(new_left, o, m, new_right) = after else return false
       goes_left = reach == :every_metric or matching.keeps_left(filter.label)
@@ -504,7 +509,7 @@ proof fn ruled_out_returns_nothing(expr: Expr, stored: [Stored], server: Server)
       | :percentile(_, inner)
       | :with_number(inner, _, _)
       | :complement(inner)
-      | :ranked(_, inner) => ruled_out_returns_nothing(inner, stored, server)
+      | :ranked(_, inner, _) => ruled_out_returns_nothing(inner, stored, server)
     :binary(left, _, _, right) | :set(left, _, _, right) => {
       if needs_no_value(left) { ruled_out_returns_nothing(left, stored, server) }
       if needs_no_value(right) { ruled_out_returns_nothing(right, stored, server) }

@@ -49,7 +49,8 @@ pub spec fn results(expr: Expr, stored: [Stored], server: Server) -> [Series] {
       .flat_map(each => one(each.labels, :operation(each.value, operator, :number(number)), server))
     :complement(inner) => results(inner, stored, server)
       .flat_map(each => one(each.labels, :operation(:number(1.0), :subtract, each.value), server))
-    :ranked(ranking, inner) => winners(results(inner, stored, server), ranking, server)
+    :ranked(ranking, inner, later) => winners(results(inner, stored, server), ranking, server)
+      .filter(each => passes_all(each.labels, later, server))
     :binary(left, operator, matching, right) => paired(
       results(left, stored, server),
       operator,

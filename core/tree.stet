@@ -1,6 +1,6 @@
 // The tree of a PromQL expression.
 
-import ./filters { Filter, Labels, Values, narrowed, restricted }
+import ./filters { Filter, Labels, Values, any_value, narrowed, restricted }
 import ./matching { Matching }
 import ./meaning {
   adds_percentiles, gives_percentiles, has_or, has_pattern, matches_safely, may_have, may_pass,
@@ -53,9 +53,20 @@ pub type Expr =
   | binary(Frozen<Expr>, Operator, Matching, Frozen<Expr>)
   | with_number(Frozen<Expr>, Operator, F64)
   | complement(Frozen<Expr>)
-  | ranked(Ranking, Frozen<Expr>)
+  // The selector has no name. It picks among the series that the ranking kept, by the later filters
+  // that can't go beneath it.
+  | ranked(Ranking, Frozen<Expr>, Selector)
   // Series are partners if the matching would pair them. Its group isn't written.
   | set(Frozen<Expr>, SetOperator, Matching, Frozen<Expr>)
+
+// Selects every series with these labels, whichever metric it's from.
+pub fn Selector.of_all(labels: Labels) -> Selector {
+  Selector {
+    name: "",
+    kind: :gauge,
+    labels: Map.of(labels.keys(), label => (copy label, any_value)),
+  }
+}
 
 // One of the counters that a histogram is made of.
 pub fn Selector.counter(self, suffix: Str) -> Selector {
@@ -78,7 +89,8 @@ pub fn Selector.filtered(self, filter: Filter, reach: Reach) -> Selector fails P
 // Which metrics a filter goes to: those that a label of the result comes from, or all of them.
 pub type Reach = sources | every_metric
 
-// Pushes a filter down to the metrics, each of which has to have its label.
+// Pushes a filter down to the metrics, each of which has to have its label. One on a result stops
+// at a ranking, unless it picks whole groups.
 pub fn filtered(expr: Frozen<Expr>, filter: Filter, reach: Reach) -> Frozen<Expr> fails Problem {
   claim if reach == :sources and matches_safely(expr) and survives(expr, filter.label) { succeeds }
   claim if succeeds { is_pushed_down(result, expr, filter, reach) }
@@ -132,9 +144,9 @@ pub fn filtered(expr: Frozen<Expr>, filter: Filter, reach: Reach) -> Frozen<Expr
       :with_number(filtered(inner, filter, reach), operator, number)
     :complement(inner) => :complement(filtered(inner, filter, reach))
     // Taking away some of a group's series would let others take their places.
-    :ranked(ranking, _) if reach == :sources and not ranking.within.has(filter.label) =>
-      fail :unknown_label(filter.label)
-    :ranked(ranking, inner) => :ranked(ranking, filtered(inner, filter, reach))
+    :ranked(ranking, inner, later) if reach == :sources and not ranking.within.has(filter.label) =>
+      :ranked(ranking, inner, later.filtered(filter, reach))
+    :ranked(ranking, inner, later) => :ranked(ranking, filtered(inner, filter, reach), later)
     :binary(left, operator, matching, right) => {
       goes_left = reach == :every_metric or matching.keeps_left(filter.label)
       goes_right = reach == :every_metric or matching.keeps_right(filter.label)
@@ -159,7 +171,7 @@ pub fn is_ruled_out(expr: Expr) -> Bool {
     :select(selector) | :change(_, selector, _) =>
       selector.labels.any((_, values) => values.is_empty())
     :aggregate(_, _, inner) | :percentile(_, inner) => is_ruled_out(inner)
-    :with_number(inner, _, _) | :complement(inner) | :ranked(_, inner) => is_ruled_out(inner)
+    :with_number(inner, _, _) | :complement(inner) | :ranked(_, inner, _) => is_ruled_out(inner)
     :binary(left, _, _, right) => is_ruled_out(left) or is_ruled_out(right)
     :set(left, operator, _, right) => match operator {
       :only_where => is_ruled_out(left) or is_ruled_out(right)
@@ -171,7 +183,8 @@ pub fn is_ruled_out(expr: Expr) -> Bool {
 
 // The values that a filter's label can have in an expression's series, or none if they lack it.
 // Fails if a match at any depth is on this label and the filter would take the last value that its
-// sides have in common, since it would find nothing.
+// sides have in common, since it would find nothing. The same goes for a ranking and its later
+// filters.
 pub fn values_of(expr: Expr, filter: Filter) -> Values? fails Problem {
   claim if succeeds and matches_safely(expr) {
     every value: Text {
@@ -191,7 +204,9 @@ pub fn values_of(expr: Expr, filter: Filter) -> Values? fails Problem {
       if kept.has(label) { values } else { none }
     }
     :percentile(_, buckets) => if label == bucket_label { none } else { values_of(buckets, filter) }
-    :with_number(inner, _, _) | :complement(inner) | :ranked(_, inner) => values_of(inner, filter)
+    :with_number(inner, _, _) | :complement(inner) => values_of(inner, filter)
+    :ranked(_, inner, later) =>
+      agreed(try values_of(inner, filter), try later.labels.get(label), filter)
     :binary(left, _, matching, right) => {
       on_left = values_of(left, filter)
       on_right = values_of(right, filter)

@@ -2,6 +2,7 @@
 
 import ./filters { Condition }
 import ./matching { Matching }
+import ./origins { filtered_labels, origins }
 import ./tree { Expr, Operator, Selector, SetOperator, Window }
 
 pub fn text_of(expr: Expr) -> Text {
@@ -27,12 +28,16 @@ fn write(edit out: Text, expr: Expr) {
       write(edit out, buckets)
       out.add(")")
     }
-    :ranked(ranking, inner) => {
+    :ranked(ranking, inner, later) => {
       out.add(ranking.direction.name)
       out.add(grouping_text(ranking.within))
       out.add("({ranking.count}, ")
       write(edit out, inner)
       out.add(")")
+      for label in filtered_labels(later) {
+        out.add(" and on ({label_text(label)}) ")
+        write_operand(edit out, origins(inner, label, later), set_precedence(:only_where) + 1)
+      }
     }
     :binary(left, operator, matching, right) => {
       write_operand(edit out, left, precedence(operator))
@@ -61,7 +66,9 @@ fn write_operand(edit out: Text, operand: Expr, needed: Int) {
     :binary(_, operator, _, _) | :with_number(_, operator, _) => precedence(operator) < needed
     :complement(_) => precedence(:subtract) < needed
     :set(_, operator, _, _) => set_precedence(operator) < needed
-    :select(_) | :change(_, _, _) | :aggregate(_, _, _) | :percentile(_, _) | :ranked(_, _) => false
+    :ranked(_, _, later) =>
+      not filtered_labels(later).is_empty() and set_precedence(:only_where) < needed
+    :select(_) | :change(_, _, _) | :aggregate(_, _, _) | :percentile(_, _) => false
   }
 
   if is_loose { out.add("(") }

@@ -1,6 +1,6 @@
 // Keeping the few series with the highest or the lowest values.
 
-import promql { Query, bytes, equals, metric, ratio, seconds }
+import promql { Query, bytes, equals, matches, metric, not_equals, one_of, ratio, seconds }
 
 import ./jobs { counter, deploying, latency, of_job, p99, paused, quota, standard, used }
 import ./prometheus { sample }
@@ -106,6 +106,62 @@ test "a filter by a group's label is written on the metric" {
   query = of_job(used().highest(1, ["job"]), "web")
   expect query.build().text == `topk by (job) (1, used{job="web"})`
   expect returned(query) == "web d 60"
+}
+
+test "any other filter picks among the series that were kept, and lets no other in" {
+  api = of_job(top_two(), "api")
+  expect api.build().text == `topk(2, used) and on (job) used{job="api"}`
+  expect api.build().legend == `{{pod}}`
+  expect returned(api) == "api a 50"
+  expect returned(of_job(top_two(), "cron")) == ""
+  expect returned(top_two().filter(matches("pod", "b|d"))) == "web d 60"
+  expect returned(used().lowest(1, ["job"]).filter(one_of("pod", ["a", "c"]))) == "web c 20"
+  expect of_job(api, "web") fails :contradictory_filters("job")
+}
+
+test "a filter changes no value that's computed from a ranking" {
+  expect returned(of_job(top_two().sum_by(["job"]), "api")) == "api 50"
+  expect returned(of_job(used().except_where(top_two()), "api")) == "api b 30"
+  expect returned(of_job(used().highest(3, []).lowest(1, ["job"]), "web")) == "web d 60"
+
+  share = of_job(top_two().divided_by(quota()), "api")
+  expect share.build().text
+    == `(topk(2, used) and on (job) used{job="api"}) / on (job) group_left () quota{job="api"}`
+  expect returned(share) == "api a 0.25"
+}
+
+test "the filters after a ranking are merged, label by label" {
+  query = top_two()
+    .filter(not_equals("pod", "b"))
+    .filter(one_of("job", ["api", "web"]))
+    .filter(not_equals("job", "web"))
+  expect query.build().text
+    == `topk(2, used) and on (job) used{job="api"} and on (pod) used{pod!="b"}`
+  expect returned(query) == "api a 50"
+}
+
+test "a filter repeats just the metrics that its label comes from, and never a ranking" {
+  fullest = quota().divided_by(used().highest(3, [])).lowest(2, [])
+  expect fullest.filter(equals("pod", "a")).build().text
+    == fullest.build().text + ` and on (pod) used{pod="a"}`
+
+  lowest = of_job(quota(), "api").or_else(standard()).lowest(2, [])
+  expect of_job(lowest, "web").build().text
+    == `bottomk(2, quota{job="api"} or standard)`
+      + ` and on (job) (quota{job="", job!=""} or on (job) standard{job="web"})`
+  expect returned(of_job(lowest, "web")) == "web 100"
+}
+
+test "zeros come from just the series that a ranking kept" {
+  first = standard().filter(not_equals("job", "web"))
+  expect returned(first.or_zero(used().highest(4, []))) == "api 100"
+  expect returned(first.or_zero(used().lowest(1, []))) == "api 100, cron 0"
+}
+
+test "a filter on the inputs can't take the last value that a later filter left" {
+  total = of_job(top_two(), "api").sum_by([])
+  expect returned(total.filter_inputs(not_equals("job", "web"))) == "80"
+  expect total.filter_inputs(equals("job", "web")) fails :contradictory_filters("job")
 }
 
 test "a filter on the inputs applies before the ranking" {
