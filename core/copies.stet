@@ -4,13 +4,13 @@ import ./filters { Filter, Values, any_value }
 import ./matching { Matching }
 import ./meaning { takes_same_steps }
 import ./problems { Problem }
-import ./tree { Expr, Selector }
+import ./tree { Expr, Ranking, Selector }
 
 // The filters on one label, from all the metrics that it's taken from.
 type Filters { values: Values, patterns: List<Filter> }
 
-// The filters that each of two trees has on a label. They're uneven if a side of a set operator
-// differs in a way that doesn't show in them.
+// The filters that each of two trees has on a label. They're uneven if a side of a set operator,
+// or what's ranked, differs in a way that doesn't show in them.
 type Both { a: Filters, b: Filters, is_uneven: Bool = false }
 
 // Those of each label that survives.
@@ -57,6 +57,8 @@ fn compared(a: Expr, b: Expr) -> Compared? {
     (:percentile(m, x), :percentile(n, y)) if m == n => compared(x, y)
     (:with_number(x, f, m), :with_number(y, g, n)) if f == g and m == n => compared(x, y)
     (:complement(x), :complement(y)) => compared(x, y)
+    (:ranked(f, x, a_later), :ranked(g, y, b_later)) if is_same_ranking(f, g) =>
+      merged(before_ranking(try compared(x, y), f), try compared_metrics(a_later, b_later))
     (:binary(a_left, f, m, a_right), :binary(b_left, g, n, b_right)) if f == g => {
       left = try compared(a_left, b_left)
       right = try compared(a_right, b_right)
@@ -85,6 +87,20 @@ fn compared_metrics(a: Selector, b: Selector) -> Compared? {
     a.labels.keys() + b.labels.keys(),
     label => (copy label, Both { a: filters_on(a, label), b: filters_on(b, label) }),
   )
+}
+
+fn is_same_ranking(a: Ranking, b: Ranking) -> Bool {
+  a.direction == b.direction and a.count == b.count and has_same_items(a.within, b.within)
+}
+
+// A filter before a ranking changes which series win, so the same one after it doesn't make up for
+// it.
+fn before_ranking(take labels: Compared, ranking: Ranking) -> Compared {
+  for label, edit both in labels {
+    if both.differs() and not ranking.within.has(label) { both.is_uneven = true }
+  }
+
+  labels
 }
 
 // A label that a pair takes from both of its sides has the filters of both.

@@ -137,6 +137,16 @@ pub spec fn has_or(expr: Expr) -> Bool {
   }
 }
 
+pub spec fn has_ranking(expr: Expr) -> Bool {
+  match expr {
+    :select(_) | :change(_, _, _) => false
+    :aggregate(_, _, inner) | :percentile(_, inner) => has_ranking(inner)
+    :with_number(inner, _, _) | :complement(inner) => has_ranking(inner)
+    :ranked(_, _, _) => true
+    :binary(left, _, _, right) | :set(left, _, _, right) => has_ranking(left) or has_ranking(right)
+  }
+}
+
 // Whether a regular expression is on any metric that an expression's series take its label from.
 // For an `or`, it has to be on both sides.
 pub spec fn has_pattern(expr: Expr, pattern: Filter) -> Bool {
@@ -260,6 +270,10 @@ pub spec fn takes_same_steps(a: Expr, b: Expr) -> Bool {
     (:percentile(m, x), :percentile(n, y)) => m == n and takes_same_steps(x, y)
     (:with_number(x, f, m), :with_number(y, g, n)) => f == g and m == n and takes_same_steps(x, y)
     (:complement(x), :complement(y)) => takes_same_steps(x, y)
+    (:ranked(f, x, _), :ranked(g, y, _)) => f.direction == g.direction
+      and f.count == g.count
+      and takes_same_steps(x, y)
+      and every label: Text { f.within.has(label) == g.within.has(label) }
     (:binary(a_left, f, _, a_right), :binary(b_left, g, _, b_right)) =>
       f == g and takes_same_steps(a_left, b_left) and takes_same_steps(a_right, b_right)
     (:set(a_left, f, _, a_right), :set(b_left, g, _, b_right)) =>

@@ -1,10 +1,10 @@
 // The tree of a PromQL expression.
 
-import ./filters { Filter, Labels, Values, any_value, narrowed, restricted }
+import ./filters { Filter, Labels, Values, any_value, filters_of, narrowed, restricted }
 import ./matching { Matching }
 import ./meaning {
-  adds_percentiles, gives_percentiles, has_or, has_pattern, matches_safely, may_have, may_pass,
-  needs_no_value, survives, takes_rates_first,
+  adds_percentiles, gives_percentiles, has_or, has_pattern, has_ranking, matches_safely, may_have,
+  may_pass, needs_no_value, survives, takes_rates_first,
 }
 import ./problems { Problem }
 import ./pushdown { is_narrowed, is_pushed_down }
@@ -164,14 +164,21 @@ pub fn filtered(expr: Frozen<Expr>, filter: Filter, reach: Reach) -> Frozen<Expr
 }
 
 // Whether each series that an expression could return needs a metric that has been left no value.
-pub fn is_ruled_out(expr: Expr) -> Bool {
-  claim result == needs_no_value(expr)
+pub fn is_ruled_out(expr: Expr) -> Bool fails Problem {
+  claim if matches_safely(expr) { succeeds }
+  claim if succeeds and not has_ranking(expr) { result == needs_no_value(expr) }
 
   match expr {
     :select(selector) | :change(_, selector, _) =>
       selector.labels.any((_, values) => values.is_empty())
     :aggregate(_, _, inner) | :percentile(_, inner) => is_ruled_out(inner)
-    :with_number(inner, _, _) | :complement(inner) | :ranked(_, inner, _) => is_ruled_out(inner)
+    :with_number(inner, _, _) | :complement(inner) => is_ruled_out(inner)
+    // A ranking has no series that passes its later filters if its operand has none.
+    :ranked(_, inner, later) => {
+      var passing = inner
+      for filter in filters_of(later.labels) { passing = filtered(passing, filter, :sources) }
+      is_ruled_out(passing)
+    }
     :binary(left, _, _, right) => is_ruled_out(left) or is_ruled_out(right)
     :set(left, operator, _, right) => match operator {
       :only_where => is_ruled_out(left) or is_ruled_out(right)

@@ -218,6 +218,42 @@ test "the second query's filter makes a different query if it isn't matched on" 
   expect other.minus(apart) succeeds
 }
 
+test "a ranking is a step like any other, whichever side of it a filter is on" {
+  (used, api) = (gauge("used", ["job", "pod"]), equals("job", "api"))
+  within: List<Text> = each([], ["job"], ["pod"])
+  query = used.highest(2, within)
+  filtered = each(query.filter(api), query.filter_inputs(api))
+  expect refusal(() => filtered.minus(query)) == advice("job")
+  expect refusal(() => query.except_where(filtered)) == advice("job")
+  expect filtered.minus(query.filter(api)) succeeds
+  expect filtered.minus(used) succeeds
+  expect filtered.minus(used.highest(3, within)) succeeds
+  expect filtered.minus(used.lowest(2, within)) succeeds
+  expect filtered.minus(used.highest(2, ["job", "pod"])) succeeds
+}
+
+test "a filter before a ranking isn't the same as one after it, once its label is summed away" {
+  (used, api) = (gauge("used", ["job", "pod"]), equals("job", "api"))
+  is_by_job = each(true, false)
+  query = used.highest(2, if is_by_job { ["job"] } else { [] })
+  early = query.filter_inputs(api).sum_by(["pod"])
+  late = query.filter(api).sum_by(["pod"])
+  one_pod = late.filter(equals("pod", "a"))
+  expect refusal(() => one_pod.minus(late)) == advice("pod")
+  expect refusal(() => one_pod.minus(early)) == if is_by_job { advice("pod") } else { "accepted" }
+  expect one_pod.minus(query.sum_by(["pod"])) succeeds
+}
+
+test "a filter on the inputs can't make copies of two rankings, or of a pair that's ranked" {
+  errors = rate_of([equals("job", "api"), equals("status", "500")]).sum_by(["job"])
+  total = rate_of([]).sum_by(["job"])
+  query = each(
+    errors.divided_by(total).highest(2, []),
+    errors.highest(2, []).divided_by(total.highest(2, [])),
+  )
+  expect refusal(() => query.filter_inputs(equals("status", "500"))) == advice("job")
+}
+
 // The rest of this file builds two queries from recipes, and so knows whether they're copies.
 
 const label_names: List<Text> = ["job", "pod", "zone"]
@@ -240,6 +276,9 @@ type Step =
   | except_where
   | or_else
   | or_zero
+  | highest_two
+  | highest_three
+  | lowest_two
   | max
   | min
   | count
@@ -296,6 +335,8 @@ fn Step.taken(self, query: Query, filters: [Filter], is_on_other: Bool) -> Query
     if is_pair and is_on_other { theirs = theirs.filter(filter) } else { own = own.filter(filter) }
   }
 
+  // A ranking is by each label that may be dropped, so their filters can come before it or after.
+  groups = labels[..labels.size - 1]
   match self {
     :doubled => own.scaled(2.0, ratio)
     :tripled => own.scaled(3.0, ratio)
@@ -308,6 +349,9 @@ fn Step.taken(self, query: Query, filters: [Filter], is_on_other: Bool) -> Query
     :except_where => own.except_where(theirs)
     :or_else => own.or_else(own.scaled(2.0, ratio))
     :or_zero => own.or_zero(theirs)
+    :highest_two => own.highest(2, groups)
+    :highest_three => own.highest(3, groups)
+    :lowest_two => own.lowest(2, groups)
     :max => own.max_by(labels[1..])
     :min => own.min_by(labels[1..])
     :count => own.count_by(labels[1..])

@@ -152,6 +152,19 @@ test "a filter repeats just the metrics that its label comes from, and never a r
   expect returned(of_job(lowest, "web")) == "web 100"
 }
 
+test "filters can't rule out both sides of an or else, whether they're ranked apart or together" {
+  (api, web) = (of_job(used(), "api"), of_job(used(), "web"))
+  (first, second) = (api.filter(equals("pod", "a")), web.filter(equals("pod", "d")))
+  query = each(
+    first.highest(2, []).or_else(second.highest(2, [])),
+    first.or_else(second).highest(2, []),
+    first.or_else(second).highest(2, ["job"]),
+    first.or_else(second).highest(2, ["job"]).lowest(2, ["pod"]),
+  )
+  expect returned(of_job(query, "web").filter(equals("pod", "d"))) == "web d 60"
+  expect of_job(query, "web").filter(equals("pod", "a")) fails :contradictory_filters("pod")
+}
+
 test "zeros come from just the series that a ranking kept" {
   first = standard().filter(not_equals("job", "web"))
   expect returned(first.or_zero(used().highest(4, []))) == "api 100"
