@@ -4,7 +4,9 @@
 import promql { Filter, Kind, Problem, Query, Unit, metric, ratio }
 import random { Rng }
 
-import ./prometheus { Series, Stored, aggregate, apply, bucket_bounds, identity, keeping, run }
+import ./prometheus {
+  Series, Stored, aggregate, apply, bucket_bounds, first_few, identity, keeping, run,
+}
 
 // A series lacks a label whose value is "". Filters only list the first three, so a label that
 // isn't fixed always has at least two values.
@@ -306,6 +308,22 @@ fn World.aggregated(edit self, made: Composed) -> Composed? {
   Composed { ..aggregated, powers, is_mixed: false }
 }
 
+// The outline stays as it is, since some data would let any of its series win.
+fn World.ranked(edit self, made: Composed) -> Composed {
+  (name, count) = (@pick(["topk", "bottomk"]), @rng.between(1, 6))
+  labels = made.query.label_names().filter(_ => @rng.chance(0.3))
+  query = if name == "topk" {
+    made.query.highest(count, labels)
+  } else {
+    made.query.lowest(count, labels)
+  }
+
+  expect lines(@results(query)) == lines(first_few(name, count, labels, @results(made.query)))
+  expect query.label_names() == made.query.label_names()
+  expect query.build().legend == made.query.build().legend
+  Composed { ..made, query }
+}
+
 fn World.with_number(edit self, made: Composed) -> Composed {
   step = @rng.below(3)
   powers = @pick(declared_units)
@@ -434,7 +452,11 @@ fn World.check_refusal(self, problem: Problem, left: Composed, found: Match, rig
         or regexes_on([label], left.regexes) != regexes_on([label], right.regexes)
 
       // A filter on one side of an `or_else` can let the other side's series through.
-      if left.query.build().text.contains(" or ") { return }
+      text = left.query.build().text
+      if text.contains(" or ") { return }
+
+      // One before a ranking can let other series into a sum.
+      if text.contains("topk") or text.contains("bottomk") { return }
       for (a, b) in pairs(@results(left.query), shared, @results(right.query)) {
         expect lines([a]) == lines([b])
       }
@@ -677,7 +699,9 @@ fn compose(seed: u64, is_complete: Bool, kinds_of_step: Int) {
       7..=9 => world.combined(world.pick(pool), world.pick(pool))
       10 | 11 => world.where_found(world.pick(pool), step == 10, world.pick(pool))
       12 | 13 => world.filtered(pool[pool.size - 1])
-      else => world.with_fallback(world.pick(pool), world.pick(pool))
+      14..=18 => world.with_fallback(world.pick(pool), world.pick(pool))
+      19..=23 => world.ranked(world.pick(pool))
+      else => world.filtered(pool[pool.size - 1])
     }
 
     made = next else continue
@@ -694,4 +718,9 @@ test "composed queries run, and return what their steps call for" (seed: u64, is
 test "so do those that handle the series that one side lacks" (seed: u64) {
   set_time_limit(120s)
   compose(seed, false, 19)
+}
+
+test "so do those that keep the highest or the lowest few" (seed: u64) {
+  set_time_limit(120s)
+  compose(seed, false, 27)
 }

@@ -27,6 +27,23 @@ test "ten thousand fallbacks are built, and filtered to one" {
   expect text.count(`{job="", job!=""}`) == 2 * 9_999
 }
 
+test "ten thousand rankings are built and filtered" {
+  var query = metric("m", :gauge, bytes, ["job", "pod"])
+  for _ in 0..10_000 { query = query.highest(5, ["job"]) }
+  text = query.filter(equals("job", "api")).filter(equals("pod", "a")).build().text
+  expect text.count("topk") == 10_000
+  expect text.ends_with(`) and on (pod) m{job="api", pod="a"}`)
+}
+
+test "a filter after each of many rankings doesn't double the text" {
+  var query = metric("m", :gauge, bytes, ["job"])
+  for _ in 0..200 {
+    query = query.scaled(2.0, bytes).lowest(5, []).filter(equals("job", "api"))
+  }
+
+  expect query.build().text.count(`m{job="api"}`) == 200
+}
+
 test "a filter can list a hundred thousand values" {
   pods = List.filled_by(100_000, i => "pod{i}")
   memory = metric("m", :gauge, bytes, ["pod"]).filter(one_of("pod", pods))
