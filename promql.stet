@@ -21,7 +21,7 @@ import ./core/pushdown {
   ruling_out_loses_nothing,
 }
 import ./core/results {
-  Filtered, can_return, fills_in_zeros, only_fills_gaps, picks_out, reads_only,
+  Filtered, can_return, fills_in_zeros, only_fills_gaps, only_leaves_out, picks_out, reads_only,
 }
 import ./core/tree {
   Aggregation, Change, Count, Direction, Expr, Operator, Ranking, Reach, Selector, SetOperator,
@@ -403,10 +403,22 @@ fn Query.aggregate(self, aggregation: Aggregation, names: [Text]) -> Query fails
 // Keeps the `count` series with the highest values, among each group that agrees on these labels.
 // They keep all of their labels. The server settles ties, and ranks each instant afresh.
 pub fn Query.highest(self, count: Int, labels: [Text]) -> Query fails Problem {
+  claim succeeds == @can_rank(count, labels)
+  claim if succeeds { result.is_ranking(self, :topk, count, labels) }
+  claim if succeeds {
+    result.only_takes_from(self) and identical(result.unit, @unit)
+  }
+
   @ranked(:topk, count, labels)
 }
 
 pub fn Query.lowest(self, count: Int, labels: [Text]) -> Query fails Problem {
+  claim succeeds == @can_rank(count, labels)
+  claim if succeeds { result.is_ranking(self, :bottomk, count, labels) }
+  claim if succeeds {
+    result.only_takes_from(self) and identical(result.unit, @unit)
+  }
+
   @ranked(:bottomk, count, labels)
 }
 

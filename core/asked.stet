@@ -157,6 +157,32 @@ spec fn Query.is_aggregate(self, aggregation: Aggregation, inner: Query) -> Bool
   }
 }
 
+spec fn Query.can_rank(self, count: Int, names: [Text]) -> Bool {
+  1 <= count <= 1_000_000 and @body is :value(_) and @has_all(names)
+}
+
+spec fn Query.is_ranking(
+  self,
+  inner: Query,
+  direction: Direction,
+  count: Int,
+  names: [Text],
+) -> Bool {
+  identical(@labels, inner.labels)
+    and @gives_percentiles() == inner.gives_percentiles()
+    and @body is :value(expr)
+    and expr is :ranked(ranking, operand, later)
+    and inner.has_tree(operand)
+    and ranking.direction == direction
+    and ranking.count == count
+    and selects_all(later, "", :gauge)
+    and every label: Text { ranking.within.has(label) == names.has(label) }
+}
+
+spec fn Query.only_takes_from(self, inner: Query) -> Bool {
+  @body is :value(expr) and inner.body is :value(own) and only_leaves_out(expr, own)
+}
+
 spec fn Query.is_with_number(self, inner: Query, operator: Operator, number: F64) -> Bool {
   @has_labels_of(inner)
     and @body is :value(expr)
@@ -292,11 +318,12 @@ spec fn Query.is_filtered(self, before: Query, filter: Filter, reach: Reach) -> 
 }
 
 // Whether some data could give this query a series that passes a filter. It isn't enough that the
-// label may have a value that passes, if that's on a side of an `or` that has been ruled out.
+// label may have a value that passes, if that's on a side of an `or` that has been ruled out, or
+// that a filter after a ranking has.
 spec fn Query.may_pass(self, filter: Filter) -> Bool {
   match @body {
-    :value(expr) =>
-      meaning.may_pass(expr, filter) and (not meaning.has_or(expr) or can_return(expr, filter))
+    :value(expr) => meaning.may_pass(expr, filter)
+      and (not (meaning.has_or(expr) or meaning.has_ranking(expr)) or can_return(expr, filter))
     :raw(raw) => @labels.has(filter.label) and meaning.may_pass(:select(raw.selector), filter)
   }
 }

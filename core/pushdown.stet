@@ -1,15 +1,15 @@
 // Why a filter that's written on the metrics gives what filtering the query's results would, or
 // else its inputs, if it reaches every metric.
 
-import ./filters { Filter }
+import ./filters { Filter, are_filters_of }
 import ./matching { Matching }
-import ./meaning { is_or, matches_safely, needs_no_value, survives }
+import ./meaning { is_or, matches_safely, survives }
 import ./results {
   Database, Key, Label, Series, Server, Stored, Summary, agree, by_partner, can_return, has_partner,
-  key_of, one, pair, paired, passes, passes_all, passing, picked, picks_out, read, reads_only,
-  results, summarized, value_of, with_copies,
+  keeps_passing, key_of, one, pair, paired, passes, passes_all, passing, picked, picks_out, read,
+  reads_only, results, returns_nothing, summarized, value_of, winners, wins, with_copies,
 }
-import ./tree { Expr, Operator, Reach, Selector, SetOperator }
+import ./tree { Expr, Operator, Ranking, Reach, Selector, SetOperator }
 
 // Whether `after` selects just the series of `before` that pass a filter.
 pub spec fn is_narrowed(after: Selector, before: Selector, filter: Filter) -> Bool {
@@ -153,6 +153,22 @@ proof fn picks_out_results(
         server,
       )
     }
+    (:ranked(_, now, new_later), :ranked(ranking, was, later)) => {
+      spec inputs = results(was, stored, server)
+      if ranking.within.has(filter.label) {
+        picks_out_results(now, was, filter, stored, server)
+        filter_winners(inputs, ranking, filter, server)
+        filter_either_first(
+          winners(inputs, ranking, server),
+          each => passes_all(each.labels, later, server),
+          each => passes_all(each.labels, later, server),
+          filter,
+          server,
+        )
+      } else {
+        filter_selected(winners(inputs, ranking, server), new_later, later, filter, server)
+      }
+    }
     (:binary(new_left, _, _, new_right), :binary(left, operator, matching, right)) => {
       if matching.keeps_left(filter.label) {
         picks_out_results(new_left, left, filter, stored, server)
@@ -267,6 +283,69 @@ proof fn filter_one_group(first: Series, rest: [Series], key: Key, filter: Filte
   } else {
     identical(passed, others)
   }
+}
+
+// The same goes for a ranking's groups, so a series that passes loses none of its rivals.
+proof fn filter_winners(inputs: [Series], ranking: Ranking, filter: Filter, server: Server) {
+  spec passed = passing(inputs, filter, server)
+
+  require ranking.within.has(filter.label)
+
+  claim identical(
+    winners(passed, ranking, server),
+    passing(winners(inputs, ranking, server), filter, server),
+  )
+
+  prove every series in passed {
+    wins(series, passed, ranking, server) == wins(series, inputs, ranking, server)
+  } by {
+    filter_one_group(series, inputs, :only(ranking.within), filter, server)
+  }
+
+  filter_either_first(
+    inputs,
+    each => wins(each, passed, ranking, server),
+    each => wins(each, inputs, ranking, server),
+    filter,
+    server,
+  )
+}
+
+proof fn filter_either_first(
+  inputs: [Series],
+  second: fn(Series) -> Bool,
+  first: fn(Series) -> Bool,
+  filter: Filter,
+  server: Server,
+) {
+  require every input in inputs {
+    if passes(input.labels, filter, server) { first(input) == second(input) }
+  }
+
+  claim identical(
+    passing(inputs, filter, server).filter(second),
+    passing(inputs.filter(first), filter, server),
+  )
+}
+
+proof fn filter_selected(
+  inputs: [Series],
+  now: Selector,
+  was: Selector,
+  filter: Filter,
+  server: Server,
+) {
+  require is_narrowed(now, was, filter)
+  claim identical(
+    inputs.filter(each => passes_all(each.labels, now, server)),
+    passing(inputs.filter(each => passes_all(each.labels, was, server)), filter, server),
+  )
+
+  first = inputs.first() else return
+  spec each = Stored { name: "", labels: first.labels }
+  prove passes_all(each.labels, now, server)
+    == (passes_all(each.labels, was, server) and passes(each.labels, filter, server))
+  filter_selected(inputs[1..], now, was, filter, server)
 }
 
 spec fn passing_if(
@@ -485,6 +564,7 @@ proof fn reads_only_passing(
     (:aggregate(_, _, now), :aggregate(_, _, was))
       | (:percentile(_, now), :percentile(_, was))
       | (:with_number(now, _, _), :with_number(was, _, _))
+      | (:ranked(_, now, _), :ranked(_, was, _))
       | (:complement(now), :complement(was)) => reads_only_passing(now, was, filter, stored, server)
     (:binary(new_left, _, _, new_right), :binary(left, _, _, right))
         | (:set(new_left, _, _, new_right), :set(left, _, _, right)) => {
@@ -497,28 +577,24 @@ proof fn reads_only_passing(
   }
 }
 
-proof fn ruled_out_returns_nothing(expr: Expr, stored: [Stored], server: Server) {
-  require needs_no_value(expr)
-  claim results(expr, stored, server).size == 0
+pub proof fn nothing_to_rank(expr: Expr, passed: Expr, filters: [Filter]) {
+  require expr is :ranked(_, inner, later)
+    and are_filters_of(filters, later.labels)
+    and keeps_passing(passed, inner, filters)
+  require returns_nothing(passed)
+  claim returns_nothing(expr)
 
-  match expr {
-    :select(_) | :change(_, _, _) => if stored.size > 0 {
-      ruled_out_returns_nothing(expr, stored[1..], server)
-    }
-    :aggregate(_, _, inner)
-      | :percentile(_, inner)
-      | :with_number(inner, _, _)
-      | :complement(inner)
-      | :ranked(_, inner, _) => ruled_out_returns_nothing(inner, stored, server)
-    :binary(left, _, _, right) | :set(left, _, _, right) => {
-      if needs_no_value(left) { ruled_out_returns_nothing(left, stored, server) }
-      if needs_no_value(right) { ruled_out_returns_nothing(right, stored, server) }
+  :ranked(_, inner, later) = expr else return
+  prove every data: Database, server: Server { results(expr, data.stored, server).size == 0 } by {
+    prove results(passed, data.stored, server).size == 0
+    prove every series in results(inner, data.stored, server) {
+      not passes_all(series.labels, later, server)
     }
   }
 }
 
 pub proof fn ruling_out_loses_nothing(after: Expr, before: Expr, filter: Filter) {
-  require is_pushed_down(after, before, filter, :sources), needs_no_value(after)
+  require is_pushed_down(after, before, filter, :sources), returns_nothing(after)
   require matches_safely(before), survives(before, filter.label)
   claim not can_return(before, filter)
 
@@ -526,6 +602,5 @@ pub proof fn ruling_out_loses_nothing(after: Expr, before: Expr, filter: Filter)
     passing(results(before, data.stored, server), filter, server).size == 0
   } by {
     picks_out_results(after, before, filter, data.stored, server)
-    ruled_out_returns_nothing(after, data.stored, server)
   }
 }

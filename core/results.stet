@@ -238,6 +238,37 @@ pub spec fn reads_only(after: Expr, before: Expr, filter: Filter) -> Bool {
   }
 }
 
+// Whether, on any data, each series of `after` is one of `before`, with the labels and the value
+// that it had.
+pub spec fn only_leaves_out(after: Expr, before: Expr) -> Bool {
+  opaque
+
+  every data: Database, server: Server {
+    every series in results(after, data.stored, server) {
+      any each in results(before, data.stored, server) { identical(each, series) }
+    }
+  }
+}
+
+// Whether, on any data, `after` still returns each series of `before` that passes these filters.
+pub spec fn keeps_passing(after: Expr, before: Expr, filters: [Filter]) -> Bool {
+  opaque
+
+  every data: Database, server: Server {
+    every series in results(before, data.stored, server) {
+      if every filter in filters { passes(series.labels, filter, server) } {
+        any each in results(after, data.stored, server) { identical(each, series) }
+      }
+    }
+  }
+}
+
+pub spec fn returns_nothing(expr: Expr) -> Bool {
+  opaque
+
+  every data: Database, server: Server { results(expr, data.stored, server).size == 0 }
+}
+
 // A query's tree, with the filters on the labels that survive it.
 pub spec data Filtered { expr: Expr, labels: Labels, patterns: List<Filter> }
 

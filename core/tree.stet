@@ -7,7 +7,8 @@ import ./meaning {
   may_pass, needs_no_value, survives, takes_rates_first,
 }
 import ./problems { Problem }
-import ./pushdown { is_narrowed, is_pushed_down }
+import ./pushdown { is_narrowed, is_pushed_down, nothing_to_rank, pushing_down_picks_out }
+import ./results { keeps_passing, returns_nothing }
 
 // A counter only rises, until its process restarts. A gauge rises and falls. A histogram is a
 // family of counters, whose names end in _bucket, _sum and _count.
@@ -105,6 +106,9 @@ pub fn filtered(expr: Frozen<Expr>, filter: Filter, reach: Reach) -> Frozen<Expr
     not needs_no_value(result)
   }
 
+  claim if succeeds and needs_no_value(expr) { needs_no_value(result) }
+  claim if succeeds { has_ranking(result) == has_ranking(expr) }
+
   // Without an `or`, a filter that leaves its label some value leaves the query some series.
   claim if succeeds
       and matches_safely(expr)
@@ -164,9 +168,12 @@ pub fn filtered(expr: Frozen<Expr>, filter: Filter, reach: Reach) -> Frozen<Expr
 }
 
 // Whether each series that an expression could return needs a metric that has been left no value.
+// allow(may-not-terminate): filters leave a ranking's operand as deep as it was.
 pub fn is_ruled_out(expr: Expr) -> Bool fails Problem {
   claim if matches_safely(expr) { succeeds }
   claim if succeeds and not has_ranking(expr) { result == needs_no_value(expr) }
+  claim if succeeds and needs_no_value(expr) { result }
+  claim if succeeds and matches_safely(expr) and result { returns_nothing(expr) }
 
   match expr {
     :select(selector) | :change(_, selector, _) =>
@@ -175,8 +182,14 @@ pub fn is_ruled_out(expr: Expr) -> Bool fails Problem {
     :with_number(inner, _, _) | :complement(inner) => is_ruled_out(inner)
     // A ranking has no series that passes its later filters if its operand has none.
     :ranked(_, inner, later) => {
-      var passing = inner
-      for filter in filters_of(later.labels) { passing = filtered(passing, filter, :sources) }
+      filters = filters_of(later.labels)
+      passing = filtered_by_each(inner, filters)
+      proof {
+        if matches_safely(expr) and returns_nothing(passing) {
+          nothing_to_rank(expr, passing, filters)
+        }
+      }
+
       is_ruled_out(passing)
     }
     :binary(left, _, _, right) => is_ruled_out(left) or is_ruled_out(right)
@@ -186,6 +199,25 @@ pub fn is_ruled_out(expr: Expr) -> Bool fails Problem {
       :or_else | :or_zero => is_ruled_out(left) and is_ruled_out(right)
     }
   }
+}
+
+fn filtered_by_each(expr: Frozen<Expr>, filters: [Filter]) -> Frozen<Expr> fails Problem {
+  decreases filters.size
+  claim if succeeds and needs_no_value(expr) { needs_no_value(result) }
+  claim if matches_safely(expr) and every filter in filters { survives(expr, filter.label) } {
+    succeeds and matches_safely(result) and keeps_passing(result, expr, filters)
+  }
+
+  filter = filters.first() else return expr
+  fewer = filtered(expr, filter, :sources)
+  proof {
+    if matches_safely(expr) and survives(expr, filter.label) {
+      pushing_down_picks_out(fewer, expr, filter)
+    }
+  }
+
+  // allow(deep-input): there's one filter for each label.
+  filtered_by_each(fewer, filters[1..])
 }
 
 // The values that a filter's label can have in an expression's series, or none if they lack it.

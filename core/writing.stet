@@ -11,6 +11,7 @@ pub fn text_of(expr: Expr) -> Text {
   out
 }
 
+// allow(may-not-terminate): a ranking's origins are no deeper than its operand.
 fn write(edit out: Text, expr: Expr) {
   match expr {
     :select(selector) => out.add(selector_text(selector))
@@ -36,6 +37,7 @@ fn write(edit out: Text, expr: Expr) {
       out.add(")")
       for label in filtered_labels(later) {
         out.add(" and on ({label_text(label)}) ")
+
         write_operand(edit out, origins(inner, label, later), set_precedence(:only_where) + 1)
       }
     }
