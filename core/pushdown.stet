@@ -237,7 +237,7 @@ proof fn filter_each(
   )
 }
 
-proof fn key_keeps_its_values(key: Key, labels: [Label], name: Text) {
+pub proof fn key_keeps_its_values(key: Key, labels: [Label], name: Text) {
   require key.has(name)
   claim value_of(key.kept(labels), name) == value_of(labels, name)
 }
@@ -477,7 +477,7 @@ proof fn filter_pair(
   }
 }
 
-proof fn copies_keep_their_values(own: [Label], names: [Text], partner: [Label], name: Text) {
+pub proof fn copies_keep_their_values(own: [Label], names: [Text], partner: [Label], name: Text) {
   claim value_of(with_copies(own, names, partner), name)
     == if names.has(name) { value_of(partner, name) } else { value_of(own, name) }
 
