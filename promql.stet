@@ -426,7 +426,7 @@ fn Query.ranked(self, direction: Direction, wanted: Int, names: [Text]) -> Query
   count = Count.of(wanted) else fail :invalid_count(wanted)
   inner = @value()
   ranking = Ranking { direction, count, within: grouped(@labels, names).keys() }
-  computed(:ranked(ranking, inner, Selector.of_all(@labels)), @labels, @patterns, @unit)
+  computed(:ranked(ranking, inner, Frozen.of(Selector.of_all(@labels))), @labels, @patterns, @unit)
 }
 
 // The ratio of two queries. Like the other operators, it pairs series by the labels that the sides

@@ -56,7 +56,7 @@ pub type Expr =
   | complement(Frozen<Expr>)
   // The selector has no name. It picks among the series that the ranking kept, by the later filters
   // that can't go beneath it.
-  | ranked(Ranking, Frozen<Expr>, Selector)
+  | ranked(Ranking, Frozen<Expr>, Frozen<Selector>)
   // Series are partners if the matching would pair them. Its group isn't written.
   | set(Frozen<Expr>, SetOperator, Matching, Frozen<Expr>)
 
@@ -149,7 +149,7 @@ pub fn filtered(expr: Frozen<Expr>, filter: Filter, reach: Reach) -> Frozen<Expr
     :complement(inner) => :complement(filtered(inner, filter, reach))
     // Taking away some of a group's series would let others take their places.
     :ranked(ranking, inner, later) if reach == :sources and not ranking.within.has(filter.label) =>
-      :ranked(ranking, inner, later.filtered(filter, reach))
+      :ranked(ranking, inner, Frozen.of(later.filtered(filter, reach)))
     :ranked(ranking, inner, later) => :ranked(ranking, filtered(inner, filter, reach), later)
     :binary(left, operator, matching, right) => {
       goes_left = reach == :every_metric or matching.keeps_left(filter.label)
