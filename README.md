@@ -34,6 +34,7 @@ Each method returns a new Query, or fails with a `Problem` that prints as a sent
 | `divided_by`, `times`, `plus`, `minus` | Pair the series of two queries. The last two need the same unit on both sides. |
 | `compare(:above, other)`, `threshold(:above, 0.5, seconds)` | Keep the series that pass, in the same unit. There are also `:at_least`, `:below`, `:at_most`, `:equal` and `:not_equal`. |
 | `or_zero`, `only_where`, `except_where`, `or_else` | Take a second query, and handle the series that one side lacks. See below. |
+| `highest(5, labels)`, `lowest(5, labels)` | Keep that many series among those that agree on the labels, of which there may be none. See below. |
 | `scaled(8.0, bits)`, `as_percent()`, `complement()` | Multiply by a number into a unit that you name, turn a ratio into percent, or subtract it from 1. |
 | `filter(f)` | Picks out series of the result, by a label that survives. |
 | `filter_inputs(f)` | Filters every metric, even by a label that's summed away. They all have to have it. |
@@ -96,27 +97,57 @@ Partners agree on every label that both sides have. So `used{job="web"}` except 
 
 `filter` may rule out one side of an `or_else`, or the second query of an `or_zero` or an `except_where`. That side is then written with `job="", job!=""`, which no series passes. `filter_inputs` reaches both sides, and is refused if it takes a metric's last value.
 
+## The highest or lowest few
+`highest` and `lowest` take a count and a list of labels, which may be empty. Among the series that agree on those labels, they keep that many with the highest or the lowest values, or all of them if there are fewer. The server settles ties.
+
+**A graph may show more series than the count,** since the server ranks each instant afresh.
+
+```stet
+import local/promql { bytes, equals, metric }
+
+fn main() {
+  used = metric("used", :gauge, bytes, ["job", "pod"])
+  worst = used.highest(5, [])
+
+  Console.print(worst.build().text)
+  Console.print(used.lowest(1, ["job"]).build().text)
+  Console.print(worst.filter(equals("job", "api")).build().text)
+  Console.print(worst.filter_inputs(equals("job", "api")).build().text)
+}
+```
+```text
+topk(5, used)
+bottomk by (job) (1, used)
+topk(5, used) and on (job) used{job="api"}
+topk(5, used{job="api"})
+```
+
+The result has the query's unit, all of its labels and its legend, and can be used in any later call. A percentile is still one. The count is from 1 to 1,000,000, and the query has to have each of the labels. It can't be a histogram or still need its rate.
+
+It matters when you filter. The third line above gives those of the worst five that are api's, which may be none. The fourth gives api's own worst five, as filtering before `highest` does. A `filter` by one of the ranking's labels is written on the metrics as usual. Any other is written as an `and` with the metrics that its label comes from.
+
 ## What's proved and what's tested
 These are proved of the tree that `build` writes out, for any sequence of calls:
 - **Rates.** A counter's rate or increase is always taken before anything is summed or computed from it.
-- **Percentiles.** `sum_by`, `sum_without` and `average_by` never take a percentile, even after a filter, `scaled`, `threshold` or `compare`, from the first query of an `or_zero`, `only_where` or `except_where`, or from either side of an `or_else`.
+- **Percentiles.** `sum_by`, `sum_without` and `average_by` never take a percentile, even after a filter, `highest`, `lowest`, `scaled`, `threshold` or `compare`, from the first query of an `or_zero`, `only_where` or `except_where`, or from either side of an `or_else`.
 - **The right tree.** Each call builds what it was asked for, with its own metric, operator, operands, number and window. A percentile's sum keeps the buckets apart.
 - **Labels.** The reported labels are exactly those that survive the operations. An aggregation leaves just the labels that it was given (or for `sum_without`, the others), even if a rate, a percentile or a mean is taken afterward. A pair has the labels in the table above, and never loses one that just one side has.
 - **Matches.** No match can pair many series with many, whatever is filtered afterward. Each is made on just the labels on which its sides can agree when they're paired, going by the filters that list values. A pair that would rest on a regular expression, as above, is refused. So is one whose sides are found to be the same query, if their filters differ and they'd be matched on all of their labels. Sides with another metric, window or step are never found to be the same.
 - **Zeros.** On any data, `or_zero` returns each of the first query's series as it was. It adds one series for each combination of labels that only the second has and the first's filters allow, whose value is a count times 0. So a zero never replaces or doubles a real series, and never has a label value that those filters ruled out.
-- **Partners and fallbacks.** `only_where`, `except_where` and `or_else` build their own operator on their own operands, with the first's labels. The first two are matched as a pair would be, and `or_else` on every label. For all four, a label has just the values that the table above gives it.
+- **Partners and fallbacks.** `only_where`, `except_where` and `or_else` build their own operator on their own operands, with the first's labels. The first two are matched on every label that both sides have, and `or_else` on every label. For all four, a label has just the values that the table above gives it.
+- **Rankings.** `highest` and `lowest` build `topk` and `bottomk`, with your count and labels. On any data, each series that they return is one of the query's, with the labels and the value that it had. Which ones they are is left to the server. For a filter that's written as an `and`, a series has a partner in the metrics on its right just when it passes.
 - **Units.** A product adds the powers of its sides' units, a ratio subtracts them, and a rate divides by seconds. A count is in `series`, a percentage is in `percent`, and every other call keeps its unit or takes the one that you give it. Units are equal just when all their powers are, and `plus`, `minus`, `compare`, `threshold` and `or_else` refuse sides whose units differ.
 - **Filters.** On any data, `filter` leaves just the series of the result that pass, each with the labels and the value that it had. `filter_inputs` gives what the query would if only the series that pass were stored. On a counter or a histogram whose rate hasn't been taken, both select just the stored series that pass, and leave its sum as it was.
-- **What's accepted.** Two queries can be paired if neither still needs its rate, their units suit the operator, each label of one of them is fixed by a filter or can agree with the other's, and they aren't refused as copies or for a regular expression. `only_where` and `except_where` are accepted just then, in any units, and `or_zero` if each of the first's labels can agree as well. `or_else` is accepted just when its sides have the same unit, labels and regular expressions, and neither needs its rate. `filter` is accepted if some data could give a series that passes, and is refused if its label doesn't survive. A declaration is refused only for one of its names, and always for a histogram's that ends in `_bucket`. Rates, percentiles, means, aggregations, operations with a number and `build` are refused only for the wrong kind of query, an unknown label, the wrong unit, a sum or an average of percentiles, or a window or a number that's out of range.
+- **What's accepted.** Two queries can be paired if neither still needs its rate, their units suit the operator, each label of one of them is fixed by a filter or can agree with the other's, and they aren't refused as copies or for a regular expression. `only_where` and `except_where` are accepted, in any units, just when that holds and the sides can agree on each label that both have. `or_zero` needs the second to have each of the first's labels as well. `or_else` is accepted just when its sides have the same unit, labels and regular expressions, and neither needs its rate. `filter` is accepted if some data could give a series that passes, and is refused if its label doesn't survive. A declaration is refused only for one of its names, and always for a histogram's that ends in `_bucket`. Rates, percentiles, means, aggregations, rankings, operations with a number and `build` are refused only for the wrong kind of query, an unknown label, the wrong unit, a sum or an average of percentiles, or a window, a count or a number that's out of range.
 
 The proofs take your declarations to be true, and your word for the unit of `scaled` and `observations`. They rest on core/meaning.stet and core/results.stet, which say what Prometheus does with a tree, and core/asked.stet, which says what each call should build. They say nothing about a call that panics.
 
 They stop at the tree. These are only tested:
-- Turning the tree into text, including parentheses, numbers, windows, quoting and escaping. So it's only tested that no name or value can change what the rest of a query means.
+- Turning the tree into text, including the `and` after a ranking, parentheses, numbers, windows, quoting and escaping. So it's only tested that no name or value can change what the rest of a query means.
 - That two sides which take the same steps are found to be the same query just when the labels that they drop have the same filters, and that no later filter leaves a query paired with a copy of itself.
-- Which names and windows are accepted, when `filter_inputs` is, that a filter which would leave a match nothing to agree on is refused, and which label a refusal names.
+- Which names and windows are accepted, when `filter_inputs` is, that a filter which would leave a match nothing to agree on, or a ranked `or_else` neither side, is refused, and which label a refusal names.
 - The order of labels, legends, and how units and refusals print.
 
 The tests compose queries at random, in several units, and run their text on a small Prometheus of their own (tests/prometheus.tests). Some series are missing there, and some lack a label. None has been run on a real server.
 
-A unit's powers are checked at run time, so squaring one 63 times panics. There's no limit on a query's size, and writing, filtering and looking for a copy recurse through it. A chain of 100,000 operations takes a fraction of a second, but a million overflow the stack. Each `or_else` copies the values that its labels list, so a chain of 10,000 that each add one takes most of a second.
+A unit's powers are checked at run time, so squaring one 63 times panics. There's no limit on a query's size, and writing, filtering and looking for a copy recurse through it. A chain of 100,000 operations takes a fraction of a second, but a million overflow the stack. Each `or_else` copies the values that its labels list, so a chain of 10,000 that each add one takes most of a second. So does a chain of 2,000 rankings with a filter after each.

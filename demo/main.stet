@@ -22,6 +22,7 @@ fn main() {
   show("Availability", errors.or_zero(traffic).divided_by(traffic).complement())
   show("Latency", latency.sum_by(["job"]).percentile(99.0, 5m))
   show("Memory of the API's pods", memory.divided_by(limits).filter(equals("job", "api")))
+  show("The five largest pods", memory.highest(5, []))
   show("Pods near their limit", memory.compare(:above, limits.scaled(0.9, bytes)))
 
   _ = memory.plus(traffic) catch problem { Console.print("Refused: {problem}") }
