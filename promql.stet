@@ -228,6 +228,7 @@ fn Query.pushed_down(self, filter: Filter, reach: Reach) -> Query fails Problem 
       filtered = tree.filtered(expr, filter, reach)
       if reach == :sources and tree.is_ruled_out(filtered) {
         proof {
+          // So no data could have given a series that passes.
           if @labels.has(filter.label) { ruling_out_loses_nothing(filtered, expr, filter) }
         }
 

@@ -43,6 +43,8 @@ pub fn origins(expr: Expr, label: Text, later: Selector) -> Frozen<Expr> {
     }
     :change(change, selector, window) => {
       metric: Expr = :change(change, with_filters(selector, label, later), window)
+
+      // The filters don't change which rates the server drops.
       proof a_metric_vouches(metric, expr, label, later)
       Frozen.of(metric)
     }
