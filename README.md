@@ -127,27 +127,35 @@ The result has the query's unit, all of its labels and its legend, and can be us
 It matters when you filter. The third line above gives those of the worst five that are api's, which may be none. The fourth gives api's own worst five, as filtering before `highest` does. A `filter` by one of the ranking's labels is written on the metrics as usual. Any other is written as an `and` with the metrics that its label comes from.
 
 ## What's proved and what's tested
-These are proved of the tree that `build` writes out, for any sequence of calls:
+The calls build a tree of operations, which `build` writes out as text. These are proved of that tree, for any sequence of calls:
 - **Rates.** A counter's rate or increase is always taken before anything is summed or computed from it.
-- **Percentiles.** `sum_by`, `sum_without` and `average_by` never take a percentile, even after a filter, `highest`, `lowest`, `scaled`, `threshold` or `compare`, from the first query of an `or_zero`, `only_where` or `except_where`, or from either side of an `or_else`.
+- **Percentiles.** `sum_by`, `sum_without` and `average_by` never take a percentile. It's still one after a filter, a ranking, `scaled`, `threshold` or `compare`, as the first query of `or_zero`, `only_where` or `except_where`, and on either side of `or_else`. After `min_by`, `max_by` or other arithmetic it isn't, so nothing stops you from averaging it then.
 - **The right tree.** Each call builds what it was asked for, with its own metric, operator, operands, number and window. A percentile's sum keeps the buckets apart.
-- **Labels.** The reported labels are exactly those that survive the operations. An aggregation leaves just the labels that it was given (or for `sum_without`, the others), even if a rate, a percentile or a mean is taken afterward. A pair has the labels in the table above, and never loses one that just one side has.
-- **Matches.** No match can pair many series with many, whatever is filtered afterward. Each is made on just the labels on which its sides can agree when they're paired, going by the filters that list values. A pair that would rest on a regular expression, as above, is refused. So is one whose sides are found to be the same query, if their filters differ and they'd be matched on all of their labels. Sides with another metric, window or step are never found to be the same.
-- **Zeros.** On any data, `or_zero` returns each of the first query's series as it was. It adds one series for each combination of labels that only the second has and the first's filters allow, whose value is a count times 0. So a zero never replaces or doubles a real series, and never has a label value that those filters ruled out.
-- **Partners and fallbacks.** `only_where`, `except_where` and `or_else` build their own operator on their own operands, with the first's labels. The first two are matched on every label that both sides have, and `or_else` on every label. For all four, a label has just the values that the table above gives it.
-- **Rankings.** `highest` and `lowest` build `topk` and `bottomk`, with your count and labels. On any data, each series that they return is one of the query's, with the labels and the value that it had. Which ones they are is left to the server. For a filter that's written as an `and`, a series has a partner in the metrics on its right just when it passes.
+- **Labels.** The reported labels are exactly those that survive the operations. An aggregation leaves just the labels that it was given (or for `sum_without`, the others), even if a rate, a percentile or a mean is taken afterward. A pair has the labels given under "How series are paired", and never loses one that just one side has.
+- **Matches.** No match can pair many series with many, whatever is filtered afterward. A pair is matched on just the labels on which its sides can agree when the call is made, leaving regular expressions aside. It's refused if it would rest on a regular expression.
+- **Copies.** Once two sides are found to be the same query, their pair is refused if their filters differ and they'd be matched on all of their labels. Sides with another metric, window or step are never taken for the same query. The rest of finding copies is only tested.
+- **Zeros.** On any data, `or_zero` returns each of the first query's series as it was. It adds one zero for each combination of labels that only the second has, if the first's filters allow each of its values. So a zero never replaces or doubles one of the first's series. Only filters on the labels that survive count, and they count label by label: after an `or_else`, a zero may have one side's job and the other's pod.
+- **Partners and fallbacks.** `only_where`, `except_where` and `or_else` build `and`, `unless` and `or`, with the first query's labels. Each is matched on every label that both sides have. Later calls take a matched label to have the values that both sides allow after `only_where`, the first's after `except_where` or `or_zero`, and either side's after `or_else`.
+- **Rankings.** `highest` and `lowest` build `topk` and `bottomk`, with your count and labels. On any data, each series that they return is one of the query's, with the labels and the value that it had. Picking them is left to the server. Where a later filter needs an `and`, the metrics chosen for it let through just the series that pass.
 - **Units.** A product adds the powers of its sides' units, a ratio subtracts them, and a rate divides by seconds. A count is in `series`, a percentage is in `percent`, and every other call keeps its unit or takes the one that you give it. Units are equal just when all their powers are, and `plus`, `minus`, `compare`, `threshold` and `or_else` refuse sides whose units differ.
 - **Filters.** On any data, `filter` leaves just the series of the result that pass, each with the labels and the value that it had. `filter_inputs` gives what the query would if only the series that pass were stored. On a counter or a histogram whose rate hasn't been taken, both select just the stored series that pass, and leave its sum as it was.
-- **What's accepted.** Two queries can be paired if neither still needs its rate, their units suit the operator, each label of one of them is fixed by a filter or can agree with the other's, and they aren't refused as copies or for a regular expression. `only_where` and `except_where` are accepted, in any units, just when that holds and the sides can agree on each label that both have. `or_zero` needs the second to have each of the first's labels as well. `or_else` is accepted just when its sides have the same unit, labels and regular expressions, and neither needs its rate. `filter` is accepted if some data could give a series that passes, and is refused if its label doesn't survive. A declaration is refused only for one of its names, and always for a histogram's that ends in `_bucket`. Rates, percentiles, means, aggregations, rankings, operations with a number and `build` are refused only for the wrong kind of query, an unknown label, the wrong unit, a sum or an average of percentiles, or a window, a count or a number that's out of range.
+- **What's accepted.**
+  - Two queries can be paired if neither still needs its rate, their units suit the operator, each label of one of them is fixed by a filter or can agree with the other's, and they aren't refused as copies or for a regular expression.
+  - `only_where` and `except_where` are accepted, in any units, just when that holds and the sides can agree on each label that both have. `or_zero` needs the second to have each of the first's labels as well.
+  - `or_else` is accepted just when its sides have the same unit, labels and regular expressions, and neither needs its rate.
+  - `filter` is accepted if some data could give a series that passes, and is refused if its label doesn't survive.
+  - A declaration is refused only for one of its names, and always for a histogram's that ends in `_bucket`.
+  - Rates, percentiles, means, aggregations, rankings, operations with a number and `build` are refused only for the wrong kind of query, an unknown label, the wrong unit, a sum or an average of percentiles, or a window, a count or a number that's out of range.
 
-The proofs take your declarations to be true, and your word for the unit of `scaled` and `observations`. They rest on core/meaning.stet and core/results.stet, which say what Prometheus does with a tree, and core/asked.stet, which says what each call should build. They say nothing about a call that panics.
+The proofs take your declarations to be true, and your word for the unit of `scaled` and `observations`. They rest on core/meaning.stet and core/results.stet, which say what Prometheus does with a tree, and core/asked.stet, which says what each call should build. They say nothing about a call that panics, and don't rule out an accepted query that's always empty.
 
 They stop at the tree. These are only tested:
 - Turning the tree into text, including the `and` after a ranking, parentheses, numbers, windows, quoting and escaping. So it's only tested that no name or value can change what the rest of a query means.
-- That two sides which take the same steps are found to be the same query just when the labels that they drop have the same filters, and that no later filter leaves a query paired with a copy of itself.
-- Which names and windows are accepted, when `filter_inputs` is, that a filter which would leave a match nothing to agree on, or a ranked `or_else` neither side, is refused, and which label a refusal names.
+- Finding copies: that two sides with the same steps are the same query unless a label that they drop was filtered differently, and that no later filter leaves a query paired with a copy of itself.
+- Which names and windows are accepted, when `filter_inputs` is, and which label a refusal names.
+- That a filter is refused if it would leave a match nothing to agree on, or a ranked `or_else` neither side. REVIEWS.md has a case that `filter_inputs` misses.
 - The order of labels, legends, and how units and refusals print.
 
 The tests compose queries at random, in several units, and run their text on a small Prometheus of their own (tests/prometheus.tests). Some series are missing there, and some lack a label. None has been run on a real server.
 
-A unit's powers are checked at run time, so squaring one 63 times panics. There's no limit on a query's size, and writing, filtering and looking for a copy recurse through it. A chain of 100,000 operations takes a fraction of a second, but a million overflow the stack. Each `or_else` copies the values that its labels list, so a chain of 10,000 that each add one takes most of a second. So does a chain of 2,000 rankings with a filter after each.
+A unit's powers are checked at run time, so squaring one 63 times panics. There's no limit on a query's size, and writing, filtering and looking for a copy recurse through it. A chain of 100,000 operations takes a fraction of a second, but a million overflow the stack. Each `or_else` copies the values that its labels list, so a chain of 10,000 that each add one takes most of a second. So does a chain of 2,000 rankings with the same filter after each. With a different filter after each, 500 take that long, and 2,000 take about a minute.
