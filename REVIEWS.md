@@ -30,3 +30,21 @@ Each of these follows README.md or NOTES.md, and could still hurt a user.
 4. **A ranking makes `filter_inputs` refuse more.** `quota{job="api"}` or else `standard{job="web"}`, filtered to web, accepts `filter_inputs` to web. With `highest` on each side, or on the whole, it's refused with "no value of "job" passes all of its filters", though web does.
 5. **Some queries that are always empty are accepted.** Examples are `used{job="web", job=~"api.*"}`, and (api a or else web d) only where `up{job="api", pod="d"}`.
 6. **A different filter after each of many rankings is slow.** With `highest(5, [])` and then `not_equals("pod", "p{i}")`, 100 rounds take 0.01 s, 500 take 0.7 s and 2,000 take 54 s. README.md's "most of a second" for 2,000 held only for one repeated filter. No dashboard is likely to be that deep.
+
+## 2027-01-09, at a678462
+No new bug. The one above is still there, and its six points aren't repeated here.
+
+### What I tried
+The review above checked the answers of accepted queries, so I looked mostly at what's refused.
+- About 438,000 queries, composed at random by a caller outside the package, each compared with variants of itself: sides swapped, a filter repeated, two filters in either order, and `filter_inputs` against the same filter on each metric beforehand. I read the smallest cases of each kind of difference, and NOTES.md or README.md allows them. No query was refused against itself, or for a `filter_inputs` on a label that nothing had filtered. None was paired with a filtered copy of itself.
+- Their text ran on a new evaluator of mine, which keeps `__name__` and raises Prometheus's errors for duplicate series. It raised none. Nothing ran on a real Prometheus.
+- README.md's three examples from another project, the demo, and names with Unicode spaces and invisible characters.
+- 4,000 filters in a row took 1 to 3 s. A metric with 1,000 labels, and lists of 100,000 values through a ranking, `or_zero` and a ratio, took under a second.
+
+### For the owner to decide
+None of these breaks README.md or NOTES.md. `used` and `quota` are the ticket's.
+1. **A graph may draw one series as two lines after `or_zero` or `or_else` on a gauge.** The server tells series apart by the metric's name too, which the proofs leave out. `used.or_zero(up)` returns `used{job="api", pod="a"}` while that pod reports, and a nameless `{job="api", pod="a"}` while it doesn't. Over time those are two series with one legend. `quota.or_else(standard)` switches names in the same way. Each instant is right, and `scaled(1.0, bytes)` on the result drops the name, but README.md doesn't warn of it. I saw this on my evaluator only.
+2. **The open question on copies isn't only about rankings.** Let `standard` (job) be 40 for every job, and `a` be `quota{job="api"}` or else `standard`. `a`, filtered to `job!="cron"`, minus (`quota` or else `standard`) is refused with "a series could only meet itself", though web would be 40 - 100. Filtering after the subtraction is accepted, and gives api 0 and web -60. The same happens to two sums by job of `used` except where `draining` (job, pod), if one has `draining{job="api"}`.
+3. **A comparison across jobs puts one job's value under another's name.** `quota{job="api"}.compare(:at_least, used{job="web"})` returns web c 200 and web d 200. That's api's quota, and web's is 100. Filtering the result to api is refused.
+4. **A sum of `up` is still a ratio, and its true share isn't.** With two pods up, `up.sum_by(["job"]).as_percent()` is accepted and gives 200 percent, and its `complement()` gives -1. The usual `sum by (job) (up) / count by (job) (up)` is in "1/series", so `as_percent` refuses it. `average_by` gets the answer.
+5. **A name may have an invisible character.** A metric or a label that's pasted with U+200B, U+FEFF or U+00AD is accepted, and the character is written as it is. The text looks right, and names something that the server doesn't have. A no-break space is refused.
