@@ -2,7 +2,7 @@
 
 import promql { Query, bytes, equals, matches, metric, ratio, seconds, unit }
 
-import ./prometheus { Stored, run, sample }
+import ./prometheus { Series, Stored, run, sample }
 
 pub fn counter() -> Query {
   metric("http_requests_total", :counter, unit("requests"), ["job", "status"])
@@ -53,9 +53,11 @@ fn stored() -> List<Stored> {
   ]
 }
 
-// The series that a query's text returns, in order, as in "api a 50, web c 20".
 pub fn returned(query: Query, more: List<Stored> = []) -> Text {
-  lines = run(query.build().text, stored() + more)
-    .map(each => (each.labels.values() + ["{each.value}"]).join(" "))
-  lines.sorted().join(", ")
+  listed(run(query.build().text, stored() + more))
+}
+
+// Some series in order, as in "api a 50, web c 20".
+pub fn listed(series: [Series]) -> Text {
+  series.map(each => (each.labels.values() + ["{each.value}"]).join(" ")).sorted().join(", ")
 }
