@@ -5,6 +5,7 @@ pub module
 part core/asked, core/sides
 
 import ./core/copies { check_pairs, is_same_query }
+import ./core/fallbacks { adds_what_is_asked_for }
 import ./core/filters {
   Labels, Values, any_value, are_patterns_on, check_known, each_has_a_value, grouped, narrowed,
   permits, widened,
@@ -567,6 +568,9 @@ pub fn Query.or_zero(self, other: Query) -> Query fails Problem {
 
   // A zero never replaces or doubles a real series, and has no label value that was ruled out.
   claim if succeeds { result.only_adds_to(self) }
+
+  // Nor does it stand for a series that both sides of an `or_else` filtered out.
+  claim if succeeds { result.only_adds_asked_for(self) }
   claim if succeeds { identical(result.unit, @unit) }
 
   left = @value()

@@ -66,6 +66,12 @@ spec fn Query.only_adds_to(self, first: Query) -> Bool {
     and only_fills_gaps(expr, first.with_filters(own))
 }
 
+spec fn Query.only_adds_asked_for(self, first: Query) -> Bool {
+  @body is :value(expr)
+    and first.body is :value(own)
+    and adds_what_is_asked_for(expr, first.with_filters(own))
+}
+
 // Query's own claims say that these are just the filters that its tree has.
 spec fn Query.with_filters(self, expr: Expr) -> Filtered {
   Filtered { expr, labels: @labels, patterns: @patterns }
