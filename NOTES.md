@@ -14,6 +14,7 @@
 9. A filled-in zero never replaces or doubles a real series, and never has a label value that my query's filters ruled out.
 10. `highest` and `lowest` never change a series' labels or value.
 11. `only_where` and `except_where` never ignore a label that both sides have.
+12. A filled-in zero never stands for a series that both sides of an `or_else` filtered out.
 
 ## Other rules
 - Native histograms and summaries have no kind of their own, though a summary's quantiles can be declared as a gauge.
@@ -22,7 +23,8 @@
 - Filters that leave a label no value are refused, as is `one_of` with no values. So is one that leaves the sides of a match no value to agree on, even beneath a sum that drops the label. Filters on one label are merged.
 - That holds for the sides of an `only_where` too. `filter` may rule out one side of an `or_else`, or the second query of an `or_zero` or an `except_where`. It's refused if it leaves an `or_else` neither side, even when an earlier filter on another label ruled out the first.
 - A side that's ruled out is still part of the query. It counts toward the values of the other labels, the rule on percentiles and the rule on copies. `filter_inputs` needs its metrics to have the label, but isn't refused for a value that they had already lost.
-- `or_zero` writes the first query's filters on the second's metrics, and `filter_inputs` takes them to be those metrics' own. They're taken label by label, so after an `or_else` a zero may have one side's job and the other's pod.
+- `or_zero` writes the first query's filters on the second's metrics, and `filter_inputs` takes them to be those metrics' own.
+- `or_zero`'s limit on `or_else` is its last reason to refuse, and holds even for one within a side of another. It goes by the filters that are on the sides when `or_zero` is called. So a later filter can lift it, unless it stops at a ranking. Ruling out a side isn't enough, since its other labels' values still count.
 - `filter_inputs` is refused if it would turn the sides of a pair, an `only_where` or an `except_where` into copies with different filters, by making them alike on a label that's summed away.
 - For the rule on copies, the filters on a label that survives an `or_else`, an `or_zero` or an `except_where` are those of its result. If the label is summed away later, or the second query isn't matched on it, a different filter on either side makes a different query.
 - A pair that's refused for more than one reason is refused first for its units, then as many with many, then as a copy, and last for a regular expression. `or_else` and `or_zero` look at labels where a pair looks for many with many.

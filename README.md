@@ -86,12 +86,14 @@ fn main() {
 
 | Call | What it returns | What it needs |
 |-|-|-|
-| `a.or_zero(b)` | a's series, and a 0 for each combination of a's labels that only b has, if it passes a's filters. b's values don't matter, even NaN. | b has each of a's labels, and can agree on it. It's refused as a copy or for a regular expression where a pair would be. |
+| `a.or_zero(b)` | a's series, and a 0 for each combination of a's labels that only b has, if it passes a's filters. b's values don't matter, even NaN. | b has each of a's labels, and can agree on it. It's refused as a copy or for a regular expression where a pair would be, and after some uses of `or_else` (see below). |
 | `a.only_where(b)` | a's series that have a partner in b. It takes on b's filters on the matched labels. | The sides could be paired, in any units, and can agree on each label that both have. |
 | `a.except_where(b)` | The rest of a's series. It takes on none of b's filters. | The same. |
 | `a.or_else(b)` | a's series, and those of b whose labels none of a's has. A label may have any value that either side leaves it. | The same unit, the same labels, and the same regular expressions on those. |
 
 Neither side may still need its rate. Each result has a's unit and labels, and can be used in any later call. The first three are percentiles if a is. An `or_else` can't be summed or averaged if either side is one, and its legend names only one that both sides name.
+
+`or_zero` takes a's filters label by label. After `used{job="api", pod="a"}` or else `used{job="web", pod="d"}`, that would show a zero for api's pod d, which neither side asked for. So it's refused, naming two labels, if a takes its filters on both from an `or_else` in which one side allows a value of the first that the other doesn't, and the other does so for the second. You can fill in each side beforehand instead, as in `x.or_zero(up).or_else(y.or_zero(up))`.
 
 Partners agree on every label that both sides have. So `used{job="web"}` except where `paused{job="api", reason="deploy"}` is refused, naming `job`. To act across jobs, aggregate that label away first, as with `max_by([])` on the second. This is decided when the call is made, so the result can still be filtered to web.
 
@@ -134,14 +136,14 @@ The calls build a tree of operations, which `build` writes out as text. These ar
 - **Labels.** The reported labels are exactly those that survive the operations. An aggregation leaves just the labels that it was given (or for `sum_without`, the others), even if a rate, a percentile or a mean is taken afterward. A pair has the labels given under "How series are paired", and never loses one that just one side has.
 - **Matches.** No match can pair many series with many, whatever is filtered afterward. A pair is matched on just the labels on which its sides can agree when the call is made, leaving regular expressions aside. It's refused if it would rest on a regular expression.
 - **Copies.** Once two sides are found to be the same query, their pair is refused if their filters differ and they'd be matched on all of their labels. Sides with another metric, window or step are never taken for the same query. The rest of finding copies is only tested.
-- **Zeros.** On any data, `or_zero` returns each of the first query's series as it was. It adds one zero for each combination of labels that only the second has, if the first's filters allow each of its values. So a zero never replaces or doubles one of the first's series. Only filters on the labels that survive count, and they count label by label: after an `or_else`, a zero may have one side's job and the other's pod.
+- **Zeros.** On any data, `or_zero` returns each of the first query's series as it was. It adds one zero for each combination of labels that only the second has, if the first's filters allow each of its values. So a zero never replaces or doubles one of the first's series. Nor does it stand for a series that both sides of an `or_else` filtered out: one side allows all of its values together. Only filters on the labels that survive count.
 - **Partners and fallbacks.** `only_where`, `except_where` and `or_else` build `and`, `unless` and `or`, with the first query's labels. Each is matched on every label that both sides have. Later calls take a matched label to have the values that both sides allow after `only_where`, the first's after `except_where` or `or_zero`, and either side's after `or_else`.
 - **Rankings.** `highest` and `lowest` build `topk` and `bottomk`, with your count and labels. On any data, each series that they return is one of the query's, with the labels and the value that it had. Picking them is left to the server. Where a later filter needs an `and`, the metrics chosen for it let through just the series that pass.
 - **Units.** A product adds the powers of its sides' units, a ratio subtracts them, and a rate divides by seconds. A count is in `series`, a percentage is in `percent`, and every other call keeps its unit or takes the one that you give it. Units are equal just when all their powers are, and `plus`, `minus`, `compare`, `threshold` and `or_else` refuse sides whose units differ.
 - **Filters.** On any data, `filter` leaves just the series of the result that pass, each with the labels and the value that it had. `filter_inputs` gives what the query would if only the series that pass were stored. On a counter or a histogram whose rate hasn't been taken, both select just the stored series that pass, and leave its sum as it was.
 - **What's accepted.**
   - Two queries can be paired if neither still needs its rate, their units suit the operator, each label of one of them is fixed by a filter or can agree with the other's, and they aren't refused as copies or for a regular expression.
-  - `only_where` and `except_where` are accepted, in any units, just when that holds and the sides can agree on each label that both have. `or_zero` needs the second to have each of the first's labels as well.
+  - `only_where` and `except_where` are accepted, in any units, just when that holds and the sides can agree on each label that both have. `or_zero` needs the second to have each of the first's labels as well, and the first to be within the limit on `or_else` that's given above.
   - `or_else` is accepted just when its sides have the same unit, labels and regular expressions, and neither needs its rate.
   - `filter` is accepted if some data could give a series that passes, and is refused if its label doesn't survive.
   - A declaration is refused only for one of its names, and always for a histogram's that ends in `_bucket`.
@@ -158,4 +160,4 @@ They stop at the tree. These are only tested:
 
 The tests compose queries at random, in several units, and run their text on a small Prometheus of their own (tests/prometheus.tests). Some series are missing there, and some lack a label. None has been run on a real server.
 
-A unit's powers are checked at run time, so squaring one 63 times panics. There's no limit on a query's size, and writing, filtering and looking for a copy recurse through it. A chain of 100,000 operations takes a fraction of a second, but a million overflow the stack. Each `or_else` copies the values that its labels list, so a chain of 10,000 that each add one takes most of a second. So does a chain of 2,000 rankings with the same filter after each. With a different filter after each, 500 take that long, and 2,000 take about a minute.
+A unit's powers are checked at run time, so squaring one 63 times panics. There's no limit on a query's size, and writing, filtering and looking for a copy recurse through it. A chain of 100,000 operations takes a fraction of a second, but a million overflow the stack. Each `or_else` copies the values that its labels list, so a chain of 10,000 that each add one takes most of a second. So does a chain of 2,000 that are each followed by `or_zero`, which reads both sides, or of 2,000 rankings with the same filter after each. With a different filter after each, 500 take that long, and 2,000 take about a minute.

@@ -5,7 +5,7 @@ pub module
 part core/asked, core/sides
 
 import ./core/copies { check_pairs, is_same_query }
-import ./core/fallbacks { adds_what_is_asked_for }
+import ./core/fallbacks { adds_what_is_asked_for, check_fallbacks, crosses, gaps_are_asked_for }
 import ./core/filters {
   Labels, Values, any_value, are_patterns_on, check_known, each_has_a_value, grouped, narrowed,
   permits, widened,
@@ -561,9 +561,10 @@ pub fn Query.or_else(self, other: Query) -> Query fails Problem {
 // Adds a 0 for each combination of this query's labels that it lacks and the other has, if it
 // passes this one's filters. The other's unit, values and further labels don't matter. Fails if the
 // other lacks one of the labels or can't agree on it, and for a copy or a regular expression as a
-// pair does.
+// pair does. It also fails after an `or_else` whose sides each allow more of a different label.
 pub fn Query.or_zero(self, other: Query) -> Query fails Problem {
-  claim succeeds == (@can_pair_with(other) and @can_agree_on_all(other))
+  claim succeeds
+    == (@can_pair_with(other) and @can_agree_on_all(other) and not @has_crossed_sides())
   claim if succeeds { result.is_or_zero(self, other) }
 
   // A zero never replaces or doubles a real series, and has no label value that was ruled out.
@@ -578,8 +579,11 @@ pub fn Query.or_zero(self, other: Query) -> Query fails Problem {
   @check_labels_in(other)
   @check_agreement(other)
   _ = @match_with(other)
+  check_fallbacks(left, @labels.keys())
 
-  computed(with_zeros(left, @labels, @patterns, right), @labels, @patterns, @unit)
+  filled = with_zeros(left, @labels, @patterns, right)
+  proof gaps_are_asked_for(filled, @with_filters(left))
+  computed(filled, @labels, @patterns, @unit)
 }
 
 // Keeps the series for which a comparison with a number holds. The unit is the number's, and has to

@@ -72,6 +72,10 @@ spec fn Query.only_adds_asked_for(self, first: Query) -> Bool {
     and adds_what_is_asked_for(expr, first.with_filters(own))
 }
 
+spec fn Query.has_crossed_sides(self) -> Bool {
+  @body is :value(expr) and crosses(expr, @labels.keys())
+}
+
 // Query's own claims say that these are just the filters that its tree has.
 spec fn Query.with_filters(self, expr: Expr) -> Filtered {
   Filtered { expr, labels: @labels, patterns: @patterns }

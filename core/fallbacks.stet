@@ -1,10 +1,119 @@
 // A query's filters are kept label by label, which loses something at an `or_else`: api's pod a or
 // else web's pod d allows both jobs and both pods, though neither side asks for api's pod d.
 
-import ./filters { permits }
-import ./meaning { may_have }
-import ./results { Database, Filtered, Label, Server, results, value_of }
-import ./tree { Expr }
+import ./filters { Labels, exceeds, permits, permits_more, widened }
+import ./matching { Matching }
+import ./meaning { describes, matches_safely, may_have }
+import ./problems { Problem }
+import ./results {
+  Database, Filtered, Label, Series, Server, fills_gaps, only_fills_gaps, results, value_of,
+}
+import ./tree { Expr, bucket_label }
+
+// Fails if an expression takes the filters on two of these labels from an `or_else` whose sides
+// cross: one allows more of the first label, and the other more of the second.
+pub fn check_fallbacks(expr: Expr, names: [Text]) fails Problem {
+  claim if matches_safely(expr) { fails == crosses(expr, names) }
+
+  if names.size < 2 { return }
+  match expr {
+    // An earlier `or_zero` checked its own first query, and no filter can make two sides cross.
+    :select(_) | :change(_, _, _) | :set(_, :or_zero, _, _) => {}
+    :aggregate(_, _, inner) | :percentile(_, inner) | :ranked(_, inner, _) =>
+      check_fallbacks(inner, names)
+    :with_number(inner, _, _) | :complement(inner) | :set(inner, :except_where, _, _) =>
+      check_fallbacks(inner, names)
+    :binary(left, _, matching, right) => {
+      check_fallbacks(left, names.filter(name => matching.keeps_left(name)))
+      check_fallbacks(right, names.filter(name => matching.keeps_right(name)))
+    }
+    :set(left, :only_where, matching, right) => {
+      check_fallbacks(left, names)
+      check_fallbacks(right, names.filter(name => matching.is_on(name)))
+    }
+    :set(_, :or_else, _, _) => _ = checked_labels(expr, names)
+  }
+}
+
+// The same check, from an `or_else` down. It returns the expression's labels, so that a chain of
+// fallbacks is only read once.
+fn checked_labels(expr: Expr, names: [Text]) -> Labels fails Problem {
+  claim if matches_safely(expr) { fails == crosses(expr, names) }
+  claim if succeeds and matches_safely(expr) { describes(result, expr) }
+
+  match expr {
+    :select(selector) | :change(_, selector, _) => selector.labels
+    :aggregate(_, kept, inner) => checked_labels(inner, names).filter((label, _) => kept.has(label))
+    :percentile(_, buckets) =>
+      checked_labels(buckets, names).filter((label, _) => label != bucket_label)
+    :ranked(_, inner, later) =>
+      Matching.all_labels.result_labels(checked_labels(inner, names), later.labels)
+    :with_number(inner, _, _) | :complement(inner) | :set(inner, :except_where, _, _) =>
+      checked_labels(inner, names)
+    :binary(left, _, matching, right) => matching.result_labels(
+      checked_labels(left, names.filter(name => matching.keeps_left(name))),
+      checked_labels(right, names.filter(name => matching.keeps_right(name))),
+    )
+    :set(left, :only_where, matching, right) => matching.onto_left().result_labels(
+      checked_labels(left, names),
+      checked_labels(right, names.filter(name => matching.is_on(name))),
+    )
+    :set(left, :or_zero, _, right) => widened(checked_labels(left, []), checked_labels(right, []))
+    :set(left, :or_else, _, right) => {
+      (first, second) = (checked_labels(left, names), checked_labels(right, names))
+      prove if matches_safely(expr) {
+        every name: Text {
+          permits_more(first, second, name) == allows_more(left, right, name)
+            and permits_more(second, first, name) == allows_more(right, left, name)
+        }
+      }
+
+      check_sides(first, second, names)
+      widened(first, second)
+    }
+  }
+}
+
+fn check_sides(left: Labels, right: Labels, names: [Text]) fails Problem {
+  claim fails == any a in names, b in names {
+    a != b and permits_more(left, right, a) and permits_more(right, left, b)
+  }
+
+  wider_on_right = names.filter(name => exceeds(right, left, name))
+  for a in names {
+    b = wider_on_right.first_where(name => name != a) else continue
+    if exceeds(left, right, a) { fail :crossed_sides(min(a, b), max(a, b)) }
+  }
+}
+
+// The rule, in terms of the values that some data could give each side.
+pub spec fn crosses(expr: Expr, names: [Text]) -> Bool {
+  claim if result { names.size >= 2 }
+
+  match expr {
+    :select(_) | :change(_, _, _) | :set(_, :or_zero, _, _) => false
+    :aggregate(_, _, inner) | :percentile(_, inner) | :ranked(_, inner, _) => crosses(inner, names)
+    :with_number(inner, _, _) | :complement(inner) | :set(inner, :except_where, _, _) =>
+      crosses(inner, names)
+    :binary(left, _, matching, right) => crosses(
+      left,
+      names.filter(name => matching.keeps_left(name)),
+    ) or crosses(right, names.filter(name => matching.keeps_right(name)))
+    :set(left, :only_where, matching, right) =>
+      crosses(left, names) or crosses(right, names.filter(name => matching.is_on(name)))
+    :set(left, :or_else, _, right) => crosses(left, names)
+      or crosses(right, names)
+      or any a in names, b in names {
+        a != b and allows_more(left, right, a) and allows_more(right, left, b)
+      }
+  }
+}
+
+spec fn allows_more(side: Expr, other: Expr, label: Text) -> Bool {
+  any value: Text {
+    may_have(side, label, value) and not may_have(other, label, value)
+  }
+}
 
 // Whether an expression's lists allow a series' values of these labels together. After an
 // `or_else`, one side has to allow them all.
@@ -37,9 +146,88 @@ pub spec fn adds_what_is_asked_for(after: Expr, before: Filtered) -> Bool {
   opaque
 
   every data: Database, server: Server {
-    all = results(after, data.stored, server)
     count = results(before.expr, data.stored, server).size
-    count <= all.size
-      and every added in all[count..] { asks_for(before.expr, before.labels.keys(), added.labels) }
+    are_asked_for(results(after, data.stored, server), count, before)
+  }
+}
+
+spec fn are_asked_for(all: [Series], from: Int, query: Filtered) -> Bool {
+  opaque
+
+  names = query.labels.keys()
+  0 <= from <= all.size and every added in all[from..] {
+    if fit_in_memory(names, added.labels) { asks_for(query.expr, names, added.labels) }
+  }
+}
+
+// A proof's texts can be of any length, and a real one can't.
+spec fn fit_in_memory(names: [Text], labels: [Label]) -> Bool {
+  every name in names { value_of(labels, name).size <= Size.max_items() }
+}
+
+// If no sides cross, nothing is lost by taking the filters label by label.
+proof fn each_label_is_enough(expr: Expr, names: [Text], labels: [Label]) {
+  require matches_safely(expr), not crosses(expr, names), fit_in_memory(names, labels)
+  require every name in names { may_have(expr, name, value_of(labels, name)) }
+  claim asks_for(expr, names, labels)
+
+  match expr {
+    :select(_) | :change(_, _, _) | :set(_, :or_zero, _, _) => {}
+    :aggregate(_, _, inner) | :percentile(_, inner) | :ranked(_, inner, _) =>
+      each_label_is_enough(inner, names, labels)
+    :with_number(inner, _, _) | :complement(inner) | :set(inner, :except_where, _, _) =>
+      each_label_is_enough(inner, names, labels)
+    :binary(left, _, matching, right) => {
+      each_label_is_enough(left, names.filter(name => matching.keeps_left(name)), labels)
+      each_label_is_enough(right, names.filter(name => matching.keeps_right(name)), labels)
+    }
+    :set(left, :only_where, matching, right) => {
+      each_label_is_enough(left, names, labels)
+      each_label_is_enough(right, names.filter(name => matching.is_on(name)), labels)
+    }
+    :set(left, :or_else, _, right) => {
+      prove every name in names {
+        (may_have(left, name, value_of(labels, name)) or allows_more(right, left, name))
+          and (may_have(right, name, value_of(labels, name)) or allows_more(left, right, name))
+      }
+
+      if every name in names { may_have(left, name, value_of(labels, name)) } {
+        each_label_is_enough(left, names, labels)
+      } else {
+        each_label_is_enough(right, names, labels)
+      }
+    }
+  }
+}
+
+pub proof fn gaps_are_asked_for(after: Expr, first: Filtered) {
+  require only_fills_gaps(after, first), describes(first.labels, first.expr)
+  require matches_safely(first.expr), not crosses(first.expr, first.labels.keys())
+  claim adds_what_is_asked_for(after, first)
+
+  prove every data: Database, server: Server {
+    count = results(first.expr, data.stored, server).size
+    are_asked_for(results(after, data.stored, server), count, first)
+  } by {
+    spec real = results(first.expr, data.stored, server)
+    obeying_is_enough(results(after, data.stored, server), real, first, server)
+  }
+}
+
+proof fn obeying_is_enough(all: [Series], real: [Series], first: Filtered, server: Server) {
+  spec names = first.labels.keys()
+
+  require fills_gaps(all, real, first, server), describes(first.labels, first.expr)
+  require matches_safely(first.expr), not crosses(first.expr, names)
+
+  claim are_asked_for(all, real.size, first)
+
+  prove every added in all[real.size..] {
+    if fit_in_memory(names, added.labels) { asks_for(first.expr, names, added.labels) }
+  } by {
+    if fit_in_memory(names, added.labels) {
+      prove every name in names { permits(first.labels, name, value_of(added.labels, name)) }
+      each_label_is_enough(first.expr, names, added.labels)
+    }
   }
 }

@@ -27,6 +27,12 @@ pub spec fn permits(labels: Labels, label: Text, value: Text) -> Bool {
   labels.get(label) is some(values) and values.allows(value)
 }
 
+pub spec fn permits_more(side: Labels, other: Labels, label: Text) -> Bool {
+  any value: Text {
+    permits(side, label, value) and not permits(other, label, value)
+  }
+}
+
 pub spec fn each_has_a_value(labels: Labels) -> Bool {
   every _, values in labels {
     if values is :only(listed) { listed.size > 0 }
@@ -178,6 +184,42 @@ pub fn widened(left: Labels, right: Labels) -> Labels {
   }
 
   wider
+}
+
+// Whether one side allows a value of a label that the other doesn't.
+pub fn exceeds(side: Labels, other: Labels, label: Text) -> Bool {
+  claim result == permits_more(side, other, label)
+
+  own = side.get(label) else return false
+  more = if other.get(label) is some(theirs) { own.intersection(theirs.others()) } else { own }
+  proof {
+    spec value = match more {
+      :only(listed) => listed.keys().first() else ""
+      :all_but(excluded) => unlike(excluded.keys())
+    }
+
+    prove more.is_empty() or more.allows(value)
+    prove more.is_empty() or permits(side, label, value) and not permits(other, label, value)
+  }
+
+  not more.is_empty()
+}
+
+fn Values.others(self) -> Values {
+  match self {
+    :only(values) => :all_but(values)
+    :all_but(values) => :only(values)
+  }
+}
+
+// Ruling values out always leaves another: this one differs from each in one of its bytes.
+spec fn unlike(texts: [Text]) -> Text {
+  claim result.size == texts.size
+  claim every at, text in texts { text.size <= at or text[at] != result[at] }
+
+  last = texts.last() else return ""
+  at = texts.size - 1
+  unlike(texts[..at]) + if at < last.size and last[at] == 'a' { "b" } else { "a" }
 }
 
 // The labels that are left when series are grouped by `names`.

@@ -14,6 +14,7 @@ pub type Problem =
   | rests_on_pattern(Text)
   | one_sided_label(Text)
   | different_patterns(Text)
+  | crossed_sides(Text, Text)
   | different_units(Unit, Unit)
   | not_a_ratio(Unit)
   | not_finite
@@ -49,6 +50,9 @@ pub Problem is Shown {
       :different_patterns(label) =>
         "the sides have different regular expressions on \"{label}\", which aren't evaluated, "
           + "so filter both sides alike or list the values"
+      :crossed_sides(a, b) =>
+        "each side of an or_else allows a value of \"{a}\" or \"{b}\" that the other doesn't, so a "
+          + "zero could stand for a series that neither asks for: fill in each side's zeros first"
       :different_units(left, right) => "{left} and {right} can't be added, subtracted or compared"
       :not_a_ratio(unit) => "this needs a ratio, and not {unit}"
       :not_finite => "a number in a query has to be finite"

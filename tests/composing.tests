@@ -589,6 +589,11 @@ fn World.or_zero(self, left: Composed, right: Composed) -> Composed? {
     match problem {
       :one_sided_label(label) => expect names.has(label) and not theirs.has(label)
       :contradictory_filters(label) => expect names.has(label) and not found.shared.has(label)
+      // The claim on `or_zero` says just when. It comes after the other reasons.
+      :crossed_sides(a, b) => {
+        expect a != b and names.has(a) and names.has(b) and left.query.build().text.contains(" or ")
+        expect found.is_sound() and found.shared == names
+      }
       else => @check_refusal(problem, left, found, right)
     }
 

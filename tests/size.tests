@@ -27,6 +27,19 @@ test "ten thousand fallbacks are built, and filtered to one" {
   expect text.count(`{job="", job!=""}`) == 2 * 9_999
 }
 
+test "zeros are checked against ten thousand fallbacks, and filled in ten thousand times" {
+  up = metric("up", :gauge, bytes, ["job", "pod"])
+  var query = up.filter(equals("job", "first")).filter(equals("pod", "a"))
+  for i in 1..10_000 {
+    next = metric("m{i}", :gauge, bytes, ["job", "pod"]).filter(equals("job", "j{i % 10}"))
+    query = query.or_else(next.filter(equals("pod", "a")))
+  }
+
+  expect query.or_else(up.filter(equals("pod", "b"))).or_zero(up) fails :crossed_sides("job", "pod")
+  for _ in 0..10_000 { query = query.scaled(2.0, bytes).or_zero(up) }
+  expect query.build().text.count("count by") == 10_000
+}
+
 test "ten thousand rankings are built and filtered" {
   var query = metric("m", :gauge, bytes, ["job", "pod"])
   for _ in 0..10_000 { query = query.highest(5, ["job"]) }
