@@ -473,6 +473,9 @@ pub fn Query.compare(self, comparison: Comparison, other: Query) -> Query fails 
   claim if succeeds { @unit == other.unit and identical(result.unit, @unit) }
   claim if @can_pair_with(other) and @unit == other.unit { succeeds }
 
+  // The values are this side's, so they're never shown under labels that this side can't have.
+  claim if succeeds { result.stays_within(self) }
+
   @combine(:compare(comparison), other)
 }
 

@@ -19,6 +19,15 @@ spec fn Query.is_pairing(self, left: Query, operator: Operator, right: Query) ->
     }
 }
 
+// Whether each label that this shares with `source` has only values that `source` allows.
+spec fn Query.stays_within(self, source: Query) -> Bool {
+  every label: Text, value: Text {
+    if source.labels.has(label) and permits(@labels, label, value) {
+      permits(source.labels, label, value)
+    }
+  }
+}
+
 // Whether this picks series of `first` by their partners in `second`, which are found as in a pair,
 // and never ignores a label that both have.
 spec fn Query.is_by_partners(self, first: Query, operator: SetOperator, second: Query) -> Bool {
