@@ -27,7 +27,7 @@
 - `or_zero`'s limit on `or_else` is its last reason to refuse, and holds even for one within a side of another. It goes by the filters that are on the sides when `or_zero` is called. So a later filter can lift it, unless it stops at a ranking. Ruling out a side isn't enough, since its other labels' values still count.
 - `filter_inputs` is refused if it would turn the sides of a pair, an `only_where` or an `except_where` into copies with different filters, by making them alike on a label that's summed away.
 - For the rule on copies, the filters on a label that survives an `or_else`, an `or_zero` or an `except_where` are those of its result. If the label is summed away later, or the second query isn't matched on it, a different filter on either side makes a different query.
-- A pair that's refused for more than one reason is refused first for its units, then as many with many, then as a copy, and last for a regular expression. `or_else` and `or_zero` look at labels where a pair looks for many with many.
+- A pair that's refused for more than one reason is refused first for its units, then as many with many, then as a copy, then for a regular expression, and last, if it's a comparison, for a label that it would take from the right. `or_else` and `or_zero` look at labels where a pair looks for many with many.
 - `only_where` and `except_where` are refused, naming the label, if both sides have one and can't agree on it when the call is made. That comes before a pair's reasons.
 - `highest` and `lowest` are refused first for their count, then for a query that needs its rate or is a histogram, and last for a label.
 - By rule 5, `filter` picks among the series that a ranking kept, and never lets another in. So do the filters that `or_zero` puts on its second query. `filter_inputs` applies before the ranking, and is refused if it takes the last value that such a filter left.

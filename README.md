@@ -59,6 +59,8 @@ Series are paired by the labels that both sides have. At least one side has to h
 | job, area="heap" | job, area="stack" | `on (job)`, since the areas can't agree | job |
 | job, pod | job, device | refused | |
 
+A comparison keeps the left side's values. So it's refused, naming the label, if both sides have one, can't agree on it, and the result would take it from the right. `quota{job="api"}` at least `used{job="web"}` would show api's quota as web's. Turn the comparison round, or aggregate the label away.
+
 A pair is refused if its sides are the same query under different filters and would be matched on all of their labels, since a series could only meet itself. So to divide the requests with one status by all of them, sum `status` away first, at least on the right. It doesn't matter at which step a filter was put on, if its label survives from there. Another metric, window or step makes a different query, as does a filter on a label that's then summed away.
 
 Regular expressions aren't evaluated. So a pair is refused if it would be matched on a label on which each side has a filter that the other lacks, and one of those is `matches` or `not_matches`, as in `used{job="kubelet"} / capacity{job=~"kube-state.*"}`. Filter both sides alike, or sum the label away. A side has the filters of every part that it takes the label from. `not_equals` and `none_of` don't count, and lists are the same if they leave the same values.
@@ -133,7 +135,7 @@ The calls build a tree of operations, which `build` writes out as text. These ar
 - **Rates.** A counter's rate or increase is always taken before anything is summed or computed from it.
 - **Percentiles.** `sum_by`, `sum_without` and `average_by` never take a percentile. It's still one after a filter, a ranking, `scaled`, `threshold` or `compare`, as the first query of `or_zero`, `only_where` or `except_where`, and on either side of `or_else`. After `min_by`, `max_by` or other arithmetic it isn't, so nothing stops you from averaging it then.
 - **The right tree.** Each call builds what it was asked for, with its own metric, operator, operands, number and window. A percentile's sum keeps the buckets apart.
-- **Labels.** The reported labels are exactly those that survive the operations. An aggregation leaves just the labels that it was given (or for `sum_without`, the others), even if a rate, a percentile or a mean is taken afterward. A pair has the labels given under "How series are paired", and never loses one that just one side has.
+- **Labels.** The reported labels are exactly those that survive the operations. An aggregation leaves just the labels that it was given (or for `sum_without`, the others), even if a rate, a percentile or a mean is taken afterward. A pair has the labels given under "How series are paired", and never loses one that just one side has. A comparison never gives one of its left side's labels a value that the left's lists rule out.
 - **Matches.** No match can pair many series with many, whatever is filtered afterward. A pair is matched on just the labels on which its sides can agree when the call is made, leaving regular expressions aside. It's refused if it would rest on a regular expression.
 - **Copies.** Once two sides are found to be the same query, their pair is refused if their filters differ and they'd be matched on all of their labels. Sides with another metric, window or step are never taken for the same query. The rest of finding copies is only tested.
 - **Zeros.** On any data, `or_zero` returns each of the first query's series as it was. It adds one zero for each combination of labels that only the second has, if the first's filters allow each of its values. So a zero never replaces or doubles one of the first's series. Nor does it stand for a series that both sides of an `or_else` filtered out: one side allows all of its values together. Only filters on the labels that survive count.
@@ -143,7 +145,8 @@ The calls build a tree of operations, which `build` writes out as text. These ar
 - **Filters.** On any data, `filter` leaves just the series of the result that pass, each with the labels and the value that it had. `filter_inputs` gives what the query would if only the series that pass were stored. On a counter or a histogram whose rate hasn't been taken, both select just the stored series that pass, and leave its sum as it was.
 - **What's accepted.**
   - Two queries can be paired if neither still needs its rate, their units suit the operator, each label of one of them is fixed by a filter or can agree with the other's, and they aren't refused as copies or for a regular expression.
-  - `only_where` and `except_where` are accepted, in any units, just when that holds and the sides can agree on each label that both have. `or_zero` needs the second to have each of the first's labels as well, and the first to be within the limit on `or_else` that's given above.
+  - `compare` is accepted just when that holds and it wouldn't take from the right a label that the sides can't agree on.
+  - `only_where` and `except_where` are accepted, in any units, just when the sides could be paired and can agree on each label that both have. `or_zero` needs the second to have each of the first's labels as well, and the first to be within the limit on `or_else` that's given above.
   - `or_else` is accepted just when its sides have the same unit, labels and regular expressions, and neither needs its rate.
   - `filter` is accepted if some data could give a series that passes, and is refused if its label doesn't survive.
   - A declaration is refused only for one of its names, and always for a histogram's that ends in `_bucket`.

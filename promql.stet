@@ -11,7 +11,9 @@ import ./core/filters {
   permits, widened,
 }
 import ./core/legends { legend, percentiles_in }
-import ./core/matching { Matching, can_agree, is_in_pair, is_pinned_down, is_shared }
+import ./core/matching {
+  Matching, can_agree, has_labels_of_right, is_in_pair, is_pinned_down, is_shared,
+}
 import ./core/meaning {
   adds_percentiles, describes, has_pattern, lists_patterns, matches_safely, needs_no_value,
   survives, takes_rates_first,
@@ -467,11 +469,13 @@ pub fn Query.minus(self, other: Query) -> Query fails Problem {
   @combine(:subtract, other)
 }
 
-// Keeps the pairs for which the comparison holds, each with the value of this side.
+// Keeps the pairs for which the comparison holds, each with the value of this side. Fails if the
+// sides can't agree on a label and the result would take it from the other.
 pub fn Query.compare(self, comparison: Comparison, other: Query) -> Query fails Problem {
   claim if succeeds { result.is_pairing(self, :compare(comparison), other) }
   claim if succeeds { @unit == other.unit and identical(result.unit, @unit) }
-  claim if @can_pair_with(other) and @unit == other.unit { succeeds }
+  claim succeeds
+    == (@can_pair_with(other) and @unit == other.unit and not @would_be_relabeled_by(other))
 
   // The values are this side's, so they're never shown under labels that this side can't have.
   claim if succeeds { result.stays_within(self) }
@@ -496,6 +500,12 @@ fn Query.combine(self, operator: Operator, other: Query) -> Query fails Problem 
   right = other.value()
   unit = result_unit(@unit, operator, other.unit)
   pairing = @match_with(other)
+
+  // A comparison shows this side's values, so they'd be under a name that isn't theirs.
+  if operator is :compare(_) and pairing is :group_right(_, _) {
+    if @label_at_odds(other) is some(label) { fail :label_from_right(label) }
+  }
+
   labels = pairing.result_labels(@labels, other.labels)
   patterns = pairing.result_patterns(@patterns, other.patterns)
   computed(:binary(left, operator, pairing, right), labels, patterns, unit)

@@ -100,6 +100,11 @@ spec fn Query.can_agree_with(self, other: Query) -> Bool {
   }
 }
 
+// Whether a pair would take a label from the other side, though this one has it and can't agree.
+spec fn Query.would_be_relabeled_by(self, other: Query) -> Bool {
+  has_labels_of_right(@labels, other.labels) and not @can_agree_with(other)
+}
+
 // Whether two queries are the same under different filters, and would be matched on all of their
 // labels.
 spec fn Query.meets_itself(self, other: Query) -> Bool {

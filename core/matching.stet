@@ -22,6 +22,9 @@ pub fn derive(left: Labels, right: Labels) -> Matching fails Problem {
   }
 
   claim if is_pinned_down(left, right) or is_pinned_down(right, left) { succeeds }
+  claim if succeeds {
+    (result is :group_right(_, _)) == has_labels_of_right(left, right)
+  }
 
   // A pair that forgot its pod would be matched with every pod's series next. So a label that just
   // one side has, even a fixed one, is never lost.
@@ -219,6 +222,12 @@ pub spec fn is_in_pair(left: Labels, right: Labels, label: Text) -> Bool {
   if has_many(left, right) or has_many(right, left) { return true }
   if not is_within(left, right) or not is_within(right, left) { return true }
   can_agree(left, right, label)
+}
+
+// A pair has the labels of the side with many series, or else of the first with a label of its own.
+pub spec fn has_labels_of_right(left: Labels, right: Labels) -> Bool {
+  not has_many(left, right)
+    and (has_many(right, left) or is_within(left, right) and not is_within(right, left))
 }
 
 spec fn is_within(side: Labels, other: Labels) -> Bool {

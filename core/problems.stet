@@ -12,6 +12,7 @@ pub type Problem =
   | many_to_many(List<Text>, List<Text>)  // The labels that vary on just the left, and the right.
   | paired_with_itself(Text)
   | rests_on_pattern(Text)
+  | label_from_right(Text)
   | one_sided_label(Text)
   | different_patterns(Text)
   | crossed_sides(Text, Text)
@@ -46,6 +47,9 @@ pub Problem is Shown {
       :rests_on_pattern(label) =>
         "the match on \"{label}\" rests on a regular expression and may find nothing, "
           + "so filter both sides alike or sum it away"
+      :label_from_right(label) =>
+        "the sides can't agree on \"{label}\", so the left's values would be shown under the "
+          + "right's name: turn the comparison round, or aggregate the label away"
       :one_sided_label(label) => "only one side has the label \"{label}\", so sum it away first"
       :different_patterns(label) =>
         "the sides have different regular expressions on \"{label}\", which aren't evaluated, "

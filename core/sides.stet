@@ -69,11 +69,18 @@ fn Query.check_labels_in(self, other: Query) fails Problem {
 fn Query.check_agreement(self, other: Query) fails Problem {
   claim succeeds == @can_agree_with(other)
 
+  if @label_at_odds(other) is some(label) { fail :contradictory_filters(label) }
+}
+
+// The first label that both sides have and can't agree on.
+fn Query.label_at_odds(self, other: Query) -> Text? {
+  claim (result is none) == @can_agree_with(other)
+
   for label, _ in @labels {
-    if other.labels.has(label) and not is_shared(@labels, other.labels, label) {
-      fail :contradictory_filters(label)
-    }
+    if other.labels.has(label) and not is_shared(@labels, other.labels, label) { return label }
   }
+
+  none
 }
 
 fn Query.check_patterns_in(self, other: Query) fails Problem {

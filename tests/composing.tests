@@ -473,12 +473,6 @@ fn World.paired(
   powers: Powers,
 ) -> Composed? {
   found = @match_of(left, right)
-  query = operated(left.query, operator, right.query) catch problem {
-    @check_refusal(problem, left, found, right)
-    return none
-  }
-
-  expect found.is_sound()
   (shared, has_many_lefts, has_many_rights) =
     (found.shared, found.has_many_lefts, found.has_many_rights)
 
@@ -495,6 +489,22 @@ fn World.paired(
     (shared, shared)
   }
 
+  // A comparison has the left side's values, so it can't take one of that side's labels from the
+  // right alone.
+  misleading = left_names.filter(
+    name => comparisons.has(operator) and from_right.has(name) and not from_left.has(name)
+  )
+  query = operated(left.query, operator, right.query) catch problem {
+    if problem is :label_from_right(label) {
+      expect found.is_sound() and misleading.has(label)
+    } else {
+      @check_refusal(problem, left, found, right)
+    }
+
+    return none
+  }
+
+  expect found.is_sound() and misleading.is_empty()
   expected = pairs(@results(left.query), shared, @results(right.query)).filter_map(((a, b)) => {
     var labels = keeping(a.labels, from_left)
     for name, value in keeping(b.labels, from_right) { labels[name] = value }
