@@ -5,8 +5,8 @@
 import scan { Scanner }
 
 // For a counter, the value stands for its rate too, whatever the window. No label has the value "",
-// which stands for a missing one.
-pub data Series { labels: Map<Text, Text>, value: F64, is_counter: Bool = false }
+// which stands for a missing one. A result has its metric's name until some step drops it.
+pub data Series { labels: Map<Text, Text>, value: F64, is_counter: Bool = false, name: Text = "" }
 pub data Stored { name: Text, series: Series }
 pub data Rejected { reason: Text }
 
@@ -114,7 +114,7 @@ fn operand(edit input: Scanner, stored: [Stored]) -> Value {
       _ = input.eat_word(word)
       input.expect_token("])")
       if not counters.all(each => each.is_counter) { fail Rejected { reason: "a gauge's rate" } }
-      :vector(counters.map(each => Series { ..each, is_counter: false }))
+      :vector(counters.map(each => Series { ..each, is_counter: false, name: "" }))
     }
     "sum" | "avg" | "min" | "max" | "count" => {
       by_labels = if input.eat_keyword("by", word) { label_list(edit input) } else { List<Text>() }
@@ -222,7 +222,7 @@ fn select(edit input: Scanner, name: Str, stored: [Stored]) -> List<Series> {
     }
   }
 
-  found.map(each => each.series)
+  found.map(each => Series { ..each.series, name: each.name })
 }
 
 // The only regular expressions that it knows are choices among literal texts, and two classes of
@@ -321,11 +321,16 @@ fn binary(left: Value, operator: Str, clause: Clause, right: Value) -> Value {
     (:vector(a), :vector(b)) => paired(a, operator, clause, b)
     _ if clause.on is not none => fail Rejected { reason: "only vectors can be matched" }
     (:vector(a), :number(n)) =>
-      a.filter_map(each => some(Series { ..each, value: try apply(each.value, operator, n) }))
+      a.filter_map(each => some(each.after(operator, try apply(each.value, operator, n))))
     (:number(n), :vector(b)) =>
-      b.filter_map(each => some(Series { ..each, value: try apply(n, operator, each.value) }))
+      b.filter_map(each => some(each.after(operator, try apply(n, operator, each.value))))
     (:number(_), :number(_)) => fail Rejected { reason: "expected a vector" }
   })
+}
+
+// Arithmetic drops the metric's name, and a comparison doesn't.
+fn Series.after(self, operator: Str, value: F64) -> Series {
+  Series { ..self, value, name: if operator is "+" | "-" | "*" | "/" { "" } else { @name } }
 }
 
 fn paired(left: [Series], operator: Str, clause: Clause, right: [Series]) -> List<Series> {
@@ -346,7 +351,11 @@ fn paired(left: [Series], operator: Str, clause: Clause, right: [Series]) -> Lis
     var labels = if clause.group == :neither { clause.matched(each) } else { each.labels }
     labels.retain((label, _) => not clause.copied.has(label))
     for label, text in keeping(partner.labels, clause.copied) { labels[label] = text }
-    results.push(Series { labels, value, is_counter: each.is_counter })
+
+    // `on` without a group keeps just the labels that it lists, and the name counts as one.
+    var result = Series { ..each.after(operator, value), labels }
+    if clause.group == :neither and clause.on is not none { result.name = "" }
+    results.push(result)
   }
 
   results
@@ -394,7 +403,7 @@ pub fn sample(
   Stored { name, series: Series { labels: Map.of_pairs(labels), value, is_counter } }
 }
 
-fn values_of(query: Str) -> List<F64> {
+fn results_of(query: Str) -> List<Series> {
   stored = [
     sample("errors", [("method", "get"), ("code", "500")], 24.0),
     sample("errors", [("method", "get"), ("code", "404")], 30.0),
@@ -403,8 +412,12 @@ fn values_of(query: Str) -> List<F64> {
     sample("starts_total", [], 2.0, is_counter: true),
   ]
 
-  run(query, stored).map(each => each.value)
+  run(query, stored)
 }
+
+fn values_of(query: Str) -> List<F64> { results_of(query).map(each => each.value) }
+
+fn names_of(query: Str) -> List<Text> { results_of(query).map(each => each.name) }
 
 test "the small Prometheus matches series as the real one does" {
   expect values_of("errors / requests") == []
@@ -442,4 +455,22 @@ test "the small Prometheus ranks series as the real one does" {
   expect values_of("errors unless topk(1, errors)") == [24.0, 3.0]
   expect values_of("bottomk(1, (errors - 3) / (errors - 3))") == [1.0]
   expect values_of("topk(1, starts_total)") fails Rejected { .. }
+}
+
+test "the small Prometheus keeps a metric's name where the real one does" {
+  expect names_of("requests or on (method) errors") == ["requests", "errors"]
+  expect names_of("topk(1, errors > 5) and on (method) requests") == ["errors"]
+  expect names_of("requests >= requests") == ["requests"]
+  expect names_of("errors < on (method) group_left () requests") == ["errors", "errors"]
+  expect names_of("requests > on (method) group_right () errors") == ["errors", "errors"]
+  expect names_of(
+    each(
+      "requests >= on (method) requests",
+      "requests * 1",
+      "1 - requests",
+      "requests + requests",
+      "max by (method) (requests)",
+      "rate(starts_total[5m])",
+    )
+  ) == [""]
 }
