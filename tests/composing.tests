@@ -670,12 +670,14 @@ fn Composed.with_just(self, names: [Text]) -> Composed {
 }
 
 // The query has to run in the unit that its steps call for, its series have to have just the labels
-// reported, and its legend has to tell them apart. Some data has to give it a captioned result.
+// reported and no two names, and its legend has to tell them apart. Some data has to give it a
+// captioned result.
 fn World.check(self, made: Composed) {
   built = made.query.build()
   results = @results(made.query)
   expect built.unit == unit_of(made.powers)
   expect results.all(series => series.labels.all((label, _) => built.labels.has(label)))
+  expect results.all(series => series.name == results[0].name)
   expect Set.of(results.map(series => caption(built.legend, series))).size == results.size
 
   // A series with every reported label is possible, unless a filter asks for one to be missing.
