@@ -15,6 +15,7 @@
 10. `highest` and `lowest` never change a series' labels or value.
 11. `only_where` and `except_where` never ignore a label that both sides have.
 12. A filled-in zero never stands for a series that both sides of an `or_else` filtered out.
+13. A series is one line on a graph, whichever side supplies it.
 
 ## Other rules
 - Native histograms and summaries have no kind of their own, though a summary's quantiles can be declared as a gauge.
@@ -33,6 +34,7 @@
 - By rule 5, `filter` picks among the series that a ranking kept, and never lets another in. So do the filters that `or_zero` puts on its second query. `filter_inputs` applies before the ranking, and is refused if it takes the last value that such a filter left.
 - For the rule on copies, a ranking with another direction, count or labels is another step. Once a label that it isn't by is summed away, a filter on that label before the ranking and the same filter after it make different queries.
 - When a match is checked for a regular expression, a side's lists on the label are merged too, across all the parts that it takes the label from. They count as one list, of the values that are left after `not_equals` and `none_of` as well.
+- Whether series could differ in their metric names goes by lists of values, and not by regular expressions, the series' own values or one side hiding the other. So `used` or zero for `up` loses its name even above a threshold that no zero passes. A side doesn't count if a metric that it needs is ruled out by its own lists, by those after a ranking or by those on the result's labels.
 - As in Prometheus, the value "" stands for a missing label. A label that's filtered to "" is still reported. `__name__` never is.
 - Labels are reported and written in the order of their declaration, with the left side's first. A repeated label counts once.
 - A comparison keeps the left side's value, and the labels that a ratio of the two sides would have.

@@ -99,6 +99,8 @@ Neither side may still need its rate. Each result has a's unit and labels, and c
 
 Partners agree on every label that both sides have. So `used{job="web"}` except where `paused{job="api", reason="deploy"}` is refused, naming `job`. To act across jobs, aggregate that label away first, as with `max_by([])` on the second. This is decided when the call is made, so the result can still be filtered to web.
 
+The server tells series apart by their metric's name too, so one that switched sides would be drawn as two lines. If a query's series could have different names, or only some could have one, `build` drops them all, as in `(quota or standard) * 1`.
+
 `filter` may rule out one side of an `or_else`, or the second query of an `or_zero` or an `except_where`. That side is then written with `job="", job!=""`, which no series passes. `filter_inputs` reaches both sides, and is refused if it takes a metric's last value.
 
 ## The highest or lowest few
@@ -134,7 +136,7 @@ It matters when you filter. The third line above gives those of the worst five t
 The calls build a tree of operations, which `build` writes out as text. These are proved of that tree, for any sequence of calls:
 - **Rates.** A counter's rate or increase is always taken before anything is summed or computed from it.
 - **Percentiles.** `sum_by`, `sum_without` and `average_by` never take a percentile. It's still one after a filter, a ranking, `scaled`, `threshold` or `compare`, as the first query of `or_zero`, `only_where` or `except_where`, and on either side of `or_else`. After `min_by`, `max_by` or other arithmetic it isn't, so nothing stops you from averaging it then.
-- **The right tree.** Each call builds what it was asked for, with its own metric, operator, operands, number and window. A percentile's sum keeps the buckets apart.
+- **The right tree.** Each call builds what it was asked for, with its own metric, operator, operands, number and window. A percentile's sum keeps the buckets apart. `build` adds at most a `* 1`, and only to a query with an `or`.
 - **Labels.** The reported labels are exactly those that survive the operations. An aggregation leaves just the labels that it was given (or for `sum_without`, the others), even if a rate, a percentile or a mean is taken afterward. A pair has the labels given under "How series are paired", and never loses one that just one side has. A comparison never gives one of its left side's labels a value that the left's lists rule out.
 - **Matches.** No match can pair many series with many, whatever is filtered afterward. A pair is matched on just the labels on which its sides can agree when the call is made, leaving regular expressions aside. It's refused if it would rest on a regular expression.
 - **Copies.** Once two sides are found to be the same query, their pair is refused if their filters differ and they'd be matched on all of their labels. Sides with another metric, window or step are never taken for the same query. The rest of finding copies is only tested.
@@ -157,6 +159,7 @@ The proofs take your declarations to be true, and your word for the unit of `sca
 They stop at the tree. These are only tested:
 - Turning the tree into text, including the `and` after a ranking, parentheses, numbers, windows, quoting and escaping. So it's only tested that no name or value can change what the rest of a query means.
 - Finding copies: that two sides with the same steps are the same query unless a label that they drop was filtered differently, and that no later filter leaves a query paired with a copy of itself.
+- That a query's series all have one metric name or none, and that `* 1` is left out if they already do.
 - Which names and windows are accepted, when `filter_inputs` is, and which label a refusal names.
 - That a filter is refused if it would leave a match nothing to agree on, or a ranked `or_else` neither side. REVIEWS.md has a case that `filter_inputs` misses.
 - The order of labels, legends, and how units and refusals print.

@@ -18,6 +18,7 @@ import ./core/meaning {
   adds_percentiles, describes, has_pattern, lists_patterns, matches_safely, needs_no_value,
   survives, takes_rates_first,
 }
+import ./core/names { is_same_but_for_names, with_one_name }
 import ./core/problems
 import ./core/pushdown {
   is_narrowed, pushing_down_picks_out, reaching_every_metric_filters_inputs,
@@ -667,12 +668,12 @@ pub fn Query.build(self) -> Built fails Problem {
   }
 }
 
-// A counter can be shown as it is, so long as nothing is computed from it.
+// The tree to write out. A counter can be shown as it is, so long as nothing is computed from it.
 fn Query.finished(self) -> Frozen<Expr> fails Problem {
   if @raw(:counter) is some(raw) and not raw.is_summed {
     Frozen.of(:select(raw.selector))
   } else {
-    @value()
+    with_one_name(@value(), @labels)
   }
 }
 

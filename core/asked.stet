@@ -321,7 +321,7 @@ spec fn Query.can_read(self, kind: Kind, window: Duration) -> Bool {
 // Whether this is the tree that `build` should write out.
 spec fn Query.is_written_as(self, expr: Frozen<Expr>) -> Bool {
   match @body {
-    :value(own) => identical(expr, own)
+    :value(own) => is_same_but_for_names(expr, own)
     :raw(raw) =>
       not raw.is_summed and expr is :select(selector) and identical(selector, raw.selector)
   }

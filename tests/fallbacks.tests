@@ -52,7 +52,7 @@ test "filters can't rule out both sides of an or else" {
 
 test "a filter on the inputs reaches both sides of an or else, and can't rule one out" {
   expect quota().or_else(standard()).filter_inputs(equals("job", "web")).build().text
-    == `quota{job="web"} or standard{job="web"}`
+    == `(quota{job="web"} or standard{job="web"}) * 1`
   expect split().filter_inputs(equals("job", each("api", "web"))) fails :contradictory_filters(
     "job"
   )
@@ -115,7 +115,7 @@ test "a percentile on either side can't be summed, and is named only if it's on 
 test "or else is put in parentheses where it needs them" {
   any_quota = quota().or_else(standard())
   expect any_quota.only_where(any_quota).build().text
-    == "(quota or standard) and (quota or standard)"
+    == "((quota or standard) and (quota or standard)) * 1"
   expect any_quota.or_else(quota().except_where(standard())).build().text
-    == "quota or standard or quota unless standard"
+    == "(quota or standard or quota unless standard) * 1"
 }

@@ -31,6 +31,7 @@ test "a job is one line, whichever metric supplies it" {
   built = any_quota().build()
   expect returned(any_quota()) == "api 200, cron 40, web 100"
   expect names(any_quota()) == [""]
+  expect built.text == "(quota or standard) * 1"
   expect built.unit == bytes and built.labels == ["job"] and built.legend == `{{job}}`
 }
 
@@ -44,6 +45,7 @@ test "so it is after any call that keeps names" {
     (filled().compare(:at_most, quota()), "api a 50, api b 0, api d 7, web c 20, web d 60"),
     (of_job(quota().compare(:above, filled()), "api"), "api a 200, api b 200, api d 200"),
     (split(), "api 200, web 40"),
+    (filled().threshold(:above, 20.0, bytes), "api a 50, web d 60"),
   )
   expect returned(query) == expected
   expect names(query) == [""]
@@ -78,7 +80,7 @@ test "a side that filters have ruled out gives no series its name" {
   expect names(query) == ["standard"]
 }
 
-test "a query with no name is still a copy of itself" {
+test "dropping the names isn't a step that makes a different query" {
   expect any_quota().filter(equals("job", "api")).minus(any_quota()) fails :paired_with_itself(
     "job"
   )
