@@ -177,6 +177,16 @@ test "a filter on the inputs can't take the last value that a later filter left"
   expect total.filter_inputs(equals("job", "web")) fails :contradictory_filters("job")
 }
 
+test "nor can it leave a ranked or else neither side, even beneath a sum" {
+  web = of_job(used(), "web").filter(one_of("pod", ["c", "d"]))
+  worst = of_job(used(), "api").or_else(web).highest(2, [])
+  web_d = of_job(worst, "web").filter(one_of("pod", ["a", "d"]))
+  expect returned(web_d.filter_inputs(one_of("pod", ["a", "d"]))) == "web d 60"
+
+  query = each(web_d, web_d.sum_by(["job"]), web_d.sum_by([]).divided_by(used()))
+  expect query.filter_inputs(one_of("pod", ["a", "c"])) fails :contradictory_filters("pod")
+}
+
 test "a filter on the inputs applies before the ranking" {
   query = top_two().filter_inputs(equals("job", "api"))
   expect query.build().text == `topk(2, used{job="api"})`
