@@ -10,22 +10,22 @@ const values: List<Text> = ["a", "b", "c"]
 
 fn pick<T: Copy>(edit rng: Rng, items: [T]) -> T { items[rng.below(items.size)] }
 
-fn some_filter(edit rng: Rng) -> Filter {
-  (label, value) = (pick(edit rng, ["job", "pod"]), pick(edit rng, values))
-  match rng.below(3) {
-    0 => one_of(label, [value])
-    1 => one_of(label, values.filter(other => other != value))
-    else => none_of(label, [value])
-  }
+fn all_filters() -> List<Filter> {
+  ["job", "pod"].flat_map(label => values.flat_map(value => {
+    others = values.filter(other => other != value)
+    filters: List<Filter> = [one_of(label, [value]), one_of(label, others), none_of(label, [value])]
+    filters
+  }))
 }
 
 // Most steps build on the query before, so that they nest.
 fn some_queries(edit rng: Rng) -> List<Query> {
   var pool = ["used", "held"].map(name => metric(name, :gauge, bytes, ["job", "pod"]))
   pool.push(metric("quota", :gauge, bytes, ["job"]))
+  filters = all_filters()
   for _ in 0..60 {
     query = if rng.chance(0.6) { pool[pool.size - 1] } else { pick(edit rng, pool) }
-    (other, filter) = (pick(edit rng, pool), some_filter(edit rng))
+    (other, filter) = (pick(edit rng, pool), pick(edit rng, filters))
     next = match rng.below(18) {
       0..=5 => query.filter(filter)
       6..=8 => query.or_else(other)
@@ -70,5 +70,37 @@ test "a query's series all have one name, or none, as series come and go" (seed:
     text = query.build().text
     names = Set.of(instants.flat_map(stored => run(text, stored).map(series => series.name)))
     expect names.size <= 1
+  }
+}
+
+// Picks among the highest few of two filtered queries, and so may rule out either side.
+fn ranked_fallback(edit rng: Rng, first: Query, second: Query) -> Query {
+  filters = all_filters()
+  fallback = second.filter(pick(edit rng, filters))
+  var query = first.filter(pick(edit rng, filters)).or_else(fallback).highest(4, [])
+  for _ in 0..2 { query = query.filter(pick(edit rng, filters)) }
+  query
+}
+
+test "a filter that a result refuses is refused on its inputs too, even beneath a sum" (seed: u64) {
+  set_time_limit(120s)
+  var rng = random.new(seed), queries = some_queries(edit rng)
+  for _ in 0..100 {
+    (first, second) =
+      (pick(edit rng, queries.first_items(12)), pick(edit rng, queries.first_items(12)))
+    queries.push(ranked_fallback(edit rng, first, second) catch _ { continue })
+  }
+
+  for query in queries {
+    for filter in all_filters() {
+      _ = query.filter(filter) catch problem {
+        if problem is :contradictory_filters(_) {
+          expect query.filter_inputs(filter) fails _
+          expect query.sum_by([]).filter_inputs(filter) fails _
+        }
+
+        continue
+      }
+    }
   }
 }
