@@ -31,7 +31,7 @@
 - A pair that's refused for more than one reason is refused first for its units, then as many with many, then as a copy, then for a regular expression, and last, if it's a comparison, for a label that it would take from the right. `or_else` and `or_zero` look at labels where a pair looks for many with many.
 - `only_where` and `except_where` are refused, naming the label, if both sides have one and can't agree on it when the call is made. That comes before a pair's reasons.
 - `highest` and `lowest` are refused first for their count, then for a query that needs its rate or is a histogram, and last for a label.
-- By rule 5, `filter` picks among the series that a ranking kept, and never lets another in. So do the filters that `or_zero` puts on its second query. `filter_inputs` applies before the ranking, and is refused if it takes the last value that such a filter left.
+- By rule 5, `filter` picks among the series that a ranking kept, and never lets another in. So do the filters that `or_zero` puts on its second query. `filter_inputs` applies before the ranking, and is refused if it takes the last value that such a filter left. If it leaves a ranked `or_else` neither side, it's refused unless the whole query can do without that part, as with a side of another `or_else`.
 - For the rule on copies, a ranking with another direction, count or labels is another step. Once a label that it isn't by is summed away, a filter on that label before the ranking and the same filter after it make different queries.
 - When a match is checked for a regular expression, a side's lists on the label are merged too, across all the parts that it takes the label from. They count as one list, of the values that are left after `not_equals` and `none_of` as well.
 - Whether series could differ in their metric names goes by lists of values, and not by regular expressions, the series' own values or one side hiding the other. So `used` or zero for `up` loses its name even above a threshold that no zero passes. A side doesn't count if a metric that it needs is ruled out by its own lists, by those after a ranking or by those on the result's labels.

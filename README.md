@@ -101,7 +101,7 @@ Partners agree on every label that both sides have. So `used{job="web"}` except 
 
 The server tells series apart by their metric's name too, so one that switched sides would be drawn as two lines. If a query's series could have different names, or only some could have one, `build` drops them all, as in `(quota or standard) * 1`.
 
-`filter` may rule out one side of an `or_else`, or the second query of an `or_zero` or an `except_where`. That side is then written with `job="", job!=""`, which no series passes. `filter_inputs` reaches both sides, and is refused if it takes a metric's last value.
+`filter` may rule out one side of an `or_else`, or the second query of an `or_zero` or an `except_where`. That side is then written with `job="", job!=""`, which no series passes. `filter_inputs` reaches both sides, and is refused if it takes a metric's last value. It's also refused wherever `filter` would be for leaving no series, even if the label has since been summed away.
 
 ## The highest or lowest few
 `highest` and `lowest` take a count and a list of labels, which may be empty. Among the series that agree on those labels, they keep that many with the highest or the lowest values, or all of them if there are fewer. The server settles ties.
@@ -161,7 +161,7 @@ They stop at the tree. These are only tested:
 - Finding copies: that two sides with the same steps are the same query unless a label that they drop was filtered differently, and that no later filter leaves a query paired with a copy of itself.
 - That a query's series all have one metric name or none, and that `* 1` is left out if they already do.
 - Which names and windows are accepted, when `filter_inputs` is, and which label a refusal names.
-- That a filter is refused if it would leave a match nothing to agree on, or a ranked `or_else` neither side. REVIEWS.md has a case that `filter_inputs` misses.
+- That a filter is refused if it would leave a match nothing to agree on, or a ranked `or_else` neither side.
 - The order of labels, legends, and how units and refusals print.
 
 The tests compose queries at random, in several units, and run their text on a small Prometheus of their own (tests/prometheus.tests). Some series are missing there, and some lack a label. None has been run on a real server.

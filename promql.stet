@@ -230,10 +230,12 @@ fn Query.pushed_down(self, filter: Filter, reach: Reach) -> Query fails Problem 
       // An earlier filter, on another label, may have ruled out the only side that has these
       // values.
       filtered = tree.filtered(expr, filter, reach)
-      if reach == :sources and tree.is_ruled_out(filtered) {
+      if tree.is_ruled_out(filtered) {
         proof {
           // So no data could have given a series that passes.
-          if @labels.has(filter.label) { ruling_out_loses_nothing(filtered, expr, filter) }
+          if reach == :sources and @labels.has(filter.label) {
+            ruling_out_loses_nothing(filtered, expr, filter)
+          }
         }
 
         fail :contradictory_filters(filter.label)
