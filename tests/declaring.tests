@@ -1,4 +1,4 @@
-import promql { Kind, bytes, metric, ratio, seconds }
+import promql { Kind, bytes, equals, metric, ratio, seconds, unit }
 
 import ./refusals { refusal }
 
@@ -31,6 +31,24 @@ test "one brace, space or control character is enough to refuse a name" {
   name = each("a\{", "a}", "a b", "a\u{a0}b", "a\u{1b}", "a\u{202e}")
   expect metric(name, :gauge, ratio, []) fails :invalid_name(_)
   expect metric("up", :gauge, ratio, ["job", name]) fails :invalid_name(_)
+}
+
+fn unit_refusal(name: Str) -> Text {
+  _ = unit(name) catch problem { return "{problem}" }
+  "accepted"
+}
+
+test "a pasted name with an invisible character is refused, with its code point" {
+  expect refusal(() => metric("used\u{200b}", :gauge, bytes, ["job"]))
+    == "the name \"used\u{200b}\" has the invisible character U+200B, so type it in by hand"
+  expect refusal(() => metric("used", :gauge, bytes, ["\u{feff}job"])).contains("U+FEFF")
+  expect unit_refusal("re\u{ad}quests").contains("U+00AD")
+}
+
+test "a name can be in any script, and a label's value can be any text" {
+  expect metric("größe", :gauge, bytes, ["区域"]).label_names() == ["区域"]
+  expect metric("used", :gauge, bytes, ["job"]).filter(equals("job", "a\u{200b}")).build().text
+    == "used\{job=\"a\u{200b}\"}"
 }
 
 test "a label can't begin with two underscores" {
