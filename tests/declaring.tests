@@ -45,6 +45,41 @@ test "a pasted name with an invisible character is refused, with its code point"
   expect unit_refusal("re\u{ad}quests").contains("U+00AD")
 }
 
+const invisible: List<(Char, Text)> = [
+  ('\u{ad}', "U+00AD"),
+  ('\u{200b}', "U+200B"),
+  ('\u{200c}', "U+200C"),
+  ('\u{200d}', "U+200D"),
+  ('\u{2060}', "U+2060"),
+  ('\u{feff}', "U+FEFF"),
+]
+
+test "each call that takes a name gives the code point, wherever in the name it is" {
+  (c, code) = each(invisible)
+  name = each("{c}job", "j{c}ob", "job{c}", "{c}")
+  used = metric("used", :gauge, bytes, ["job"])
+  message = each(
+    refusal(() => metric(name, each(Kind.all), bytes, [])),
+    refusal(() => metric("used", :gauge, bytes, ["pod", name])),
+    unit_refusal(name),
+    refusal(() => used.filter(equals(name, "api"))),
+    refusal(() => used.filter_inputs(equals(name, "api"))),
+    refusal(() => used.sum_by([name])),
+    refusal(() => used.sum_without([name])),
+    refusal(() => used.highest(1, [name])),
+  )
+  expect message.contains(code)
+}
+
+test "beyond ASCII, just spaces, control characters and those six are refused" {
+  for code in 128..=0x1ffff {
+    c = Char.of(u32(code)) else continue
+    is_allowed = not (c.is_space() or c.is_unsafe_to_print() or invisible.any(each => each.0 == c))
+    expect (refusal(() => metric("a{c}", :gauge, bytes, ["b{c}"])) == "accepted") == is_allowed
+    expect (unit_refusal("a{c}") == "accepted") == is_allowed
+  }
+}
+
 test "a name can be in any script, and a label's value can be any text" {
   expect metric("größe", :gauge, bytes, ["区域"]).label_names() == ["区域"]
   expect metric("used", :gauge, bytes, ["job"]).filter(equals("job", "a\u{200b}")).build().text
