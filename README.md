@@ -44,6 +44,8 @@ The filters are `equals`, `not_equals`, `one_of`, `none_of`, `matches` and `not_
 
 The units are `seconds`, `bytes`, `ratio`, `percent`, `series` and your own, such as `unit("requests")`. They combine, as in `bytes.per(seconds)`, and cancel to `ratio`.
 
+The name of a metric, a label or a unit is refused if it has one of these invisible characters, which can come with pasted text: U+00AD, U+200B, U+200C, U+200D, U+2060 or U+FEFF. The message gives the code point. Other lookalikes, such as a Cyrillic letter in place of a Latin one, aren't caught. A label's value may be any text.
+
 ## How series are paired
 Series are paired by the labels that both sides have. At least one side has to have no other label, apart from those that a filter fixes to one value. The result keeps every label that just one side has.
 

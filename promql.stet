@@ -10,6 +10,7 @@ import ./core/filters {
   Labels, Values, any_value, are_patterns_on, check_known, each_has_a_value, grouped, narrowed,
   permits, widened,
 }
+import ./core/invisible { is_invisible }
 import ./core/legends { legend, percentiles_in }
 import ./core/matching {
   Matching, can_agree, has_labels_of_right, is_in_pair, is_pinned_down, is_shared,
@@ -166,6 +167,7 @@ pub fn metric(name: Str, kind: Kind, unit: Unit, labels: [Text]) -> Query fails 
 fn is_name(name: Str) -> Bool {
   not name.is_empty()
     and not name.chars.any(c => c is '{' | '}' | ',' or c.is_space() or c.is_unsafe_to_print())
+    and not name.chars.any(is_invisible)
 }
 
 // The labels of the result's series, in the order in which they were declared.

@@ -1,5 +1,6 @@
 // The reasons why a declaration or an operation is refused.
 
+import ./invisible { complaint }
 import ./units { Unit }
 
 pub type Problem =
@@ -30,6 +31,7 @@ pub type Problem =
 pub Problem is Shown {
   fn text(self) -> Text {
     match self {
+      :invalid_name(name) | :unknown_label(name) if complaint(name) is some(text) => text
       :invalid_name(name) => "\"{name}\" can't be the name of this metric or one of its labels"
       :unknown_label(label) =>
         "the label \"{label}\" has been dropped, or one of the query's metrics doesn't declare it"

@@ -1,5 +1,7 @@
 // Units of measure, which multiply, divide and cancel as they do in physics.
 
+import ./invisible { complaint, is_invisible }
+
 // Maps each named unit to its power, so bytes per second is bytes: 1, seconds: -1.
 pub type Unit { powers: Map<Text, Int> }
   // If a power of 0 were stored, two units that are the same could compare as different.
@@ -45,6 +47,7 @@ pub data InvalidUnit { name: Text }
 
 InvalidUnit is Shown {
   fn text(self) -> Text {
+    if complaint(@name) is some(text) { return text }
     "\"{@name}\" can't name a unit: use one word, and combine units with `per` and `times`"
   }
 }
@@ -57,7 +60,10 @@ pub const series: Unit = base("series")
 
 // A unit named "bytes/second" would print like bytes.per(seconds), and yet differ from it.
 fn is_reserved(c: Char) -> Bool {
-  c is '/' | '*' | '^' | '(' | ')' | '{' | '}' or c.is_space() or c.is_unsafe_to_print()
+  c is '/' | '*' | '^' | '(' | ')' | '{' | '}'
+    or c.is_space()
+    or c.is_unsafe_to_print()
+    or is_invisible(c)
 }
 
 pub fn named(name: Str) -> Unit fails InvalidUnit {
