@@ -1,6 +1,6 @@
 # Notes
 ## Open questions about the spec
-- Should a filter from before a ranking make a different query, for the rule on copies? For now it doesn't while its label survives, as with any other step. So the highest 2 of `used{job="api"}` can't be paired with the highest 2 of `used`, where a series could only meet itself. But nor can their sums by job, whose values may differ.
+None.
 
 ## Rules that must always hold
 1. A counter's rate is always taken before its series are summed.

@@ -65,6 +65,8 @@ A comparison keeps the left side's values. So it's refused, naming the label, if
 
 A pair is refused if its sides are the same query under different filters and would be matched on all of their labels, since a series could only meet itself. So to divide the requests with one status by all of them, sum `status` away first, at least on the right. It doesn't matter at which step a filter was put on, if its label survives from there. Another metric, window or step makes a different query, as does a filter on a label that's then summed away.
 
+That holds even where a ranking, an `or_else` or an `except_where` could make the sides' values differ. So the highest 2 of `used{job="api"}`, except where the highest 2 of `used`, is refused. Filtering both sides alike, or filtering after the pair, usually gives the answer.
+
 Regular expressions aren't evaluated. So a pair is refused if it would be matched on a label on which each side has a filter that the other lacks, and one of those is `matches` or `not_matches`, as in `used{job="kubelet"} / capacity{job=~"kube-state.*"}`. Filter both sides alike, or sum the label away. A side has the filters of every part that it takes the label from. `not_equals` and `none_of` don't count, and lists are the same if they leave the same values.
 
 A limit remains: a regular expression is never found to contradict another filter. `job=~"api.*"` and `job="web"` on one query are accepted and find nothing, even if one is put on a pair afterward. So is `job=~"api"` over `job!="api"`.

@@ -6,6 +6,7 @@ import promql {
 }
 import random { Rng }
 
+import ./pods { returned }
 import ./refusals { refusal }
 
 fn requests() -> Query {
@@ -230,6 +231,19 @@ test "a ranking is a step like any other, whichever side of it a filter is on" {
   expect filtered.minus(used.highest(3, within)) succeeds
   expect filtered.minus(used.lowest(2, within)) succeeds
   expect filtered.minus(used.highest(2, ["job", "pod"])) succeeds
+}
+
+test "copies whose values may differ are accepted once filtered alike, or after the pair" {
+  (used, api) = (gauge("used", ["job", "pod"]), equals("job", "api"))
+  (own, worst) = (used.filter(api).highest(2, []), used.highest(2, []))
+  expect refusal(() => own.except_where(worst)) == advice("job")
+  expect returned(own.except_where(worst.filter(api))) == "api d 7"
+
+  (quota, standard) = (gauge("quota", ["job"]), gauge("standard", ["job"]))
+  (uneven, even) = (quota.filter(api).or_else(standard), quota.or_else(standard))
+  no_cron = not_equals("job", "cron")
+  expect refusal(() => uneven.filter(no_cron).minus(even)) == advice("job")
+  expect returned(uneven.minus(even).filter(no_cron)) == "api 0, web -60"
 }
 
 test "a filter before a ranking isn't the same as one after it, once its label is summed away" {
