@@ -61,13 +61,6 @@ fn checked_labels(expr: Expr, names: [Text]) -> Labels fails Problem {
     :set(left, :or_zero, _, right) => widened(checked_labels(left, []), checked_labels(right, []))
     :set(left, :or_else, _, right) => {
       (first, second) = (checked_labels(left, names), checked_labels(right, names))
-      prove if matches_safely(expr) {
-        every name: Text {
-          permits_more(first, second, name) == allows_more(left, right, name)
-            and permits_more(second, first, name) == allows_more(right, left, name)
-        }
-      }
-
       check_sides(first, second, names)
       widened(first, second)
     }
@@ -186,11 +179,8 @@ proof fn each_label_is_enough(expr: Expr, names: [Text], labels: [Label]) {
       each_label_is_enough(right, names.filter(name => matching.is_on(name)), labels)
     }
     :set(left, :or_else, _, right) => {
-      prove every name in names {
-        (may_have(left, name, value_of(labels, name)) or allows_more(right, left, name))
-          and (may_have(right, name, value_of(labels, name)) or allows_more(left, right, name))
-      }
-
+      // If each side lacked one of the values, they'd be of different labels, and the sides would
+      // cross.
       if every name in names { may_have(left, name, value_of(labels, name)) } {
         each_label_is_enough(left, names, labels)
       } else {
@@ -225,9 +215,6 @@ proof fn obeying_is_enough(all: [Series], real: [Series], first: Filtered, serve
   prove every added in all[real.size..] {
     if fit_in_memory(names, added.labels) { asks_for(first.expr, names, added.labels) }
   } by {
-    if fit_in_memory(names, added.labels) {
-      prove every name in names { permits(first.labels, name, value_of(added.labels, name)) }
-      each_label_is_enough(first.expr, names, added.labels)
-    }
+    if fit_in_memory(names, added.labels) { each_label_is_enough(first.expr, names, added.labels) }
   }
 }

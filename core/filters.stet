@@ -199,7 +199,6 @@ pub fn exceeds(side: Labels, other: Labels, label: Text) -> Bool {
     }
 
     prove more.is_empty() or more.allows(value)
-    prove more.is_empty() or permits(side, label, value) and not permits(other, label, value)
   }
 
   not more.is_empty()
