@@ -39,5 +39,5 @@ None.
 - Labels are reported and written in the order of their declaration, with the left side's first. A repeated label counts once.
 - A comparison keeps the left side's value, and the labels that a ratio of the two sides would have.
 - A legend has the percentile, as in "p99", and the labels that no filter fixes. If that leaves nothing, it has the labels that are fixed to anything but "", or else the unit. A percentile is still named after a filter, a ranking, `scaled`, `threshold` or `compare`, but not after an aggregation or other arithmetic. `or_zero`, `only_where` and `except_where` name the first query's, and `or_else` one that both sides name.
-- A name can't be empty, or have a brace, a comma, a space or a control character. A label can't begin with `__`. A label that isn't a plain word, such as `service.name`, is quoted, which needs Prometheus 3.
+- A name can't be empty, or have a brace, a comma, a space or a control character. A label can't begin with `__`. A label that isn't a plain word, such as `service.name`, is quoted, which needs Prometheus 3. A filter or an aggregation whose label has an invisible character is refused with its code point, as a declaration is.
 - A window is a whole number of milliseconds, from 1 ms to 292 years, as in Prometheus. It can't be a dashboard's variable, such as `$__rate_interval`.

@@ -65,7 +65,7 @@ A comparison keeps the left side's values. So it's refused, naming the label, if
 
 A pair is refused if its sides are the same query under different filters and would be matched on all of their labels, since a series could only meet itself. So to divide the requests with one status by all of them, sum `status` away first, at least on the right. It doesn't matter at which step a filter was put on, if its label survives from there. Another metric, window or step makes a different query, as does a filter on a label that's then summed away.
 
-That holds even where a ranking, an `or_else` or an `except_where` could make the sides' values differ. So the highest 2 of `used{job="api"}`, except where the highest 2 of `used`, is refused. Filtering both sides alike, or filtering after the pair, usually gives the answer.
+Copies are refused even where a ranking, an `or_else` or an `except_where` could make the sides' values differ. So the highest 2 of `used{job="api"}`, except where the highest 2 of `used`, is refused. Filtering both sides alike, or filtering after the pair, usually gives the answer.
 
 Regular expressions aren't evaluated. So a pair is refused if it would be matched on a label on which each side has a filter that the other lacks, and one of those is `matches` or `not_matches`, as in `used{job="kubelet"} / capacity{job=~"kube-state.*"}`. Filter both sides alike, or sum the label away. A side has the filters of every part that it takes the label from. `not_equals` and `none_of` don't count, and lists are the same if they leave the same values.
 
@@ -163,7 +163,7 @@ The proofs take your declarations to be true, and your word for the unit of `sca
 They stop at the tree. These are only tested:
 - Turning the tree into text, including the `and` after a ranking, parentheses, numbers, windows, quoting and escaping. So it's only tested that no name or value can change what the rest of a query means.
 - Finding copies: that two sides with the same steps are the same query unless a label that they drop was filtered differently, and that no later filter leaves a query paired with a copy of itself.
-- That a query's series all have one metric name or none, and that `* 1` is left out if they already do.
+- That a query's series all have one metric name or none, and when `* 1` is left out.
 - Which names and windows are accepted, when `filter_inputs` is, and which label a refusal names.
 - That a filter is refused if it would leave a match nothing to agree on, or a ranked `or_else` neither side.
 - The order of labels, legends, and how units and refusals print.
