@@ -4,7 +4,7 @@ import promql { Comparison, Query, bytes, equals, matches, metric, not_equals, s
 
 import ./jobs { of_job, quota, used }
 import ./pods { returned }
-import ./refusals { refusal }
+import ./helpers { refusal }
 
 fn api_quota() -> Query { of_job(quota(), "api") }
 

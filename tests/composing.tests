@@ -4,6 +4,7 @@
 import promql { Filter, Kind, Problem, Query, Unit, metric, ratio }
 import random { Rng }
 
+import ./helpers { pick }
 import ./prometheus {
   Series, Stored, aggregate, apply, bucket_bounds, first_few, identity, keeping, run,
 }
@@ -103,8 +104,6 @@ fn values_of(series: [Series], label: Str) -> Set<Text> {
   Set.of(series.map(each => value_of(each, label)))
 }
 
-fn World.pick<T: Copy>(edit self, items: [T]) -> T { items[@rng.below(items.size)] }
-
 fn World.results(self, query: Query) -> List<Series> { run(query.build().text, @stored) }
 
 fn World.possible(self, made: Composed) -> List<Series> {
@@ -119,7 +118,7 @@ fn lines(series: [Series]) -> List<Text> {
 type Choice { filter: Filter, passing: List<Text>, regex: Regex? = none }
 
 fn World.choose_filter(edit self, label: Str) -> Choice {
-  value = @pick(label_values[..3])
+  value = pick(edit @rng, label_values[..3])
   others = label_values.filter(other => other != value)
   two = others.filter(other => label_values[..3].has(other))
   match @rng.below(7) {
@@ -179,8 +178,8 @@ fn World.some_labels(edit self, query: Query) -> List<Text> {
 // A metric that may be filtered and summed, in any order, before its rate is taken. It has to give
 // what the stored series do if they're filtered first, and summed last.
 fn World.source(edit self) -> Composed {
-  (name, kind, names) = @pick(declarations)
-  powers = @pick(declared_units)
+  (name, kind, names) = pick(edit @rng, declarations)
+  powers = pick(edit @rng, declared_units)
   query = metric(name, kind, unit_of(powers), names)
   var made = Composed { query, outline: query, powers }, inputs = copy @stored
   var kept = copy names, unfiltered = copy names
@@ -240,7 +239,7 @@ fn World.filtered(edit self, made: Composed) -> Composed? {
 
 // Filtering the inputs has to give what running the query on just those series does.
 fn World.inputs_filtered(edit self, made: Composed) -> Composed? {
-  choice = @choose_filter(@pick(label_names))
+  choice = @choose_filter(pick(edit @rng, label_names))
   text = made.query.build().text
   is_everywhere = declarations.all(
     ((name, _, names)) => not text.contains(name) or names.has(choice.filter.label)
@@ -284,7 +283,7 @@ const aggregations: List<Text> = ["sum", "avg", "min", "max", "count"]
 
 fn World.aggregated(edit self, made: Composed) -> Composed? {
   labels = @some_labels(made.query)
-  name = @pick(aggregations)
+  name = pick(edit @rng, aggregations)
   others = made.query.label_names().filter(label => not labels.has(label))
   is_by_others = @rng.chance(0.5)
   adds_percentiles = name is "sum" | "avg" and made.has_percentiles()
@@ -310,7 +309,7 @@ fn World.aggregated(edit self, made: Composed) -> Composed? {
 
 // The outline stays as it is, since some data would let any of its series win.
 fn World.ranked(edit self, made: Composed) -> Composed {
-  (name, count) = (@pick(["topk", "bottomk"]), @rng.between(1, 6))
+  (name, count) = (pick(edit @rng, ["topk", "bottomk"]), @rng.between(1, 6))
   labels = made.query.label_names().filter(_ => @rng.chance(0.3))
   query = if name == "topk" {
     made.query.highest(count, labels)
@@ -326,7 +325,7 @@ fn World.ranked(edit self, made: Composed) -> Composed {
 
 fn World.with_number(edit self, made: Composed) -> Composed {
   step = @rng.below(3)
-  powers = @pick(declared_units)
+  powers = pick(edit @rng, declared_units)
   if made.powers != no_unit { expect made.query.complement() fails :not_a_ratio(_) }
   if made.powers != powers {
     expect made.query.threshold(:below, 60.0, unit_of(powers)) fails :different_units(_, _)
@@ -401,7 +400,7 @@ fn has_repeats(series: [Series]) -> Bool {
 
 // If the operator needs the same unit on both sides, it has to refuse until they've been given one.
 fn World.combined(edit self, left: Composed, right: Composed) -> Composed? {
-  operator = @pick(arithmetic + comparisons)
+  operator = pick(edit @rng, arithmetic + comparisons)
   if operator == "*" {
     return @paired(left, operator, right, product(left.powers, right.powers))
   }
@@ -709,15 +708,16 @@ fn compose(seed: u64, is_complete: Bool, kinds_of_step: Int) {
     step = if pool.size < 3 { 0 } else { world.rng.below(kinds_of_step) }
     next: Composed? = match step {
       0 | 1 => world.source()
-      2 | 3 => world.filtered(world.pick(pool))
-      4 => world.inputs_filtered(world.pick(pool))
-      5 => world.aggregated(world.pick(pool))
-      6 => world.with_number(world.pick(pool))
-      7..=9 => world.combined(world.pick(pool), world.pick(pool))
-      10 | 11 => world.where_found(world.pick(pool), step == 10, world.pick(pool))
+      2 | 3 => world.filtered(pick(edit world.rng, pool))
+      4 => world.inputs_filtered(pick(edit world.rng, pool))
+      5 => world.aggregated(pick(edit world.rng, pool))
+      6 => world.with_number(pick(edit world.rng, pool))
+      7..=9 => world.combined(pick(edit world.rng, pool), pick(edit world.rng, pool))
+      10 | 11 =>
+        world.where_found(pick(edit world.rng, pool), step == 10, pick(edit world.rng, pool))
       12 | 13 => world.filtered(pool[pool.size - 1])
-      14..=18 => world.with_fallback(world.pick(pool), world.pick(pool))
-      19..=23 => world.ranked(world.pick(pool))
+      14..=18 => world.with_fallback(pick(edit world.rng, pool), pick(edit world.rng, pool))
+      19..=23 => world.ranked(pick(edit world.rng, pool))
       else => world.filtered(pool[pool.size - 1])
     }
 

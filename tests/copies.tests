@@ -7,19 +7,13 @@ import promql {
 import random { Rng }
 
 import ./pods { returned }
-import ./refusals { refusal }
+import ./helpers { filtered_by, gauge, pick, refusal }
 
 fn requests() -> Query {
   metric("http_requests_total", :counter, ratio, ["job", "status"])
 }
 
-fn rate_of(filters: [Filter]) -> Query {
-  var query = requests().rate(5m)
-  for filter in filters { query = query.filter(filter) }
-  query
-}
-
-fn gauge(name: Str, labels: [Text]) -> Query { metric(name, :gauge, bytes, labels) }
+fn rate_of(filters: [Filter]) -> Query { filtered_by(requests().rate(5m), filters) }
 
 fn advice(label: Str) -> Text {
   "the sides are the same query with different filters on \"{label}\", so a series could only "
@@ -394,8 +388,6 @@ fn Recipe.query(self, edit rng: Rng) -> Query {
 
   query
 }
-
-fn pick<T: Copy>(edit rng: Rng, items: [T]) -> T { items[rng.below(items.size)] }
 
 fn some_choices(edit rng: Rng) -> Set<Choice> { Set.of(Choice.all.filter(_ => rng.chance(0.2))) }
 

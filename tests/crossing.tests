@@ -4,7 +4,7 @@ import promql { Query, equals, matches, not_equals }
 
 import ./jobs { counter, of_job, quota, used }
 import ./pods { in_pods, returned, up, used_by }
-import ./refusals { refusal }
+import ./helpers { refusal }
 
 fn two() -> Query { used_by("api", "a").or_else(used_by("web", "d")) }
 

@@ -1,6 +1,6 @@
 import promql { Kind, bytes, equals, metric, ratio, seconds, unit }
 
-import ./refusals { refusal }
+import ./helpers { refusal }
 
 test "a metric is a query with its own unit and labels" {
   built = metric("memory_bytes", :gauge, bytes, ["job", "instance", "job"]).build()
@@ -33,16 +33,11 @@ test "one brace, space or control character is enough to refuse a name" {
   expect metric("up", :gauge, ratio, ["job", name]) fails :invalid_name(_)
 }
 
-fn unit_refusal(name: Str) -> Text {
-  _ = unit(name) catch problem { return "{problem}" }
-  "accepted"
-}
-
 test "a pasted name with an invisible character is refused, with its code point" {
   expect refusal(() => metric("used\u{200b}", :gauge, bytes, ["job"]))
     == "the name \"used\u{200b}\" has the invisible character U+200B, so type it in by hand"
   expect refusal(() => metric("used", :gauge, bytes, ["\u{feff}job"])).contains("U+FEFF")
-  expect unit_refusal("re\u{ad}quests").contains("U+00AD")
+  expect refusal(() => unit("re\u{ad}quests")).contains("U+00AD")
 }
 
 const invisible: List<(Char, Text)> = [
@@ -61,7 +56,7 @@ test "each call that takes a name gives the code point, wherever in the name it 
   message = each(
     refusal(() => metric(name, each(Kind.all), bytes, [])),
     refusal(() => metric("used", :gauge, bytes, ["pod", name])),
-    unit_refusal(name),
+    refusal(() => unit(name)),
     refusal(() => used.filter(equals(name, "api"))),
     refusal(() => used.filter_inputs(equals(name, "api"))),
     refusal(() => used.sum_by([name])),
@@ -76,7 +71,7 @@ test "beyond ASCII, just spaces, control characters and those six are refused" {
     c = Char.of(u32(code)) else continue
     is_allowed = not (c.is_space() or c.is_unsafe_to_print() or invisible.any(each => each.0 == c))
     expect (refusal(() => metric("a{c}", :gauge, bytes, ["b{c}"])) == "accepted") == is_allowed
-    expect (unit_refusal("a{c}") == "accepted") == is_allowed
+    expect (refusal(() => unit("a{c}")) == "accepted") == is_allowed
   }
 }
 

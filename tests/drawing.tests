@@ -4,11 +4,10 @@
 import promql { Filter, Query, bytes, metric, none_of, one_of }
 import random { Rng }
 
+import ./helpers { pick }
 import ./prometheus { Stored, run, sample }
 
 const values: List<Text> = ["a", "b", "c"]
-
-fn pick<T: Copy>(edit rng: Rng, items: [T]) -> T { items[rng.below(items.size)] }
 
 fn all_filters() -> List<Filter> {
   ["job", "pod"].flat_map(label => values.flat_map(value => {

@@ -3,7 +3,7 @@
 import promql { Query, bytes, equals, matches, metric, none_of, not_equals, not_matches, seconds }
 
 import ./jobs { counter, latency, of_job, p99, quota, rates, returned, standard, total, used }
-import ./refusals { refusal }
+import ./helpers { refusal }
 
 fn split() -> Query { of_job(quota(), "api").or_else(of_job(standard(), "web")) }
 

@@ -1,11 +1,11 @@
 import promql { Filter, equals, matches, metric, none_of, not_equals, not_matches, one_of, ratio }
 
+import ./helpers { filtered_by }
 import ./metrics { latency, memory, requests }
 
 fn up_with(filters: [Filter]) -> Text {
-  var query = metric("up", :gauge, ratio, ["job", "zone", "service.name", "inf"])
-  for filter in filters { query = query.filter(filter) }
-  query.build().text
+  filtered_by(metric("up", :gauge, ratio, ["job", "zone", "service.name", "inf"]), filters)
+    .build().text
 }
 
 test "each kind of filter is written on the metric" {

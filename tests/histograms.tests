@@ -1,7 +1,7 @@
 import promql { equals, metric, ratio, seconds, unit }
 
 import ./metrics { latency, memory, requests }
-import ./refusals { refusal }
+import ./helpers { refusal }
 
 test "a sum keeps the buckets apart, and the percentile then drops their label" {
   built = latency().sum_by(["job"]).percentile(99.0, 5m).filter(equals("job", "api")).build()

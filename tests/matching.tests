@@ -1,9 +1,8 @@
 import promql { Query, bytes, equals, matches, metric, not_equals, one_of, ratio, seconds, unit }
 
+import ./helpers { gauge }
 import ./metrics { memory, requests }
 import ./prometheus { Series, run, sample }
-
-fn gauge(name: Str, labels: [Text]) -> Query { metric(name, :gauge, bytes, labels) }
 
 fn divided(left: List<Text>, right: List<Text>) -> (Text, List<Text>) {
   built = gauge("a", left).divided_by(gauge("b", right)).build()

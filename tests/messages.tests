@@ -1,7 +1,7 @@
 import promql { Problem, bytes, equals, seconds }
 
 import ./metrics { memory, requests }
-import ./refusals { refusal }
+import ./helpers { refusal }
 
 fn message(problem: Problem) -> Text { "{problem}" }
 

@@ -4,16 +4,14 @@ import promql {
   Filter, Query, bytes, equals, matches, metric, none_of, not_equals, not_matches, one_of,
 }
 
-import ./refusals { refusal }
+import ./helpers { filtered_by, gauge, refusal }
 
-fn gauge(name: Str, filters: [Filter] = []) -> Query {
-  var query = metric(name, :gauge, bytes, ["job", "pod"])
-  for filter in filters { query = query.filter(filter) }
-  query
+fn per_pod(name: Str, filters: [Filter] = []) -> Query {
+  filtered_by(gauge(name, ["job", "pod"]), filters)
 }
 
 fn divided(left: [Filter], right: [Filter]) -> Text {
-  refusal(() => gauge("used", left).divided_by(gauge("capacity", right)))
+  refusal(() => per_pod("used", left).divided_by(per_pod("capacity", right)))
 }
 
 const advice: Text = `the match on "job" rests on a regular expression and may find nothing, `
@@ -27,8 +25,9 @@ test "a regular expression can't be matched with a different filter" {
 }
 
 test "a side has the filters of each part that it takes the label from" {
-  (api, web) = (gauge("used", [matches("job", "api.*")]), gauge("capacity", [equals("job", "web")]))
-  all = gauge("capacity")
+  (api, web) =
+    (per_pod("used", [matches("job", "api.*")]), per_pod("capacity", [equals("job", "web")]))
+  all = per_pod("capacity")
   side = each(api.divided_by(all), all.divided_by(api), api.sum_by(["job"]).scaled(2.0, bytes))
   expect refusal(() => side.times(web)) == advice
   expect all.divided_by(api.sum_by(["pod"])).times(web) succeeds
@@ -57,7 +56,7 @@ test "a label that isn't matched on can have any regular expression" {
 }
 
 test "a pair can be filtered afterward" {
-  share = gauge("used", [matches("job", "api.*")]).divided_by(gauge("capacity"))
+  share = per_pod("used", [matches("job", "api.*")]).divided_by(per_pod("capacity"))
   expect share.filter(equals("job", "api-1")).build().text
     == `used{job="api-1", job=~"api.*"} / capacity{job="api-1"}`
   expect share.filter(matches("job", "web.*")) succeeds

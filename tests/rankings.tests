@@ -4,7 +4,7 @@ import promql { Query, bytes, equals, matches, metric, not_equals, one_of, ratio
 
 import ./jobs { counter, deploying, latency, of_job, p99, paused, quota, standard, used }
 import ./prometheus { sample }
-import ./refusals { refusal }
+import ./helpers { refusal }
 
 // In all, `used` has api a 50, api b 30, web c 20, web d 60 and cron e 5.
 fn returned(query: Query) -> Text {
