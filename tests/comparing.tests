@@ -2,9 +2,8 @@
 
 import promql { Comparison, Query, bytes, equals, matches, metric, not_equals, seconds }
 
-import ./jobs { of_job, quota, used }
-import ./pods { returned }
 import ./helpers { refusal }
+import ./world { of_job, quota, returned, used }
 
 fn api_quota() -> Query { of_job(quota(), "api") }
 

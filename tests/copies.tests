@@ -6,8 +6,8 @@ import promql {
 }
 import random { Rng }
 
-import ./pods { returned }
 import ./helpers { filtered_by, gauge, pick, refusal }
+import ./world { returned }
 
 fn requests() -> Query {
   metric("http_requests_total", :counter, ratio, ["job", "status"])

@@ -2,9 +2,10 @@
 
 import promql { Query, equals, matches, not_equals }
 
-import ./jobs { counter, of_job, quota, used }
-import ./pods { in_pods, returned, up, used_by }
 import ./helpers { refusal }
+import ./world { counter, in_pods, of_job, quota, returned, up, used }
+
+fn used_by(job: Str, pod: Str) -> Query { of_job(used(), job).filter(equals("pod", pod)) }
 
 fn two() -> Query { used_by("api", "a").or_else(used_by("web", "d")) }
 
@@ -44,12 +45,12 @@ test "a side may allow its own values by ruling others out" {
 test "zeros are filled in if the sides differ on one label, or one allows all that the other does" {
   expect returned(two().sum_by(["job"]).or_zero(up())) == "api 50, web 60"
 
-  first = each(
-    of_job(used(), "api").or_else(of_job(used(), "web")),
-    used_by("api", "a").or_else(used()),
-    used().or_else(used_by("api", "a")),
-  )
-  expect returned(first.or_zero(up())) == "api a 50, api b 0, api d 7, web c 20, web d 60"
+  by_job = of_job(used(), "api").or_else(of_job(used(), "web"))
+  expect returned(by_job.or_zero(up())) == "api a 50, api b 0, api d 7, web c 20, web d 60"
+
+  nested = each(used_by("api", "a").or_else(used()), used().or_else(used_by("api", "a")))
+  expect returned(nested.or_zero(up()))
+    == "api a 50, api b 0, api d 7, cron e 5, web c 20, web d 60"
 }
 
 test "each side can be filled in beforehand" {
@@ -60,7 +61,7 @@ test "each side can be filled in beforehand" {
 
 test "an or else doesn't count if the first query doesn't take both labels' filters from it" {
   expect returned(used().except_where(two()).or_zero(up()))
-    == "api a 0, api b 0, api d 7, web c 20, web d 0"
+    == "api a 0, api b 0, api d 7, cron e 5, web c 20, web d 0"
   expect used().only_where(two().sum_by(["job"])).or_zero(up()) succeeds
   expect used().or_zero(two().scaled(2.0, used().unit)).or_zero(up()) succeeds
 }

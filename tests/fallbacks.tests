@@ -2,19 +2,19 @@
 
 import promql { Query, bytes, equals, matches, metric, none_of, not_equals, not_matches, seconds }
 
-import ./jobs { counter, latency, of_job, p99, quota, rates, returned, standard, total, used }
 import ./helpers { refusal }
-
-fn split() -> Query { of_job(quota(), "api").or_else(of_job(standard(), "web")) }
+import ./world {
+  counter, latency, of_job, p99, quota, rates, returned, split, standard, total, used,
+}
 
 test "or else has the second query's series where the first has none" {
   share = used().divided_by(quota().or_else(standard()))
   expect share.build().text == "used / on (job) group_left () (quota or standard)"
-  expect returned(share) == "api a 0.25, api b 0.15, web c 0.2"
+  expect returned(share) == "api a 0.25, api d 0.035, cron e 0.125, web c 0.2, web d 0.6"
 }
 
 test "a label has any value that either side leaves it" {
-  expect returned(split()) == "api 200, web 100"
+  expect returned(split()) == "api 200, web 40"
   expect split().divided_by(used().sum_by(["pod"])) fails :many_to_many(["job"], ["pod"])
 
   fixed = of_job(quota(), "api").or_else(of_job(standard(), "api"))
@@ -23,15 +23,15 @@ test "a label has any value that either side leaves it" {
   but_web = quota()
     .filter(none_of("job", ["api", "web"]))
     .or_else(each(of_job(standard(), "api"), standard().filter(not_equals("job", "web"))))
-  expect returned(of_job(but_web, "api")) == "api 100"
+  expect returned(of_job(but_web, "api")) == "api 40"
   expect of_job(but_web, "web") fails :contradictory_filters("job")
 }
 
 test "a filter may rule out one side of an or else" {
-  expect returned(of_job(split(), "web")) == "web 100"
+  expect returned(of_job(split(), "web")) == "web 40"
   expect returned(of_job(split(), "api")) == "api 200"
   expect of_job(split(), "cron") fails :contradictory_filters("job")
-  expect returned(of_job(used().divided_by(split()), "web")) == "web c 0.2"
+  expect returned(of_job(used().divided_by(split()), "web")) == "web c 0.5, web d 1.5"
 }
 
 test "filters can't rule out both sides of an or else" {
@@ -60,7 +60,7 @@ test "a filter on the inputs reaches both sides of an or else, and can't rule on
     .sum_by(["job"])
     .or_else(quota())
     .filter_inputs(equals("pod", "a")) fails :unknown_label("pod")
-  expect returned(of_job(split(), "web").filter_inputs(equals("job", "web"))) == "web 100"
+  expect returned(of_job(split(), "web").filter_inputs(equals("job", "web"))) == "web 40"
 }
 
 test "the sides need the same unit, labels and regular expressions" {

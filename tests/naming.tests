@@ -3,22 +3,17 @@
 
 import promql { Query, bytes, equals }
 
-import ./jobs { of_job, quota, standard, used }
-import ./pods { returned, stored, up }
 import ./prometheus { Series, run }
+import ./world { of_job, quota, results, returned, split, standard, stored, up, used }
 
-fn names(query: Query) -> List<Text> {
-  Set.of(run(query.build().text, stored()).map(series => series.name)).keys()
-}
+fn names(query: Query) -> List<Text> { Set.of(results(query).map(series => series.name)).keys() }
 
 fn filled() -> Query { used().or_zero(up()) }
 
 fn any_quota() -> Query { quota().or_else(standard()) }
 
-fn split() -> Query { of_job(quota(), "api").or_else(of_job(standard(), "web")) }
-
 test "a pod is one line, whether it reports or is filled in" {
-  expect returned(filled()) == "api a 50, api b 0, api d 7, web c 20, web d 60"
+  expect returned(filled()) == "api a 50, api b 0, api d 7, cron e 5, web c 20, web d 60"
   expect names(filled()) == [""]
 
   text = filled().build().text
@@ -41,7 +36,7 @@ test "so it is after any call that keeps names" {
     (any_quota().only_where(up()), "api 200, web 100"),
     (any_quota().except_where(up()), "cron 40"),
     (any_quota().compare(:at_least, standard()), "api 200, cron 40, web 100"),
-    (filled().highest(10, []), "api a 50, api b 0, api d 7, web c 20, web d 60"),
+    (filled().highest(10, []), "api a 50, api b 0, api d 7, cron e 5, web c 20, web d 60"),
     (filled().compare(:at_most, quota()), "api a 50, api b 0, api d 7, web c 20, web d 60"),
     (of_job(quota().compare(:above, filled()), "api"), "api a 200, api b 200, api d 200"),
     (split(), "api 200, web 40"),

@@ -2,9 +2,9 @@
 
 import promql { Query, equals, matches, not_equals, one_of, ratio }
 
-import ./jobs {
+import ./world {
   counter, deploying, errors, latency, of_job, p99, paused, quota, rates, returned, standard, total,
-  used,
+  up, used,
 }
 
 fn busy() -> Query { total().threshold(:above, 1.0, total().unit) }
@@ -16,8 +16,8 @@ test "only where keeps the series that have a partner, in their own unit" {
 }
 
 test "a series with several partners is kept once, and takes none of their labels" {
-  query = total().only_where(used())
-  expect query.build().text == "sum by (job) (rate(http_requests_total[5m])) and on (job) used"
+  query = total().only_where(up())
+  expect query.build().text == "sum by (job) (rate(http_requests_total[5m])) and on (job) up"
   expect query.label_names() == ["job"]
   expect returned(query) == "api 100, web 50"
 }
@@ -27,9 +27,9 @@ test "only where takes on the second query's filters on the matched labels" {
   expect query.build().text == `used and on (job) paused{job="api", reason="deploy"}`
   expect query.label_names() == ["job", "pod"]
   expect query.build().legend == `{{pod}}`
-  expect returned(query) == "api a 50, api b 30"
+  expect returned(query) == "api a 50, api d 7"
   expect of_job(query, "web") fails :contradictory_filters("job")
-  expect returned(query.filter(equals("pod", "b"))) == "api b 30"
+  expect returned(query.filter(equals("pod", "d"))) == "api d 7"
 
   some_jobs = used().only_where(quota().filter(matches("job", "a.*")))
   expect some_jobs.divided_by(of_job(standard(), "web")) fails :rests_on_pattern("job")
@@ -89,7 +89,7 @@ test "except where takes on none of the second query's filters" {
   query = used().except_where(deploying())
   expect query.build().text == `used unless on (job) paused{job="api", reason="deploy"}`
   expect query.build().legend == `{{job}} {{pod}}`
-  expect returned(query) == "web c 20"
+  expect returned(query) == "cron e 5, web c 20, web d 60"
   expect used()
     .except_where(quota().filter(matches("job", "a.*")))
     .divided_by(of_job(standard(), "web")) succeeds
@@ -99,14 +99,14 @@ test "a filter may rule out the second query of an except where" {
   web = of_job(used().except_where(deploying()), "web")
   expect web.build().text
     == `used{job="web"} unless on (job) paused{job="", job!="", reason="deploy"}`
-  expect returned(web) == "web c 20"
-  expect returned(web.filter_inputs(not_equals("job", "cron"))) == "web c 20"
+  expect returned(web) == "web c 20, web d 60"
+  expect returned(web.filter_inputs(not_equals("job", "cron"))) == "web c 20, web d 60"
 
   // Here no metric is left without a value, but the sides of a match have none in common.
   listed = quota().filter(one_of("job", ["api", "web"]))
   second = listed.plus(standard().filter(not_equals("job", "web")))
   others = standard().except_where(second).filter(not_equals("job", "api"))
-  expect returned(others.filter_inputs(not_equals("job", "test"))) == "web 100"
+  expect returned(others.filter_inputs(not_equals("job", "test"))) == "cron 40, web 40"
 }
 
 test "except where is refused where a pair would be" {
@@ -149,5 +149,5 @@ test "one job can decide another's series once the label is aggregated away" {
   expect web.except_where(any_job).build().text
     == `used{job="web"} unless on () max(paused{job="api", reason="deploy"})`
   expect returned(web.except_where(any_job)) == ""
-  expect returned(web.only_where(any_job)) == "web c 20"
+  expect returned(web.only_where(any_job)) == "web c 20, web d 60"
 }

@@ -2,19 +2,9 @@
 
 import promql { Query, bytes, equals, matches, metric, not_equals, one_of, ratio, seconds }
 
-import ./jobs { counter, deploying, latency, of_job, p99, paused, quota, standard, used }
 import ./prometheus { sample }
 import ./helpers { refusal }
-
-// In all, `used` has api a 50, api b 30, web c 20, web d 60 and cron e 5.
-fn returned(query: Query) -> Text {
-  jobs.returned(query, [
-    sample("used", [("job", "web"), ("pod", "d")], 60.0),
-    sample("used", [("job", "cron"), ("pod", "e")], 5.0),
-    sample("quota", [("job", "web")], 100.0),
-    sample("quota", [("job", "cron")], 10.0),
-  ])
-}
+import ./world { counter, deploying, latency, of_job, p99, paused, quota, returned, standard, used }
 
 fn top_two() -> Query { used().highest(2, []) }
 
@@ -26,8 +16,8 @@ test "the highest or lowest few keep their unit, labels and legend" {
   expect returned(top_two()) == "api a 50, web d 60"
 
   expect used().lowest(2, []).build().text == "bottomk(2, used)"
-  expect returned(used().lowest(2, [])) == "cron e 5, web c 20"
-  expect returned(used().highest(10, [])) == "api a 50, api b 30, cron e 5, web c 20, web d 60"
+  expect returned(used().lowest(2, [])) == "api d 7, cron e 5"
+  expect returned(used().highest(10, [])) == "api a 50, api d 7, cron e 5, web c 20, web d 60"
 }
 
 test "each group is ranked by itself, and keeps its other labels" {
@@ -48,12 +38,12 @@ test "an earlier filter chooses the series that are ranked" {
   query = of_job(used(), "api").lowest(1, [])
   expect query.build().text == `bottomk(1, used{job="api"})`
   expect query.build().legend == `{{pod}}`
-  expect returned(query) == "api b 30"
+  expect returned(query) == "api d 7"
 }
 
 test "a ratio can be ranked, and a ranking can be divided" {
   fullest = used().divided_by(quota()).highest(2, [])
-  expect returned(fullest) == "cron e 0.5, web d 0.6"
+  expect returned(fullest, [sample("quota", [("job", "cron")], 10.0)]) == "cron e 0.5, web d 0.6"
   expect fullest.unit == ratio
 
   largest = top_two().divided_by(quota())
@@ -62,12 +52,12 @@ test "a ratio can be ranked, and a ranking can be divided" {
 }
 
 test "a ranking can be summed, ranked again or left out" {
-  expect returned(used().highest(3, []).sum_by(["job"])) == "api 80, web 60"
-  expect returned(used().highest(3, []).lowest(1, [])) == "api b 30"
+  expect returned(used().highest(3, []).sum_by(["job"])) == "api 50, web 80"
+  expect returned(used().highest(3, []).lowest(1, [])) == "web c 20"
 
   rest = used().except_where(top_two())
   expect rest.build().text == "used unless topk(2, used)"
-  expect returned(rest) == "api b 30, cron e 5, web c 20"
+  expect returned(rest) == "api d 7, cron e 5, web c 20"
 }
 
 test "a ranked percentile is still one" {
@@ -121,8 +111,8 @@ test "any other filter picks among the series that were kept, and lets no other 
 
 test "a filter changes no value that's computed from a ranking" {
   expect returned(of_job(top_two().sum_by(["job"]), "api")) == "api 50"
-  expect returned(of_job(used().except_where(top_two()), "api")) == "api b 30"
-  expect returned(of_job(used().highest(3, []).lowest(1, ["job"]), "web")) == "web d 60"
+  expect returned(of_job(used().except_where(top_two()), "api")) == "api d 7"
+  expect returned(of_job(used().highest(3, []).lowest(1, ["job"]), "api")) == "api a 50"
 
   share = of_job(top_two().divided_by(quota()), "api")
   expect share.build().text
@@ -149,7 +139,7 @@ test "a filter repeats just the metrics that its label comes from, and never a r
   expect of_job(lowest, "web").build().text
     == `bottomk(2, quota{job="api"} or standard)`
       + ` and on (job) (quota{job="", job!=""} or on (job) standard{job="web"})`
-  expect returned(of_job(lowest, "web")) == "web 100"
+  expect returned(of_job(lowest, "web")) == "web 40"
 }
 
 test "filters can't rule out both sides of an or else, whether they're ranked apart or together" {
@@ -166,14 +156,14 @@ test "filters can't rule out both sides of an or else, whether they're ranked ap
 }
 
 test "zeros come from just the series that a ranking kept" {
-  first = standard().filter(not_equals("job", "web"))
-  expect returned(first.or_zero(used().highest(4, []))) == "api 100"
-  expect returned(first.or_zero(used().lowest(1, []))) == "api 100, cron 0"
+  first = quota().filter(not_equals("job", "web"))
+  expect returned(first.or_zero(used().highest(4, []))) == "api 200"
+  expect returned(first.or_zero(used().lowest(1, []))) == "api 200, cron 0"
 }
 
 test "a filter on the inputs can't take the last value that a later filter left" {
   total = of_job(top_two(), "api").sum_by([])
-  expect returned(total.filter_inputs(not_equals("job", "web"))) == "80"
+  expect returned(total.filter_inputs(not_equals("job", "web"))) == "57"
   expect total.filter_inputs(equals("job", "web")) fails :contradictory_filters("job")
 }
 
@@ -190,7 +180,7 @@ test "nor can it leave a ranked or else neither side, even beneath a sum" {
 test "a filter on the inputs applies before the ranking" {
   query = top_two().filter_inputs(equals("job", "api"))
   expect query.build().text == `topk(2, used{job="api"})`
-  expect returned(query) == "api a 50, api b 30"
+  expect returned(query) == "api a 50, api d 7"
 }
 
 test "a pause and a pair work across jobs as they did" {

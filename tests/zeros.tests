@@ -2,10 +2,10 @@
 
 import promql { Query, equals, matches, metric, not_equals, not_matches, one_of, ratio }
 
-import ./jobs {
+import ./prometheus { sample }
+import ./world {
   counter, errors, latency, of_job, p99, quota, rates, returned, standard, total, used,
 }
-import ./prometheus { sample }
 
 test "a job that has never failed has no errors" {
   query = errors().or_zero(each(total(), rates()))
@@ -56,7 +56,7 @@ test "the zeros obey the filters that the first query took from its parts" {
   (api, web) = (of_job(standard(), "api"), standard().filter(matches("job", "web")))
   expect returned(errors().only_where(web).or_zero(total())) == "web 0"
   expect returned(errors().divided_by(web).or_zero(total())) == "web 0"
-  expect returned(api.or_else(of_job(quota(), "web")).or_zero(total())) == "api 100, web 0"
+  expect returned(api.or_else(of_job(quota(), "cron")).or_zero(total())) == "api 40, cron 0"
   expect returned(errors().except_where(api).or_zero(total())) == "api 0, cron 0.25, web 0"
 }
 
@@ -87,8 +87,8 @@ test "a filter on the inputs reaches the zeros, even by a label that's summed aw
 }
 
 test "a zero doesn't double a series, even one with a label that wasn't declared" {
-  stray = sample("quota", [("job", "web"), ("instance", "a")], 7.0)
-  expect returned(quota().or_zero(used()), [stray]) == "api 200, web a 7"
+  stray = sample("quota", [("job", "cron"), ("instance", "a")], 7.0)
+  expect returned(quota().or_zero(used()), [stray]) == "api 200, cron a 7, web 100"
 }
 
 test "or zero is refused if the second query can't supply the labels, or would be as a pair" {
