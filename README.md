@@ -7,7 +7,7 @@ Add it with `stet add PATH/TO/THIS/FOLDER local/promql`.
 import local/promql { equals, metric, unit }
 
 fn main() {
-  requests = metric("http_requests_total", :counter, unit("requests"), ["job", "pod", "status"])
+  requests = metric("requests_total", :counter, unit("requests"), ["job", "pod", "status"])
   by_status = requests.sum_by(["job", "status"]).rate(5m)
   total = requests.sum_by(["job"]).rate(5m)
 
@@ -17,7 +17,7 @@ fn main() {
 }
 ```
 ```text
-sum by (job, status) (rate(http_requests_total{job="api"}[5m])) / on (job) group_left () sum by (job) (rate(http_requests_total{job="api"}[5m]))
+sum by (job, status) (rate(requests_total{job="api"}[5m])) / on (job) group_left () sum by (job) (rate(requests_total{job="api"}[5m]))
 ratio, ["job", "status"], {{status}}
 ```
 demo/main.stet builds a small dashboard, and shows some refusals.
@@ -78,7 +78,7 @@ A job that has never failed has no 5xx series, so a ratio would leave it out. `o
 import local/promql { matches, metric, unit }
 
 fn main() {
-  requests = metric("http_requests_total", :counter, unit("requests"), ["job", "status"])
+  requests = metric("requests_total", :counter, unit("requests"), ["job", "status"])
   total = requests.sum_by(["job"]).rate(5m)
   errors = total.filter_inputs(matches("status", "5.."))
 
@@ -87,7 +87,7 @@ fn main() {
 }
 ```
 ```text
-1 - (sum by (job) (rate(http_requests_total{status=~"5.."}[5m])) or on (job) count by (job) (sum by (job) (rate(http_requests_total[5m]))) * 0) / sum by (job) (rate(http_requests_total[5m]))
+1 - (sum by (job) (rate(requests_total{status=~"5.."}[5m])) or on (job) count by (job) (sum by (job) (rate(requests_total[5m]))) * 0) / sum by (job) (rate(requests_total[5m]))
 ```
 
 | Call | What it returns | What it needs |

@@ -7,13 +7,9 @@ import promql {
 import random { Rng }
 
 import ./helpers { filtered_by, gauge, pick, refusal }
-import ./world { returned }
+import ./world { quota, rates, requests, returned, standard, total, used }
 
-fn requests() -> Query {
-  metric("http_requests_total", :counter, ratio, ["job", "status"])
-}
-
-fn rate_of(filters: [Filter]) -> Query { filtered_by(requests().rate(5m), filters) }
+fn rate_of(filters: [Filter]) -> Query { filtered_by(rates(), filters) }
 
 fn advice(label: Str) -> Text {
   "the sides are the same query with different filters on \"{label}\", so a series could only "
@@ -22,40 +18,40 @@ fn advice(label: Str) -> Text {
 
 test "one status isn't paired with all of them" {
   failed = equals("status", "500")
-  errors = each(rate_of([failed]), requests().filter(failed).rate(5m))
-  expect refusal(() => errors.divided_by(rate_of([]))) == advice("status")
-  expect refusal(() => rate_of([]).minus(errors)) == advice("status")
-  expect refusal(() => errors.times(rate_of([]))) == advice("status")
-  expect refusal(() => errors.compare(:above, rate_of([]))) == advice("status")
+  failures = each(rate_of([failed]), requests().filter(failed).rate(5m))
+  expect refusal(() => failures.divided_by(rates())) == advice("status")
+  expect refusal(() => rates().minus(failures)) == advice("status")
+  expect refusal(() => failures.times(rates())) == advice("status")
+  expect refusal(() => failures.compare(:above, rates())) == advice("status")
 }
 
 test "nor is one class of status paired with another" {
-  errors = rate_of([matches("status", "5..")])
+  failures = rate_of([matches("status", "5..")])
   other = each(equals("status", "200"), not_matches("status", "5.."), not_equals("status", "200"))
-  expect refusal(() => errors.divided_by(rate_of([other]))) == advice("status")
-  expect refusal(() => rate_of([matches("status", "4..")]).plus(errors)) == advice("status")
+  expect refusal(() => failures.divided_by(rate_of([other]))) == advice("status")
+  expect refusal(() => rate_of([matches("status", "4..")]).plus(failures)) == advice("status")
 }
 
 test "sides that aren't matched on all of their labels are accepted" {
-  errors = rate_of([matches("status", "5..")]).sum_by(["job"])
-  expect errors.divided_by(rate_of([]).sum_by(["job"])).build().text
-    == `sum by (job) (rate(http_requests_total{status=~"5.."}[5m]))`
-      + " / sum by (job) (rate(http_requests_total[5m]))"
+  failures = rate_of([matches("status", "5..")]).sum_by(["job"])
+  expect failures.divided_by(total()).build().text
+    == `sum by (job) (rate(requests_total{status=~"5.."}[5m]))`
+      + " / sum by (job) (rate(requests_total[5m]))"
   expect rate_of([equals("status", "500")])
       .divided_by(rate_of([equals("status", "200")]))
       .build().text
-    == `rate(http_requests_total{status="500"}[5m])`
-      + ` / on (job) rate(http_requests_total{status="200"}[5m])`
+    == `rate(requests_total{status="500"}[5m])`
+      + ` / on (job) rate(requests_total{status="200"}[5m])`
 }
 
 test "another window makes a different query" {
   expect rate_of([equals("status", "500")]).divided_by(requests().rate(1h)).build().text
-    == `rate(http_requests_total{status="500"}[5m]) / rate(http_requests_total[1h])`
+    == `rate(requests_total{status="500"}[5m]) / rate(requests_total[1h])`
 }
 
 test "sides with the same filters are accepted, in whatever order" {
-  expect rate_of([]).times(rate_of([])).build().text
-    == "rate(http_requests_total[5m]) * rate(http_requests_total[5m])"
+  expect rates().times(rates()).build().text
+    == "rate(requests_total[5m]) * rate(requests_total[5m])"
 
   filters = [matches("job", "a.*"), not_matches("job", "ab"), one_of("status", ["500", "503"])]
   expect rate_of(filters).times(rate_of(filters.reversed())) succeeds
@@ -65,13 +61,12 @@ test "sides with the same filters are accepted, in whatever order" {
 
 test "a filter that turns a clause around doesn't make a different query" {
   limit = gauge("limit", ["job", "resource"]).filter(equals("resource", "memory"))
-  used = gauge("used", ["job", "pod"])
-  one = limit.minus(used.filter(equals("pod", "a")))
-  expect refusal(() => one.divided_by(limit.minus(used))) == advice("pod")
+  one = limit.minus(used().filter(equals("pod", "a")))
+  expect refusal(() => one.divided_by(limit.minus(used()))) == advice("pod")
 }
 
 test "a metric is the same however often it's declared" {
-  api = gauge("used", ["job", "pod"]).filter(equals("job", "api"))
+  api = used().filter(equals("job", "api"))
   expect refusal(() => api.minus(gauge("used", ["pod", "job"]))) == advice("job")
   expect refusal(() => api.sum_by(["job"]).minus(gauge("used", ["job"]).sum_by(["job"])))
     == advice("job")
@@ -91,10 +86,9 @@ test "a filter on a label that a pair drops makes a different query" {
 }
 
 test "a filter on the inputs can't turn two queries into copies" {
-  errors = rate_of([equals("job", "api"), equals("status", "500")]).sum_by(["job"])
-  share = errors.divided_by(rate_of([]).sum_by(["job"]))
-  query =
-    each(share, share.as_percent().max_by([]), rate_of([]).times(share), share.times(rate_of([])))
+  failures = rate_of([equals("job", "api"), equals("status", "500")]).sum_by(["job"])
+  share = failures.divided_by(total())
+  query = each(share, share.as_percent().max_by([]), rates().times(share), share.times(rates()))
   expect refusal(() => query.filter_inputs(equals("status", "500"))) == advice("job")
   expect query.filter_inputs(one_of("status", ["500", "200"])) succeeds
 }
@@ -104,146 +98,147 @@ fn where_found(first: Query, is_found: Bool, second: Query) -> Query {
 }
 
 test "looking for partners is a step like any other" {
-  (used, quota) = (gauge("used", ["job", "pod"]), gauge("quota", ["job", "resource"]))
-  (memory, api) = (equals("resource", "memory"), equals("job", "api"))
+  limit = gauge("limit", ["job", "resource"])
+  (of_memory, api) = (equals("resource", "memory"), equals("job", "api"))
   is_found = each(true, false)
-  query = where_found(used, is_found, quota.filter(memory))
+  query = where_found(used(), is_found, limit.filter(of_memory))
   filtered = each(
     query.filter(api),
     query.filter_inputs(api),
-    where_found(used.filter(api), is_found, quota.filter(memory)),
+    where_found(used().filter(api), is_found, limit.filter(of_memory)),
   )
   expect refusal(() => filtered.minus(query)) == advice("job")
-  expect filtered.minus(used) succeeds
-  expect filtered.minus(where_found(used, not is_found, quota.filter(memory))) succeeds
+  expect filtered.minus(used()) succeeds
+  expect filtered.minus(where_found(used(), not is_found, limit.filter(of_memory))) succeeds
   expect filtered.minus(
-    where_found(used, is_found, quota.filter(equals("resource", "cpu")))
+    where_found(used(), is_found, limit.filter(equals("resource", "cpu")))
   ) succeeds
 }
 
 test "the second query's filter makes a different query once its label is summed away" {
-  (used, quota) = (gauge("used", ["job", "pod"]), gauge("quota", ["job"]))
   (api, one_pod) = (equals("job", "api"), equals("pod", "a"))
-  others = used.except_where(quota.filter(api)).sum_by(["pod"])
-  expect others.filter(one_pod).minus(used.except_where(quota).sum_by(["pod"])) succeeds
+  others = used().except_where(quota().filter(api)).sum_by(["pod"])
+  expect others.filter(one_pod).minus(used().except_where(quota()).sum_by(["pod"])) succeeds
 
   // Here it makes no difference, since the first query has the same filter.
-  early = used.filter(api).except_where(quota).sum_by(["pod"])
-  late = used.except_where(quota).filter(api).sum_by(["pod"])
+  early = used().filter(api).except_where(quota()).sum_by(["pod"])
+  late = used().except_where(quota()).filter(api).sum_by(["pod"])
   expect refusal(() => early.filter(one_pod).minus(late)) == advice("pod")
 }
 
 test "a filter on the inputs can't turn a query and its partners into copies" {
-  errors = rate_of([equals("job", "api"), equals("status", "500")]).sum_by(["job"])
-  query = where_found(errors, each(true, false), rate_of([]).sum_by(["job"]))
+  failures = rate_of([equals("job", "api"), equals("status", "500")]).sum_by(["job"])
+  query = where_found(failures, each(true, false), total())
   expect refusal(() => query.filter_inputs(equals("status", "500"))) == advice("job")
 }
 
 test "or else is a step like any other, even once a filter has ruled out a side" {
   (api, web) = (equals("job", "api"), equals("job", "web"))
-  (quota, standard) = (gauge("quota", ["job"]), gauge("standard", ["job"]))
-  query = each(quota.or_else(standard), quota.filter(api).or_else(standard.filter(web)))
+  query = each(quota().or_else(standard()), quota().filter(api).or_else(standard().filter(web)))
   expect refusal(() => query.filter(web).minus(query)) == advice("job")
   expect refusal(() => query.minus(query.filter(api))) == advice("job")
   expect query.minus(query) succeeds
-  expect query.filter(web).minus(standard) succeeds
-  expect query.filter(web).minus(standard.or_else(quota)) succeeds
+  expect query.filter(web).minus(standard()) succeeds
+  expect query.filter(web).minus(standard().or_else(quota())) succeeds
 }
 
 test "either side's filter makes a different query once its label is summed away" {
-  (used, spare) = (gauge("used", ["job", "pod"]), gauge("spare", ["job", "pod"]))
+  spare = gauge("spare", ["job", "pod"])
   (api, one_pod) = (equals("job", "api"), equals("pod", "a"))
-  uneven = each(used.filter(one_pod).or_else(spare), used.or_else(spare.filter(one_pod)))
-  expect uneven.sum_by(["job"]).filter(api).minus(used.or_else(spare).sum_by(["job"])) succeeds
-  expect uneven.times(used)
-    .or_else(used.times(used))
+  uneven = each(used().filter(one_pod).or_else(spare), used().or_else(spare.filter(one_pod)))
+  expect uneven.sum_by(["job"]).filter(api).minus(used().or_else(spare).sum_by(["job"])) succeeds
+  expect uneven.times(used())
+    .or_else(used().times(used()))
     .sum_by(["job"])
     .filter(api)
-    .minus(used.or_else(spare).times(used).or_else(used.times(used)).sum_by(["job"])) succeeds
+    .minus(used()
+      .or_else(spare)
+      .times(used())
+      .or_else(used().times(used()))
+      .sum_by(["job"])) succeeds
 
   // A filter on the whole of it is the same at any later step.
-  early = used.or_else(spare).filter(one_pod).times(used).sum_by(["job"])
-  late = used.or_else(spare).times(used.filter(one_pod)).sum_by(["job"])
+  early = used().or_else(spare).filter(one_pod).times(used()).sum_by(["job"])
+  late = used().or_else(spare).times(used().filter(one_pod)).sum_by(["job"])
   expect refusal(() => early.filter(api).minus(late)) == advice("job")
 }
 
 test "the sides of an or else may be copies, but a pair within one may not" {
-  errors = rate_of([equals("job", "api"), equals("status", "500")]).sum_by(["job"])
-  (total, failed) = (rate_of([]).sum_by(["job"]), equals("status", "500"))
-  expect errors.or_else(total).filter_inputs(failed) succeeds
+  failures = rate_of([equals("job", "api"), equals("status", "500")]).sum_by(["job"])
+  failed = equals("status", "500")
+  expect failures.or_else(total()).filter_inputs(failed) succeeds
 
-  query = each(errors.plus(total).or_else(total), total.or_else(errors.plus(total)))
+  query = each(failures.plus(total()).or_else(total()), total().or_else(failures.plus(total())))
   expect refusal(() => query.filter_inputs(failed)) == advice("job")
 }
 
 test "or zero is a step like any other, even once a filter has ruled out its zeros" {
   (api, web) = (equals("job", "api"), equals("job", "web"))
-  (errors, total) =
-    (rate_of([equals("status", "500")]).sum_by(["job"]), rate_of([]).sum_by(["job"]))
-  second = each(total, total.filter(api))
-  query = errors.or_zero(second)
-  filtered = each(query.filter(web), query.filter_inputs(api), errors.filter(api).or_zero(second))
+  failures = rate_of([equals("status", "500")]).sum_by(["job"])
+  second = each(total(), total().filter(api))
+  query = failures.or_zero(second)
+  filtered = each(query.filter(web), query.filter_inputs(api), failures.filter(api).or_zero(second))
   expect refusal(() => filtered.minus(query)) == advice("job")
-  expect filtered.minus(errors) succeeds
-  expect filtered.minus(errors.or_zero(rate_of([equals("status", "200")]).sum_by(["job"]))) succeeds
-  expect filtered.minus(errors.or_else(second.count_by(["job"]).scaled(0.0, errors.unit))) succeeds
+  expect filtered.minus(failures) succeeds
+  expect filtered.minus(failures.or_zero(rate_of([equals("status", "200")])
+    .sum_by(["job"]))) succeeds
+  expect filtered.minus(
+    failures.or_else(second.count_by(["job"]).scaled(0.0, failures.unit))
+  ) succeeds
 }
 
 test "a filter on one side that doesn't show in the result's own doesn't make it a copy" {
-  (quota, standard) = (gauge("quota", ["job"]), gauge("standard", ["job"]))
   api = equals("job", "api")
   (uneven, even) = each(
-    (standard.except_where(quota.filter(api)), standard.except_where(quota)),
-    (standard.or_zero(quota.filter(api)), standard.or_zero(quota)),
-    (quota.filter(api).or_else(standard), quota.or_else(standard)),
+    (standard().except_where(quota().filter(api)), standard().except_where(quota())),
+    (standard().or_zero(quota().filter(api)), standard().or_zero(quota())),
+    (quota().filter(api).or_else(standard()), quota().or_else(standard())),
   )
   expect uneven.minus(even).filter_inputs(not_equals("job", "test")) succeeds
 
   // It makes a different query once its label is summed away, from either side of a pair.
-  used = gauge("used", ["job", "pod"])
-  one_pod = used.times(uneven).sum_by(["pod"]).filter(equals("pod", "a"))
-  expect one_pod.minus(used.times(even).sum_by(["pod"])) succeeds
+  one_pod = used().times(uneven).sum_by(["pod"]).filter(equals("pod", "a"))
+  expect one_pod.minus(used().times(even).sum_by(["pod"])) succeeds
 }
 
 test "the second query's filter makes a different query if it isn't matched on" {
-  (used, quota) = (gauge("used", ["job", "pod"]).sum_by(["pod"]), gauge("quota", ["job"]))
-  apart = used.filter(equals("pod", "a")).except_where(quota.filter(equals("job", "web")))
-  other = used.except_where(quota.filter(equals("job", "api")))
+  by_pod = used().sum_by(["pod"])
+  apart = by_pod.filter(equals("pod", "a")).except_where(quota().filter(equals("job", "web")))
+  other = by_pod.except_where(quota().filter(equals("job", "api")))
   expect apart.minus(other) succeeds
   expect other.minus(apart) succeeds
 }
 
 test "a ranking is a step like any other, whichever side of it a filter is on" {
-  (used, api) = (gauge("used", ["job", "pod"]), equals("job", "api"))
+  api = equals("job", "api")
   within: List<Text> = each([], ["job"], ["pod"])
-  query = used.highest(2, within)
+  query = used().highest(2, within)
   filtered = each(query.filter(api), query.filter_inputs(api))
   expect refusal(() => filtered.minus(query)) == advice("job")
   expect refusal(() => query.except_where(filtered)) == advice("job")
   expect filtered.minus(query.filter(api)) succeeds
-  expect filtered.minus(used) succeeds
-  expect filtered.minus(used.highest(3, within)) succeeds
-  expect filtered.minus(used.lowest(2, within)) succeeds
-  expect filtered.minus(used.highest(2, ["job", "pod"])) succeeds
+  expect filtered.minus(used()) succeeds
+  expect filtered.minus(used().highest(3, within)) succeeds
+  expect filtered.minus(used().lowest(2, within)) succeeds
+  expect filtered.minus(used().highest(2, ["job", "pod"])) succeeds
 }
 
 test "copies whose values may differ are accepted once filtered alike, or after the pair" {
-  (used, api) = (gauge("used", ["job", "pod"]), equals("job", "api"))
-  (own, worst) = (used.filter(api).highest(2, []), used.highest(2, []))
+  api = equals("job", "api")
+  (own, worst) = (used().filter(api).highest(2, []), used().highest(2, []))
   expect refusal(() => own.except_where(worst)) == advice("job")
   expect returned(own.except_where(worst.filter(api))) == "api d 7"
 
-  (quota, standard) = (gauge("quota", ["job"]), gauge("standard", ["job"]))
-  (uneven, even) = (quota.filter(api).or_else(standard), quota.or_else(standard))
+  (uneven, even) = (quota().filter(api).or_else(standard()), quota().or_else(standard()))
   no_cron = not_equals("job", "cron")
   expect refusal(() => uneven.filter(no_cron).minus(even)) == advice("job")
   expect returned(uneven.minus(even).filter(no_cron)) == "api 0, web -60"
 }
 
 test "a filter before a ranking isn't the same as one after it, once its label is summed away" {
-  (used, api) = (gauge("used", ["job", "pod"]), equals("job", "api"))
+  api = equals("job", "api")
   is_by_job = each(true, false)
-  query = used.highest(2, if is_by_job { ["job"] } else { [] })
+  query = used().highest(2, if is_by_job { ["job"] } else { [] })
   early = query.filter_inputs(api).sum_by(["pod"])
   late = query.filter(api).sum_by(["pod"])
   one_pod = late.filter(equals("pod", "a"))
@@ -253,11 +248,10 @@ test "a filter before a ranking isn't the same as one after it, once its label i
 }
 
 test "a filter on the inputs can't make copies of two rankings, or of a pair that's ranked" {
-  errors = rate_of([equals("job", "api"), equals("status", "500")]).sum_by(["job"])
-  total = rate_of([]).sum_by(["job"])
+  failures = rate_of([equals("job", "api"), equals("status", "500")]).sum_by(["job"])
   query = each(
-    errors.divided_by(total).highest(2, []),
-    errors.highest(2, []).divided_by(total.highest(2, [])),
+    failures.divided_by(total()).highest(2, []),
+    failures.highest(2, []).divided_by(total().highest(2, [])),
   )
   expect refusal(() => query.filter_inputs(equals("status", "500"))) == advice("job")
 }

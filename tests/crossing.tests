@@ -3,7 +3,7 @@
 import promql { Query, equals, matches, not_equals }
 
 import ./helpers { refusal }
-import ./world { counter, in_pods, of_job, quota, returned, up, used }
+import ./world { in_pods, of_job, quota, requests, returned, up, used }
 
 fn used_by(job: Str, pod: Str) -> Query { of_job(used(), job).filter(equals("pod", pod)) }
 
@@ -74,7 +74,7 @@ test "a later filter can leave the sides differing on just one label" {
 }
 
 test "or zero's other refusals come first" {
-  expect two().or_zero(counter()) fails :needs_rate(_)
+  expect two().or_zero(requests()) fails :needs_rate(_)
   expect two().or_zero(quota()) fails :one_sided_label("pod")
   expect two().or_zero(of_job(up(), "cron")) fails :contradictory_filters("job")
   expect two().or_zero(of_job(two(), "web")) fails :paired_with_itself("job")

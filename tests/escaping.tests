@@ -14,13 +14,13 @@ fn found(query: Query, label: Str, data: [Stored]) -> List<Text> {
 
 fn check_values(a: Text, b: Text) {
   values = Set.of([a, b, a + b, "{a}|{b}", "", "other"]).keys()
-  data = stored("up", "job", values)
-  up = metric("up", :gauge, ratio, ["job"])
-  expect found(up.filter(equals("job", a)), "job", data) == [a]
-  expect found(up.filter(not_equals("job", a)), "job", data) == values.filter(v => v != a)
-  expect found(up.filter(one_of("job", [a, b])), "job", data)
+  data = stored("probe", "job", values)
+  probe = metric("probe", :gauge, ratio, ["job"])
+  expect found(probe.filter(equals("job", a)), "job", data) == [a]
+  expect found(probe.filter(not_equals("job", a)), "job", data) == values.filter(v => v != a)
+  expect found(probe.filter(one_of("job", [a, b])), "job", data)
     == values.filter(v => v == a or v == b)
-  expect found(up.filter(none_of("job", [a, b])), "job", data)
+  expect found(probe.filter(none_of("job", [a, b])), "job", data)
     == values.filter(v => v != a and v != b)
 }
 
@@ -39,11 +39,11 @@ test "every character that's written as an escape finds just itself" {
 
 test "a regular expression can't end its own quotes" {
   values: List<Text> = [`a"`, `a\`, "a\n", "a"]
-  data = stored("up", "job", values)
+  data = stored("probe", "job", values)
   (regex, value) = each((`a"`, `a"`), (`a\\`, `a\`), ("a\n", "a\n"))
-  up = metric("up", :gauge, ratio, ["job"])
-  expect found(up.filter(matches("job", regex)), "job", data) == [value]
-  expect found(up.filter(not_matches("job", regex)), "job", data)
+  probe = metric("probe", :gauge, ratio, ["job"])
+  expect found(probe.filter(matches("job", regex)), "job", data) == [value]
+  expect found(probe.filter(not_matches("job", regex)), "job", data)
     == values.filter(other => other != value)
 }
 

@@ -4,7 +4,7 @@ import promql { Query, bytes, equals, matches, metric, none_of, not_equals, not_
 
 import ./helpers { refusal }
 import ./world {
-  counter, latency, of_job, p99, quota, rates, returned, split, standard, total, used,
+  latency, of_job, p99, quota, rates, requests, returned, split, standard, total, used,
 }
 
 test "or else has the second query's series where the first has none" {
@@ -68,8 +68,8 @@ test "the sides need the same unit, labels and regular expressions" {
   expect refusal(() => used().or_else(quota()))
     == `only one side has the label "pod", so sum it away first`
   expect quota().or_else(total()) fails :different_units(_, _)
-  expect total().or_else(counter()) fails :needs_rate(_)
-  expect counter().or_else(counter()) fails :needs_rate(_)
+  expect total().or_else(requests()) fails :needs_rate(_)
+  expect requests().or_else(requests()) fails :needs_rate(_)
 
   some_jobs = quota().filter(matches("job", "a.*"))
   expect some_jobs.or_else(standard()) fails :different_patterns("job")
@@ -98,9 +98,10 @@ test "the sides may be one metric under different filters" {
 }
 
 test "a percentile on either side can't be summed, and is named only if it's on both" {
-  (mean, p50) = (latency().mean(5m), latency().percentile(50.0, 5m))
+  by_job = latency().sum_by(["job"])
+  (mean, p50) = (by_job.mean(5m), by_job.percentile(50.0, 5m))
   (query, legend) = each(
-    (p99().or_else(latency().percentile(99.0, 1h)), `p99 {{job}}`),
+    (p99().or_else(by_job.percentile(99.0, 1h)), `p99 {{job}}`),
     (mean.or_else(p99()), `{{job}}`),
     (p99().or_else(mean), `{{job}}`),
     (p99().or_else(p50), `{{job}}`),

@@ -1,54 +1,54 @@
 import promql { Filter, equals, matches, metric, none_of, not_equals, not_matches, one_of, ratio }
 
 import ./helpers { filtered_by }
-import ./metrics { latency, memory, requests }
+import ./world { calls, latency, memory, requests }
 
-fn up_with(filters: [Filter]) -> Text {
-  filtered_by(metric("up", :gauge, ratio, ["job", "zone", "service.name", "inf"]), filters)
+fn probe_with(filters: [Filter]) -> Text {
+  filtered_by(metric("probe", :gauge, ratio, ["job", "zone", "service.name", "inf"]), filters)
     .build().text
 }
 
 test "each kind of filter is written on the metric" {
-  expect up_with([equals("job", "api")]) == `up{job="api"}`
-  expect up_with([not_equals("job", "api")]) == `up{job!="api"}`
-  expect up_with([one_of("job", ["api", "web"])]) == `up{job=~"api|web"}`
-  expect up_with([none_of("job", ["api", "web"])]) == `up{job!="api", job!="web"}`
-  expect up_with([none_of("job", [])]) == "up"
-  expect up_with([matches("job", "a.*"), not_matches("zone", `\d`)])
-    == `up{job=~"a.*", zone!~"\\d"}`
+  expect probe_with([equals("job", "api")]) == `probe{job="api"}`
+  expect probe_with([not_equals("job", "api")]) == `probe{job!="api"}`
+  expect probe_with([one_of("job", ["api", "web"])]) == `probe{job=~"api|web"}`
+  expect probe_with([none_of("job", ["api", "web"])]) == `probe{job!="api", job!="web"}`
+  expect probe_with([none_of("job", [])]) == "probe"
+  expect probe_with([matches("job", "a.*"), not_matches("zone", `\d`)])
+    == `probe{job=~"a.*", zone!~"\\d"}`
 }
 
 test "filters on one label are merged" {
-  expect up_with([one_of("job", ["api", "web"]), not_equals("job", "web")]) == `up{job="api"}`
-  expect up_with([not_equals("job", "web"), equals("job", "api")]) == `up{job="api"}`
-  expect up_with([matches("job", "a.*"), matches("job", "a.*")]) == `up{job=~"a.*"}`
+  expect probe_with([one_of("job", ["api", "web"]), not_equals("job", "web")]) == `probe{job="api"}`
+  expect probe_with([not_equals("job", "web"), equals("job", "api")]) == `probe{job="api"}`
+  expect probe_with([matches("job", "a.*"), matches("job", "a.*")]) == `probe{job=~"a.*"}`
 }
 
 test "a filter that would leave nothing is refused" {
   second = each(equals("job", "web"), not_equals("job", "api"), one_of("job", []))
-  expect up_with([equals("job", "api"), second]) fails :contradictory_filters("job")
-  expect up_with([equals("pod", "a")]) fails :unknown_label("pod")
+  expect probe_with([equals("job", "api"), second]) fails :contradictory_filters("job")
+  expect probe_with([equals("pod", "a")]) fails :unknown_label("pod")
 }
 
 test "values and odd names are escaped" {
-  expect up_with([equals("job", `"} or up{a="\`)]) == `up{job="\"} or up{a=\"\\"}`
-  expect up_with([equals("job", "é\n\u{fffd}")]) == `up{job="é\u000a\ufffd"}`
-  expect up_with([one_of("job", ["a.b", ".*|"])]) == `up{job=~"a\\.b|\\.\\*\\|"}`
-  expect up_with([equals("service.name", "a"), equals("inf", "")])
-    == `up{"service.name"="a", "inf"=""}`
+  expect probe_with([equals("job", `"} or up{a="\`)]) == `probe{job="\"} or up{a=\"\\"}`
+  expect probe_with([equals("job", "é\n\u{fffd}")]) == `probe{job="é\u000a\ufffd"}`
+  expect probe_with([one_of("job", ["a.b", ".*|"])]) == `probe{job=~"a\\.b|\\.\\*\\|"}`
+  expect probe_with([equals("service.name", "a"), equals("inf", "")])
+    == `probe{"service.name"="a", "inf"=""}`
 
   dotted = metric("cpu.time", :gauge, ratio, ["job"]).filter(equals("job", "api"))
   expect dotted.build().text == `{__name__="cpu.time", job="api"}`
 }
 
 test "a filter on the inputs reaches every metric, through sums that drop its label" {
-  total = requests().sum_by(["job"])
+  total = calls().sum_by(["job"])
   errors = total.filter_inputs(matches("status", "5.."))
-  share = errors.rate(5m).divided_by(total.rate(5m)).filter_inputs(equals("instance", "a"))
+  share = errors.rate(5m).divided_by(total.rate(5m)).filter_inputs(equals("pod", "a"))
   expect share.label_names() == ["job"]
   expect share.build().text
-    == `sum by (job) (rate(requests_total{instance="a", status=~"5.."}[5m]))`
-      + ` / sum by (job) (rate(requests_total{instance="a"}[5m]))`
+    == `sum by (job) (rate(calls_total{pod="a", status=~"5.."}[5m]))`
+      + ` / sum by (job) (rate(calls_total{pod="a"}[5m]))`
 }
 
 test "a filter on the inputs is refused unless every metric can take it" {

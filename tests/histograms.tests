@@ -1,7 +1,7 @@
 import promql { equals, metric, ratio, seconds, unit }
 
-import ./metrics { latency, memory, requests }
 import ./helpers { refusal }
+import ./world { latency, memory, requests }
 
 test "a sum keeps the buckets apart, and the percentile then drops their label" {
   built = latency().sum_by(["job"]).percentile(99.0, 5m).filter(equals("job", "api")).build()
@@ -75,28 +75,28 @@ test "any rank in range is written as its hundredth" (rank: F64) {
 }
 
 test "percentiles aren't added up" {
-  p99 = latency().percentile(99.0, 5m)
+  per_pod = latency().percentile(99.0, 5m)
   query = each(
-    p99,
-    p99.scaled(1000.0, unit("milliseconds")),
-    p99.filter(equals("job", "api")).threshold(:above, 1.0, seconds),
-    p99.compare(:above, latency().mean(5m)),
+    per_pod,
+    per_pod.scaled(1000.0, unit("milliseconds")),
+    per_pod.filter(equals("job", "api")).threshold(:above, 1.0, seconds),
+    per_pod.compare(:above, latency().mean(5m)),
   )
 
   advice = "a sum or an average of percentiles isn't a percentile, so sum the histogram first"
   expect refusal(() => query.sum_by(["job"])) == advice
-  expect refusal(() => query.sum_without(["instance"])) == advice
+  expect refusal(() => query.sum_without(["pod"])) == advice
   expect refusal(() => query.average_by(["job"])) == advice
 }
 
 test "percentiles can be ranked, counted and paired, and means can be averaged" {
-  (p99, mean) = (latency().percentile(99.0, 5m), latency().mean(5m))
-  expect p99.max_by(["job"]).build().text
+  (per_pod, mean) = (latency().percentile(99.0, 5m), latency().mean(5m))
+  expect per_pod.max_by(["job"]).build().text
     == "max by (job) (histogram_quantile(0.99, rate(latency_seconds_bucket[5m])))"
-  expect p99.min_by(["job"]) succeeds
-  expect p99.count_by(["job"]) succeeds
+  expect per_pod.min_by(["job"]) succeeds
+  expect per_pod.count_by(["job"]) succeeds
 
-  unnamed = each(mean, p99.max_by(["job"]), p99.minus(mean), mean.compare(:below, p99))
+  unnamed = each(mean, per_pod.max_by(["job"]), per_pod.minus(mean), mean.compare(:below, per_pod))
   expect unnamed.average_by(["job"]) succeeds
   expect unnamed.sum_by(["job"]) succeeds
 }

@@ -1,16 +1,16 @@
 import promql { equals, metric, one_of, seconds, unit }
 
-import ./metrics { latency, memory, requests }
+import ./world { latency, memory, p99, requests, target }
 
 test "a legend has the labels that tell the series apart" {
-  expect memory().build().legend == `{{job}} {{instance}} {{area}}`
+  expect memory().build().legend == `{{job}} {{pod}} {{area}}`
   expect memory().sum_by(["job"]).build().legend == `{{job}}`
-  expect memory().filter(equals("job", "api")).build().legend == `{{instance}} {{area}}`
+  expect memory().filter(equals("job", "api")).build().legend == `{{pod}} {{area}}`
   expect memory().sum_by(["job"]).filter(one_of("job", ["a", "b"])).build().legend == `{{job}}`
 
   // A label that one side of a match fixes is fixed in the result.
   limit = memory().max_by(["job"]).filter(equals("job", "api"))
-  expect memory().divided_by(limit).build().legend == `{{instance}} {{area}}`
+  expect memory().divided_by(limit).build().legend == `{{pod}} {{area}}`
 }
 
 test "a legend says which percentile it is" {
@@ -23,9 +23,7 @@ test "a legend says which percentile it is" {
 }
 
 test "a percentile that's compared with a target is still named" {
-  target = metric("target_seconds", :gauge, seconds, ["job"])
-  slow = latency().sum_by(["job"]).percentile(99.0, 5m).compare(:above, target)
-  expect slow.build().legend == `p99 {{job}}`
+  expect p99().compare(:above, target()).build().legend == `p99 {{job}}`
 }
 
 test "a single series still has a legend" {

@@ -1,8 +1,8 @@
 import promql { Query, bytes, equals, matches, metric, not_equals, one_of, ratio, seconds, unit }
 
 import ./helpers { gauge }
-import ./metrics { memory, requests }
 import ./prometheus { Series, run, sample }
+import ./world { memory, rates, requests, results, total, used }
 
 fn divided(left: List<Text>, right: List<Text>) -> (Text, List<Text>) {
   built = gauge("a", left).divided_by(gauge("b", right)).build()
@@ -37,14 +37,14 @@ test "a match of many with many is refused" {
 }
 
 test "a label that's fixed by a filter can't make many series" {
-  built = gauge("used", ["job", "pod"]).divided_by(memory_limit()).build()
+  built = used().divided_by(memory_limit()).build()
   expect built.text == `used / on (job) group_left (resource) limit{resource="memory"}`
   expect built.labels == ["job", "pod", "resource"]
 }
 
 test "one pod's series is still that pod's after a match with its job's" {
-  used = gauge("used", ["job", "pod"]).filter(one_of("pod", ["a"]))
-  excess = used.minus(gauge("base", ["job"]))
+  one_pod = used().filter(one_of("pod", ["a"]))
+  excess = one_pod.minus(gauge("base", ["job"]))
   expect excess.compare(:above, gauge("slack", ["job", "pod"])).build().text
     == `used{pod="a"} - on (job) group_left () base > slack`
   expect excess.sum_by(["pod"]) succeeds
@@ -54,40 +54,39 @@ fn memory_limit() -> Query {
   gauge("limit", ["job", "resource"]).filter(equals("resource", "memory"))
 }
 
-// What a query returns for a pod that uses half of its memory.
-fn with_memory_target(query: Query, target: F64) -> List<Series> {
-  run(query.build().text, [
-    sample("used", [("job", "api"), ("pod", "a")], 50.0),
+// What a query returns if api's pod a, which uses 50, is at half of its memory limit.
+fn with_memory_goal(query: Query, goal: F64) -> List<Series> {
+  results(query, [
     sample("limit", [("job", "api"), ("resource", "memory")], 100.0),
-    sample("target", [("job", "api"), ("resource", "memory")], target),
-    sample("target", [("job", "api"), ("resource", "cpu")], 0.2),
+    sample("goal", [("job", "api"), ("resource", "memory")], goal),
+    sample("goal", [("job", "api"), ("resource", "cpu")], 0.2),
   ])
 }
 
-test "a ratio to the memory limit meets only the memory target" {
-  share = gauge("used", ["job", "pod"]).filter(equals("pod", "a")).divided_by(memory_limit())
-  over = share.compare(:above, metric("target", :gauge, ratio, ["job", "resource"]))
+test "a ratio to the memory limit meets only the memory goal" {
+  share = used().filter(equals("pod", "a")).divided_by(memory_limit())
+  over = share.compare(:above, metric("goal", :gauge, ratio, ["job", "resource"]))
   labels = sample("", [("job", "api"), ("pod", "a"), ("resource", "memory")], 0.0).series.labels
-  expect with_memory_target(over, 0.9) == []
-  expect with_memory_target(over, 0.4) == [Series { labels, value: 0.5 }]
+  expect with_memory_goal(over, 0.9) == []
+  expect with_memory_goal(over, 0.4) == [Series { labels, value: 0.5 }]
 
   built = share.build()
   expect built.text == `used{pod="a"} / on (job) group_left (resource) limit{resource="memory"}`
   expect built.labels == ["job", "pod", "resource"]
   expect built.legend == `{{job}}`
-  expect over.build().text == built.text + " > on (job, resource) group_left () target"
+  expect over.build().text == built.text + " > on (job, resource) group_left () goal"
 }
 
 test "the left side's fixed label is kept too, and can be filtered and summed by" {
-  spare = memory_limit().minus(gauge("used", ["job", "pod"]))
+  spare = memory_limit().minus(used())
   built = spare.build()
   expect built.text == `limit{resource="memory"} - on (job) group_right (resource) used`
   expect built.labels == ["job", "resource", "pod"]
   expect built.legend == `{{job}} {{pod}}`
   expect spare.filter(equals("resource", "memory")).build() == built
   expect spare.filter(equals("resource", "cpu")) fails :contradictory_filters("resource")
-  expect with_memory_target(spare.sum_by(["resource"]), 0.9)
-    == [sample("", [("resource", "memory")], 50.0).series]
+  expect with_memory_goal(spare.sum_by(["resource"]), 0.9)
+    == [sample("", [("resource", "memory")], (100.0 - 50.0) + (100.0 - 7.0)).series]
 }
 
 test "a filter on one side's own label does the same before a match as after it" {
@@ -108,17 +107,16 @@ test "a filter on one side's own label does the same before a match as after it"
 test "a label whose values can't agree is left out of the match" {
   heap = memory().filter(equals("area", "heap"))
   both = heap.plus(memory().filter(equals("area", "stack"))).build()
-  expect both.text == `memory_bytes{area="heap"} + on (job, instance) memory_bytes{area="stack"}`
-  expect both.labels == ["job", "instance"]
+  expect both.text == `memory_bytes{area="heap"} + on (job, pod) memory_bytes{area="stack"}`
+  expect both.labels == ["job", "pod"]
 
   others = memory().filter(not_equals("area", "heap"))
   expect others.divided_by(heap).build().text
-    == `memory_bytes{area!="heap"} / on (job, instance) group_left () memory_bytes{area="heap"}`
+    == `memory_bytes{area!="heap"} / on (job, pod) group_left () memory_bytes{area="heap"}`
 }
 
 test "a filter goes to each side that its label comes from, and no other" {
-  rates = requests().rate(5m)
-  share = rates.sum_by(["job", "status"]).divided_by(rates.sum_by(["job"]))
+  share = rates().sum_by(["job", "status"]).divided_by(total())
   expect share.filter(equals("status", "500")).filter(equals("job", "api")).build().text
     == `sum by (job, status) (rate(requests_total{job="api", status="500"}[5m]))`
       + ` / on (job) group_left () sum by (job) (rate(requests_total{job="api"}[5m]))`

@@ -1,7 +1,7 @@
 import promql { Problem, bytes, equals, seconds }
 
-import ./metrics { memory, requests }
 import ./helpers { refusal }
+import ./world { memory, requests }
 
 fn message(problem: Problem) -> Text { "{problem}" }
 

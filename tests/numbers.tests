@@ -1,8 +1,6 @@
 import promql { Query, bytes, equals, metric, percent, ratio, seconds, unit }
 
-import ./metrics { memory, requests }
-
-fn up() -> Query { metric("up", :gauge, ratio, ["job"]) }
+import ./world { memory, requests, up }
 
 test "a threshold has to be in the query's unit" {
   expect memory().threshold(:at_least, 1e9, bytes).build().text == "memory_bytes >= 1000000000"
@@ -15,7 +13,7 @@ test "scaling changes the unit, and keeps the labels" {
   built = memory().scaled(8.0, unit("bits")).build()
   expect built.text == "memory_bytes * 8"
   expect built.unit == unit("bits")
-  expect built.labels == ["job", "instance", "area"]
+  expect built.labels == ["job", "pod", "area"]
 }
 
 test "only a ratio has a complement or a percentage" {

@@ -3,8 +3,8 @@
 import promql { Query, equals, matches, not_equals, one_of, ratio }
 
 import ./world {
-  counter, deploying, errors, latency, of_job, p99, paused, quota, rates, returned, standard, total,
-  up, used,
+  deploying, errors, latency, of_job, p99, paused, quota, rates, requests, returned, standard,
+  total, up, used,
 }
 
 fn busy() -> Query { total().threshold(:above, 1.0, total().unit) }
@@ -17,7 +17,7 @@ test "only where keeps the series that have a partner, in their own unit" {
 
 test "a series with several partners is kept once, and takes none of their labels" {
   query = total().only_where(up())
-  expect query.build().text == "sum by (job) (rate(http_requests_total[5m])) and on (job) up"
+  expect query.build().text == "sum by (job) (rate(requests_total[5m])) and on (job) up"
   expect query.label_names() == ["job"]
   expect returned(query) == "api 100, web 50"
 }
@@ -44,8 +44,8 @@ test "only where is refused where a pair would be" {
   )
   expect of_job(used(), "api")
     .only_where(quota().filter(matches("job", "a.*"))) fails :rests_on_pattern("job")
-  expect total().only_where(counter()) fails :needs_rate(_)
-  expect counter().only_where(total()) fails :needs_rate(_)
+  expect total().only_where(requests()) fails :needs_rate(_)
+  expect requests().only_where(total()) fails :needs_rate(_)
   expect total().only_where(latency()) fails :needs_statistic(_)
 }
 
@@ -114,8 +114,8 @@ test "except where is refused where a pair would be" {
   expect total().except_where(of_job(total(), "api")) fails :paired_with_itself("job")
   expect of_job(used(), "api")
     .except_where(quota().filter(matches("job", "a.*"))) fails :rests_on_pattern("job")
-  expect total().except_where(counter()) fails :needs_rate(_)
-  expect counter().except_where(total()) fails :needs_rate(_)
+  expect total().except_where(requests()) fails :needs_rate(_)
+  expect requests().except_where(total()) fails :needs_rate(_)
 }
 
 test "except where is a percentile just if its first query is" {

@@ -4,7 +4,9 @@ import promql { Query, bytes, equals, matches, metric, not_equals, one_of, ratio
 
 import ./prometheus { sample }
 import ./helpers { refusal }
-import ./world { counter, deploying, latency, of_job, p99, paused, quota, returned, standard, used }
+import ./world {
+  deploying, latency, of_job, p99, paused, quota, requests, returned, standard, used,
+}
 
 fn top_two() -> Query { used().highest(2, []) }
 
@@ -63,11 +65,12 @@ test "a ranking can be summed, ranked again or left out" {
 test "a ranked percentile is still one" {
   slowest = p99().highest(3, [])
   expect slowest.build().text
-    == "topk(3, histogram_quantile(0.99, rate(latency_seconds_bucket[5m])))"
+    == "topk(3, histogram_quantile(0.99, sum by (job, le) (rate(latency_seconds_bucket[5m]))))"
   expect slowest.unit == seconds
   expect slowest.build().legend == `p99 {{job}}`
 
-  query = each(slowest, p99().lowest(3, []), p99().or_else(latency().mean(5m)).highest(3, []))
+  mean = latency().sum_by(["job"]).mean(5m)
+  query = each(slowest, p99().lowest(3, []), p99().or_else(mean).highest(3, []))
   expect query.sum_by([]) fails :percentiles_added
   expect query.average_by([]) fails :percentiles_added
 }
@@ -84,12 +87,12 @@ test "the count is from 1 to a million" {
 test "a ranking needs values to rank, and its labels" {
   expect used().highest(2, ["zone"]) fails :unknown_label("zone")
   expect used().sum_by(["job"]).lowest(2, ["job", "pod"]) fails :unknown_label("pod")
-  expect counter().highest(2, []) fails :needs_rate(_)
-  expect counter().sum_by(["job"]).highest(2, []) fails :needs_rate(_)
+  expect requests().highest(2, []) fails :needs_rate(_)
+  expect requests().sum_by(["job"]).highest(2, []) fails :needs_rate(_)
   expect latency().highest(2, []) fails :needs_statistic(_)
 
-  expect counter().highest(0, ["zone"]) fails :invalid_count(0)
-  expect counter().highest(2, ["zone"]) fails :needs_rate(_)
+  expect requests().highest(0, ["zone"]) fails :invalid_count(0)
+  expect requests().highest(2, ["zone"]) fails :needs_rate(_)
 }
 
 test "a filter by a group's label is written on the metric" {

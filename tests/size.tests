@@ -28,15 +28,18 @@ test "ten thousand fallbacks are built, and filtered to one" {
 }
 
 test "zeros are checked against ten thousand fallbacks, and filled in ten thousand times" {
-  up = metric("up", :gauge, bytes, ["job", "pod"])
-  var query = up.filter(equals("job", "first")).filter(equals("pod", "a"))
+  pods = metric("pods", :gauge, bytes, ["job", "pod"])
+  var query = pods.filter(equals("job", "first")).filter(equals("pod", "a"))
   for i in 1..10_000 {
     next = metric("m{i}", :gauge, bytes, ["job", "pod"]).filter(equals("job", "j{i % 10}"))
     query = query.or_else(next.filter(equals("pod", "a")))
   }
 
-  expect query.or_else(up.filter(equals("pod", "b"))).or_zero(up) fails :crossed_sides("job", "pod")
-  for _ in 0..10_000 { query = query.scaled(2.0, bytes).or_zero(up) }
+  expect query.or_else(pods.filter(equals("pod", "b"))).or_zero(pods) fails :crossed_sides(
+    "job",
+    "pod",
+  )
+  for _ in 0..10_000 { query = query.scaled(2.0, bytes).or_zero(pods) }
   expect query.build().text.count("count by") == 10_000
 }
 

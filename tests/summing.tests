@@ -1,12 +1,12 @@
 import promql { bytes, equals, seconds, series, unit }
 
-import ./metrics { memory, requests }
+import ./world { calls, memory, requests }
 
 test "a rate is per second, and an increase keeps its unit" {
   rate = requests().rate(5m).build()
   expect rate.text == "rate(requests_total[5m])"
   expect rate.unit == unit("requests").per(seconds)
-  expect rate.labels == ["job", "instance", "status"]
+  expect rate.labels == ["job", "status"]
 
   increase = requests().increase(1h).build()
   expect increase.text == "increase(requests_total[1h])"
@@ -14,10 +14,10 @@ test "a rate is per second, and an increase keeps its unit" {
 }
 
 test "the rate comes before the sum, whichever is asked for first" {
-  expected = requests().rate(5m).sum_by(["job"]).build()
-  expect expected.text == "sum by (job) (rate(requests_total[5m]))"
-  expect requests().sum_by(["job"]).rate(5m).build() == expected
-  expect requests().sum_by(["job", "status"]).sum_without(["status"]).rate(5m).build() == expected
+  expected = calls().rate(5m).sum_by(["job"]).build()
+  expect expected.text == "sum by (job) (rate(calls_total[5m]))"
+  expect calls().sum_by(["job"]).rate(5m).build() == expected
+  expect calls().sum_by(["job", "status"]).sum_without(["status"]).rate(5m).build() == expected
 }
 
 test "nothing is computed from a counter without its rate" {
@@ -37,7 +37,7 @@ test "an aggregation keeps just the labels that it groups by" {
   expect built.text == "sum by (job, area) (memory_bytes)"
   expect built.labels == ["job", "area"]
   expect built.unit == bytes
-  expect memory().sum_without(["instance"]).build() == built
+  expect memory().sum_without(["pod"]).build() == built
 
   expect memory().average_by([]).build().text == "avg(memory_bytes)"
   expect memory().min_by(["job"]).max_by([]).build().text == "max(min by (job) (memory_bytes))"
@@ -45,10 +45,10 @@ test "an aggregation keeps just the labels that it groups by" {
 }
 
 test "a label that's been summed away can't be used" {
-  by_job = each(memory(), requests()).sum_by(["job"])
-  expect by_job.sum_by(["instance"]) fails :unknown_label("instance")
-  expect by_job.sum_without(["instance"]) fails :unknown_label("instance")
-  expect by_job.filter(equals("instance", "a")) fails :unknown_label("instance")
+  by_job = each(memory(), calls()).sum_by(["job"])
+  expect by_job.sum_by(["pod"]) fails :unknown_label("pod")
+  expect by_job.sum_without(["pod"]) fails :unknown_label("pod")
+  expect by_job.filter(equals("pod", "a")) fails :unknown_label("pod")
 }
 
 test "a filter goes down through sums and rates" {

@@ -6,9 +6,22 @@ import promql { Filter, Query, equals, matches, metric, one_of, ratio, seconds, 
 import ./helpers { gauge }
 import ./prometheus { Series, Stored, run, sample }
 
-pub fn counter() -> Query {
-  metric("http_requests_total", :counter, unit("requests"), ["job", "status"])
+pub fn requests() -> Query {
+  metric("requests_total", :counter, unit("requests"), ["job", "status"])
 }
+
+// A counter with one more label, so that it can be summed in two steps.
+pub fn calls() -> Query {
+  metric("calls_total", :counter, unit("calls"), ["job", "pod", "status"])
+}
+
+pub fn latency() -> Query {
+  metric("latency_seconds", :histogram, seconds, ["job", "pod"])
+}
+
+pub fn target() -> Query { metric("target", :gauge, seconds, ["job"]) }
+
+pub fn memory() -> Query { gauge("memory_bytes", ["job", "pod", "area"]) }
 
 pub fn used() -> Query { gauge("used", ["job", "pod"]) }
 
@@ -20,10 +33,8 @@ pub fn standard() -> Query { gauge("standard", ["job"]) }
 
 pub fn paused() -> Query { metric("paused", :gauge, ratio, ["job", "reason"]) }
 
-pub fn latency() -> Query { metric("latency_seconds", :histogram, seconds, ["job"]) }
-
 // Each of the three jobs lacks something. web has never failed, api's pod b doesn't say what it
-// uses, and cron has no quota and no `up`.
+// uses, and cron has no quota and no `up`. The metrics that aren't here have no series.
 pub fn stored() -> List<Stored> {
   [
     request_rate("api", "200", 90.0),
@@ -53,7 +64,7 @@ pub fn stored() -> List<Stored> {
 }
 
 fn request_rate(job: Str, status: Str, rate: F64) -> Stored {
-  sample("http_requests_total", [("job", job), ("status", status)], rate, is_counter: true)
+  sample("requests_total", [("job", job), ("status", status)], rate, is_counter: true)
 }
 
 fn of_pod(name: Str, job: Str, pod: Str, value: F64) -> Stored {
@@ -75,13 +86,13 @@ pub fn of_job(query: Query, job: Str) -> Query { query.filter(equals("job", job)
 
 pub fn in_pods(names: List<Text>) -> Filter { one_of("pod", names) }
 
-pub fn rates() -> Query { counter().rate(5m) }
+pub fn rates() -> Query { requests().rate(5m) }
 
 pub fn total() -> Query { rates().sum_by(["job"]) }
 
 pub fn errors() -> Query { rates().filter(matches("status", "5..")).sum_by(["job"]) }
 
-pub fn p99() -> Query { latency().percentile(99.0, 5m) }
+pub fn p99() -> Query { latency().sum_by(["job"]).percentile(99.0, 5m) }
 
 pub fn deploying() -> Query { of_job(paused(), "api").filter(equals("reason", "deploy")) }
 

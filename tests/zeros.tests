@@ -4,7 +4,7 @@ import promql { Query, equals, matches, metric, not_equals, not_matches, one_of,
 
 import ./prometheus { sample }
 import ./world {
-  counter, errors, latency, of_job, p99, quota, rates, returned, standard, total, used,
+  errors, latency, of_job, p99, quota, rates, requests, returned, standard, total, used,
 }
 
 test "a job that has never failed has no errors" {
@@ -17,9 +17,9 @@ test "a job that has never failed has no errors" {
 
 test "README.md's availability query is written as it says" {
   expect errors().or_zero(total()).divided_by(total()).complement().build().text
-    == `1 - (sum by (job) (rate(http_requests_total{status=~"5.."}[5m])) or on (job)`
-      + " count by (job) (sum by (job) (rate(http_requests_total[5m]))) * 0)"
-      + " / sum by (job) (rate(http_requests_total[5m]))"
+    == `1 - (sum by (job) (rate(requests_total{status=~"5.."}[5m])) or on (job)`
+      + " count by (job) (sum by (job) (rate(requests_total[5m]))) * 0)"
+      + " / sum by (job) (rate(requests_total[5m]))"
 }
 
 test "the second query's values and unit don't matter" {
@@ -99,8 +99,8 @@ test "or zero is refused if the second query can't supply the labels, or would b
   expect of_job(errors(), "api").or_zero(of_job(total(), "web")) fails :contradictory_filters("job")
   expect of_job(errors(), "api")
     .or_zero(total().filter(matches("job", "a.*"))) fails :rests_on_pattern("job")
-  expect errors().or_zero(counter()) fails :needs_rate(_)
-  expect counter().or_zero(rates()) fails :needs_rate(_)
+  expect errors().or_zero(requests()) fails :needs_rate(_)
+  expect requests().or_zero(rates()) fails :needs_rate(_)
   expect errors().or_zero(latency()) fails :needs_statistic(_)
 }
 
