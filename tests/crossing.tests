@@ -66,11 +66,22 @@ test "an or else doesn't count if the first query doesn't take both labels' filt
   expect used().or_zero(two().scaled(2.0, used().unit)).or_zero(up()) succeeds
 }
 
-test "a later filter can leave the sides differing on just one label" {
+fn sharing_pod_d() -> Query {
   api = of_job(used(), "api").filter(in_pods(["b", "d"]))
-  first = api.or_else(of_job(used(), "web").filter(in_pods(["c", "d"])))
-  expect refusal(() => first.or_zero(up())) == advice
-  expect returned(first.filter(equals("pod", "d")).or_zero(up())) == "api d 7, web d 60"
+  api.or_else(of_job(used(), "web").filter(in_pods(["c", "d"])))
+}
+
+test "a later filter can leave the sides differing on just one label" {
+  expect refusal(() => sharing_pod_d().or_zero(up())) == advice
+  expect returned(sharing_pod_d().filter(equals("pod", "d")).or_zero(up())) == "api d 7, web d 60"
+}
+
+test "a filter that stops at a ranking doesn't reach the sides" {
+  (worst, pod_d) = (sharing_pod_d().highest(2, []), equals("pod", "d"))
+  expect refusal(() => worst.filter(pod_d).or_zero(up())) == advice
+
+  reached = each(worst.filter_inputs(pod_d), sharing_pod_d().highest(2, ["pod"]).filter(pod_d))
+  expect returned(reached.or_zero(up())) == "api d 7, web d 60"
 }
 
 test "or zero's other refusals come first" {

@@ -2,7 +2,7 @@ import promql { Query, bytes, equals, matches, metric, not_equals, one_of, ratio
 
 import ./helpers { gauge }
 import ./prometheus { Series, run, sample }
-import ./world { memory, rates, requests, results, total, used }
+import ./world { disk, memory, rates, requests, results, total, used }
 
 fn divided(left: List<Text>, right: List<Text>) -> (Text, List<Text>) {
   built = gauge("a", left).divided_by(gauge("b", right)).build()
@@ -34,6 +34,12 @@ test "a match of many with many is refused" {
 
   several = each(one_of("zone", ["a", "b"]), not_equals("zone", "a"), matches("zone", "a"))
   expect gauge("a", ["pod"]).plus(gauge("b", ["zone"]).filter(several)) fails :many_to_many(_, _)
+}
+
+test "a pair is refused for its units before it's refused as many with many" {
+  other = disk().scaled(1.0, seconds)
+  expect used().plus(other) fails :different_units(_, _)
+  expect used().divided_by(other) fails :many_to_many(["pod"], ["device"])
 }
 
 test "a label that's fixed by a filter can't make many series" {

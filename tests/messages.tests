@@ -1,7 +1,7 @@
-import promql { Problem, bytes, equals, seconds }
+import promql { Problem, bytes, equals, metric, seconds }
 
 import ./helpers { refusal }
-import ./world { memory, requests }
+import ./world { latency, memory, of_job, requests, used }
 
 fn message(problem: Problem) -> Text { "{problem}" }
 
@@ -13,6 +13,30 @@ test "a refusal says what's wrong, and what to do" {
       + "pod, zone on the left or device on the right"
   expect message(:needs_rate("starts_total"))
     == "starts_total is a counter, so take its rate or its increase first"
+}
+
+test "a call on the wrong kind of query says what it needs" {
+  expect refusal(() => used().rate(5m))
+    == "only a counter, or a sum of one, has a rate or an increase"
+  expect refusal(() => used().as_percent()) == "this needs a ratio, and not bytes"
+  expect refusal(() => used().percentile(99.0, 5m)) == "this needs a histogram, or a sum of one"
+  expect refusal(() => latency().max_by(["job"]))
+    == "latency_seconds is a histogram, so take a percentile, its mean or its observations first"
+}
+
+test "a number that's out of range is refused with its range" {
+  expect refusal(() => requests().rate(0s))
+    == "a window is whole milliseconds, from 1ms to 292y, and not 0s"
+  expect refusal(() => latency().percentile(101.0, 5m)) == "a percentile is from 0 to 100"
+}
+
+test "a name or a label that's at fault is named" {
+  expect refusal(() => metric("latency_seconds", :histogram, seconds, ["le"]))
+    == "declare a histogram without the label le or the suffix _bucket"
+  expect refusal(() => of_job(of_job(used(), "api"), "web"))
+    == `no value of "job" passes all of its filters`
+  expect refusal(() => metric("a b", :gauge, bytes, []))
+    == `"a b" can't be the name of this metric or one of its labels`
 }
 
 test "a label that one metric lacks isn't said to be undeclared" {

@@ -1,10 +1,12 @@
 // The server tells series apart by their metric's name too, so one that changes its name is drawn
 // as two lines.
 
-import promql { Query, bytes, equals }
+import promql { Query, bytes, equals, matches }
 
 import ./prometheus { Series, run }
-import ./world { of_job, quota, results, returned, split, standard, stored, up, used }
+import ./world {
+  latency, of_job, quota, results, returned, split, standard, stored, target, up, used,
+}
 
 fn names(query: Query) -> List<Text> { Set.of(results(query).map(series => series.name)).keys() }
 
@@ -28,6 +30,15 @@ test "a job is one line, whichever metric supplies it" {
   expect names(any_quota()) == [""]
   expect built.text == "(quota or standard) * 1"
   expect built.unit == bytes and built.labels == ["job"] and built.legend == `{{job}}`
+}
+
+test "so it is if only the second side has a name" {
+  slowest = latency().filter(matches("pod", "a.*")).sum_by(["job"]).percentile(99.0, 5m)
+  built = slowest.or_else(target()).build()
+  expect built.text
+    == `(histogram_quantile(0.99, sum by (job, le) (rate(latency_seconds_bucket{pod=~"a.*"}[5m])))`
+      + " or target) * 1"
+  expect built.legend == `{{job}}`
 }
 
 test "so it is after any call that keeps names" {

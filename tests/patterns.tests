@@ -1,10 +1,11 @@
 // A match can't rest on a regular expression, since those aren't evaluated.
 
 import promql {
-  Filter, Query, bytes, equals, matches, metric, none_of, not_equals, not_matches, one_of,
+  Filter, Query, bytes, equals, matches, metric, none_of, not_equals, not_matches, one_of, ratio,
 }
 
 import ./helpers { filtered_by, gauge, refusal }
+import ./world { latency, of_job, target }
 
 fn per_pod(name: Str, filters: [Filter] = []) -> Query {
   filtered_by(gauge(name, ["job", "pod"]), filters)
@@ -61,4 +62,21 @@ test "a pair can be filtered afterward" {
     == `used{job="api-1", job=~"api.*"} / capacity{job="api-1"}`
   expect share.filter(matches("job", "web.*")) succeeds
   expect share.filter_inputs(equals("job", "web")) succeeds
+}
+
+// The three ways to read a histogram that's filtered, and then summed by job.
+fn readings(filter: Filter) -> List<Query> {
+  by_job = latency().filter(filter).sum_by(["job"])
+  [by_job.percentile(99.0, 5m), by_job.mean(5m), by_job.observations(ratio).rate(5m)]
+}
+
+test "a regular expression on a histogram counts if its label survives the sum" {
+  web = of_job(target(), "web")
+  for reading in readings(matches("job", "a.*")) {
+    expect refusal(() => reading.divided_by(web)) == advice
+  }
+
+  expect readings(matches("pod", "a.*"))[0].divided_by(web).build().text
+    == `histogram_quantile(0.99, sum by (job, le) (rate(latency_seconds_bucket{pod=~"a.*"}[5m])))`
+      + ` / target{job="web"}`
 }

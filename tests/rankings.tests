@@ -1,11 +1,13 @@
 // Keeping the few series with the highest or the lowest values.
 
-import promql { Query, bytes, equals, matches, metric, not_equals, one_of, ratio, seconds }
+import promql {
+  Query, bytes, equals, matches, metric, not_equals, not_matches, one_of, ratio, seconds,
+}
 
 import ./prometheus { sample }
 import ./helpers { refusal }
 import ./world {
-  deploying, latency, of_job, p99, paused, quota, requests, returned, standard, used,
+  deploying, latency, of_job, p99, paused, quota, rates, requests, returned, standard, used,
 }
 
 fn top_two() -> Query { used().highest(2, []) }
@@ -133,6 +135,13 @@ test "the filters after a ranking are merged, label by label" {
   expect returned(query) == "api a 50"
 }
 
+test "regular expressions after a ranking are written on the metric that it's matched with" {
+  expect rates().highest(3, []).filter(matches("status", "5..")).build().text
+    == `topk(3, rate(requests_total[5m])) and on (status) rate(requests_total{status=~"5.."}[5m])`
+  expect top_two().filter(matches("pod", "a.*")).filter(not_matches("pod", "ab")).build().text
+    == `topk(2, used) and on (pod) used{pod=~"a.*", pod!~"ab"}`
+}
+
 test "a filter repeats just the metrics that its label comes from, and never a ranking" {
   fullest = quota().divided_by(used().highest(3, [])).lowest(2, [])
   expect fullest.filter(equals("pod", "a")).build().text
@@ -170,14 +179,23 @@ test "a filter on the inputs can't take the last value that a later filter left"
   expect total.filter_inputs(equals("job", "web")) fails :contradictory_filters("job")
 }
 
-test "nor can it leave a ranked or else neither side, even beneath a sum" {
+// Picks from a ranked or else, with filters that only web's pod d passes.
+fn web_d() -> Query {
   web = of_job(used(), "web").filter(one_of("pod", ["c", "d"]))
   worst = of_job(used(), "api").or_else(web).highest(2, [])
-  web_d = of_job(worst, "web").filter(one_of("pod", ["a", "d"]))
-  expect returned(web_d.filter_inputs(one_of("pod", ["a", "d"]))) == "web d 60"
+  of_job(worst, "web").filter(one_of("pod", ["a", "d"]))
+}
 
-  query = each(web_d, web_d.sum_by(["job"]), web_d.sum_by([]).divided_by(used()))
+test "nor can it leave a ranked or else neither side, even beneath a sum" {
+  expect returned(web_d().filter_inputs(one_of("pod", ["a", "d"]))) == "web d 60"
+
+  query = each(web_d(), web_d().sum_by(["job"]), web_d().sum_by([]).divided_by(used()))
   expect query.filter_inputs(one_of("pod", ["a", "c"])) fails :contradictory_filters("pod")
+}
+
+test "it may leave that or else neither side if the query has a fallback for it" {
+  query = web_d().or_else(used()).filter_inputs(one_of("pod", ["a", "c"]))
+  expect returned(query) == "api a 50, web c 20"
 }
 
 test "a filter on the inputs applies before the ranking" {

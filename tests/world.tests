@@ -25,6 +25,8 @@ pub fn memory() -> Query { gauge("memory_bytes", ["job", "pod", "area"]) }
 
 pub fn used() -> Query { gauge("used", ["job", "pod"]) }
 
+pub fn disk() -> Query { gauge("disk", ["job", "device"]) }
+
 pub fn up() -> Query { metric("up", :gauge, ratio, ["job", "pod"]) }
 
 pub fn quota() -> Query { gauge("quota", ["job"]) }
