@@ -702,26 +702,64 @@ fn caption(legend: Str, series: Series) -> Text {
   text
 }
 
-fn compose(seed: u64, is_complete: Bool, kinds_of_step: Int) {
+type Step =
+  | start
+  | filter
+  | filter_newest
+  | filter_inputs
+  | aggregate
+  | with_number
+  | pair
+  | only_where
+  | except_where
+  | fall_back
+  | rank
+
+// Each test draws its steps from one of these lists, as often as they're listed.
+const basic_steps: List<Step> = [
+  :start,
+  :start,
+  :filter,
+  :filter,
+  :filter_inputs,
+  :aggregate,
+  :with_number,
+  :pair,
+  :pair,
+  :pair,
+]
+
+const with_missing_series: List<Step> = basic_steps
+  + [:only_where, :except_where, :filter_newest, :filter_newest]
+  + List.filled(5, Step.fall_back)
+
+const with_rankings: List<Step> =
+  with_missing_series + List.filled(5, Step.rank) + List.filled(3, Step.filter_newest)
+
+fn World.pick_from(edit self, pool: [Composed]) -> Composed { pick(edit @rng, pool) }
+
+// Takes a step with queries from the pool. Returns none if it was refused, as it should have been.
+fn Step.taken(self, edit world: World, pool: [Composed]) -> Composed? {
+  match self {
+    :start => world.source()
+    :filter => world.filtered(world.pick_from(pool))
+    :filter_newest => world.filtered(pool[pool.size - 1])
+    :filter_inputs => world.inputs_filtered(world.pick_from(pool))
+    :aggregate => world.aggregated(world.pick_from(pool))
+    :with_number => world.with_number(world.pick_from(pool))
+    :pair => world.combined(world.pick_from(pool), world.pick_from(pool))
+    :only_where => world.where_found(world.pick_from(pool), true, world.pick_from(pool))
+    :except_where => world.where_found(world.pick_from(pool), false, world.pick_from(pool))
+    :fall_back => world.with_fallback(world.pick_from(pool), world.pick_from(pool))
+    :rank => world.ranked(world.pick_from(pool))
+  }
+}
+
+fn compose(seed: u64, is_complete: Bool, steps: [Step]) {
   var world = World(seed, is_complete), pool = List<Composed>()
   for _ in 0..30 {
-    step = if pool.size < 3 { 0 } else { world.rng.below(kinds_of_step) }
-    next: Composed? = match step {
-      0 | 1 => world.source()
-      2 | 3 => world.filtered(pick(edit world.rng, pool))
-      4 => world.inputs_filtered(pick(edit world.rng, pool))
-      5 => world.aggregated(pick(edit world.rng, pool))
-      6 => world.with_number(pick(edit world.rng, pool))
-      7..=9 => world.combined(pick(edit world.rng, pool), pick(edit world.rng, pool))
-      10 | 11 =>
-        world.where_found(pick(edit world.rng, pool), step == 10, pick(edit world.rng, pool))
-      12 | 13 => world.filtered(pool[pool.size - 1])
-      14..=18 => world.with_fallback(pick(edit world.rng, pool), pick(edit world.rng, pool))
-      19..=23 => world.ranked(pick(edit world.rng, pool))
-      else => world.filtered(pool[pool.size - 1])
-    }
-
-    made = next else continue
+    step = if pool.size < 3 { Step.start } else { pick(edit world.rng, steps) }
+    made = step.taken(edit world, pool) else continue
     world.check(made)
     pool.push(made)
   }
@@ -729,15 +767,15 @@ fn compose(seed: u64, is_complete: Bool, kinds_of_step: Int) {
 
 test "composed queries run, and return what their steps call for" (seed: u64, is_complete: Bool) {
   set_time_limit(120s)
-  compose(seed, is_complete, 10)
+  compose(seed, is_complete, basic_steps)
 }
 
 test "so do those that handle the series that one side lacks" (seed: u64) {
   set_time_limit(120s)
-  compose(seed, false, 19)
+  compose(seed, false, with_missing_series)
 }
 
 test "so do those that keep the highest or the lowest few" (seed: u64) {
   set_time_limit(120s)
-  compose(seed, false, 27)
+  compose(seed, false, with_rankings)
 }
