@@ -1,7 +1,6 @@
 // Finds out whether two trees are the same query, apart from filters on the labels that survive.
 
 import ./filters { Filter, Values, any_value }
-import ./matching { Matching }
 import ./meaning { takes_same_steps }
 import ./problems { Problem }
 import ./tree { Expr, Ranking, Selector }

@@ -9,7 +9,7 @@ import ./problems { Problem }
 import ./pushdown { pushing_down_picks_out }
 import ./results {
   Database, Filtered, Series, Server, by_partner, fills_gaps, fills_in_zeros, obeys,
-  only_fills_gaps, passes, passing, picks_out, results, value_of, zeroed,
+  only_fills_gaps, passes, passing, results, zeroed,
 }
 import ./tree { Expr, filtered }
 

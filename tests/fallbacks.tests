@@ -1,6 +1,6 @@
 // Falling back on a second query for the series that the first lacks.
 
-import promql { Query, bytes, equals, matches, metric, none_of, not_equals, not_matches, seconds }
+import promql { bytes, equals, matches, metric, none_of, not_equals, not_matches, seconds }
 
 import ./helpers { refusal }
 import ./world {

@@ -1,4 +1,4 @@
-import promql { equals, metric, one_of, seconds, unit }
+import promql { equals, one_of, seconds, unit }
 
 import ./world { latency, memory, p99, requests, target }
 

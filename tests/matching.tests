@@ -1,7 +1,7 @@
 import promql { Query, bytes, equals, matches, metric, not_equals, one_of, ratio, seconds, unit }
 
 import ./helpers { gauge }
-import ./prometheus { Series, run, sample }
+import ./prometheus { Series, sample }
 import ./world { disk, memory, rates, requests, results, total, used }
 
 fn divided(left: List<Text>, right: List<Text>) -> (Text, List<Text>) {

@@ -1,4 +1,4 @@
-import promql { Query, bytes, equals, metric, percent, ratio, seconds, unit }
+import promql { bytes, equals, percent, ratio, seconds, unit }
 
 import ./world { memory, requests, up }
 

@@ -1,7 +1,7 @@
 // A match can't rest on a regular expression, since those aren't evaluated.
 
 import promql {
-  Filter, Query, bytes, equals, matches, metric, none_of, not_equals, not_matches, one_of, ratio,
+  Filter, Query, bytes, equals, matches, none_of, not_equals, not_matches, one_of, ratio,
 }
 
 import ./helpers { filtered_by, gauge, refusal }

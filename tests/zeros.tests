@@ -1,6 +1,6 @@
 // Filling in a zero for each series that a query lacks.
 
-import promql { Query, equals, matches, metric, not_equals, not_matches, one_of, ratio }
+import promql { equals, matches, metric, not_equals, not_matches, one_of, ratio }
 
 import ./prometheus { sample }
 import ./world {
