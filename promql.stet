@@ -5,7 +5,10 @@ pub module
 part core/asked, core/sides
 
 import ./core/copies { check_pairs, is_same_query }
-import ./core/fallbacks { adds_what_is_asked_for, check_fallbacks, crosses, gaps_are_asked_for }
+import ./core/crossed_sides {
+  adds_what_is_asked_for, check_crossed_sides, crosses, gaps_are_asked_for,
+}
+import ./core/dropping_names { is_same_but_for_names, with_one_name }
 import ./core/filters {
   Labels, Values, any_value, are_patterns_on, check_known, each_has_a_value, grouped, narrowed,
   permits, widened,
@@ -19,7 +22,6 @@ import ./core/meaning {
   adds_percentiles, describes, has_pattern, lists_patterns, matches_safely, needs_no_value,
   survives, takes_rates_first,
 }
-import ./core/names { is_same_but_for_names, with_one_name }
 import ./core/problems
 import ./core/pushdown {
   is_narrowed, pushing_down_picks_out, reaching_every_metric_filters_inputs,
@@ -597,10 +599,10 @@ pub fn Query.or_zero(self, other: Query) -> Query fails Problem {
   @check_labels_in(other)
   @check_agreement(other)
   _ = @match_with(other)
-  check_fallbacks(left, @labels.keys())
+  check_crossed_sides(left, @labels.keys())
 
   filled = with_zeros(left, @labels, @patterns, right)
-  proof gaps_are_asked_for(filled, @with_filters(left))
+  proof gaps_are_asked_for(filled, @as_filtered(left))
   computed(filled, @labels, @patterns, @unit)
 }
 

@@ -66,19 +66,19 @@ spec fn Query.is_or_zero(self, first: Query, second: Query) -> Bool {
     and @body is :value(expr)
     and first.body is :value(own)
     and second.body is :value(theirs)
-    and fills_in_zeros(expr, first.with_filters(own), theirs)
+    and fills_in_zeros(expr, first.as_filtered(own), theirs)
 }
 
 spec fn Query.only_adds_to(self, first: Query) -> Bool {
   @body is :value(expr)
     and first.body is :value(own)
-    and only_fills_gaps(expr, first.with_filters(own))
+    and only_fills_gaps(expr, first.as_filtered(own))
 }
 
 spec fn Query.only_adds_asked_for(self, first: Query) -> Bool {
   @body is :value(expr)
     and first.body is :value(own)
-    and adds_what_is_asked_for(expr, first.with_filters(own))
+    and adds_what_is_asked_for(expr, first.as_filtered(own))
 }
 
 spec fn Query.has_crossed_sides(self) -> Bool {
@@ -86,7 +86,7 @@ spec fn Query.has_crossed_sides(self) -> Bool {
 }
 
 // Query's own claims say that these are just the filters that its tree has.
-spec fn Query.with_filters(self, expr: Expr) -> Filtered {
+spec fn Query.as_filtered(self, expr: Expr) -> Filtered {
   Filtered { expr, labels: @labels, patterns: @patterns }
 }
 

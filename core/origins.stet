@@ -37,12 +37,12 @@ pub fn origins(expr: Expr, label: Text, later: Selector) -> Frozen<Expr> {
 
   match expr {
     :select(selector) => {
-      metric: Expr = :select(with_filters(selector, label, later))
+      metric: Expr = :select(with_later_filters(selector, label, later))
       proof a_metric_vouches(metric, expr, label, later)
       Frozen.of(metric)
     }
     :change(change, selector, window) => {
-      metric: Expr = :change(change, with_filters(selector, label, later), window)
+      metric: Expr = :change(change, with_later_filters(selector, label, later), window)
 
       // The filters don't change which rates the server drops.
       proof a_metric_vouches(metric, expr, label, later)
@@ -63,7 +63,7 @@ pub fn origins(expr: Expr, label: Text, later: Selector) -> Frozen<Expr> {
   }
 }
 
-fn with_filters(take selector: Selector, label: Text, later: Selector) -> Selector {
+fn with_later_filters(take selector: Selector, label: Text, later: Selector) -> Selector {
   claim has_filters(result, old selector, label, later)
 
   selector.labels[label] = selector.labels[label].intersection(later.labels[label])

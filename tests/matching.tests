@@ -2,7 +2,7 @@ import promql { Query, bytes, equals, matches, metric, not_equals, one_of, ratio
 
 import ./helpers { gauge }
 import ./prometheus { Series, sample }
-import ./world { disk, memory, rates, requests, results, total, used }
+import ./world { disk, memory, of_job, quota, rates, requests, results, returned, total, used }
 
 fn divided(left: List<Text>, right: List<Text>) -> (Text, List<Text>) {
   built = gauge("a", left).divided_by(gauge("b", right)).build()
@@ -119,6 +119,12 @@ test "a label whose values can't agree is left out of the match" {
   others = memory().filter(not_equals("area", "heap"))
   expect others.divided_by(heap).build().text
     == `memory_bytes{area!="heap"} / on (job, pod) group_left () memory_bytes{area="heap"}`
+}
+
+test "one job's value can be divided by another's" {
+  relative = of_job(quota(), "web").divided_by(of_job(quota(), "api"))
+  expect relative.build().text == `quota{job="web"} / on () quota{job="api"}`
+  expect returned(relative) == "0.5"
 }
 
 test "a filter goes to each side that its label comes from, and no other" {

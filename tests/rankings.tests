@@ -4,11 +4,9 @@ import promql {
   Query, bytes, equals, matches, metric, not_equals, not_matches, one_of, ratio, seconds,
 }
 
-import ./prometheus { sample }
 import ./helpers { refusal }
-import ./world {
-  deploying, latency, of_job, p99, paused, quota, rates, requests, returned, standard, used,
-}
+import ./prometheus { sample }
+import ./world { latency, of_job, p99, paused, quota, rates, requests, returned, standard, used }
 
 fn top_two() -> Query { used().highest(2, []) }
 
@@ -202,12 +200,4 @@ test "a filter on the inputs applies before the ranking" {
   query = top_two().filter_inputs(equals("job", "api"))
   expect query.build().text == `topk(2, used{job="api"})`
   expect returned(query) == "api a 50, api d 7"
-}
-
-test "a pause and a pair work across jobs as they did" {
-  expect returned(of_job(used().except_where(deploying()), "web")) == "web c 20, web d 60"
-
-  relative = of_job(quota(), "web").divided_by(of_job(quota(), "api"))
-  expect relative.build().text == `quota{job="web"} / on () quota{job="api"}`
-  expect returned(relative) == "0.5"
 }

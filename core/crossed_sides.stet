@@ -1,3 +1,5 @@
+// A limit on `or_zero`, which would fill in the wrong series after some uses of `or_else`.
+//
 // A query's filters are kept label by label, which loses something at an `or_else`: api's pod a or
 // else web's pod d allows both jobs and both pods, though neither side asks for api's pod d.
 
@@ -12,7 +14,7 @@ import ./tree { Expr, bucket_label }
 
 // Fails if an expression takes the filters on two of these labels from an `or_else` whose sides
 // cross: one allows more of the first label, and the other more of the second.
-pub fn check_fallbacks(expr: Expr, names: [Text]) fails Problem {
+pub fn check_crossed_sides(expr: Expr, names: [Text]) fails Problem {
   claim if matches_safely(expr) { fails == crosses(expr, names) }
 
   if names.size < 2 { return }
@@ -20,16 +22,16 @@ pub fn check_fallbacks(expr: Expr, names: [Text]) fails Problem {
     // An earlier `or_zero` checked its own first query, and no filter can make two sides cross.
     :select(_) | :change(_, _, _) | :set(_, :or_zero, _, _) => {}
     :aggregate(_, _, inner) | :percentile(_, inner) | :ranked(_, inner, _) =>
-      check_fallbacks(inner, names)
+      check_crossed_sides(inner, names)
     :with_number(inner, _, _) | :complement(inner) | :set(inner, :except_where, _, _) =>
-      check_fallbacks(inner, names)
+      check_crossed_sides(inner, names)
     :binary(left, _, matching, right) => {
-      check_fallbacks(left, names.filter(name => matching.keeps_left(name)))
-      check_fallbacks(right, names.filter(name => matching.keeps_right(name)))
+      check_crossed_sides(left, names.filter(name => matching.keeps_left(name)))
+      check_crossed_sides(right, names.filter(name => matching.keeps_right(name)))
     }
     :set(left, :only_where, matching, right) => {
-      check_fallbacks(left, names)
-      check_fallbacks(right, names.filter(name => matching.is_on(name)))
+      check_crossed_sides(left, names)
+      check_crossed_sides(right, names.filter(name => matching.is_on(name)))
     }
     :set(_, :or_else, _, _) => _ = checked_labels(expr, names)
   }
