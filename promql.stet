@@ -13,7 +13,6 @@ import ./core/filters {
   Labels, Values, any_value, are_patterns_on, check_known, each_has_a_value, grouped, narrowed,
   permits, widened,
 }
-import ./core/invisible { is_invisible }
 import ./core/legends { legend, percentiles_in }
 import ./core/matching {
   Matching, can_agree, has_labels_of_right, is_in_pair, is_pinned_down, is_shared,
@@ -35,6 +34,7 @@ import ./core/tree {
   Window, bucket_label, bucket_suffix,
 }
 import ./core/units
+import ./core/valid_names { is_label_name, is_metric_name }
 import ./core/writing
 import ./core/zeros { with_zeros }
 
@@ -147,10 +147,9 @@ pub fn metric(name: Str, kind: Kind, unit: Unit, labels: [Text]) -> Query fails 
   claim if succeeds { identical(result.unit, unit) }
   claim if succeeds and kind != :gauge { result.raw(kind) is not none }
 
-  if not is_name(name) { fail :invalid_name(name) }
+  if not is_metric_name(name) { fail :invalid_name(name) }
   for label in labels {
-    // Prometheus keeps labels such as __name__ for itself, and drops them by rules of its own.
-    if not is_name(label) or label.starts_with("__") { fail :invalid_name(label) }
+    if not is_label_name(label) { fail :invalid_name(label) }
   }
 
   if kind == :histogram and labels.has(bucket_label) { fail :bucket_label_declared }
@@ -162,14 +161,6 @@ pub fn metric(name: Str, kind: Kind, unit: Unit, labels: [Text]) -> Query fails 
   }
 
   Query { body: :raw(Raw { selector }), labels: selector.labels, unit }
-}
-
-// A name such as "job, instance" or `up{job="api"}` is a mistake that would silently find nothing,
-// and a brace would end a legend's placeholder.
-fn is_name(name: Str) -> Bool {
-  not name.is_empty()
-    and not name.chars.any(c => c is '{' | '}' | ',' or c.is_space() or c.is_unsafe_to_print())
-    and not name.chars.any(is_invisible)
 }
 
 // The labels of the result's series, in the order in which they were declared.

@@ -223,11 +223,12 @@ spec fn Query.is_complement(self, inner: Query) -> Bool {
     and inner.has_tree(operand)
 }
 
-// Only a name can get a declaration refused. `is_name` is the code's own, and is only tested.
+// Only a name can get a declaration refused. `is_metric_name` is the code's own, and is only
+// tested.
 spec fn can_declare(name: Str, kind: Kind, labels: [Text]) -> Bool {
-  is_name(name)
+  is_metric_name(name)
     and not (kind == :histogram and (labels.has("le") or name.ends_with("_bucket")))
-    and every label in labels { is_name(label) and not label.starts_with("__") }
+    and every label in labels { is_metric_name(label) and not label.starts_with("__") }
 }
 
 // Whether this is a metric as it was declared, with no filter and no sum.

@@ -1,7 +1,7 @@
 // The reasons why a declaration or an operation is refused.
 
-import ./invisible { complaint }
 import ./units { Unit }
+import ./valid_names { complaint }
 
 pub type Problem =
   | invalid_name(Text)

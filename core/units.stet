@@ -1,6 +1,6 @@
 // Units of measure, which multiply, divide and cancel as they do in physics.
 
-import ./invisible { complaint, is_invisible }
+import ./valid_names { complaint, is_unit_name }
 
 // Maps each named unit to its power, so bytes per second is bytes: 1, seconds: -1.
 pub type Unit { powers: Map<Text, Int> }
@@ -58,18 +58,10 @@ pub const bytes: Unit = base("bytes")
 pub const percent: Unit = base("percent")
 pub const series: Unit = base("series")
 
-// A unit named "bytes/second" would print like bytes.per(seconds), and yet differ from it.
-fn is_reserved(c: Char) -> Bool {
-  c is '/' | '*' | '^' | '(' | ')' | '{' | '}'
-    or c.is_space()
-    or c.is_unsafe_to_print()
-    or is_invisible(c)
-}
-
 pub fn named(name: Str) -> Unit fails InvalidUnit {
   claim if succeeds { result.is_named(name) }
 
-  if name.is_empty() or name.chars.any(is_reserved) { fail InvalidUnit { name } }
+  if not is_unit_name(name) { fail InvalidUnit { name } }
 
   // These words are printed for other units, as in "1/second", so they have to mean those units.
   match name {
