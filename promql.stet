@@ -22,16 +22,17 @@ import ./core/meaning {
   survives, takes_rates_first,
 }
 import ./core/problems
-import ./core/pushdown {
+import ./core/pushdown { Reach, filtered_selector }
+import ./core/pushdown_proofs {
   is_narrowed, pushing_down_picks_out, reaching_every_metric_filters_inputs,
-  ruling_out_loses_nothing,
 }
 import ./core/results {
   Filtered, can_return, fills_in_zeros, only_fills_gaps, only_leaves_out, picks_out, reads_only,
 }
+import ./core/ruled_out { is_ruled_out, ruling_out_loses_nothing, values_of }
 import ./core/tree {
-  Aggregation, Change, Count, Direction, Expr, Operator, Ranking, Reach, Selector, SetOperator,
-  Window, bucket_label, bucket_suffix,
+  Aggregation, Change, Count, Direction, Expr, Operator, Ranking, Selector, SetOperator, Window,
+  bucket_label, bucket_suffix,
 }
 import ./core/units
 import ./core/valid_names { is_label_name, is_metric_name }
@@ -206,7 +207,7 @@ pub fn Query.filter_inputs(self, filter: Filter) -> Query fails Problem {
   // Beneath a sum that drops the label, the two sides of a match may now have no value in common,
   // or have lost the difference that made them two queries.
   if query.body is :value(now) and @body is :value(was) {
-    _ = tree.values_of(was, filter)
+    _ = values_of(was, filter)
     check_pairs(now)
   }
 
@@ -217,15 +218,15 @@ fn Query.pushed_down(self, filter: Filter, reach: Reach) -> Query fails Problem 
   labels = if @labels.has(filter.label) { narrowed(@labels, filter) } else { @labels }
   match @body {
     :raw(raw) => Query {
-      body: :raw(Raw { ..raw, selector: raw.selector.filtered(filter, :every_metric) }),
+      body: :raw(Raw { ..raw, selector: filtered_selector(raw.selector, filter, :every_metric) }),
       labels,
       unit: @unit,
     }
     :value(expr) => {
       // An earlier filter, on another label, may have ruled out the only side that has these
       // values.
-      filtered = tree.filtered(expr, filter, reach)
-      if tree.is_ruled_out(filtered) {
+      filtered = pushdown.filtered(expr, filter, reach)
+      if is_ruled_out(filtered) {
         proof {
           // So no data could have given a series that passes.
           if reach == :sources and @labels.has(filter.label) {

@@ -6,7 +6,7 @@
 import ./filters { permits }
 import ./matching { Matching }
 import ./meaning { is_or, matches_safely, survives }
-import ./pushdown { copies_keep_their_values, key_keeps_its_values }
+import ./pushdown_proofs { copies_keep_their_values, key_keeps_its_values }
 import ./results {
   Database, Key, Series, Server, Stored, Summary, accepts, agree, pair, paired, results, selects,
   summarized, value_of,

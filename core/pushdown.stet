@@ -1,606 +1,112 @@
-// Why a filter that's written on the metrics gives what filtering the query's results would, or
-// else its inputs, if it reaches every metric.
+// Pushes a filter down to the metrics, since those are all that PromQL can filter.
+// pushdown_proofs.stet says why that gives the right series.
 
-import ./filters { Filter, are_filters_of }
-import ./matching { Matching }
-import ./meaning { is_or, matches_safely, survives }
-import ./results {
-  Database, Key, Label, Series, Server, Stored, Summary, agree, by_partner, can_return, has_partner,
-  keeps_passing, key_of, one, pair, paired, passes, passes_all, passing, picked, picks_out, read,
-  reads_only, results, returns_nothing, summarized, value_of, winners, wins, with_copies,
+import ./filters { Filter, narrowed, restricted }
+import ./meaning {
+  adds_percentiles, gives_percentiles, has_or, has_pattern, has_ranking, matches_safely, may_have,
+  may_pass, needs_no_value, survives, takes_rates_first,
 }
-import ./tree { Expr, Operator, Ranking, Reach, Selector, SetOperator }
+import ./problems { Problem }
+import ./pushdown_proofs { is_narrowed, is_pushed_down }
+import ./tree { Expr, Selector, bucket_label }
 
-// Whether `after` selects just the series of `before` that pass a filter.
-pub spec fn is_narrowed(after: Selector, before: Selector, filter: Filter) -> Bool {
-  opaque
+// Which metrics a filter goes to: those that a label of the result comes from, or all of them.
+pub type Reach = sources | every_metric
 
-  after.name == before.name and after.kind == before.kind and every each: Stored, server: Server {
-    passes_all(each.labels, after, server)
-      == (passes_all(each.labels, before, server) and passes(each.labels, filter, server))
+// Pushes a filter down to the metrics, each of which has to have its label. One on a result stops
+// at a ranking, unless it picks whole groups.
+pub fn filtered(expr: Frozen<Expr>, filter: Filter, reach: Reach) -> Frozen<Expr> fails Problem {
+  claim if reach == :sources and matches_safely(expr) and survives(expr, filter.label) { succeeds }
+  claim if succeeds { is_pushed_down(result, expr, filter, reach) }
+  claim if succeeds and takes_rates_first(expr) { takes_rates_first(result) }
+  claim if succeeds { gives_percentiles(result) == gives_percentiles(expr) }
+  claim if succeeds { adds_percentiles(result) == adds_percentiles(expr) }
+  claim if succeeds {
+    every label: Text { survives(result, label) == survives(expr, label) }
   }
-}
 
-// Whether two trees differ only in a filter, on each metric that it has to reach.
-pub spec fn is_pushed_down(after: Expr, before: Expr, filter: Filter, reach: Reach) -> Bool {
-  match before {
-    :select(was) => after is :select(now) and is_narrowed(now, was, filter)
-    :change(change, was, window) =>
-      after is :change(c, now, w) and c == change and w == window and is_narrowed(now, was, filter)
-    :aggregate(aggregation, kept, was) => after is :aggregate(a, k, now)
-      and a == aggregation
-      and k == kept
-      and is_pushed_down(now, was, filter, reach)
-    :percentile(rank, was) => after is :percentile(r, now)
-      and identical(r, rank)
-      and is_pushed_down(now, was, filter, reach)
-    :with_number(was, operator, number) => after is :with_number(now, o, n)
-      and o == operator
-      and identical(n, number)
-      and is_pushed_down(now, was, filter, reach)
-    :complement(was) => after is :complement(now) and is_pushed_down(now, was, filter, reach)
-    :ranked(ranking, was, later) => after is :ranked(r, now, new_later)
-      and r == ranking
-      and if reach == :every_metric or ranking.within.has(filter.label) {
-        is_pushed_down(now, was, filter, reach) and identical(new_later, later)
-      } else {
-        identical(now, was) and is_narrowed(new_later, later, filter)
-      }
+  claim if succeeds and reach == :every_metric and not needs_no_value(expr) {
+    not needs_no_value(result)
+  }
+
+  claim if succeeds and needs_no_value(expr) { needs_no_value(result) }
+  claim if succeeds { has_ranking(result) == has_ranking(expr) }
+
+  // Without an `or`, a filter that leaves its label some value leaves the query some series.
+  claim if succeeds
+      and matches_safely(expr)
+      and may_pass(expr, filter)
+      and reach == :sources
+      and not has_or(expr)
+      and not needs_no_value(expr) {
+    not needs_no_value(result)
+  }
+
+  // A filter only takes series away, so a match that was safe stays safe.
+  claim if succeeds and matches_safely(expr) { matches_safely(result) }
+  claim if succeeds and matches_safely(expr) {
+    every label: Text, value: Text {
+      may_have(result, label, value)
+        == (may_have(expr, label, value) and filter.admits(label, value))
+    }
+  }
+
+  claim if succeeds and matches_safely(expr) {
+    every pattern: Filter {
+      has_pattern(result, pattern)
+        == (has_pattern(expr, pattern)
+          or pattern == filter and filter.is_pattern() and survives(expr, filter.label))
+    }
+  }
+
+  Frozen.of(match expr {
+    :select(selector) => :select(filtered_selector(selector, filter, reach))
+    :change(change, selector, window) =>
+      :change(change, filtered_selector(selector, filter, reach), window)
+    :aggregate(aggregation, kept, inner) =>
+      :aggregate(aggregation, kept, filtered(inner, filter, reach))
+    // With some of its buckets left out, a percentile would be wrong.
+    :percentile(_, _) if filter.label == bucket_label => fail :unknown_label(filter.label)
+    :percentile(rank, inner) => :percentile(rank, filtered(inner, filter, reach))
+    :with_number(inner, operator, number) =>
+      :with_number(filtered(inner, filter, reach), operator, number)
+    :complement(inner) => :complement(filtered(inner, filter, reach))
+    // Taking away some of a group's series would let others take their places.
+    :ranked(ranking, inner, later) if reach == :sources and not ranking.within.has(filter.label) =>
+      :ranked(ranking, inner, Frozen.of(filtered_selector(later, filter, reach)))
+    :ranked(ranking, inner, later) => :ranked(ranking, filtered(inner, filter, reach), later)
     :binary(left, operator, matching, right) => {
-      :binary(new_left, o, m, new_right) = after else return false
       goes_left = reach == :every_metric or matching.keeps_left(filter.label)
       goes_right = reach == :every_metric or matching.keeps_right(filter.label)
-      o == operator
-        and m == matching
-        and (if goes_left {
-          is_pushed_down(new_left, left, filter, reach)
-        } else {
-          identical(new_left, left)
-        })
-        and (if goes_right {
-          is_pushed_down(new_right, right, filter, reach)
-        } else {
-          identical(new_right, right)
-        })
+      new_left = if goes_left { filtered(left, filter, reach) } else { left }
+      new_right = if goes_right { filtered(right, filter, reach) } else { right }
+      :binary(new_left, operator, matching, new_right)
     }
     :set(left, operator, matching, right) => {
-      :set(new_left, o, m, new_right) = after else return false
-      o == operator
-        and m == matching
-        and is_pushed_down(new_left, left, filter, reach)
-        and (if reach == :every_metric or matching.is_on(filter.label) {
-          is_pushed_down(new_right, right, filter, reach)
-        } else {
-          identical(new_right, right)
-        })
+      goes_right = reach == :every_metric or matching.is_on(filter.label)
+      new_left = filtered(left, filter, reach)
+      new_right = if goes_right { filtered(right, filter, reach) } else { right }
+      :set(new_left, operator, matching, new_right)
     }
-  }
+  })
 }
 
-pub proof fn pushing_down_picks_out(after: Expr, before: Expr, filter: Filter) {
-  require is_pushed_down(after, before, filter, :sources)
-  require matches_safely(before), survives(before, filter.label)
-  claim picks_out(after, before, filter)
+// A filter on the inputs mustn't take a metric's last value. One on a result may, since the result
+// can have series that don't come from this metric.
+pub fn filtered_selector(selector: Selector, filter: Filter, reach: Reach) -> Selector
+    fails Problem {
+  claim if succeeds { is_narrowed(result, selector, filter) }
 
-  prove every data: Database, server: Server {
-    identical(
-      results(after, data.stored, server),
-      passing(results(before, data.stored, server), filter, server),
-    )
-  } by {
-    picks_out_results(after, before, filter, data.stored, server)
-  }
-}
-
-proof fn picks_out_results(
-  after: Expr,
-  before: Expr,
-  filter: Filter,
-  stored: [Stored],
-  server: Server,
-) {
-  require is_pushed_down(after, before, filter, :sources)
-  require matches_safely(before), survives(before, filter.label)
-  claim identical(
-    results(after, stored, server),
-    passing(results(before, stored, server), filter, server),
-  )
-
-  match (after, before) {
-    (:select(now), :select(was)) => filter_pieces(
-      stored,
-      each => read(was, each, :sample(each), server),
-      each => read(now, each, :sample(each), server),
-      filter,
-      server,
-    )
-    (:change(_, now, _), :change(change, was, window)) => filter_pieces(
-      stored,
-      each => read(was, each, :change(change, window, each), server),
-      each => read(now, each, :change(change, window, each), server),
-      filter,
-      server,
-    )
-    (:aggregate(_, _, now), :aggregate(aggregation, kept, was)) => {
-      picks_out_results(now, was, filter, stored, server)
-      filter_groups(
-        results(was, stored, server),
-        :aggregate(aggregation),
-        :only(kept),
-        filter,
-        server,
-      )
-    }
-    (:percentile(_, now), :percentile(rank, was)) => {
-      picks_out_results(now, was, filter, stored, server)
-      filter_groups(results(was, stored, server), :percentile(rank), :all_but_le, filter, server)
-    }
-    (:with_number(now, _, _), :with_number(was, operator, number)) => {
-      picks_out_results(now, was, filter, stored, server)
-      filter_each(
-        results(was, stored, server),
-        each => one(each.labels, :operation(each.value, operator, :number(number)), server),
-        filter,
-        server,
-      )
-    }
-    (:complement(now), :complement(was)) => {
-      picks_out_results(now, was, filter, stored, server)
-      filter_each(
-        results(was, stored, server),
-        each => one(each.labels, :operation(:number(1.0), :subtract, each.value), server),
-        filter,
-        server,
-      )
-    }
-    (:ranked(_, now, new_later), :ranked(ranking, was, later)) => {
-      spec inputs = results(was, stored, server)
-      if ranking.within.has(filter.label) {
-        picks_out_results(now, was, filter, stored, server)
-        filter_winners(inputs, ranking, filter, server)
-        filter_either_first(
-          winners(inputs, ranking, server),
-          each => passes_all(each.labels, later, server),
-          each => passes_all(each.labels, later, server),
-          filter,
-          server,
-        )
-      } else {
-        filter_selected(winners(inputs, ranking, server), new_later, later, filter, server)
-      }
-    }
-    (:binary(new_left, _, _, new_right), :binary(left, operator, matching, right)) => {
-      if matching.keeps_left(filter.label) {
-        picks_out_results(new_left, left, filter, stored, server)
-      }
-
-      if matching.keeps_right(filter.label) {
-        picks_out_results(new_right, right, filter, stored, server)
-      }
-
-      filter_pairs(
-        results(left, stored, server),
-        operator,
-        matching,
-        results(right, stored, server),
-        filter,
-        server,
-      )
-    }
-    (:set(new_left, _, _, new_right), :set(left, operator, matching, right)) => {
-      picks_out_results(new_left, left, filter, stored, server)
-      if matching.is_on(filter.label) {
-        picks_out_results(new_right, right, filter, stored, server)
-      }
-
-      filter_picked(
-        results(left, stored, server),
-        operator,
-        key_of(matching),
-        results(right, stored, server),
-        filter,
-        server,
-      )
-    }
-    else => {}
-  }
-}
-
-proof fn filter_pieces<T: Exact>(
-  xs: [T],
-  whole: fn(T) -> [Series],
-  part: fn(T) -> [Series],
-  filter: Filter,
-  server: Server,
-) {
-  require every x in xs { identical(part(x), passing(whole(x), filter, server)) }
-  claim identical(xs.flat_map(part), passing(xs.flat_map(whole), filter, server))
-}
-
-// A step can be taken before or after a filter, if what it makes of a series passes just when that
-// series does.
-proof fn filter_each(
-  inputs: [Series],
-  step: fn(Series) -> [Series],
-  filter: Filter,
-  server: Server,
-) {
-  require every input in inputs {
-    every made in step(input) {
-      passes(made.labels, filter, server) == passes(input.labels, filter, server)
-    }
-  }
-
-  claim identical(
-    passing(inputs, filter, server).flat_map(step),
-    passing(inputs.flat_map(step), filter, server),
-  )
-}
-
-pub proof fn key_keeps_its_values(key: Key, labels: [Label], name: Text) {
-  require key.has(name)
-  claim value_of(key.kept(labels), name) == value_of(labels, name)
-}
-
-// The series of a group agree on the filter's label, so a group passes or is left out as a whole.
-proof fn filter_groups(
-  inputs: [Series],
-  summary: Summary,
-  key: Key,
-  filter: Filter,
-  server: Server,
-) {
-  require key.has(filter.label)
-  decreases inputs.size
-  claim identical(
-    summarized(passing(inputs, filter, server), summary, key),
-    passing(summarized(inputs, summary, key), filter, server),
-  )
-
-  first = inputs.first() else return
-  key_keeps_its_values(key, first.labels, filter.label)
-  filter_one_group(first, inputs[1..], key, filter, server)
-  filter_groups(
-    inputs[1..].filter(each => not agree(first, each, key)),
-    summary,
-    key,
-    filter,
-    server,
-  )
-}
-
-proof fn filter_one_group(first: Series, rest: [Series], key: Key, filter: Filter, server: Server) {
-  require key.has(filter.label)
-
-  spec passed = passing(rest, filter, server)
-  spec others = passing(rest.filter(each => not agree(first, each, key)), filter, server)
-  claim identical(passed.filter(each => not agree(first, each, key)), others)
-  claim if passes(first.labels, filter, server) {
-    identical(
-      passed.filter(each => agree(first, each, key)),
-      rest.filter(each => agree(first, each, key)),
-    )
+  needs_value = reach == :every_metric
+    and selector.labels.get(filter.label) is some(values)
+    and not values.is_empty()
+  labels = if needs_value {
+    narrowed(selector.labels, filter)
   } else {
-    identical(passed, others)
-  }
-}
-
-// The same goes for a ranking's groups, so a series that passes loses none of its rivals.
-proof fn filter_winners(inputs: [Series], ranking: Ranking, filter: Filter, server: Server) {
-  spec passed = passing(inputs, filter, server)
-
-  require ranking.within.has(filter.label)
-
-  claim identical(
-    winners(passed, ranking, server),
-    passing(winners(inputs, ranking, server), filter, server),
-  )
-
-  prove every series in passed {
-    wins(series, passed, ranking, server) == wins(series, inputs, ranking, server)
-  } by {
-    filter_one_group(series, inputs, :only(ranking.within), filter, server)
+    restricted(selector.labels, filter)
   }
 
-  filter_either_first(
-    inputs,
-    each => wins(each, passed, ranking, server),
-    each => wins(each, inputs, ranking, server),
-    filter,
-    server,
-  )
-}
-
-proof fn filter_either_first(
-  inputs: [Series],
-  second: fn(Series) -> Bool,
-  first: fn(Series) -> Bool,
-  filter: Filter,
-  server: Server,
-) {
-  require every input in inputs {
-    if passes(input.labels, filter, server) { first(input) == second(input) }
-  }
-
-  claim identical(
-    passing(inputs, filter, server).filter(second),
-    passing(inputs.filter(first), filter, server),
-  )
-}
-
-proof fn filter_selected(
-  inputs: [Series],
-  now: Selector,
-  was: Selector,
-  filter: Filter,
-  server: Server,
-) {
-  require is_narrowed(now, was, filter)
-  claim identical(
-    inputs.filter(each => passes_all(each.labels, now, server)),
-    passing(inputs.filter(each => passes_all(each.labels, was, server)), filter, server),
-  )
-
-  first = inputs.first() else return
-  spec each = Stored { name: "", labels: first.labels }
-  prove passes_all(each.labels, now, server)
-    == (passes_all(each.labels, was, server) and passes(each.labels, filter, server))
-  filter_selected(inputs[1..], now, was, filter, server)
-}
-
-spec fn passing_if(
-  is_filtered: Bool,
-  series: [Series],
-  filter: Filter,
-  server: Server,
-) -> [Series] {
-  if is_filtered { passing(series, filter, server) } else { series }
-}
-
-proof fn filter_pairs(
-  lefts: [Series],
-  operator: Operator,
-  matching: Matching,
-  rights: [Series],
-  filter: Filter,
-  server: Server,
-) {
-  spec goes_left = matching.keeps_left(filter.label)
-  spec goes_right = matching.keeps_right(filter.label)
-
-  require goes_left or goes_right
-
-  claim identical(
-    paired(
-      passing_if(goes_left, lefts, filter, server),
-      operator,
-      matching,
-      passing_if(goes_right, rights, filter, server),
-      server,
-    ),
-    passing(paired(lefts, operator, matching, rights, server), filter, server),
-  )
-
-  first = lefts.first() else return
-  filter_partners(first, operator, matching, rights, filter, server)
-  filter_pairs(lefts[1..], operator, matching, rights, filter, server)
-}
-
-proof fn filter_partners(
-  a: Series,
-  operator: Operator,
-  matching: Matching,
-  rights: [Series],
-  filter: Filter,
-  server: Server,
-) {
-  spec goes_left = matching.keeps_left(filter.label)
-  spec goes_right = matching.keeps_right(filter.label)
-  spec partners = if goes_left and not passes(a.labels, filter, server) {
-    []
-  } else {
-    passing_if(goes_right, rights, filter, server)
-  }
-
-  require goes_left or goes_right
-
-  claim identical(
-    partners.flat_map(b => pair(a, operator, matching, b, server)),
-    passing(rights.flat_map(b => pair(a, operator, matching, b, server)), filter, server),
-  )
-
-  prove every b in rights {
-    made = pair(a, operator, matching, b, server)
-    identical(
-      passing(made, filter, server),
-      if is_kept(a, matching, b, filter, server) { made } else { [] },
-    )
-  } by {
-    filter_pair(a, operator, matching, b, filter, server)
-  }
-
-  prove identical(partners, rights.filter(b => is_kept(a, matching, b, filter, server)))
-  filter_whole_pieces(
-    rights,
-    b => is_kept(a, matching, b, filter, server),
-    b => pair(a, operator, matching, b, server),
-    filter,
-    server,
-  )
-}
-
-proof fn filter_whole_pieces(
-  inputs: [Series],
-  keeps: fn(Series) -> Bool,
-  step: fn(Series) -> [Series],
-  filter: Filter,
-  server: Server,
-) {
-  require every input in inputs {
-    identical(passing(step(input), filter, server), if keeps(input) { step(input) } else { [] })
-  }
-
-  claim identical(
-    inputs.filter(keeps).flat_map(step),
-    passing(inputs.flat_map(step), filter, server),
-  )
-}
-
-spec fn is_kept(a: Series, matching: Matching, b: Series, filter: Filter, server: Server) -> Bool {
-  (not matching.keeps_left(filter.label) or passes(a.labels, filter, server))
-    and (not matching.keeps_right(filter.label) or passes(b.labels, filter, server))
-}
-
-// A pair passes just when each series that supplies the filter's label does.
-proof fn filter_pair(
-  a: Series,
-  operator: Operator,
-  matching: Matching,
-  b: Series,
-  filter: Filter,
-  server: Server,
-) {
-  spec made = pair(a, operator, matching, b, server)
-
-  require matching.keeps_left(filter.label) or matching.keeps_right(filter.label)
-
-  claim identical(
-    passing(made, filter, server),
-    if is_kept(a, matching, b, filter, server) { made } else { [] },
-  )
-
-  match matching {
-    :all_labels => {}
-    :on(shared) => key_keeps_its_values(:only(shared), a.labels, filter.label)
-    :group_left(_, copied) => copies_keep_their_values(a.labels, copied, b.labels, filter.label)
-    :group_right(_, copied) => copies_keep_their_values(b.labels, copied, a.labels, filter.label)
-  }
-}
-
-pub proof fn copies_keep_their_values(own: [Label], names: [Text], partner: [Label], name: Text) {
-  claim value_of(with_copies(own, names, partner), name)
-    == if names.has(name) { value_of(partner, name) } else { value_of(own, name) }
-
-  if own.size > 0 {
-    copies_keep_their_values(own[1..], names, partner, name)
-  } else if partner.size > 0 {
-    copies_keep_their_values(own, names, partner[1..], name)
-  }
-}
-
-proof fn filter_picked(
-  lefts: [Series],
-  operator: SetOperator,
-  key: Key,
-  rights: [Series],
-  filter: Filter,
-  server: Server,
-) {
-  require key.has(filter.label) or not is_or(operator)
-  claim identical(
-    picked(
-      passing(lefts, filter, server),
-      operator,
-      key,
-      passing_if(key.has(filter.label), rights, filter, server),
-    ),
-    passing(picked(lefts, operator, key, rights), filter, server),
-  )
-
-  filter_judged(lefts, true, key, rights, filter, server)
-  filter_judged(lefts, false, key, rights, filter, server)
-  filter_judged(rights, false, key, lefts, filter, server)
-}
-
-// Partners agree on a matched label, so a series that passes loses none of its partners.
-proof fn filter_judged(
-  series: [Series],
-  is_found: Bool,
-  key: Key,
-  others: [Series],
-  filter: Filter,
-  server: Server,
-) {
-  spec left = passing_if(key.has(filter.label), others, filter, server)
-  claim identical(
-    by_partner(passing(series, filter, server), is_found, key, left),
-    passing(by_partner(series, is_found, key, others), filter, server),
-  )
-
-  first = series.first() else return
-  prove if passes(first.labels, filter, server) {
-    has_partner(first, key, left) == has_partner(first, key, others)
-  }
-
-  filter_judged(series[1..], is_found, key, others, filter, server)
-}
-
-pub proof fn reaching_every_metric_filters_inputs(after: Expr, before: Expr, filter: Filter) {
-  require is_pushed_down(after, before, filter, :every_metric)
-  claim reads_only(after, before, filter)
-
-  prove every data: Database, server: Server {
-    passed = data.stored.filter(each => passes(each.labels, filter, server))
-    identical(results(after, data.stored, server), results(before, passed, server))
-  } by {
-    reads_only_passing(after, before, filter, data.stored, server)
-  }
-}
-
-proof fn reads_only_passing(
-  after: Expr,
-  before: Expr,
-  filter: Filter,
-  stored: [Stored],
-  server: Server,
-) {
-  spec passed = stored.filter(each => passes(each.labels, filter, server))
-
-  require is_pushed_down(after, before, filter, :every_metric)
-
-  claim identical(results(after, stored, server), results(before, passed, server))
-
-  match (after, before) {
-    (:aggregate(_, _, now), :aggregate(_, _, was))
-      | (:percentile(_, now), :percentile(_, was))
-      | (:with_number(now, _, _), :with_number(was, _, _))
-      | (:ranked(_, now, _), :ranked(_, was, _))
-      | (:complement(now), :complement(was)) => reads_only_passing(now, was, filter, stored, server)
-    (:binary(new_left, _, _, new_right), :binary(left, _, _, right))
-        | (:set(new_left, _, _, new_right), :set(left, _, _, right)) => {
-      reads_only_passing(new_left, left, filter, stored, server)
-      reads_only_passing(new_right, right, filter, stored, server)
-    }
-    else => if stored.size > 0 {
-      reads_only_passing(after, before, filter, stored[1..], server)
-    }
-  }
-}
-
-pub proof fn nothing_to_rank(expr: Expr, passed: Expr, filters: [Filter]) {
-  require expr is :ranked(_, inner, later)
-    and are_filters_of(filters, later.labels)
-    and keeps_passing(passed, inner, filters)
-  require returns_nothing(passed)
-  claim returns_nothing(expr)
-
-  :ranked(_, inner, later) = expr else return
-  prove every data: Database, server: Server { results(expr, data.stored, server).size == 0 } by {
-    prove results(passed, data.stored, server).size == 0
-    prove every series in results(inner, data.stored, server) {
-      not passes_all(series.labels, later, server)
-    }
-  }
-}
-
-pub proof fn ruling_out_loses_nothing(after: Expr, before: Expr, filter: Filter) {
-  require is_pushed_down(after, before, filter, :sources), returns_nothing(after)
-  require matches_safely(before), survives(before, filter.label)
-  claim not can_return(before, filter)
-
-  prove every data: Database, server: Server {
-    passing(results(before, data.stored, server), filter, server).size == 0
-  } by {
-    picks_out_results(after, before, filter, data.stored, server)
-  }
+  var narrower = Selector { ..selector, labels }
+  if filter.is_pattern() { narrower.patterns.push_unique(filter) }
+  narrower
 }

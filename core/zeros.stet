@@ -6,12 +6,13 @@ import ./meaning {
   takes_rates_first,
 }
 import ./problems { Problem }
-import ./pushdown { pushing_down_picks_out }
+import ./pushdown { filtered }
+import ./pushdown_proofs { pushing_down_picks_out }
 import ./results {
   Database, Filtered, Series, Server, by_partner, fills_gaps, fills_in_zeros, obeys,
   only_fills_gaps, passes, passing, results, zeroed,
 }
-import ./tree { Expr, filtered }
+import ./tree { Expr }
 
 // Joins `first`, which has these labels and regular expressions, with zeros that pass them all. The
 // `or` names its labels, so that a series with one that wasn't declared still gets no zero.
