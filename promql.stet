@@ -9,10 +9,7 @@ import ./core/crossed_sides {
   adds_what_is_asked_for, check_crossed_sides, crosses, gaps_are_asked_for,
 }
 import ./core/dropping_names { is_same_but_for_names, with_one_name }
-import ./core/filters {
-  Labels, Values, any_value, are_patterns_on, check_known, each_has_a_value, grouped, narrowed,
-  permits, widened,
-}
+import ./core/filters { Filters, Values, any_value, each_has_a_value, permits, unfiltered }
 import ./core/legends { legend, percentiles_in }
 import ./core/matching {
   Matching, can_agree, has_labels_of_right, is_in_pair, is_pinned_down, is_shared,
@@ -89,24 +86,22 @@ pub fn not_matches(label: Str, regex: Str) -> Filter { filters.new(label, :not_m
 // be the start of many.
 pub type Query {
   body: Body,
-  labels: Labels,
-  // The regular expressions on those labels, so that a pair needn't search its sides' trees. A raw
-  // query has them in its selector instead.
-  patterns: List<Filter> = [],
+  // The labels that survive and the filters on them, so that a call needn't search the body.
+  filters: Filters,
   pub readonly unit: Unit,
 }
   // A counter's rate is always taken before its series are summed.
   claim if @body is :value(expr) { takes_rates_first(expr) }
   // Its labels are exactly those that survive the operations, with just the values that its filters
   // leave them. Matches are worked out from these, so one value too many could find nothing.
-  claim if @body is :value(expr) { describes(@labels, expr) }
-  claim if @body is :raw(raw) { raw.has_labels(@labels) }
-  claim if @body is :value(expr) { lists_patterns(@patterns, expr) }
-  claim are_patterns_on(@patterns, @labels)
-  claim if @body is :raw(raw) { are_patterns_on(raw.selector.patterns, raw.selector.labels) }
+  claim if @body is :value(expr) { describes(@filters.labels, expr) }
+  claim if @body is :raw(raw) { raw.has_filters(@filters) }
+  claim if @body is :value(expr) { lists_patterns(@filters.patterns, expr) }
+  claim @filters.has_patterns_on_its_labels()
+  claim if @body is :raw(raw) { raw.selector.filters.has_patterns_on_its_labels() }
   // Filters leave each label some value, and never rule out both sides of an `or`.
-  claim each_has_a_value(@labels)
-  claim if @body is :raw(raw) { each_has_a_value(raw.selector.labels) }
+  claim each_has_a_value(@filters.labels)
+  claim if @body is :raw(raw) { each_has_a_value(raw.selector.filters.labels) }
   claim if @body is :value(expr) { not needs_no_value(expr) }
   // No match could pair many series with many.
   claim if @body is :value(expr) { matches_safely(expr) }
@@ -123,16 +118,19 @@ type Body = raw(Raw) | value(Frozen<Expr>)
 // look like a reset of them all, so a sum is only noted here, and is written later around the rate.
 type Raw { selector: Selector, is_summed: Bool = false }
 
-// Only a sum drops any of the metric's labels.
-spec fn Raw.has_labels(self, labels: Labels) -> Bool {
-  (@selector.kind != :histogram or not @selector.labels.has(bucket_label))
-    and (@is_summed or every label: Text { labels.has(label) == @selector.labels.has(label) })
+// Only a sum drops any of the metric's labels, and those that are left have the metric's filters.
+spec fn Raw.has_filters(self, filters: Filters) -> Bool {
+  (own, labels) = (@selector.filters, filters.labels)
+  (@selector.kind != :histogram or not own.labels.has(bucket_label))
+    and (@is_summed or every label: Text { labels.has(label) == own.labels.has(label) })
     and (every label: Text {
-      if labels.has(label) { @selector.labels.has(label) }
+      if labels.has(label) { own.labels.has(label) }
     })
-    and every label: Text, value: Text {
-      permits(labels, label, value)
-        == (labels.has(label) and permits(@selector.labels, label, value))
+    and (every label: Text, value: Text {
+      permits(labels, label, value) == (labels.has(label) and permits(own.labels, label, value))
+    })
+    and every pattern: Filter {
+      filters.patterns.has(pattern) == (labels.has(pattern.label) and own.patterns.has(pattern))
     }
 }
 
@@ -156,30 +154,28 @@ pub fn metric(name: Str, kind: Kind, unit: Unit, labels: [Text]) -> Query fails 
   if kind == :histogram and labels.has(bucket_label) { fail :bucket_label_declared }
   if kind == :histogram and name.ends_with(bucket_suffix) { fail :bucket_suffix_declared(name) }
 
-  selector = Selector { name, kind, labels: Map.of(labels, label => (copy label, any_value)) }
-  if kind == :gauge {
-    return computed(:select(selector), selector.labels, [], unit)
-  }
+  selector = Selector { name, kind, filters: unfiltered(labels) }
+  if kind == :gauge { return computed(:select(selector), selector.filters, unit) }
 
-  Query { body: :raw(Raw { selector }), labels: selector.labels, unit }
+  Query { body: :raw(Raw { selector }), filters: selector.filters, unit }
 }
 
 // The labels of the result's series, in the order in which they were declared.
 pub fn Query.label_names(self) -> List<Text> {
   claim @has_just(result)
 
-  @labels.keys()
+  @filters.labels.keys()
 }
 
 // Keeps the series of the result that pass, and leaves their values as they were. The filter is
 // written on the metrics that the label comes from. It never lets another series into a ranking.
 pub fn Query.filter(self, filter: Filter) -> Query fails Problem {
   claim if @may_pass(filter) { succeeds }
-  claim if not @labels.has(filter.label) { fails }
+  claim if not @filters.labels.has(filter.label) { fails }
   claim if succeeds { result.is_filtered(self, filter, :sources) }
   claim if succeeds { identical(result.unit, @unit) }
 
-  check_known(@labels, [filter.label])
+  @filters.check_known([filter.label])
   query = @pushed_down(filter, :sources)
   proof {
     if query.body is :value(now) and @body is :value(was) {
@@ -215,11 +211,16 @@ pub fn Query.filter_inputs(self, filter: Filter) -> Query fails Problem {
 }
 
 fn Query.pushed_down(self, filter: Filter, reach: Reach) -> Query fails Problem {
-  labels = if @labels.has(filter.label) { narrowed(@labels, filter) } else { @labels }
+  filters = if @filters.labels.has(filter.label) {
+    @filters.narrowed(filter)
+  } else {
+    copy @filters
+  }
+
   match @body {
     :raw(raw) => Query {
       body: :raw(Raw { ..raw, selector: filtered_selector(raw.selector, filter, :every_metric) }),
-      labels,
+      filters,
       unit: @unit,
     }
     :value(expr) => {
@@ -229,7 +230,7 @@ fn Query.pushed_down(self, filter: Filter, reach: Reach) -> Query fails Problem 
       if is_ruled_out(filtered) {
         proof {
           // So no data could have given a series that passes.
-          if reach == :sources and @labels.has(filter.label) {
+          if reach == :sources and @filters.labels.has(filter.label) {
             ruling_out_loses_nothing(filtered, expr, filter)
           }
         }
@@ -237,9 +238,7 @@ fn Query.pushed_down(self, filter: Filter, reach: Reach) -> Query fails Problem 
         fail :contradictory_filters(filter.label)
       }
 
-      var patterns = @patterns
-      if filter.is_pattern() and @labels.has(filter.label) { patterns.push_unique(filter) }
-      Query { body: :value(filtered), labels, patterns, unit: @unit }
+      Query { body: :value(filtered), filters, unit: @unit }
     }
   }
 }
@@ -267,7 +266,7 @@ fn Query.change(self, change: Change, length: Duration, unit: Unit) -> Query fai
   raw = @raw(:counter) else fail :not_a_counter
   window = Window.of(length) else fail :invalid_window(length)
   selector = raw.selector
-  changes = computed(:change(change, selector, window), selector.labels, selector.patterns, unit)
+  changes = computed(:change(change, selector, window), selector.filters, unit)
   if raw.is_summed { changes.sum_by(@label_names()) } else { changes }
 }
 
@@ -280,8 +279,7 @@ pub fn Query.percentile(self, rank: F64, window: Duration) -> Query fails Proble
 
   if not (0.0 <= rank <= 100.0) { fail :invalid_percentile }
   rates = @buckets().rate(window)
-  patterns = rates.patterns.filter(pattern => pattern.label != bucket_label)
-  computed(:percentile(rank, rates.value()), @labels, patterns, @unit)
+  computed(:percentile(rank, rates.value()), @filters, @unit)
 }
 
 // The mean of what a histogram observed in the window.
@@ -292,11 +290,14 @@ pub fn Query.mean(self, window: Duration) -> Query fails Problem {
 
   total = @histogram_part("_sum", @unit).rate(window)
   count = @observations(ratio).rate(window)
-  prove every label: Text { identical(total.labels.get(label), count.labels.get(label)) }
   prove every label: Text {
-    can_agree(total.labels, count.labels, label) == @labels.has(label)
+    identical(total.filters.labels.get(label), count.filters.labels.get(label))
+  }
+
+  prove every label: Text {
+    can_agree(total.filters.labels, count.filters.labels, label) == @filters.labels.has(label)
   } by {
-    matching.alike_sides_agree(total.labels, count.labels, label)
+    matching.alike_sides_agree(total.filters.labels, count.filters.labels, label)
   }
 
   prove total.can_pair_with(count)
@@ -315,16 +316,20 @@ pub fn Query.observations(self, unit: Unit) -> Query fails Problem {
 // One of a histogram's counters, which is filtered and summed as the histogram was.
 fn Query.histogram_part(self, suffix: Str, unit: Unit) -> Query fails Problem {
   raw = @raw(:histogram) else fail :not_a_histogram
-  Query { body: :raw(Raw { ..raw, selector: raw.selector.counter(suffix) }), labels: @labels, unit }
+  Query {
+    body: :raw(Raw { ..raw, selector: raw.selector.counter(suffix) }),
+    filters: @filters,
+    unit,
+  }
 }
 
 // A sum of buckets has to keep this label, since it's what a percentile is estimated from.
 fn Query.buckets(self) -> Query fails Problem {
   raw = @raw(:histogram) else fail :not_a_histogram
-  var selector = raw.selector.counter(bucket_suffix), labels = @labels
-  selector.labels[bucket_label] = any_value
-  labels[bucket_label] = any_value
-  Query { body: :raw(Raw { ..raw, selector }), labels, unit: ratio }
+  var selector = raw.selector.counter(bucket_suffix), filters = @filters
+  selector.filters.labels[bucket_label] = any_value
+  filters.labels[bucket_label] = any_value
+  Query { body: :raw(Raw { ..raw, selector }), filters, unit: ratio }
 }
 
 // Adds up the series that agree on these labels, and drops the other labels. Fails for percentiles,
@@ -343,13 +348,13 @@ pub fn Query.sum_without(self, labels: [Text]) -> Query fails Problem {
   claim if succeeds { result.is_aggregate(:sum, self) }
   claim if succeeds {
     every label: Text {
-      result.labels.has(label) == (@labels.has(label) and not labels.has(label))
+      result.filters.labels.has(label) == (@filters.labels.has(label) and not labels.has(label))
     }
   }
 
   claim if succeeds { identical(result.unit, @unit) }
 
-  check_known(@labels, labels)
+  @filters.check_known(labels)
   @sum_by(@label_names().filter(label => not labels.has(label)))
 }
 
@@ -390,17 +395,16 @@ pub fn Query.count_by(self, labels: [Text]) -> Query fails Problem {
 }
 
 fn Query.aggregate(self, aggregation: Aggregation, names: [Text]) -> Query fails Problem {
-  labels = grouped(@labels, names)
+  filters = @filters.grouped(names)
   if aggregation == :sum and @body is :raw(raw) {
-    return Query { body: :raw(Raw { ..raw, is_summed: true }), labels, unit: @unit }
+    return Query { body: :raw(Raw { ..raw, is_summed: true }), filters, unit: @unit }
   }
 
   inner = @value()
   if aggregation is :sum | :avg and percentiles_in(inner) is not :absent { fail :percentiles_added }
 
   unit = if aggregation == :count { series } else { @unit }
-  patterns = @patterns.filter(pattern => labels.has(pattern.label))
-  computed(:aggregate(aggregation, labels.keys(), inner), labels, patterns, unit)
+  computed(:aggregate(aggregation, filters.labels.keys(), inner), filters, unit)
 }
 
 // Keeps the `count` series with the highest values, among each group that agrees on these labels.
@@ -428,8 +432,8 @@ pub fn Query.lowest(self, count: Int, labels: [Text]) -> Query fails Problem {
 fn Query.ranked(self, direction: Direction, wanted: Int, names: [Text]) -> Query fails Problem {
   count = Count.of(wanted) else fail :invalid_count(wanted)
   inner = @value()
-  ranking = Ranking { direction, count, within: grouped(@labels, names).keys() }
-  computed(:ranked(ranking, inner, Frozen.of(Selector.of_all(@labels))), @labels, @patterns, @unit)
+  ranking = Ranking { direction, count, within: @filters.grouped(names).labels.keys() }
+  computed(:ranked(ranking, inner, Frozen.of(unfiltered(@label_names()))), @filters, @unit)
 }
 
 // The ratio of two queries. Like the other operators, it pairs series by the labels that the sides
@@ -487,7 +491,8 @@ pub fn Query.compare(self, comparison: Comparison, other: Query) -> Query fails 
 spec fn Query.can_pair_with(self, other: Query) -> Bool {
   @body is :value(_)
     and other.body is :value(_)
-    and (is_pinned_down(@labels, other.labels) or is_pinned_down(other.labels, @labels))
+    and (is_pinned_down(@filters.labels, other.filters.labels)
+      or is_pinned_down(other.filters.labels, @filters.labels))
     and not @rests_on_pattern(other)
     and not @meets_itself(other)
 }
@@ -505,9 +510,8 @@ fn Query.combine(self, operator: Operator, other: Query) -> Query fails Problem 
     if @label_at_odds(other) is some(label) { fail :label_from_right(label) }
   }
 
-  labels = pairing.result_labels(@labels, other.labels)
-  patterns = pairing.result_patterns(@patterns, other.patterns)
-  computed(:binary(left, operator, pairing, right), labels, patterns, unit)
+  filters = pairing.result_filters(@filters, other.filters)
+  computed(:binary(left, operator, pairing, right), filters, unit)
 }
 
 fn result_unit(left: Unit, operator: Operator, right: Unit) -> Unit fails Problem {
@@ -534,9 +538,8 @@ pub fn Query.only_where(self, other: Query) -> Query fails Problem {
   right = other.value()
   @check_agreement(other)
   pairing = @match_with(other)
-  labels = pairing.onto_left().result_labels(@labels, other.labels)
-  patterns = pairing.onto_left().result_patterns(@patterns, other.patterns)
-  computed(:set(left, :only_where, pairing, right), labels, patterns, @unit)
+  filters = pairing.onto_left().result_filters(@filters, other.filters)
+  computed(:set(left, :only_where, pairing, right), filters, @unit)
 }
 
 // Keeps the series that `only_where` would leave out, and takes on none of the other's filters.
@@ -548,7 +551,7 @@ pub fn Query.except_where(self, other: Query) -> Query fails Problem {
   left = @value()
   right = other.value()
   @check_agreement(other)
-  computed(:set(left, :except_where, @match_with(other), right), @labels, @patterns, @unit)
+  computed(:set(left, :except_where, @match_with(other), right), @filters, @unit)
 }
 
 // Adds the other query's series whose labels none of this one's has. Fails unless the sides have
@@ -566,8 +569,7 @@ pub fn Query.or_else(self, other: Query) -> Query fails Problem {
   @check_patterns_in(other)
   other.check_patterns_in(self)
 
-  labels = widened(@labels, other.labels)
-  computed(:set(left, :or_else, :all_labels, right), labels, @patterns, @unit)
+  computed(:set(left, :or_else, :all_labels, right), @filters.widened(other.filters), @unit)
 }
 
 // Adds a 0 for each combination of this query's labels that it lacks and the other has, if it
@@ -591,11 +593,11 @@ pub fn Query.or_zero(self, other: Query) -> Query fails Problem {
   @check_labels_in(other)
   @check_agreement(other)
   _ = @match_with(other)
-  check_crossed_sides(left, @labels.keys())
+  check_crossed_sides(left, @label_names())
 
-  filled = with_zeros(left, @labels, @patterns, right)
+  filled = with_zeros(left, @filters, right)
   proof gaps_are_asked_for(filled, @as_filtered(left))
-  computed(filled, @labels, @patterns, @unit)
+  computed(filled, @filters, @unit)
 }
 
 // Keeps the series for which a comparison with a number holds. The unit is the number's, and has to
@@ -635,12 +637,12 @@ pub fn Query.complement(self) -> Query fails Problem {
   claim if succeeds { result.unit == ratio }
 
   if @unit != ratio { fail :not_a_ratio(@unit) }
-  computed(:complement(@value()), @labels, @patterns, ratio)
+  computed(:complement(@value()), @filters, ratio)
 }
 
 fn Query.with_number(self, operator: Operator, number: F64, unit: Unit) -> Query fails Problem {
   if not number.is_finite() { fail :not_finite }
-  computed(:with_number(@value(), operator, number), @labels, @patterns, unit)
+  computed(:with_number(@value(), operator, number), @filters, unit)
 }
 
 // Fails for a sum of counters whose rate was never taken, and for a histogram itself.
@@ -662,7 +664,7 @@ pub fn Query.build(self) -> Built fails Problem {
     text: writing.text_of(expr),
     unit: @unit,
     labels: @label_names(),
-    legend: legend(expr, @labels, @unit),
+    legend: legend(expr, @filters.labels, @unit),
   }
 }
 
@@ -671,7 +673,7 @@ fn Query.finished(self) -> Frozen<Expr> fails Problem {
   if @raw(:counter) is some(raw) and not raw.is_summed {
     Frozen.of(:select(raw.selector))
   } else {
-    with_one_name(@value(), @labels)
+    with_one_name(@value(), @filters.labels)
   }
 }
 
@@ -691,18 +693,13 @@ fn Query.raw(self, kind: Kind) -> Raw? {
   if @body is :raw(raw) and raw.selector.kind == kind { raw } else { none }
 }
 
-fn computed(
-  take expr: Expr,
-  take labels: Labels,
-  take patterns: List<Filter>,
-  take unit: Unit,
-) -> Query {
-  proved require takes_rates_first(expr), describes(labels, expr), matches_safely(expr)
-  proved require each_has_a_value(labels),
+fn computed(take expr: Expr, take filters: Filters, take unit: Unit) -> Query {
+  proved require takes_rates_first(expr), describes(filters.labels, expr), matches_safely(expr)
+  proved require each_has_a_value(filters.labels),
     not adds_percentiles(expr),
-    lists_patterns(patterns, expr),
-    are_patterns_on(patterns, labels),
+    lists_patterns(filters.patterns, expr),
+    filters.has_patterns_on_its_labels(),
     not needs_no_value(expr)
 
-  Query { body: :value(Frozen.of(expr)), labels, patterns, unit }
+  Query { body: :value(Frozen.of(expr)), filters, unit }
 }

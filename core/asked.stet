@@ -11,19 +11,19 @@ spec fn Query.is_pairing(self, left: Query, operator: Operator, right: Query) ->
     and written == operator
     and left.has_tree(a)
     and right.has_tree(b)
-    and clause.lines_up(left.labels, right.labels)
+    and clause.lines_up(left.filters.labels, right.filters.labels)
     and not left.rests_on_pattern(right)
     and not left.meets_itself(right)
     and every label: Text {
-      @labels.has(label) == is_in_pair(left.labels, right.labels, label)
+      @filters.labels.has(label) == is_in_pair(left.filters.labels, right.filters.labels, label)
     }
 }
 
 // Whether each label that this shares with `source` has only values that `source` allows.
 spec fn Query.stays_within(self, source: Query) -> Bool {
   every label: Text, value: Text {
-    if source.labels.has(label) and permits(@labels, label, value) {
-      permits(source.labels, label, value)
+    if source.filters.labels.has(label) and permits(@filters.labels, label, value) {
+      permits(source.filters.labels, label, value)
     }
   }
 }
@@ -37,7 +37,7 @@ spec fn Query.is_by_partners(self, first: Query, operator: SetOperator, second: 
     and written == operator
     and first.has_tree(a)
     and second.has_tree(b)
-    and clause.lines_up(first.labels, second.labels)
+    and clause.lines_up(first.filters.labels, second.filters.labels)
     and not first.rests_on_pattern(second)
     and not first.meets_itself(second)
     and every label: Text {
@@ -62,7 +62,7 @@ spec fn Query.is_shaped_like(self, other: Query) -> Bool {
 }
 
 spec fn Query.is_or_zero(self, first: Query, second: Query) -> Bool {
-  identical(@labels, first.labels)
+  identical(@filters.labels, first.filters.labels)
     and @body is :value(expr)
     and first.body is :value(own)
     and second.body is :value(theirs)
@@ -82,34 +82,34 @@ spec fn Query.only_adds_asked_for(self, first: Query) -> Bool {
 }
 
 spec fn Query.has_crossed_sides(self) -> Bool {
-  @body is :value(expr) and crosses(expr, @labels.keys())
+  @body is :value(expr) and crosses(expr, @filters.labels.keys())
 }
 
 // Query's own claims say that these are just the filters that its tree has.
-spec fn Query.as_filtered(self, expr: Expr) -> Filtered {
-  Filtered { expr, labels: @labels, patterns: @patterns }
-}
+spec fn Query.as_filtered(self, expr: Expr) -> Filtered { Filtered { expr, filters: @filters } }
 
 spec fn Query.can_agree_on_all(self, other: Query) -> Bool {
-  every label, _ in @labels { can_agree(@labels, other.labels, label) }
+  every label, _ in @filters.labels { can_agree(@filters.labels, other.filters.labels, label) }
 }
 
 spec fn Query.can_agree_with(self, other: Query) -> Bool {
-  every label, _ in @labels {
-    if other.labels.has(label) { can_agree(@labels, other.labels, label) }
+  every label, _ in @filters.labels {
+    if other.filters.labels.has(label) { can_agree(@filters.labels, other.filters.labels, label) }
   }
 }
 
 // Whether a pair would take a label from the other side, though this one has it and can't agree.
 spec fn Query.would_be_relabeled_by(self, other: Query) -> Bool {
-  has_labels_of_right(@labels, other.labels) and not @can_agree_with(other)
+  has_labels_of_right(@filters.labels, other.filters.labels) and not @can_agree_with(other)
 }
 
 // Whether two queries are the same under different filters, and would be matched on all of their
 // labels.
 spec fn Query.meets_itself(self, other: Query) -> Bool {
   @is_refiltered(other) and every label: Text {
-    if @labels.has(label) or other.labels.has(label) { can_agree(@labels, other.labels, label) }
+    if @filters.labels.has(label) or other.filters.labels.has(label) {
+      can_agree(@filters.labels, other.filters.labels, label)
+    }
   }
 }
 
@@ -119,8 +119,8 @@ spec fn Query.is_refiltered(self, other: Query) -> Bool {
   @body is :value(own)
     and other.body is :value(theirs)
     and is_same_query(own, theirs)
-    and any label, values in @labels {
-      other.labels.get(label) != values
+    and any label, values in @filters.labels {
+      other.filters.labels.get(label) != values
         or @has_pattern_beyond(other, label)
         or other.has_pattern_beyond(self, label)
     }
@@ -130,7 +130,7 @@ spec fn Query.is_refiltered(self, other: Query) -> Bool {
 // and at least one of the two is a regular expression.
 spec fn Query.rests_on_pattern(self, other: Query) -> Bool {
   any label: Text {
-    can_agree(@labels, other.labels, label)
+    can_agree(@filters.labels, other.filters.labels, label)
       and @has_filter_beyond(other, label)
       and other.has_filter_beyond(self, label)
       and (@has_pattern_beyond(other, label) or other.has_pattern_beyond(self, label))
@@ -140,7 +140,8 @@ spec fn Query.rests_on_pattern(self, other: Query) -> Bool {
 // A filter that only rules values out doesn't count.
 spec fn Query.has_filter_beyond(self, other: Query, label: Text) -> Bool {
   @has_pattern_beyond(other, label)
-    or @labels.get(label) is some(:only(_)) and @labels.get(label) != other.labels.get(label)
+    or @filters.labels.get(label) is some(:only(_))
+      and @filters.labels.get(label) != other.filters.labels.get(label)
 }
 
 spec fn Query.has_pattern_beyond(self, other: Query, label: Text) -> Bool {
@@ -154,15 +155,17 @@ spec fn Query.has_tree(self, expr: Frozen<Expr>) -> Bool {
 }
 
 spec fn Query.has_just(self, names: [Text]) -> Bool {
-  every label: Text { @labels.has(label) == names.has(label) }
+  every label: Text { @filters.labels.has(label) == names.has(label) }
 }
 
 spec fn Query.has_labels_of(self, other: Query) -> Bool {
-  every label: Text { @labels.has(label) == other.labels.has(label) }
+  every label: Text {
+    @filters.labels.has(label) == other.filters.labels.has(label)
+  }
 }
 
 spec fn Query.has_all(self, names: [Text]) -> Bool {
-  every name in names { @labels.has(name) }
+  every name in names { @filters.labels.has(name) }
 }
 
 spec fn Query.gives_percentiles(self) -> Bool {
@@ -192,14 +195,14 @@ spec fn Query.is_ranking(
   count: Int,
   names: [Text],
 ) -> Bool {
-  identical(@labels, inner.labels)
+  identical(@filters.labels, inner.filters.labels)
     and @gives_percentiles() == inner.gives_percentiles()
     and @body is :value(expr)
     and expr is :ranked(ranking, operand, later)
     and inner.has_tree(operand)
     and ranking.direction == direction
     and ranking.count == count
-    and selects_all(later, "", :gauge)
+    and lets_all_through(later)
     and every label: Text { ranking.within.has(label) == names.has(label) }
 }
 
@@ -241,10 +244,11 @@ spec fn Query.is_metric(self, name: Str, kind: Kind) -> Bool {
 }
 
 spec fn selects_all(selector: Selector, name: Str, kind: Kind) -> Bool {
-  selector.name == name
-    and selector.kind == kind
-    and selector.patterns.size == 0
-    and every _, values in selector.labels { is_unfiltered(values) }
+  selector.name == name and selector.kind == kind and lets_all_through(selector.filters)
+}
+
+spec fn lets_all_through(filters: Filters) -> Bool {
+  filters.patterns.size == 0 and every _, values in filters.labels { is_unfiltered(values) }
 }
 
 spec fn is_unfiltered(values: Values) -> Bool {
@@ -266,12 +270,12 @@ spec fn counter_of(expr: Expr, change: Change, window: Duration) -> Selector? {
 // buckets have the label "le" as well, and none of them is left out.
 spec fn Raw.has_part(self, counter: Selector, suffix: Str) -> Bool {
   counter.name == @selector.name + suffix
-    and identical(counter.patterns, @selector.patterns)
+    and identical(counter.filters.patterns, @selector.filters.patterns)
     and every label: Text {
       if suffix == "_bucket" and label == "le" {
-        counter.labels.get(label) is some(values) and is_unfiltered(values)
+        counter.filters.labels.get(label) is some(values) and is_unfiltered(values)
       } else {
-        identical(counter.labels.get(label), @selector.labels.get(label))
+        identical(counter.filters.labels.get(label), @selector.filters.labels.get(label))
       }
     }
 }
@@ -349,6 +353,7 @@ spec fn Query.may_pass(self, filter: Filter) -> Bool {
   match @body {
     :value(expr) => meaning.may_pass(expr, filter)
       and (not (meaning.has_or(expr) or meaning.has_ranking(expr)) or can_return(expr, filter))
-    :raw(raw) => @labels.has(filter.label) and meaning.may_pass(:select(raw.selector), filter)
+    :raw(raw) =>
+      @filters.labels.has(filter.label) and meaning.may_pass(:select(raw.selector), filter)
   }
 }

@@ -1,16 +1,16 @@
 // Finds out whether two trees are the same query, apart from filters on the labels that survive.
 
-import ./filters { Filter, Values, any_value }
+import ./filters { Filter, Filters, Values, any_value }
 import ./meaning { takes_same_steps }
 import ./problems { Problem }
 import ./tree { Expr, Ranking, Selector }
 
 // The filters on one label, from all the metrics that it's taken from.
-type Filters { values: Values, patterns: List<Filter> }
+type OnLabel { values: Values, patterns: List<Frozen<Filter>> }
 
 // The filters that each of two trees has on a label. They're uneven if a side of a set operator,
 // or what's ranked, differs in a way that doesn't show in them.
-type Both { a: Filters, b: Filters, is_uneven: Bool = false }
+type Both { a: OnLabel, b: OnLabel, is_uneven: Bool = false }
 
 // Those of each label that survives.
 type Compared = Map<Text, Both>
@@ -57,7 +57,7 @@ fn compared(a: Expr, b: Expr) -> Compared? {
     (:with_number(x, f, m), :with_number(y, g, n)) if f == g and m == n => compared(x, y)
     (:complement(x), :complement(y)) => compared(x, y)
     (:ranked(f, x, a_later), :ranked(g, y, b_later)) if is_same_ranking(f, g) =>
-      merged(before_ranking(try compared(x, y), f), try compared_metrics(a_later, b_later))
+      merged(before_ranking(try compared(x, y), f), compared_filters(a_later, b_later))
     (:binary(a_left, f, m, a_right), :binary(b_left, g, n, b_right)) if f == g => {
       left = try compared(a_left, b_left)
       right = try compared(a_right, b_right)
@@ -81,7 +81,10 @@ fn compared(a: Expr, b: Expr) -> Compared? {
 }
 
 fn compared_metrics(a: Selector, b: Selector) -> Compared? {
-  if a.name != b.name { return none }
+  if a.name == b.name { compared_filters(a.filters, b.filters) } else { none }
+}
+
+fn compared_filters(a: Filters, b: Filters) -> Compared {
   Map.of(
     a.labels.keys() + b.labels.keys(),
     label => (copy label, Both { a: filters_on(a, label), b: filters_on(b, label) }),
@@ -142,10 +145,10 @@ fn surviving(take labels: Compared, is_kept: fn(Text) -> Bool) -> Compared? {
 }
 
 // A metric may have been declared twice, and once without this label.
-fn filters_on(selector: Selector, label: Text) -> Filters {
-  Filters {
-    values: selector.labels.get(label) else any_value,
-    patterns: selector.patterns.filter(pattern => pattern.label == label),
+fn filters_on(filters: Filters, label: Text) -> OnLabel {
+  OnLabel {
+    values: filters.labels.get(label) else any_value,
+    patterns: filters.patterns.filter(pattern => pattern.label == label),
   }
 }
 
@@ -155,18 +158,18 @@ fn Both.merged(self, other: Both) -> Both {
 
 fn Both.differs(self) -> Bool { @is_uneven or not @a.is_like(@b) }
 
-fn Filters.merged(self, other: Filters) -> Filters {
-  Filters {
+fn OnLabel.merged(self, other: OnLabel) -> OnLabel {
+  OnLabel {
     values: @values.intersection(other.values),
     patterns: @patterns + other.patterns.filter(pattern => not @patterns.has(pattern)),
   }
 }
 
-fn Filters.widened(self, other: Filters) -> Filters {
-  Filters { values: @values.union(other.values), patterns: @patterns }
+fn OnLabel.widened(self, other: OnLabel) -> OnLabel {
+  OnLabel { values: @values.union(other.values), patterns: @patterns }
 }
 
-fn Filters.is_like(self, other: Filters) -> Bool {
+fn OnLabel.is_like(self, other: OnLabel) -> Bool {
   @values == other.values and has_same_items(@patterns, other.patterns)
 }
 

@@ -3,8 +3,8 @@
 // A query's filters are kept label by label, which loses something at an `or_else`: api's pod a or
 // else web's pod d allows both jobs and both pods, though neither side asks for api's pod d.
 
-import ./filters { Labels, exceeds, permits, permits_more, widened }
-import ./matching { Matching }
+import ./filters { Labels, exceeds, intersected, permits, permits_more, widened }
+import ./matching
 import ./meaning { describes, matches_safely, may_have }
 import ./problems { Problem }
 import ./results {
@@ -44,12 +44,11 @@ fn checked_labels(expr: Expr, names: [Text]) -> Labels fails Problem {
   claim if succeeds and matches_safely(expr) { describes(result, expr) }
 
   match expr {
-    :select(selector) | :change(_, selector, _) => selector.labels
+    :select(selector) | :change(_, selector, _) => selector.filters.labels
     :aggregate(_, kept, inner) => checked_labels(inner, names).filter((label, _) => kept.has(label))
     :percentile(_, buckets) =>
       checked_labels(buckets, names).filter((label, _) => label != bucket_label)
-    :ranked(_, inner, later) =>
-      Matching.all_labels.result_labels(checked_labels(inner, names), later.labels)
+    :ranked(_, inner, later) => intersected(checked_labels(inner, names), later.labels)
     :with_number(inner, _, _) | :complement(inner) | :set(inner, :except_where, _, _) =>
       checked_labels(inner, names)
     :binary(left, _, matching, right) => matching.result_labels(
@@ -149,7 +148,7 @@ pub spec fn adds_what_is_asked_for(after: Expr, before: Filtered) -> Bool {
 spec fn are_asked_for(all: [Series], from: Int, query: Filtered) -> Bool {
   opaque
 
-  names = query.labels.keys()
+  names = query.filters.labels.keys()
   0 <= from <= all.size and every added in all[from..] {
     if fit_in_memory(names, added.labels) { asks_for(query.expr, names, added.labels) }
   }
@@ -193,8 +192,8 @@ proof fn each_label_is_enough(expr: Expr, names: [Text], labels: [Label]) {
 }
 
 pub proof fn gaps_are_asked_for(after: Expr, first: Filtered) {
-  require only_fills_gaps(after, first), describes(first.labels, first.expr)
-  require matches_safely(first.expr), not crosses(first.expr, first.labels.keys())
+  require only_fills_gaps(after, first), describes(first.filters.labels, first.expr)
+  require matches_safely(first.expr), not crosses(first.expr, first.filters.labels.keys())
   claim adds_what_is_asked_for(after, first)
 
   prove every data: Database, server: Server {
@@ -207,9 +206,9 @@ pub proof fn gaps_are_asked_for(after: Expr, first: Filtered) {
 }
 
 proof fn obeying_is_enough(all: [Series], real: [Series], first: Filtered, server: Server) {
-  spec names = first.labels.keys()
+  spec names = first.filters.labels.keys()
 
-  require fills_gaps(all, real, first, server), describes(first.labels, first.expr)
+  require fills_gaps(all, real, first, server), describes(first.filters.labels, first.expr)
   require matches_safely(first.expr), not crosses(first.expr, names)
 
   claim are_asked_for(all, real.size, first)

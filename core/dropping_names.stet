@@ -1,7 +1,7 @@
 // The server tells series apart by their metric's name too. So a series that an `or` takes now from
 // one side and now from the other would be drawn as two lines, unless the names are dropped.
 
-import ./filters { Labels }
+import ./filters { Labels, intersected }
 import ./matching { Matching }
 import ./meaning { has_or }
 import ./tree { Expr, Operator, Selector }
@@ -40,8 +40,7 @@ fn names_in(expr: Expr, wanted: Labels) -> Names {
       names_in(inner, wanted)
     :aggregate(_, _, inner) | :percentile(_, inner) => names_in(inner, wanted).dropped()
     :with_number(inner, _, _) | :complement(inner) => names_in(inner, wanted).dropped()
-    :ranked(_, inner, later) =>
-      names_in(inner, Matching.all_labels.result_labels(wanted, later.labels))
+    :ranked(_, inner, later) => names_in(inner, intersected(copy wanted, later.labels))
     :binary(left, operator, matching, right) => names_of_pair(
       names_in(left, wanted.filter((label, _) => matching.keeps_left(label))),
       operator,
@@ -58,7 +57,7 @@ fn names_in(expr: Expr, wanted: Labels) -> Names {
 }
 
 fn name_of(selector: Selector, wanted: Labels) -> Names {
-  is_ruled_out = selector.labels.any((label, values) => {
+  is_ruled_out = selector.filters.labels.any((label, values) => {
     values.is_empty()
       or wanted.get(label) is some(others) and values.intersection(others).is_empty()
   })

@@ -105,46 +105,58 @@ internal fn Filter.values(self) -> Values {
   if @condition is :among(values) { values } else { any_value }
 }
 
-pub spec fn are_patterns_on(patterns: [Filter], labels: Labels) -> Bool {
-  every pattern in patterns { pattern.is_pattern() and labels.has(pattern.label) }
-}
-
 pub spec fn Filter.admits(self, label: Text, value: Text) -> Bool {
   label != @label
     or @condition is not :among(_)
     or @condition is :among(values) and values.allows(value)
 }
 
-// The labels of the series that pass a filter.
-pub fn narrowed(labels: Labels, filter: Filter) -> Labels fails Problem {
+// The labels of some series, with all the filters on them. A metric has these, as do a query's
+// results and the series that a ranking kept. Filters that list values are merged into `labels`,
+// and regular expressions are kept in `patterns`, in the order in which they were added. That list
+// is copied at every step, so its items are frozen to make that cheap.
+pub data Filters { labels: Labels, patterns: List<Frozen<Filter>> = [] }
+
+pub spec fn Filters.has_patterns_on_its_labels(self) -> Bool {
+  every pattern in @patterns { pattern.is_pattern() and @labels.has(pattern.label) }
+}
+
+// Lets through every series with these labels.
+pub fn unfiltered(names: [Text]) -> Filters {
+  Filters { labels: Map.of(names, name => (copy name, any_value)) }
+}
+
+// Adds a filter, which has to leave its label some value.
+pub fn Filters.narrowed(self, filter: Filter) -> Filters fails Problem {
   claim if any value: Text {
-    permits(labels, filter.label, value) and filter.admits(filter.label, value)
+    permits(@labels, filter.label, value) and filter.admits(filter.label, value)
   } {
     succeeds
   }
 
-  claim if succeeds and each_has_a_value(labels) { each_has_a_value(result) }
+  claim if succeeds and each_has_a_value(@labels) { each_has_a_value(result.labels) }
   claim if succeeds {
-    every label: Text { result.has(label) == labels.has(label) }
+    every label: Text { result.labels.has(label) == @labels.has(label) }
   }
 
   claim if succeeds {
     every label: Text, value: Text {
-      permits(result, label, value)
-        == (permits(labels, label, value) and filter.admits(label, value))
+      permits(result.labels, label, value)
+        == (permits(@labels, label, value) and filter.admits(label, value))
     }
   }
 
-  narrower = restricted(labels, filter)
-  if narrower[filter.label].is_empty() { fail :contradictory_filters(filter.label) }
+  narrower = @restricted(filter)
+  if narrower.labels[filter.label].is_empty() { fail :contradictory_filters(filter.label) }
   narrower
 }
 
 // The same, except that the filter may leave its label no value.
-pub fn restricted(labels: Labels, filter: Filter) -> Labels fails Problem {
-  values = labels.get(filter.label) else fail :unknown_label(filter.label)
-  var narrower = labels
-  narrower[filter.label] = values.intersection(filter.values())
+pub fn Filters.restricted(self, filter: Filter) -> Filters fails Problem {
+  values = @labels.get(filter.label) else fail :unknown_label(filter.label)
+  var narrower = self
+  narrower.labels[filter.label] = values.intersection(filter.values())
+  if filter.is_pattern() { narrower.patterns.push_unique(Frozen.of(filter)) }
   narrower
 }
 
@@ -169,6 +181,15 @@ pub spec fn are_filters_of(filters: [Filter], labels: Labels) -> Bool {
     }
 }
 
+// The labels of series that have to suit both sides. One that just one side has keeps its values.
+pub fn intersected(take left: Labels, right: Labels) -> Labels {
+  for label, values in right {
+    left[label] = if left.get(label) is some(own) { own.intersection(values) } else { values }
+  }
+
+  left
+}
+
 // The labels of series that may come from either side, in the order of the left's.
 pub fn widened(left: Labels, right: Labels) -> Labels {
   claim if each_has_a_value(left) { each_has_a_value(result) }
@@ -184,6 +205,11 @@ pub fn widened(left: Labels, right: Labels) -> Labels {
   }
 
   wider
+}
+
+// The filters of an `or`, whose sides have the same regular expressions.
+pub fn Filters.widened(self, other: Filters) -> Filters {
+  Filters { labels: widened(@labels, other.labels), patterns: @patterns }
 }
 
 // Whether one side allows a value of a label that the other doesn't.
@@ -221,17 +247,20 @@ spec fn unlike(texts: [Text]) -> Text {
   unlike(texts[..at]) + if at < last.size and last[at] == 'a' { "b" } else { "a" }
 }
 
-// The labels that are left when series are grouped by `names`.
-pub fn grouped(labels: Labels, names: [Text]) -> Labels fails Problem {
-  claim fails == names.any(name => not labels.has(name))
+// What's left when series are grouped by `names`.
+pub fn Filters.grouped(self, names: [Text]) -> Filters fails Problem {
+  claim fails == names.any(name => not @labels.has(name))
   claim if succeeds {
-    every label: Text { result.has(label) == names.has(label) }
+    every label: Text { result.labels.has(label) == names.has(label) }
   }
 
-  check_known(labels, names)
-  labels.filter((label, _) => names.has(label))
+  @check_known(names)
+  Filters {
+    labels: @labels.filter((label, _) => names.has(label)),
+    patterns: @patterns.filter(pattern => names.has(pattern.label)),
+  }
 }
 
-pub fn check_known(labels: Labels, names: [Text]) fails Problem {
-  if names.first_where(name => not labels.has(name)) is some(name) { fail :unknown_label(name) }
+pub fn Filters.check_known(self, names: [Text]) fails Problem {
+  if names.first_where(name => not @labels.has(name)) is some(name) { fail :unknown_label(name) }
 }

@@ -1,6 +1,6 @@
 // Works out how the series on the two sides of an operator are to be paired.
 
-import ./filters { Filter, Labels, Values, each_has_a_value, permits }
+import ./filters { Filter, Filters, Labels, Values, each_has_a_value, permits }
 import ./problems { Problem }
 
 // PromQL's matching clauses, each with the labels on which a pair has to agree. A group's second
@@ -117,7 +117,15 @@ pub fn Matching.keeps_right(self, label: Text) -> Bool {
   }
 }
 
-// The labels of the paired series. One that both sides supply has a value that both allow.
+// The labels of the paired series, and the filters on them.
+pub fn Matching.result_filters(self, left: Filters, right: Filters) -> Filters {
+  Filters {
+    labels: @result_labels(left.labels, right.labels),
+    patterns: @result_patterns(left.patterns, right.patterns),
+  }
+}
+
+// A label that both sides supply has a value that both allow.
 pub fn Matching.result_labels(self, left: Labels, right: Labels) -> Labels {
   claim if @lines_up(left, right) and each_has_a_value(left) and each_has_a_value(right) {
     each_has_a_value(result)
@@ -153,8 +161,11 @@ pub fn Matching.result_labels(self, left: Labels, right: Labels) -> Labels {
   labels
 }
 
-// The regular expressions on the labels of the paired series.
-pub fn Matching.result_patterns(self, left: [Filter], right: [Filter]) -> List<Filter> {
+fn Matching.result_patterns(
+  self,
+  left: [Frozen<Filter>],
+  right: [Frozen<Filter>],
+) -> List<Frozen<Filter>> {
   claim every pattern: Filter {
     result.has(pattern)
       == (left.has(pattern) and @keeps_left(pattern.label)

@@ -1,14 +1,14 @@
 // What Prometheus does with a tree, for the package's claims. These follow PromQL's documentation,
 // and call none of the code that builds a tree.
 
-import ./filters { Filter, Labels, are_patterns_on, each_has_a_value, permits }
+import ./filters { Filter, Labels, each_has_a_value, permits }
 import ./matching { Matching }
 import ./tree { Expr, SetOperator }
 
 // Whether the series that an expression returns have a label.
 pub spec fn survives(expr: Expr, label: Text) -> Bool {
   match expr {
-    :select(selector) | :change(_, selector, _) => selector.labels.has(label)
+    :select(selector) | :change(_, selector, _) => selector.filters.labels.has(label)
     :aggregate(_, kept, inner) => kept.has(label) and survives(inner, label)
     :percentile(_, buckets) => label != "le" and survives(buckets, label)
     :with_number(inner, _, _) | :complement(inner) | :ranked(_, inner, _) => survives(inner, label)
@@ -77,7 +77,7 @@ pub spec fn may_have(expr: Expr, label: Text, value: Text) -> Bool {
   claim if result { survives(expr, label) }
 
   match expr {
-    :select(selector) | :change(_, selector, _) => permits(selector.labels, label, value)
+    :select(selector) | :change(_, selector, _) => permits(selector.filters.labels, label, value)
     :aggregate(_, kept, inner) => kept.has(label) and may_have(inner, label, value)
     :percentile(_, buckets) => label != "le" and may_have(buckets, label, value)
     :with_number(inner, _, _) | :complement(inner) => may_have(inner, label, value)
@@ -117,7 +117,7 @@ pub spec fn may_pass(expr: Expr, filter: Filter) -> Bool {
 // Whether each series that an expression could return needs a metric that no series passes.
 pub spec fn needs_no_value(expr: Expr) -> Bool {
   match expr {
-    :select(selector) | :change(_, selector, _) => not each_has_a_value(selector.labels)
+    :select(selector) | :change(_, selector, _) => not each_has_a_value(selector.filters.labels)
     :aggregate(_, _, inner) | :percentile(_, inner) => needs_no_value(inner)
     :with_number(inner, _, _) | :complement(inner) | :ranked(_, inner, _) => needs_no_value(inner)
     :binary(left, _, _, right) | :set(left, :only_where, _, right) =>
@@ -152,7 +152,7 @@ pub spec fn has_ranking(expr: Expr) -> Bool {
 pub spec fn has_pattern(expr: Expr, pattern: Filter) -> Bool {
   label = pattern.label
   match expr {
-    :select(selector) | :change(_, selector, _) => selector.patterns.has(pattern)
+    :select(selector) | :change(_, selector, _) => selector.filters.patterns.has(pattern)
     :aggregate(_, kept, inner) => kept.has(label) and has_pattern(inner, pattern)
     :percentile(_, buckets) => label != "le" and has_pattern(buckets, pattern)
     :with_number(inner, _, _) | :complement(inner) => has_pattern(inner, pattern)
@@ -207,7 +207,7 @@ pub spec fn matches_safely(expr: Expr) -> Bool {
     :with_number(inner, _, _) | :complement(inner) => matches_safely(inner)
     // Later filters are written as matches too.
     :ranked(_, inner, later) => matches_safely(inner)
-      and are_patterns_on(later.patterns, later.labels)
+      and later.has_patterns_on_its_labels()
       and every label: Text { later.labels.has(label) == survives(inner, label) }
     :binary(left, _, matching, right) =>
       matches_safely(left) and matches_safely(right) and is_safe_match(left, matching, right)

@@ -3,7 +3,7 @@
 // whole operand instead would double the text each time, and any ties in it might be settled two
 // ways.
 
-import ./filters { permits }
+import ./filters { Filters, permits }
 import ./matching { Matching }
 import ./meaning { is_or, matches_safely, survives }
 import ./pushdown_proofs { copies_keep_their_values, key_keeps_its_values }
@@ -13,8 +13,8 @@ import ./results {
 }
 import ./tree { Expr, Operator, Selector }
 
-// The labels that a selector has a filter on.
-pub fn filtered_labels(later: Selector) -> List<Text> {
+// The labels that have a filter.
+pub fn filtered_labels(later: Filters) -> List<Text> {
   claim every label in result { later.labels.has(label) }
   claim every label: Text, value: Text, server: Server {
     if later.labels.has(label) and not result.has(label) {
@@ -28,7 +28,7 @@ pub fn filtered_labels(later: Selector) -> List<Text> {
 }
 
 // The metrics that an expression takes a label from, with the filters that `later` has on it.
-pub fn origins(expr: Expr, label: Text, later: Selector) -> Frozen<Expr> {
+pub fn origins(expr: Expr, label: Text, later: Filters) -> Frozen<Expr> {
   claim if matches_safely(expr) and survives(expr, label) { vouches(result, expr, label, later) }
 
   proof {
@@ -63,18 +63,20 @@ pub fn origins(expr: Expr, label: Text, later: Selector) -> Frozen<Expr> {
   }
 }
 
-fn with_later_filters(take selector: Selector, label: Text, later: Selector) -> Selector {
+fn with_later_filters(take selector: Selector, label: Text, later: Filters) -> Selector {
   claim has_filters(result, old selector, label, later)
 
-  selector.labels[label] = selector.labels[label].intersection(later.labels[label])
-  selector.patterns.append(
-    later.patterns.filter(pattern => pattern.label == label and not selector.patterns.has(pattern))
+  selector.filters.labels[label] = selector.filters.labels[label].intersection(later.labels[label])
+  selector.filters.patterns.append(
+    later.patterns.filter(
+      pattern => pattern.label == label and not selector.filters.patterns.has(pattern)
+    )
   )
 
   selector
 }
 
-spec fn has_filters(now: Selector, was: Selector, label: Text, later: Selector) -> Bool {
+spec fn has_filters(now: Selector, was: Selector, label: Text, later: Filters) -> Bool {
   every each: Stored, server: Server {
     selects(now, each, server)
       == (selects(was, each, server)
@@ -84,7 +86,7 @@ spec fn has_filters(now: Selector, was: Selector, label: Text, later: Selector) 
 
 // Whether, on any data, a series of `expr` has a partner in `metrics` on a label just when it
 // passes the filters that `later` has on that label.
-spec fn vouches(metrics: Expr, expr: Expr, label: Text, later: Selector) -> Bool {
+spec fn vouches(metrics: Expr, expr: Expr, label: Text, later: Filters) -> Bool {
   every data: Database, server: Server, value: Text {
     if gives(results(metrics, data.stored, server), label, value) {
       lets_through(later, label, value, server)
@@ -99,7 +101,7 @@ spec fn gives(series: [Series], label: Text, value: Text) -> Bool {
   any each in series { value_of(each.labels, label) == value }
 }
 
-spec fn lets_through(later: Selector, label: Text, value: Text, server: Server) -> Bool {
+spec fn lets_through(later: Filters, label: Text, value: Text, server: Server) -> Bool {
   permits(later.labels, label, value) and every pattern in later.patterns {
     if pattern.label == label { accepts(pattern, value, server) }
   }
@@ -166,7 +168,7 @@ proof fn takes_values_from_operands(expr: Expr, label: Text) {
   }
 }
 
-proof fn a_metric_vouches(metric: Expr, expr: Expr, label: Text, later: Selector) {
+proof fn a_metric_vouches(metric: Expr, expr: Expr, label: Text, later: Filters) {
   require match (metric, expr) {
     (:select(now), :select(was)) => has_filters(now, was, label, later)
     (:change(f, now, v), :change(g, was, w)) =>

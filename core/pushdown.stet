@@ -1,7 +1,7 @@
 // Pushes a filter down to the metrics, since those are all that PromQL can filter.
 // pushdown_proofs.stet says why that gives the right series.
 
-import ./filters { Filter, narrowed, restricted }
+import ./filters { Filter }
 import ./meaning {
   adds_percentiles, gives_percentiles, has_or, has_pattern, has_ranking, matches_safely, may_have,
   may_pass, needs_no_value, survives, takes_rates_first,
@@ -73,7 +73,7 @@ pub fn filtered(expr: Frozen<Expr>, filter: Filter, reach: Reach) -> Frozen<Expr
     :complement(inner) => :complement(filtered(inner, filter, reach))
     // Taking away some of a group's series would let others take their places.
     :ranked(ranking, inner, later) if reach == :sources and not ranking.within.has(filter.label) =>
-      :ranked(ranking, inner, Frozen.of(filtered_selector(later, filter, reach)))
+      :ranked(ranking, inner, Frozen.of(later.restricted(filter)))
     :ranked(ranking, inner, later) => :ranked(ranking, filtered(inner, filter, reach), later)
     :binary(left, operator, matching, right) => {
       goes_left = reach == :every_metric or matching.keeps_left(filter.label)
@@ -97,16 +97,10 @@ pub fn filtered_selector(selector: Selector, filter: Filter, reach: Reach) -> Se
     fails Problem {
   claim if succeeds { is_narrowed(result, selector, filter) }
 
+  own = selector.filters
   needs_value = reach == :every_metric
-    and selector.labels.get(filter.label) is some(values)
+    and own.labels.get(filter.label) is some(values)
     and not values.is_empty()
-  labels = if needs_value {
-    narrowed(selector.labels, filter)
-  } else {
-    restricted(selector.labels, filter)
-  }
-
-  var narrower = Selector { ..selector, labels }
-  if filter.is_pattern() { narrower.patterns.push_unique(filter) }
-  narrower
+  filters = if needs_value { own.narrowed(filter) } else { own.restricted(filter) }
+  Selector { ..selector, filters }
 }

@@ -1,7 +1,7 @@
 // Why a filter that's written on the metrics gives what filtering the query's results would, or
 // else its inputs, if it reaches every metric.
 
-import ./filters { Filter }
+import ./filters { Filter, Filters }
 import ./matching { Matching }
 import ./meaning { is_or, matches_safely, survives }
 import ./pushdown { Reach }
@@ -14,9 +14,16 @@ import ./tree { Expr, Operator, Ranking, Selector, SetOperator }
 
 // Whether `after` selects just the series of `before` that pass a filter.
 pub spec fn is_narrowed(after: Selector, before: Selector, filter: Filter) -> Bool {
+  after.name == before.name
+    and after.kind == before.kind
+    and adds_filter(after.filters, before.filters, filter)
+}
+
+// Whether `after` lets through just the series that pass both `before` and a filter.
+spec fn adds_filter(after: Filters, before: Filters, filter: Filter) -> Bool {
   opaque
 
-  after.name == before.name and after.kind == before.kind and every each: Stored, server: Server {
+  every each: Stored, server: Server {
     passes_all(each.labels, after, server)
       == (passes_all(each.labels, before, server) and passes(each.labels, filter, server))
   }
@@ -45,7 +52,7 @@ pub spec fn is_pushed_down(after: Expr, before: Expr, filter: Filter, reach: Rea
       and if reach == :every_metric or ranking.within.has(filter.label) {
         is_pushed_down(now, was, filter, reach) and identical(new_later, later)
       } else {
-        identical(now, was) and is_narrowed(new_later, later, filter)
+        identical(now, was) and adds_filter(new_later, later, filter)
       }
     :binary(left, operator, matching, right) => {
       :binary(new_left, o, m, new_right) = after else return false
@@ -331,12 +338,12 @@ proof fn filter_either_first(
 
 proof fn filter_selected(
   inputs: [Series],
-  now: Selector,
-  was: Selector,
+  now: Filters,
+  was: Filters,
   filter: Filter,
   server: Server,
 ) {
-  require is_narrowed(now, was, filter)
+  require adds_filter(now, was, filter)
   claim identical(
     inputs.filter(each => passes_all(each.labels, now, server)),
     passing(inputs.filter(each => passes_all(each.labels, was, server)), filter, server),

@@ -1,7 +1,7 @@
 // The series and values that Prometheus returns for a tree, for the claims about filters. Like
 // meaning.stet, this follows PromQL's documentation, and calls none of the code that builds a tree.
 
-import ./filters { Filter, Labels }
+import ./filters { Filter, Filters, Labels }
 import ./matching { Matching }
 import ./tree { Aggregation, Change, Expr, Operator, Ranking, Selector, SetOperator, Window }
 
@@ -77,12 +77,12 @@ pub spec fn read(selector: Selector, stored: Stored, value: Value, server: Serve
 }
 
 pub spec fn selects(selector: Selector, stored: Stored, server: Server) -> Bool {
-  stored.name == selector.name and passes_all(stored.labels, selector, server)
+  stored.name == selector.name and passes_all(stored.labels, selector.filters, server)
 }
 
-pub spec fn passes_all(labels: [Label], selector: Selector, server: Server) -> Bool {
-  (every name, values in selector.labels { values.allows(value_of(labels, name)) })
-    and every pattern in selector.patterns { passes(labels, pattern, server) }
+pub spec fn passes_all(labels: [Label], filters: Filters, server: Server) -> Bool {
+  (every name, values in filters.labels { values.allows(value_of(labels, name)) })
+    and every pattern in filters.patterns { passes(labels, pattern, server) }
 }
 
 pub spec fn passes(labels: [Label], filter: Filter, server: Server) -> Bool {
@@ -270,11 +270,10 @@ pub spec fn returns_nothing(expr: Expr) -> Bool {
 }
 
 // A query's tree, with the filters on the labels that survive it.
-pub spec data Filtered { expr: Expr, labels: Labels, patterns: List<Filter> }
+pub spec data Filtered { expr: Expr, filters: Filters }
 
 pub spec fn obeys(series: Series, query: Filtered, server: Server) -> Bool {
-  (every label, values in query.labels { values.allows(value_of(series.labels, label)) })
-    and every pattern in query.patterns { passes(series.labels, pattern, server) }
+  passes_all(series.labels, query.filters, server)
 }
 
 // One series for each combination of these labels, whose value is a count times 0.
@@ -290,11 +289,11 @@ pub spec fn fills_in_zeros(after: Expr, first: Filtered, second: Expr) -> Bool {
 
   every data: Database, server: Server {
     real = results(first.expr, data.stored, server)
-    zeros = zeroed(results(second, data.stored, server), first.labels.keys(), server)
+    zeros = zeroed(results(second, data.stored, server), first.filters.labels.keys(), server)
       .filter(zero => obeys(zero, first, server))
     identical(
       results(after, data.stored, server),
-      real + by_partner(zeros, false, :only(first.labels.keys()), real),
+      real + by_partner(zeros, false, :only(first.filters.labels.keys()), real),
     )
   }
 }
@@ -316,7 +315,8 @@ pub spec fn only_fills_gaps(after: Expr, before: Filtered) -> Bool {
 
 pub spec fn fills_gaps(all: [Series], real: [Series], query: Filtered, server: Server) -> Bool {
   real.size <= all.size and identical(all[..real.size], real) and every added in all[real.size..] {
-    obeys(added, query, server) and every each in real { are_apart(added, each, query.labels) }
+    obeys(added, query, server)
+      and every each in real { are_apart(added, each, query.filters.labels) }
   }
 }
 

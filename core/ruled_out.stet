@@ -20,7 +20,7 @@ pub fn is_ruled_out(expr: Expr) -> Bool fails Problem {
 
   match expr {
     :select(selector) | :change(_, selector, _) =>
-      selector.labels.any((_, values) => values.is_empty())
+      selector.filters.labels.any((_, values) => values.is_empty())
     :aggregate(_, _, inner) | :percentile(_, inner) => is_ruled_out(inner)
     :with_number(inner, _, _) | :complement(inner) => is_ruled_out(inner)
     // A ranking has no series that passes its later filters if its operand has none.
@@ -80,7 +80,7 @@ pub fn values_of(expr: Expr, filter: Filter) -> Values? fails Problem {
 
   label = filter.label
   match expr {
-    :select(selector) | :change(_, selector, _) => selector.labels.get(label)
+    :select(selector) | :change(_, selector, _) => selector.filters.labels.get(label)
     :aggregate(_, kept, inner) => {
       values = values_of(inner, filter)
       if kept.has(label) { values } else { none }

@@ -5,7 +5,7 @@ part of promql
 fn Query.match_with(self, other: Query) -> Matching fails Problem {
   proved require @body is :value(_), other.body is :value(_)
 
-  pairing = matching.derive(@labels, other.labels)
+  pairing = matching.derive(@filters.labels, other.filters.labels)
   @check_copies(other, pairing)
   @check_patterns(other)
   pairing
@@ -23,7 +23,7 @@ fn Query.check_copies(self, other: Query, pairing: Matching) fails Problem {
 }
 
 fn Query.differs_on(self, other: Query, label: Text) -> Bool {
-  @labels.get(label) != other.labels.get(label)
+  @filters.labels.get(label) != other.filters.labels.get(label)
     or @has_own_pattern(other, label)
     or other.has_own_pattern(self, label)
 }
@@ -33,13 +33,15 @@ fn Query.check_patterns(self, other: Query) fails Problem {
   proved require @body is :value(_), other.body is :value(_)
   claim fails == @rests_on_pattern(other)
 
-  for label, _ in @labels {
+  for label, _ in @filters.labels {
     left = @has_own_pattern(other, label)
     right = other.has_own_pattern(self, label)
     is_in_doubt = left and right
       or left and other.has_own_list(self, label)
       or right and @has_own_list(other, label)
-    if is_in_doubt and is_shared(@labels, other.labels, label) { fail :rests_on_pattern(label) }
+    if is_in_doubt and is_shared(@filters.labels, other.filters.labels, label) {
+      fail :rests_on_pattern(label)
+    }
   }
 }
 
@@ -48,20 +50,23 @@ fn Query.has_own_pattern(self, other: Query, label: Text) -> Bool {
     result == @has_pattern_beyond(other, label)
   }
 
-  @patterns.any(pattern => pattern.label == label and not other.patterns.has(pattern))
+  @filters.patterns.any(
+    pattern => pattern.label == label and not other.filters.patterns.has(pattern)
+  )
 }
 
 fn Query.has_own_list(self, other: Query, label: Text) -> Bool {
-  @labels.get(label) is some(:only(_)) and @labels.get(label) != other.labels.get(label)
+  @filters.labels.get(label) is some(:only(_))
+    and @filters.labels.get(label) != other.filters.labels.get(label)
 }
 
 fn Query.check_labels_in(self, other: Query) fails Problem {
   claim succeeds == every label: Text {
-    if @labels.has(label) { other.labels.has(label) }
+    if @filters.labels.has(label) { other.filters.labels.has(label) }
   }
 
-  for label, _ in @labels {
-    if not other.labels.has(label) { fail :one_sided_label(label) }
+  for label, _ in @filters.labels {
+    if not other.filters.labels.has(label) { fail :one_sided_label(label) }
   }
 }
 
@@ -76,8 +81,11 @@ fn Query.check_agreement(self, other: Query) fails Problem {
 fn Query.label_at_odds(self, other: Query) -> Text? {
   claim (result is none) == @can_agree_with(other)
 
-  for label, _ in @labels {
-    if other.labels.has(label) and not is_shared(@labels, other.labels, label) { return label }
+  for label, _ in @filters.labels {
+    if other.filters.labels.has(label)
+        and not is_shared(@filters.labels, other.filters.labels, label) {
+      return label
+    }
   }
 
   none
@@ -85,10 +93,10 @@ fn Query.label_at_odds(self, other: Query) -> Text? {
 
 fn Query.check_patterns_in(self, other: Query) fails Problem {
   claim succeeds == every pattern: Filter {
-    if @patterns.has(pattern) { other.patterns.has(pattern) }
+    if @filters.patterns.has(pattern) { other.filters.patterns.has(pattern) }
   }
 
-  for pattern in @patterns {
-    if not other.patterns.has(pattern) { fail :different_patterns(pattern.label) }
+  for pattern in @filters.patterns {
+    if not other.filters.patterns.has(pattern) { fail :different_patterns(pattern.label) }
   }
 }

@@ -1,6 +1,6 @@
 // The tree of a PromQL expression.
 
-import ./filters { Filter, Labels, any_value }
+import ./filters { Filters }
 import ./matching { Matching }
 
 // A counter only rises, until its process restarts. A gauge rises and falls. A histogram is a
@@ -13,11 +13,9 @@ pub const bucket_label: Text = "le"
 // What's added to a histogram's name to give that of its buckets.
 pub const bucket_suffix: Text = "_bucket"
 
-// A metric and its filters. Those that list values are merged into `labels`, and those that are
-// regular expressions are kept in `patterns`. A label has no value left if a filter has ruled out
-// the side of a set operator that the metric is in. That side stays in the tree, and returns
-// nothing.
-pub data Selector { name: Text, kind: Kind, labels: Labels, patterns: List<Filter> = [] }
+// A metric and its filters. A label has no value left if a filter has ruled out the side of a set
+// operator that the metric is in. That side stays in the tree, and returns nothing.
+pub data Selector { name: Text, kind: Kind, filters: Filters }
 
 // The cases of these three have the names of PromQL's functions.
 pub type Change = rate | increase
@@ -47,20 +45,10 @@ pub type Expr =
   | binary(Frozen<Expr>, Operator, Matching, Frozen<Expr>)
   | with_number(Frozen<Expr>, Operator, F64)
   | complement(Frozen<Expr>)
-  // The selector has no name. It picks among the series that the ranking kept, by the later filters
-  // that can't go beneath it.
-  | ranked(Ranking, Frozen<Expr>, Frozen<Selector>)
+  // It holds the later filters that can't go beneath it, which pick among the series that it kept.
+  | ranked(Ranking, Frozen<Expr>, Frozen<Filters>)
   // Series are partners if the matching would pair them. Its group isn't written.
   | set(Frozen<Expr>, SetOperator, Matching, Frozen<Expr>)
-
-// Selects every series with these labels, whichever metric it's from.
-pub fn Selector.of_all(labels: Labels) -> Selector {
-  Selector {
-    name: "",
-    kind: :gauge,
-    labels: Map.of(labels.keys(), label => (copy label, any_value)),
-  }
-}
 
 // One of the counters that a histogram is made of.
 pub fn Selector.counter(self, suffix: Str) -> Selector {

@@ -162,8 +162,8 @@ fn label_list(labels: [Text]) -> Text { "({labels.map(label => label_text(label)
 
 fn selector_text(selector: Selector) -> Text {
   var parts = List<Text>()
-  for label, values in selector.labels { parts.append(matchers(label, :among(values))) }
-  for filter in selector.patterns { parts.append(matchers(filter.label, filter.condition)) }
+  for label, values in selector.filters.labels { parts.append(matchers(label, :among(values))) }
+  for filter in selector.filters.patterns { parts.append(matchers(filter.label, filter.condition)) }
 
   if not is_bare_metric_name(selector.name) {
     parts.insert(0, "__name__={quoted(selector.name)}")

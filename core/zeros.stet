@@ -1,6 +1,6 @@
 // The zeros that stand in for the series that a query lacks.
 
-import ./filters { Filter, Labels, are_filters_of, are_patterns_on, filters_of }
+import ./filters { Filter, Filters, are_filters_of, filters_of }
 import ./meaning {
   adds_percentiles, describes, has_pattern, lists_patterns, matches_safely, may_have, survives,
   takes_rates_first,
@@ -14,22 +14,18 @@ import ./results {
 }
 import ./tree { Expr }
 
-// Joins `first`, which has these labels and regular expressions, with zeros that pass them all. The
-// `or` names its labels, so that a series with one that wasn't declared still gets no zero.
-pub fn with_zeros(
-  first: Frozen<Expr>,
-  labels: Labels,
-  patterns: [Filter],
-  second: Frozen<Expr>,
-) -> Expr fails Problem {
-  spec query = Filtered { expr: first, labels, patterns }
+// Joins `first`, which has these filters, with zeros that pass them all. The `or` names its labels,
+// so that a series with one that wasn't declared still gets no zero.
+pub fn with_zeros(first: Frozen<Expr>, filters: Filters, second: Frozen<Expr>) -> Expr
+    fails Problem {
+  spec query = Filtered { expr: first, filters }
 
-  proved require describes(labels, first),
-    lists_patterns(patterns, first),
-    are_patterns_on(patterns, labels)
+  proved require describes(filters.labels, first),
+    lists_patterns(filters.patterns, first),
+    filters.has_patterns_on_its_labels()
   proved require matches_safely(first), matches_safely(second)
   proved require every label: Text {
-    if labels.has(label) { survives(second, label) }
+    if filters.labels.has(label) { survives(second, label) }
   }
 
   claim succeeds
@@ -38,7 +34,9 @@ pub fn with_zeros(
   }
 
   claim if succeeds {
-    describes(labels, result) and lists_patterns(patterns, result) and matches_safely(result)
+    describes(filters.labels, result)
+      and lists_patterns(filters.patterns, result)
+      and matches_safely(result)
   }
 
   claim if succeeds and takes_rates_first(first) and takes_rates_first(second) {
@@ -52,13 +50,13 @@ pub fn with_zeros(
   claim if succeeds { fills_in_zeros(result, query, second) }
   claim if succeeds { only_fills_gaps(result, query) }
 
-  lists = filters_of(labels)
+  lists = filters_of(filters.labels)
   spec listed = lists
-  filters = lists + patterns
-  zeros = zeros_for(second, labels.keys(), filters)
-  joined: Expr = :set(first, :or_zero, :on(labels.keys()), zeros)
+  each_filter = lists + filters.patterns.map(pattern => pattern.value)
+  zeros = zeros_for(second, filters.labels.keys(), each_filter)
+  joined: Expr = :set(first, :or_zero, :on(filters.labels.keys()), zeros)
   prove every series: Series, server: Server {
-    passes_each(series, filters, server) == obeys(series, query, server)
+    passes_each(series, each_filter, server) == obeys(series, query, server)
   } by {
     passing_each_is_obeying(series, query, listed, server)
   }
@@ -150,8 +148,8 @@ proof fn one_more_filter(series: [Series], filters: [Filter], server: Server) {
 }
 
 proof fn passing_each_is_obeying(series: Series, first: Filtered, lists: [Filter], server: Server) {
-  require are_filters_of(lists, first.labels)
-  claim passes_each(series, lists + first.patterns, server) == obeys(series, first, server)
+  require are_filters_of(lists, first.filters.labels)
+  claim passes_each(series, lists + first.filters.patterns, server) == obeys(series, first, server)
 }
 
 proof fn zeros_only_fill_gaps(after: Expr, first: Filtered, second: Expr) {
@@ -167,7 +165,7 @@ proof fn zeros_only_fill_gaps(after: Expr, first: Filtered, second: Expr) {
     )
   } by {
     spec real = results(first.expr, data.stored, server)
-    spec zeros = zeroed(results(second, data.stored, server), first.labels.keys(), server)
+    spec zeros = zeroed(results(second, data.stored, server), first.filters.labels.keys(), server)
       .filter(zero => obeys(zero, first, server))
 
     unpartnered_fill_gaps(real, zeros, first, server)
@@ -177,7 +175,7 @@ proof fn zeros_only_fill_gaps(after: Expr, first: Filtered, second: Expr) {
 proof fn unpartnered_fill_gaps(real: [Series], zeros: [Series], first: Filtered, server: Server) {
   require every zero in zeros { obeys(zero, first, server) }
   claim fills_gaps(
-    real + by_partner(zeros, false, :only(first.labels.keys()), real),
+    real + by_partner(zeros, false, :only(first.filters.labels.keys()), real),
     real,
     first,
     server,
