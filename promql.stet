@@ -26,7 +26,7 @@ import ./core/pushdown_proofs {
 import ./core/results {
   Filtered, can_return, fills_in_zeros, only_fills_gaps, only_leaves_out, picks_out, reads_only,
 }
-import ./core/ruled_out { is_ruled_out, ruling_out_loses_nothing, values_of }
+import ./core/ruled_out { check_matches_keep_a_value, is_ruled_out, ruling_out_loses_nothing }
 import ./core/tree {
   Aggregation, Change, Count, Direction, Expr, Operator, Ranking, Selector, SetOperator, Window,
   bucket_label, bucket_suffix,
@@ -203,7 +203,7 @@ pub fn Query.filter_inputs(self, filter: Filter) -> Query fails Problem {
   // Beneath a sum that drops the label, the two sides of a match may now have no value in common,
   // or have lost the difference that made them two queries.
   if query.body is :value(now) and @body is :value(was) {
-    _ = values_of(was, filter)
+    check_matches_keep_a_value(was, filter)
     check_pairs(now)
   }
 

@@ -3,81 +3,124 @@
 // A query's filters are kept label by label, which loses something at an `or_else`: api's pod a or
 // else web's pod d allows both jobs and both pods, though neither side asks for api's pod d.
 
-import ./filters { Labels, exceeds, intersected, permits, permits_more, widened }
-import ./matching
+import ./filters { Values, exceeds, has_more, permits }
 import ./meaning { describes, matches_safely, may_have }
 import ./problems { Problem }
 import ./results {
   Database, Filtered, Label, Series, Server, fills_gaps, only_fills_gaps, results, value_of,
 }
-import ./tree { Expr, bucket_label }
+import ./tree { Expr }
+import ./values { are_values_of, values_after }
 
 // Fails if an expression takes the filters on two of these labels from an `or_else` whose sides
 // cross: one allows more of the first label, and the other more of the second.
 pub fn check_crossed_sides(expr: Expr, names: [Text]) fails Problem {
   claim if matches_safely(expr) { fails == crosses(expr, names) }
 
-  if names.size < 2 { return }
-  match expr {
-    // An earlier `or_zero` checked its own first query, and no filter can make two sides cross.
-    :select(_) | :change(_, _, _) | :set(_, :or_zero, _, _) => {}
-    :aggregate(_, _, inner) | :percentile(_, inner) | :ranked(_, inner, _) =>
-      check_crossed_sides(inner, names)
-    :with_number(inner, _, _) | :complement(inner) | :set(inner, :except_where, _, _) =>
-      check_crossed_sides(inner, names)
-    :binary(left, _, matching, right) => {
-      check_crossed_sides(left, names.filter(name => matching.keeps_left(name)))
-      check_crossed_sides(right, names.filter(name => matching.keeps_right(name)))
-    }
-    :set(left, :only_where, matching, right) => {
-      check_crossed_sides(left, names)
-      check_crossed_sides(right, names.filter(name => matching.is_on(name)))
-    }
-    :set(_, :or_else, _, _) => _ = checked_labels(expr, names)
-  }
+  _ = values_unless_crossed(expr, names, [])
 }
 
-// The same check, from an `or_else` down. It returns the expression's labels, so that a chain of
-// fallbacks is only read once.
-fn checked_labels(expr: Expr, names: [Text]) -> Labels fails Problem {
+// Makes that check, and returns the values of each label that an `or_else` further up wants. So a
+// chain of fallbacks is only read once, and no values are worked out above the first.
+fn values_unless_crossed(expr: Expr, names: [Text], wanted: [Text]) -> List<Values?> fails Problem {
+  proved require wanted.is_empty() or every name in names { wanted.has(name) }
   claim if matches_safely(expr) { fails == crosses(expr, names) }
-  claim if succeeds and matches_safely(expr) { describes(result, expr) }
+  claim if succeeds { result.size == wanted.size }
+  claim if succeeds and matches_safely(expr) {
+    every at, label in wanted { are_values_of(result[at], expr, label) }
+  }
 
+  if names.size < 2 and wanted.is_empty() { return [] }
   match expr {
-    :select(selector) | :change(_, selector, _) => selector.filters.labels
-    :aggregate(_, kept, inner) => checked_labels(inner, names).filter((label, _) => kept.has(label))
-    :percentile(_, buckets) =>
-      checked_labels(buckets, names).filter((label, _) => label != bucket_label)
-    :ranked(_, inner, later) => intersected(checked_labels(inner, names), later.labels)
+    :select(_) | :change(_, _, _) => wanted.map(label => values_after(expr, label, none, none))
     :with_number(inner, _, _) | :complement(inner) | :set(inner, :except_where, _, _) =>
-      checked_labels(inner, names)
-    :binary(left, _, matching, right) => matching.result_labels(
-      checked_labels(left, names.filter(name => matching.keeps_left(name))),
-      checked_labels(right, names.filter(name => matching.keeps_right(name))),
+      values_unless_crossed(inner, names, wanted)
+    :aggregate(_, _, inner) | :percentile(_, inner) | :ranked(_, inner, _) =>
+      each_after(expr, wanted, values_unless_crossed(inner, names, wanted), [])
+    :binary(left, _, matching, right) => each_after(
+      expr,
+      wanted,
+      values_unless_crossed(left, names.filter(name => matching.keeps_left(name)), wanted),
+      values_unless_crossed(right, names.filter(name => matching.keeps_right(name)), wanted),
     )
-    :set(left, :only_where, matching, right) => matching.onto_left().result_labels(
-      checked_labels(left, names),
-      checked_labels(right, names.filter(name => matching.is_on(name))),
+    :set(left, :only_where, matching, right) => each_after(
+      expr,
+      wanted,
+      values_unless_crossed(left, names, wanted),
+      values_unless_crossed(right, names.filter(name => matching.is_on(name)), wanted),
     )
-    :set(left, :or_zero, _, right) => widened(checked_labels(left, []), checked_labels(right, []))
+    // An earlier `or_zero` checked its own first query, and no filter can make two sides cross.
+    :set(left, :or_zero, _, right) => each_after(
+      expr,
+      wanted,
+      values_unless_crossed(left, [], wanted),
+      values_unless_crossed(right, [], wanted),
+    )
     :set(left, :or_else, _, right) => {
-      (first, second) = (checked_labels(left, names), checked_labels(right, names))
-      check_sides(first, second, names)
-      widened(first, second)
+      needed = if wanted.is_empty() { names } else { wanted }
+      (first, second) =
+        (values_unless_crossed(left, names, needed), values_unless_crossed(right, names, needed))
+      check_sides(first, second, needed, names)
+      if wanted.is_empty() { [] } else { each_after(expr, wanted, first, second) }
     }
   }
 }
 
-fn check_sides(left: Labels, right: Labels, names: [Text]) fails Problem {
-  claim fails == any a in names, b in names {
-    a != b and permits_more(left, right, a) and permits_more(right, left, b)
+// Turns the left operand's values of each label into the step's. A step with one operand has no
+// `right`.
+fn each_after(
+  step: Expr,
+  labels: [Text],
+  take left: List<Values?>,
+  take right: List<Values?>,
+) -> List<Values?> {
+  proved require left.size == labels.size
+  claim result.size == labels.size
+  claim every at, label in labels {
+    identical(result[at], values_after(step, label, (old left)[at], (old right).get(at) else none))
   }
 
-  wider_on_right = names.filter(name => exceeds(right, left, name))
-  for a in names {
-    b = wider_on_right.first_where(name => name != a) else continue
-    if exceeds(left, right, a) { fail :crossed_sides(min(a, b), max(a, b)) }
+  for at, label in labels {
+    theirs = if at < right.size { right[at].take() } else { none }
+    left[at] = values_after(step, label, left[at].take(), theirs)
   }
+
+  left
+}
+
+// The sides have the values of each of `labels`, of which only `names` are checked.
+fn check_sides(left: [Values?], right: [Values?], labels: [Text], names: [Text]) fails Problem {
+  proved require left.size == labels.size, right.size == labels.size
+  claim fails == any i, a in labels, j, b in labels {
+    a != b
+      and names.has(a)
+      and names.has(b)
+      and has_more(left[i], right[i])
+      and has_more(right[j], left[j])
+  }
+
+  wider_on_right = wider(right, left, labels, names)
+  for at, a in labels {
+    b = wider_on_right.first_where(name => name != a) else continue
+    if exceeds(left[at], right[at]) and names.has(a) { fail :crossed_sides(min(a, b), max(a, b)) }
+  }
+}
+
+// Those of `names` of which one side allows a value that the other doesn't.
+fn wider(side: [Values?], other: [Values?], labels: [Text], names: [Text]) -> List<Text> {
+  proved require side.size == labels.size, other.size == labels.size
+  claim every name: Text {
+    result.has(name)
+      == (names.has(name)
+        and any at, label in labels { label == name and has_more(side[at], other[at]) })
+  }
+
+  var found = List<Text>()
+  for at, label in labels {
+    if exceeds(side[at], other[at]) and names.has(label) { found.push(label) }
+  }
+
+  found
 }
 
 // The rule, in terms of the values that some data could give each side.

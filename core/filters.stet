@@ -27,12 +27,6 @@ pub spec fn permits(labels: Labels, label: Text, value: Text) -> Bool {
   labels.get(label) is some(values) and values.allows(value)
 }
 
-pub spec fn permits_more(side: Labels, other: Labels, label: Text) -> Bool {
-  any value: Text {
-    permits(side, label, value) and not permits(other, label, value)
-  }
-}
-
 pub spec fn each_has_a_value(labels: Labels) -> Bool {
   every _, values in labels {
     if values is :only(listed) { listed.size > 0 }
@@ -212,12 +206,19 @@ pub fn Filters.widened(self, other: Filters) -> Filters {
   Filters { labels: widened(@labels, other.labels), patterns: @patterns }
 }
 
-// Whether one side allows a value of a label that the other doesn't.
-pub fn exceeds(side: Labels, other: Labels, label: Text) -> Bool {
-  claim result == permits_more(side, other, label)
+pub spec fn has_more(side: Values?, other: Values?) -> Bool {
+  any value: Text {
+    side is some(own) and own.allows(value) and not (other is some(theirs) and theirs.allows(value))
+  }
+}
 
-  own = side.get(label) else return false
-  more = if other.get(label) is some(theirs) { own.intersection(theirs.others()) } else { own }
+// Whether one side allows a value of a label that the other doesn't. None stands for a side that
+// lacks the label.
+pub fn exceeds(side: Values?, other: Values?) -> Bool {
+  claim result == has_more(side, other)
+
+  own = side else return false
+  more = if other is some(theirs) { own.intersection(theirs.others()) } else { own }
   proof {
     spec value = match more {
       :only(listed) => listed.keys().first() else ""

@@ -1,14 +1,15 @@
 // Finds the filters that would leave a query no series, so that they can be refused.
 
 import ./filters { Filter, Values, are_filters_of, filters_of }
-import ./meaning { has_ranking, matches_safely, may_have, needs_no_value, survives }
+import ./meaning { has_ranking, matches_safely, needs_no_value, survives }
 import ./problems { Problem }
 import ./pushdown { filtered }
 import ./pushdown_proofs { is_pushed_down, picks_out_results, pushing_down_picks_out }
 import ./results {
   Database, Server, can_return, keeps_passing, passes_all, passing, results, returns_nothing,
 }
-import ./tree { Expr, bucket_label }
+import ./tree { Expr }
+import ./values { are_values_of, values_after }
 
 // Whether each series that an expression could return needs a metric that has been left no value.
 // allow(may-not-terminate): filters leave a ranking's operand as deep as it was.
@@ -63,61 +64,45 @@ fn filtered_by_each(expr: Frozen<Expr>, filters: [Filter]) -> Frozen<Expr> fails
   filtered_by_each(fewer, filters[1..])
 }
 
-// The values that a filter's label can have in an expression's series, or none if they lack it.
-// Fails if a match at any depth is on this label and the filter would take the last value that its
-// sides have in common, since it would find nothing. The same goes for a ranking and its later
-// filters.
-pub fn values_of(expr: Expr, filter: Filter) -> Values? fails Problem {
-  claim if succeeds and matches_safely(expr) {
-    every value: Text {
-      may_have(expr, filter.label, value) == (result is some(values) and values.allows(value))
-    }
-  }
-
-  claim if succeeds and matches_safely(expr) {
-    (result is not none) == survives(expr, filter.label)
-  }
-
-  label = filter.label
-  match expr {
-    :select(selector) | :change(_, selector, _) => selector.filters.labels.get(label)
-    :aggregate(_, kept, inner) => {
-      values = values_of(inner, filter)
-      if kept.has(label) { values } else { none }
-    }
-    :percentile(_, buckets) => if label == bucket_label { none } else { values_of(buckets, filter) }
-    :with_number(inner, _, _) | :complement(inner) => values_of(inner, filter)
-    :ranked(_, inner, later) =>
-      agreed(try values_of(inner, filter), try later.labels.get(label), filter)
-    :binary(left, _, matching, right) => {
-      on_left = values_of(left, filter)
-      on_right = values_of(right, filter)
-      match (matching.keeps_left(label), matching.keeps_right(label)) {
-        (true, true) => agreed(try on_left, try on_right, filter)
-        (true, false) => on_left
-        (false, true) => on_right
-        (false, false) => none
-      }
-    }
-    :set(left, operator, matching, right) => {
-      on_left = values_of(left, filter)
-      on_right = values_of(right, filter)
-      match operator {
-        :only_where if matching.is_on(label) => agreed(try on_left, try on_right, filter)
-        :only_where | :except_where => on_left
-        :or_else | :or_zero => (try on_left).union(try on_right)
-      }
-    }
-  }
+// Fails if a filter on the inputs would take the last value that the sides of a match have in
+// common, at any depth, since the match would then find nothing. The same goes for a ranking and
+// its later filters.
+pub fn check_matches_keep_a_value(expr: Expr, filter: Filter) fails Problem {
+  _ = values_unless_emptied(expr, filter)
 }
 
-fn agreed(left: Values, right: Values, filter: Filter) -> Values fails Problem {
-  common = left.intersection(right)
-  if not common.is_empty() and common.intersection(filter.values()).is_empty() {
-    fail :contradictory_filters(filter.label)
+// Makes that check, and returns the values of the filter's label for the step above.
+fn values_unless_emptied(expr: Expr, filter: Filter) -> Values? fails Problem {
+  claim if succeeds and matches_safely(expr) { are_values_of(result, expr, filter.label) }
+
+  label = filter.label
+  values = match expr {
+    :select(_) | :change(_, _, _) => values_after(expr, label, none, none)
+    :aggregate(_, _, inner) | :percentile(_, inner) | :ranked(_, inner, _) =>
+      values_after(expr, label, values_unless_emptied(inner, filter), none)
+    :with_number(inner, _, _) | :complement(inner) => return values_unless_emptied(inner, filter)
+    :binary(left, _, _, right) | :set(left, _, _, right) => values_after(
+      expr,
+      label,
+      values_unless_emptied(left, filter),
+      values_unless_emptied(right, filter),
+    )
   }
 
-  common
+  if needs_agreement(expr, label) and values is some(common) and not common.is_empty() {
+    if common.intersection(filter.values()).is_empty() { fail :contradictory_filters(label) }
+  }
+
+  values
+}
+
+// Whether a step only returns series whose value of a label suits both of its sides.
+fn needs_agreement(step: Expr, label: Text) -> Bool {
+  match step {
+    :binary(_, _, matching, _) | :set(_, :only_where, matching, _) => matching.is_on(label)
+    :ranked(_, _, _) => true
+    else => false
+  }
 }
 
 proof fn nothing_to_rank(expr: Expr, passed: Expr, filters: [Filter]) {
