@@ -4,7 +4,7 @@ pub module
 
 part core/asked, core/sides
 
-import ./core/copies { check_pairs, is_same_query }
+import ./core/copies { check_no_copies_within, differ_on, is_same_query }
 import ./core/crossed_sides {
   adds_what_is_asked_for, check_crossed_sides, crosses, gaps_are_asked_for,
 }
@@ -204,7 +204,7 @@ pub fn Query.filter_inputs(self, filter: Filter) -> Query fails Problem {
   // or have lost the difference that made them two queries.
   if query.body is :value(now) and @body is :value(was) {
     check_matches_keep_a_value(was, filter)
-    check_pairs(now)
+    check_no_copies_within(now)
   }
 
   query
@@ -503,13 +503,7 @@ fn Query.combine(self, operator: Operator, other: Query) -> Query fails Problem 
   left = @value()
   right = other.value()
   unit = result_unit(@unit, operator, other.unit)
-  pairing = @match_with(other)
-
-  // A comparison shows this side's values, so they'd be under a name that isn't theirs.
-  if operator is :compare(_) and pairing is :group_right(_, _) {
-    if @label_at_odds(other) is some(label) { fail :label_from_right(label) }
-  }
-
+  pairing = @match_for_pair(operator, other)
   filters = pairing.result_filters(@filters, other.filters)
   computed(:binary(left, operator, pairing, right), filters, unit)
 }
@@ -530,28 +524,26 @@ fn result_unit(left: Unit, operator: Operator, right: Unit) -> Unit fails Proble
 // Partners are found, or refused, as for `divided_by`, but it also fails if both sides have a label
 // and can't agree on it. The result takes on the other's filters on the labels that both have.
 pub fn Query.only_where(self, other: Query) -> Query fails Problem {
-  claim succeeds == (@can_pair_with(other) and @can_agree_with(other))
+  claim succeeds == (@can_pair_with(other) and @can_agree_on_common_labels(other))
   claim if succeeds { result.is_by_partners(self, :only_where, other) }
   claim if succeeds { identical(result.unit, @unit) }
 
   left = @value()
   right = other.value()
-  @check_agreement(other)
-  pairing = @match_with(other)
+  pairing = @match_for_partners(other)
   filters = pairing.onto_left().result_filters(@filters, other.filters)
   computed(:set(left, :only_where, pairing, right), filters, @unit)
 }
 
 // Keeps the series that `only_where` would leave out, and takes on none of the other's filters.
 pub fn Query.except_where(self, other: Query) -> Query fails Problem {
-  claim succeeds == (@can_pair_with(other) and @can_agree_with(other))
+  claim succeeds == (@can_pair_with(other) and @can_agree_on_common_labels(other))
   claim if succeeds { result.is_by_partners(self, :except_where, other) }
   claim if succeeds { identical(result.unit, @unit) }
 
   left = @value()
   right = other.value()
-  @check_agreement(other)
-  computed(:set(left, :except_where, @match_with(other), right), @filters, @unit)
+  computed(:set(left, :except_where, @match_for_partners(other), right), @filters, @unit)
 }
 
 // Adds the other query's series whose labels none of this one's has. Fails unless the sides have
@@ -563,12 +555,7 @@ pub fn Query.or_else(self, other: Query) -> Query fails Problem {
 
   left = @value()
   right = other.value()
-  if @unit != other.unit { fail :different_units(@unit, other.unit) }
-  @check_labels_in(other)
-  other.check_labels_in(self)
-  @check_patterns_in(other)
-  other.check_patterns_in(self)
-
+  @check_or_else(other)
   computed(:set(left, :or_else, :all_labels, right), @filters.widened(other.filters), @unit)
 }
 
@@ -578,7 +565,10 @@ pub fn Query.or_else(self, other: Query) -> Query fails Problem {
 // pair does. It also fails after an `or_else` whose sides each allow more of a different label.
 pub fn Query.or_zero(self, other: Query) -> Query fails Problem {
   claim succeeds
-    == (@can_pair_with(other) and @can_agree_on_all(other) and not @has_crossed_sides())
+    == (@can_pair_with(other)
+      and other.has_every_label_of(self)
+      and @can_agree_on_common_labels(other)
+      and not @has_crossed_sides())
   claim if succeeds { result.is_or_zero(self, other) }
 
   // A zero never replaces or doubles a real series, and has no label value that was ruled out.
@@ -590,10 +580,7 @@ pub fn Query.or_zero(self, other: Query) -> Query fails Problem {
 
   left = @value()
   right = other.value()
-  @check_labels_in(other)
-  @check_agreement(other)
-  _ = @match_with(other)
-  check_crossed_sides(left, @label_names())
+  @check_or_zero(other)
 
   filled = with_zeros(left, @filters, right)
   proof gaps_are_asked_for(filled, @as_filtered(left))

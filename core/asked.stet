@@ -88,11 +88,7 @@ spec fn Query.has_crossed_sides(self) -> Bool {
 // Query's own claims say that these are just the filters that its tree has.
 spec fn Query.as_filtered(self, expr: Expr) -> Filtered { Filtered { expr, filters: @filters } }
 
-spec fn Query.can_agree_on_all(self, other: Query) -> Bool {
-  every label, _ in @filters.labels { can_agree(@filters.labels, other.filters.labels, label) }
-}
-
-spec fn Query.can_agree_with(self, other: Query) -> Bool {
+spec fn Query.can_agree_on_common_labels(self, other: Query) -> Bool {
   every label, _ in @filters.labels {
     if other.filters.labels.has(label) { can_agree(@filters.labels, other.filters.labels, label) }
   }
@@ -100,7 +96,8 @@ spec fn Query.can_agree_with(self, other: Query) -> Bool {
 
 // Whether a pair would take a label from the other side, though this one has it and can't agree.
 spec fn Query.would_be_relabeled_by(self, other: Query) -> Bool {
-  has_labels_of_right(@filters.labels, other.filters.labels) and not @can_agree_with(other)
+  has_labels_of_right(@filters.labels, other.filters.labels)
+    and not @can_agree_on_common_labels(other)
 }
 
 // Whether two queries are the same under different filters, and would be matched on all of their
@@ -161,6 +158,12 @@ spec fn Query.has_just(self, names: [Text]) -> Bool {
 spec fn Query.has_labels_of(self, other: Query) -> Bool {
   every label: Text {
     @filters.labels.has(label) == other.filters.labels.has(label)
+  }
+}
+
+spec fn Query.has_every_label_of(self, other: Query) -> Bool {
+  every label: Text {
+    if other.filters.labels.has(label) { @filters.labels.has(label) }
   }
 }
 

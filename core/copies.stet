@@ -1,4 +1,7 @@
-// Finds out whether two trees are the same query, apart from filters on the labels that survive.
+// Finds copies, which are the same query apart from filters on the labels that survive. They're
+// looked for at two times. sides.stet checks a pair as it's made, from the filters that its queries
+// keep. After `filter_inputs`, each pair within the tree is checked again, from the tree alone.
+// Either way, `OnLabel.is_like` decides whether their filters differ.
 
 import ./filters { Filter, Filters, Values, any_value }
 import ./meaning { takes_same_steps }
@@ -21,19 +24,32 @@ pub fn is_same_query(a: Expr, b: Expr) -> Bool {
   compared(a, b) is not none
 }
 
+// Whether two queries that both have a label have different filters on it.
+pub fn differ_on(a: Filters, b: Filters, label: Text) -> Bool {
+  claim if a.labels.has(label) and b.labels.has(label) {
+    result
+      == (a.labels.get(label) != b.labels.get(label) or any pattern: Filter {
+        pattern.label == label and a.patterns.has(pattern) != b.patterns.has(pattern)
+      })
+  }
+
+  not filters_on(a, label).is_like(filters_on(b, label))
+}
+
 // Fails if a pair at any depth would match a query with a differently filtered copy of itself.
-pub fn check_pairs(expr: Expr) fails Problem {
+pub fn check_no_copies_within(expr: Expr) fails Problem {
   match expr {
     :select(_) | :change(_, _, _) => {}
-    :aggregate(_, _, inner) | :percentile(_, inner) => check_pairs(inner)
-    :with_number(inner, _, _) | :complement(inner) | :ranked(_, inner, _) => check_pairs(inner)
+    :aggregate(_, _, inner) | :percentile(_, inner) => check_no_copies_within(inner)
+    :with_number(inner, _, _) | :complement(inner) | :ranked(_, inner, _) =>
+      check_no_copies_within(inner)
     :set(left, :or_else | :or_zero, _, right) => {
-      check_pairs(left)
-      check_pairs(right)
+      check_no_copies_within(left)
+      check_no_copies_within(right)
     }
     :binary(left, _, matching, right) | :set(left, _, matching, right) => {
-      check_pairs(left)
-      check_pairs(right)
+      check_no_copies_within(left)
+      check_no_copies_within(right)
       if matching is :all_labels and compared(left, right) is some(labels) {
         for label, both in labels {
           if not both.a.is_like(both.b) { fail :paired_with_itself(label) }
@@ -146,6 +162,10 @@ fn surviving(take labels: Compared, is_kept: fn(Text) -> Bool) -> Compared? {
 
 // A metric may have been declared twice, and once without this label.
 fn filters_on(filters: Filters, label: Text) -> OnLabel {
+  claim every pattern: Filter {
+    result.patterns.has(pattern) == (pattern.label == label and filters.patterns.has(pattern))
+  }
+
   OnLabel {
     values: filters.labels.get(label) else any_value,
     patterns: filters.patterns.filter(pattern => pattern.label == label),
@@ -170,6 +190,10 @@ fn OnLabel.widened(self, other: OnLabel) -> OnLabel {
 }
 
 fn OnLabel.is_like(self, other: OnLabel) -> Bool {
+  claim result
+    == (@values == other.values
+      and every pattern: Filter { @patterns.has(pattern) == other.patterns.has(pattern) })
+
   @values == other.values and has_same_items(@patterns, other.patterns)
 }
 
