@@ -1,7 +1,7 @@
 // Finds copies, which are the same query apart from filters on the labels that survive. They're
 // looked for at two times. sides.stet checks a pair as it's made, from the filters that its queries
 // keep. After `filter_inputs`, each pair within the tree is checked again, from the tree alone.
-// Either way, `OnLabel.is_like` decides whether their filters differ.
+// Either way, `are_alike` decides whether their filters differ.
 
 import ./filters { Filter, Filters, Values, any_value }
 import ./meaning { takes_same_steps }
@@ -24,16 +24,15 @@ pub fn is_same_query(a: Expr, b: Expr) -> Bool {
   compared(a, b) is not none
 }
 
-// Whether two queries that both have a label have different filters on it.
+// Whether two queries have different filters on a label.
 pub fn differ_on(a: Filters, b: Filters, label: Text) -> Bool {
-  claim if a.labels.has(label) and b.labels.has(label) {
-    result
-      == (a.labels.get(label) != b.labels.get(label) or any pattern: Filter {
-        pattern.label == label and a.patterns.has(pattern) != b.patterns.has(pattern)
-      })
-  }
+  proved require a.labels.has(label), b.labels.has(label)
+  claim result
+    == (a.labels[label] != b.labels[label] or any pattern: Filter {
+      pattern.label == label and a.patterns.has(pattern) != b.patterns.has(pattern)
+    })
 
-  not filters_on(a, label).is_like(filters_on(b, label))
+  not are_alike(a.labels[label], patterns_on(a, label), b.labels[label], patterns_on(b, label))
 }
 
 // Fails if a pair at any depth would match a query with a differently filtered copy of itself.
@@ -162,14 +161,18 @@ fn surviving(take labels: Compared, is_kept: fn(Text) -> Bool) -> Compared? {
 
 // A metric may have been declared twice, and once without this label.
 fn filters_on(filters: Filters, label: Text) -> OnLabel {
-  claim every pattern: Filter {
-    result.patterns.has(pattern) == (pattern.label == label and filters.patterns.has(pattern))
-  }
-
   OnLabel {
     values: filters.labels.get(label) else any_value,
-    patterns: filters.patterns.filter(pattern => pattern.label == label),
+    patterns: patterns_on(filters, label),
   }
+}
+
+fn patterns_on(filters: Filters, label: Text) -> List<Frozen<Filter>> {
+  claim every pattern: Filter {
+    result.has(pattern) == (pattern.label == label and filters.patterns.has(pattern))
+  }
+
+  filters.patterns.filter(pattern => pattern.label == label)
 }
 
 fn Both.merged(self, other: Both) -> Both {
@@ -190,11 +193,21 @@ fn OnLabel.widened(self, other: OnLabel) -> OnLabel {
 }
 
 fn OnLabel.is_like(self, other: OnLabel) -> Bool {
-  claim result
-    == (@values == other.values
-      and every pattern: Filter { @patterns.has(pattern) == other.patterns.has(pattern) })
+  are_alike(@values, @patterns, other.values, other.patterns)
+}
 
-  @values == other.values and has_same_items(@patterns, other.patterns)
+// Whether two sides have the same filters on a label. It takes them apart so that a query's values
+// can be compared without being copied.
+fn are_alike(
+  a: Values,
+  a_patterns: [Frozen<Filter>],
+  b: Values,
+  b_patterns: [Frozen<Filter>],
+) -> Bool {
+  claim result
+    == (a == b and every pattern: Filter { a_patterns.has(pattern) == b_patterns.has(pattern) })
+
+  a == b and has_same_items(a_patterns, b_patterns)
 }
 
 fn has_same_items<T: Equal>(a: [T], b: [T]) -> Bool {

@@ -58,8 +58,8 @@ fn values_unless_crossed(expr: Expr, names: [Text], wanted: [Text]) -> List<Valu
     )
     :set(left, :or_else, _, right) => {
       needed = if wanted.is_empty() { names } else { wanted }
-      (first, second) =
-        (values_unless_crossed(left, names, needed), values_unless_crossed(right, names, needed))
+      first = values_unless_crossed(left, names, needed)
+      second = values_unless_crossed(right, names, needed)
       check_sides(first, second, needed, names)
       if wanted.is_empty() { [] } else { each_after(expr, wanted, first, second) }
     }

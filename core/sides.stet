@@ -61,8 +61,11 @@ fn Query.check_not_copies(self, other: Query) fails Problem {
   proved require @body is :value(_), other.body is :value(_), @has_labels_of(other)
   claim fails == @is_refiltered(other)
 
-  label = @label_names().first_where(label => differ_on(@filters, other.filters, label)) else return
-  if is_same_query(@value(), other.value()) { fail :paired_with_itself(label) }
+  for label, _ in @filters.labels {
+    if not differ_on(@filters, other.filters, label) { continue }
+    if is_same_query(@value(), other.value()) { fail :paired_with_itself(label) }
+    return
+  }
 }
 
 // A regular expression isn't evaluated, so it can't be known to agree with another filter.
