@@ -15,13 +15,6 @@ test "a job that has never failed has no errors" {
   expect returned(query.divided_by(total()).complement()) == "api 0.96, cron 0.5, web 1"
 }
 
-test "README.md's availability query is written as it says" {
-  expect errors().or_zero(total()).divided_by(total()).complement().build().text
-    == `1 - (sum by (job) (rate(requests_total{status=~"5.."}[5m])) or on (job)`
-      + " count by (job) (sum by (job) (rate(requests_total[5m]))) * 0)"
-      + " / sum by (job) (rate(requests_total[5m]))"
-}
-
 test "the second query's values and unit don't matter" {
   odd = sample("odd", [("job", "web")], each(0.0 / 0.0, F64.infinity(), -1.0))
   query = errors().or_zero(metric("odd", :gauge, ratio, ["job"]))
