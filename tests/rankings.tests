@@ -177,6 +177,11 @@ test "a filter on the inputs can't take the last value that a later filter left"
   expect total.filter_inputs(equals("job", "web")) fails :contradictory_filters("job")
 }
 
+test "that holds even if the query has a fallback for the ranking" {
+  query = of_job(top_two(), "api").or_else(used())
+  expect query.filter_inputs(equals("job", "web")) fails :contradictory_filters("job")
+}
+
 // Picks from a ranked or else, with filters that only web's pod d passes.
 fn web_d() -> Query {
   web = of_job(used(), "web").filter(one_of("pod", ["c", "d"]))
@@ -184,7 +189,7 @@ fn web_d() -> Query {
   of_job(worst, "web").filter(one_of("pod", ["a", "d"]))
 }
 
-test "nor can it leave a ranked or else neither side, even beneath a sum" {
+test "a filter on the inputs can't leave a ranked or else neither side, even beneath a sum" {
   expect returned(web_d().filter_inputs(one_of("pod", ["a", "d"]))) == "web d 60"
 
   query = each(web_d(), web_d().sum_by(["job"]), web_d().sum_by([]).divided_by(used()))
